@@ -1,0 +1,1 @@
+# files: legacy/column_reader.py
