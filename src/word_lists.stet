@@ -1,0 +1,74 @@
+// The supplied word lists, and what they say about a word as it's printed.
+import unicode
+
+pub type Language = english | french
+
+// Whose text something is. Headings and footnotes are shared, so both lists apply to them.
+pub type Side = english | french | shared
+
+pub type WordLists { english: Set<Text>, french: Set<Text> }
+
+// Each text has one word on a line.
+pub fn WordLists.new(english: Str, french: Str) -> WordLists {
+  WordLists { english: entries(english), french: entries(french) }
+}
+
+fn entries(list: Str) -> Set<Text> {
+  var keys = Set<Text>()
+  for line in list.lines() {
+    entry = unicode.trim(line)
+    if not entry.is_empty() { keys.add(key_of(entry)) }
+  }
+
+  keys
+}
+
+// Removes the differences that don't make another word: case, and how a character is encoded.
+fn key_of(word: Str) -> Text {
+  if word.is_ascii() { return word.lower_ascii() }
+  unicode.nfc(unicode.lower(word)).replace("’", "'").replace("\u{2010}", "-").replace("œ", "oe")
+}
+
+const elisions: List<Text> = [
+  "c", "d", "j", "l", "m", "n", "s", "t", "qu", "jusqu", "lorsqu", "puisqu", "quoiqu",
+]
+
+fn without_elision(key: Str) -> Str {
+  (prefix, some(rest)) = key.cut('\'') else return key
+  if elisions.any(elision => elision == prefix) { rest } else { key }
+}
+
+// Lists leave out `minister's` and `l'avis`, so those count as the words that they're made from.
+fn WordLists.has_key(self, key: Str, language: Language) -> Bool {
+  match language {
+    :english => @english.has(key) or @english.has(key.trim_suffix("'s"))
+    :french => @french.has(key) or @french.has(without_elision(key))
+  }
+}
+
+pub fn WordLists.has(self, word: Str, side: Side) -> Bool {
+  key = key_of(word)
+  match side {
+    :english => @has_key(key, :english)
+    :french => @has_key(key, :french)
+    :shared => @has_key(key, :english) or @has_key(key, :french)
+  }
+}
+
+pub fn is_letter_or_digit(char: Char) -> Bool {
+  unicode.is_letter(char) or unicode.is_digit(char) or char is '\u{300}'..='\u{36f}'
+}
+
+pub fn without_punctuation(word: Str) -> Str {
+  unicode.trim_where(word, char => not is_letter_or_digit(char))
+}
+
+// Returns none if both lists have the word, or neither does.
+pub fn WordLists.language_of(self, printed: Str) -> Language? {
+  key = key_of(without_punctuation(printed))
+  match (@has_key(key, :english), @has_key(key, :french)) {
+    (true, false) => :english
+    (false, true) => :french
+    else => none
+  }
+}
