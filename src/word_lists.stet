@@ -59,7 +59,7 @@ pub fn is_letter_or_digit(char: Char) -> Bool {
   unicode.is_letter(char) or unicode.is_digit(char) or char is '\u{300}'..='\u{36f}'
 }
 
-pub fn without_punctuation(word: Str) -> Str {
+fn without_punctuation(word: Str) -> Str {
   unicode.trim_where(word, char => not is_letter_or_digit(char))
 }
 

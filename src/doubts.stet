@@ -1,0 +1,15 @@
+// What an editor has to check by eye.
+
+pub table Reason  | explanation: Str {
+  both_spellings  | "the word lists have it both with and without the hyphen, so that was kept"
+  unlisted_word   | "the word lists don't have it either way, so the hyphen was kept"
+  broken_twice    | "the word is broken more than once, so its hyphens were kept"
+  unfinished_word | "the paragraph ends in a hyphen"
+}
+
+// `subject` is the text in question, and may be empty.
+pub data Doubt { line: Int, reason: Reason, subject: Text = "" }
+
+pub fn Doubt.message(self) -> Text {
+  if @subject.is_empty() { @reason.explanation } else { "\"{@subject}\": {@reason.explanation}" }
+}
