@@ -1,0 +1,133 @@
+// Decides where the English ends and the French begins, on one line.
+//
+// Spacing decides whenever it's plain, so a French name in the English column stays there. The
+// word lists are only asked about the other lines.
+import ./page { Line, min_gap }
+import ./word_lists { Language, WordLists }
+
+// How far a column may wander from one line to the next and still line up.
+pub const max_drift = 2
+
+// How far a line may be indented and still clearly belong to its column.
+pub const max_indent = 8
+
+// Sentence spacing and justification seldom reach this width, so such a gap may be the real one.
+const rival_gap = 4
+
+// Costs of a cut, in cells that the French column would have had to move.
+const cost_of_misplaced_word = 10
+const cost_of_missing_gap = 12
+
+// Where the neighbouring lines have their columns. `is_confirmed` is false if the only evidence for
+// `french_start` is the very line that's being cut.
+pub data Guide { english_start: Int, french_start: Int, is_confirmed: Bool = true }
+
+// The first `at` words of a line are English, and the rest are French.
+pub data Cut { at: Size, is_certain: Bool }
+
+pub fn Cut.has_both_sides(self, line: Line) -> Bool { 0 < @at < line.words.size }
+
+pub fn Cut.is_at_gap(self, line: Line) -> Bool {
+  @has_both_sides(line) and line.gap_before(@at) >= min_gap
+}
+
+// Whether the line opens with one word, such as a web address, that has pushed the French aside.
+pub fn Guide.is_overrun_by(self, line: Line) -> Bool {
+  line.words.size > 1
+    and line.start() <= @english_start + max_indent
+    and line.first().end + min_gap > @french_start
+    and line.gap_before(1) == min_gap
+}
+
+pub fn choose(line: Line, guide: Guide, lists: WordLists) -> Cut {
+  if plain_cut(line, guide) is some(at) { return Cut { at, is_certain: true } }
+
+  languages = line.words.map(word => lists.language_of(word.text))
+  misplaced = misplaced_counts(languages)
+  costs = List.filled_by(
+    misplaced.size,
+    at => spacing_cost(line, at, guide) + misplaced[at] * cost_of_misplaced_word,
+  )
+  at = costs.find_min_by(cost => cost) else panic("a line can always be cut somewhere")
+  Cut { at, is_certain: has_room(line, at, guide) and lists_vouch(line, at, languages, misplaced) }
+}
+
+fn plain_cut(line: Line, guide: Guide) -> Size? {
+  if line.start() >= guide.french_start - max_drift { return 0 }
+
+  widest = line.widest_gap()
+  if widest < min_gap { return plain_side(line, guide) }
+  if guide.is_overrun_by(line) and widest == min_gap { return 1 }
+  if line.end() <= guide.french_start or (widest == min_gap and not guide.is_confirmed) {
+    return none
+  }
+
+  reach = if widest == min_gap { max_drift } else { max_indent }
+  var found: Size? = none
+  for at in 1..line.words.size {
+    gap = line.gap_before(at)
+    if gap == widest and (line.words[at].start - guide.french_start).abs() <= reach {
+      if found is not none { return none }
+      found = at
+    } else if gap >= rival_gap {
+      return none
+    }
+  }
+
+  found
+}
+
+// A line with no gap is all in one column, if it stands clearly in that column.
+fn plain_side(line: Line, guide: Guide) -> Size? {
+  indent = line.start() - guide.english_start
+  outdent = guide.french_start - line.start()
+  if indent < outdent {
+    is_clear = line.end() < guide.french_start or line.words.size == 1
+    if indent <= max_indent and is_clear { line.words.size } else { none }
+  } else {
+    if outdent <= max_indent and line.end() > guide.french_start { 0 } else { none }
+  }
+}
+
+// For each possible cut, counts the words that it would put in the other language's column.
+fn misplaced_counts(languages: [Language?]) -> List<Int> {
+  var count = languages.count(language => language == :english)
+  var counts: List<Int> = [count]
+  for language in languages {
+    if language == :english { count -= 1 } else if language == :french { count += 1 }
+    counts.push(count)
+  }
+
+  counts
+}
+
+fn spacing_cost(line: Line, at: Size, guide: Guide) -> Int {
+  deep_indent = if at == 0 { 0 } else { max(line.start() - guide.english_start - max_indent, 0) }
+  if at == line.words.size {
+    overrun = line.end() - guide.french_start
+    return deep_indent + if overrun >= 0 { cost_of_missing_gap + overrun } else { 0 }
+  }
+
+  shift = (line.words[at].start - guide.french_start).abs()
+  is_single_space = at > 0 and line.gap_before(at) < min_gap
+  deep_indent + if is_single_space { cost_of_missing_gap + 2 * shift } else { shift }
+}
+
+// Whether the spacing allows this cut, though it may allow others too.
+fn has_room(line: Line, at: Size, guide: Guide) -> Bool {
+  if at == 0 { return line.start() >= guide.french_start - max_indent }
+  if at == line.words.size { return line.end() < guide.french_start }
+  line.gap_before(at) >= min_gap
+}
+
+// Each side has to have a word of its own language and none of the other's, and no other gap in the
+// line may do as well.
+fn lists_vouch(line: Line, at: Size, languages: [Language?], misplaced: [Int]) -> Bool {
+  for other in 1..line.words.size {
+    if other != at and line.gap_before(other) >= min_gap and misplaced[other] == 0 { return false }
+  }
+
+  misplaced[at] == 0
+    and (at == 0 or languages[..at].has(:english))
+    and (at == line.words.size or languages[at..].has(:french))
+}
