@@ -1,0 +1,79 @@
+// Follows the gap between the columns as it shifts from line to line.
+import ./cut { Cut, Guide, max_drift }
+import ./page { Line, min_gap }
+import ./word_lists { WordLists }
+
+// Returns the cells at which text resumes after the line's widest gaps.
+fn starts_after_gaps(line: Line) -> List<Int> {
+  widest = max(line.widest_gap(), min_gap)
+  var starts = List<Int>()
+  for at in 1..line.words.size {
+    if line.gap_before(at) == widest { starts.push(line.words[at].start) }
+  }
+
+  starts
+}
+
+// Returns the median start of the French column over a whole notice, or none if it has no gap.
+pub fn usual_french_start(lines: [Line]) -> Int? {
+  // A narrow gap may only follow a sentence or an overlong word, so wider ones are trusted first.
+  wide = lines.filter(line => line.widest_gap() > min_gap)
+  starts = (if wide.is_empty() { lines } else { wide }).flat_map(starts_after_gaps).sorted()
+  starts.get(starts.size / 2)
+}
+
+// The line to begin from, and what to expect of it.
+type Anchor { index: Size, guide: Guide }
+
+// Picks the gap that most lines share, and of those the nearest to the usual one.
+fn find_anchor(lines: [Line], usual: Guide) -> Anchor {
+  var votes = Map<Int, Int>()
+  for line in lines {
+    for start in starts_after_gaps(line) { votes.increment(start) }
+    votes.increment(line.start())
+  }
+
+  var best = Anchor { index: 0, guide: usual }, best_score = (0, 0)
+  for index, line in lines {
+    if usual.is_overrun_by(line) and line.widest_gap() == min_gap { continue }
+    for start in starts_after_gaps(line) {
+      // A gap this far to the left follows a label, such as `(a)`.
+      if 3 * (start - usual.english_start) < usual.french_start - usual.english_start { continue }
+
+      var support = 0
+      for near in start - max_drift..=start + max_drift { support += votes.get(near) else 0 }
+      distance = (start - usual.french_start).abs()
+      if (support, -distance) > best_score {
+        is_confirmed = support > 1 or distance <= max_drift
+        best = Anchor { index, guide: Guide { ..usual, french_start: start, is_confirmed } }
+        best_score = (support, -distance)
+      }
+    }
+  }
+
+  best
+}
+
+// Cuts a line, and moves the guide to where that line has its French.
+fn cut_and_follow(line: Line, edit guide: Guide, lists: WordLists) -> Cut {
+  chosen = cut.choose(line, guide, lists)
+  is_pushed = chosen.at == 1 and guide.is_overrun_by(line)
+  if (chosen.is_at_gap(line) and not is_pushed) or (chosen.at == 0 and chosen.is_certain) {
+    guide.french_start = line.words[chosen.at].start
+  }
+
+  guide.is_confirmed = true
+  chosen
+}
+
+// Cuts each of a run of lines that has no blank one in it. `usual` is the whole notice's guide.
+pub fn follow(lines: [Line], usual: Guide, lists: WordLists) -> List<Cut> {
+  anchor = find_anchor(lines, usual)
+  var cuts = List<Cut>(), guide = Guide { ..anchor.guide, is_confirmed: true }
+  for line in reverse lines[..anchor.index] { cuts.push(cut_and_follow(line, edit guide, lists)) }
+  cuts.reverse()
+
+  guide = copy anchor.guide
+  for line in lines[anchor.index..] { cuts.push(cut_and_follow(line, edit guide, lists)) }
+  cuts
+}
