@@ -2,7 +2,7 @@
 import ./doubts { Doubt }
 import ./hyphens { Joint, broken_word }
 import ./page { Line }
-import ./word_lists { Side, WordLists }
+import ./word_lists { Language, Side, WordLists }
 
 // joints[i] is between lines[i] and lines[i + 1].
 pub type Paragraph { pub readonly lines: List<Line>, pub readonly joints: List<Joint> }
@@ -76,4 +76,18 @@ pub fn Paragraph.doubts(self) -> List<Doubt> {
   }
 
   found
+}
+
+// Counts only the words that one list has and the other doesn't.
+pub fn Paragraph.is_mostly(self, language: Language, lists: WordLists) -> Bool {
+  var lead = 0
+  for line in @lines {
+    for word in line.words {
+      if lists.language_of(word.text) is some(found) {
+        lead += if found == language { 1 } else { -1 }
+      }
+    }
+  }
+
+  lead > 0
 }

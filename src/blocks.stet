@@ -1,0 +1,109 @@
+// Builds a notice's paragraphs from its lines. Where things go is guesswork, which layout.stet
+// does. The claims here hold whatever it guesses.
+import ./doubts { Doubt, Reason }
+import ./page { Line, Word }
+import ./paragraph { Paragraph }
+import ./word_lists { WordLists }
+
+// Where a line goes. The first `english_count` of its words are English.
+pub data Placement { begins_block: Bool, english_count: Size, doubt: Reason? = none }
+
+pub data Row { line: Line, placement: Placement } where placement.english_count <= line.words.size
+
+pub fn Row.english(self) -> Line? { part_of(@line, @line.words[..@placement.english_count]) }
+pub fn Row.french(self) -> Line? { part_of(@line, @line.words[@placement.english_count..]) }
+
+fn part_of(line: Line, words: [Word]) -> Line? {
+  if words.is_empty() { none } else { Line { number: line.number, words } }
+}
+
+spec fn words_of(part: Line?) -> [Word] {
+  if part is some(line) { line.words } else { [] }
+}
+
+// Every word of a line is in just one column, and all the English is to the left of all the French.
+pub proof fn cut_in_one_place(row: Row) {
+  claim words_of(row.english()) + words_of(row.french()) == row.line.words
+}
+
+pub type Body = pair(english: Paragraph, french: Paragraph)
+
+spec fn is_made_of(body: Body, rows: [Row]) -> Bool {
+  match body {
+    :pair(english, french) => english.lines == rows.filter_map(row => row.english())
+      and french.lines == rows.filter_map(row => row.french())
+  }
+}
+
+pub type Block { pub readonly rows: List<Row>, pub readonly body: Body }
+  claim not @rows.is_empty()
+  claim is_made_of(@body, @rows)
+
+fn Block.new(rows: [Row], lists: WordLists) -> Block {
+  require not rows.is_empty()
+  claim result.rows == rows
+
+  english = Paragraph.new(rows.filter_map(row => row.english()), :english, lists)
+  french = Paragraph.new(rows.filter_map(row => row.french()), :french, lists)
+  Block { rows, body: :pair(english, french) }
+}
+
+pub fn Block.first_line(self) -> Int { @rows[0].line.number }
+pub fn Block.last_line(self) -> Int { @rows[@rows.size - 1].line.number }
+
+// Divides the rows into blocks, with none lost, repeated or moved.
+pub fn assemble(rows: [Row], lists: WordLists) -> List<Block> {
+  claim result.flat_map(block => block.rows) == rows
+
+  var blocks = List<Block>(), start = 0
+  for index in 0..rows.size {
+    invariant 0 <= start <= index and blocks.flat_map(block => block.rows) == rows[..start]
+    invariant index < rows.size or start == rows.size
+
+    if index + 1 == rows.size or rows[index + 1].placement.begins_block {
+      blocks.push(Block.new(rows[start..index + 1], lists))
+      start = index + 1
+    }
+  }
+
+  blocks
+}
+
+pub fn Block.doubts(self, lists: WordLists) -> List<Doubt> {
+  var found = List<Doubt>()
+  for row in @rows {
+    if row.placement.doubt is some(reason) { found.push(Doubt { line: row.line.number, reason }) }
+  }
+
+  match @body {
+    :pair(english, french) => {
+      if pairing_doubt(english, french) is some(doubt) { found.push(doubt) }
+      found += english.doubts() + french.doubts()
+      if english.is_mostly(:french, lists) or french.is_mostly(:english, lists) {
+        found.push(Doubt { line: @first_line(), reason: :wrong_language })
+      }
+    }
+  }
+
+  found
+}
+
+// Paired paragraphs begin on the same line, and neither has a hole in it.
+fn pairing_doubt(english: Paragraph, french: Paragraph) -> Doubt? {
+  if english.lines.is_empty() or french.lines.is_empty() {
+    only = english.lines.first() else try french.lines.first()
+    return Doubt { line: only.number, reason: :unpaired }
+  }
+
+  top = min(english.lines[0].number, french.lines[0].number)
+  late = first_late_line(english, top) else try first_late_line(french, top)
+  Doubt { line: late, reason: :out_of_step }
+}
+
+fn first_late_line(column: Paragraph, top: Int) -> Int? {
+  for index, line in column.lines {
+    if line.number != top + index { return line.number }
+  }
+
+  none
+}
