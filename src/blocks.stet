@@ -5,8 +5,10 @@ import ./page { Line, Word }
 import ./paragraph { Paragraph }
 import ./word_lists { WordLists }
 
-// Where a line goes. The first `english_count` of its words are English.
-pub data Placement { begins_block: Bool, english_count: Size, doubt: Reason? = none }
+pub type Kind = pair | heading | unclear
+
+// Where a line goes. In a pair, the first `english_count` of its words are English.
+pub data Placement { kind: Kind, begins_block: Bool, english_count: Size, doubt: Reason? = none }
 
 pub data Row { line: Line, placement: Placement } where placement.english_count <= line.words.size
 
@@ -26,12 +28,13 @@ pub proof fn cut_in_one_place(row: Row) {
   claim words_of(row.english()) + words_of(row.french()) == row.line.words
 }
 
-pub type Body = pair(english: Paragraph, french: Paragraph)
+pub type Body = pair(english: Paragraph, french: Paragraph) | shared(Paragraph)
 
 spec fn is_made_of(body: Body, rows: [Row]) -> Bool {
   match body {
     :pair(english, french) => english.lines == rows.filter_map(row => row.english())
       and french.lines == rows.filter_map(row => row.french())
+    :shared(paragraph) => paragraph.lines == rows.map(row => row.line)
   }
 }
 
@@ -39,17 +42,30 @@ pub type Block { pub readonly rows: List<Row>, pub readonly body: Body }
   claim not @rows.is_empty()
   claim is_made_of(@body, @rows)
 
+  // Text in columns never ends up in shared text, nor the other way around.
+  claim every row in @rows { (row.placement.kind == :pair) == (@body is :pair(_, _)) }
+
 fn Block.new(rows: [Row], lists: WordLists) -> Block {
   require not rows.is_empty()
+  require rows.all(row => row.placement.kind == rows[0].placement.kind)
   claim result.rows == rows
+
+  if rows[0].placement.kind != :pair {
+    return Block { rows, body: :shared(Paragraph.new(rows.map(row => row.line), :shared, lists)) }
+  }
 
   english = Paragraph.new(rows.filter_map(row => row.english()), :english, lists)
   french = Paragraph.new(rows.filter_map(row => row.french()), :french, lists)
   Block { rows, body: :pair(english, french) }
 }
 
+pub fn Block.kind(self) -> Kind { @rows[0].placement.kind }
 pub fn Block.first_line(self) -> Int { @rows[0].line.number }
 pub fn Block.last_line(self) -> Int { @rows[@rows.size - 1].line.number }
+
+fn is_boundary(above: Placement, below: Placement) -> Bool {
+  below.begins_block or below.kind != above.kind
+}
 
 // Divides the rows into blocks, with none lost, repeated or moved.
 pub fn assemble(rows: [Row], lists: WordLists) -> List<Block> {
@@ -60,7 +76,7 @@ pub fn assemble(rows: [Row], lists: WordLists) -> List<Block> {
     invariant 0 <= start <= index and blocks.flat_map(block => block.rows) == rows[..start]
     invariant index < rows.size or start == rows.size
 
-    if index + 1 == rows.size or rows[index + 1].placement.begins_block {
+    if index + 1 == rows.size or is_boundary(rows[index].placement, rows[index + 1].placement) {
       blocks.push(Block.new(rows[start..index + 1], lists))
       start = index + 1
     }
@@ -83,6 +99,7 @@ pub fn Block.doubts(self, lists: WordLists) -> List<Doubt> {
         found.push(Doubt { line: @first_line(), reason: :wrong_language })
       }
     }
+    :shared(paragraph) => found += paragraph.doubts()
   }
 
   found

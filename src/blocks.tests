@@ -7,7 +7,10 @@ fn blocks_of(marked: [Str]) -> List<Block> {
     plain = text.trim_prefix(">")
     english_count = plain.cut('|').0.words().count()
     line = Line { ..page.lines(plain.replace("|", " "))[0], number: index + 1 }
-    rows.push(Row { line, placement: Placement { begins_block: text != plain, english_count } })
+    rows.push(Row {
+      line,
+      placement: Placement { kind: :pair, begins_block: text != plain, english_count },
+    })
   }
 
   assemble(rows, samples.lists())
@@ -19,7 +22,7 @@ fn doubts_of(marked: [Str]) -> List<Doubt> {
 
 test "each column is joined with its own word list" {
   pairs = blocks_of([">the week-|le week-", "end|end est", "|fermée", ">yes|oui"]).map(block => {
-    :pair(english, french) = block.body
+    :pair(english, french) = block.body else panic("not a pair")
     "{block.first_line()}-{block.last_line()} {english.text()}|{french.text()}"
   })
 

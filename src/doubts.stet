@@ -9,6 +9,8 @@ pub table Reason  | explanation: Str {
   unpaired        | "the paragraph has no partner in the other language"
   out_of_step     | "one column begins or resumes alone, so the pairing may be wrong"
   wrong_language  | "the word lists put most of this paragraph in the other language"
+  no_gap          | "no gap was found, so this may be shared text or both columns run together"
+  maybe_in_column | "this was read as shared text, but it may belong to a column"
 }
 
 // `subject` is the text in question, and may be empty.

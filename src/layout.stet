@@ -1,10 +1,12 @@
 // Works out what each line of a notice is, and where its paragraphs begin.
 import unicode
 import ./blocks { Block, Placement, Row }
-import ./cut { Guide, max_indent }
+import ./cut { Cut, max_indent }
 import ./gap
-import ./page { Line, min_gap }
-import ./word_lists { WordLists }
+import ./hyphens
+import ./page { Line }
+import ./sheet { Sheet }
+import ./word_lists { Language, WordLists }
 
 pub fn read(lines: [Line], lists: WordLists) -> List<Block> {
   claim result.flat_map(block => block.rows).map(row => row.line) == lines
@@ -20,13 +22,8 @@ fn rows_of(lines: [Line], placements: [Placement]) -> List<Row> {
 }
 
 fn place(lines: [Line], lists: WordLists) -> List<Placement> {
-  margin = lines.map(line => line.start()).min() else return []
-  edge = lines.map(line => line.end()).max() else return []
-
-  // With no gap anywhere, the whole page is the left column.
-  french_start = gap.usual_french_start(lines) else (edge + min_gap)
-  usual = Guide { english_start: margin, french_start }
-  runs(lines).flat_map(run => place_run(run, usual, lists))
+  measured = Sheet.of(lines) else return []
+  runs(lines).flat_map(run => place_run(run, measured, lists))
 }
 
 // Splits the lines wherever a blank one was.
@@ -42,25 +39,103 @@ fn runs(lines: [Line]) -> List<[Line]> {
   found
 }
 
-fn place_run(lines: [Line], usual: Guide, lists: WordLists) -> List<Placement> {
-  var placements = gap.follow(lines, usual, lists).map(chosen => Placement {
+fn place_run(lines: [Line], measured: Sheet, lists: WordLists) -> List<Placement> {
+  cuts = gap.follow(lines, measured.guide(), lists)
+  var placements = cuts.map(chosen => Placement {
+    kind: :pair,
     begins_block: false,
     english_count: chosen.at,
     doubt: if chosen.is_certain { none } else { :uncertain_cut },
   })
 
+  mark_headings(lines, cuts, measured, lists, edit placements)
+  if not has_columns(lines, cuts, placements) { mark_unclear(edit placements) }
   placements[0].begins_block = true
   for index in later_pairs(rows_of(lines, placements)) { placements[index].begins_block = true }
   placements
 }
 
+fn mark_headings(
+  lines: [Line],
+  cuts: [Cut],
+  measured: Sheet,
+  lists: WordLists,
+  edit placements: [Placement],
+) {
+  centred = measured.centred_lines(lines)
+  var french_above: Int? = none
+  for index, line in lines {
+    fits_french_column = cuts[index] == Cut { at: 0, is_certain: true }
+    follows_heading = index > 0 and placements[index - 1].kind == :heading
+    follows_text = index > 0 and not follows_heading
+    continues_text =
+      follows_text and (french_above == line.start() or not ends_sentence(lines[index - 1]))
+    french_above = line.words.get(cuts[index].at)?.start
+    if not centred[index] { continue }
+
+    if continues_text {
+      if fits_french_column and has_word_in(line, :english, lists) {
+        placements[index].doubt = :uncertain_cut
+      }
+
+      continue
+    }
+
+    is_french = has_word_in(line, :french, lists) and not has_word_in(line, :english, lists)
+    may_be_french = fits_french_column and (follows_text or (index == 0 and is_french))
+    placements[index] = Placement {
+      ..placements[index],
+      kind: :heading,
+      begins_block: not (follows_heading and heading_runs_on(lines[index - 1], line)),
+      doubt: if may_be_french { :maybe_in_column } else { none },
+    }
+  }
+}
+
+fn has_word_in(line: Line, language: Language, lists: WordLists) -> Bool {
+  line.words.any(word => lists.language_of(word.text) == language)
+}
+
+// A heading goes on to the next line only if it had no room left for that line's first word.
+fn heading_runs_on(above: Line, below: Line) -> Bool {
+  hyphens.ends_in_hyphen(above) or below.first().end - below.first().start >= 2 * above.start()
+}
+
+// The lines that remain are in columns if one has a certain gap, or none runs through the gap.
+fn has_columns(lines: [Line], cuts: [Cut], placements: [Placement]) -> Bool {
+  var runs_through = false
+  for index, chosen in cuts {
+    if placements[index].kind != :pair { continue }
+    is_at_gap = chosen.is_at_gap(lines[index])
+    if is_at_gap and chosen.is_certain { return true }
+    if not is_at_gap and not chosen.is_certain { runs_through = true }
+  }
+
+  not runs_through
+}
+
+// Nothing is cut, so no word is put in the wrong language.
+fn mark_unclear(edit placements: [Placement]) {
+  var is_first = true
+  for edit placement in placements {
+    if placement.kind == :pair {
+      placement.kind = :unclear
+      placement.doubt = if is_first { :no_gap } else { none }
+    }
+
+    is_first = placement.kind != :unclear
+  }
+}
+
 // Finds the rows that begin a pair with no blank line above them. Both columns have to have ended
 // a sentence, and one has to have stopped short, or this is just the next line of a paragraph.
 fn later_pairs(rows: [Row]) -> List<Int> {
-  english_width = widest(rows.filter_map(row => row.english()))
-  french_width = widest(rows.filter_map(row => row.french()))
+  paired = rows.filter(row => row.placement.kind == :pair)
+  english_width = widest(paired.filter_map(row => row.english()))
+  french_width = widest(paired.filter_map(row => row.french()))
   var starts = List<Int>()
   for index in 1..rows.size {
+    if rows[index].placement.kind != :pair { continue }
     english = rows[index].english() else continue
     french = rows[index].french() else continue
     english_above = rows[index - 1].english()

@@ -6,6 +6,7 @@ fn outline(source: Str) -> List<Text> {
   for block in read(page.lines(source), samples.lists()) {
     found.push(match block.body {
       :pair(english, french) => "{english.text()} | {french.text()}"
+      :shared(paragraph) => "{block.kind().name}: {paragraph.text()}"
     })
 
     for doubt in block.doubts(samples.lists()) { found.push("? {doubt.line} {doubt.reason.name}") }
@@ -66,4 +67,53 @@ test "a paragraph in one column doesn't shift the later pairs" {
   source = "Yes              Oui\n\nStop.\n\n                 La Loi.\n\nSee              Voir"
   expect outline(source)
     == ["Yes | Oui", "Stop. | ", "? 3 unpaired", " | La Loi.", "? 5 unpaired", "See | Voir"]
+}
+
+const wide_pair = "The road is closed to all.    La route est fermée au public."
+const wide_pair_read = "The road is closed to all. | La route est fermée au public."
+
+fn centred(text: Str) -> Text { " ".repeat((60 - text.char_count()) / 2) + text }
+
+test "headings are shared, with or without blank lines around them" {
+  space = each("\n", "\n\n")
+  source = [centred("NOTICE  —  AVIS"), wide_pair, centred("ORDER / ARRÊTÉ 12, 2027"), wide_pair]
+  expect outline(source.join(space)) == [
+    "heading: NOTICE — AVIS",
+    wide_pair_read,
+    "heading: ORDER / ARRÊTÉ 12, 2027",
+    wide_pair_read,
+  ]
+}
+
+test "a long heading is joined up, and stacked ones are not" {
+  long = "Notice to all: the ferry is closed / Avis public du gouver-"
+  source = [centred(long), centred("nement"), centred("NOTICE"), centred("AVIS"), "", wide_pair]
+  expect outline(source.join("\n")) == [
+    "heading: Notice to all: the ferry is closed / Avis public du gouvernement",
+    "heading: NOTICE",
+    "heading: AVIS",
+    wide_pair_read,
+  ]
+}
+
+test "titles centred in each column are a pair" {
+  expect outline("          NOTICE                         AVIS\n\n{wide_pair}")
+    == ["NOTICE | AVIS", wide_pair_read]
+}
+
+test "a short line in the middle may be French or a heading" {
+  french_column = " ".repeat(30)
+  expect outline("{wide_pair}\n{french_column}Oui.") == ["{wide_pair_read} Oui."]
+  expect outline("{wide_pair}\n{french_column}Stop")
+    == ["{wide_pair_read} Stop", "? 2 uncertain_cut"]
+  expect outline("{wide_pair}\n{centred("1234")}")
+    == [wide_pair_read, "heading: 1234", "? 2 maybe_in_column"]
+  expect outline("{wide_pair}\n\n{french_column}Oui.")
+    == [wide_pair_read, "heading: Oui.", "? 3 maybe_in_column"]
+}
+
+test "text that runs through the gap isn't cut" {
+  run_together = "The ferry is now open to all. Le traversier est public."
+  expect outline("{wide_pair}\n\n{run_together}")
+    == [wide_pair_read, "unclear: {run_together}", "? 3 no_gap"]
 }
