@@ -5,7 +5,13 @@ import ./page { Line, Word }
 import ./paragraph { Paragraph }
 import ./word_lists { WordLists }
 
-pub type Kind = pair | heading | unclear
+pub table Kind | title: Str {
+  pair         | "Pair"
+  heading      | "Heading"
+  footnote     | "Footnote"
+  rule         | "Rule"
+  unclear      | "Unclear text"
+}
 
 // Where a line goes. In a pair, the first `english_count` of its words are English.
 pub data Placement { kind: Kind, begins_block: Bool, english_count: Size, doubt: Reason? = none }

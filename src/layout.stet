@@ -2,6 +2,7 @@
 import unicode
 import ./blocks { Block, Placement, Row }
 import ./cut { Cut, max_indent }
+import ./footnotes
 import ./gap
 import ./hyphens
 import ./page { Line }
@@ -23,14 +24,26 @@ fn rows_of(lines: [Line], placements: [Placement]) -> List<Row> {
 
 fn place(lines: [Line], lists: WordLists) -> List<Placement> {
   measured = Sheet.of(lines) else return []
-  runs(lines).flat_map(run => place_run(run, measured, lists))
+  var placements = List<Placement>(), is_below_rule = false
+  for run in runs(lines) {
+    if footnotes.is_rule(run[0]) {
+      placements.push(Placement { kind: :rule, begins_block: true, english_count: 0 })
+      is_below_rule = true
+    } else {
+      placed = place_run(run, measured, is_below_rule, lists)
+      if placed.any(placement => placement.kind is :pair | :heading) { is_below_rule = false }
+      placements += placed
+    }
+  }
+
+  placements
 }
 
-// Splits the lines wherever a blank one was.
+// Splits the lines wherever a blank one was, and on both sides of a rule.
 fn runs(lines: [Line]) -> List<[Line]> {
   var found = List<[Line]>(), start = 0
   for index, line in lines {
-    if lines.get(index + 1)?.number != line.number + 1 {
+    if index + 1 == lines.size or are_apart(line, lines[index + 1]) {
       found.push(lines[start..index + 1])
       start = index + 1
     }
@@ -39,7 +52,16 @@ fn runs(lines: [Line]) -> List<[Line]> {
   found
 }
 
-fn place_run(lines: [Line], measured: Sheet, lists: WordLists) -> List<Placement> {
+fn are_apart(above: Line, below: Line) -> Bool {
+  below.number > above.number + 1 or footnotes.is_rule(above) or footnotes.is_rule(below)
+}
+
+fn place_run(
+  lines: [Line],
+  measured: Sheet,
+  is_below_rule: Bool,
+  lists: WordLists,
+) -> List<Placement> {
   cuts = gap.follow(lines, measured.guide(), lists)
   var placements = cuts.map(chosen => Placement {
     kind: :pair,
@@ -49,6 +71,7 @@ fn place_run(lines: [Line], measured: Sheet, lists: WordLists) -> List<Placement
   })
 
   mark_headings(lines, cuts, measured, lists, edit placements)
+  mark_footnotes(lines, cuts, measured, is_below_rule, edit placements)
   if not has_columns(lines, cuts, placements) { mark_unclear(edit placements) }
   placements[0].begins_block = true
   for index in later_pairs(rows_of(lines, placements)) { placements[index].begins_block = true }
@@ -99,6 +122,38 @@ fn has_word_in(line: Line, language: Language, lists: WordLists) -> Bool {
 // A heading goes on to the next line only if it had no room left for that line's first word.
 fn heading_runs_on(above: Line, below: Line) -> Bool {
   hyphens.ends_in_hyphen(above) or below.first().end - below.first().start >= 2 * above.start()
+}
+
+// Footnotes go from the first mark to the end of the run, below any line that's in two columns.
+// So notes that have English beside French are read as pairs.
+fn mark_footnotes(
+  lines: [Line],
+  cuts: [Cut],
+  measured: Sheet,
+  is_below_rule: Bool,
+  edit placements: [Placement],
+) {
+  var top = lines.size
+  for index in reverse 0..lines.size {
+    chosen = cuts[index]
+    if chosen.is_certain and chosen.has_both_sides(lines[index]) { break }
+    is_at_margin = lines[index].start() <= measured.margin + max_indent
+    if is_at_margin and footnotes.begins_with_mark(lines[index], is_below_rule) { top = index }
+  }
+
+  for index in top..lines.size {
+    // A short line right below a pair could be the last item of a list in the English column. A
+    // gap inside a note could be the one between the columns.
+    may_be_in_column = (index == top and top > 0 and cuts[index].is_certain)
+      or (cuts[index].at > 1 and cuts[index].is_at_gap(lines[index]))
+    placements[index] = Placement {
+      ..placements[index],
+      kind: :footnote,
+      begins_block: footnotes.begins_with_mark(lines[index], is_below_rule)
+        and (index == top or lines[index].start() <= lines[top].start()),
+      doubt: if may_be_in_column { :maybe_in_column } else { none },
+    }
+  }
 }
 
 // The lines that remain are in columns if one has a certain gap, or none runs through the gap.

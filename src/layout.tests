@@ -117,3 +117,52 @@ test "text that runs through the gap isn't cut" {
   expect outline("{wide_pair}\n\n{run_together}")
     == [wide_pair_read, "unclear: {run_together}", "? 3 no_gap"]
 }
+
+test "footnotes are shared, and repaired from both lists" {
+  source = """
+    {wide_pair}
+    ----------
+    1 See the Act of the government / Voir la Loi du gouver-
+      nement, section
+      12 of the by-
+      law.
+    2 Act / Loi
+
+    (3) Act / Loi
+    """
+  expect outline(source) == [
+    wide_pair_read,
+    "rule: ----------",
+    "footnote: 1 See the Act of the government / Voir la Loi du gouvernement, section 12 of the by-law.",
+    "footnote: 2 Act / Loi",
+    "footnote: (3) Act / Loi",
+  ]
+}
+
+test "a footnote with a symbol needs no rule" {
+  note = "* See the Act of 2027 and the by-law / Voir la Loi et l'arrêté"
+  expect outline("{wide_pair}{each("\n", "\n\n")}{note}") == [wide_pair_read, "footnote: {note}"]
+  expect outline("{wide_pair}\n* Act") == [wide_pair_read, "footnote: * Act", "? 2 maybe_in_column"]
+}
+
+test "notes and bullets in two columns stay in their languages" {
+  source = """
+    {wide_pair}
+    ----------
+    * See the Act and             * Voir la Loi et
+    * the by-law
+                                  * l'arrêté
+    """
+  expect outline(source.cut_text("\n* the").0)[2..] == ["* See the Act and | * Voir la Loi et"]
+  expect outline(source).has("? 4 maybe_in_column")
+}
+
+test "pairs go on after a page's footnotes" {
+  expect outline("---\n1 Act / Loi\n\n{wide_pair}\n\n2. Stop.")
+    == ["rule: ---", "footnote: 1 Act / Loi", wide_pair_read, "2. Stop. | ", "? 6 unpaired"]
+}
+
+test "a footnote that happens to be centred is still a footnote" {
+  note = centred("* See the Act and the by-law / Voir la Loi et l'arrêté")
+  expect outline("{wide_pair}\n\n{note}") == [wide_pair_read, "footnote: {note.trim()}"]
+}

@@ -1,17 +1,22 @@
-// columns NOTICE
+// columns NOTICE --english LIST --french LIST
 import cli
-import glue
 import io
-import printf
 import system
-import ./old_reader { OldReader }
+import ./layout
+import ./page
+import ./report
+import ./word_lists { WordLists }
 
 // Recovers the paired paragraphs of a notice that has English beside French.
 data Options {
   notice: cli.FileOrDash,  // the notice, or - for standard input
+  english: cli.File,       // English words, one on each line
+  french: cli.File,        // French words, one on each line
 }
 
-Options is cli.Cli { notice as "NOTICE" }
+Options is cli.Cli {
+  notice as "NOTICE", english as "-e --english LIST", french as "-f --french LIST"
+}
 
 type Failure { exit_code: u8, message: Text }
 
@@ -23,24 +28,24 @@ fn read_text(path: Path?, name: Str) -> Text {
   bytes.into_text() else fail Failure { exit_code: 2, message: "{name} isn't UTF-8" }
 }
 
-fn python_failure(error: glue.LibraryError) -> Failure {
-  Failure { exit_code: 3, message: "the older Python code failed: {error.message}" }
-}
-
 fn run(options: Options) -> u8 {
+  lists = WordLists.new(
+    read_text(options.english.path(), "the English word list"),
+    read_text(options.french.path(), "the French word list"),
+  )
   source = read_text(options.notice.path(), "the notice")
-  pairs = OldReader.read(source) catch e { fail python_failure(e) }
-  var output = ""
-  for pair in pairs {
-    output.add("EN  {printf.replace_control_chars(pair.english)}\n")
-    output.add("FR  {printf.replace_control_chars(pair.french)}\n")
+  var output = "", has_doubts = false
+  for block in layout.read(page.lines(source), lists) {
+    found = block.doubts(lists)
+    report.add_block(edit output, block, found)
+    if not found.is_empty() { has_doubts = true }
   }
 
   io.with_stdout(add => add(output)) catch e {
     fail Failure { exit_code: 3, message: "the output is incomplete: {e.text()}" }
   }
 
-  0
+  if has_doubts { 1 } else { 0 }
 }
 
 fn main() -> u8 {

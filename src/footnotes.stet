@@ -1,0 +1,30 @@
+// Recognizes footnotes, and the rule that's drawn above them.
+import ./page { Line }
+
+// Whether the line is three or more of the same stroke.
+pub fn is_rule(line: Line) -> Bool {
+  strokes = line.first().text.char_list()
+  line.words.size == 1
+    and strokes.size >= 3
+    and strokes[0] is '-' | '_' | '=' | '—' | '─'
+    and strokes.all(stroke => stroke == strokes[0])
+}
+
+// Paragraphs are numbered `1.` and `(1)` too, so those are only a footnote's mark below a rule.
+pub fn begins_with_mark(line: Line, is_below_rule: Bool) -> Bool {
+  word = line.first().text
+  if word.char_list()[0] is '*' | '†' | '‡' | '¹' | '²' | '³' | '⁴'..='⁹' { return true }
+  if is_number_between(word, "[", "]") { return true }
+  is_below_rule and (is_number_between(word, "(", ")") or is_number(word.trim_suffix(".")))
+}
+
+fn is_number_between(word: Str, open: Str, close: Str) -> Bool {
+  word.starts_with(open)
+    and word.ends_with(close)
+    and is_number(word.trim_prefix(open).trim_suffix(close))
+}
+
+// A year that happens to begin a line isn't a mark.
+fn is_number(text: Str) -> Bool {
+  1 <= text.size <= 3 and text.bytes.all(byte => byte.is_digit())
+}
