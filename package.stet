@@ -5,3 +5,5 @@ limits src/main.stet
   may read args
 
 foreign src/old_reader sandboxed
+
+foreign src/press sandboxed

@@ -1,1 +1,1 @@
-# files: legacy/column_reader.py
+# files: legacy/column_reader.py legacy/typesetter.py

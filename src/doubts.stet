@@ -11,6 +11,9 @@ pub table Reason  | explanation: Str {
   wrong_language  | "the word lists put most of this paragraph in the other language"
   no_gap          | "no gap was found, so this may be shared text or both columns run together"
   maybe_in_column | "this was read as shared text, but it may belong to a column"
+  no_pairs        | "the notice has no paired paragraphs"
+  set_differently | "the typesetter doesn't set this line as the notice has it"
+  other_bytes     | "the typesetter's bytes differ from the notice's, in a line ending or other blank space"
 }
 
 // `subject` is the text in question, and may be empty.

@@ -1,9 +1,9 @@
 // columns NOTICE --english LIST --french LIST
 import cli
+import glue
 import io
 import system
-import ./layout
-import ./page
+import ./recovery
 import ./report
 import ./word_lists { WordLists }
 
@@ -28,24 +28,27 @@ fn read_text(path: Path?, name: Str) -> Text {
   bytes.into_text() else fail Failure { exit_code: 2, message: "{name} isn't UTF-8" }
 }
 
+fn python_failure(error: glue.LibraryError) -> Failure {
+  Failure { exit_code: 3, message: "the older Python code failed: {error.message}" }
+}
+
 fn run(options: Options) -> u8 {
+  claim if succeeds and result == 0 {
+    any recovery.recover(source, _) returned notice { notice.typeset == source }
+  }
+
   lists = WordLists.new(
     read_text(options.english.path(), "the English word list"),
     read_text(options.french.path(), "the French word list"),
   )
   source = read_text(options.notice.path(), "the notice")
-  var output = "", has_doubts = false
-  for block in layout.read(page.lines(source), lists) {
-    found = block.doubts(lists)
-    report.add_block(edit output, block, found)
-    if not found.is_empty() { has_doubts = true }
-  }
-
+  notice = recovery.recover(source, lists) catch e { fail python_failure(e) }
+  output = report.text(notice)
   io.with_stdout(add => add(output)) catch e {
     fail Failure { exit_code: 3, message: "the output is incomplete: {e.text()}" }
   }
 
-  if has_doubts { 1 } else { 0 }
+  if notice.is_accepted() { 0 } else { 1 }
 }
 
 fn main() -> u8 {

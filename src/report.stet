@@ -2,10 +2,11 @@
 import printf
 import ./blocks { Block }
 import ./doubts { Doubt }
+import ./recovery { Recovery }
 
 const doubt_mark = "[?]"
 
-pub fn line_range(first: Int, last: Int) -> Text {
+fn line_range(first: Int, last: Int) -> Text {
   if first == last { "line {first}" } else { "lines {first}-{last}" }
 }
 
@@ -21,7 +22,7 @@ fn add_doubts(edit out: Text, found: [Doubt]) {
   }
 }
 
-pub fn add_block(edit out: Text, block: Block, found: [Doubt]) {
+fn add_block(edit out: Text, block: Block, found: [Doubt]) {
   add_line(edit out, "{block.kind().title} ({line_range(block.first_line(), block.last_line())})")
   match block.body {
     :pair(english, french) => {
@@ -33,4 +34,29 @@ pub fn add_block(edit out: Text, block: Block, found: [Doubt]) {
 
   add_doubts(edit out, found)
   out.add("\n")
+}
+
+fn verdict(notice: Recovery) -> Text {
+  round_trip = if notice.typeset == notice.source { "typesets" } else { "doesn't typeset" }
+  outcome = if notice.is_accepted() {
+    "Accepted"
+  } else {
+    notice.doubts.size.with_noun("doubt", "doubts")
+  }
+
+  "{outcome}. The notice {round_trip} back to the same bytes."
+}
+
+// Each doubt goes below the first block that reaches its line.
+pub fn text(notice: Recovery) -> Text {
+  var out = "", shown = 0
+  for block in notice.blocks {
+    end = notice.doubts.partition_point(doubt => doubt.line <= block.last_line())
+    add_block(edit out, block, notice.doubts[shown..end])
+    shown = end
+  }
+
+  add_doubts(edit out, notice.doubts[shown..])
+  add_line(edit out, verdict(notice))
+  out
 }

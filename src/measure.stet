@@ -1,0 +1,63 @@
+// Turns recovered blocks back into the typesetter's instructions.
+//
+// The typesetter gets the repaired text, the width of each column and where its lines begin. It
+// isn't told where lines end, apart from a soft hyphen in each repaired word. So it gives the same
+// lines only if the paragraph really was one piece of flowing text.
+import ./blocks { Block }
+import ./page { Line }
+import ./paragraph { Paragraph }
+import ./press { Column, Heading, Pair, Piece, Rule }
+
+const soft_hyphen = "\u{ad}"
+
+// `line_count` is that of the whole notice, which may end with blank lines.
+pub fn pieces(recovered: [Block], line_count: Int) -> List<Piece> {
+  var found = List<Piece>(), last_line = 0
+  for block in recovered {
+    found.push(:space(block.first_line() - last_line - 1))
+    found.push(piece(block))
+    last_line = block.last_line()
+  }
+
+  found.push(:space(line_count - last_line))
+  found
+}
+
+pub fn piece(block: Block) -> Piece {
+  match block.body {
+    :pair(english, french) => :pair(Pair { english: column(english), french: column(french) })
+    :shared(shared) if block.kind() == :heading => :heading(heading(shared))
+    :shared(shared) if block.kind() == :rule => :rule(rule(shared.lines[0]))
+    :shared(shared) => :column(column(shared))
+  }
+}
+
+fn heading(shared: Paragraph) -> Heading {
+  var page_width = 0
+  for line in shared.lines { page_width = max(page_width, line.start() + line.end()) }
+  Heading { text: shared.text(break_mark: soft_hyphen), page_width }
+}
+
+fn rule(line: Line) -> Rule {
+  strokes = line.first().text.char_list()
+  Rule { stroke: "{strokes[0]}", start: line.start(), length: strokes.size }
+}
+
+// Takes the narrowest widths that hold the lines. If any widths give these lines, those do.
+fn column(flowing: Paragraph) -> Column {
+  text = flowing.text(break_mark: soft_hyphen)
+  starts = flowing.lines.map(line => line.start())
+  widths = flowing.lines.map(width_needed)
+  first = widths.first() else return Column { text, starts, first_width: 0, width: 0 }
+
+  // The first line may be indented, or may hang out to the left.
+  indent = if starts.size > 1 { starts[0] - starts[1] } else { 0 }
+  width = max(first + min(indent, 0), widths[1..].max() else 0)
+  Column { text, starts, first_width: max(first, width - max(indent, 0)), width }
+}
+
+// A line that has nowhere to break is set whole in any column, so it says nothing of the width.
+fn width_needed(line: Line) -> Int {
+  can_break = line.words.size > 1 or line.first().text.trim_chars("-").contains("-")
+  if can_break { line.width() } else { 0 }
+}

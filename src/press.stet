@@ -1,0 +1,14 @@
+// The older Python typesetter. press.py answers the port from legacy/typesetter.py, which explains
+// these records.
+import glue
+
+pub data Column { text: Text, starts: List<Int>, first_width: Int, width: Int }
+pub data Pair { english: Column, french: Column }
+pub data Heading { text: Text, page_width: Int }
+pub data Rule { stroke: Text, start: Int, length: Int }
+
+pub type Piece = pair(Pair) | heading(Heading) | column(Column) | rule(Rule) | space(Int)
+
+pub port Press {
+  typeset(pieces: [Piece], line_end: Str) readonly -> Text fails glue.LibraryError
+}

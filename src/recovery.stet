@@ -1,0 +1,82 @@
+// Reads a notice and typesets it again. Nothing is proved about the typesetter, so its answer is
+// compared here, and the claims say that no Recovery can skip that.
+import ./blocks { Block }
+import ./doubts { Doubt }
+import ./layout
+import ./measure
+import ./page
+import ./press { Press }
+import ./word_lists { WordLists }
+
+// The doubts are in the order of their lines.
+pub type Recovery {
+  pub readonly source: Text,
+  pub readonly blocks: List<Block>,
+  pub readonly typeset: Text,
+  pub readonly doubts: List<Doubt>,
+}
+  claim if @doubts.is_empty() { @typeset == @source }
+
+pub fn Recovery.is_accepted(self) -> Bool { @doubts.is_empty() }
+
+pub fn recover(source: Str, lists: WordLists) -> Recovery {
+  claim if succeeds {
+    result.source == source
+      and result.blocks.flat_map(block => block.rows).map(row => row.line) == page.lines(source)
+  }
+
+  // What's compared is the typesetter's own answer, for the very blocks that are reported.
+  claim if succeeds {
+    any Press.typeset(pieces, _) returned answer {
+      answer == result.typeset and pieces == measure.pieces(result.blocks, source.lines().size)
+    }
+  }
+
+  recovered = layout.read(page.lines(source), lists)
+  typeset = Press.typeset(measure.pieces(recovered, source.lines().size), line_end(source))
+  var found = recovered.flat_map(block => block.doubts(lists))
+  if not recovered.any(block => block.kind() == :pair) {
+    found.push(Doubt { line: 1, reason: :no_pairs })
+  }
+
+  if typeset != source { found += locate_differences(source, typeset, recovered) }
+  found.sort_by_int(doubt => doubt.line)
+  Recovery { source, blocks: recovered, typeset, doubts: found }
+}
+
+fn line_end(source: Str) -> Str {
+  if source.cut('\n').0.ends_with("\r") { "\r\n" } else { "\n" }
+}
+
+// Sets each block alone, since one that comes out longer would shift all the later ones.
+fn locate_differences(source: Str, typeset: Str, recovered: [Block]) -> List<Doubt> {
+  claim if succeeds { not result.is_empty() }
+
+  source_lines = source.lines()
+  var found = List<Doubt>()
+  for block in recovered {
+    original = source_lines[block.first_line() - 1..block.last_line()]
+    again = Press.typeset([measure.piece(block)], "\n")
+    if first_difference(original, again.lines()) is some(index) {
+      line = min(block.first_line() + index, block.last_line())
+      found.push(Doubt { line, reason: :set_differently })
+    }
+  }
+
+  if found.is_empty() {
+    index = first_difference(source.split('\n').list(), typeset.split('\n').list())
+      else panic("texts that differ have a line that differs")
+    found.push(Doubt { line: min(index + 1, max(source_lines.size, 1)), reason: :other_bytes })
+  }
+
+  found
+}
+
+// Where one list ends early, that counts as a difference.
+fn first_difference(these: [Str], those: [Str]) -> Int? {
+  for index in 0..max(these.size, those.size) {
+    if these.get(index) != those.get(index) { return index }
+  }
+
+  none
+}

@@ -1,0 +1,62 @@
+import ./samples
+
+const clean_notice = """
+
+                        NOTICE / AVIS
+
+      The road is closed to       La route est fermée au
+    the public. See the by-    public. Voir l'arrêté du
+    law.                      gouvernement.
+
+
+    1. The govern-  1. Le gouvernement doit payer le tra-
+       ment.           versier.
+    ___
+    * Act 12 / Loi 12
+
+  """
+
+fn doubts_in(source: Str) -> List<Text> {
+  recover(source, samples.lists()).doubts.map(doubt => "{doubt.line} {doubt.reason.name}")
+}
+
+test "a clean notice is accepted, and comes back the same" {
+  source = clean_notice.replace("\n", each("\n", "\r\n"))
+  recovery = recover(source, samples.lists())
+  expect recovery.doubts == [] and recovery.typeset == source
+}
+
+test "spacing that the paragraphs don't keep is a doubt" {
+  expect doubts_in(clean_notice.replace("Act 12", "Act  12")) == ["12 set_differently"]
+  expect doubts_in("Yes\t\tOui\n") == ["1 set_differently"]
+  expect doubts_in("Yes    Oui \n") == ["1 set_differently"]
+}
+
+test "a line that stops short may hide the end of a paragraph" {
+  source = """
+    The road is closed to all.    La route est fermée.
+
+    Notice                        Avis
+    The ferry is open to all.     Le traversier est public.
+
+    Yes                           Oui
+
+    """
+  expect doubts_in(source) == ["3 set_differently"]
+}
+
+test "bytes outside the paragraphs count too" {
+  expect doubts_in("Yes    Oui") == ["1 other_bytes"]
+  expect doubts_in("\u{feff}Yes    Oui\n") == ["1 other_bytes"]
+  expect doubts_in("Yes    Oui\n \nYes    Oui\n") == ["2 other_bytes"]
+  expect doubts_in("Yes    Oui\n\nYes    Oui\r\n") == ["3 other_bytes"]
+}
+
+test "a notice with no pairs isn't accepted" {
+  expect doubts_in(each("", "\n", "---\n")) == ["1 no_pairs"]
+}
+
+test "a typesetter that goes wrong can't get a notice accepted" {
+  Press.typeset.answer_next("Oui    Yes\n")
+  expect not recover("Yes    Oui\n", samples.lists()).is_accepted()
+}
