@@ -3,6 +3,8 @@ import cli
 import glue
 import io
 import system
+import ./comparison
+import ./old_reader { OldReader }
 import ./recovery
 import ./report
 import ./word_lists { WordLists }
@@ -43,7 +45,8 @@ fn run(options: Options) -> u8 {
   )
   source = read_text(options.notice.path(), "the notice")
   notice = recovery.recover(source, lists) catch e { fail python_failure(e) }
-  output = report.text(notice)
+  old_pairs = OldReader.read(source) catch e { fail python_failure(e) }
+  output = report.text(notice, comparison.differences(old_pairs, notice.blocks))
   io.with_stdout(add => add(output)) catch e {
     fail Failure { exit_code: 3, message: "the output is incomplete: {e.text()}" }
   }

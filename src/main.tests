@@ -22,6 +22,9 @@ test "doubts are marked in the text, and explained below it" with scenarios {
       FR  Le ministre doit payer.
       [?] line 1: "re-/cover": the word lists have it both with and without the hyphen, so that was kept
 
+    Old reader: 1 difference
+      lines 1-2, English: it has "recover" for "re-cover"
+
     1 doubt. The notice typesets back to the same bytes.
 
     """

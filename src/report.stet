@@ -1,6 +1,7 @@
 // Writes the recovered paragraphs for an editor to read.
 import printf
 import ./blocks { Block }
+import ./comparison { Difference }
 import ./doubts { Doubt }
 import ./recovery { Recovery }
 
@@ -36,6 +37,19 @@ fn add_block(edit out: Text, block: Block, found: [Doubt]) {
   out.add("\n")
 }
 
+fn describe(difference: Difference) -> Text {
+  lines = line_range(difference.first_line, difference.last_line)
+  match difference.change {
+    :reworded(wording) => "{lines}, {wording.language.title}: it has {quoted(wording.old_words)} for {quoted(wording.new_words)}"
+    :regrouped(english, french) =>
+      "{lines}: it makes one pair, of {quoted(english)} and {quoted(french)}"
+  }
+}
+
+fn quoted(words: Str) -> Text {
+  if words.is_empty() { "nothing" } else { "\"{words}\"" }
+}
+
 fn verdict(notice: Recovery) -> Text {
   round_trip = if notice.typeset == notice.source { "typesets" } else { "doesn't typeset" }
   outcome = if notice.is_accepted() {
@@ -48,7 +62,7 @@ fn verdict(notice: Recovery) -> Text {
 }
 
 // Each doubt goes below the first block that reaches its line.
-pub fn text(notice: Recovery) -> Text {
+pub fn text(notice: Recovery, differences: [Difference]) -> Text {
   var out = "", shown = 0
   for block in notice.blocks {
     end = notice.doubts.partition_point(doubt => doubt.line <= block.last_line())
@@ -57,6 +71,9 @@ pub fn text(notice: Recovery) -> Text {
   }
 
   add_doubts(edit out, notice.doubts[shown..])
+  add_line(edit out, "Old reader: {differences.size.with_noun("difference", "differences")}")
+  for difference in differences { add_line(edit out, "  {describe(difference)}") }
+  out.add("\n")
   add_line(edit out, verdict(notice))
   out
 }

@@ -1,7 +1,10 @@
 // The supplied word lists, and what they say about a word as it's printed.
 import unicode
 
-pub type Language = english | french
+pub table Language | title: Str {
+  english          | "English"
+  french           | "French"
+}
 
 // Whose text something is. Headings and footnotes are shared, so both lists apply to them.
 pub type Side = english | french | shared
