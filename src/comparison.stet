@@ -6,8 +6,10 @@ import ./word_lists { Language }
 
 pub data Wording { language: Language, old_words: Text, new_words: Text }
 
+pub data OldTexts { english: Text, french: Text }
+
 // A pair of the old reader's is `regrouped` if its lines aren't just one pair in the new reading.
-pub type Change = reworded(Wording) | regrouped(english: Text, french: Text)
+pub type Change = reworded(Wording) | regrouped(OldTexts)
 
 pub data Difference { first_line: Int, last_line: Int, change: Change }
 
@@ -23,7 +25,10 @@ pub fn differences(old_pairs: [OldPair], recovered: [Block]) -> List<Difference>
         + wordings(:french, pair.french, french.text())
       for wording in changed { found.push(difference(pair, :reworded(wording))) }
     } else {
-      found.push(difference(pair, :regrouped(pair.english, pair.french)))
+      found.push(difference(pair, :regrouped(OldTexts {
+        english: pair.english,
+        french: pair.french,
+      })))
     }
   }
 

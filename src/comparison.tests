@@ -27,5 +27,6 @@ test "words that cross in the old reader are listed on both sides" {
 }
 
 test "shared text that the old reader cuts is listed whole" {
-  expect changes("    NOTICE / AVIS\n\nThe road     La route\n") == [:regrouped("NOTICE /", "AVIS")]
+  expect changes("    NOTICE / AVIS\n\nThe road     La route\n")
+    == [:regrouped(OldTexts { english: "NOTICE /", french: "AVIS" })]
 }

@@ -1,11 +1,12 @@
-// columns NOTICE --english LIST --french LIST
+// columns NOTICE --english LIST --french LIST [--format text|json|columns]
 import cli
 import glue
 import io
 import system
-import ./comparison
+import ./comparison { Difference }
+import ./export
 import ./old_reader { OldReader }
-import ./recovery
+import ./recovery { Recovery }
 import ./report
 import ./word_lists { WordLists }
 
@@ -14,10 +15,16 @@ data Options {
   notice: cli.FileOrDash,  // the notice, or - for standard input
   english: cli.File,       // English words, one on each line
   french: cli.File,        // French words, one on each line
+  format: Format = :text,  // a report, the same as JSON, or the notice typeset again
 }
 
+type Format = text | json | columns
+
 Options is cli.Cli {
-  notice as "NOTICE", english as "-e --english LIST", french as "-f --french LIST"
+  notice as "NOTICE",
+  english as "-e --english LIST",
+  french as "-f --french LIST",
+  format as "--format"
 }
 
 type Failure { exit_code: u8, message: Text }
@@ -34,6 +41,11 @@ fn python_failure(error: glue.LibraryError) -> Failure {
   Failure { exit_code: 3, message: "the older Python code failed: {error.message}" }
 }
 
+fn compare_with_old(notice: Recovery) -> List<Difference> {
+  old_pairs = OldReader.read(notice.source) catch e { fail python_failure(e) }
+  comparison.differences(old_pairs, notice.blocks)
+}
+
 fn run(options: Options) -> u8 {
   claim if succeeds and result == 0 {
     any recovery.recover(source, _) returned notice { notice.typeset == source }
@@ -45,8 +57,12 @@ fn run(options: Options) -> u8 {
   )
   source = read_text(options.notice.path(), "the notice")
   notice = recovery.recover(source, lists) catch e { fail python_failure(e) }
-  old_pairs = OldReader.read(source) catch e { fail python_failure(e) }
-  output = report.text(notice, comparison.differences(old_pairs, notice.blocks))
+  output = match options.format {
+    :text => report.text(notice, compare_with_old(notice))
+    :json => export.json_text(notice, compare_with_old(notice))
+    :columns => notice.typeset
+  }
+
   io.with_stdout(add => add(output)) catch e {
     fail Failure { exit_code: 3, message: "the output is incomplete: {e.text()}" }
   }

@@ -52,3 +52,29 @@ test "input that can't be read is refused" with scenarios {
     expect run_command("- -e en").exit_code == 2
   })
 }
+
+test "JSON has the plain text, with the doubts beside it" with scenarios {
+  expected = [
+    `{"accepted":false,"typesets_back":true,"blocks":[{"kind":"pair","first_line":1,"last_line":2,`,
+    `"english":"The minister must re-cover the fee.","french":"Le ministre doit payer."},`,
+    `{"kind":"footnote","first_line":4,"last_line":4,"text":"* Act"}],`,
+    `"doubts":[{"line":1,"reason":"both_spellings","message":"\"re-/cover\": the word lists have `,
+    `it both with and without the hyphen, so that was kept"}],`,
+    `"old_reader":[{"first_line":1,"last_line":2,"change":{"reworded":{"language":"english",`,
+    `"old_words":"recover","new_words":"re-cover"}}},`,
+    `{"first_line":4,"last_line":4,"change":{"regrouped":{"english":"* Act","french":""}}}]}`,
+  ]
+  with_tool(() => {
+    expect run_command("- -e en -f fr --format json", input: "{doubtful_notice}\n* Act\n")
+      == CommandResult { exit_code: 1, stdout: expected.join("") + "\n" }
+  })
+}
+
+test "the columns that are printed are the typesetter's, not the notice's" with scenarios {
+  with_tool(() => {
+    expect run_command("- -e en -f fr --format columns", input: "Yes     Oui\n")
+      == CommandResult { stdout: "Yes     Oui\n" }
+    expect run_command("- -e en -f fr --format columns", input: "Yes\tOui\n")
+      == CommandResult { exit_code: 1, stdout: "Yes     Oui\n" }
+  })
+}

@@ -41,8 +41,8 @@ fn describe(difference: Difference) -> Text {
   lines = line_range(difference.first_line, difference.last_line)
   match difference.change {
     :reworded(wording) => "{lines}, {wording.language.title}: it has {quoted(wording.old_words)} for {quoted(wording.new_words)}"
-    :regrouped(english, french) =>
-      "{lines}: it makes one pair, of {quoted(english)} and {quoted(french)}"
+    :regrouped(pair) =>
+      "{lines}: it makes one pair, of {quoted(pair.english)} and {quoted(pair.french)}"
   }
 }
 
