@@ -1,3 +1,5 @@
+import random
+import ./made_notices
 import ./samples
 
 const clean_notice = """
@@ -59,4 +61,28 @@ test "a notice with no pairs isn't accepted" {
 test "a typesetter that goes wrong can't get a notice accepted" {
   Press.typeset.answer_next("Oui    Yes\n")
   expect not recover("Yes    Oui\n", samples.lists()).is_accepted()
+}
+
+fn reading_of(recovery: Recovery) -> List<Text> {
+  recovery.blocks.map(block => match block.body {
+    :pair(english, french) => "{english.text()} | {french.text()}"
+    :shared(shared) => "{block.kind().name}: {shared.text()}"
+  })
+}
+
+test "typeset notices are read exactly or doubted, and nearly all are accepted" {
+  set_time_limit(120s)
+  lists = made_notices.full_lists()
+  var accepted = 0
+  for seed in 0..300 {
+    var rng = random.new(u64(seed))
+    made = made_notices.make(edit rng)
+    recovery = recover(made.source, lists)
+    if recovery.is_accepted() {
+      expect reading_of(recovery) == made.reading
+      accepted += 1
+    }
+  }
+
+  expect accepted >= 295
 }

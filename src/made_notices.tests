@@ -1,0 +1,109 @@
+// Makes notices whose right reading is known, by giving random paragraphs to the typesetter.
+import random { Rng }
+import ./press { Column, Heading, Pair, Piece, Press, Rule }
+import ./word_lists { WordLists }
+
+// `~` is where the typesetter may break a word. The languages have no word in common.
+const english = """
+  a the of to is and shall must road by-law gov~ern~ment min~is~ter reg~u~la~tion no~tice
+  lieutenant-gov~er~nor min~is~ter's high~way be~fore part-time au~thor~i~ties
+  """
+
+const french = """
+  à le la de et doit sont route sous-sol gou~ver~ne~ment mi~nis~tre rè~gle~ment l'ar~rê~té
+  lieutenant-gou~ver~neur au~jour~d'hui vis-à-vis é~té au~to~ri~tés
+  """
+
+pub fn full_lists() -> WordLists {
+  WordLists.new(
+    english.replace("~", "").replace(" ", "\n"),
+    french.replace("~", "").replace(" ", "\n"),
+  )
+}
+
+// `reading` has a line for each block, in the words that the compositor was given.
+pub data MadeNotice { source: Text, reading: List<Text> }
+
+fn between(edit rng: Rng, low: Int, high: Int) -> Int { low + rng.below(high - low + 1) }
+
+fn sentences(edit rng: Rng, vocabulary: Str, count: Int) -> Text {
+  words = vocabulary.words().list()
+  var chosen = List<Text>()
+  for index in 0..count {
+    stop = if index == count - 1 or rng.below(8) == 0 { "." } else { "" }
+    chosen.push("{words[rng.below(words.size)]}{stop}")
+  }
+
+  chosen.join(" ").replace("~", "\u{ad}")
+}
+
+fn plain(text: Str) -> Text { text.replace("\u{ad}", "") }
+
+// The gap differs from pair to pair, and in some it wanders by a cell on each line.
+fn pair(edit rng: Rng, page_width: Int) -> Pair {
+  width = page_width / 2 + between(edit rng, -8, 4)
+  indent = [0, 0, 4, -4][rng.below(4)]
+  first = max(indent, 0)
+  rest = max(-indent, 0)
+  start = width + between(edit rng, 2, 5)
+  var starts: List<Int> = [start + first, start + rest], wander = start
+  if rng.below(2) == 0 {
+    for _ in 0..20 {
+      wander = max(wander + between(edit rng, -1, 1), width + 2)
+      starts.push(wander + rest)
+    }
+  }
+
+  english_count = between(edit rng, 1, 30)
+  french_count = max(english_count + between(edit rng, -6, 10), 1)
+  Pair {
+    english: Column {
+      text: sentences(edit rng, english, english_count),
+      starts: [first, rest],
+      first_width: width - first,
+      width: width - rest,
+    },
+    french: Column {
+      text: sentences(edit rng, french, french_count),
+      starts,
+      first_width: page_width - start - first,
+      width: page_width - start - rest,
+    },
+  }
+}
+
+fn bilingual(edit rng: Rng, count: Int) -> Text {
+  "{sentences(edit rng, english, count)} / {sentences(edit rng, french, count)}"
+}
+
+pub fn make(edit rng: Rng) -> MadeNotice {
+  page_width = between(edit rng, 72, 100)
+  var pieces = List<Piece>(), reading = List<Text>()
+  for _ in 0..between(edit rng, 3, 6) {
+    if rng.below(3) == 0 {
+      text = bilingual(edit rng, between(edit rng, 1, 2))
+      pieces += [:heading(Heading { text, page_width }), :space(rng.below(2))]
+      reading.push("heading: {plain(text)}")
+    }
+
+    made = pair(edit rng, page_width)
+    reading.push("{plain(made.english.text)} | {plain(made.french.text)}")
+    pieces += [:pair(made), :space(between(edit rng, 1, 2))]
+  }
+
+  pieces.push(:rule(Rule { stroke: "-", start: 0, length: 10 }))
+  reading.push("rule: ----------")
+  for number in 1..=between(edit rng, 0, 2) {
+    text = "{number} {bilingual(edit rng, between(edit rng, 1, 12))}"
+    pieces.push(:column(Column {
+      text,
+      starts: [0, 2],
+      first_width: page_width,
+      width: page_width - 2,
+    }))
+
+    reading.push("footnote: {plain(text)}")
+  }
+
+  MadeNotice { source: Press.typeset(pieces, "\n"), reading }
+}
