@@ -1,7 +1,7 @@
 // Decides where the English ends and the French begins, on one line.
 //
 // Spacing decides whenever it's plain, so a French name in the English column stays there. The
-// word lists are only asked about the other lines.
+// word lists can put such a cut in doubt, but they only choose the cut on other lines.
 import ./page { Line, min_gap }
 import ./word_lists { Language, WordLists }
 
@@ -40,7 +40,9 @@ pub fn Guide.is_overrun_by(self, line: Line) -> Bool {
 }
 
 pub fn choose(line: Line, guide: Guide, lists: WordLists) -> Cut {
-  if plain_cut(line, guide) is some(at) { return Cut { at, is_certain: true } }
+  if plain_cut(line, guide) is some(at) {
+    return Cut { at, is_certain: not lists_object(line, at, lists) }
+  }
 
   languages = line.words.map(word => lists.language_of(word.text))
   misplaced = misplaced_counts(languages)
@@ -87,6 +89,16 @@ fn plain_side(line: Line, guide: Guide) -> Size? {
   } else {
     if outdent <= max_indent and line.end() > guide.french_start { 0 } else { none }
   }
+}
+
+// A line that seems to be in one column may have lost its gap, and a narrow gap may only be the
+// space after a sentence. A word of the wrong language is the one sign of either.
+fn lists_object(line: Line, at: Size, lists: WordLists) -> Bool {
+  if at == 0 { return lists.finds(:english, line.words) }
+  if at == line.words.size { return lists.finds(:french, line.words) }
+  line.gap_before(at) == min_gap
+    and (lists.finds(:french, line.words[at - 1..at])
+      or lists.finds(:english, line.words[at..at + 1]))
 }
 
 // For each possible cut, counts the words that it would put in the other language's column.

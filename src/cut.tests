@@ -18,8 +18,13 @@ test "plain spacing needs no list" {
 }
 
 test "a name in the other language stays in its column" {
-  expect shown("the Société des routes  the road") == "the Société des routes | the road"
-  expect shown("Société des routes") == "Société des routes |"
+  expect shown("the Société des routes   the road") == "the Société des routes | the road"
+  expect shown("the Société des routes  the road") == "the Société des routes ? the road"
+  expect shown("Société des routes") == "Société des routes ?"
+}
+
+test "a short line that has lost its gap is in doubt" {
+  expect shown("road. route.") == "road. route. ?"
 }
 
 test "an overlong word is English, wherever it ends" {

@@ -1,13 +1,13 @@
 // Works out what each line of a notice is, and where its paragraphs begin.
 import unicode
 import ./blocks { Block, Placement, Row }
-import ./cut { Cut, max_indent }
+import ./cut { Cut, max_drift, max_indent }
 import ./footnotes
 import ./gap
 import ./hyphens
 import ./page { Line }
 import ./sheet { Sheet }
-import ./word_lists { Language, WordLists }
+import ./word_lists { WordLists }
 
 pub fn read(lines: [Line], lists: WordLists) -> List<Block> {
   claim result.flat_map(block => block.rows).map(row => row.line) == lines
@@ -86,37 +86,39 @@ fn mark_headings(
   edit placements: [Placement],
 ) {
   centred = measured.centred_lines(lines)
-  var french_above: Int? = none
   for index, line in lines {
-    fits_french_column = cuts[index] == Cut { at: 0, is_certain: true }
+    if not centred[index] { continue }
     follows_heading = index > 0 and placements[index - 1].kind == :heading
     follows_text = index > 0 and not follows_heading
-    continues_text =
-      follows_text and (french_above == line.start() or not ends_sentence(lines[index - 1]))
-    french_above = line.words.get(cuts[index].at)?.start
-    if not centred[index] { continue }
-
-    if continues_text {
-      if fits_french_column and has_word_in(line, :english, lists) {
-        placements[index].doubt = :uncertain_cut
-      }
-
+    if follows_text and continues_column(lines[index - 1], cuts[index - 1], line, lists) {
       continue
     }
 
-    is_french = has_word_in(line, :french, lists) and not has_word_in(line, :english, lists)
-    may_be_french = fits_french_column and (follows_text or (index == 0 and is_french))
+    fits_french_column = cuts[index].at == 0
+      and (cuts[index].is_certain or line.start() >= measured.french_start - max_indent)
+    may_be_french = fits_french_column and (follows_text or (index == 0 and is_french(line, lists)))
+
+    // A paragraph's indented first line looks the same, if it has lost its gap.
+    may_be_first_line =
+      line.start() <= measured.margin + max_indent and centred.get(index + 1) == false
     placements[index] = Placement {
       ..placements[index],
       kind: :heading,
       begins_block: not (follows_heading and heading_runs_on(lines[index - 1], line)),
-      doubt: if may_be_french { :maybe_in_column } else { none },
+      doubt: if may_be_french or may_be_first_line { :maybe_in_column } else { none },
     }
   }
 }
 
-fn has_word_in(line: Line, language: Language, lists: WordLists) -> Bool {
-  line.words.any(word => lists.language_of(word.text) == language)
+// Whether a line is only centred by chance, and goes on from the one above.
+fn continues_column(above: Line, above_cut: Cut, line: Line, lists: WordLists) -> Bool {
+  if not ends_sentence(above) { return true }
+  shift = (line.start() - (above.words.get(above_cut.at) else return false).start).abs()
+  shift == 0 or (shift <= max_drift and is_french(line, lists))
+}
+
+fn is_french(line: Line, lists: WordLists) -> Bool {
+  lists.finds(:french, line.words) and not lists.finds(:english, line.words)
 }
 
 // A heading goes on to the next line only if it had no room left for that line's first word.
@@ -144,7 +146,7 @@ fn mark_footnotes(
   for index in top..lines.size {
     // A short line right below a pair could be the last item of a list in the English column. A
     // gap inside a note could be the one between the columns.
-    may_be_in_column = (index == top and top > 0 and cuts[index].is_certain)
+    may_be_in_column = (index == top and top > 0 and not cuts[index].has_both_sides(lines[index]))
       or (cuts[index].at > 1 and cuts[index].is_at_gap(lines[index]))
     placements[index] = Placement {
       ..placements[index],

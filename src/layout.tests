@@ -166,3 +166,9 @@ test "a footnote that happens to be centred is still a footnote" {
   note = centred("* See the Act and the by-law / Voir la Loi et l'arrêté")
   expect outline("{wide_pair}\n\n{note}") == [wide_pair_read, "footnote: {note.trim()}"]
 }
+
+test "an indented first line that has lost its gap isn't taken for a heading silently" {
+  first = "    The ferry is now open to all. Le traversier est ouvert."
+  long_pair = "the road is closed to all.    la route est fermée au public xx."
+  expect outline("{first}\n{long_pair}").has("? 1 maybe_in_column")
+}

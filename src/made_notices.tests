@@ -107,3 +107,13 @@ pub fn make(edit rng: Rng) -> MadeNotice {
 
   MadeNotice { source: Press.typeset(pieces, "\n"), reading }
 }
+
+// Closes up the gap on one line to a single space, as a bad conversion would.
+pub fn with_gap_closed(edit rng: Rng, source: Str) -> Text {
+  var lines = source.lines().map(line => "{line}")
+  divided = source.lines().filter(line => line.trim().contains("  "))
+  chosen = divided[rng.below(divided.size)]
+  at = source.lines().find(chosen) else panic("it's one of the lines")
+  lines[at] = " ".repeat(chosen.size - chosen.trim_start().size) + chosen.words().list().join(" ")
+  lines.join("\n") + "\n"
+}

@@ -86,3 +86,13 @@ test "typeset notices are read exactly or doubted, and nearly all are accepted" 
 
   expect accepted >= 295
 }
+
+test "a line that has lost its gap is never accepted" {
+  set_time_limit(120s)
+  lists = made_notices.full_lists()
+  for seed in 0..300 {
+    var rng = random.new(u64(seed))
+    source = made_notices.with_gap_closed(edit rng, made_notices.make(edit rng).source)
+    expect not recover(source, lists).is_accepted()
+  }
+}

@@ -1,5 +1,6 @@
 // The supplied word lists, and what they say about a word as it's printed.
 import unicode
+import ./page { Word }
 
 pub table Language | title: Str {
   english          | "English"
@@ -74,4 +75,9 @@ pub fn WordLists.language_of(self, printed: Str) -> Language? {
     (false, true) => :french
     else => none
   }
+}
+
+// Whether any of the words is in this language's list alone.
+pub fn WordLists.finds(self, language: Language, words: [Word]) -> Bool {
+  words.any(word => @language_of(word.text) == language)
 }
