@@ -42,19 +42,20 @@ def wrap(text, first_width, width):
 
 def fill(pieces, start, width):
     """Returns the line that begins with pieces[start], and the index of the piece after it."""
-    best = None
-    line = ""
+    end = start + 1
+    used = 0
     for at in range(start, len(pieces)):
         piece, mark = pieces[at]
-        line += piece
-        ended = line + "-" if mark == SOFT_HYPHEN else line
-        if best is None or width_of(ended) <= width:
-            best = (ended, at + 1)
-        if width_of(line) > width:
+        used += width_of(piece)
+        if used > width:
             break
+        if mark != SOFT_HYPHEN or used < width:
+            end = at + 1
         if mark.startswith(" "):
-            line += " "
-    return best
+            used += 1
+
+    line = "".join(piece + " " * mark.startswith(" ") for piece, mark in pieces[start:end])
+    return (line + "-" if pieces[end - 1][1] == SOFT_HYPHEN else line.rstrip(" ")), end
 
 
 @dataclass
