@@ -126,8 +126,8 @@ fn heading_runs_on(above: Line, below: Line) -> Bool {
   hyphens.ends_in_hyphen(above) or below.first().end - below.first().start >= 2 * above.start()
 }
 
-// Footnotes go from the first mark to the end of the run, below any line that's in two columns.
-// So notes that have English beside French are read as pairs.
+// A footnote goes from its mark to the next one, or to a line that's plainly in two columns. So
+// notes that have English beside French are read as pairs.
 fn mark_footnotes(
   lines: [Line],
   cuts: [Cut],
@@ -135,26 +135,38 @@ fn mark_footnotes(
   is_below_rule: Bool,
   edit placements: [Placement],
 ) {
-  var top = lines.size
-  for index in reverse 0..lines.size {
-    chosen = cuts[index]
-    if chosen.is_certain and chosen.has_both_sides(lines[index]) { break }
-    is_at_margin = lines[index].start() <= measured.margin + max_indent
-    if is_at_margin and footnotes.begins_with_mark(lines[index], is_below_rule) { top = index }
-  }
+  divided = List.filled_by(
+    lines.size,
+    index => cuts[index].is_certain and cuts[index].has_both_sides(lines[index]),
+  )
+  last_divided = divided.find_last_where(is_divided => is_divided)
+  var note_start: Int? = none
+  for index, line in lines {
+    if divided[index] {
+      note_start = none
+      continue
+    }
 
-  for index in top..lines.size {
+    chosen = cuts[index]
+    is_above_columns = last_divided is some(last) and index < last
+    begins_note = footnotes.begins_with_mark(line, is_below_rule)
+      and line.start() <= (note_start else (measured.margin + max_indent))
+      and (not is_above_columns or (is_below_rule and not chosen.is_certain))
+    if note_start is none and not begins_note { continue }
+
     // A short line right below a pair could be the last item of a list in the English column. A
     // gap inside a note could be the one between the columns.
-    may_be_in_column = (index == top and top > 0 and not cuts[index].has_both_sides(lines[index]))
-      or (cuts[index].at > 1 and cuts[index].is_at_gap(lines[index]))
+    may_be_in_column = (note_start is none and index > 0 and not chosen.has_both_sides(line))
+      or (chosen.at > 1 and chosen.is_at_gap(line))
+      or (begins_note and is_above_columns)
     placements[index] = Placement {
       ..placements[index],
       kind: :footnote,
-      begins_block: footnotes.begins_with_mark(lines[index], is_below_rule)
-        and (index == top or lines[index].start() <= lines[top].start()),
+      begins_block: begins_note,
       doubt: if may_be_in_column { :maybe_in_column } else { none },
     }
+
+    if note_start is none { note_start = line.start() }
   }
 }
 

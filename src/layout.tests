@@ -172,3 +172,10 @@ test "an indented first line that has lost its gap isn't taken for a heading sil
   long_pair = "the road is closed to all.    la route est fermée au public xx."
   expect outline("{first}\n{long_pair}").has("? 1 maybe_in_column")
 }
+
+test "a shared footnote above one in two columns isn't cut" {
+  note = "1 R.S.N.B. 1973, c. H-5 / L.R.N.-B. 1973, ch. H-5."
+  found = outline("{wide_pair}\n---\n{note}\n2 See the Act.                2 Voir la Loi.")
+  expect found[2..]
+    == ["footnote: {note}", "? 3 maybe_in_column", "2 See the Act. | 2 Voir la Loi."]
+}
