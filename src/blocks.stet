@@ -51,10 +51,20 @@ pub type Block { pub readonly rows: List<Row>, pub readonly body: Body }
   // Text in columns never ends up in shared text, nor the other way around.
   claim every row in @rows { (row.placement.kind == :pair) == (@body is :pair(_, _)) }
 
+// Each column answers to its own language's list, and shared text to both.
+pub spec fn Block.removes_only_listed_hyphens(self, lists: WordLists) -> Bool {
+  match @body {
+    :pair(english, french) => english.removes_only_listed_hyphens(:english, lists)
+      and french.removes_only_listed_hyphens(:french, lists)
+    :shared(paragraph) => paragraph.removes_only_listed_hyphens(:shared, lists)
+  }
+}
+
 fn Block.new(rows: [Row], lists: WordLists) -> Block {
   require not rows.is_empty()
   require rows.all(row => row.placement.kind == rows[0].placement.kind)
   claim result.rows == rows
+  claim result.removes_only_listed_hyphens(lists)
 
   if rows[0].placement.kind != :pair {
     return Block { rows, body: :shared(Paragraph.new(rows.map(row => row.line), :shared, lists)) }
@@ -76,6 +86,7 @@ fn is_boundary(above: Placement, below: Placement) -> Bool {
 // Divides the rows into blocks, with none lost, repeated or moved.
 pub fn assemble(rows: [Row], lists: WordLists) -> List<Block> {
   claim result.flat_map(block => block.rows) == rows
+  claim every block in result { block.removes_only_listed_hyphens(lists) }
 
   var blocks = List<Block>(), start = 0
   for index in 0..rows.size {

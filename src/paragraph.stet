@@ -14,13 +14,17 @@ spec fn only_joined_is_listed(above: Line, below: Line, side: Side, lists: WordL
     and not lists.has(word.hyphenated(), side)
 }
 
-pub fn Paragraph.new(lines: [Line], side: Side, lists: WordLists) -> Paragraph {
-  claim result.lines == lines
-  claim every index, joint in result.joints {
+pub spec fn Paragraph.removes_only_listed_hyphens(self, side: Side, lists: WordLists) -> Bool {
+  every index, joint in @joints {
     if joint is :hyphen_removed {
-      only_joined_is_listed(lines[index], lines[index + 1], side, lists)
+      only_joined_is_listed(@lines[index], @lines[index + 1], side, lists)
     }
   }
+}
+
+pub fn Paragraph.new(lines: [Line], side: Side, lists: WordLists) -> Paragraph {
+  claim result.lines == lines
+  claim result.removes_only_listed_hyphens(side, lists)
 
   var joints = List<Joint>()
   for index in 1..lines.size { joints.push(joint_after(lines, index - 1, side, lists)) }

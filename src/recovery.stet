@@ -25,6 +25,10 @@ pub fn recover(source: Str, lists: WordLists) -> Recovery {
       and result.blocks.flat_map(block => block.rows).map(row => row.line) == page.lines(source)
   }
 
+  claim if succeeds {
+    every block in result.blocks { block.removes_only_listed_hyphens(lists) }
+  }
+
   // What's compared is the typesetter's own answer, for the very blocks that are reported.
   claim if succeeds {
     any Press.typeset(pieces, _) returned answer {
