@@ -10,3 +10,19 @@
 2. Paired paragraphs keep their order, and no word is lost or repeated.
 3. A hyphen is removed only when the word lists support that reading alone.
 4. A notice that is accepted without doubts typesets back to the same bytes.
+
+## Other rules
+- A hyphen stays, with a doubt, if the lists have the word both ways or neither way, or if the word is broken more than once. So does one that ends a paragraph.
+- An unlisted hyphen before a digit, as in `2026-/2027`, stays with no doubt.
+- A compound is looked up whole, so `self-govern-/ment` needs `self-government` in the list.
+- Lookups ignore case, how an accent is encoded, the kind of apostrophe and `œ` against `oe`. They also ignore an English `'s` and a French elision such as `l'`. Accents count.
+- Plain spacing decides a cut, even against the lists. But a word of the other language is a doubt if it's on a line with one column, or beside a gap of only two spaces.
+- A cut at a single space is always a doubt. A paragraph with no gap to go by isn't cut, and is reported as unclear text.
+- A paragraph with no partner is a pair with one side empty, and a doubt. So later pairs don't slip.
+- A pair may begin with no blank line above it, if both columns have ended a sentence and one has stopped well short.
+- Columns that are out of step stay in one pair, with a doubt. So do columns that seem to be swapped.
+- Footnotes that are in two columns are reported as pairs.
+- A notice with no pair at all, even an empty one, has a doubt.
+- The typesetter keeps indents, the gap's place on each line, blank lines and CR LF. It fills every line, with single spaces. So double spaces, tabs, trailing spaces, a line that stops short, a byte-order mark or a missing last newline are read, but with a doubt.
+- Tab stops are every eight cells. A form feed takes no room, and a no-break space is part of its word.
+- The report replaces control characters. `--format columns` doesn't.
