@@ -96,3 +96,36 @@ test "a line that has lost its gap is never accepted" {
     expect not recover(source, lists).is_accepted()
   }
 }
+
+// Generated text rarely looks like a page, so it's built from these.
+table Fragment    | text: Str {
+  english         | "the"
+  french          | "arrêté"
+  broken          | "govern-"
+  ending          | "ment."
+  space           | " "
+  gap             | "            "
+  tab             | "\t"
+  line_end        | "\n"
+  carriage_return | "\r"
+  mark            | "*"
+  rule            | "---"
+  soft_hyphen     | "\u{ad}"
+  accent          | "\u{301}"
+  byte_order_mark | "\u{feff}"
+}
+
+test "any page is read, and only hyphens and spaces are taken out of it" (
+  fragments: List<Fragment>,
+) {
+  source = fragments.map(fragment => fragment.text).join("")
+  printed =
+    reading_of(recover(source, samples.lists())).map(text => text.cut_text(": ").1 else text)
+  expect visible_chars(printed.join("")) == visible_chars(source)
+}
+
+fn visible_chars(text: Str) -> List<Char> {
+  text.char_list()
+    .filter(char => not char.is_space() and char is not '|' | '-' | '\u{ad}' | '\u{feff}')
+    .sorted()
+}

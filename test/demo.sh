@@ -18,3 +18,10 @@ cmp "$demo/notice.txt" again
 
 read_demo --format json > reading.json
 python3 -m json.tool reading.json > /dev/null
+
+# Output that's lost is reported.
+if [ -w /dev/full ]; then
+  code=0
+  "$PROGRAM" "$demo/notice.txt" -e "$demo/english.txt" -f "$demo/french.txt" > /dev/full || code=$?
+  [ "$code" = 3 ]
+fi
