@@ -1,4 +1,6 @@
+import random
 import ./samples
+import ./typed_notices
 
 // Gives a line for each block, and one for each doubt.
 fn outline(source: Str) -> List<Text> {
@@ -178,4 +180,31 @@ test "a shared footnote above one in two columns isn't cut" {
   found = outline("{wide_pair}\n---\n{note}\n2 See the Act.                2 Voir la Loi.")
   expect found[2..]
     == ["footnote: {note}", "? 3 maybe_in_column", "2 See the Act. | 2 Voir la Loi."]
+}
+
+// Reads 300 typed notices. Each line has to be divided rightly, or else have its own doubt about
+// that. Returns the notices that have such a doubt.
+fn doubted_notices(lists: WordLists) -> List<Text> {
+  var doubted = List<Text>(), misread = List<Text>()
+  for seed in 0..300 {
+    var rng = random.new(u64(seed))
+    typed = typed_notices.make(edit rng)
+    for index, placement in place(page.lines(typed.source), lists) {
+      if placement.doubt is some(:uncertain_cut | :no_gap) {
+        _ = doubted.push_unique(typed.source)
+      } else if placement.kind != :pair or placement.english_count != typed.english_counts[index] {
+        _ = misread.push_unique(typed.source)
+      }
+    }
+  }
+
+  expect (misread.size, misread.first()) == (0, none)
+  doubted
+}
+
+fn no_lists() -> WordLists { WordLists.new("", "") }
+
+test "clauses are divided rightly and with no doubt, even without word lists" {
+  lists = if each(true, false) { typed_notices.full_lists() } else { no_lists() }
+  expect doubted_notices(lists) == []
 }

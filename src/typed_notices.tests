@@ -1,0 +1,93 @@
+// Makes notices as editors type them, with spacing that the typesetter never sets. Where each line
+// divides is known, so a reading can be checked whether or not it's accepted.
+import random { Rng }
+import ./word_lists { WordLists }
+
+// The lists share some of these words, and have none of the numbers or the broken ones.
+const english = """
+  a on of to is it the and may shall owner road fee. by-law council decision municipal public
+  section government publication. notice; minister's
+  """
+
+const french = """
+  a on à le la de du et est peut doit route droit. conseil décision municipal public l'article
+  gouvernement publication. avis; propriétaire
+  """
+
+const unlisted = " 30 97. (8) Moncton con-"
+
+pub fn full_lists() -> WordLists { WordLists.new(list_of(english), list_of(french)) }
+
+fn list_of(vocabulary: Str) -> Text {
+  vocabulary.words().map(word => word.trim_chars(ascii_set(".;"))).join("\n")
+}
+
+const labels: List<(Text, Text)> = [
+  ("1.", "1."), ("12.", "12."), ("(2)", "(2)"), ("3(1)", "3(1)"), ("(f)", "f)"), ("(a)", "a)"),
+  ("(iv)", "(iv)"), ("(b.1)", "b.1)"), ("4.2", "4.2"), ("5", "5"), ("•", "•"),
+]
+
+// `english_counts` has the number of English words on each line that isn't blank.
+pub data TypedNotice { source: Text, english_counts: List<Int> }
+
+fn between(edit rng: Rng, low: Int, high: Int) -> Int { low + rng.below(high - low + 1) }
+
+// `opening` is what the first line has before its words, and the others are indented by `hang`.
+type Column { opening: Text, hang: Int, width: Int }
+
+fn Column.lines(self, words: [Text]) -> List<Text> {
+  var lines = List<Text>(), start = 0
+  while start < words.size {
+    margin = if start == 0 { @opening } else { " ".repeat(@hang) }
+    room = @width - margin.char_count()
+    var end = start + 1
+    while end < words.size and words[start..end + 1].join(" ").char_count() <= room { end += 1 }
+    lines.push(margin + words[start..end].join(" "))
+    start = end
+  }
+
+  lines
+}
+
+fn sentence(edit rng: Rng, vocabulary: Str, count: Int, last: Str) -> List<Text> {
+  all = vocabulary + unlisted
+  words = all.words().list()
+  var chosen = List<Text>()
+  for _ in 1..count { chosen.push(words[rng.below(words.size)]) }
+  chosen.push(last)
+  chosen
+}
+
+fn clause_columns(edit rng: Rng, width: Int) -> (Column, Column) {
+  (english_label, french_label) = labels[rng.below(labels.size)]
+  text_start = english_label.char_count() + between(edit rng, 1, 3)
+  hang = if rng.below(4) == 0 { 0 } else { text_start }
+  (
+    Column { opening: english_label.pad_end(text_start), hang, width },
+    Column { opening: french_label.pad_end(text_start), hang, width },
+  )
+}
+
+pub fn make(edit rng: Rng) -> TypedNotice {
+  width = between(edit rng, 32, 44)
+  gap_moves = rng.below(3) == 0
+  var source = "", english_counts = List<Int>(), gap = between(edit rng, 2, 4)
+  for _ in 0..between(edit rng, 1, 4) {
+    if gap_moves { gap = between(edit rng, 2, 8) }
+    (english_column, french_column) = clause_columns(edit rng, width)
+    count = between(edit rng, 4, 24)
+    left = english_column.lines(sentence(edit rng, english, count, "road."))
+    french_count = count + between(edit rng, -2, 6)
+    right = french_column.lines(sentence(edit rng, french, french_count, "route."))
+    for index in 0..max(left.size, right.size) {
+      english_line = left.get(index) else ""
+      line = english_line.pad_end(width + gap) + (right.get(index) else "")
+      source.add("{line.trim_end()}\n")
+      english_counts.push(english_line.words().count())
+    }
+
+    source.add("\n")
+  }
+
+  TypedNotice { source, english_counts }
+}
