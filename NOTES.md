@@ -17,6 +17,7 @@
 - A compound is looked up whole, so `self-govern-/ment` needs `self-government` in the list.
 - Lookups ignore case, how an accent is encoded, the kind of apostrophe and `œ` against `oe`. They also ignore an English `'s` and a French elision such as `l'`. Accents count.
 - Plain spacing decides a cut, even against the lists. But a word of the other language is a doubt if it's on a line with one column, or beside a gap of only two spaces.
+- Paragraphs that both open with a clause label each keep their own, however much space follows it. A bullet counts as a label. The French label is the one that repeats the English numbering, as `f)` does `(f)`. One that differs has to follow the line's first gap, and both need two spaces after them.
 - A cut at a single space is always a doubt. A paragraph with no gap to go by isn't cut, and is reported as unclear text.
 - A paragraph with no partner is a pair with one side empty, and a doubt. So later pairs don't slip.
 - A pair may begin with no blank line above it, if both columns have ended a sentence and one has stopped well short.

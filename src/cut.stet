@@ -2,6 +2,7 @@
 //
 // Spacing decides whenever it's plain, so a French name in the English column stays there. The
 // word lists can put such a cut in doubt, but they only choose the cut on other lines.
+import ./labels
 import ./page { Line, min_gap }
 import ./word_lists { Language, WordLists }
 
@@ -40,6 +41,11 @@ pub fn Guide.is_overrun_by(self, line: Line) -> Bool {
 }
 
 pub fn choose(line: Line, guide: Guide, lists: WordLists) -> Cut {
+  if labels.find_french(line) is some(at)
+      and (line.words[at].start - guide.french_start).abs() <= max_indent {
+    return Cut { at, is_certain: true }
+  }
+
   if plain_cut(line, guide) is some(at) {
     return Cut { at, is_certain: not lists_object(line, at, lists) }
   }

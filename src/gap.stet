@@ -1,10 +1,13 @@
 // Follows the gap between the columns as it shifts from line to line.
 import ./cut { Cut, Guide, max_drift }
+import ./labels
 import ./page { Line, min_gap }
 import ./word_lists { WordLists }
 
-// Returns the cells at which text resumes after the line's widest gaps.
+// Returns the cell of the line's French label, or else those after its widest gaps.
 fn starts_after_gaps(line: Line) -> List<Int> {
+  if labels.find_french(line) is some(at) { return [line.words[at].start] }
+
   widest = max(line.widest_gap(), min_gap)
   var starts = List<Int>()
   for at in 1..line.words.size {

@@ -23,8 +23,17 @@ fn list_of(vocabulary: Str) -> Text {
 }
 
 const labels: List<(Text, Text)> = [
-  ("1.", "1."), ("12.", "12."), ("(2)", "(2)"), ("3(1)", "3(1)"), ("(f)", "f)"), ("(a)", "a)"),
-  ("(iv)", "(iv)"), ("(b.1)", "b.1)"), ("4.2", "4.2"), ("5", "5"), ("•", "•"),
+  ("1.", "1."),
+  ("12.", "12."),
+  ("(2)", "(2)"),
+  ("3(1)", "3(1)"),
+  ("(f)", "f)"),
+  ("(a)", "a)"),
+  ("(iv)", "(iv)"),
+  ("(b.1)", "b.1)"),
+  ("4.2", "4.2"),
+  ("5", "5"),
+  ("•", "•"),
 ]
 
 // `english_counts` has the number of English words on each line that isn't blank.

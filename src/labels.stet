@@ -1,0 +1,67 @@
+// Recognizes the labels that open clauses, such as `1.`, `3(1)`, `(f)`, `f)` and `(iv)`. The space
+// after one may be wider than the gap between the columns.
+import ./page { Line, min_gap }
+
+// A wider gap than this no longer ties a label to the text after it.
+const max_label_gap = 8
+
+const punctuation = ascii_set("().[]")
+
+// Returns what a label says, so that `(f)` and `f)` are equal, or none if the word isn't one. A
+// bullet counts as a label.
+fn numbering(word: Str) -> List<Str>? {
+  if word is "•" | "-" | "–" | "—" | "*" | "†" | "‡" { return [word] }
+  if not word[0].is_digit() and word.find_in(punctuation) is none { return none }
+  parts = word.trim_suffix("°").split_in(punctuation).filter(part => not part.is_empty())
+  if not parts.is_empty() and parts.all(is_numeral) { parts } else { none }
+}
+
+// As in `12`, `12A`, `f`, `ff` and `iv`.
+fn is_numeral(part: Str) -> Bool {
+  letters = part.trim_chars(ascii_set("0123456789")).lower_ascii()
+  letters.bytes.all(letter => letter is 'i' | 'v' | 'x')
+    or letters.bytes.all(letter => letter.is_letter() and letter == letters[0])
+}
+
+pub fn is_label(word: Str) -> Bool { numbering(word) is not none }
+
+// Returns the index of the first word from `from` on that isn't a label of the text after it.
+pub fn skip(line: Line, from: Size) -> Size {
+  var at = from
+  while at + 1 < line.words.size
+      and line.gap_before(at + 1) <= max_label_gap
+      and is_label(line.words[at].text) {
+    at += 1
+  }
+
+  at
+}
+
+// Returns the indexes of the words that follow a gap, apart from the one after the opening label.
+pub fn possible_cuts(line: Line) -> List<Size> {
+  var cuts = List<Size>()
+  for at in skip(line, 0) + 1..line.words.size {
+    if line.gap_before(at) >= min_gap { cuts.push(at) }
+  }
+
+  cuts
+}
+
+// Returns the index of the French label, if the line opens a clause in both languages. English
+// that ends in `section 4.` looks much the same, so the label has to be the only one that repeats
+// the English label, or else follow the first gap and be set off as the English one is.
+pub fn find_french(line: Line) -> Size? {
+  english = try numbering(line.first().text)
+  cuts = possible_cuts(line).filter(at => at + 1 < line.words.size)
+  repeats = cuts.filter(
+    at => numbering(line.words[at].text) == english
+      and numbering(line.words[at + 1].text) != english
+  )
+  if not repeats.is_empty() {
+    return if repeats.size == 1 { repeats[0] } else { none }
+  }
+
+  first = try cuts.first()
+  are_set_off = line.gap_before(1) >= min_gap and line.gap_before(first + 1) >= min_gap
+  if are_set_off and skip(line, first) > first { first } else { none }
+}
