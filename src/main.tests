@@ -224,3 +224,56 @@ test "a number beside a shifting gap stays in the English" with scenarios {
   french = "auprès coût des du le ministre peut propriétaire recouvrer travaux"
   expect_report(notice, english, french, CommandResult { exit_code: 0, stdout: expected })
 }
+
+test "justified columns are divided where the French lines up" with scenarios {
+  notice = """
+    This regulation comes into force on the  Le  présent  règlement entre en vigueur
+    day  of  its publication. Notice is he-  le  jour  de sa publication. Sachez que
+    reby  given  that the municipal council  le   conseil  municipal  a  l'intention
+    intends to adopt a by-law.               d'adopter un arrêté.
+
+    """
+  expected = """
+    Pair (lines 1-4)
+      EN  This regulation comes into force on the day of its publication. Notice is hereby given that the municipal council intends to adopt a by-law.
+      FR  Le présent règlement entre en vigueur le jour de sa publication. Sachez que le conseil municipal a l'intention d'adopter un arrêté.
+      [?] line 1: the typesetter doesn't set this line as the notice has it
+
+    Old reader: 0 differences
+
+    1 doubt. The notice doesn't typeset back to the same bytes.
+
+    """
+  english = """
+    a adopt by-law comes council day force given hereby intends into is its municipal notice of
+    on publication regulation that the this to
+    """
+  french = """
+    a arrêté conseil d'adopter de en entre jour l'intention le municipal présent publication que
+    règlement sa sachez un vigueur
+    """
+  expect_report(notice, english, french, CommandResult { exit_code: 1, stdout: expected })
+}
+
+test "wide spaces in the English don't move the division" with scenarios {
+  notice = """
+    The clerk shall send it to  Le greffier le transmet au
+    the    municipal    office  bureau de la municipalité
+    before the weekend.         avant le week-end.
+
+    """
+  expected = """
+    Pair (lines 1-3)
+      EN  The clerk shall send it to the municipal office before the weekend.
+      FR  Le greffier le transmet au bureau de la municipalité avant le week-end.
+      [?] line 2: the typesetter doesn't set this line as the notice has it
+
+    Old reader: 0 differences
+
+    1 doubt. The notice doesn't typeset back to the same bytes.
+
+    """
+  english = "before clerk it municipal office send shall the to weekend"
+  french = "au avant bureau de greffier la le municipalité transmet week-end"
+  expect_report(notice, english, french, CommandResult { exit_code: 1, stdout: expected })
+}
