@@ -1,6 +1,6 @@
 import random
 import ./samples
-import ./typed_notices
+import ./typed_notices { Style }
 
 // Gives a line for each block, and one for each doubt.
 fn outline(source: Str) -> List<Text> {
@@ -184,11 +184,11 @@ test "a shared footnote above one in two columns isn't cut" {
 
 // Reads 300 typed notices. Each line has to be divided rightly, or else have its own doubt about
 // that. Returns the notices that have such a doubt.
-fn doubted_notices(lists: WordLists) -> List<Text> {
+fn doubted_notices(style: Style, lists: WordLists) -> List<Text> {
   var doubted = List<Text>(), misread = List<Text>()
   for seed in 0..300 {
     var rng = random.new(u64(seed))
-    typed = typed_notices.make(edit rng)
+    typed = typed_notices.make(edit rng, style)
     for index, placement in place(page.lines(typed.source), lists) {
       if placement.doubt is some(:uncertain_cut | :no_gap) {
         _ = doubted.push_unique(typed.source)
@@ -206,5 +206,17 @@ fn no_lists() -> WordLists { WordLists.new("", "") }
 
 test "clauses are divided rightly and with no doubt, even without word lists" {
   lists = if each(true, false) { typed_notices.full_lists() } else { no_lists() }
-  expect doubted_notices(lists) == []
+  expect doubted_notices(Style { has_labels: true }, lists) == []
+}
+
+test "justified clauses are divided rightly and with no doubt, even without word lists" {
+  lists = if each(true, false) { typed_notices.full_lists() } else { no_lists() }
+  expect doubted_notices(Style { has_labels: true, is_justified: true }, lists) == []
+}
+
+// A few pairs are so short that their spaces line up in two places.
+test "justified paragraphs are divided rightly, and seldom with a doubt" {
+  style = Style { is_justified: true }
+  expect doubted_notices(style, typed_notices.full_lists()).size <= 3
+  expect doubted_notices(style, no_lists()).size <= 15
 }

@@ -36,6 +36,8 @@ const labels: List<(Text, Text)> = [
   ("•", "•"),
 ]
 
+pub data Style { has_labels: Bool = false, is_justified: Bool = false }
+
 // `english_counts` has the number of English words on each line that isn't blank.
 pub data TypedNotice { source: Text, english_counts: List<Int> }
 
@@ -44,18 +46,31 @@ fn between(edit rng: Rng, low: Int, high: Int) -> Int { low + rng.below(high - l
 // `opening` is what the first line has before its words, and the others are indented by `hang`.
 type Column { opening: Text, hang: Int, width: Int }
 
-fn Column.lines(self, words: [Text]) -> List<Text> {
+fn Column.lines(self, edit rng: Rng, words: [Text], style: Style) -> List<Text> {
   var lines = List<Text>(), start = 0
   while start < words.size {
     margin = if start == 0 { @opening } else { " ".repeat(@hang) }
     room = @width - margin.char_count()
     var end = start + 1
     while end < words.size and words[start..end + 1].join(" ").char_count() <= room { end += 1 }
-    lines.push(margin + words[start..end].join(" "))
+    is_stretched = style.is_justified and end < words.size
+    line = words[start..end]
+    lines.push(margin + if is_stretched { justified(edit rng, line, room) } else { line.join(" ") })
     start = end
   }
 
   lines
+}
+
+// Deals the spare cells out among the spaces, beginning with any one of them.
+fn justified(edit rng: Rng, words: [Text], width: Int) -> Text {
+  var spaced = copy words
+  first = rng.below(words.size)
+  for spare in 0..width - words.join(" ").char_count() {
+    spaced[(first + spare) % (words.size - 1)].add(" ")
+  }
+
+  spaced.join(" ")
 }
 
 fn sentence(edit rng: Rng, vocabulary: Str, count: Int, last: Str) -> List<Text> {
@@ -65,6 +80,12 @@ fn sentence(edit rng: Rng, vocabulary: Str, count: Int, last: Str) -> List<Text>
   for _ in 1..count { chosen.push(words[rng.below(words.size)]) }
   chosen.push(last)
   chosen
+}
+
+fn paragraph_columns(edit rng: Rng, width: Int) -> (Column, Column) {
+  indent = [0, 0, 4, -4][rng.below(4)]
+  column = Column { opening: " ".repeat(max(indent, 0)), hang: max(-indent, 0), width }
+  (column, column)
 }
 
 fn clause_columns(edit rng: Rng, width: Int) -> (Column, Column) {
@@ -77,17 +98,19 @@ fn clause_columns(edit rng: Rng, width: Int) -> (Column, Column) {
   )
 }
 
-pub fn make(edit rng: Rng) -> TypedNotice {
+pub fn make(edit rng: Rng, style: Style) -> TypedNotice {
   width = between(edit rng, 32, 44)
   gap_moves = rng.below(3) == 0
   var source = "", english_counts = List<Int>(), gap = between(edit rng, 2, 4)
   for _ in 0..between(edit rng, 1, 4) {
     if gap_moves { gap = between(edit rng, 2, 8) }
-    (english_column, french_column) = clause_columns(edit rng, width)
+    (english_column, french_column) = if style.has_labels { clause_columns(edit rng, width) } else { paragraph_columns(edit rng, width) }
     count = between(edit rng, 4, 24)
-    left = english_column.lines(sentence(edit rng, english, count, "road."))
+    english_words = sentence(edit rng, english, count, "road.")
     french_count = count + between(edit rng, -2, 6)
-    right = french_column.lines(sentence(edit rng, french, french_count, "route."))
+    french_words = sentence(edit rng, french, french_count, "route.")
+    left = english_column.lines(edit rng, english_words, style)
+    right = french_column.lines(edit rng, french_words, style)
     for index in 0..max(left.size, right.size) {
       english_line = left.get(index) else ""
       line = english_line.pad_end(width + gap) + (right.get(index) else "")
