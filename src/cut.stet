@@ -15,6 +15,9 @@ pub const max_indent = 8
 // Sentence spacing and justification seldom reach this width, so such a gap may be the real one.
 const rival_gap = 4
 
+// A gap that's this many times as wide as a narrow one isn't just uneven spacing.
+const dwarfing_ratio = 4
+
 // Costs of a cut, in cells that the French column would have had to move.
 const cost_of_misplaced_word = 10
 const cost_of_missing_gap = 12
@@ -46,9 +49,7 @@ pub fn choose(line: Line, guide: Guide, lists: WordLists) -> Cut {
     return Cut { at, is_certain: true }
   }
 
-  if plain_cut(line, guide) is some(at) {
-    return Cut { at, is_certain: not lists_object(line, at, lists) }
-  }
+  if plain_cut(line, guide) is some(at) { return by_spacing(line, at, lists) }
 
   languages = line.words.map(word => lists.language_of(word.text))
   misplaced = misplaced_counts(languages)
@@ -58,6 +59,32 @@ pub fn choose(line: Line, guide: Guide, lists: WordLists) -> Cut {
   )
   at = costs.find_min_by(cost => cost) else panic("a line can always be cut somewhere")
   Cut { at, is_certain: has_room(line, at, guide) and lists_vouch(line, at, languages, misplaced) }
+}
+
+// A cut that the spacing has decided.
+pub fn by_spacing(line: Line, at: Size, lists: WordLists) -> Cut {
+  Cut { at, is_certain: not lists_object(line, at, lists) or labels.find_french(line) == at }
+}
+
+// Returns the cut whose gap is at least twice as wide as any other on the line.
+pub fn much_widest(line: Line) -> Size? {
+  cuts = labels.possible_cuts(line)
+  widest = try cuts.max_by(at => line.gap_before(at))
+  if cuts.all(at => at == widest or 2 * line.gap_before(at) <= line.gap_before(widest)) {
+    widest
+  } else {
+    none
+  }
+}
+
+// Of a line with several gaps, returns the cuts that put more words in the wrong column than need
+// be.
+pub fn disputed_cuts(line: Line, lists: WordLists) -> Set<Size> {
+  cuts = labels.possible_cuts(line)
+  if cuts.size <= 1 { return Set() }
+  misplaced = misplaced_counts(line.words.map(word => lists.language_of(word.text)))
+  fewest = misplaced.min()
+  Set.of(cuts.filter(at => misplaced[at] != fewest))
 }
 
 fn plain_cut(line: Line, guide: Guide) -> Size? {
@@ -82,7 +109,16 @@ fn plain_cut(line: Line, guide: Guide) -> Size? {
     }
   }
 
-  found
+  others = labels.possible_cuts(line).filter(at => at != found)
+  if others.all(at => is_inside_column(line, at, widest, guide)) { found } else { none }
+}
+
+// Whether a narrow gap can be passed over. Being narrower isn't enough, as justified text can have
+// spaces that are wider than the gap between its columns.
+fn is_inside_column(line: Line, at: Size, widest: Int, guide: Guide) -> Bool {
+  distance = (line.words[at].start - guide.french_start).abs()
+  if widest >= dwarfing_ratio * line.gap_before(at) { return distance > max_drift }
+  guide.is_confirmed and distance > max_indent and page.ends_sentence(line.words[at - 1].text)
 }
 
 // A line with no gap is all in one column, if it stands clearly in that column.

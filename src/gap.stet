@@ -28,18 +28,24 @@ pub fn usual_french_start(lines: [Line]) -> Int? {
 // The line to begin from, and what to expect of it.
 type Anchor { index: Size, guide: Guide }
 
+fn possible_starts(line: Line, aligned: Cut?) -> List<Int> {
+  known = aligned else return starts_after_gaps(line)
+  if known.has_both_sides(line) { [line.words[known.at].start] } else { [] }
+}
+
 // Picks the gap that most lines share, and of those the nearest to the usual one.
-fn find_anchor(lines: [Line], usual: Guide) -> Anchor {
+fn find_anchor(lines: [Line], aligned: [Cut?], usual: Guide) -> Anchor {
+  starts = List.filled_by(lines.size, index => possible_starts(lines[index], aligned[index]))
   var votes = Map<Int, Int>()
-  for line in lines {
-    for start in starts_after_gaps(line) { votes.increment(start) }
+  for index, line in lines {
+    for start in starts[index] { votes.increment(start) }
     votes.increment(line.start())
   }
 
   var best = Anchor { index: 0, guide: usual }, best_score = (0, 0)
   for index, line in lines {
     if usual.is_overrun_by(line) and line.widest_gap() == min_gap { continue }
-    for start in starts_after_gaps(line) {
+    for start in starts[index] {
       // A gap this far to the left follows a label, such as `(a)`.
       if 3 * (start - usual.english_start) < usual.french_start - usual.english_start { continue }
 
@@ -58,8 +64,8 @@ fn find_anchor(lines: [Line], usual: Guide) -> Anchor {
 }
 
 // Cuts a line, and moves the guide to where that line has its French.
-fn cut_and_follow(line: Line, edit guide: Guide, lists: WordLists) -> Cut {
-  chosen = cut.choose(line, guide, lists)
+fn cut_and_follow(line: Line, aligned: Cut?, edit guide: Guide, lists: WordLists) -> Cut {
+  chosen = aligned else cut.choose(line, guide, lists)
   is_pushed = chosen.at == 1 and guide.is_overrun_by(line)
   if (chosen.is_at_gap(line) and not is_pushed) or (chosen.at == 0 and chosen.is_certain) {
     guide.french_start = line.words[chosen.at].start
@@ -70,13 +76,20 @@ fn cut_and_follow(line: Line, edit guide: Guide, lists: WordLists) -> Cut {
 }
 
 // Cuts each of a run of lines that has no blank one in it. `usual` is the whole notice's guide.
-pub fn follow(lines: [Line], usual: Guide, lists: WordLists) -> List<Cut> {
-  anchor = find_anchor(lines, usual)
+// `aligned` has the cuts that are already known, which are kept.
+pub fn follow(lines: [Line], aligned: [Cut?], usual: Guide, lists: WordLists) -> List<Cut> {
+  anchor = find_anchor(lines, aligned, usual)
   var cuts = List<Cut>(), guide = Guide { ..anchor.guide, is_confirmed: true }
-  for line in reverse lines[..anchor.index] { cuts.push(cut_and_follow(line, edit guide, lists)) }
+  for index in reverse 0..anchor.index {
+    cuts.push(cut_and_follow(lines[index], aligned[index], edit guide, lists))
+  }
+
   cuts.reverse()
 
   guide = copy anchor.guide
-  for line in lines[anchor.index..] { cuts.push(cut_and_follow(line, edit guide, lists)) }
+  for index in anchor.index..lines.size {
+    cuts.push(cut_and_follow(lines[index], aligned[index], edit guide, lists))
+  }
+
   cuts
 }

@@ -3,7 +3,8 @@ import ./samples
 // Gives each line's count of English words, with `?` after an uncertain one.
 fn counts(source: Str, usual_start: Int = 24) -> Text {
   usual = Guide { english_start: 0, french_start: usual_start }
-  cuts = follow(page.lines(source), usual, samples.lists())
+  lines = page.lines(source)
+  cuts = follow(lines, List.filled(lines.size, none), usual, samples.lists())
   cuts.map(each => "{each.at}{if each.is_certain { "" } else { "?" }}").join(" ")
 }
 

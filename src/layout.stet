@@ -1,11 +1,11 @@
 // Works out what each line of a notice is, and where its paragraphs begin.
-import unicode
+import ./alignment
 import ./blocks { Block, Placement, Row }
 import ./cut { Cut, max_drift, max_indent }
 import ./footnotes
 import ./gap
 import ./hyphens
-import ./page { Line }
+import ./page { Line, ends_sentence }
 import ./sheet { Sheet }
 import ./word_lists { WordLists }
 
@@ -26,7 +26,7 @@ fn rows_of(lines: [Line], placements: [Placement]) -> List<Row> {
 fn place(lines: [Line], lists: WordLists) -> List<Placement> {
   measured = Sheet.of(lines) else return []
   var placements = List<Placement>(), is_below_rule = false
-  for run in runs(lines) {
+  for run in page.split(lines, are_apart) {
     if footnotes.is_rule(run[0]) {
       placements.push(Placement { kind: :rule, begins_block: true, english_count: 0 })
       is_below_rule = true
@@ -40,19 +40,7 @@ fn place(lines: [Line], lists: WordLists) -> List<Placement> {
   placements
 }
 
-// Splits the lines wherever a blank one was, and on both sides of a rule.
-fn runs(lines: [Line]) -> List<[Line]> {
-  var found = List<[Line]>(), start = 0
-  for index, line in lines {
-    if index + 1 == lines.size or are_apart(line, lines[index + 1]) {
-      found.push(lines[start..index + 1])
-      start = index + 1
-    }
-  }
-
-  found
-}
-
+// Whether a blank line is between the two, or one is a rule.
 fn are_apart(above: Line, below: Line) -> Bool {
   below.number > above.number + 1 or footnotes.is_rule(above) or footnotes.is_rule(below)
 }
@@ -63,7 +51,7 @@ fn place_run(
   is_below_rule: Bool,
   lists: WordLists,
 ) -> List<Placement> {
-  cuts = gap.follow(lines, measured.guide(), lists)
+  cuts = gap.follow(lines, alignment.cuts(lines, measured, lists), measured.guide(), lists)
   var placements = cuts.map(chosen => Placement {
     kind: :pair,
     begins_block: false,
@@ -113,7 +101,7 @@ fn mark_headings(
 
 // Whether a line is only centred by chance, and goes on from the one above.
 fn continues_column(above: Line, above_cut: Cut, line: Line, lists: WordLists) -> Bool {
-  if not ends_sentence(above) { return true }
+  if not ends_sentence(above.text()) { return true }
   shift = (line.start() - (above.words.get(above_cut.at) else return false).start).abs()
   shift == 0 or (shift <= max_drift and is_french(line, lists))
 }
@@ -229,11 +217,4 @@ fn stops_short(above: Line?, below: Line, width: Int) -> Bool {
   line.width() + 1 + next_word + max_indent <= width
 }
 
-fn has_ended(above: Line?) -> Bool { ends_sentence(above else return true) }
-
-fn ends_sentence(line: Line) -> Bool {
-  text = line.text()
-  unicode.trim_where(text, is_closer).bytes.last() is some('.' | ':' | ';' | '!' | '?')
-}
-
-fn is_closer(char: Char) -> Bool { char is ')' | '"' | '”' | '’' | '»' or char.is_space() }
+fn has_ended(above: Line?) -> Bool { ends_sentence(above?.text() else return true) }

@@ -10,6 +10,12 @@ const tab_stop = 8
 // A run of text with no space in it, along with its punctuation. `end` is the cell after it.
 pub data Word { text: Text, start: Int, end: Int }
 
+pub fn ends_sentence(text: Str) -> Bool {
+  unicode.trim_where(text, is_closer).bytes.last() is some('.' | ':' | ';' | '!' | '?')
+}
+
+fn is_closer(char: Char) -> Bool { char is ')' | '"' | '”' | '’' | '»' or char.is_space() }
+
 pub type Words = List<Word> where not it.is_empty()
 
 // The words on one line of the file, or just those in one column. Lines are numbered from 1.
@@ -30,6 +36,16 @@ pub fn Line.widest_gap(self) -> Int {
   var widest = 0
   for index in 1..@words.size { widest = max(widest, @gap_before(index)) }
   widest
+}
+
+// Whether the line looks justified: it has wide spaces, and they're as even as they can be.
+pub fn Line.is_stretched(self) -> Bool {
+  widest = @widest_gap()
+  for index in 1..@words.size {
+    if @gap_before(index) < widest - 1 { return false }
+  }
+
+  widest >= min_gap and @words.size > 2
 }
 
 // A no-break space isn't listed, since French uses it to hold punctuation to a word.
@@ -58,6 +74,19 @@ pub fn lines(source: Str) -> List<Line> {
   for index, text in source.lines() {
     words = words_in(text)
     if not words.is_empty() { found.push(Line { number: index + 1, words }) }
+  }
+
+  found
+}
+
+// Splits the lines between each two that are apart.
+pub fn split(lines: [Line], are_apart: fn(Line, Line) -> Bool) -> List<[Line]> {
+  var found = List<[Line]>(), start = 0
+  for index, line in lines {
+    if index + 1 == lines.size or are_apart(line, lines[index + 1]) {
+      found.push(lines[start..index + 1])
+      start = index + 1
+    }
   }
 
   found

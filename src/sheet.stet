@@ -1,6 +1,8 @@
 // The measurements of a whole notice, and what they say about centred lines.
 import ./cut { Guide, max_drift, max_indent }
+import ./footnotes
 import ./gap
+import ./labels
 import ./page { Line, min_gap }
 
 // A word that's wider than this may stick out of its column, so it doesn't mark the page's edge.
@@ -9,7 +11,9 @@ const overlong_word = 24
 // The widest spacing between the words of a heading.
 const max_heading_gap = 3
 
-pub data Sheet { margin: Int, edge: Int, french_start: Int }
+// `shared_edges` has the cells at which all the French could begin, and how many lines bear each
+// out.
+pub data Sheet { margin: Int, edge: Int, french_start: Int, shared_edges: Map<Int, Int> }
 
 // Returns none for a blank page.
 pub fn Sheet.of(lines: [Line]) -> Sheet? {
@@ -18,13 +22,55 @@ pub fn Sheet.of(lines: [Line]) -> Sheet? {
   ordinary = lines.filter(line => line.words.all(word => word.end - word.start <= overlong_word))
   edge = ordinary.map(line => line.end()).max() else furthest
 
+  divided = lines.filter(line => may_have_both_columns(line, margin))
+  has_choice = divided.any(line => labels.possible_cuts(line).size > 1)
+  shared_edges = if has_choice { count_shared_edges(divided, margin) } else { Map<Int, Int>() }
+
   // With no gap anywhere, the whole page is the left column.
-  Sheet { margin, edge, french_start: gap.usual_french_start(lines) else (furthest + min_gap) }
+  french_start =
+    most_shared(shared_edges) else gap.usual_french_start(lines) else (furthest + min_gap)
+  Sheet { margin, edge, french_start, shared_edges }
+}
+
+// Headings and footnotes can have gaps too, and run through the one between the columns.
+fn may_have_both_columns(line: Line, margin: Int) -> Bool {
+  if labels.find_french(line) is not none { return true }
+  line.start() <= margin + max_indent
+    and not footnotes.begins_with_mark(line, is_below_rule: true)
+    and not labels.possible_cuts(line).is_empty()
+}
+
+// For each cell that's clear all the way down a notice, counts the lines that can be cut there.
+fn count_shared_edges(lines: [Line], margin: Int) -> Map<Int, Int> {
+  var counts = Map<Int, Int>(), crossed = Set<Int>()
+  for line in lines {
+    var cells = Set<Int>()
+    for at in labels.possible_cuts(line) {
+      cells.extend([line.words[at].start, line.words[at].start - (line.start() - margin)])
+    }
+
+    for cell in cells { counts.increment(cell) }
+    for word in line.words {
+      for cell in word.start + 1..word.end + min_gap { crossed.add(cell) }
+    }
+  }
+
+  counts.retain((cell, _) => not crossed.has(cell))
+  counts
+}
+
+// Returns none for a tie.
+fn most_shared(shared_edges: Map<Int, Int>) -> Int? {
+  most = shared_edges.values().max()
+  [cell] = shared_edges.keys().filter(cell => shared_edges.get(cell) == most) else return none
+  cell
 }
 
 pub fn Sheet.guide(self) -> Guide {
   Guide { english_start: @margin, french_start: @french_start }
 }
+
+pub fn Sheet.begins_in_english(self, line: Line) -> Bool { line.start() <= @margin + max_indent }
 
 // The right edge is ragged, so a short line needn't be exactly in the middle. A long one has to be,
 // or it could be an indented line whose columns have run together.

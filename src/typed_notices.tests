@@ -104,7 +104,12 @@ pub fn make(edit rng: Rng, style: Style) -> TypedNotice {
   var source = "", english_counts = List<Int>(), gap = between(edit rng, 2, 4)
   for _ in 0..between(edit rng, 1, 4) {
     if gap_moves { gap = between(edit rng, 2, 8) }
-    (english_column, french_column) = if style.has_labels { clause_columns(edit rng, width) } else { paragraph_columns(edit rng, width) }
+    (english_column, french_column) = if style.has_labels {
+      clause_columns(edit rng, width)
+    } else {
+      paragraph_columns(edit rng, width)
+    }
+
     count = between(edit rng, 4, 24)
     english_words = sentence(edit rng, english, count, "road.")
     french_count = count + between(edit rng, -2, 6)
