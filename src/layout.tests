@@ -220,3 +220,38 @@ test "justified paragraphs are divided rightly, and seldom with a doubt" {
   expect doubted_notices(style, typed_notices.full_lists()).size <= 3
   expect doubted_notices(style, no_lists()).size <= 15
 }
+
+test "a label that has lost the gap before it is in doubt" {
+  source = """
+    (f)  The road is closed to f)  La route est
+         the public.               fermée.
+    """
+  expect outline(source).has("? 1 uncertain_cut")
+}
+
+test "a number that's repeated inside a paragraph isn't a label" {
+  source = """
+    xxxx xxxx xxxx xxxx xx   yyyy yyyy yyyy
+    (8)  xxx  xxx  xx  (8)  yyyy yyyy yyyy
+    xx.                       yy.
+    """
+  expect outline(source)
+    == ["xxxx xxxx xxxx xxxx xx (8) xxx xxx xx (8) xx. | yyyy yyyy yyyy yyyy yyyy yyyy yy."]
+}
+
+test "spaces that line up by chance don't outrank a gap that shifts" {
+  source = """
+    xxxx  xxxx  xxxx    yy  zzzz  yyyy
+    xxx  xxxxxxx  xx   yyy  zzzzzzz yy
+    xx.                 yy.
+    """
+  expect outline(source) == ["xxxx xxxx xxxx xxx xxxxxxx xx xx. | yy zzzz yyyy yyy zzzzzzz yy yy."]
+}
+
+test "a lone line that has two likely gaps needs the word lists" {
+  expect outline("The road is closed.  Fredericton   La route.").has("? 1 uncertain_cut")
+  expect outline("The road is closed.  La route est   fermée.")
+    == ["The road is closed. | La route est fermée."]
+  expect outline("Pay the  Société     Payer la Société")
+    == ["Pay the Société | Payer la Société", "? 1 uncertain_cut"]
+}
