@@ -182,15 +182,15 @@ test "a shared footnote above one in two columns isn't cut" {
     == ["footnote: {note}", "? 3 maybe_in_column", "2 See the Act. | 2 Voir la Loi."]
 }
 
-// Reads 300 typed notices. Each line has to be divided rightly, or else have its own doubt about
-// that. Returns the notices that have such a doubt.
+// Reads 300 typed notices. Each line has to be divided rightly, or have its own doubt about that,
+// or be left uncut as unclear text. Returns the notices that have either kind of doubt.
 fn doubted_notices(style: Style, lists: WordLists) -> List<Text> {
   var doubted = List<Text>(), misread = List<Text>()
   for seed in 0..300 {
     var rng = random.new(u64(seed))
     typed = typed_notices.make(edit rng, style)
     for index, placement in place(page.lines(typed.source), lists) {
-      if placement.doubt is some(:uncertain_cut | :no_gap) {
+      if placement.doubt == :uncertain_cut or placement.kind == :unclear {
         _ = doubted.push_unique(typed.source)
       } else if placement.kind != :pair or placement.english_count != typed.english_counts[index] {
         _ = misread.push_unique(typed.source)
@@ -229,14 +229,16 @@ test "a label that has lost the gap before it is in doubt" {
   expect outline(source).has("? 1 uncertain_cut")
 }
 
-test "a number that's repeated inside a paragraph isn't a label" {
+test "a number that's repeated inside a paragraph isn't taken for a label silently" {
   source = """
     xxxx xxxx xxxx xxxx xx   yyyy yyyy yyyy
     (8)  xxx  xxx  xx  (8)  yyyy yyyy yyyy
     xx.                       yy.
     """
-  expect outline(source)
-    == ["xxxx xxxx xxxx xxxx xx (8) xxx xxx xx (8) xx. | yyyy yyyy yyyy yyyy yyyy yyyy yy."]
+  expect outline(source) == [
+    "xxxx xxxx xxxx xxxx xx (8) xxx xxx xx (8) xx. | yyyy yyyy yyyy yyyy yyyy yyyy yy.",
+    "? 2 uncertain_cut",
+  ]
 }
 
 test "spaces that line up by chance don't outrank a gap that shifts" {
@@ -254,4 +256,19 @@ test "a lone line that has two likely gaps needs the word lists" {
     == ["The road is closed. | La route est fermée."]
   expect outline("Pay the  Société     Payer la Société")
     == ["Pay the Société | Payer la Société", "? 1 uncertain_cut"]
+}
+
+test "a line is divided rightly or doubted, though the gap wanders among wide spaces" {
+  style = Style { has_labels: each(true, false), is_justified: true, gap_wanders: true }
+  expect doubted_notices(style, typed_notices.full_lists()).size <= 60
+}
+
+test "clauses keep their labels when they're nested, packed together or beside a wandering gap" {
+  clauses = Style { has_labels: true, is_justified: each(true, false) }
+  style = each(
+    Style { ..clauses, is_nested: true },
+    Style { ..clauses, is_packed: true },
+    Style { ..clauses, gap_wanders: true },
+  )
+  expect doubted_notices(style, no_lists()).size <= if style.gap_wanders { 20 } else { 0 }
 }

@@ -36,7 +36,13 @@ const labels: List<(Text, Text)> = [
   ("•", "•"),
 ]
 
-pub data Style { has_labels: Bool = false, is_justified: Bool = false }
+pub data Style {
+  has_labels: Bool = false,
+  is_justified: Bool = false,
+  gap_wanders: Bool = false,
+  is_nested: Bool = false,
+  is_packed: Bool = false,
+}
 
 // `english_counts` has the number of English words on each line that isn't blank.
 pub data TypedNotice { source: Text, english_counts: List<Int> }
@@ -53,7 +59,7 @@ fn Column.lines(self, edit rng: Rng, words: [Text], style: Style) -> List<Text> 
     room = @width - margin.char_count()
     var end = start + 1
     while end < words.size and words[start..end + 1].join(" ").char_count() <= room { end += 1 }
-    is_stretched = style.is_justified and end < words.size
+    is_stretched = style.is_justified and start + 1 < end < words.size
     line = words[start..end]
     lines.push(margin + if is_stretched { justified(edit rng, line, room) } else { line.join(" ") })
     start = end
@@ -88,13 +94,13 @@ fn paragraph_columns(edit rng: Rng, width: Int) -> (Column, Column) {
   (column, column)
 }
 
-fn clause_columns(edit rng: Rng, width: Int) -> (Column, Column) {
+fn clause_columns(edit rng: Rng, width: Int, indent: Str) -> (Column, Column) {
   (english_label, french_label) = labels[rng.below(labels.size)]
-  text_start = english_label.char_count() + between(edit rng, 1, 3)
-  hang = if rng.below(4) == 0 { 0 } else { text_start }
+  text_start = indent.size + english_label.char_count() + between(edit rng, 1, 3)
+  hang = if rng.below(4) == 0 { indent.size } else { text_start }
   (
-    Column { opening: english_label.pad_end(text_start), hang, width },
-    Column { opening: french_label.pad_end(text_start), hang, width },
+    Column { opening: (indent + english_label).pad_end(text_start), hang, width },
+    Column { opening: (indent + french_label).pad_end(text_start), hang, width },
   )
 }
 
@@ -105,7 +111,8 @@ pub fn make(edit rng: Rng, style: Style) -> TypedNotice {
   for _ in 0..between(edit rng, 1, 4) {
     if gap_moves { gap = between(edit rng, 2, 8) }
     (english_column, french_column) = if style.has_labels {
-      clause_columns(edit rng, width)
+      depth = if style.is_nested { rng.below(3) } else { 0 }
+      clause_columns(edit rng, width, " ".repeat(5 * depth))
     } else {
       paragraph_columns(edit rng, width)
     }
@@ -117,13 +124,14 @@ pub fn make(edit rng: Rng, style: Style) -> TypedNotice {
     left = english_column.lines(edit rng, english_words, style)
     right = french_column.lines(edit rng, french_words, style)
     for index in 0..max(left.size, right.size) {
+      if style.gap_wanders { gap = max(gap + between(edit rng, -1, 1), 2) }
       english_line = left.get(index) else ""
       line = english_line.pad_end(width + gap) + (right.get(index) else "")
       source.add("{line.trim_end()}\n")
       english_counts.push(english_line.words().count())
     }
 
-    source.add("\n")
+    if not style.is_packed { source.add("\n") }
   }
 
   TypedNotice { source, english_counts }
