@@ -18,7 +18,8 @@
 - Lookups ignore case, how an accent is encoded, the kind of apostrophe and `œ` against `oe`. They also ignore an English `'s` and a French elision such as `l'`. Accents count.
 - Plain spacing decides a cut, even against the lists. But a word of the other language is a doubt if it's on a line with one column, or beside a gap of only two spaces.
 - A pair is divided where its French lines up, however wide its other spaces are. An indent that both columns share counts as lining up. If it lines up in several places, the one with most lines wins, then the one that the rest of the notice shares, and then the one that the lists favour. A line is in doubt if that leaves a tie, or if the notice or the lists favour another place that cuts as many lines. So is every line of an edge that the lists are against on most lines.
-- Paragraphs that both open with a clause label each keep their own, however much space follows it. A bullet counts as a label. The French label is the one that repeats the English numbering, as `f)` does `(f)`. One that differs has to follow the line's first gap, and both need two spaces after them.
+- Where the French wanders, a pair is divided where its justified English ends. Failing that, a line's widest gap decides only if the others are a quarter as wide, or follow a sentence far from the gap of the neighbouring lines. Otherwise the lists have to vouch for one gap, or the line is in doubt.
+- Paragraphs that both open with a clause label each keep their own, however much space follows it. A bullet counts as a label. The French label is the one that repeats the English numbering, as `f)` does `(f)`. One that differs has to follow the line's first gap, and both need two spaces after them. A cut that leaves the English ending in a copy of its label, spaced like it, is a doubt.
 - A cut at a single space is always a doubt. A paragraph with no gap to go by isn't cut, and is reported as unclear text.
 - A paragraph with no partner is a pair with one side empty, and a doubt. So later pairs don't slip.
 - A pair may begin with no blank line above it, if both columns have ended a sentence and one has stopped well short.

@@ -1,25 +1,63 @@
 // Cuts a pair along the straight edge of its French column, if it has one. Lines that this leaves
 // uncut are for gap.stet, which follows a gap that shifts.
-import ./cut { Cut, max_indent }
+import ./cut { Cut, max_drift, max_indent }
 import ./edges { Edge }
 import ./labels
 import ./page { Line, min_gap }
 import ./sheet { Sheet }
 import ./word_lists { WordLists }
 
-// The lines have no blank one among them, but may hold several pairs whose edges differ.
+// Cuts what it can of a run of lines that has no blank one in it.
 pub fn cuts(lines: [Line], measured: Sheet, lists: WordLists) -> List<Cut?> {
+  page.split(lines, begins_clause).flat_map(passage => cut_passage(passage, measured, lists))
+}
+
+// A passage may hold several pairs, whose edges differ.
+fn cut_passage(lines: [Line], measured: Sheet, lists: WordLists) -> List<Cut?> {
   if cut_below_headings(lines, measured, lists) is some(whole) { return whole }
-  page.split(lines, may_end_pair)
-    .flat_map(pair => cut_below_headings(pair, measured, lists) else uncut(pair.size))
+  page
+    .split(lines, (above, _) => may_end_pair(above))
+    .flat_map(pair => cut_below_headings(pair, measured, lists) else cut_at_label(pair, lists))
 }
 
 fn uncut(count: Size) -> List<Cut?> { List.filled(count, none) }
 
+// The clause above may end with `;`, or with `, and`.
+fn begins_clause(above: Line, line: Line) -> Bool {
+  labels.find_french(line) is not none
+    and (may_be_last_line(above) or labels.find_french(above) is not none)
+    and above.words.last_items(2)
+      .any(word => page.ends_sentence(word.text) or word.text.ends_with(","))
+}
+
+fn may_end_pair(line: Line) -> Bool { may_be_last_line(line) and page.ends_sentence(line.text()) }
+
 // A paragraph's last line isn't justified.
-fn may_end_pair(above: Line, below: Line) -> Bool {
-  (page.ends_sentence(above.text()) and labels.possible_cuts(above).size <= 1)
-    or labels.find_french(below) is not none
+fn may_be_last_line(line: Line) -> Bool { labels.possible_cuts(line).size <= 1 }
+
+// A clause that has no edge still begins at its French label.
+fn cut_at_label(lines: [Line], lists: WordLists) -> List<Cut?> {
+  var found = uncut(lines.size)
+  first = lines[0]
+  if labels.find_french(first) is some(at) and not cut.disputed_cuts(first, lists).has(at) {
+    is_certain = labels.possible_cuts(first).size == 1
+      or (labels.are_set_alike(first, at)
+        and lines[1..].first_items(1).all(below => leaves_gap_at(below, first.words[at].start)))
+    found[0] = Cut { at, is_certain }
+  }
+
+  found
+}
+
+// Whether the line could have its own gap near this cell, or ends before it and has none.
+fn leaves_gap_at(line: Line, cell: Int) -> Bool {
+  at = line.words.partition_point(word => word.end < cell)
+  if at == line.words.size { return not may_hold_both(line) }
+  line.words[at].start >= cell - max_drift
+}
+
+fn may_hold_both(line: Line) -> Bool {
+  not (labels.possible_cuts(line).is_empty() or line.is_stretched())
 }
 
 fn cut_below_headings(lines: [Line], measured: Sheet, lists: WordLists) -> List<Cut?>? {
@@ -41,8 +79,8 @@ fn in_one_column(lines: [Line], measured: Sheet, lists: WordLists) -> List<Cut?>
       and not measured.begins_in_english(line)
   )
   if not (is_english or is_french) { return none }
-  is_justified = lines.any(line => labels.possible_cuts(line).size > 1)
-    and lines.all(line => line.is_stretched() or labels.possible_cuts(line).is_empty())
+  is_justified =
+    lines.any(line => labels.possible_cuts(line).size > 1) and not lines.any(may_hold_both)
   if not is_justified { return none }
   lines.map(line => some(cut.by_spacing(line, if is_english { line.words.size } else { 0 }, lists)))
 }
@@ -69,34 +107,48 @@ type Choice { edge: Edge, guessed: Set<Size> }
 
 // Spacing decides, and the lists only break a tie or put the choice in doubt.
 fn choose_edge(lines: [Line], measured: Sheet, lists: WordLists) -> Choice? {
-  found = edges.find(lines, measured).filter(edge => edge.support + edge.support_elsewhere > 1)
-  disputed = lines.map(line => cut.disputed_cuts(line, lists))
-  chosen = try found.max_by(edge => (rank(edge, disputed), total_gap(edge, lines)))
-  chosen_rank = rank(chosen, disputed)
-  chosen_disputes = disputes(chosen, disputed)
-  rivals = found.filter(edge => {
-    has_advantage = disputes(edge, disputed) < chosen_disputes
-      or edge.support_elsewhere > chosen.support_elsewhere
-    rank(edge, disputed) == chosen_rank or (has_advantage and edge.cuts.size >= chosen.cuts.size)
-  })
-
-  var guessed = differing_lines(chosen, rivals)
+  found = candidates(lines, measured, lists)
+  chosen = try found.max_by(candidate => (candidate.rank(), candidate.total_gap))
+  contenders =
+    found.filter(candidate => candidate.can_match(chosen)).map(candidate => candidate.edge)
+  var guessed = differing_lines(chosen.edge, contenders)
 
   // Spaces can line up by chance where the real gap shifts.
-  if 2 * chosen_disputes > chosen.cuts.size { guessed.extend(chosen.cuts.keys()) }
-  Choice { edge: chosen, guessed }
+  if 2 * chosen.disputes > chosen.edge.cuts.size { guessed.extend(chosen.edge.cuts.keys()) }
+  Choice { edge: chosen.edge, guessed }
 }
 
-fn rank(edge: Edge, disputed: [Set<Size>]) -> (Int, Int, Int) {
-  (edge.support, edge.support_elsewhere, -disputes(edge, disputed))
+// `disputes` counts the lines that the lists would cut in another place.
+type Candidate { edge: Edge, disputes: Int, total_gap: Int }
+
+fn Candidate.rank(self) -> (Int, Int, Bool, Int) {
+  (@edge.support, @edge.support_elsewhere, @edge.is_french, -@disputes)
 }
 
-fn total_gap(edge: Edge, lines: [Line]) -> Int {
-  edge.cuts.map((index, at) => lines[index].gap_before(at)).sum()
+// Whether this ranks as high as the best, or cuts as many lines and is better in some way.
+fn Candidate.can_match(self, best: Candidate) -> Bool {
+  if @rank() == best.rank() { return true }
+  if @edge.cuts.size < best.edge.cuts.size { return false }
+  if @disputes != best.disputes { return @disputes < best.disputes }
+  @edge.cuts.size > 1
+    and (@edge.support_elsewhere, @total_gap) > (best.edge.support_elsewhere, best.total_gap)
+    and (@edge.support == best.edge.support
+      or @edge.support_elsewhere > best.edge.support_elsewhere)
 }
 
-fn disputes(edge: Edge, disputed: [Set<Size>]) -> Int {
-  edge.cuts.count((index, at) => disputed[index].has(at))
+// Any gap on the first line is an edge if the other lines are short, so more has to speak for it.
+fn candidates(lines: [Line], measured: Sheet, lists: WordLists) -> List<Candidate> {
+  var found = edges.find(lines, measured).filter(edge => edge.support + edge.support_elsewhere > 1)
+  if lines.get(1) is some(second) and may_hold_both(second) {
+    found.retain(edge => edge.cuts.size > 1 or edge.english_end <= second.end())
+  }
+
+  disputed = lines.map(line => cut.disputed_cuts(line, lists))
+  found.map(edge => Candidate {
+    edge,
+    disputes: edge.cuts.count((index, at) => disputed[index].has(at)),
+    total_gap: edge.cuts.map((index, at) => lines[index].gap_before(at)).sum(),
+  })
 }
 
 // Returns the indexes of the lines that some rival would cut in another place.

@@ -44,26 +44,38 @@ pub fn Guide.is_overrun_by(self, line: Line) -> Bool {
 }
 
 pub fn choose(line: Line, guide: Guide, lists: WordLists) -> Cut {
-  if labels.find_french(line) is some(at)
-      and (line.words[at].start - guide.french_start).abs() <= max_indent {
-    return Cut { at, is_certain: true }
-  }
-
   if plain_cut(line, guide) is some(at) { return by_spacing(line, at, lists) }
 
   languages = line.words.map(word => lists.language_of(word.text))
   misplaced = misplaced_counts(languages)
+
+  // With no neighbour to go by, the guide is only the widest of the line's gaps.
+  if not guide.is_confirmed
+      and much_widest(line) is none
+      and labels.possible_cuts(line).min_by(at => misplaced[at]) is some(at)
+      and lists_vouch(line, at, languages, misplaced) {
+    return Cut { at, is_certain: true }
+  }
+
   costs = List.filled_by(
     misplaced.size,
     at => spacing_cost(line, at, guide) + misplaced[at] * cost_of_misplaced_word,
   )
   at = costs.find_min_by(cost => cost) else panic("a line can always be cut somewhere")
-  Cut { at, is_certain: has_room(line, at, guide) and lists_vouch(line, at, languages, misplaced) }
+  spacing_objects = not guide.is_confirmed
+    and labels.possible_cuts(line).size > 1
+    and much_widest(line) is some(wide)
+    and wide != at
+  is_certain = has_room(line, at, guide)
+    and not spacing_objects
+    and lists_vouch(line, at, languages, misplaced)
+  Cut { at, is_certain }
 }
 
 // A cut that the spacing has decided.
 pub fn by_spacing(line: Line, at: Size, lists: WordLists) -> Cut {
-  Cut { at, is_certain: not lists_object(line, at, lists) or labels.find_french(line) == at }
+  has_objection = lists_object(line, at, lists) or labels.is_repeated_before(line, at)
+  Cut { at, is_certain: not has_objection or labels.find_french(line) == at }
 }
 
 // Returns the cut whose gap is at least twice as wide as any other on the line.
@@ -109,7 +121,9 @@ fn plain_cut(line: Line, guide: Guide) -> Size? {
     }
   }
 
-  others = labels.possible_cuts(line).filter(at => at != found)
+  start = try found
+  text = if labels.find_french(line) == start { labels.skip(line, start) } else { start }
+  others = labels.possible_cuts(line).filter(at => at < start or at > text)
   if others.all(at => is_inside_column(line, at, widest, guide)) { found } else { none }
 }
 

@@ -1,21 +1,23 @@
 // Finds the straight edges along which a pair's French column could begin, from spacing alone.
 // The width of a gap counts for little here, since justified text has wide spaces of its own.
-import ./cut { max_indent }
+import ./cut { max_drift, max_indent }
 import ./labels
 import ./page { Line, min_gap }
 import ./sheet { Sheet }
 
 // How the French lines up. Each number is a cell.
 type Shape =
-  | flush(Int)     // Every line begins there.
-  | indented(Int)  // Every line is indented from there, as far as its English is from the margin.
-  | labelled(Int)  // The text begins there, and labels hang to the left.
+  | flush(Int)      // Every line begins there.
+  | indented(Int)   // Every line is indented from there, as far as its English is from the margin.
+  | labelled(Int)   // The text begins there, and labels hang to the left.
+  | justified(Int)  // The English ends there, and the French may wander.
 
 // `cuts` has the number of English words on each line that's in both columns, by the line's index.
 // `support` counts the lines and labels that bear the edge out, and `support_elsewhere` the lines
 // in the rest of the notice that do.
 pub data Edge {
   cell: Int,
+  is_french: Bool,
   cuts: Map<Size, Size>,
   english_end: Int,
   support: Int,
@@ -27,7 +29,13 @@ pub fn find(lines: [Line], measured: Sheet) -> List<Edge> {
   outline = Outline.of(lines)
   var found = List<Edge>()
   for shape, cuts in lined_up_cuts(lines, measured.margin) {
-    if outline.edge(shape, cuts, measured) is some(edge) { found.push(edge) }
+    all_cuts = if shape is :justified(end) {
+      outline.justified_cuts(cuts, end) else continue
+    } else {
+      cuts
+    }
+
+    if outline.edge(shape, all_cuts, measured) is some(edge) { found.push(edge) }
   }
 
   found
@@ -51,6 +59,7 @@ fn shapes_of(line: Line, margin: Int) -> List<(Shape, Size)> {
     cell = line.words[at].start
     indent = line.start() - margin
     shapes += [(:flush(cell), at), (:indented(cell - indent), at), (:labelled(cell), at)]
+    shapes.push((:justified(line.words[at - 1].end), at))
   }
 
   // The French may have a label though the English has none.
@@ -71,6 +80,7 @@ type Outline {
   justified_ends: Map<Int, Int>,
   french_labels: List<Size?>,
   first_wide_cut: Size?,
+  has_several_gaps: Bool,
 }
 
 fn Outline.of(lines: [Line]) -> Outline {
@@ -89,7 +99,27 @@ fn Outline.of(lines: [Line]) -> Outline {
     justified_ends,
     french_labels: lines.map(labels.find_french),
     first_wide_cut: cut.much_widest(lines[0]),
+    has_several_gaps: lines.any(line => labels.possible_cuts(line).size > 1),
   }
+}
+
+// Adds the cut of the paragraph's last line, which stops short of `end`. Returns none unless the
+// lines are justified, and their French only wanders.
+fn Outline.justified_cuts(self, take cuts: Map<Size, Size>, end: Int) -> Map<Size, Size>? {
+  if cuts.size < 2 or not @has_several_gaps { return none }
+  if @lines.get(cuts.size) is some(last) {
+    at = last.words.partition_point(word => word.end <= end)
+    if 0 < at < last.words.size and last.words[at].start >= end + min_gap {
+      cuts.put(cuts.size, at)
+    }
+  }
+
+  offsets = cuts.map((index, at) => @lines[index].words[at].start - @lines[index].start())
+  for index in 1..offsets.size {
+    if (offsets[index] - offsets[index - 1]).abs() > max_drift { return none }
+  }
+
+  cuts
 }
 
 // Returns none unless each line that has no cut stands in one of the columns.
@@ -110,13 +140,14 @@ fn Outline.edge(self, shape: Shape, cuts: Map<Size, Size>, measured: Sheet) -> E
   (cell, expected_start) = match shape {
     :flush(cell) | :labelled(cell) => (cell, cell)
     :indented(cell) => (cell, last_start)
+    :justified(_) => (last_start, last_start)
   }
 
   // One line of English can't show that the paragraphs have a hanging indent, so that's allowed if
   // something else speaks for the edge.
   support_elsewhere = max((measured.shared_edges.get(cell) else 0) - cuts.size, 0)
   may_hang = cuts.size == 1 and (support_elsewhere > 0 or cuts.get(0) == @first_wide_cut)
-  rightmost = expected_start + if may_hang { max_indent } else { 0 }
+  rightmost = expected_start + if may_hang or shape is :justified(_) { max_indent } else { 0 }
   leftmost = max(english_end + min_gap, expected_start - max_indent)
   for index in @longest_first {
     line = @lines[index]
@@ -127,5 +158,12 @@ fn Outline.edge(self, shape: Shape, cuts: Map<Size, Size>, measured: Sheet) -> E
   }
 
   support += @justified_ends.get(english_end) else 0
-  Edge { cell, cuts, english_end, support, support_elsewhere }
+  Edge {
+    cell,
+    is_french: shape is not :justified(_),
+    cuts,
+    english_end,
+    support,
+    support_elsewhere,
+  }
 }

@@ -45,6 +45,9 @@ fn find_anchor(lines: [Line], aligned: [Cut?], usual: Guide) -> Anchor {
   var best = Anchor { index: 0, guide: usual }, best_score = (0, 0)
   for index, line in lines {
     if usual.is_overrun_by(line) and line.widest_gap() == min_gap { continue }
+
+    // One of several gaps may be near the usual one by chance, or may have set it.
+    has_choice = labels.possible_cuts(line).size > 1 and labels.find_french(line) is none
     for start in starts[index] {
       // A gap this far to the left follows a label, such as `(a)`.
       if 3 * (start - usual.english_start) < usual.french_start - usual.english_start { continue }
@@ -53,7 +56,7 @@ fn find_anchor(lines: [Line], aligned: [Cut?], usual: Guide) -> Anchor {
       for near in start - max_drift..=start + max_drift { support += votes.get(near) else 0 }
       distance = (start - usual.french_start).abs()
       if (support, -distance) > best_score {
-        is_confirmed = support > 1 or distance <= max_drift
+        is_confirmed = support > 1 or (distance <= max_drift and not has_choice)
         best = Anchor { index, guide: Guide { ..usual, french_start: start, is_confirmed } }
         best_score = (support, -distance)
       }

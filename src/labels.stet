@@ -65,3 +65,18 @@ pub fn find_french(line: Line) -> Size? {
   are_set_off = line.gap_before(1) >= min_gap and line.gap_before(first + 1) >= min_gap
   if are_set_off and skip(line, first) > first { first } else { none }
 }
+
+// Whether the French label is spaced as the English one is, or its text is as far from its start.
+pub fn are_set_alike(line: Line, french: Size) -> Bool {
+  line.gap_before(1) == line.gap_before(french + 1)
+    or line.words[1].start - line.start() == line.words[french + 1].start - line.words[french].start
+}
+
+// Whether a cut would give the English a second copy of its label, which may be the French one.
+pub fn is_repeated_before(line: Line, at: Size) -> Bool {
+  2 < at < line.words.size
+    and line.gap_before(1) >= min_gap
+    and numbering(line.first().text) is some(english)
+    and numbering(line.words[at - 1].text) == english
+    and are_set_alike(line, at - 1)
+}
