@@ -272,3 +272,21 @@ test "clauses keep their labels when they're nested, packed together or beside a
   )
   expect doubted_notices(style, no_lists()).size <= if style.gap_wanders { 20 } else { 0 }
 }
+
+test "a clause that happens to be centred isn't a heading" {
+  nested = """
+    {wide_pair}
+
+              (i)  the road is  (i)  la route est
+                   closed.           fermée.
+    """
+  expect outline(nested)[1..] == ["(i) the road is closed. | (i) la route est fermée."]
+  hanging = """
+    1.   The road is closed.  1.   La route est fermée au public et à xx.
+                                   Voir la Loi.
+    """
+  expect outline(hanging)
+    == ["1. The road is closed. | 1. La route est fermée au public et à xx. Voir la Loi."]
+  expect outline("{wide_pair}\n\n{centred("1.  FEE  /  1.  DROIT")}")[1..]
+    == ["heading: 1. FEE / 1. DROIT"]
+}
