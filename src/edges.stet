@@ -134,7 +134,7 @@ fn Outline.edge(self, shape: Shape, cuts: Map<Size, Size>, measured: Sheet) -> E
 
   // A short line that begins this far along is French, so the edge can't be to its right.
   is_past_french = @deepest_start < english_end + min_gap
-    and @deepest_start - measured.margin > french_start - @deepest_start
+    and @deepest_start - @lines[0].start() > french_start - @deepest_start
   if french_start < english_end + min_gap or is_past_french { return none }
 
   (cell, expected_start) = match shape {

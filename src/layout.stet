@@ -5,6 +5,7 @@ import ./cut { Cut, max_drift, max_indent }
 import ./footnotes
 import ./gap
 import ./hyphens
+import ./labels
 import ./page { Line, ends_sentence }
 import ./sheet { Sheet }
 import ./word_lists { WordLists }
@@ -76,7 +77,7 @@ fn mark_headings(
 ) {
   centred = measured.centred_lines(lines)
   for index, line in lines {
-    if not centred[index] { continue }
+    if not centred[index] or opens_clause(line, cuts[index]) { continue }
     follows_heading = index > 0 and placements[index - 1].kind == :heading
     follows_text = index > 0 and not follows_heading
     if follows_text and continues_column(lines[index - 1], cuts[index - 1], line, lists) {
@@ -99,10 +100,18 @@ fn mark_headings(
   }
 }
 
+// A numbered heading has two labels as well, but a stroke or a dash comes between its languages.
+fn opens_clause(line: Line, chosen: Cut) -> Bool {
+  labels.find_french(line) == chosen.at
+    and line.words[chosen.at - 1].text.char_list().any(word_lists.is_letter_or_digit)
+}
+
 // Whether a line is only centred by chance, and goes on from the one above.
 fn continues_column(above: Line, above_cut: Cut, line: Line, lists: WordLists) -> Bool {
   if not ends_sentence(above.text()) { return true }
-  shift = (line.start() - (above.words.get(above_cut.at) else return false).start).abs()
+  french = above.words.get(above_cut.at) else return false
+  after_label = above.words[labels.skip(above, above_cut.at)]
+  shift = min((line.start() - french.start).abs(), (line.start() - after_label.start).abs())
   shift == 0 or (shift <= max_drift and is_french(line, lists))
 }
 
