@@ -78,3 +78,7 @@ test "a name in the other language doesn't move the edge" {
 test "spaces that line up by chance are in doubt if the lists are against them" {
   expect counts("the   road   is   la  route\nand   ferry  are   les  routes").count("?") == 2
 }
+
+test "an overlong word doesn't break the edge" {
+  expect counts(justified.replace("xx.", "https://example.org/ferry  yy  yy\nxx.")) == "3 3 - 1"
+}

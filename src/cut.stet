@@ -44,7 +44,10 @@ pub fn Guide.is_overrun_by(self, line: Line) -> Bool {
 }
 
 pub fn choose(line: Line, guide: Guide, lists: WordLists) -> Cut {
-  if plain_cut(line, guide) is some(at) { return by_spacing(line, at, lists) }
+  if plain_cut(line, guide) is some(at)
+      and (guide.is_confirmed or not disputed_cuts(line, lists).has(at)) {
+    return by_spacing(line, at, lists)
+  }
 
   languages = line.words.map(word => lists.language_of(word.text))
   misplaced = misplaced_counts(languages)
@@ -95,7 +98,7 @@ pub fn disputed_cuts(line: Line, lists: WordLists) -> Set<Size> {
   cuts = labels.possible_cuts(line)
   if cuts.size <= 1 { return Set() }
   misplaced = misplaced_counts(line.words.map(word => lists.language_of(word.text)))
-  fewest = misplaced.min()
+  fewest = (cuts + [0, line.words.size]).map(at => misplaced[at]).min()
   Set.of(cuts.filter(at => misplaced[at] != fewest))
 }
 
@@ -131,8 +134,12 @@ fn plain_cut(line: Line, guide: Guide) -> Size? {
 // spaces that are wider than the gap between its columns.
 fn is_inside_column(line: Line, at: Size, widest: Int, guide: Guide) -> Bool {
   distance = (line.words[at].start - guide.french_start).abs()
-  if widest >= dwarfing_ratio * line.gap_before(at) { return distance > max_drift }
-  guide.is_confirmed and distance > max_indent and page.ends_sentence(line.words[at - 1].text)
+  if distance <= max_drift { return false }
+  if widest >= dwarfing_ratio * line.gap_before(at) { return true }
+
+  // It may be sentence spacing, if there are two signs of that.
+  signs = [guide.is_confirmed, distance > max_indent, widest >= 2 * line.gap_before(at)]
+  page.ends_sentence(line.words[at - 1].text) and signs.count(sign => sign) >= 2
 }
 
 // A line with no gap is all in one column, if it stands clearly in that column.

@@ -1,6 +1,6 @@
 // Finds the straight edges along which a pair's French column could begin, from spacing alone.
 // The width of a gap counts for little here, since justified text has wide spaces of its own.
-import ./cut { max_drift, max_indent }
+import ./cut { Guide, max_drift, max_indent }
 import ./labels
 import ./page { Line, min_gap }
 import ./sheet { Sheet }
@@ -149,9 +149,11 @@ fn Outline.edge(self, shape: Shape, cuts: Map<Size, Size>, measured: Sheet) -> E
   may_hang = cuts.size == 1 and (support_elsewhere > 0 or cuts.get(0) == @first_wide_cut)
   rightmost = expected_start + if may_hang or shape is :justified(_) { max_indent } else { 0 }
   leftmost = max(english_end + min_gap, expected_start - max_indent)
+  guide = Guide { english_start: measured.margin, french_start }
   for index in @longest_first {
     line = @lines[index]
     if line.end() + min_gap <= french_start { break }
+    if not cuts.has(index) and guide.is_overrun_by(line) { continue }
     is_french = leftmost <= line.start() <= rightmost and not measured.begins_in_english(line)
     if not (cuts.has(index) or is_french) { return none }
     support += 1

@@ -290,3 +290,11 @@ test "a clause that happens to be centred isn't a heading" {
   expect outline("{wide_pair}\n\n{centred("1.  FEE  /  1.  DROIT")}")[1..]
     == ["heading: 1. FEE / 1. DROIT"]
 }
+
+test "two spaces after a sentence don't put a wider gap in doubt" {
+  expect outline("xx xx xx.  xx xx.     yy yy yy.  yy yy.")
+    == ["xx xx xx. xx xx. | yy yy yy. yy yy."]
+  expect outline("xx xx xx xx xx   yy yy\nxx xx xx.  xx     yy.  yy")
+    == ["xx xx xx xx xx xx xx xx. xx | yy yy yy. yy"]
+  expect outline("The road is closed.  La route est    fermée.").has("? 1 uncertain_cut")
+}
