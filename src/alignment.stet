@@ -88,13 +88,15 @@ fn in_one_column(lines: [Line], measured: Sheet, lists: WordLists) -> List<Cut?>
 fn cut_pair(lines: [Line], measured: Sheet, lists: WordLists) -> List<Cut?>? {
   Choice { edge, guessed } = try choose_edge(lines, measured, lists)
   text_start = lines[0].words[labels.skip(lines[0], 0)].start
+  has_wide_spaces = lines.any(line => labels.possible_cuts(line).size > 1)
   var found = uncut(lines.size)
   for index, line in lines {
     one_side = if line.start() > edge.english_end { 0 } else { line.words.size }
     spaced = cut.by_spacing(line, edge.cuts.get(index) else one_side, lists)
     if guessed.has(index) {
       found[index] = Cut { ..spaced, is_certain: false }
-    } else if edge.cuts.has(index) or (spaced.is_certain and fits_column(line, edge, text_start)) {
+    } else if edge.cuts.has(index)
+        or (spaced.is_certain and fits_column(line, edge, text_start, has_wide_spaces)) {
       found[index] = spaced
     }
   }
@@ -167,12 +169,18 @@ fn differing_lines(chosen: Edge, rivals: [Edge]) -> Set<Size> {
   }))
 }
 
-// Whether the edge shows that a line on one side of it is all in that column. A short line with a
-// gap could hold both languages.
-fn fits_column(line: Line, edge: Edge, text_start: Int) -> Bool {
-  if labels.possible_cuts(line).is_empty() {
-    return line.start() <= text_start or line.start() == edge.cell
+// Whether the edge shows that a line on one side of it is all in that column. A line with a gap
+// could hold both languages, unless it's justified like the others in its pair.
+fn fits_column(line: Line, edge: Edge, text_start: Int, has_wide_spaces: Bool) -> Bool {
+  if line.start() > edge.english_end {
+    return line.start() == edge.cell or (has_wide_spaces and line.is_stretched())
   }
 
-  line.start() > edge.english_end or line.end() == edge.english_end
+  is_plain =
+    labels.possible_cuts(line).is_empty() and (line.widest_gap() < min_gap or has_wide_spaces)
+  if is_plain {
+    line.start() <= text_start
+  } else {
+    has_wide_spaces and line.end() == edge.english_end
+  }
 }

@@ -298,3 +298,8 @@ test "two spaces after a sentence don't put a wider gap in doubt" {
     == ["xx xx xx xx xx xx xx xx. xx | yy yy yy. yy"]
   expect outline("The road is closed.  La route est    fermée.").has("? 1 uncertain_cut")
 }
+
+test "a deeply indented line keeps its own gap" {
+  expect outline("xx xx           yy yy yy\n          xx     yy yy")
+    == ["xx xx xx | yy yy yy yy yy"]
+}
