@@ -33,7 +33,7 @@ fn begins_clause(above: Line, line: Line) -> Bool {
 fn may_end_pair(line: Line) -> Bool { may_be_last_line(line) and page.ends_sentence(line.text()) }
 
 // A paragraph's last line isn't justified.
-fn may_be_last_line(line: Line) -> Bool { labels.possible_cuts(line).size <= 1 }
+fn may_be_last_line(line: Line) -> Bool { not labels.has_several_cuts(line) }
 
 // A clause that has no edge still begins at its French label.
 fn cut_at_label(lines: [Line], lists: WordLists) -> List<Cut?> {
@@ -56,10 +56,12 @@ fn leaves_gap_at(line: Line, cell: Int) -> Bool {
   line.words[at].start >= cell - max_drift
 }
 
+// Whether the line has a gap that justification doesn't explain.
 fn may_hold_both(line: Line) -> Bool {
   not (labels.possible_cuts(line).is_empty() or line.is_stretched())
 }
 
+// Returns none if the lines have no edge. Any headings at the top are left uncut.
 fn cut_below_headings(lines: [Line], measured: Sheet, lists: WordLists) -> List<Cut?>? {
   if in_one_column(lines, measured, lists) is some(found) { return found }
 
@@ -79,8 +81,7 @@ fn in_one_column(lines: [Line], measured: Sheet, lists: WordLists) -> List<Cut?>
       and not measured.begins_in_english(line)
   )
   if not (is_english or is_french) { return none }
-  is_justified =
-    lines.any(line => labels.possible_cuts(line).size > 1) and not lines.any(may_hold_both)
+  is_justified = lines.any(labels.has_several_cuts) and not lines.any(may_hold_both)
   if not is_justified { return none }
   lines.map(line => some(cut.by_spacing(line, if is_english { line.words.size } else { 0 }, lists)))
 }
@@ -88,7 +89,7 @@ fn in_one_column(lines: [Line], measured: Sheet, lists: WordLists) -> List<Cut?>
 fn cut_pair(lines: [Line], measured: Sheet, lists: WordLists) -> List<Cut?>? {
   Choice { edge, guessed } = try choose_edge(lines, measured, lists)
   text_start = lines[0].words[labels.skip(lines[0], 0)].start
-  has_wide_spaces = lines.any(line => labels.possible_cuts(line).size > 1)
+  has_wide_spaces = lines.any(labels.has_several_cuts)
   var found = uncut(lines.size)
   for index, line in lines {
     one_side = if line.start() > edge.english_end { 0 } else { line.words.size }
@@ -124,7 +125,7 @@ fn choose_edge(lines: [Line], measured: Sheet, lists: WordLists) -> Choice? {
 type Candidate { edge: Edge, disputes: Int, total_gap: Int }
 
 fn Candidate.rank(self) -> (Int, Int, Bool, Int) {
-  (@edge.support, @edge.support_elsewhere, @edge.is_french, -@disputes)
+  (@edge.support, @edge.support_elsewhere, @edge.is_straight, -@disputes)
 }
 
 // Whether this ranks as high as the best, or cuts as many lines and is better in some way.
@@ -162,11 +163,8 @@ fn differing_lines(chosen: Edge, rivals: [Edge]) -> Set<Size> {
     }
   }
 
-  Set.of(agreeing.filter_map((index, count) => if count < rivals.size {
-    some(index)
-  } else {
-    none
-  }))
+  agreeing.retain((_, count) => count < rivals.size)
+  Set.of(agreeing.keys())
 }
 
 // Whether the edge shows that a line on one side of it is all in that column. A line with a gap

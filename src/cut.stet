@@ -12,7 +12,7 @@ pub const max_drift = 2
 // How far a line may be indented and still clearly belong to its column.
 pub const max_indent = 8
 
-// Sentence spacing and justification seldom reach this width, so such a gap may be the real one.
+// Sentence spacing seldom reaches this width, so such a gap may be the real one.
 const rival_gap = 4
 
 // A gap that's this many times as wide as a narrow one isn't just uneven spacing.
@@ -52,12 +52,12 @@ pub fn choose(line: Line, guide: Guide, lists: WordLists) -> Cut {
   languages = line.words.map(word => lists.language_of(word.text))
   misplaced = misplaced_counts(languages)
 
-  // With no neighbour to go by, the guide is only the widest of the line's gaps.
+  // With no neighbour to go by, the lists choose the gap, unless another is much wider.
   if not guide.is_confirmed
-      and much_widest(line) is none
-      and labels.possible_cuts(line).min_by(at => misplaced[at]) is some(at)
-      and lists_vouch(line, at, languages, misplaced) {
-    return Cut { at, is_certain: true }
+      and labels.possible_cuts(line).min_by(at => misplaced[at]) is some(listed)
+      and lists_vouch(line, listed, languages, misplaced) {
+    at = much_widest(line) else listed
+    return Cut { at, is_certain: at == listed }
   }
 
   costs = List.filled_by(
@@ -65,14 +65,7 @@ pub fn choose(line: Line, guide: Guide, lists: WordLists) -> Cut {
     at => spacing_cost(line, at, guide) + misplaced[at] * cost_of_misplaced_word,
   )
   at = costs.find_min_by(cost => cost) else panic("a line can always be cut somewhere")
-  spacing_objects = not guide.is_confirmed
-    and labels.possible_cuts(line).size > 1
-    and much_widest(line) is some(wide)
-    and wide != at
-  is_certain = has_room(line, at, guide)
-    and not spacing_objects
-    and lists_vouch(line, at, languages, misplaced)
-  Cut { at, is_certain }
+  Cut { at, is_certain: has_room(line, at, guide) and lists_vouch(line, at, languages, misplaced) }
 }
 
 // A cut that the spacing has decided.

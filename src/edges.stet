@@ -14,10 +14,10 @@ type Shape =
 
 // `cuts` has the number of English words on each line that's in both columns, by the line's index.
 // `support` counts the lines and labels that bear the edge out, and `support_elsewhere` the lines
-// in the rest of the notice that do.
+// in the rest of the notice that do. `is_straight` is false if only the English lines up.
 pub data Edge {
   cell: Int,
-  is_french: Bool,
+  is_straight: Bool,
   cuts: Map<Size, Size>,
   english_end: Int,
   support: Int,
@@ -99,7 +99,7 @@ fn Outline.of(lines: [Line]) -> Outline {
     justified_ends,
     french_labels: lines.map(labels.find_french),
     first_wide_cut: cut.much_widest(lines[0]),
-    has_several_gaps: lines.any(line => labels.possible_cuts(line).size > 1),
+    has_several_gaps: lines.any(labels.has_several_cuts),
   }
 }
 
@@ -162,7 +162,7 @@ fn Outline.edge(self, shape: Shape, cuts: Map<Size, Size>, measured: Sheet) -> E
   support += @justified_ends.get(english_end) else 0
   Edge {
     cell,
-    is_french: shape is not :justified(_),
+    is_straight: shape is not :justified(_),
     cuts,
     english_end,
     support,

@@ -47,7 +47,7 @@ fn find_anchor(lines: [Line], aligned: [Cut?], usual: Guide) -> Anchor {
     if usual.is_overrun_by(line) and line.widest_gap() == min_gap { continue }
 
     // One of several gaps may be near the usual one by chance, or may have set it.
-    has_choice = labels.possible_cuts(line).size > 1 and labels.find_french(line) is none
+    has_choice = labels.has_several_cuts(line) and labels.find_french(line) is none
     for start in starts[index] {
       // A gap this far to the left follows a label, such as `(a)`.
       if 3 * (start - usual.english_start) < usual.french_start - usual.english_start { continue }

@@ -47,6 +47,8 @@ pub fn possible_cuts(line: Line) -> List<Size> {
   cuts
 }
 
+pub fn has_several_cuts(line: Line) -> Bool { possible_cuts(line).size > 1 }
+
 // Returns the index of the French label, if the line opens a clause in both languages. English
 // that ends in `section 4.` looks much the same, so the label has to be the only one that repeats
 // the English label, or else follow the first gap and be set off as the English one is.

@@ -23,7 +23,7 @@ pub fn Sheet.of(lines: [Line]) -> Sheet? {
   edge = ordinary.map(line => line.end()).max() else furthest
 
   divided = lines.filter(line => may_have_both_columns(line, margin))
-  has_choice = divided.any(line => labels.possible_cuts(line).size > 1)
+  has_choice = divided.any(labels.has_several_cuts)
   shared_edges = if has_choice { count_shared_edges(divided, margin) } else { Map<Int, Int>() }
 
   // With no gap anywhere, the whole page is the left column.
