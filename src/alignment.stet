@@ -171,7 +171,7 @@ fn differing_lines(chosen: Edge, rivals: [Edge]) -> Set<Size> {
 // could hold both languages, unless it's justified like the others in its pair.
 fn fits_column(line: Line, edge: Edge, text_start: Int, has_wide_spaces: Bool) -> Bool {
   if line.start() > edge.english_end {
-    return line.start() == edge.cell or (has_wide_spaces and line.is_stretched())
+    return line.start() == edge.cell or line.widest_gap() >= min_gap
   }
 
   is_plain =

@@ -29,6 +29,13 @@ test "a column that goes on alone isn't cut at its wide spaces" {
   expect counts(english) == "3 3 2 1"
   french = "xx xx xx xx.  yy   yyy   yyyy\n              yy   yyy   yyyy\n              yy."
   expect counts(french) == "4 0 0"
+  nested = """
+    xx.                 yy.
+
+        (a)  xx.            a)   yyy      yyy
+                                 yy        yy
+    """
+  expect counts(nested) == "1 2 0"
 }
 
 test "a justified paragraph that has no partner isn't cut" {
@@ -64,6 +71,10 @@ test "the lists decide between two edges, or else the lines are in doubt" {
   expect counts("xx xx xx    fee  yy\nxx xx       25   yy") == "4 3"
   expect counts("xx xx xx    loi  yy\nxx xx       25   yy") == "3 2"
   expect counts("xx xx xx    $30  yy\nxx xx       $25  yy") == "3? 2?"
+}
+
+test "the lists don't take a label for a word" {
+  expect counts("(a)  the  road  a)   la  route") == "3"
 }
 
 test "a label that only the French has may be the end of the English" {

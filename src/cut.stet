@@ -90,7 +90,14 @@ pub fn much_widest(line: Line) -> Size? {
 pub fn disputed_cuts(line: Line, lists: WordLists) -> Set<Size> {
   cuts = labels.possible_cuts(line)
   if cuts.size <= 1 { return Set() }
-  misplaced = misplaced_counts(line.words.map(word => lists.language_of(word.text)))
+
+  // The French label `a)` isn't the English word.
+  misplaced = misplaced_counts(line.words.map(word => if labels.is_label(word.text) {
+    none
+  } else {
+    lists.language_of(word.text)
+  }))
+
   fewest = (cuts + [0, line.words.size]).map(at => misplaced[at]).min()
   Set.of(cuts.filter(at => misplaced[at] != fewest))
 }

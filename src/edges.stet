@@ -122,6 +122,12 @@ fn Outline.justified_cuts(self, take cuts: Map<Size, Size>, end: Int) -> Map<Siz
   cuts
 }
 
+// A line that begins left of the French above it could be indented English, with a gap of its own.
+fn Outline.may_be_outdented(self, line: Line, cell: Int) -> Bool {
+  line.widest_gap() < min_gap
+    or (@has_several_gaps and (line.start() == cell or line.is_stretched()))
+}
+
 // Returns none unless each line that has no cut stands in one of the columns.
 fn Outline.edge(self, shape: Shape, cuts: Map<Size, Size>, measured: Sheet) -> Edge? {
   var english_end = 0, french_start = Int.max_value(), last_start = 0, support = 0
@@ -154,7 +160,9 @@ fn Outline.edge(self, shape: Shape, cuts: Map<Size, Size>, measured: Sheet) -> E
     line = @lines[index]
     if line.end() + min_gap <= french_start { break }
     if not cuts.has(index) and guide.is_overrun_by(line) { continue }
-    is_french = leftmost <= line.start() <= rightmost and not measured.begins_in_english(line)
+    is_french = leftmost <= line.start() <= rightmost
+      and not measured.begins_in_english(line)
+      and (line.start() >= expected_start or @may_be_outdented(line, cell))
     if not (cuts.has(index) or is_french) { return none }
     support += 1
   }

@@ -65,7 +65,8 @@ pub fn find_french(line: Line) -> Size? {
 
   first = try cuts.first()
   are_set_off = line.gap_before(1) >= min_gap and line.gap_before(first + 1) >= min_gap
-  if are_set_off and skip(line, first) > first { first } else { none }
+  is_near_margin = 3 * (line.words[first].start - line.start()) < line.width()
+  if are_set_off and not is_near_margin and skip(line, first) > first { first } else { none }
 }
 
 // Whether the French label is spaced as the English one is, or its text is as far from its start.

@@ -21,5 +21,6 @@ test "the French label repeats the English one" {
 test "a label that differs has to follow the first gap" {
   expect french("(a)   xx yy  1°    zz") == "1° zz"
   expect french("(a)   xx  section  4.  zz") is none
+  expect french("1.   xx   4.   xx   xx  zz zz zz zz") is none
   expect french("xx section  4.   zz") is none
 }
