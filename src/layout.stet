@@ -100,10 +100,13 @@ fn mark_headings(
   }
 }
 
-// A numbered heading has two labels as well, but a stroke or a dash comes between its languages.
+// A heading can seem to have two labels, if it's set between dashes or is numbered in each
+// language. But then it opens with a dash, or has a stroke between its languages.
 fn opens_clause(line: Line, chosen: Cut) -> Bool {
   labels.find_french(line) == chosen.at
-    and line.words[chosen.at - 1].text.char_list().any(word_lists.is_letter_or_digit)
+    and [0, chosen.at - 1].all(
+      at => line.words[at].text.char_list().any(word_lists.is_letter_or_digit)
+    )
 }
 
 // Whether a line is only centred by chance, and goes on from the one above.

@@ -289,6 +289,8 @@ test "a clause that happens to be centred isn't a heading" {
     == ["1. The road is closed. | 1. La route est fermée au public et à xx. Voir la Loi."]
   expect outline("{wide_pair}\n\n{centred("1.  FEE  /  1.  DROIT")}")[1..]
     == ["heading: 1. FEE / 1. DROIT"]
+  expect outline("{wide_pair}\n\n{centred("—  NOTICE  —  AVIS  —")}")[1..]
+    == ["heading: — NOTICE — AVIS —"]
 }
 
 test "two spaces after a sentence don't put a wider gap in doubt" {
