@@ -1,5 +1,5 @@
 #!/bin/sh
-# Reads large notices of three shapes. Any step that's quadratic would run out of time.
+# Reads large notices of several shapes. Any step that's quadratic would run out of time.
 set -eu
 
 printf 'the\nferry\ngovernment\n' > english
@@ -8,10 +8,13 @@ python3 - <<'PYTHON'
 from pathlib import Path
 
 rows = "the ferry gov-     le fermé gou-\nernment the by     vernement le\n"
+clause = "1.   the   ferry  the  1.   le   fermé  le\n     ferry.                 fermé.\n"
 notices = {
     "many-pairs": (rows + "\n") * 10_000,
     "one-pair": rows * 10_000,
     "one-line": "the é " * 50_000 + "    " + "fermé le " * 50_000 + "fin\n",
+    "clauses": clause * 10_000,
+    "many-gaps": "the  " * 50_000 + "fermé\n" + "the\n" * 50_000,
 }
 for name, text in notices.items():
     Path(name).write_text(text, encoding="utf-8")
@@ -22,4 +25,13 @@ for notice in many-pairs one-pair one-line; do
   tail -n 1 report | grep -q '^Accepted'
   timeout 60 "$PROGRAM" $notice -e english -f french --format columns > again
   cmp $notice again
+done
+
+# These don't typeset back, but no French may end up in their English.
+for notice in clauses many-gaps; do
+  code=0
+  timeout 60 "$PROGRAM" $notice -e english -f french > report || code=$?
+  [ "$code" = 1 ]
+  grep -q '^  FR .*fermé' report
+  if grep -Eq "^  EN .* (le|fermé)|^  FR .*the|isn't clear" report; then exit 1; fi
 done
