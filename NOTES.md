@@ -3,10 +3,12 @@
 ## Open questions
 - **Does a list support a compound because it has both halves?** Here it doesn't: only a whole entry counts. So `black-/bird` becomes `blackbird` if that is listed and `black-bird` isn't. Counting halves would put a doubt on most broken words, as a full dictionary has `con`, `tent` and the like.
 - **Is a disagreement with the old reader a doubt?** Here it isn't. The old reader is wrong whenever the gap moves, so its differences are only listed.
+- **Is a division a guess if the spacing allows two, and the word lists allow only one?** Here it isn't, so the line has no doubt. Otherwise most justified pairs with one line of French would have one.
+- **Should a clause label begin a new pair, with no blank line above it?** Here it doesn't by itself, so a tight list of clauses may be one pair, with each label in its own language.
 - **The spec gives no sample of a notice.** The layout that README.md describes is our own choice, and no real notice has been tried.
 
 ## Rules that must always hold
-1. No word crosses from one language into the other. Where the page leaves that open, there is a doubt.
+1. No word or label crosses into the other language where the columns are plain to see. A line whose division is a guess has its own doubt saying so, and one about typesetting doesn't count.
 2. Paired paragraphs keep their order, and no word is lost or repeated.
 3. A hyphen is removed only when the word lists support that reading alone.
 4. A notice that is accepted without doubts typesets back to the same bytes.
@@ -18,9 +20,10 @@
 - Lookups ignore case, how an accent is encoded, the kind of apostrophe and `œ` against `oe`. They also ignore an English `'s` and a French elision such as `l'`. Accents count.
 - Plain spacing decides a cut, even against the lists. But a word of the other language is a doubt if it's on a line with one column, or beside a gap of only two spaces.
 - A pair is divided where its French lines up, however wide its other spaces are. An indent that both columns share counts as lining up. If it lines up in several places, the one with most lines wins, then the one that the rest of the notice shares, and then the one that the lists favour. A line is in doubt if that leaves a tie, or if the notice or the lists favour another place that cuts as many lines. So is every line of an edge that the lists are against on most lines.
-- Where the French wanders, a pair is divided where its justified English ends. Failing that, a line's widest gap decides only if the others are a quarter as wide, or follow a sentence far from the gap of the neighbouring lines. Otherwise the lists have to vouch for one gap, or the line is in doubt.
-- Paragraphs that both open with a clause label each keep their own, however much space follows it. A bullet counts as a label. The French label is the one that repeats the English numbering, as `f)` does `(f)`. One that differs has to follow the line's first gap, and both need two spaces after them. A cut that leaves the English ending in a copy of its label, spaced like it, is a doubt.
+- Where the French wanders, a pair is divided where its justified English ends. Failing that, a line's widest gap decides only if the others are a quarter as wide, or are plainly the space after a sentence. Otherwise the lists have to vouch for one gap, or the line is in doubt.
+- Paragraphs that both open with a clause label each keep their own, however much space follows it. A bullet counts as a label. The French label is the one that repeats the English numbering, as `f)` does `(f)`. One that differs has to follow the line's first gap, at least a third of the way along, and both need two spaces after them. A cut that leaves the English ending in a copy of its label, spaced like it, is a doubt.
 - A cut at a single space is always a doubt. A paragraph with no gap to go by isn't cut, and is reported as unclear text.
+- A line that opens a numbered or lettered clause in both columns isn't a heading, even if it's centred, unless a stroke or a dash comes before its French label.
 - A paragraph with no partner is a pair with one side empty, and a doubt. So later pairs don't slip.
 - A pair may begin with no blank line above it, if both columns have ended a sentence and one has stopped well short.
 - Columns that are out of step stay in one pair, with a doubt. So do columns that seem to be swapped.
