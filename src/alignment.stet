@@ -94,10 +94,16 @@ fn cut_pair(lines: [Line], measured: Sheet, lists: WordLists) -> List<Cut?>? {
   for index, line in lines {
     one_side = if line.start() > edge.english_end { 0 } else { line.words.size }
     spaced = cut.by_spacing(line, edge.cuts.get(index) else one_side, lists)
+
+    // A line that the lists object to is left uncut, so that they can look for its gap. But a
+    // justified one would be cut at one of its own spaces, so it stays whole, with its doubt.
+    is_justified = has_wide_spaces
+      and (line.is_stretched() or (line.words.size == 2 and line.widest_gap() >= min_gap))
     if guessed.has(index) {
       found[index] = Cut { ..spaced, is_certain: false }
     } else if edge.cuts.has(index)
-        or (spaced.is_certain and fits_column(line, edge, text_start, has_wide_spaces)) {
+        or ((spaced.is_certain or is_justified)
+          and fits_column(line, edge, text_start, has_wide_spaces)) {
       found[index] = spaced
     }
   }
@@ -118,7 +124,19 @@ fn choose_edge(lines: [Line], measured: Sheet, lists: WordLists) -> Choice? {
 
   // Spaces can line up by chance where the real gap shifts.
   if 2 * chosen.disputes > chosen.edge.cuts.size { guessed.extend(chosen.edge.cuts.keys()) }
+  if may_share_indent(lines, chosen.edge, lists) { guessed.add(0) }
   Choice { edge: chosen.edge, guessed }
+}
+
+// Whether the French could be indented or hang as its English does, though the edge says that it
+// doesn't. The first line has to have a gap about there, which the lists aren't against.
+fn may_share_indent(lines: [Line], edge: Edge, lists: WordLists) -> Bool {
+  (some(first_cut), some(second_cut)) = (edge.cuts.get(0), edge.cuts.get(1)) else return false
+  first = lines[0]
+  expected = lines[1].words[second_cut].start + first.start() - lines[1].start()
+  near =
+    labels.possible_cuts(first).filter(at => (first.words[at].start - expected).abs() <= max_drift)
+  not near.has(first_cut) and near.any(at => not cut.disputed_cuts(first, lists).has(at))
 }
 
 // `disputes` counts the lines that the lists would cut in another place.

@@ -57,7 +57,10 @@ pub fn choose(line: Line, guide: Guide, lists: WordLists) -> Cut {
       and labels.possible_cuts(line).min_by(at => misplaced[at]) is some(listed)
       and lists_vouch(line, listed, languages, misplaced) {
     at = much_widest(line) else listed
-    return Cut { at, is_certain: at == listed }
+    return Cut {
+      at,
+      is_certain: at == listed and not is_against_spacing(line, at, guide, misplaced),
+    }
   }
 
   costs = List.filled_by(
@@ -65,7 +68,10 @@ pub fn choose(line: Line, guide: Guide, lists: WordLists) -> Cut {
     at => spacing_cost(line, at, guide) + misplaced[at] * cost_of_misplaced_word,
   )
   at = costs.find_min_by(cost => cost) else panic("a line can always be cut somewhere")
-  Cut { at, is_certain: has_room(line, at, guide) and lists_vouch(line, at, languages, misplaced) }
+  is_certain = has_room(line, at, guide)
+    and lists_vouch(line, at, languages, misplaced)
+    and not is_against_spacing(line, at, guide, misplaced)
+  Cut { at, is_certain }
 }
 
 // A cut that the spacing has decided.
@@ -205,4 +211,13 @@ fn lists_vouch(line: Line, at: Size, languages: [Language?], misplaced: [Int]) -
   misplaced[at] == 0
     and (at == 0 or languages[..at].has(:english))
     and (at == line.words.size or languages[at..].has(:french))
+}
+
+// One list may lack a word that both languages use, such as `on`. So the lists can't rule out the
+// French label, and one word can't rule out a gap that's better placed.
+fn is_against_spacing(line: Line, at: Size, guide: Guide, misplaced: [Int]) -> Bool {
+  if labels.find_french(line) is some(label) { return at != label }
+  cost = spacing_cost(line, at, guide)
+  labels.possible_cuts(line)
+    .any(other => misplaced[other] <= 1 and spacing_cost(line, other, guide) < cost)
 }

@@ -3,15 +3,17 @@ import ./samples
 import ./typed_notices { Style }
 
 // Gives a line for each block, and one for each doubt.
-fn outline(source: Str) -> List<Text> {
+fn outline(source: Str) -> List<Text> { outline_by(samples.lists(), source) }
+
+fn outline_by(lists: WordLists, source: Str) -> List<Text> {
   var found = List<Text>()
-  for block in read(page.lines(source), samples.lists()) {
+  for block in read(page.lines(source), lists) {
     found.push(match block.body {
       :pair(english, french) => "{english.text()} | {french.text()}"
       :shared(paragraph) => "{block.kind().name}: {paragraph.text()}"
     })
 
-    for doubt in block.doubts(samples.lists()) { found.push("? {doubt.line} {doubt.reason.name}") }
+    for doubt in block.doubts(lists) { found.push("? {doubt.line} {doubt.reason.name}") }
   }
 
   found
@@ -183,12 +185,14 @@ test "a shared footnote above one in two columns isn't cut" {
 }
 
 // Reads 300 typed notices. Each line has to be divided rightly, or have its own doubt about that,
-// or be left uncut as unclear text. Returns the notices that have either kind of doubt.
-fn doubted_notices(style: Style, lists: WordLists) -> List<Text> {
+// or be left uncut as unclear text. Returns the notices that have either kind of doubt. If no lists
+// are given, each notice gets an editor's.
+fn doubted_notices(style: Style, given: WordLists? = none) -> List<Text> {
   var doubted = List<Text>(), misread = List<Text>()
   for seed in 0..300 {
     var rng = random.new(u64(seed))
     typed = typed_notices.make(edit rng, style)
+    lists = given else typed_notices.partial_lists(edit rng)
     for index, placement in place(page.lines(typed.source), lists) {
       if placement.doubt == :uncertain_cut or placement.kind == :unclear {
         _ = doubted.push_unique(typed.source)
@@ -304,4 +308,72 @@ test "two spaces after a sentence don't put a wider gap in doubt" {
 test "a deeply indented line keeps its own gap" {
   expect outline("xx xx           yy yy yy\n          xx     yy yy")
     == ["xx xx xx | yy yy yy yy yy"]
+}
+
+test "with an editor's lists, a line is divided rightly or doubted" {
+  style = Style {
+    has_labels: each(true, false),
+    is_justified: each(true, false),
+    gap_wanders: each(true, false),
+  }
+
+  is_hardest = style == Style { is_justified: true, gap_wanders: true }
+  expect doubted_notices(style).size <= if is_hardest { 110 } else { 50 }
+}
+
+test "an editor's lists move no word of a clause that has a straight gap, even with a doubt" {
+  clauses = Style { has_labels: true, is_justified: each(true, false) }
+  style = each(clauses, Style { ..clauses, is_nested: true }, Style { ..clauses, is_packed: true })
+  var misread = List<Text>()
+  for seed in 0..300 {
+    var rng = random.new(u64(seed))
+    typed = typed_notices.make(edit rng, style)
+    placements = place(page.lines(typed.source), typed_notices.partial_lists(edit rng))
+    if placements.map(placement => Int(placement.english_count)) != typed.english_counts {
+      misread.push(typed.source)
+    }
+  }
+
+  expect (misread.size, misread.first()) == (0, none)
+}
+
+test "a shared word that one list lacks doesn't move the division silently" {
+  lists = WordLists.new("decision\nof\nroad", "on\narticle\npeut\nroute")
+  source = """
+    of  to shall Moncton decision  of  on     l'article peut propriétaire du droit.
+    road.                                      à le route.
+    """
+  expect outline_by(lists, source).has("? 1 uncertain_cut")
+}
+
+test "shared words that one list lacks don't take the French label silently" {
+  lists = WordLists.new("road\non\nmay", "conseil\net\nle\nroute")
+  source = """
+    5   municipal  (8)  road  publication.    5   on  30 conseil et l'article droit.
+        may con- road.                           le à public 30 du 30 route.
+    """
+  expect outline_by(lists, source).has("? 1 uncertain_cut")
+}
+
+test "a justified line in one column isn't cut for a shared word that one list lacks" {
+  lists = WordLists.new("road\nmunicipal", "gouvernement\nroute")
+  source = """
+    (iv)   to may decision is road.        (iv)   97.  con-  l'article  et  on
+                                                  gouvernement       municipal
+                                                  route.
+    """
+  expect outline_by(lists, source) == [
+    "(iv) to may decision is road. | (iv) 97. con- l'article et on gouvernement municipal route.",
+    "? 2 uncertain_cut",
+  ]
+}
+
+test "French that lines up is in doubt if it could hang as its English does" {
+  source = """
+    publication.   minister's  to  decision  97.  l'article  le  public  Moncton  30
+        publication.  the (8) shall 97.  to       gouvernement peut et conseil  a  et
+        road.                                     route.
+    """
+  expect outline_by(typed_notices.full_lists(), source)[1..] == ["? 1 uncertain_cut"]
+  expect outline_by(typed_notices.full_lists(), source.replace("97.", "the"))[1..] == []
 }

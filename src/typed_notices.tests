@@ -1,6 +1,7 @@
 // Makes notices as editors type them, with spacing that the typesetter never sets. Where each line
 // divides is known, so a reading can be checked whether or not it's accepted.
 import random { Rng }
+import ./editors_lists
 import ./word_lists { WordLists }
 
 // The lists share some of these words, and have none of the numbers or the broken ones.
@@ -17,6 +18,10 @@ const french = """
 const unlisted = " 30 97. (8) Moncton con-"
 
 pub fn full_lists() -> WordLists { WordLists.new(list_of(english), list_of(french)) }
+
+pub fn partial_lists(edit rng: Rng) -> WordLists {
+  editors_lists.make(edit rng, list_of(english), list_of(french)).read()
+}
 
 fn list_of(vocabulary: Str) -> Text {
   vocabulary.words().map(word => word.trim_chars(ascii_set(".;"))).join("\n")
