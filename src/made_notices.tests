@@ -1,5 +1,6 @@
 // Makes notices whose right reading is known, by giving random paragraphs to the typesetter.
 import random { Rng }
+import ./editors_lists { EditorsLists }
 import ./press { Column, Heading, Pair, Piece, Press, Rule }
 import ./word_lists { WordLists }
 
@@ -14,15 +15,32 @@ const french = """
   lieutenant-gou~ver~neur au~jour~d'hui vis-à-vis é~té au~to~ri~tés
   """
 
-pub fn full_lists() -> WordLists {
-  WordLists.new(
-    english.replace("~", "").replace(" ", "\n"),
-    french.replace("~", "").replace(" ", "\n"),
-  )
+pub data Vocabulary { english: Text, french: Text }
+
+const separate_words = Vocabulary { english, french }
+
+// These are in both languages, or are spelled both with a hyphen and without.
+const tricky_english = " pub~lic sec~tion on re~cov~er re-cov~er week~end"
+const tricky_french = " a pub~lic sec~tion on week-end"
+
+// No list has these.
+const names = " Monc~ton Fred~er~ic~ton Saint-Quen~tin"
+
+pub const everyday_words = Vocabulary {
+  english: english + tricky_english + names,
+  french: french + tricky_french + names,
+}
+
+fn list_of(words: Str) -> Text { words.replace("~", "").replace(" ", "\n") }
+
+pub fn full_lists() -> WordLists { WordLists.new(list_of(english), list_of(french)) }
+
+pub fn partial_lists(edit rng: Rng) -> EditorsLists {
+  editors_lists.make(edit rng, list_of(english + tricky_english), list_of(french + tricky_french))
 }
 
 // `reading` has a line for each block, in the words that the compositor was given.
-pub data MadeNotice { source: Text, reading: List<Text> }
+pub data MadeNotice { source: Text, reading: List<Text>, pieces: List<Piece> }
 
 fn between(edit rng: Rng, low: Int, high: Int) -> Int { low + rng.below(high - low + 1) }
 
@@ -40,7 +58,7 @@ fn sentences(edit rng: Rng, vocabulary: Str, count: Int) -> Text {
 fn plain(text: Str) -> Text { text.replace("\u{ad}", "") }
 
 // The gap differs from pair to pair, and in some it wanders by a cell on each line.
-fn pair(edit rng: Rng, page_width: Int) -> Pair {
+fn pair(edit rng: Rng, words: Vocabulary, page_width: Int) -> Pair {
   width = page_width / 2 + between(edit rng, -8, 4)
   indent = [0, 0, 4, -4][rng.below(4)]
   first = max(indent, 0)
@@ -58,13 +76,13 @@ fn pair(edit rng: Rng, page_width: Int) -> Pair {
   french_count = max(english_count + between(edit rng, -6, 10), 1)
   Pair {
     english: Column {
-      text: sentences(edit rng, english, english_count),
+      text: sentences(edit rng, words.english, english_count),
       starts: [first, rest],
       first_width: width - first,
       width: width - rest,
     },
     french: Column {
-      text: sentences(edit rng, french, french_count),
+      text: sentences(edit rng, words.french, french_count),
       starts,
       first_width: page_width - start - first,
       width: page_width - start - rest,
@@ -72,21 +90,21 @@ fn pair(edit rng: Rng, page_width: Int) -> Pair {
   }
 }
 
-fn bilingual(edit rng: Rng, count: Int) -> Text {
-  "{sentences(edit rng, english, count)} / {sentences(edit rng, french, count)}"
+fn bilingual(edit rng: Rng, words: Vocabulary, count: Int) -> Text {
+  "{sentences(edit rng, words.english, count)} / {sentences(edit rng, words.french, count)}"
 }
 
-pub fn make(edit rng: Rng) -> MadeNotice {
+pub fn make(edit rng: Rng, words: Vocabulary = separate_words) -> MadeNotice {
   page_width = between(edit rng, 72, 100)
   var pieces = List<Piece>(), reading = List<Text>()
   for _ in 0..between(edit rng, 3, 6) {
     if rng.below(3) == 0 {
-      text = bilingual(edit rng, between(edit rng, 1, 2))
+      text = bilingual(edit rng, words, between(edit rng, 1, 2))
       pieces += [:heading(Heading { text, page_width }), :space(rng.below(2))]
       reading.push("heading: {plain(text)}")
     }
 
-    made = pair(edit rng, page_width)
+    made = pair(edit rng, words, page_width)
     reading.push("{plain(made.english.text)} | {plain(made.french.text)}")
     pieces += [:pair(made), :space(between(edit rng, 1, 2))]
   }
@@ -94,7 +112,7 @@ pub fn make(edit rng: Rng) -> MadeNotice {
   pieces.push(:rule(Rule { stroke: "-", start: 0, length: 10 }))
   reading.push("rule: ----------")
   for number in 1..=between(edit rng, 0, 2) {
-    text = "{number} {bilingual(edit rng, between(edit rng, 1, 12))}"
+    text = "{number} {bilingual(edit rng, words, between(edit rng, 1, 12))}"
     pieces.push(:column(Column {
       text,
       starts: [0, 2],
@@ -105,7 +123,7 @@ pub fn make(edit rng: Rng) -> MadeNotice {
     reading.push("footnote: {plain(text)}")
   }
 
-  MadeNotice { source: Press.typeset(pieces, "\n"), reading }
+  MadeNotice { source: Press.typeset(pieces, "\n"), reading, pieces }
 }
 
 // Closes up the gap on one line to a single space, as a bad conversion would.

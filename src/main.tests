@@ -1,5 +1,9 @@
 // These tests run the real main, and the real Python, on a simulated machine.
-import server/scenarios { CommandResult, run_command }
+import json { Json }
+import random
+import server/scenarios { CommandResult, run_command, write_file }
+import ./made_notices
+import ./plain_reading { PlainReading }
 import ./samples
 
 fn with_tool(scene: fn()) {
@@ -276,4 +280,67 @@ test "wide spaces in the English don't move the division" with scenarios {
   english = "before clerk it municipal office send shall the to weekend"
   french = "au avant bureau de greffier la le municipalité transmet week-end"
   expect_report(notice, english, french, CommandResult { exit_code: 1, stdout: expected })
+}
+
+// What another program would take from the JSON.
+data Exported { accepted: Bool, blocks: List<ExportedBlock>, doubts: List<ExportedDoubt> }
+data ExportedBlock { english: Text? = none, french: Text? = none, text: Text? = none }
+data ExportedDoubt { line: Int, message: Text }
+
+Exported is Json
+
+fn expect_in_json(output: CommandResult, expected: PlainReading) {
+  exported = json.try_decode<Exported>(output.stdout) else panic("it isn't JSON")
+  var texts = List<(Text, Text)>()
+  for block in exported.blocks {
+    if block.english is some(text) { texts.push(("english", text)) }
+    if block.french is some(text) { texts.push(("french", text)) }
+    if block.text is some(text) { texts.push(("text", text)) }
+  }
+
+  expect texts == expected.texts.map(((key, text)) => (key, text.replace("[?]", "")))
+  expect exported.doubts.filter(doubt => doubt.message.contains("hyphen")).map(doubt => doubt.line)
+    == expected.doubted_lines
+  expect exported.accepted == exported.doubts.is_empty()
+  expect output.exit_code == if exported.accepted { 0 } else { 1 }
+}
+
+const tags: List<(Text, Text)> = [("english", "  EN  "), ("french", "  FR  "), ("text", "      ")]
+
+fn expect_in_report(output: CommandResult, expected: PlainReading) {
+  var found = PlainReading {}
+  for line in output.stdout.lines() {
+    for (key, tag) in tags {
+      if line.strip_prefix(tag) is some(text) { found.texts.push((key, text)) }
+    }
+
+    if line.strip_prefix("  [?] line ") is some(doubt) and doubt.contains("hyphen") {
+      found.doubted_lines.push(doubt.cut(':').0.to_int() else panic("it isn't a number"))
+    }
+  }
+
+  expect found == expected
+  expect output.exit_code == if output.stdout.contains("[?]") { 1 } else { 0 }
+}
+
+test "with an editor's lists, every word, hyphen and hyphen's doubt is printed" with scenarios {
+  set_time_limit(240s)
+  with_tool(() => {
+    var doubted = 0, accepted = 0
+    for seed in 0..300 {
+      var rng = random.new(u64(seed))
+      made = made_notices.make(edit rng, made_notices.everyday_words)
+      lists = made_notices.partial_lists(edit rng)
+      write_file("en", lists.english.join("\n"))
+      write_file("fr", lists.french.join("\n"))
+      expected = plain_reading.of(made.pieces, lists)
+      reported = run_command("- -e en -f fr", input: made.source)
+      expect_in_report(reported, expected)
+      expect_in_json(run_command("- -e en -f fr --format json", input: made.source), expected)
+      if reported.exit_code == 0 { accepted += 1 }
+      if not expected.doubted_lines.is_empty() { doubted += 1 }
+    }
+
+    expect accepted >= 5 and doubted >= 200
+  })
 }
