@@ -16,7 +16,7 @@ pub type Joint = space | hyphen_removed | hyphen_kept | hyphen_in_doubt(Reason)
 pub fn is_hyphen(char: Char) -> Bool { char is '-' | '\u{2010}' | '\u{ad}' }
 
 fn is_in_word(char: Char) -> Bool {
-  is_letter_or_digit(char) or is_hyphen(char) or char is '\'' | '’'
+  is_letter_or_digit(char) or is_hyphen(char) or char is '\u{2011}' | '\'' | '’'
 }
 
 // Returns what comes before the hyphen that ends a word. A dash, such as `-` or `--`, isn't one.

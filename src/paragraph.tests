@@ -57,3 +57,10 @@ test "doubts say where and why" {
     Doubt { line: 5, reason: :unfinished_word, subject: "z-" },
   ]
 }
+
+test "a no-break hyphen is part of a compound, in the notice and in the lists" {
+  expect mended("day\u{2011}to-\nday") == "day\u{2011}to-[?]day"
+  expect mended("Lieutenant\u{2011}Gover-\nnor") == "Lieutenant\u{2011}Governor"
+  lists = WordLists.new("recover\nre\u{2011}cover", "")
+  expect Paragraph.new(page.lines("re-\ncover"), :english, lists).text("[?]") == "re-[?]cover"
+}

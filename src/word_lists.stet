@@ -30,7 +30,11 @@ fn entries(list: Str) -> Set<Text> {
 // Removes the differences that don't make another word: case, and how a character is encoded.
 fn key_of(word: Str) -> Text {
   if word.is_ascii() { return word.lower_ascii() }
-  unicode.nfc(unicode.lower(word)).replace("’", "'").replace("\u{2010}", "-").replace("œ", "oe")
+  unicode.nfc(unicode.lower(word))
+    .replace("’", "'")
+    .replace("\u{2010}", "-")
+    .replace("\u{2011}", "-")
+    .replace("œ", "oe")
 }
 
 const elisions: List<Text> = [
