@@ -49,29 +49,61 @@ pub fn Line.is_stretched(self) -> Bool {
 }
 
 // A no-break space isn't listed, since French uses it to hold punctuation to a word.
-fn is_separator(char: Char) -> Bool { char is ' ' | '\t' | '\r' | '\x0c' }
+const separators = ascii_set(" \t\n\r\x0c")
+
+pub spec fn spellings(words: [Word]) -> List<List<u8>> { words.map(word => word.text.bytes) }
 
 fn words_in(line: Str) -> List<Word> {
+  claim spellings(result) == line.word_list()
+
   var words = List<Word>(), rest = line, cell = 0
   loop {
-    (spaces, after) = unicode.split_prefix_where(rest, is_separator)
-    if after.is_empty() { return words }
-    for space in spaces.chars {
+    invariant spellings(words) + rest.word_list() == line.word_list()
+
+    from = rest.bytes.skip(0, separators)
+    prove from == rest.word_start(0)
+    if from == rest.size { return words }
+    for space in rest.bytes[..from] {
       if space == ' ' { cell += 1 } else if space == '\t' { cell += tab_stop - cell % tab_stop }
     }
 
-    (text, tail) = unicode.split_prefix_where(after, char => not is_separator(char))
+    to = from + (rest.bytes[from..].find_in(separators) else (rest.size - from))
+    prove to == rest.word_end(from + 1)
+    text = rest[from..to]
     end = cell + unicode.display_width(text)
     words.push(Word { text, start: cell, end })
     cell = end
-    rest = tail
+    rest = rest[to..]
+  }
+}
+
+// Whether the line has the very words of the source's line with that number.
+pub spec fn Line.is_from(self, source_lines: [Str]) -> Bool {
+  1 <= @number <= source_lines.size and spellings(@words) == source_lines[@number - 1].word_list()
+}
+
+pub spec fn are_in_order(found: [Line]) -> Bool {
+  every later in 0..found.size {
+    every earlier in 0..later { found[earlier].number < found[later].number }
   }
 }
 
 // Returns the lines that aren't blank.
 pub fn lines(source: Str) -> List<Line> {
+  // Every word of the source is found, once and in order.
+  claim result.flat_map(line => spellings(line.words))
+    == source.lines().flat_map(text => text.word_list())
+  claim every line in result { line.is_from(source.lines()) }
+  claim are_in_order(result)
+
   var found = List<Line>()
-  for index, text in source.lines() {
+  texts = source.lines()
+  for index, text in texts {
+    invariant found.flat_map(line => spellings(line.words))
+      == texts[..index].flat_map(each => each.word_list())
+    invariant every line in found { line.is_from(texts) and line.number <= index }
+    invariant are_in_order(found)
+
     words = words_in(text)
     if not words.is_empty() { found.push(Line { number: index + 1, words }) }
   }
