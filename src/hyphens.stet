@@ -7,22 +7,32 @@ import ./word_lists { Side, WordLists, is_letter_or_digit }
 // The two parts of a word, without the hyphen between them or the punctuation around them.
 pub data BrokenWord { head: Text, tail: Text }
 
-pub fn BrokenWord.joined(self) -> Text { "{@head}{@tail}" }
-pub fn BrokenWord.hyphenated(self) -> Text { "{@head}-{@tail}" }
+pub fn BrokenWord.joined(self) -> Text {
+  claim result == @head + @tail
+
+  "{@head}{@tail}"
+}
+
+pub fn BrokenWord.hyphenated(self) -> Text {
+  claim result == @head + "-" + @tail
+
+  "{@head}-{@tail}"
+}
 
 // What becomes of the end of a line when the next one is joined to it.
 pub type Joint = space | hyphen_removed | hyphen_kept | hyphen_in_doubt(Reason)
 
-pub fn is_hyphen(char: Char) -> Bool { char is '-' | '\u{2010}' | '\u{ad}' }
-
-fn is_in_word(char: Char) -> Bool {
-  is_letter_or_digit(char) or is_hyphen(char) or char is '\u{2011}' | '\'' | '’'
+fn strip_hyphen(word: Str) -> Str? {
+  word.strip_suffix("-") else word.strip_suffix("\u{2010}") else word.strip_suffix("\u{ad}")
 }
 
 // Returns what comes before the hyphen that ends a word. A dash, such as `-` or `--`, isn't one.
 pub fn before_hyphen(word: Str) -> Str? {
-  (stem, hyphens) = unicode.split_suffix_where(word, is_hyphen)
-  if stem.is_empty() or hyphens.char_count() != 1 { none } else { stem }
+  claim (result is not none) == is_broken(word)
+  claim if result is some(stem) { stem == word.bytes[..word.size - hyphen_size(word)] }
+
+  stem = try strip_hyphen(word)
+  if stem.is_empty() or strip_hyphen(stem) is not none { none } else { stem }
 }
 
 pub fn ends_in_hyphen(line: Line) -> Bool { before_hyphen(line.last().text) is not none }
@@ -30,15 +40,79 @@ pub fn ends_in_hyphen(line: Line) -> Bool { before_hyphen(line.last().text) is n
 // The parts are whole compounds. If only the nearest pieces were looked up, `day-to-/day` would
 // become `day-today`.
 pub fn broken_word(above: Line, below: Line) -> BrokenWord? {
+  claim (result is not none) == is_broken(above.last().text)
+  claim if result is some(word) { word.is_between(above, below) }
+
   stem = try before_hyphen(above.last().text)
-  left = stem.replace("--", "—")
-  right = below.first().text.replace("--", "—")
-  head = unicode.split_suffix_where(left, is_in_word).1
-  tail = unicode.split_prefix_where(right, is_in_word).0
-  BrokenWord {
-    head: unicode.split_prefix_where(head, char => not is_letter_or_digit(char)).1,
-    tail: unicode.split_suffix_where(tail, char => not is_letter_or_digit(char)).0,
+  BrokenWord { head: last_compound(stem), tail: first_compound(below.first().text) }
+}
+
+fn is_in_word(chars: [Char], at: Int) -> Bool {
+  char = chars[at]
+  if char == '-' { return chars.get(at + 1) != '-' }
+  is_letter_or_digit(char) or char is '\u{2010}' | '\u{2011}' | '\u{ad}' | '\'' | '’'
+}
+
+fn last_compound(text: Str) -> Text {
+  claim is_last_compound(result.chars.remaining(), text.chars.remaining())
+
+  chars = text.char_list()
+  var start = chars.size
+  while start > 0 and is_in_word(chars, start - 1) {
+    invariant 0 <= start <= chars.size
+    invariant every at in start..chars.size { not parts_words(chars, at) }
+
+    start -= 1
   }
+
+  spec edge = start
+  prove edge == 0 or parts_words(chars, edge - 1)
+  while start < chars.size and not is_letter_or_digit(chars[start]) {
+    invariant edge <= start <= chars.size
+    invariant every at in edge..start { not is_alphanumeric(chars[at]) }
+
+    start += 1
+  }
+
+  text_of(chars[start..])
+}
+
+fn first_compound(text: Str) -> Text {
+  claim is_first_compound(result.chars.remaining(), text.chars.remaining())
+
+  chars = text.char_list()
+  var end = 0
+  while end < chars.size and is_in_word(chars, end) {
+    invariant 0 <= end <= chars.size
+    invariant every at in 0..end { not parts_words(chars, at) }
+
+    end += 1
+  }
+
+  spec edge = end
+  prove edge == chars.size or parts_words(chars, edge)
+  while end > 0 and not is_letter_or_digit(chars[end - 1]) {
+    invariant 0 <= end <= edge
+    invariant every at in end..edge { not is_alphanumeric(chars[at]) }
+
+    end -= 1
+  }
+
+  text_of(chars[..end])
+}
+
+fn text_of(chars: [Char]) -> Text {
+  claim result.chars.remaining() == chars
+
+  text = Text.from_chars(chars)
+  spec found = text.chars.remaining()
+  prove found.map(c => Int(u32(c))) == chars.map(c => Int(u32(c)))
+  prove found.size == chars.size
+  prove every at in 0..chars.size {
+    found.map(c => Int(u32(c)))[at] == chars.map(c => Int(u32(c)))[at] and found[at] == chars[at]
+  }
+
+  text
 }
 
 // Each part of a broken word has to have something in it to be looked up.
@@ -64,4 +138,68 @@ pub fn judge(word: BrokenWord, side: Side, lists: WordLists) -> Joint {
     (false, false) if word.is_before_number() => :hyphen_kept
     (false, false) => :hyphen_in_doubt(:unlisted_word)
   }
+}
+
+// What the claims mean by a broken word. This shares no code with the above.
+
+// The size of the hyphen that ends the text, or 0 if there's none.
+pub spec fn hyphen_size(text: [u8]) -> Int {
+  claim 0 <= result <= text.size
+
+  if text.ends_with("-") { return 1 }
+  if text.ends_with("\u{ad}") { return 2 }
+  if text.ends_with("\u{2010}") { 3 } else { 0 }
+}
+
+// It ends in just one hyphen, with something before that.
+pub spec fn is_broken(word: [u8]) -> Bool {
+  0 < hyphen_size(word) < word.size and hyphen_size(word[..word.size - hyphen_size(word)]) == 0
+}
+
+pub spec fn BrokenWord.is_between(self, above: Line, below: Line) -> Bool {
+  last = above.last().text.bytes
+  last[..last.size - hyphen_size(last)].utf8() is some(stem)
+    and is_last_compound(@head.chars.remaining(), stem.chars.remaining())
+    and is_first_compound(@tail.chars.remaining(), below.first().text.chars.remaining())
+}
+
+spec fn is_alphanumeric(char: Char) -> Bool {
+  unicode.is_letter(char) or unicode.is_digit(char) or '\u{300}' <= char <= '\u{36f}'
+}
+
+// Anything comes between two words, apart from a letter, a digit, an apostrophe or a lone hyphen.
+spec fn parts_words(text: [Char], at: Int) -> Bool {
+  char = text.get(at) else return true
+  match char {
+    '-' => text.get(at + 1) == '-'
+    '\u{2010}' | '\u{2011}' | '\u{ad}' | '\'' | '’' => false
+    else => not is_alphanumeric(char)
+  }
+}
+
+// It ends the text, and begins with a letter or a digit. None that's joined to it is left out.
+spec fn is_last_compound(word: [Char], text: [Char]) -> Bool {
+  start = text.size - word.size
+  start >= 0
+    and text[start..] == word
+    and (word.is_empty() or is_alphanumeric(text[start]))
+    and (every at in start..text.size { not parts_words(text, at) })
+    and every at in 0..start {
+      if is_alphanumeric(text[at]) {
+        any gap in at..start { parts_words(text, gap) }
+      }
+    }
+}
+
+// The same, at the start of the text.
+spec fn is_first_compound(word: [Char], text: [Char]) -> Bool {
+  end = word.size
+  word.is_prefix_of(text)
+    and (word.is_empty() or is_alphanumeric(text[end - 1]))
+    and (every at in 0..end { not parts_words(text, at) })
+    and every at in end..text.size {
+      if is_alphanumeric(text[at]) {
+        any gap in end..at + 1 { parts_words(text, gap) }
+      }
+    }
 }
