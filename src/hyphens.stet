@@ -140,7 +140,7 @@ pub fn judge(word: BrokenWord, side: Side, lists: WordLists) -> Joint {
   }
 }
 
-// What the claims mean by a broken word. This shares no code with the above.
+// What the claims mean by a broken word. It calls none of the code above.
 
 // The size of the hyphen that ends the text, or 0 if there's none.
 pub spec fn hyphen_size(text: [u8]) -> Int {
