@@ -26,7 +26,12 @@ pub fn Line.last(self) -> read Word { @words[@words.size - 1] }
 pub fn Line.start(self) -> Int { @first().start }
 pub fn Line.end(self) -> Int { @last().end }
 pub fn Line.width(self) -> Int { @end() - @start() }
-pub fn Line.text(self) -> Text { @words.map(word => word.text).join(" ") }
+
+pub fn Line.text(self) -> Text {
+  claim result == spellings(@words).join(" ")
+
+  @words.map(word => word.text).join(" ")
+}
 
 // Returns the number of spaces between the word at `index` and the one before it.
 pub fn Line.gap_before(self, index: Int) -> Int { @words[index].start - @words[index - 1].end }

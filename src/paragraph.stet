@@ -1,17 +1,23 @@
 // Joins the lines of one column, or of shared text, and repairs the words broken between them.
 import ./doubts { Doubt }
-import ./hyphens { Joint, broken_word }
-import ./page { Line }
+import ./hyphens { Joint, broken_word, hyphen_size, is_broken }
+import ./page { Line, spellings }
 import ./word_lists { Language, Side, WordLists }
 
 // joints[i] is between lines[i] and lines[i + 1].
 pub type Paragraph { pub readonly lines: List<Line>, pub readonly joints: List<Joint> }
   claim @joints.size == max(@lines.size - 1, 0)
 
+  // Two lines run together if the first ends in a broken word, and not otherwise.
+  claim every index, joint in @joints {
+    (joint is not :space) == is_broken(@lines[index].last().text)
+  }
+
 spec fn only_joined_is_listed(above: Line, below: Line, side: Side, lists: WordLists) -> Bool {
   broken_word(above, below) is some(word)
-    and lists.has(word.joined(), side)
-    and not lists.has(word.hyphenated(), side)
+    and word.is_between(above, below)
+    and lists.support(word.head + word.tail, side)
+    and not lists.support(word.head + "-" + word.tail, side)
 }
 
 pub spec fn Paragraph.removes_only_listed_hyphens(self, side: Side, lists: WordLists) -> Bool {
@@ -48,20 +54,48 @@ fn is_middle_of_word(lines: [Line], index: Int) -> Bool {
     and hyphens.ends_in_hyphen(lines[index])
 }
 
+// All that's ever taken from a line is the hyphen that ends it.
+spec fn Paragraph.written_line(self, index: Int, doubt_mark: [u8], break_mark: [u8]) -> List<u8> {
+  line = @lines.get(index) else return []
+  words = spellings(line.words).join(" ")
+  match @joints.get(index) {
+    some(:space) => words + " "
+    some(:hyphen_removed) => words[..words.size - hyphen_size(words)] + break_mark
+    some(:hyphen_in_doubt(_)) => words + doubt_mark
+    some(:hyphen_kept) | none => words
+  }
+}
+
+// Every word of every line, once and in order.
+pub spec fn Paragraph.written(self, doubt_mark: [u8], break_mark: [u8]) -> [u8] {
+  range_list(0, @lines.size).flat_map(index => @written_line(index, doubt_mark, break_mark))
+}
+
 // `doubt_mark` follows each hyphen that's in doubt, and `break_mark` stands for each one removed.
 pub fn Paragraph.text(self, doubt_mark: Str = "", break_mark: Str = "") -> Text {
+  claim result == @written(doubt_mark, break_mark)
+
   var text = ""
   for index, line in @lines {
-    text.add(line.text())
-    match @joints.get(index) else break {
-      :space => text.add(" ")
-      :hyphen_removed => {
-        _ = text.pop()
-        text.add(break_mark)
+    invariant text == range_list(0, index).flat_map(at => @written_line(at, doubt_mark, break_mark))
+
+    var words = line.text()
+    match @joints.get(index) {
+      some(:space) => words.add(" ")
+      some(:hyphen_removed) => {
+        prove words.bytes.ends_with(line.last().text)
+        prove hyphen_size(words) > 0
+        spec whole = words
+        _ = words.pop()
+        prove words.size == whole.size - hyphen_size(whole)
+        words.add(break_mark)
       }
-      :hyphen_kept => {}
-      :hyphen_in_doubt(_) => text.add(doubt_mark)
+      some(:hyphen_in_doubt(_)) => words.add(doubt_mark)
+      some(:hyphen_kept) | none => {}
     }
+
+    prove words == @written_line(index, doubt_mark, break_mark)
+    text.add(words)
   }
 
   text
@@ -94,4 +128,32 @@ pub fn Paragraph.is_mostly(self, language: Language, lists: WordLists) -> Bool {
   }
 
   lead > 0
+}
+
+spec fn hyphen_count(text: [u8]) -> Int { text.count(byte => byte == '-') }
+
+// However the text is put together, it lacks no more hyphens than were chosen for removal.
+pub proof fn no_other_hyphen_is_lost(paragraph: Paragraph, doubt_mark: Str) {
+  claim hyphen_count(paragraph.text(doubt_mark))
+    >= paragraph.lines.sum(line => hyphen_count(spellings(line.words).join(" ")))
+      - paragraph.joints.count(joint => joint is :hyphen_removed)
+
+  hyphens_so_far(paragraph, doubt_mark, paragraph.lines.size)
+}
+
+proof fn hyphens_so_far(paragraph: Paragraph, doubt_mark: Str, count: Int) {
+  require 0 <= count <= paragraph.lines.size
+  claim hyphen_count(
+    range_list(0, count).flat_map(index => paragraph.written_line(index, doubt_mark, ""))
+  )
+    >= paragraph.lines[..count].sum(line => hyphen_count(spellings(line.words).join(" ")))
+      - paragraph.joints.first_items(count).count(joint => joint is :hyphen_removed)
+
+  if count > 0 {
+    hyphens_so_far(paragraph, doubt_mark, count - 1)
+    words = spellings(paragraph.lines[count - 1].words).join(" ")
+    prove hyphen_count(words[..words.size - hyphen_size(words)]) >= hyphen_count(words) - 1
+    prove hyphen_count(paragraph.written_line(count - 1, doubt_mark, ""))
+      >= hyphen_count(words) - Int(paragraph.joints.get(count - 1) is some(:hyphen_removed))
+  }
 }
