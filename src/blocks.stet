@@ -1,6 +1,6 @@
 // Builds a notice's paragraphs from its lines. Where things go is guesswork, which layout.stet
 // does. The claims here hold whatever it guesses.
-import ./doubts { Doubt, Reason }
+import ./doubts { Doubt, Reason, are_among, has_doubt }
 import ./page { Line, Word }
 import ./paragraph { Paragraph }
 import ./word_lists { WordLists }
@@ -60,11 +60,20 @@ pub spec fn Block.removes_only_listed_hyphens(self, lists: WordLists) -> Bool {
   }
 }
 
+pub spec fn Block.doubts_unsettled_hyphens(self, lists: WordLists) -> Bool {
+  match @body {
+    :pair(english, french) => english.doubts_unsettled_hyphens(:english, lists)
+      and french.doubts_unsettled_hyphens(:french, lists)
+    :shared(paragraph) => paragraph.doubts_unsettled_hyphens(:shared, lists)
+  }
+}
+
 fn Block.new(rows: [Row], lists: WordLists) -> Block {
   require not rows.is_empty()
   require rows.all(row => row.placement.kind == rows[0].placement.kind)
   claim result.rows == rows
   claim result.removes_only_listed_hyphens(lists)
+  claim result.doubts_unsettled_hyphens(lists)
 
   if rows[0].placement.kind != :pair {
     return Block { rows, body: :shared(Paragraph.new(rows.map(row => row.line), :shared, lists)) }
@@ -87,6 +96,7 @@ fn is_boundary(above: Placement, below: Placement) -> Bool {
 pub fn assemble(rows: [Row], lists: WordLists) -> List<Block> {
   claim result.flat_map(block => block.rows) == rows
   claim every block in result { block.removes_only_listed_hyphens(lists) }
+  claim every block in result { block.doubts_unsettled_hyphens(lists) }
 
   var blocks = List<Block>(), start = 0
   for index in 0..rows.size {
@@ -102,16 +112,60 @@ pub fn assemble(rows: [Row], lists: WordLists) -> List<Block> {
   blocks
 }
 
+// The doubts about its lines' places and about its hyphens are all listed, each under its own line.
+pub spec fn Block.has_doubts_in(self, found: [Doubt]) -> Bool {
+  opaque
+  rows_have_doubts_in(@rows, found) and @body.has_doubts_in(found)
+}
+
+spec fn rows_have_doubts_in(rows: [Row], found: [Doubt]) -> Bool {
+  every row in rows {
+    if row.placement.doubt is some(reason) { has_doubt(found, row.line.number, reason) }
+  }
+}
+
+spec fn Body.has_doubts_in(self, found: [Doubt]) -> Bool {
+  match self {
+    :pair(english, french) => english.has_doubts_in(found) and french.has_doubts_in(found)
+    :shared(paragraph) => paragraph.has_doubts_in(found)
+  }
+}
+
+pub proof fn doubts_stay_listed(block: Block, few: [Doubt], many: [Doubt]) {
+  require block.has_doubts_in(few), are_among(few, many)
+  claim block.has_doubts_in(many)
+}
+
 pub fn Block.doubts(self, lists: WordLists) -> List<Doubt> {
+  claim @has_doubts_in(result)
+
+  @row_doubts() + @paragraph_doubts(lists)
+}
+
+fn Block.row_doubts(self) -> List<Doubt> {
+  claim rows_have_doubts_in(@rows, result)
+
   var found = List<Doubt>()
-  for row in @rows {
+  for index, row in @rows {
+    invariant rows_have_doubts_in(@rows[..index], found)
+
     if row.placement.doubt is some(reason) { found.push(Doubt { line: row.line.number, reason }) }
   }
 
+  found
+}
+
+fn Block.paragraph_doubts(self, lists: WordLists) -> List<Doubt> {
+  claim @body.has_doubts_in(result)
+
+  var found = List<Doubt>()
   match @body {
     :pair(english, french) => {
       if pairing_doubt(english, french) is some(doubt) { found.push(doubt) }
-      found += english.doubts() + french.doubts()
+      found += english.doubts()
+      prove english.has_doubts_in(found)
+      found += french.doubts()
+      prove english.has_doubts_in(found) and french.has_doubts_in(found)
       if english.is_mostly(:french, lists) or french.is_mostly(:english, lists) {
         found.push(Doubt { line: @first_line(), reason: :wrong_language })
       }

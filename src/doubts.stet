@@ -22,3 +22,11 @@ pub data Doubt { line: Int, reason: Reason, subject: Text = "" }
 pub fn Doubt.message(self) -> Text {
   if @subject.is_empty() { @reason.explanation } else { "\"{@subject}\": {@reason.explanation}" }
 }
+
+pub spec fn has_doubt(found: [Doubt], line: Int, reason: Reason) -> Bool {
+  any doubt in found { doubt.line == line and doubt.reason == reason }
+}
+
+pub spec fn are_among(few: [Doubt], many: [Doubt]) -> Bool {
+  every doubt in few { has_doubt(many, doubt.line, doubt.reason) }
+}

@@ -13,6 +13,7 @@ import ./word_lists { WordLists }
 pub fn read(lines: [Line], lists: WordLists) -> List<Block> {
   claim result.flat_map(block => block.rows).map(row => row.line) == lines
   claim every block in result { block.removes_only_listed_hyphens(lists) }
+  claim every block in result { block.doubts_unsettled_hyphens(lists) }
 
   placements = place(lines, lists)
   blocks.assemble(rows_of(lines, placements), lists)

@@ -51,6 +51,14 @@ fn run(options: Options) -> u8 {
     any recovery.recover(source, _) returned notice { notice.typeset == source }
   }
 
+  // Any doubt makes the exit code 1, and nothing else does.
+  claim recovery.recover.calls.size <= 1
+  claim if succeeds {
+    any recovery.recover(_, _) returned notice {
+      result == if notice.doubts.is_empty() { 0 } else { 1 }
+    }
+  }
+
   lists = WordLists.new(
     read_text(options.english.path(), "the English word list"),
     read_text(options.french.path(), "the French word list"),

@@ -1,5 +1,5 @@
 // Joins the lines of one column, or of shared text, and repairs the words broken between them.
-import ./doubts { Doubt }
+import ./doubts { Doubt, has_doubt }
 import ./hyphens { Joint, broken_word, hyphen_size, is_broken }
 import ./page { Line, spellings }
 import ./word_lists { Language, Side, WordLists }
@@ -28,9 +28,28 @@ pub spec fn Paragraph.removes_only_listed_hyphens(self, side: Side, lists: WordL
   }
 }
 
+// The lists have the word in just one spelling, or in neither and it goes on with a digit.
+spec fn is_settled(above: Line, below: Line, side: Side, lists: WordLists) -> Bool {
+  word = broken_word(above, below) else return false
+  has_joined = lists.support(word.head + word.tail, side)
+  has_hyphenated = lists.support(word.head + "-" + word.tail, side)
+  word.is_between(above, below)
+    and (has_joined != has_hyphenated
+      or (not has_joined and word.tail.bytes.first() is some('0'..='9')))
+}
+
+// A hyphen that the lists don't settle is never kept silently either.
+pub spec fn Paragraph.doubts_unsettled_hyphens(self, side: Side, lists: WordLists) -> Bool {
+  every index, joint in @joints {
+    joint is :space | :hyphen_in_doubt(_)
+      or is_settled(@lines[index], @lines[index + 1], side, lists)
+  }
+}
+
 pub fn Paragraph.new(lines: [Line], side: Side, lists: WordLists) -> Paragraph {
   claim result.lines == lines
   claim result.removes_only_listed_hyphens(side, lists)
+  claim result.doubts_unsettled_hyphens(side, lists)
 
   var joints = List<Joint>()
   for index in 1..lines.size { joints.push(joint_after(lines, index - 1, side, lists)) }
@@ -101,7 +120,20 @@ pub fn Paragraph.text(self, doubt_mark: Str = "", break_mark: Str = "") -> Text 
   text
 }
 
+// Each hyphen in doubt is listed under the line that it ends, and so is one that ends the
+// paragraph.
+pub spec fn Paragraph.has_doubts_in(self, found: [Doubt]) -> Bool {
+  (every index, joint in @joints {
+    if joint is :hyphen_in_doubt(reason) { has_doubt(found, @lines[index].number, reason) }
+  })
+    and if @lines.last() is some(line) and is_broken(line.last().text) {
+      has_doubt(found, line.number, :unfinished_word)
+    }
+}
+
 pub fn Paragraph.doubts(self) -> List<Doubt> {
+  claim @has_doubts_in(result)
+
   var found = List<Doubt>()
   for index, joint in @joints {
     :hyphen_in_doubt(reason) = joint else continue

@@ -1,7 +1,7 @@
 // Reads a notice and typesets it again. Nothing is proved about the typesetter, so its answer is
 // compared here, and the claims say that no Recovery can skip that.
 import ./blocks { Block }
-import ./doubts { Doubt }
+import ./doubts { Doubt, are_among }
 import ./layout
 import ./measure
 import ./page
@@ -16,6 +16,7 @@ pub type Recovery {
   pub readonly doubts: List<Doubt>,
 }
   claim if @doubts.is_empty() { @typeset == @source }
+  claim every block in @blocks { block.has_doubts_in(@doubts) }
 
 pub fn Recovery.is_accepted(self) -> Bool { @doubts.is_empty() }
 
@@ -26,7 +27,9 @@ pub fn recover(source: Str, lists: WordLists) -> Recovery {
   }
 
   claim if succeeds {
-    every block in result.blocks { block.removes_only_listed_hyphens(lists) }
+    every block in result.blocks {
+      block.removes_only_listed_hyphens(lists) and block.doubts_unsettled_hyphens(lists)
+    }
   }
 
   // What's compared is the typesetter's own answer, for the very blocks that are reported.
@@ -38,14 +41,44 @@ pub fn recover(source: Str, lists: WordLists) -> Recovery {
 
   recovered = layout.read(page.lines(source), lists)
   typeset = Press.typeset(measure.pieces(recovered, source.lines().size), line_end(source))
-  var found = recovered.flat_map(block => block.doubts(lists))
+  var found = List<Doubt>()
   if not recovered.any(block => block.kind() == :pair) {
     found.push(Doubt { line: 1, reason: :no_pairs })
   }
 
   if typeset != source { found += locate_differences(source, typeset, recovered) }
+  listed = gather_doubts(recovered, found, lists)
+  Recovery { source, blocks: recovered, typeset, doubts: listed }
+}
+
+// Returns the blocks' own doubts and the others, in the order of their lines.
+fn gather_doubts(recovered: [Block], others: [Doubt], lists: WordLists) -> List<Doubt> {
+  claim every block in recovered { block.has_doubts_in(result) }
+  claim result.size >= others.size
+
+  var found = List<Doubt>()
+  for index, block in recovered {
+    invariant every done in recovered[..index] { done.has_doubts_in(found) }
+
+    spec earlier = found
+    own = block.doubts(lists)
+    found += own
+    prove are_among(earlier, found) and are_among(own, found)
+    proof blocks.doubts_stay_listed(block, own, found)
+    prove every done in recovered[..index] { done.has_doubts_in(found) } by {
+      blocks.doubts_stay_listed(done, earlier, found)
+    }
+  }
+
+  spec unsorted = found
+  found.extend(others)
   found.sort_by_int(doubt => doubt.line)
-  Recovery { source, blocks: recovered, typeset, doubts: found }
+  prove are_among(unsorted, found)
+  prove every block in recovered { block.has_doubts_in(found) } by {
+    blocks.doubts_stay_listed(block, unsorted, found)
+  }
+
+  found
 }
 
 fn line_end(source: Str) -> Str {
