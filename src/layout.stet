@@ -14,6 +14,11 @@ pub fn read(lines: [Line], lists: WordLists) -> List<Block> {
   claim result.flat_map(block => block.rows).map(row => row.line) == lines
   claim every block in result { block.removes_only_listed_hyphens(lists) }
   claim every block in result { block.doubts_unsettled_hyphens(lists) }
+  claim doubts_every_guess(
+    result.flat_map(block => block.rows).map(row => row.placement),
+    lines,
+    lists,
+  )
 
   placements = place(lines, lists)
   blocks.assemble(rows_of(lines, placements), lists)
@@ -25,15 +30,47 @@ fn rows_of(lines: [Line], placements: [Placement]) -> List<Row> {
   List.filled_by(lines.size, index => Row { line: lines[index], placement: placements[index] })
 }
 
+// A line that's in a pair is divided at its cut, and has the doubt about that if it was a guess.
+spec fn follow_cuts(placements: [Placement], cuts: [Cut]) -> Bool {
+  every index, placement in placements {
+    if placement.kind == :pair {
+      cuts.get(index) is some(chosen)
+        and placement.english_count == chosen.at
+        and (placement.doubt == :uncertain_cut) != chosen.is_certain
+    }
+  }
+}
+
+pub spec fn doubts_every_guess(placements: [Placement], lines: [Line], lists: WordLists) -> Bool {
+  measured = Sheet.of(lines) else return placements.is_empty()
+  follow_cuts(placements, cut_lines(lines, measured, lists))
+}
+
+// Gives every line a cut, though some will turn out to be shared text.
+fn cut_lines(lines: [Line], measured: Sheet, lists: WordLists) -> List<Cut> {
+  var cuts = List<Cut>()
+  for run in page.split(lines, are_apart) {
+    cuts += gap.follow(run, alignment.cuts(run, measured, lists), measured.guide(), lists)
+  }
+
+  cuts
+}
+
 fn place(lines: [Line], lists: WordLists) -> List<Placement> {
+  claim doubts_every_guess(result, lines, lists)
+
   measured = Sheet.of(lines) else return []
+  cuts = cut_lines(lines, measured, lists)
   var placements = List<Placement>(), is_below_rule = false
   for run in page.split(lines, are_apart) {
+    invariant follow_cuts(placements, cuts)
+
     if footnotes.is_rule(run[0]) {
       placements.push(Placement { kind: :rule, begins_block: true, english_count: 0 })
       is_below_rule = true
     } else {
-      placed = place_run(run, measured, is_below_rule, lists)
+      run_cuts = cuts[placements.size..placements.size + run.size]
+      placed = place_run(run, run_cuts, measured, is_below_rule, lists)
       if placed.any(placement => placement.kind is :pair | :heading) { is_below_rule = false }
       placements += placed
     }
@@ -49,11 +86,13 @@ fn are_apart(above: Line, below: Line) -> Bool {
 
 fn place_run(
   lines: [Line],
+  cuts: [Cut],
   measured: Sheet,
   is_below_rule: Bool,
   lists: WordLists,
 ) -> List<Placement> {
-  cuts = gap.follow(lines, alignment.cuts(lines, measured, lists), measured.guide(), lists)
+  claim follow_cuts(result, cuts)
+
   var placements = cuts.map(chosen => Placement {
     kind: :pair,
     begins_block: false,

@@ -32,6 +32,14 @@ pub fn recover(source: Str, lists: WordLists) -> Recovery {
     }
   }
 
+  claim if succeeds {
+    layout.doubts_every_guess(
+      result.blocks.flat_map(block => block.rows).map(row => row.placement),
+      page.lines(source),
+      lists,
+    )
+  }
+
   // What's compared is the typesetter's own answer, for the very blocks that are reported.
   claim if succeeds {
     any Press.typeset(pieces, _) returned answer {
