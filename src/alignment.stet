@@ -1,6 +1,6 @@
 // Cuts a pair along the straight edge of its French column, if it has one. Lines that this leaves
 // uncut are for gap.stet, which follows a gap that shifts.
-import ./cut { Cut, max_drift, max_indent }
+import ./cut { Cut, are_honest_or_missing, max_drift, max_indent }
 import ./edges { Edge }
 import ./labels
 import ./page { Line, min_gap }
@@ -9,15 +9,34 @@ import ./word_lists { WordLists }
 
 // Cuts what it can of a run of lines that has no blank one in it.
 pub fn cuts(lines: [Line], measured: Sheet, lists: WordLists) -> List<Cut?> {
-  page.split(lines, begins_clause).flat_map(passage => cut_passage(passage, measured, lists))
+  claim are_honest_or_missing(result, lines)
+
+  passages = page.split(lines, begins_clause)
+  found = passages.map(passage => cut_passage(passage, measured, lists))
+  proof honest_when_joined(found, passages)
+  found.flat_map(part => part)
 }
 
 // A passage may hold several pairs, whose edges differ.
 fn cut_passage(lines: [Line], measured: Sheet, lists: WordLists) -> List<Cut?> {
+  claim are_honest_or_missing(result, lines)
+
   if cut_below_headings(lines, measured, lists) is some(whole) { return whole }
-  page
-    .split(lines, (above, _) => may_end_pair(above))
-    .flat_map(pair => cut_below_headings(pair, measured, lists) else cut_at_label(pair, lists))
+  pairs = page.split(lines, (above, _) => may_end_pair(above))
+  found =
+    pairs.map(pair => cut_below_headings(pair, measured, lists) else cut_at_label(pair, lists))
+  proof honest_when_joined(found, pairs)
+  found.flat_map(part => part)
+}
+
+proof fn honest_when_joined(found: [List<Cut?>], parts: [[Line]]) {
+  require found.size == parts.size,
+    every index, part in parts { are_honest_or_missing(found[index], part) }
+  claim are_honest_or_missing(found.flat_map(part => part), parts.flat_map(part => part))
+
+  if not parts.is_empty() {
+    honest_when_joined(found[..parts.size - 1], parts[..parts.size - 1])
+  }
 }
 
 fn uncut(count: Size) -> List<Cut?> { List.filled(count, none) }
@@ -37,6 +56,8 @@ fn may_be_last_line(line: Line) -> Bool { not labels.has_several_cuts(line) }
 
 // A clause that has no edge still begins at its French label.
 fn cut_at_label(lines: [Line], lists: WordLists) -> List<Cut?> {
+  claim are_honest_or_missing(result, lines)
+
   var found = uncut(lines.size)
   first = lines[0]
   if labels.find_french(first) is some(at) and not cut.disputed_cuts(first, lists).has(at) {
@@ -63,6 +84,8 @@ fn may_hold_both(line: Line) -> Bool {
 
 // Returns none if the lines have no edge. Any headings at the top are left uncut.
 fn cut_below_headings(lines: [Line], measured: Sheet, lists: WordLists) -> List<Cut?>? {
+  claim if result is some(all) { are_honest_or_missing(all, lines) }
+
   if in_one_column(lines, measured, lists) is some(found) { return found }
 
   leftmost = try lines.map(line => line.start()).min()
@@ -75,6 +98,8 @@ fn cut_below_headings(lines: [Line], measured: Sheet, lists: WordLists) -> List<
 
 // A justified paragraph that has no partner is full of gaps, and none is between the columns.
 fn in_one_column(lines: [Line], measured: Sheet, lists: WordLists) -> List<Cut?>? {
+  claim if result is some(all) { are_honest_or_missing(all, lines) }
+
   is_english = lines.all(line => line.end() < measured.french_start)
   is_french = lines.all(
     line => line.start() >= measured.french_start - max_indent
@@ -87,6 +112,8 @@ fn in_one_column(lines: [Line], measured: Sheet, lists: WordLists) -> List<Cut?>
 }
 
 fn cut_pair(lines: [Line], measured: Sheet, lists: WordLists) -> List<Cut?>? {
+  claim if result is some(all) { are_honest_or_missing(all, lines) }
+
   Choice { edge, guessed } = try choose_edge(lines, measured, lists)
   text_start = lines[0].words[labels.skip(lines[0], 0)].start
   has_wide_spaces = lines.any(labels.has_several_cuts)
@@ -116,6 +143,8 @@ type Choice { edge: Edge, guessed: Set<Size> }
 
 // Spacing decides, and the lists only break a tie or put the choice in doubt.
 fn choose_edge(lines: [Line], measured: Sheet, lists: WordLists) -> Choice? {
+  claim if result is some(choice) { edges.are_at_gaps(choice.edge.cuts, lines) }
+
   found = candidates(lines, measured, lists)
   chosen = try found.max_by(candidate => (candidate.rank(), candidate.total_gap))
   contenders =
@@ -159,6 +188,8 @@ fn Candidate.can_match(self, best: Candidate) -> Bool {
 
 // Any gap on the first line is an edge if the other lines are short, so more has to speak for it.
 fn candidates(lines: [Line], measured: Sheet, lists: WordLists) -> List<Candidate> {
+  claim every candidate in result { edges.are_at_gaps(candidate.edge.cuts, lines) }
+
   var found = edges.find(lines, measured).filter(edge => edge.support + edge.support_elsewhere > 1)
   if lines.get(1) is some(second) and may_hold_both(second) {
     found.retain(edge => edge.cuts.size > 1 or edge.english_end <= second.end())

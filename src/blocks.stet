@@ -21,6 +21,13 @@ pub data Row { line: Line, placement: Placement } where placement.english_count 
 pub fn Row.english(self) -> Line? { part_of(@line, @line.words[..@placement.english_count]) }
 pub fn Row.french(self) -> Line? { part_of(@line, @line.words[@placement.english_count..]) }
 
+// Two words that are a single space apart never go to different languages without the doubt.
+pub spec fn Row.doubts_tight_cut(self) -> Bool {
+  if @placement.kind == :pair and @line.is_tight_at(@placement.english_count) {
+    @placement.doubt == :uncertain_cut
+  }
+}
+
 fn part_of(line: Line, words: [Word]) -> Line? {
   if words.is_empty() { none } else { Line { number: line.number, words } }
 }

@@ -35,6 +35,19 @@ pub fn Cut.is_at_gap(self, line: Line) -> Bool {
   @has_both_sides(line) and line.gap_before(@at) >= min_gap
 }
 
+// A cut at a single space is always a guess, whatever else speaks for it.
+pub spec fn Cut.is_honest(self, line: Line) -> Bool { not (@is_certain and line.is_tight_at(@at)) }
+
+pub spec fn are_honest(cuts: [Cut], lines: [Line]) -> Bool {
+  cuts.size == lines.size and every index, chosen in cuts { chosen.is_honest(lines[index]) }
+}
+
+pub spec fn are_honest_or_missing(cuts: [Cut?], lines: [Line]) -> Bool {
+  cuts.size == lines.size and every index, found in cuts {
+    if found is some(chosen) { chosen.is_honest(lines[index]) }
+  }
+}
+
 // Whether the line opens with one word, such as a web address, that has pushed the French aside.
 pub fn Guide.is_overrun_by(self, line: Line) -> Bool {
   line.words.size > 1
@@ -44,6 +57,8 @@ pub fn Guide.is_overrun_by(self, line: Line) -> Bool {
 }
 
 pub fn choose(line: Line, guide: Guide, lists: WordLists) -> Cut {
+  claim result.is_honest(line)
+
   if plain_cut(line, guide) is some(at)
       and (guide.is_confirmed or not disputed_cuts(line, lists).has(at)) {
     return by_spacing(line, at, lists)
@@ -82,6 +97,8 @@ pub fn by_spacing(line: Line, at: Size, lists: WordLists) -> Cut {
 
 // Returns the cut whose gap is at least twice as wide as any other on the line.
 pub fn much_widest(line: Line) -> Size? {
+  claim if result is some(at) { not line.is_tight_at(at) }
+
   cuts = labels.possible_cuts(line)
   widest = try cuts.max_by(at => line.gap_before(at))
   if cuts.all(at => at == widest or 2 * line.gap_before(at) <= line.gap_before(widest)) {
@@ -109,6 +126,8 @@ pub fn disputed_cuts(line: Line, lists: WordLists) -> Set<Size> {
 }
 
 fn plain_cut(line: Line, guide: Guide) -> Size? {
+  claim if result is some(at) { not line.is_tight_at(at) }
+
   if line.start() >= guide.french_start - max_drift { return 0 }
 
   widest = line.widest_gap()

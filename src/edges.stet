@@ -24,8 +24,14 @@ pub data Edge {
   support_elsewhere: Int,
 }
 
+pub spec fn are_at_gaps(cuts: Map<Size, Size>, lines: [Line]) -> Bool {
+  every index, at in cuts { index < lines.size and not lines[index].is_tight_at(at) }
+}
+
 // Returns each edge that cuts the first line, and that no line runs through.
 pub fn find(lines: [Line], measured: Sheet) -> List<Edge> {
+  claim every edge in result { are_at_gaps(edge.cuts, lines) }
+
   outline = Outline.of(lines)
   var found = List<Edge>()
   for shape, cuts in lined_up_cuts(lines, measured.margin) {
@@ -42,6 +48,8 @@ pub fn find(lines: [Line], measured: Sheet) -> List<Edge> {
 }
 
 fn lined_up_cuts(lines: [Line], margin: Int) -> Map<Shape, Map<Size, Size>> {
+  claim every _, cuts in result { are_at_gaps(cuts, lines) }
+
   var found = Map<Shape, Map<Size, Size>>()
   for index, line in lines {
     for (shape, at) in shapes_of(line, margin) {
@@ -54,6 +62,8 @@ fn lined_up_cuts(lines: [Line], margin: Int) -> Map<Shape, Map<Size, Size>> {
 
 // Pairs each possible cut with each shape that it would be part of.
 fn shapes_of(line: Line, margin: Int) -> List<(Shape, Size)> {
+  claim every each in result { not line.is_tight_at(each.1) }
+
   var shapes = List<(Shape, Size)>()
   for at in labels.possible_cuts(line) {
     cell = line.words[at].start
@@ -106,6 +116,8 @@ fn Outline.of(lines: [Line]) -> Outline {
 // Adds the cut of the paragraph's last line, which stops short of `end`. Returns none unless the
 // lines are justified, and their French only wanders.
 fn Outline.justified_cuts(self, take cuts: Map<Size, Size>, end: Int) -> Map<Size, Size>? {
+  claim if are_at_gaps(old cuts, @lines) and result is some(all) { are_at_gaps(all, @lines) }
+
   if cuts.size < 2 or not @has_several_gaps { return none }
   if @lines.get(cuts.size) is some(last) {
     at = last.words.partition_point(word => word.end <= end)
@@ -130,6 +142,8 @@ fn Outline.may_be_outdented(self, line: Line, cell: Int) -> Bool {
 
 // Returns none unless each line that has no cut stands in one of the columns.
 fn Outline.edge(self, shape: Shape, cuts: Map<Size, Size>, measured: Sheet) -> Edge? {
+  claim if result is some(edge) { identical(edge.cuts, cuts) }
+
   var english_end = 0, french_start = Int.max_value(), last_start = 0, support = 0
   for index, at in cuts {
     english_end = max(english_end, @lines[index].words[at - 1].end)

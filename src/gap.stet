@@ -35,6 +35,8 @@ fn possible_starts(line: Line, aligned: Cut?) -> List<Int> {
 
 // Picks the gap that most lines share, and of those the nearest to the usual one.
 fn find_anchor(lines: [Line], aligned: [Cut?], usual: Guide) -> Anchor {
+  claim result.index <= lines.size
+
   starts = List.filled_by(lines.size, index => possible_starts(lines[index], aligned[index]))
   var votes = Map<Int, Int>()
   for index, line in lines {
@@ -68,6 +70,8 @@ fn find_anchor(lines: [Line], aligned: [Cut?], usual: Guide) -> Anchor {
 
 // Cuts a line, and moves the guide to where that line has its French.
 fn cut_and_follow(line: Line, aligned: Cut?, edit guide: Guide, lists: WordLists) -> Cut {
+  claim if aligned is some(known) { result == known } else { result.is_honest(line) }
+
   chosen = aligned else cut.choose(line, guide, lists)
   is_pushed = chosen.at == 1 and guide.is_overrun_by(line)
   if (chosen.is_at_gap(line) and not is_pushed) or (chosen.at == 0 and chosen.is_certain) {
@@ -81,9 +85,15 @@ fn cut_and_follow(line: Line, aligned: Cut?, edit guide: Guide, lists: WordLists
 // Cuts each of a run of lines that has no blank one in it. `usual` is the whole notice's guide.
 // `aligned` has the cuts that are already known, which are kept.
 pub fn follow(lines: [Line], aligned: [Cut?], usual: Guide, lists: WordLists) -> List<Cut> {
+  proved require cut.are_honest_or_missing(aligned, lines)
+  claim cut.are_honest(result, lines)
+
   anchor = find_anchor(lines, aligned, usual)
   var cuts = List<Cut>(), guide = Guide { ..anchor.guide, is_confirmed: true }
   for index in reverse 0..anchor.index {
+    invariant cuts.size == anchor.index - index
+    invariant every done, chosen in cuts { chosen.is_honest(lines[anchor.index - 1 - done]) }
+
     cuts.push(cut_and_follow(lines[index], aligned[index], edit guide, lists))
   }
 
@@ -91,6 +101,8 @@ pub fn follow(lines: [Line], aligned: [Cut?], usual: Guide, lists: WordLists) ->
 
   guide = copy anchor.guide
   for index in anchor.index..lines.size {
+    invariant cut.are_honest(cuts, lines[..index])
+
     cuts.push(cut_and_follow(lines[index], aligned[index], edit guide, lists))
   }
 

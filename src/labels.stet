@@ -39,6 +39,8 @@ pub fn skip(line: Line, from: Size) -> Size {
 
 // Returns the indexes of the words that follow a gap, apart from the one after the opening label.
 pub fn possible_cuts(line: Line) -> List<Size> {
+  claim every at in result { not line.is_tight_at(at) }
+
   var cuts = List<Size>()
   for at in skip(line, 0) + 1..line.words.size {
     if line.gap_before(at) >= min_gap { cuts.push(at) }
@@ -53,6 +55,8 @@ pub fn has_several_cuts(line: Line) -> Bool { possible_cuts(line).size > 1 }
 // that ends in `section 4.` looks much the same, so the label has to be the only one that repeats
 // the English label, or else follow the first gap and be set off as the English one is.
 pub fn find_french(line: Line) -> Size? {
+  claim if result is some(at) { not line.is_tight_at(at) }
+
   english = try numbering(line.first().text)
   cuts = possible_cuts(line).filter(at => at + 1 < line.words.size)
   repeats = cuts.filter(

@@ -11,6 +11,7 @@ import ./sheet { Sheet }
 import ./word_lists { WordLists }
 
 pub fn read(lines: [Line], lists: WordLists) -> List<Block> {
+  claim every row in result.flat_map(block => block.rows) { row.doubts_tight_cut() }
   claim result.flat_map(block => block.rows).map(row => row.line) == lines
   claim every block in result { block.removes_only_listed_hyphens(lists) }
   claim every block in result { block.doubts_unsettled_hyphens(lists) }
@@ -48,8 +49,13 @@ pub spec fn doubts_every_guess(placements: [Placement], lines: [Line], lists: Wo
 
 // Gives every line a cut, though some will turn out to be shared text.
 fn cut_lines(lines: [Line], measured: Sheet, lists: WordLists) -> List<Cut> {
+  claim cut.are_honest(result, lines)
+
   var cuts = List<Cut>()
-  for run in page.split(lines, are_apart) {
+  runs = page.split(lines, are_apart)
+  for index, run in runs {
+    invariant cut.are_honest(cuts, runs[..index].flat_map(done => done))
+
     cuts += gap.follow(run, alignment.cuts(run, measured, lists), measured.guide(), lists)
   }
 

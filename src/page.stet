@@ -36,6 +36,11 @@ pub fn Line.text(self) -> Text {
 // Returns the number of spaces between the word at `index` and the one before it.
 pub fn Line.gap_before(self, index: Int) -> Int { @words[index].start - @words[index - 1].end }
 
+// Whether a cut before this word would fall between two that are only a space apart.
+pub spec fn Line.is_tight_at(self, index: Int) -> Bool {
+  0 < index < @words.size and @words[index].start - @words[index - 1].end < 2
+}
+
 // Returns 0 for a line of one word.
 pub fn Line.widest_gap(self) -> Int {
   var widest = 0
@@ -118,8 +123,13 @@ pub fn lines(source: Str) -> List<Line> {
 
 // Splits the lines between each two that are apart.
 pub fn split(lines: [Line], are_apart: fn(Line, Line) -> Bool) -> List<[Line]> {
+  claim result.flat_map(run => run) == lines
+
   var found = List<[Line]>(), start = 0
   for index, line in lines {
+    invariant 0 <= start <= index and found.flat_map(run => run) == lines[..start]
+    invariant index < lines.size or start == lines.size
+
     if index + 1 == lines.size or are_apart(line, lines[index + 1]) {
       found.push(lines[start..index + 1])
       start = index + 1

@@ -40,6 +40,10 @@ pub fn recover(source: Str, lists: WordLists) -> Recovery {
     )
   }
 
+  claim if succeeds {
+    every row in result.blocks.flat_map(block => block.rows) { row.doubts_tight_cut() }
+  }
+
   // What's compared is the typesetter's own answer, for the very blocks that are reported.
   claim if succeeds {
     any Press.typeset(pieces, _) returned answer {
