@@ -39,6 +39,7 @@ spec fn words_of(part: Line?) -> [Word] {
 // Every word of a line is in just one column, and all the English is to the left of all the French.
 pub proof fn cut_in_one_place(row: Row) {
   claim words_of(row.english()) + words_of(row.french()) == row.line.words
+  claim words_of(row.english()).size == row.placement.english_count
 }
 
 pub type Body = pair(english: Paragraph, french: Paragraph) | shared(Paragraph)

@@ -27,7 +27,33 @@ data Entry {
 
 data Note { line: Int, reason: Reason, message: Text }
 
+spec fn Entry.tells(self, block: Block) -> Bool {
+  @kind == block.rows[0].placement.kind and match block.body {
+    :pair(english, french) => @english is some(left)
+      and left == english.written("", "")
+      and @french is some(right)
+      and right == french.written("", "")
+      and @text is none
+    :shared(shared) => @text is some(text)
+      and text == shared.written("", "")
+      and @english is none
+      and @french is none
+  }
+}
+
+// It has each block and each doubt once, in order, and each paragraph under its own language.
+spec fn Document.tells(self, notice: Recovery) -> Bool {
+  @accepted == notice.doubts.is_empty()
+    and @typesets_back == (notice.typeset == notice.source)
+    and @blocks.size == notice.blocks.size
+    and (every index, each in @blocks { each.tells(notice.blocks[index]) })
+    and @doubts.map(note => (note.line, note.reason))
+      == notice.doubts.map(doubt => (doubt.line, doubt.reason))
+}
+
 fn entry(block: Block) -> Entry {
+  claim result.tells(block)
+
   place = Entry { kind: block.kind(), first_line: block.first_line(), last_line: block.last_line() }
   match block.body {
     :pair(english, french) => Entry { ..place, english: english.text(), french: french.text() }
@@ -36,6 +62,8 @@ fn entry(block: Block) -> Entry {
 }
 
 pub fn json_text(notice: Recovery, differences: [Difference]) -> Text {
+  claim json.try_decode<Document>(result) is some(decoded) and decoded.tells(notice)
+
   document = Document {
     accepted: notice.is_accepted(),
     typesets_back: notice.typeset == notice.source,

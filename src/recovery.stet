@@ -18,6 +18,14 @@ pub type Recovery {
   claim if @doubts.is_empty() { @typeset == @source }
   claim every block in @blocks { block.has_doubts_in(@doubts) }
 
+  // The blocks have every word of the source once and in order, and know which line it's on.
+  claim @blocks
+      .flat_map(block => block.rows)
+      .map(row => row.line)
+      .flat_map(line => page.spellings(line.words))
+    == @source.lines().flat_map(text => text.word_list())
+  claim every row in @blocks.flat_map(block => block.rows) { row.line.is_from(@source.lines()) }
+
 pub fn Recovery.is_accepted(self) -> Bool { @doubts.is_empty() }
 
 pub fn recover(source: Str, lists: WordLists) -> Recovery {
