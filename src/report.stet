@@ -1,5 +1,6 @@
 // Writes the recovered paragraphs for an editor to read.
 import printf
+import unicode
 import ./blocks { Block }
 import ./comparison { Difference }
 import ./doubts { Doubt }
@@ -8,36 +9,58 @@ import ./recovery { Recovery }
 const doubt_mark = "[?]"
 
 fn line_range(first: Int, last: Int) -> Text {
+  claim result.starts_with("line")
+
   if first == last { "line {first}" } else { "lines {first}-{last}" }
 }
 
-// A notice comes from outside, and mustn't be able to control the terminal.
-fn add_line(edit out: Text, line: Str) {
-  out.add(printf.replace_control_chars(line.trim_end()))
-  out.add("\n")
+fn doubt_line(doubt: Doubt) -> Text {
+  claim result == doubt_as_listed(doubt)
+
+  "  {doubt_mark} line {doubt.line}: {doubt.message()}"
 }
 
-fn add_doubts(edit out: Text, found: [Doubt]) {
-  for doubt in found {
-    add_line(edit out, "  {doubt_mark} line {doubt.line}: {doubt.message()}")
-  }
-}
+fn paragraph_lines(block: Block) -> List<Text> {
+  claim result.map(line => line.bytes) == tagged_paragraphs(block)
 
-fn add_block(edit out: Text, block: Block, found: [Doubt]) {
-  add_line(edit out, "{block.kind().title} ({line_range(block.first_line(), block.last_line())})")
   match block.body {
-    :pair(english, french) => {
-      add_line(edit out, "  EN  {english.text(doubt_mark)}")
-      add_line(edit out, "  FR  {french.text(doubt_mark)}")
-    }
-    :shared(paragraph) => add_line(edit out, "      {paragraph.text(doubt_mark)}")
+    :pair(english, french) => [
+      "  EN  {english.text(doubt_mark)}",
+      "  FR  {french.text(doubt_mark)}",
+    ]
+    :shared(paragraph) => ["      {paragraph.text(doubt_mark)}"]
   }
+}
 
-  add_doubts(edit out, found)
-  out.add("\n")
+fn doubt_lines(found: [Doubt]) -> List<Text> {
+  claim shows(result, [], found)
+
+  listed = found.map(doubt_line)
+  prove every line in listed { is_doubt(line) and not is_paragraph(line) }
+  listed
+}
+
+fn block_lines(block: Block, found: [Doubt]) -> List<Text> {
+  claim shows(result, [block], found)
+
+  title = "{block.kind().title} ({line_range(block.first_line(), block.last_line())})"
+  prove title[0] != ' '
+  paragraphs = paragraph_lines(block)
+  prove every line in paragraphs { is_paragraph(line) and not is_doubt(line) }
+  prove shows(paragraphs, [block], [])
+  var lines: List<Text> = [title]
+  prove shows(lines, [], [])
+  lines += paragraphs
+  prove shows(lines, [block], [])
+  lines += doubt_lines(found)
+  prove shows(lines, [block], found)
+  lines.push("")
+  lines
 }
 
 fn describe(difference: Difference) -> Text {
+  claim result.starts_with("line")
+
   lines = line_range(difference.first_line, difference.last_line)
   match difference.change {
     :reworded(wording) => "{lines}, {wording.language.title}: it has {quoted(wording.old_words)} for {quoted(wording.new_words)}"
@@ -51,6 +74,9 @@ fn quoted(words: Str) -> Text {
 }
 
 fn verdict(notice: Recovery) -> Text {
+  claim result.starts_with("Accepted") == notice.doubts.is_empty()
+  claim not result.starts_with(" ")
+
   round_trip = if notice.typeset == notice.source { "typesets" } else { "doesn't typeset" }
   outcome = if notice.is_accepted() {
     "Accepted"
@@ -61,19 +87,104 @@ fn verdict(notice: Recovery) -> Text {
   "{outcome}. The notice {round_trip} back to the same bytes."
 }
 
+fn closing_lines(notice: Recovery, differences: [Difference]) -> List<Text> {
+  claim shows(result, [], [])
+
+  var lines: List<Text> = ["Old reader: {differences.size.with_noun("difference", "differences")}"]
+  for difference in differences {
+    invariant every line in lines { not is_paragraph(line) and not is_doubt(line) }
+
+    lines.push("  {describe(difference)}")
+  }
+
+  lines += ["", verdict(notice)]
+  prove every line in lines { not is_paragraph(line) and not is_doubt(line) }
+  lines
+}
+
 // Each doubt goes below the first block that reaches its line.
-pub fn text(notice: Recovery, differences: [Difference]) -> Text {
-  var out = "", shown = 0
-  for block in notice.blocks {
+fn all_lines(notice: Recovery, differences: [Difference]) -> List<Text> {
+  claim shows(result, notice.blocks, notice.doubts)
+
+  var lines = List<Text>(), shown = 0
+  for index, block in notice.blocks {
+    invariant 0 <= shown <= notice.doubts.size
+    invariant shows(lines, notice.blocks[..index], notice.doubts[..shown])
+
     end = notice.doubts.partition_point(doubt => doubt.line <= block.last_line())
-    add_block(edit out, block, notice.doubts[shown..end])
+    lines += block_lines(block, notice.doubts[shown..end])
     shown = end
   }
 
-  add_doubts(edit out, notice.doubts[shown..])
-  add_line(edit out, "Old reader: {differences.size.with_noun("difference", "differences")}")
-  for difference in differences { add_line(edit out, "  {describe(difference)}") }
-  out.add("\n")
-  add_line(edit out, verdict(notice))
+  lines += doubt_lines(notice.doubts[shown..])
+  prove shows(lines, notice.blocks, notice.doubts)
+  lines + closing_lines(notice, differences)
+}
+
+// A notice comes from outside, and mustn't be able to control the terminal.
+fn printable(line: Str) -> Text {
+  claim result == as_printed(line)
+
+  trimmed = line.trim_end()
+  safe = printf.replace_control_chars(trimmed)
+  proof unicode.utf8_round_trips_text(safe)
+  prove safe.char_list() == safe.chars.remaining()
+  prove utf8_chars(safe) == safe.chars.remaining().map(char => Int(u32(char)))
+  prove utf8_chars(safe) == trimmed.chars.remaining()
+    .map(char => if char.is_unsafe_to_print() { 0xfffd } else { Int(char) })
+  safe + "\n"
+}
+
+pub fn text(notice: Recovery, differences: [Difference]) -> Text {
+  spec lines = all_lines(notice, differences)
+  claim result == lines.flat_map(line => as_printed(line))
+  claim shows(lines, notice.blocks, notice.doubts)
+
+  var out = ""
+  for index, line in all_lines(notice, differences) {
+    invariant out == lines[..index].flat_map(done => as_printed(done))
+
+    out.add(printable(line))
+  }
+
   out
+}
+
+// What the claims mean by a report. It calls none of the code above.
+
+// Each paragraph and each doubt is there once and in order, and no other line looks like one.
+spec fn shows(lines: [Text], recovered: [Block], found: [Doubt]) -> Bool {
+  lines.filter(line => is_paragraph(line)).map(line => line.bytes)
+      == recovered.flat_map(block => tagged_paragraphs(block))
+    and lines.filter(line => is_doubt(line)).map(line => line.bytes)
+      == found.map(doubt => doubt_as_listed(doubt))
+}
+
+spec fn is_paragraph(line: [u8]) -> Bool {
+  line.starts_with("  EN  ") or line.starts_with("  FR  ") or line.starts_with("      ")
+}
+
+spec fn is_doubt(line: [u8]) -> Bool { line.starts_with("  [?] ") }
+
+spec fn tagged_paragraphs(block: Block) -> List<List<u8>> {
+  match block.body {
+    :pair(english, french) => [
+      "  EN  ".bytes + english.written("[?]", ""),
+      "  FR  ".bytes + french.written("[?]", ""),
+    ]
+    :shared(paragraph) => ["      ".bytes + paragraph.written("[?]", "")]
+  }
+}
+
+spec fn doubt_as_listed(doubt: Doubt) -> List<u8> {
+  subject: [u8] = if doubt.subject.is_empty() { [] } else { "\"".bytes + doubt.subject + "\": " }
+  "  [?] line ".bytes + signed_decimal(doubt.line) + ": " + subject + doubt.reason.explanation
+}
+
+// A line loses its trailing spaces, and each character that's unsafe to print becomes U+FFFD.
+spec fn as_printed(line: Str) -> List<u8> {
+  trimmed = line.trim_end().utf8() else return []
+  chars = trimmed.chars.remaining()
+    .map(char => if char.is_unsafe_to_print() { 0xfffd } else { Int(char) })
+  unicode.utf8_of_chars(chars) + "\n"
 }
