@@ -30,6 +30,11 @@ Options is cli.Cli {
 type Failure { exit_code: u8, message: Text }
 
 fn read_text(path: Path?, name: Str) -> Text {
+  claim if succeeds {
+    (any io.reader_or_stdin(opened) returned _ { identical(opened, path) })
+      and any io.Reader.read_all(_, _) returned contents { contents == result.bytes }
+  }
+
   bytes = io.reader_or_stdin(path).read_all() catch e {
     fail Failure { exit_code: 2, message: "{e}" }
   }
@@ -59,6 +64,35 @@ fn run(options: Options) -> u8 {
     }
   }
 
+  // The notice and each list come from the file that was named for it.
+  claim before recovery.recover(given, words) {
+    (any read_text(path, _) returned text {
+      identical(path, options.notice.path()) and text == given
+    })
+      and any read_text(left, _) returned english {
+        any read_text(right, _) returned french {
+          identical(left, some(options.english.path()))
+            and identical(right, some(options.french.path()))
+            and words.are_read_from(english, french)
+        }
+      }
+  }
+
+  // What's printed is that reading in the chosen format, and nothing else.
+  claim if succeeds {
+    any recovery.recover(_, _) returned notice {
+      match options.format {
+        :text => any report.text(shown, _) returned text {
+          shown == notice and io.printed() == text.bytes
+        }
+        :json => any export.json_text(shown, _) returned text {
+          shown == notice and io.printed() == text.bytes
+        }
+        :columns => io.printed() == notice.typeset.bytes
+      }
+    }
+  }
+
   lists = WordLists.new(
     read_text(options.english.path(), "the English word list"),
     read_text(options.french.path(), "the French word list"),
@@ -79,6 +113,9 @@ fn run(options: Options) -> u8 {
 }
 
 fn main() -> u8 {
+  claim every run(_) returned code { result == code }
+  claim if run failed _ { result >= 2 }
+
   options = cli.read<Options>("columns") catch e { return cli.report(e) }
   run(options) catch failure {
     io.report(failure.exit_code, "columns: {system.unquoted_line(failure.message)}")
