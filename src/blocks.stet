@@ -40,6 +40,10 @@ spec fn words_of(part: Line?) -> [Word] {
 pub proof fn cut_in_one_place(row: Row) {
   claim words_of(row.english()) + words_of(row.french()) == row.line.words
   claim words_of(row.english()).size == row.placement.english_count
+
+  // Each part keeps the line's number, so its doubts go under the right line.
+  claim if row.english() is some(part) { part.number == row.line.number }
+  claim if row.french() is some(part) { part.number == row.line.number }
 }
 
 pub type Body = pair(english: Paragraph, french: Paragraph) | shared(Paragraph)

@@ -40,7 +40,7 @@ pub fn ends_in_hyphen(line: Line) -> Bool { before_hyphen(line.last().text) is n
 // The parts are whole compounds. If only the nearest pieces were looked up, `day-to-/day` would
 // become `day-today`.
 pub fn broken_word(above: Line, below: Line) -> BrokenWord? {
-  claim (result is not none) == is_broken(above.last().text)
+  claim (result is not none) == is_broken(last_word(above))
   claim if result is some(word) { word.is_between(above, below) }
 
   stem = try before_hyphen(above.last().text)
@@ -156,11 +156,13 @@ pub spec fn is_broken(word: [u8]) -> Bool {
   0 < hyphen_size(word) < word.size and hyphen_size(word[..word.size - hyphen_size(word)]) == 0
 }
 
+pub spec fn last_word(line: Line) -> [u8] { line.words[line.words.size - 1].text }
+
 pub spec fn BrokenWord.is_between(self, above: Line, below: Line) -> Bool {
-  last = above.last().text.bytes
+  last = last_word(above)
   last[..last.size - hyphen_size(last)].utf8() is some(stem)
     and is_last_compound(@head.chars.remaining(), stem.chars.remaining())
-    and is_first_compound(@tail.chars.remaining(), below.first().text.chars.remaining())
+    and is_first_compound(@tail.chars.remaining(), below.words[0].text.chars.remaining())
 }
 
 spec fn is_alphanumeric(char: Char) -> Bool {

@@ -57,6 +57,7 @@ fn run(options: Options) -> u8 {
   }
 
   // Any doubt makes the exit code 1, and nothing else does.
+  claim succeeds or fails Failure { exit_code: 2 | 3, .. }
   claim recovery.recover.calls.size <= 1
   claim if succeeds {
     any recovery.recover(_, _) returned notice {
@@ -113,6 +114,7 @@ fn run(options: Options) -> u8 {
 }
 
 fn main() -> u8 {
+  claim cli.read<Options> failed _ or run called
   claim every run(_) returned code { result == code }
   claim if run failed _ { result >= 2 }
 

@@ -344,3 +344,18 @@ test "with an editor's lists, every word, hyphen and hyphen's doubt is printed" 
     expect accepted >= 5 and doubted >= 200
   })
 }
+
+test "a guessed division alone is enough for exit code 1, in every format" with scenarios {
+  notice = "The road is closed.      La route est fermée.\n\nxx xx xx.  yy yy\n"
+  with_tool(() => {
+    expect run_command("- -e en -f fr --format columns", input: notice)
+      == CommandResult { exit_code: 1, stdout: notice }
+    reported = run_command("- -e en -f fr", input: notice)
+    expect reported.exit_code == 1
+    expect reported.stdout.contains("[?] line 3: it isn't clear where the English ends")
+    expect reported.stdout.ends_with("1 doubt. The notice typesets back to the same bytes.\n")
+    exported = run_command("- -e en -f fr --format json", input: notice)
+    expect exported.exit_code == 1
+    expect exported.stdout.contains(`"doubts":[{"line":3,"reason":"uncertain_cut",`)
+  })
+}

@@ -1,6 +1,6 @@
 // Joins the lines of one column, or of shared text, and repairs the words broken between them.
 import ./doubts { Doubt, has_doubt }
-import ./hyphens { Joint, broken_word, hyphen_size, is_broken }
+import ./hyphens { Joint, broken_word, hyphen_size, is_broken, last_word }
 import ./page { Line, spellings }
 import ./word_lists { Language, Side, WordLists }
 
@@ -10,7 +10,7 @@ pub type Paragraph { pub readonly lines: List<Line>, pub readonly joints: List<J
 
   // Two lines run together if the first ends in a broken word, and not otherwise.
   claim every index, joint in @joints {
-    (joint is not :space) == is_broken(@lines[index].last().text)
+    (joint is not :space) == is_broken(last_word(@lines[index]))
   }
 
 spec fn only_joined_is_listed(above: Line, below: Line, side: Side, lists: WordLists) -> Bool {
@@ -126,7 +126,7 @@ pub spec fn Paragraph.has_doubts_in(self, found: [Doubt]) -> Bool {
   (every index, joint in @joints {
     if joint is :hyphen_in_doubt(reason) { has_doubt(found, @lines[index].number, reason) }
   })
-    and if @lines.last() is some(line) and is_broken(line.last().text) {
+    and if @lines.last() is some(line) and is_broken(last_word(line)) {
       has_doubt(found, line.number, :unfinished_word)
     }
 }
