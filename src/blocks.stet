@@ -158,9 +158,7 @@ fn Block.row_doubts(self) -> List<Doubt> {
   claim rows_have_doubts_in(@rows, result)
 
   var found = List<Doubt>()
-  for index, row in @rows {
-    invariant rows_have_doubts_in(@rows[..index], found)
-
+  for row in @rows {
     if row.placement.doubt is some(reason) { found.push(Doubt { line: row.line.number, reason }) }
   }
 
@@ -174,10 +172,7 @@ fn Block.paragraph_doubts(self, lists: WordLists) -> List<Doubt> {
   match @body {
     :pair(english, french) => {
       if pairing_doubt(english, french) is some(doubt) { found.push(doubt) }
-      found += english.doubts()
-      prove english.has_doubts_in(found)
-      found += french.doubts()
-      prove english.has_doubts_in(found) and french.has_doubts_in(found)
+      found += english.doubts() + french.doubts()
       if english.is_mostly(:french, lists) or french.is_mostly(:english, lists) {
         found.push(Doubt { line: @first_line(), reason: :wrong_language })
       }

@@ -101,8 +101,6 @@ pub fn follow(lines: [Line], aligned: [Cut?], usual: Guide, lists: WordLists) ->
 
   guide = copy anchor.guide
   for index in anchor.index..lines.size {
-    invariant cut.are_honest(cuts, lines[..index])
-
     cuts.push(cut_and_follow(lines[index], aligned[index], edit guide, lists))
   }
 

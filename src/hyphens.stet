@@ -101,18 +101,11 @@ fn first_compound(text: Str) -> Text {
   text_of(chars[..end])
 }
 
+// std says the same in code points, and the claims here are in Chars.
 fn text_of(chars: [Char]) -> Text {
   claim result.chars.remaining() == chars
 
-  text = Text.from_chars(chars)
-  spec found = text.chars.remaining()
-  prove found.map(c => Int(u32(c))) == chars.map(c => Int(u32(c)))
-  prove found.size == chars.size
-  prove every at in 0..chars.size {
-    found.map(c => Int(u32(c)))[at] == chars.map(c => Int(u32(c)))[at] and found[at] == chars[at]
-  }
-
-  text
+  Text.from_chars(chars)
 }
 
 // Each part of a broken word has to have something in it to be looked up.

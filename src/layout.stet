@@ -69,8 +69,6 @@ fn place(lines: [Line], lists: WordLists) -> List<Placement> {
   cuts = cut_lines(lines, measured, lists)
   var placements = List<Placement>(), is_below_rule = false
   for run in page.split(lines, are_apart) {
-    invariant follow_cuts(placements, cuts)
-
     if footnotes.is_rule(run[0]) {
       placements.push(Placement { kind: :rule, begins_block: true, english_count: 0 })
       is_below_rule = true

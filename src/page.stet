@@ -107,13 +107,7 @@ pub fn lines(source: Str) -> List<Line> {
   claim are_in_order(result)
 
   var found = List<Line>()
-  texts = source.lines()
-  for index, text in texts {
-    invariant found.flat_map(line => spellings(line.words))
-      == texts[..index].flat_map(each => each.word_list())
-    invariant every line in found { line.is_from(texts) and line.number <= index }
-    invariant are_in_order(found)
-
+  for index, text in source.lines() {
     words = words_in(text)
     if not words.is_empty() { found.push(Line { number: index + 1, words }) }
   }
@@ -128,7 +122,6 @@ pub fn split(lines: [Line], are_apart: fn(Line, Line) -> Bool) -> List<[Line]> {
   var found = List<[Line]>(), start = 0
   for index, line in lines {
     invariant 0 <= start <= index and found.flat_map(run => run) == lines[..start]
-    invariant index < lines.size or start == lines.size
 
     if index + 1 == lines.size or are_apart(line, lines[index + 1]) {
       found.push(lines[start..index + 1])

@@ -85,6 +85,8 @@ fn gather_doubts(recovered: [Block], others: [Doubt], lists: WordLists) -> List<
     found += own
     prove are_among(earlier, found) and are_among(own, found)
     proof blocks.doubts_stay_listed(block, own, found)
+
+    // A block's doubts are still there when later ones are added.
     prove every done in recovered[..index] { done.has_doubts_in(found) } by {
       blocks.doubts_stay_listed(done, earlier, found)
     }
@@ -93,8 +95,10 @@ fn gather_doubts(recovered: [Block], others: [Doubt], lists: WordLists) -> List<
   spec unsorted = found
   found.extend(others)
   found.sort_by_int(doubt => doubt.line)
-  prove are_among(unsorted, found)
+
+  // Sorting loses none of them.
   prove every block in recovered { block.has_doubts_in(found) } by {
+    prove are_among(unsorted, found)
     blocks.doubts_stay_listed(block, unsorted, found)
   }
 

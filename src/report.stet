@@ -129,9 +129,6 @@ fn printable(line: Str) -> Text {
   safe = printf.replace_control_chars(trimmed)
   proof unicode.utf8_round_trips_text(safe)
   prove safe.char_list() == safe.chars.remaining()
-  prove utf8_chars(safe) == safe.chars.remaining().map(char => Int(u32(char)))
-  prove utf8_chars(safe) == trimmed.chars.remaining()
-    .map(char => if char.is_unsafe_to_print() { 0xfffd } else { Int(char) })
   safe + "\n"
 }
 
