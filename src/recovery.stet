@@ -87,20 +87,14 @@ fn gather_doubts(recovered: [Block], others: [Doubt], lists: WordLists) -> List<
     proof blocks.doubts_stay_listed(block, own, found)
 
     // A block's doubts are still there when later ones are added.
-    prove every done in recovered[..index] { done.has_doubts_in(found) } by {
-      blocks.doubts_stay_listed(done, earlier, found)
-    }
+    prove every done in recovered[..index] { done.has_doubts_in(found) }
   }
 
-  spec unsorted = found
   found.extend(others)
   found.sort_by_int(doubt => doubt.line)
 
   // Sorting loses none of them.
-  prove every block in recovered { block.has_doubts_in(found) } by {
-    prove are_among(unsorted, found)
-    blocks.doubts_stay_listed(block, unsorted, found)
-  }
+  prove every block in recovered { block.has_doubts_in(found) }
 
   found
 }
