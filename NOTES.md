@@ -3,7 +3,8 @@
 ## Open questions
 - **Does a list support a compound because it has both halves?** Here it doesn't: only a whole entry counts. So `black-/bird` becomes `blackbird` if that is listed and `black-bird` isn't. Counting halves would put a doubt on most broken words, as a full dictionary has `con`, `tent` and the like.
 - **Is a disagreement with the old reader a doubt?** Here it isn't. The old reader is wrong whenever the gap moves, so its differences are only listed.
-- **Is a division a guess if the spacing allows two, and the word lists allow only one?** Here it isn't, so the line has no doubt. Otherwise most justified pairs with one line of French would have one.
+- **Is a division a guess if the spacing allows two, and the word lists allow only one?** Here it mostly isn't, or most justified pairs with one line of French would have a doubt. The exceptions are under Other rules.
+- **Is a rare wrong division with no doubt acceptable?** Rule 1 says not, but spaces can line up by chance in a short justified pair whose gap wanders. README.md gives the rate. Ruling it out would put a doubt on most short justified pairs.
 - **Should a clause label begin a new pair, with no blank line above it?** Here it doesn't by itself, so a tight list of clauses may be one pair, with each label in its own language.
 - **The spec gives no sample of a notice.** The layout that README.md describes is our own choice, and no real notice has been tried.
 
@@ -16,11 +17,13 @@
 ## Other rules
 - A hyphen stays, with a doubt, if the lists have the word both ways or neither way, or if the word is broken more than once. So does one that ends a paragraph.
 - An unlisted hyphen before a digit, as in `2026-/2027`, stays with no doubt.
-- A compound is looked up whole, so `self-govern-/ment` needs `self-government` in the list.
-- Lookups ignore case, how an accent is encoded, the kind of apostrophe and `œ` against `oe`. They also ignore an English `'s` and a French elision such as `l'`. Accents count.
+- A compound is looked up whole, so `self-govern-/ment` needs `self-government` in the list. A no-break hyphen joins a compound too, but doesn't break a word at the end of a line.
+- Lookups ignore case, how an accent is encoded, the kind of apostrophe or hyphen, and `œ` against `oe`. They also ignore an English `'s` and a French elision such as `l'`, on the notice's word but not on a list's. Accents count.
 - Plain spacing decides a cut, even against the lists. But a word of the other language is a doubt if it's on a line with one column, or beside a gap of only two spaces.
 - A pair is divided where its French lines up, however wide its other spaces are. An indent that both columns share counts as lining up. If it lines up in several places, the one with most lines wins, then the one that the rest of the notice shares, and then the one that the lists favour. A line is in doubt if that leaves a tie, or if the notice or the lists favour another place that cuts as many lines. So is every line of an edge that the lists are against on most lines.
 - Where the French wanders, a pair is divided where its justified English ends. Failing that, a line's widest gap decides only if the others are a quarter as wide, or are plainly the space after a sentence. Otherwise the lists have to vouch for one gap, or the line is in doubt.
+- A list may lack a word that both languages use. So where the French wanders, a cut that the lists chose is in doubt if it isn't at the French label, or if just one word speaks against a gap that's better placed. A justified line in one column isn't cut for a word of the other language, but has the doubt.
+- A pair's first line is in doubt if its French lines up with the next, but it has another gap where the French would begin if it were indented like the English, and the lists aren't against that gap.
 - Paragraphs that both open with a clause label each keep their own, however much space follows it. A bullet counts as a label. The French label is the one that repeats the English numbering, as `f)` does `(f)`. One that differs has to follow the line's first gap, at least a third of the way along, and both need two spaces after them. A cut that leaves the English ending in a copy of its label, spaced like it, is a doubt.
 - A cut at a single space is always a doubt. A paragraph with no gap to go by isn't cut, and is reported as unclear text.
 - A line that opens a numbered or lettered clause in both columns isn't a heading, even if it's centred, unless a stroke or a dash comes before its French label.
