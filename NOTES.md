@@ -22,7 +22,7 @@
 - Plain spacing decides a cut, even against the lists. But a word of the other language is a doubt if it's on a line with one column, or beside a gap of only two spaces.
 - A pair is divided where its French lines up, however wide its other spaces are. An indent that both columns share counts as lining up. If it lines up in several places, the one with most lines wins, then the one that the rest of the notice shares, and then the one that the lists favour. A line is in doubt if that leaves a tie, or if the notice or the lists favour another place that cuts as many lines. So is every line of an edge that the lists are against on most lines.
 - Where the French wanders, a pair is divided where its justified English ends. Failing that, a line's widest gap decides only if the others are a quarter as wide, or are plainly the space after a sentence. Otherwise the lists have to vouch for one gap, or the line is in doubt.
-- A list may lack a word that both languages use. So where the French wanders, a cut that the lists chose is in doubt if it isn't at the French label, or if just one word speaks against a gap that's better placed. A justified line in one column isn't cut for a word of the other language, but has the doubt.
+- A list may lack a word that both languages use. So where the French wanders, a cut that the lists chose is in doubt if it isn't at the French label, or if just one word speaks against a gap that's better placed: nearer where the French is expected, or wider on a lone line that's evenly spaced. A justified line in one column isn't cut for a word of the other language, but has the doubt.
 - A pair's first line is in doubt if its French lines up with the next, but it has another gap where the French would begin if it were indented like the English, and the lists aren't against that gap.
 - Paragraphs that both open with a clause label each keep their own, however much space follows it. A bullet counts as a label. The French label is the one that repeats the English numbering, as `f)` does `(f)`. One that differs has to follow the line's first gap, at least a third of the way along, and both need two spaces after them. A cut that leaves the English ending in a copy of its label, spaced like it, is a doubt.
 - A cut at a single space is always a doubt. A paragraph with no gap to go by isn't cut, and is reported as unclear text.

@@ -236,7 +236,12 @@ fn lists_vouch(line: Line, at: Size, languages: [Language?], misplaced: [Int]) -
 // French label, and one word can't rule out a gap that's better placed.
 fn is_against_spacing(line: Line, at: Size, guide: Guide, misplaced: [Int]) -> Bool {
   if labels.find_french(line) is some(label) { return at != label }
-  cost = spacing_cost(line, at, guide)
-  labels.possible_cuts(line)
-    .any(other => misplaced[other] <= 1 and spacing_cost(line, other, guide) < cost)
+  rivals = labels.possible_cuts(line).filter(other => misplaced[other] <= 1)
+
+  // On a lone line that's evenly spaced, the guide could be any of the gaps, so only widths count.
+  if not guide.is_confirmed and line.is_stretched() and 0 < at < line.words.size {
+    return rivals.any(other => line.gap_before(other) > line.gap_before(at))
+  }
+
+  rivals.any(other => spacing_cost(line, other, guide) < spacing_cost(line, at, guide))
 }

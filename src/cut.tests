@@ -58,3 +58,10 @@ test "a word that stands between the columns is in doubt" {
   expect shown("              xx") == "xx ?"
   expect shown("                   xx") == "? xx"
 }
+
+test "on a lone line, one word can choose among even gaps, but not against a wider one" {
+  expect shown("the  road  is  closed  now  route", is_confirmed: false)
+    == "the road is closed now | route"
+  expect shown("the  road  is  closed   now  route", is_confirmed: false)
+    == "the road is closed now ? route"
+}
