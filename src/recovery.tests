@@ -129,3 +129,20 @@ fn visible_chars(text: Str) -> List<Char> {
     .filter(char => not char.is_space() and char is not '|' | '-' | '\u{ad}' | '\u{feff}')
     .sorted()
 }
+
+fn read_as(source: Str) -> List<Text> { reading_of(recover(source, samples.lists())) }
+
+test "no-break spaces can fill the gap, or follow a hyphen" {
+  source = """
+    The road is closed by the    La route est fermée par le
+    minister.~~~~~~~~~~~~~~~~~~~~ministre.
+
+    See the notice of the gov-~  Voir l'avis du gouvernement
+    ernment.                     «~Route~12~».
+
+    """
+  expect read_as(source.replace("~", "\u{a0}")).map(text => text.replace("\u{a0}", "~")) == [
+    "The road is closed by the minister. | La route est fermée par le ministre.",
+    "See the notice of the government. | Voir l'avis du gouvernement «~Route~12~».",
+  ]
+}
