@@ -135,3 +135,21 @@ pub fn with_gap_closed(edit rng: Rng, source: Str) -> Text {
   lines[at] = " ".repeat(chosen.size - chosen.trim_start().size) + chosen.words().list().join(" ")
   lines.join("\n") + "\n"
 }
+
+// Swaps the padding on some lines for other characters that look like a space.
+pub fn with_odd_spaces(edit rng: Rng, source: Str) -> Text {
+  spaces = " \u{a0}\u{2002}\u{2003}\u{2007}\u{2009}\u{202f}".char_list()
+  var changed = ""
+  for line in source.lines() {
+    kinds = [spaces[rng.below(spaces.size)], spaces[rng.below(spaces.size)]]
+    chars = "{line}  ".char_list()
+    for at, char in chars {
+      is_padding = char == ' ' and (at == 0 or chars[at - 1] == ' ' or chars.get(at + 1) == ' ')
+      changed.push_char(if is_padding { kinds[rng.below(2)] } else { char })
+    }
+
+    changed.add("\n")
+  }
+
+  changed
+}

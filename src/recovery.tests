@@ -1,4 +1,4 @@
-import random
+import random { Rng }
 import ./made_notices
 import ./samples
 
@@ -145,4 +145,23 @@ test "no-break spaces can fill the gap, or follow a hyphen" {
     "The road is closed by the minister. | La route est fermée par le ministre.",
     "See the notice of the government. | Voir l'avis du gouvernement «~Route~12~».",
   ]
+}
+
+// Counts the made notices that are read differently once they're retyped to look the same.
+fn count_misread(retype: fn(edit Rng, Str) -> Text) -> Int {
+  lists = made_notices.full_lists()
+  var count = 0
+  for seed in 0..100 {
+    var rng = random.new(u64(seed))
+    source = made_notices.make(edit rng).source
+    retyped = retype(edit rng, source)
+    if reading_of(recover(retyped, lists)) != reading_of(recover(source, lists)) { count += 1 }
+  }
+
+  count
+}
+
+test "a notice reads the same, whichever spaces pad it" {
+  set_time_limit(120s)
+  expect count_misread(made_notices.with_odd_spaces) == 0
 }
