@@ -1,5 +1,6 @@
 // Decides whether a hyphen at the end of a line belongs to its word.
 import unicode
+import ./blanks { text_of }
 import ./doubts { Reason }
 import ./page { Line }
 import ./word_lists { Side, WordLists, is_letter_or_digit }
@@ -99,13 +100,6 @@ fn first_compound(text: Str) -> Text {
   }
 
   text_of(chars[..end])
-}
-
-// std says the same in code points, and the claims here are in Chars.
-fn text_of(chars: [Char]) -> Text {
-  claim result.chars.remaining() == chars
-
-  Text.from_chars(chars)
 }
 
 // Each part of a broken word has to have something in it to be looked up.

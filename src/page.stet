@@ -1,6 +1,7 @@
 // Finds the words of a notice, and where each one stands. Places are counted in the cells of a
 // fixed-width page, from 0.
 import unicode
+import ./blanks
 
 // The narrowest space that the typesetter leaves between the columns.
 pub const min_gap = 2
@@ -89,7 +90,8 @@ fn words_in(line: Str) -> List<Word> {
 
 // Whether the line has the very words of the source's line with that number.
 pub spec fn Line.is_from(self, source_lines: [Str]) -> Bool {
-  1 <= @number <= source_lines.size and spellings(@words) == source_lines[@number - 1].word_list()
+  1 <= @number <= source_lines.size
+    and spellings(@words) == blanks.as_seen(source_lines[@number - 1]).word_list()
 }
 
 pub spec fn are_in_order(found: [Line]) -> Bool {
@@ -102,13 +104,13 @@ pub spec fn are_in_order(found: [Line]) -> Bool {
 pub fn lines(source: Str) -> List<Line> {
   // Every word of the source is found, once and in order.
   claim result.flat_map(line => spellings(line.words))
-    == source.lines().flat_map(text => text.word_list())
+    == source.lines().flat_map(text => blanks.as_seen(text).word_list())
   claim every line in result { line.is_from(source.lines()) }
   claim are_in_order(result)
 
   var found = List<Line>()
   for index, text in source.lines() {
-    words = words_in(text)
+    words = words_in(blanks.as_seen(text))
     if not words.is_empty() { found.push(Line { number: index + 1, words }) }
   }
 

@@ -10,6 +10,8 @@ test "an accent takes no cell, however it's encoded" {
 
 test "a no-break space is part of its word" { expect places("«\u{a0}a\u{a0}»") == [(0, 5)] }
 
+expect lines(each("\u{a0}", "\u{2028}")).is_empty()
+
 test "blank lines are skipped, but counted" {
   found = lines("\u{feff}a  b\r\n \t\r\n\x0cc")
   expect found.map(line => "{line.number} {line.start()} {line.text()}") == ["1 0 a b", "3 0 c"]
@@ -19,5 +21,12 @@ test "blank lines are skipped, but counted" {
 test "no character of a word is lost or moved" (source: Text) {
   printed = source.trim_prefix("\u{feff}").char_list()
   kept = lines(source).map(line => line.text()).join("").replace(" ", "")
-  expect kept.char_list() == printed.filter(char => char is not ' ' | '\t' | '\r' | '\n' | '\x0c')
+  var expected = List<Char>()
+  for at, char in printed {
+    if char is ' ' | '\t' | '\r' | '\n' | '\x0c' { continue }
+    is_inside = [at - 1, at + 1].all(next => printed.get(next)?.is_space() == false)
+    if is_inside or char == '\x0b' or not char.is_space() { expected.push(char) }
+  }
+
+  expect kept.char_list() == expected
 }

@@ -1,5 +1,6 @@
 // Reads a notice and typesets it again. Nothing is proved about the typesetter, so its answer is
 // compared here, and the claims say that no Recovery can skip that.
+import ./blanks
 import ./blocks { Block }
 import ./doubts { Doubt, are_among }
 import ./layout
@@ -23,7 +24,7 @@ pub type Recovery {
       .flat_map(block => block.rows)
       .map(row => row.line)
       .flat_map(line => page.spellings(line.words))
-    == @source.lines().flat_map(text => text.word_list())
+    == @source.lines().flat_map(text => blanks.as_seen(text).word_list())
   claim every row in @blocks.flat_map(block => block.rows) { row.line.is_from(@source.lines()) }
 
 pub fn Recovery.is_accepted(self) -> Bool { @doubts.is_empty() }
