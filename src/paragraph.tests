@@ -64,3 +64,10 @@ test "a no-break hyphen is part of a compound, in the notice and in the lists" {
   lists = WordLists.new("recover\nre\u{2011}cover", "")
   expect Paragraph.new(page.lines("re-\ncover"), :english, lists).text("[?]") == "re-[?]cover"
 }
+
+test "a character that can't be seen hides no hyphen" {
+  expect mended("day-\u{200b}to-\nday") == "day-to-[?]day"
+  expect mended("by-\u{200b}\nlaw") == "by-law"
+  lists = WordLists.new("recover\n\u{feff}re-cover", "")
+  expect Paragraph.new(page.lines("re-\ncover"), :english, lists).text("[?]") == "re-[?]cover"
+}
