@@ -153,3 +153,15 @@ pub fn with_odd_spaces(edit rng: Rng, source: Str) -> Text {
 
   changed
 }
+
+// Scatters characters that take no room, and show nothing, through a text.
+pub fn with_unseen_chars(edit rng: Rng, source: Str) -> Text {
+  unseen = "\u{200b}\u{200c}\u{200d}\u{200e}\u{200f}\u{2060}\u{feff}".char_list()
+  var changed = ""
+  for char in source.chars {
+    if rng.below(10) == 0 { changed.push_char(unseen[rng.below(unseen.size)]) }
+    changed.push_char(char)
+  }
+
+  changed
+}

@@ -165,3 +165,8 @@ test "a notice reads the same, whichever spaces pad it" {
   set_time_limit(120s)
   expect count_misread(made_notices.with_odd_spaces) == 0
 }
+
+test "a notice reads the same with unseen characters in it" {
+  set_time_limit(120s)
+  expect count_misread(made_notices.with_unseen_chars) == 0
+}

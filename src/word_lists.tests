@@ -1,3 +1,7 @@
+import random
+import ./made_notices
+import ./samples
+
 fn sample() -> WordLists {
   WordLists.new(
     "\u{feff}Minister\r\n\r\n  public \r\n",
@@ -34,4 +38,11 @@ test "a word tells its language only if one list has it" {
   expect lists.language_of("(Minister),") == :english
   expect lists.language_of("«\u{a0}arrêté\u{a0}»") == :french
   expect lists.language_of(each("public", "Moncton", "--")) is none
+}
+
+test "a list has the same words with unseen characters in it" (seed: u64) {
+  var rng = random.new(seed)
+  plain = entries(samples.french_list())
+  found = entries(made_notices.with_unseen_chars(edit rng, samples.french_list()))
+  expect (plain.difference(found).size, found.difference(plain).size) == (0, 0)
 }
