@@ -34,4 +34,5 @@
 - A notice with no pair at all, even an empty one, has a doubt.
 - The typesetter keeps indents, the gap's place on each line, blank lines and CR LF. It fills every line, with single spaces. So double spaces, tabs, trailing spaces, a line that stops short, a byte-order mark or a missing last newline are read, but with a doubt.
 - Tab stops are every eight cells. A form feed takes no room. A no-break space, or any other Unicode space, is part of its word if it stands alone between two characters. Anywhere else it's read as one plain space, with a doubt about typesetting.
+- Zero-width spaces and joiners, direction marks and byte-order marks are left out, of a notice and of a word list. In a notice, that gives a doubt about typesetting.
 - The report replaces control characters. `--format columns` doesn't.

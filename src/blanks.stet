@@ -1,13 +1,18 @@
-// Pasted text has blank characters that nobody can tell from spaces. This gives a line as it looks.
+// Pasted text has characters that nobody can see, or tell from a space. They mustn't change how
+// it's read.
 
-// One that stands alone inside a word is kept, as French holds `«` to a word by a no-break space.
+// Gives a line of a notice or of a word list as it looks.
 pub fn as_seen(line: Str) -> Text {
-  claim is_respaced(result.chars.remaining(), line.chars.remaining())
+  claim is_respaced(result.chars.remaining(), line.chars.remaining().filter(char => shows(char)))
 
-  chars = line.char_list()
+  chars = line.char_list().filter(char => not is_unseen(char))
   text_of(List.filled_by(chars.size, at => if is_padding(chars, at) { ' ' } else { chars[at] }))
 }
 
+// These are zero-width spaces, joiners and direction marks, and the byte-order mark.
+fn is_unseen(char: Char) -> Bool { char is '\u{200b}'..='\u{200f}' | '\u{2060}' | '\u{feff}' }
+
+// A space that's alone inside a word is kept, as French holds `«` to a word by a no-break space.
 fn is_padding(chars: [Char], at: Int) -> Bool {
   chars[at] > '\x7f'
     and chars[at].is_space()
@@ -20,6 +25,10 @@ pub fn text_of(chars: [Char]) -> Text {
 
   Text.from_chars(chars)
 }
+
+// What the claim means by a line as it looks. It calls none of the code above.
+
+spec fn shows(char: Char) -> Bool { Int(char) is not 0x200b..=0x200f | 0x2060 | 0xfeff }
 
 // A space that isn't ASCII becomes a plain one, unless it's inside a word. Nothing else changes.
 spec fn is_respaced(plain: [Char], given: [Char]) -> Bool {

@@ -19,7 +19,8 @@ test "blank lines are skipped, but counted" {
 }
 
 test "no character of a word is lost or moved" (source: Text) {
-  printed = source.trim_prefix("\u{feff}").char_list()
+  printed =
+    source.char_list().filter(char => char is not '\u{200b}'..='\u{200f}' | '\u{2060}' | '\u{feff}')
   kept = lines(source).map(line => line.text()).join("").replace(" ", "")
   var expected = List<Char>()
   for at, char in printed {

@@ -1,5 +1,6 @@
 // The supplied word lists, and what they say about a word as it's printed.
 import unicode
+import ./blanks
 import ./page { Word }
 
 pub table Language | title: Str {
@@ -27,7 +28,7 @@ fn entries(list: Str) -> Set<Text> {
   for index, line in lines {
     invariant are_entries_of(keys, lines[..index])
 
-    entry = unicode.trim(line)
+    entry = unicode.trim(blanks.as_seen(line))
     if not entry.is_empty() { keys.add(key_of(entry)) }
   }
 
@@ -115,7 +116,8 @@ spec fn spelling(word: [u8]) -> [u8] {
 spec fn are_entries_of(keys: Set<Text>, lines: [Str]) -> Bool {
   every key: Text {
     keys.has(key) == any line in lines {
-      not unicode.trim(line).is_empty() and key == spelling(unicode.trim(line))
+      seen = blanks.as_seen(line)
+      not unicode.trim(seen).is_empty() and key == spelling(unicode.trim(seen))
     }
   }
 }
