@@ -377,3 +377,14 @@ test "French that lines up is in doubt if it could hang as its English does" {
   expect outline_by(typed_notices.full_lists(), source)[1..] == ["? 1 uncertain_cut"]
   expect outline_by(typed_notices.full_lists(), source.replace("97.", "the"))[1..] == []
 }
+
+test "a heading isn't added to French that has no full stop" {
+  above = "The road is closed to all     La route est fermée au public"
+  expect outline("{above}\n{centred("FORM / FORMULE")}")[1..]
+    == ["heading: FORM / FORMULE", "? 2 maybe_in_column"]
+}
+
+test "a footnote's mark doesn't hide the end of a paragraph" {
+  above = "The road is closed to all.    La route est fermée à tous.{each("*", "¹", "[1]")}"
+  expect outline("{above}\n{centred("FORM")}")[1..] == ["heading: FORM", "? 2 maybe_in_column"]
+}
