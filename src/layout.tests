@@ -76,7 +76,9 @@ test "a paragraph in one column doesn't shift the later pairs" {
 const wide_pair = "The road is closed to all.    La route est fermée au public."
 const wide_pair_read = "The road is closed to all. | La route est fermée au public."
 
-fn centred(text: Str) -> Text { " ".repeat((60 - text.char_count()) / 2) + text }
+fn centred(text: Str, page_width: Int = 60) -> Text {
+  " ".repeat((page_width - text.char_count()) / 2) + text
+}
 
 test "headings are shared, with or without blank lines around them" {
   space = each("\n", "\n\n")
@@ -387,4 +389,22 @@ test "a heading isn't added to French that has no full stop" {
 test "a footnote's mark doesn't hide the end of a paragraph" {
   above = "The road is closed to all.    La route est fermée à tous.{each("*", "¹", "[1]")}"
   expect outline("{above}\n{centred("FORM")}")[1..] == ["heading: FORM", "? 2 maybe_in_column"]
+}
+
+test "a heading below a pair is shared or doubted, however the pair ends" {
+  endings: List<Text> = [".", ".*", ".¹", ".[1]", ".†", ",", ", et", ""]
+  headings: List<Text> = ["FORM / FORMULE", "PART 2 / PARTIE 2", "SCHEDULE A / ANNEXE A"]
+  var misread = List<Text>()
+  for seed in 0..300 {
+    var rng = random.new(u64(seed))
+    typed = typed_notices.make(edit rng, Style { has_labels: rng.below(2) == 0 })
+    above = typed.source.trim_end().trim_suffix(".") + endings[rng.below(endings.size)]
+    heading = headings[rng.below(headings.size)]
+    source = "{above}\n{centred(heading, typed.page_width)}"
+    placements = place(page.lines(source), typed_notices.partial_lists(edit rng))
+    last = placements[placements.size - 1]
+    if last.kind != :heading and last.doubt is none { misread.push(source) }
+  }
+
+  expect (misread.size, misread.first()) == (0, none)
 }

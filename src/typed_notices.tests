@@ -50,7 +50,7 @@ pub data Style {
 }
 
 // `english_counts` has the number of English words on each line that isn't blank.
-pub data TypedNotice { source: Text, english_counts: List<Int> }
+pub data TypedNotice { source: Text, english_counts: List<Int>, page_width: Int }
 
 fn between(edit rng: Rng, low: Int, high: Int) -> Int { low + rng.below(high - low + 1) }
 
@@ -139,5 +139,5 @@ pub fn make(edit rng: Rng, style: Style) -> TypedNotice {
     if not style.is_packed { source.add("\n") }
   }
 
-  TypedNotice { source, english_counts }
+  TypedNotice { source, english_counts, page_width: 2 * width + gap }
 }
