@@ -13,7 +13,7 @@ pub fn is_rule(line: Line) -> Bool {
 // Paragraphs are numbered `1.` and `(1)` too, so those are only a footnote's mark below a rule.
 pub fn begins_with_mark(line: Line, is_below_rule: Bool) -> Bool {
   word = line.first().text
-  if word.char_list()[0] is '*' | '†' | '‡' | '¹' | '²' | '³' | '⁴'..='⁹' { return true }
+  if page.is_note_mark(word.char_list()[0]) { return true }
   if is_number_between(word, "[", "]") { return true }
   is_below_rule and (is_number_between(word, "(", ")") or is_number(word.trim_suffix(".")))
 }

@@ -124,9 +124,14 @@ fn mark_headings(
     if not centred[index] or opens_clause(line, cuts[index]) { continue }
     follows_heading = index > 0 and placements[index - 1].kind == :heading
     follows_text = index > 0 and not follows_heading
-    if follows_text and continues_column(lines[index - 1], cuts[index - 1], line, lists) {
-      continue
+    interrupts = follows_text and not ends_sentence(lines[index - 1].text())
+    goes_on = if interrupts {
+      cuts[index].at > 0 or may_continue_french(lines[index - 1], cuts[index - 1], line, measured)
+    } else {
+      follows_text and continues_column(lines[index - 1], cuts[index - 1], line, lists)
     }
+
+    if goes_on { continue }
 
     fits_french_column = cuts[index].at == 0
       and (cuts[index].is_certain or line.start() >= measured.french_start - max_indent)
@@ -139,7 +144,7 @@ fn mark_headings(
       ..placements[index],
       kind: :heading,
       begins_block: not (follows_heading and heading_runs_on(lines[index - 1], line)),
-      doubt: if may_be_french or may_be_first_line { :maybe_in_column } else { none },
+      doubt: if interrupts or may_be_french or may_be_first_line { :maybe_in_column } else { none },
     }
   }
 }
@@ -153,9 +158,15 @@ fn opens_clause(line: Line, chosen: Cut) -> Bool {
     )
 }
 
-// Whether a line is only centred by chance, and goes on from the one above.
+// French seldom goes on further left than it was, except below a first line that's indented.
+fn may_continue_french(above: Line, above_cut: Cut, line: Line, measured: Sheet) -> Bool {
+  french = above.words.get(above_cut.at) else return false
+  outdent = french.start - line.start()
+  outdent <= max_drift or (outdent - (above.start() - measured.margin)).abs() <= 1
+}
+
+// Whether a line is only centred by chance, and goes on from a sentence that has ended above it.
 fn continues_column(above: Line, above_cut: Cut, line: Line, lists: WordLists) -> Bool {
-  if not ends_sentence(above.text()) { return true }
   french = above.words.get(above_cut.at) else return false
   after_label = above.words[labels.skip(above, above_cut.at)]
   shift = min((line.start() - french.start).abs(), (line.start() - after_label.start).abs())

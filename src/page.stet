@@ -11,11 +11,19 @@ const tab_stop = 8
 // A run of text with no space in it, along with its punctuation. `end` is the cell after it.
 pub data Word { text: Text, start: Int, end: Int }
 
+// A quote or a footnote's mark may follow the stop.
 pub fn ends_sentence(text: Str) -> Bool {
-  unicode.trim_where(text, is_closer).bytes.last() is some('.' | ':' | ';' | '!' | '?')
+  unmarked = if text.ends_with("]") { text.cut_last('[').0 } else { text }
+  unicode.trim_where(unmarked, is_closer).bytes.last() is some('.' | ':' | ';' | '!' | '?')
 }
 
-fn is_closer(char: Char) -> Bool { char is ')' | '"' | '”' | '’' | '»' or char.is_space() }
+fn is_closer(char: Char) -> Bool {
+  char is ')' | '"' | '”' | '’' | '»' or char.is_space() or is_note_mark(char)
+}
+
+pub fn is_note_mark(char: Char) -> Bool {
+  char is '*' | '†' | '‡' | '⁰' | '¹' | '²' | '³' | '⁴'..='⁹'
+}
 
 pub type Words = List<Word> where not it.is_empty()
 
