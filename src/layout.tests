@@ -408,3 +408,15 @@ test "a heading below a pair is shared or doubted, however the pair ends" {
 
   expect (misread.size, misread.first()) == (0, none)
 }
+
+test "a pair that's set in from both margins isn't a heading" {
+  inset = """
+    {wide_pair}
+
+                The ferry is now  Le traversier est
+                open to all.      public.
+    """
+  expect outline(inset)[1..] == ["The ferry is now open to all. | Le traversier est public."]
+  expect outline("{wide_pair}\n\n{centred("See the Act.   Voir la Loi.")}")[1..]
+    == ["heading: See the Act. Voir la Loi.", "? 3 maybe_in_column"]
+}
