@@ -196,7 +196,9 @@ fn doubted_notices(style: Style, given: WordLists? = none) -> List<Text> {
     typed = typed_notices.make(edit rng, style)
     lists = given else typed_notices.partial_lists(edit rng)
     for index, placement in place(page.lines(typed.source), lists) {
-      if placement.doubt == :uncertain_cut or placement.kind == :unclear {
+      if placement.doubt == :uncertain_cut
+          or placement.kind == :unclear
+          or (style.has_quotations and placement.doubt == :maybe_in_column) {
         _ = doubted.push_unique(typed.source)
       } else if placement.kind != :pair or placement.english_count != typed.english_counts[index] {
         _ = misread.push_unique(typed.source)
@@ -419,4 +421,9 @@ test "a pair that's set in from both margins isn't a heading" {
   expect outline(inset)[1..] == ["The ferry is now open to all. | Le traversier est public."]
   expect outline("{wide_pair}\n\n{centred("See the Act.   Voir la Loi.")}")[1..]
     == ["heading: See the Act. Voir la Loi.", "? 3 maybe_in_column"]
+}
+
+// One that's a single line may be taken for a heading, with a doubt.
+test "quotations are divided rightly, and seldom with a doubt" {
+  expect doubted_notices(Style { has_quotations: true }, typed_notices.full_lists()).size <= 15
 }

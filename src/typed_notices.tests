@@ -47,6 +47,7 @@ pub data Style {
   gap_wanders: Bool = false,
   is_nested: Bool = false,
   is_packed: Bool = false,
+  has_quotations: Bool = false,
 }
 
 // `english_counts` has the number of English words on each line that isn't blank.
@@ -99,6 +100,15 @@ fn paragraph_columns(edit rng: Rng, width: Int) -> (Column, Column) {
   (column, column)
 }
 
+// A quotation is set in from both sides of the page.
+fn inset_columns(edit rng: Rng, width: Int) -> (Column, Column) {
+  inset = between(edit rng, 5, 15)
+  (
+    Column { opening: " ".repeat(inset), hang: inset, width },
+    Column { opening: "", hang: 0, width: width - inset },
+  )
+}
+
 fn clause_columns(edit rng: Rng, width: Int, indent: Str) -> (Column, Column) {
   (english_label, french_label) = labels[rng.below(labels.size)]
   text_start = indent.size + english_label.char_count() + between(edit rng, 1, 3)
@@ -113,11 +123,13 @@ pub fn make(edit rng: Rng, style: Style) -> TypedNotice {
   width = between(edit rng, 32, 44)
   gap_moves = rng.below(3) == 0
   var source = "", english_counts = List<Int>(), gap = between(edit rng, 2, 4)
-  for _ in 0..between(edit rng, 1, 4) {
+  for pair in 0..between(edit rng, 1, 4) {
     if gap_moves { gap = between(edit rng, 2, 8) }
     (english_column, french_column) = if style.has_labels {
       depth = if style.is_nested { rng.below(3) } else { 0 }
       clause_columns(edit rng, width, " ".repeat(5 * depth))
+    } else if style.has_quotations and pair > 0 {
+      inset_columns(edit rng, width)
     } else {
       paragraph_columns(edit rng, width)
     }
