@@ -27,6 +27,7 @@
 - Paragraphs that both open with a clause label each keep their own, however much space follows it. A bullet counts as a label. The French label is the one that repeats the English numbering, as `f)` does `(f)`. One that differs has to follow the line's first gap, at least a third of the way along, and both need two spaces after them. A cut that leaves the English ending in a copy of its label, spaced like it, is a doubt.
 - A cut at a single space is always a doubt. A paragraph with no gap to go by isn't cut, and is reported as unclear text.
 - A line that opens a numbered or lettered clause in both columns isn't a heading, even if it's centred, unless a stroke or a dash comes before its French label.
+- A centred line that has a gap between the columns, with no stroke or dash beside it, is part of a pair if the line above or below begins where one of its columns does. Otherwise it's a heading, with a doubt.
 - A centred line right below unfinished French goes on with it, unless it begins more than two cells further left and no indent explains that. Then it's a heading, with a doubt. A footnote's mark may follow the stop that finishes a sentence.
 - A paragraph with no partner is a pair with one side empty, and a doubt. So later pairs don't slip.
 - A pair may begin with no blank line above it, if both columns have ended a sentence and one has stopped well short.

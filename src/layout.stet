@@ -6,7 +6,7 @@ import ./footnotes
 import ./gap
 import ./hyphens
 import ./labels
-import ./page { Line, ends_sentence }
+import ./page { Line, Word, ends_sentence }
 import ./sheet { Sheet }
 import ./word_lists { WordLists }
 
@@ -121,7 +121,10 @@ fn mark_headings(
 ) {
   centred = measured.centred_lines(lines)
   for index, line in lines {
-    if not centred[index] or opens_clause(line, cuts[index]) { continue }
+    if not centred[index] or opens_clause(line, cuts[index]) or is_inset(lines, cuts, index) {
+      continue
+    }
+
     follows_heading = index > 0 and placements[index - 1].kind == :heading
     follows_text = index > 0 and not follows_heading
     interrupts = follows_text and not ends_sentence(lines[index - 1].text())
@@ -140,11 +143,13 @@ fn mark_headings(
     // A paragraph's indented first line looks the same, if it has lost its gap.
     may_be_first_line =
       line.start() <= measured.margin + max_indent and centred.get(index + 1) == false
+    may_be_in_column =
+      interrupts or may_be_french or may_be_first_line or has_bare_gap(line, cuts[index])
     placements[index] = Placement {
       ..placements[index],
       kind: :heading,
       begins_block: not (follows_heading and heading_runs_on(lines[index - 1], line)),
-      doubt: if interrupts or may_be_french or may_be_first_line { :maybe_in_column } else { none },
+      doubt: if may_be_in_column { :maybe_in_column } else { none },
     }
   }
 }
@@ -157,6 +162,24 @@ fn opens_clause(line: Line, chosen: Cut) -> Bool {
       at => line.words[at].text.char_list().any(word_lists.is_letter_or_digit)
     )
 }
+
+// A pair that's set in from both margins is centred too, but its lines begin below one another.
+fn is_inset(lines: [Line], cuts: [Cut], index: Int) -> Bool {
+  line = lines[index]
+  if not has_bare_gap(line, cuts[index]) { return false }
+  starts = [line.start(), line.words[cuts[index].at].start]
+  [index - 1, index + 1].any(at => lines.get(at) is some(next) and starts.has(next.start()))
+}
+
+// Whether the line is cut at a gap with no stroke beside it, as a heading would have.
+fn has_bare_gap(line: Line, chosen: Cut) -> Bool {
+  has_bullets = is_stroke(line.first()) and not is_stroke(line.last())
+  chosen.is_at_gap(line)
+    and not is_stroke(line.words[chosen.at - 1])
+    and (has_bullets or not is_stroke(line.words[chosen.at]))
+}
+
+fn is_stroke(word: Word) -> Bool { word.text is "/" | "|" | "-" | "–" | "—" }
 
 // French seldom goes on further left than it was, except below a first line that's indented.
 fn may_continue_french(above: Line, above_cut: Cut, line: Line, measured: Sheet) -> Bool {
