@@ -427,3 +427,8 @@ test "a pair that's set in from both margins isn't a heading" {
 test "quotations are divided rightly, and seldom with a doubt" {
   expect doubted_notices(Style { has_quotations: true }, typed_notices.full_lists()).size <= 15
 }
+
+test "a clause that has no partner isn't paired with its own label" {
+  expect outline("{wide_pair}\n\n1.   Moncton.\n\n2.   Saint John.")[1..]
+    == ["1. Moncton. | ", "? 3 unpaired", "2. Saint John. | ", "? 5 unpaired"]
+}
