@@ -432,3 +432,18 @@ test "a clause that has no partner isn't paired with its own label" {
   expect outline("{wide_pair}\n\n1.   Moncton.\n\n2.   Saint John.")[1..]
     == ["1. Moncton. | ", "? 3 unpaired", "2. Saint John. | ", "? 5 unpaired"]
 }
+
+test "clauses in English alone have no French, even without word lists" {
+  var misread = List<Text>()
+  for seed in 0..300 {
+    var rng = random.new(u64(seed))
+    style = Style { has_labels: true, is_nested: rng.below(2) == 0, is_packed: rng.below(2) == 0 }
+    typed = typed_notices.make(edit rng, Style { ..style, has_french: false })
+    placements = place(page.lines(typed.source), no_lists())
+    if placements.map(placement => Int(placement.english_count)) != typed.english_counts {
+      misread.push(typed.source)
+    }
+  }
+
+  expect (misread.size, misread.first()) == (0, none)
+}

@@ -48,6 +48,7 @@ pub data Style {
   is_nested: Bool = false,
   is_packed: Bool = false,
   has_quotations: Bool = false,
+  has_french: Bool = true,
 }
 
 // `english_counts` has the number of English words on each line that isn't blank.
@@ -139,7 +140,7 @@ pub fn make(edit rng: Rng, style: Style) -> TypedNotice {
     french_count = count + between(edit rng, -2, 6)
     french_words = sentence(edit rng, french, french_count, "route.")
     left = english_column.lines(edit rng, english_words, style)
-    right = french_column.lines(edit rng, french_words, style)
+    right = french_column.lines(edit rng, if style.has_french { french_words } else { [] }, style)
     for index in 0..max(left.size, right.size) {
       if style.gap_wanders { gap = max(gap + between(edit rng, -1, 1), 2) }
       english_line = left.get(index) else ""
