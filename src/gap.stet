@@ -4,23 +4,20 @@ import ./labels
 import ./page { Line, min_gap }
 import ./word_lists { WordLists }
 
-// Returns the cell of the line's French label, or else those after its widest gaps.
+// Returns the cell of the line's French label, or else those after its widest gaps. The one after
+// an opening label doesn't count.
 fn starts_after_gaps(line: Line) -> List<Int> {
   if labels.find_french(line) is some(at) { return [line.words[at].start] }
 
-  widest = max(line.widest_gap(), min_gap)
-  var starts = List<Int>()
-  for at in 1..line.words.size {
-    if line.gap_before(at) == widest { starts.push(line.words[at].start) }
-  }
-
-  starts
+  cuts = labels.possible_cuts(line)
+  widest = cuts.map(at => line.gap_before(at)).max()
+  cuts.filter(at => line.gap_before(at) == widest).map(at => line.words[at].start)
 }
 
 // Returns the median start of the French column over a whole notice, or none if it has no gap.
 pub fn usual_french_start(lines: [Line]) -> Int? {
   // A narrow gap may only follow a sentence or an overlong word, so wider ones are trusted first.
-  wide = lines.filter(line => line.widest_gap() > min_gap)
+  wide = lines.filter(line => labels.possible_cuts(line).any(at => line.gap_before(at) > min_gap))
   starts = (if wide.is_empty() { lines } else { wide }).flat_map(starts_after_gaps).sorted()
   starts.get(starts.size / 2)
 }

@@ -430,7 +430,8 @@ test "quotations are divided rightly, and seldom with a doubt" {
 
 test "a clause that has no partner isn't paired with its own label" {
   expect outline("{wide_pair}\n\n1.   Moncton.\n\n2.   Saint John.")[1..]
-    == ["1. Moncton. | ", "? 3 unpaired", "2. Saint John. | ", "? 5 unpaired"]
+    == ["unclear: 1. Moncton.", "? 3 no_gap", "unclear: 2. Saint John.", "? 5 no_gap"]
+  expect outline("1.   See the Act.") == ["1. See the Act. | ", "? 1 unpaired"]
 }
 
 test "clauses in English alone have no French, even without word lists" {
