@@ -448,3 +448,11 @@ test "clauses in English alone have no French, even without word lists" {
 
   expect (misread.size, misread.first()) == (0, none)
 }
+
+test "a short last line that has lost its gap is in doubt, though no list knows its French" {
+  source = """
+    The ferry is closed to all in        Le traversier est fermé au
+    New Brunswick. Nouveau-Brunswick.
+    """
+  expect outline(source)[1..] == ["? 2 uncertain_cut"]
+}
