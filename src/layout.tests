@@ -456,3 +456,24 @@ test "a short last line that has lost its gap is in doubt, though no list knows 
     """
   expect outline(source)[1..] == ["? 2 uncertain_cut"]
 }
+
+// If the French above has ended a sentence, only the lists can tell that it goes on.
+test "a last line that has lost its gap is doubted if that leaves the French unfinished" {
+  var misread = List<Text>(), tried = 0
+  for seed in 0..300 {
+    var rng = random.new(u64(seed))
+    typed = typed_notices.make(edit rng, Style { has_labels: rng.below(2) == 0 })
+    (above, some(last)) = typed.source.trim_end().cut_last('\n') else continue
+    has_both = last.contains("road.") and last.contains("route.")
+    if not has_both or above.bytes.last() is some('\n' | '.' | ';') { continue }
+
+    indent = " ".repeat(last.size - last.trim_start().size)
+    source = "{above}\n{indent}{last.words().list().join(" ")}"
+    placements = place(page.lines(source), no_lists())
+    if placements[placements.size - 1].doubt != :uncertain_cut { misread.push(source) }
+    tried += 1
+  }
+
+  expect (misread.size, misread.first()) == (0, none)
+  expect tried >= 100
+}
