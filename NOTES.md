@@ -25,6 +25,7 @@
 - A list may lack a word that both languages use. So where the French wanders, a cut that the lists chose is in doubt if it isn't at the French label, or if just one word speaks against a gap that's better placed: nearer where the French is expected, or wider on a lone line that's evenly spaced. A justified line in one column isn't cut for a word of the other language, but has the doubt.
 - A pair's first line is in doubt if its French lines up with the next, but it has another gap where the French would begin if it were indented like the English, and the lists aren't against that gap.
 - Paragraphs that both open with a clause label each keep their own, however much space follows it. A bullet counts as a label. The French label is the one that repeats the English numbering, as `f)` does `(f)`. One that differs has to follow the line's first gap, at least a third of the way along, and both need two spaces after them. A cut that leaves the English ending in a copy of its label, spaced like it, is a doubt.
+- A line of English alone is in doubt if it ends a sentence right below French that hasn't, unless only the English list has its last word.
 - A cut at a single space is always a doubt. A paragraph with no gap to go by isn't cut, and is reported as unclear text.
 - A line that opens a numbered or lettered clause in both columns isn't a heading, even if it's centred, unless a stroke or a dash comes before its French label.
 - A centred line that has a gap between the columns, with no stroke or dash beside it, is part of a pair if the line above or below begins where one of its columns does. Otherwise it's a heading, with a doubt.

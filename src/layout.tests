@@ -460,7 +460,7 @@ test "a short last line that has lost its gap is in doubt, though no list knows 
 // If the French above has ended a sentence, only the lists can tell that it goes on.
 test "a last line that has lost its gap is doubted if that leaves the French unfinished" {
   var misread = List<Text>(), tried = 0
-  for seed in 0..300 {
+  for seed in 0..400 {
     var rng = random.new(u64(seed))
     typed = typed_notices.make(edit rng, Style { has_labels: rng.below(2) == 0 })
     (above, some(last)) = typed.source.trim_end().cut_last('\n') else continue
@@ -470,7 +470,8 @@ test "a last line that has lost its gap is doubted if that leaves the French unf
     indent = " ".repeat(last.size - last.trim_start().size)
     source = "{above}\n{indent}{last.words().list().join(" ")}"
     placements = place(page.lines(source), no_lists())
-    if placements[placements.size - 1].doubt != :uncertain_cut { misread.push(source) }
+    closed = placements[placements.size - 1]
+    if closed.doubt != :uncertain_cut and closed.kind != :unclear { misread.push(source) }
     tried += 1
   }
 
