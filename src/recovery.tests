@@ -170,3 +170,8 @@ test "a notice reads the same with unseen characters in it" {
   set_time_limit(120s)
   expect count_misread(made_notices.with_unseen_chars) == 0
 }
+
+test "a word that has soft hyphens in it is set on one line again" {
+  notice = recover("Government     Gou\u{ad}ver\u{ad}ne\u{ad}ment\n", samples.lists())
+  expect notice.typeset == "Government     Gouvernement\n"
+}
