@@ -35,3 +35,19 @@ for notice in clauses many-gaps; do
   grep -q '^  FR .*fermé' report
   if grep -Eq "^  EN .* (le|fermé)|^  FR .*the|isn't clear" report; then exit 1; fi
 done
+
+# However a long word may be broken, it's set on one line again.
+python3 - <<'PYTHON'
+from pathlib import Path
+
+for index, piece in enumerate(["a-", "a\u00ad", "\u00ad", "\u0301\u00ad", "a\u2010"]):
+    text = "the" + " " * 1000 + "le" + piece * 40_000 + "a\n"
+    Path(f"long-word-{index}").write_text(text, encoding="utf-8")
+PYTHON
+
+for notice in long-word-*; do
+  code=0
+  timeout 60 "$PROGRAM" $notice -e english -f french --format columns > again || code=$?
+  if cmp -s $notice again; then [ "$code" = 0 ]; else [ "$code" = 1 ]; fi
+  [ "$(wc -l < again)" -eq 1 ]
+done
