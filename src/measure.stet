@@ -58,6 +58,7 @@ fn column(flowing: Paragraph) -> Column {
 
 // A line that has nowhere to break is set whole in any column, so it says nothing of the width.
 fn width_needed(line: Line) -> Int {
-  can_break = line.words.size > 1 or line.first().text.trim_chars("-").contains("-")
+  inside = line.first().text.trim_chars("-").trim_suffix(soft_hyphen)
+  can_break = line.words.size > 1 or inside.contains("-") or inside.contains(soft_hyphen)
   if can_break { line.width() } else { 0 }
 }
