@@ -53,7 +53,7 @@ The division is then a guess, and a word may be in the wrong language. Each such
 - The report and the JSON have every word of the notice once. Blocks keep the order of their lines, and paragraphs the order of their words.
 - Each line of a pair is cut in just one place. The words to its left are printed as English and the rest as French.
 - The only part of a word that's ever left out is a hyphen that ends a line. The report also puts `[?]` after a hyphen in doubt between two lines, and replaces characters that are unsafe to print.
-- That hyphen is left out only if the joined word is listed and the hyphenated one isn't. What's looked up is the whole compound, without the punctuation around it. A column goes by its own language's list, and shared text by both.
+- That hyphen is left out only if the joined word is listed and the hyphenated one isn't. What's looked up is the whole compound, without the punctuation around it. A column goes by its own language's list, and shared text by both. Such a hyphen never stays without a doubt.
 - If the lists have the word both ways or neither way, the hyphen stays, with a doubt under its own line's number. So does one that ends a paragraph. An unlisted one before a digit needs no doubt.
 - A division that the reader takes for a guess has its doubt under its own line's number. A division at a single space always does.
 - Each of those doubts is in the report and in the JSON. The exit code is 1 if there's any doubt, and 0 if there's none.

@@ -38,11 +38,14 @@ spec fn is_settled(above: Line, below: Line, side: Side, lists: WordLists) -> Bo
       or (not has_joined and word.tail.bytes.first() is some('0'..='9')))
 }
 
-// A hyphen that the lists don't settle is never kept silently either.
+// A hyphen that the lists don't settle, or that they rule out, is never kept silently either.
 pub spec fn Paragraph.doubts_unsettled_hyphens(self, side: Side, lists: WordLists) -> Bool {
   every index, joint in @joints {
-    joint is :space | :hyphen_in_doubt(_)
-      or is_settled(@lines[index], @lines[index + 1], side, lists)
+    if joint is :hyphen_removed | :hyphen_kept {
+      is_settled(@lines[index], @lines[index + 1], side, lists)
+        and (joint is :hyphen_removed)
+          == only_joined_is_listed(@lines[index], @lines[index + 1], side, lists)
+    }
   }
 }
 
