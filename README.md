@@ -50,7 +50,7 @@ The division is then a guess, and a word may be in the wrong language. Each such
 
 ## What's proved, checked and tested
 **Proved,** from the files that are read to the bytes that are printed, for any run that reads a notice and exits with 0 or 1:
-- The report and the JSON have every word of the notice once. Blocks keep the order of their lines, and paragraphs the order of their words.
+- The report and the JSON have every word of the notice once. Blocks keep the order of their lines, and paragraphs the order of their words. The JSON gives each block's first and last line.
 - Each line of a pair is cut in just one place. The words to its left are printed as English and the rest as French.
 - The only part of a word that's ever left out is a hyphen that ends a line. The report also puts `[?]` after a hyphen in doubt between two lines, and replaces characters that are unsafe to print.
 - That hyphen is left out only if the joined word is listed and the hyphenated one isn't. What's looked up is the whole compound, without the punctuation around it. A column goes by its own language's list, and shared text by both. Such a hyphen never stays without a doubt.
@@ -68,7 +68,7 @@ The proofs rely on Stet's libraries for JSON, and for what Unicode counts as a l
 - That labels and justified text stay in their columns, and that the reader knows when it's guessing. This is tried on 300 generated notices in each of several layouts, and every line is divided rightly or doubted. Clauses with a straight gap get no such doubt, even without word lists. With the lists, at most 3 of the notices of justified paragraphs with a straight gap do.
 - The same with lists like an editor's, which lack names and a fifth of the other words, and share `public`, `section` and `a`. Every line is still divided rightly or doubted, and no word of a clause with a straight gap moves. Up to one notice in six gets the division doubt, or about a third if justified paragraphs have a wandering gap. For 300 typeset notices, the report and the JSON have exactly the text and the hyphen doubts that a plain model gives.
 - Measuring where each word stands on its line, and the doubts about pairing, shared text and which line typesets differently.
-- Each block's range of lines, the report's titles and last line, and which block a doubt is printed below.
+- The report's titles, ranges of lines and last line, and which block a doubt is printed below.
 - The comparison with the old reader, and all the Python.
 
 If a short line has lost its gap altogether, and the lists know none of its French words, they are read as English with no doubt. Full word lists are the guard against that.

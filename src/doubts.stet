@@ -20,6 +20,8 @@ pub table Reason  | explanation: Str {
 pub data Doubt { line: Int, reason: Reason, subject: Text = "" }
 
 pub fn Doubt.message(self) -> Text {
+  claim result.ends_with(@reason.explanation)
+
   if @subject.is_empty() { @reason.explanation } else { "\"{@subject}\": {@reason.explanation}" }
 }
 

@@ -28,7 +28,14 @@ data Entry {
 data Note { line: Int, reason: Reason, message: Text }
 
 spec fn Entry.tells(self, block: Block) -> Bool {
-  @kind == block.rows[0].placement.kind and match block.body {
+  @kind == block.rows[0].placement.kind
+    and @first_line == block.rows[0].line.number
+    and @last_line == block.rows[block.rows.size - 1].line.number
+    and @has_text_of(block)
+}
+
+spec fn Entry.has_text_of(self, block: Block) -> Bool {
+  match block.body {
     :pair(english, french) => @english is some(left)
       and left == english.written("", "")
       and @french is some(right)
@@ -49,6 +56,7 @@ spec fn Document.tells(self, notice: Recovery) -> Bool {
     and (every index, each in @blocks { each.tells(notice.blocks[index]) })
     and @doubts.map(note => (note.line, note.reason))
       == notice.doubts.map(doubt => (doubt.line, doubt.reason))
+    and every note in @doubts { note.message.ends_with(note.reason.explanation) }
 }
 
 fn entry(block: Block) -> Entry {
