@@ -5,8 +5,13 @@
 - **Is a disagreement with the old reader a doubt?** Here it isn't. The old reader is wrong whenever the gap moves, so its differences are only listed.
 - **Is a division a guess if the spacing allows two, and the word lists allow only one?** Here it mostly isn't, or most justified pairs with one line of French would have a doubt. The exceptions are under Other rules.
 - **Is a rare wrong division with no doubt acceptable?** Rule 1 says not, but spaces can line up by chance in a short justified pair whose gap wanders. README.md gives the rate. Ruling it out would put a doubt on most short justified pairs.
+- **Is a short line that begins where the French does always French?** Here it is, right below a pair, though it could be a centred heading such as `2027-14`. Only a word of English puts it in doubt. Doubting them all would catch many ordinary last lines.
+- **Should a hyphen in a web or e-mail address ever be removed?** Here it's treated like any other, so `example.org/on-` above `line` becomes `example.org/online`, with no doubt. It could always stay, with a doubt.
+- **Does a listed `co-owner's` or `l'entre-temps` support the bare word?** Here it doesn't, so `co-/owner` loses its hyphen if `coowner` is listed. It could be a doubt.
+- **Should a hyphen before a digit be a doubt after a word?** Here it isn't, for the sake of `pre-/1990`. So `govern-` above a page number becomes `govern-12` with no doubt.
+- **Can a word be broken at a no-break hyphen, a dash or a stroke?** Here it can't, as the typesetter never does that. So `and/` above `or` becomes `and/ or`, with no doubt. They could be joined, or doubted.
 - **Should a clause label begin a new pair, with no blank line above it?** Here it doesn't by itself, so a tight list of clauses may be one pair, with each label in its own language.
-- **The spec gives no sample of a notice.** The layout that README.md describes is our own choice, and no real notice has been tried.
+- **The spec gives no sample of a notice.** The layout that README.md describes is our own choice, and no real notice has been tried. A heading at the left margin, or a rule that's drawn in each column, is read as part of a pair that it touches.
 
 ## Rules that must always hold
 1. No word or label crosses into the other language where the columns are plain to see. A line whose division is a guess has its own doubt saying so, and one about typesetting doesn't count.

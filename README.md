@@ -27,7 +27,7 @@ are read as follows. demo/report.txt has the whole output.
 |-|-|
 | 0 | Accepted without doubts |
 | 1 | Read, with doubts for an editor to check |
-| 2 | A wrong option, or a file that can't be read |
+| 2 | A wrong option, a file that can't be read, or no columns.foreign |
 | 3 | The Python code failed, or output was lost |
 
 ## What a notice looks like
@@ -52,13 +52,13 @@ The division is then a guess, and a word may be in the wrong language. Each such
 **Proved,** from the files that are read to the bytes that are printed, for any run that reads a notice and exits with 0 or 1:
 - The report and the JSON have every word of the notice once. Blocks keep the order of their lines, and paragraphs the order of their words. The JSON gives each block's first and last line.
 - Each line of a pair is cut in just one place. The words to its left are printed as English and the rest as French.
-- The only part of a word that's ever left out is a hyphen that ends a line. The report also puts `[?]` after a hyphen in doubt between two lines, and replaces characters that are unsafe to print.
+- The only visible part of a word that's ever left out is a hyphen that ends a line. Zero-width spaces and the like are left out too, and no-break spaces that pad a line are read as plain ones. The report also puts `[?]` after a hyphen in doubt between two lines, and replaces characters that are unsafe to print.
 - That hyphen is left out only if the joined word is listed and the hyphenated one isn't. What's looked up is the whole compound, without the punctuation around it. A column goes by its own language's list, and shared text by both. Such a hyphen never stays without a doubt.
 - If the lists have the word both ways or neither way, the hyphen stays, with a doubt under its own line's number. So does one that ends a paragraph. An unlisted one before a digit needs no doubt.
-- A division that the reader takes for a guess has its doubt under its own line's number. A division at a single space always does.
+- In a pair, a division that the reader takes for a guess has its doubt under its own line's number. A division at a single space always does.
 - Each of those doubts is in the report and in the JSON. The exit code is 1 if there's any doubt, and 0 if there's none.
 
-The proofs rely on Stet's libraries for JSON, and for what Unicode counts as a letter or as the same word. They don't rule out a crash or a needless doubt, and they don't say that a cut is in the right place.
+The proofs rely on Stet's libraries for JSON, and for what Unicode counts as a letter or as the same word. They don't rule out a crash or a needless doubt, and they don't say that a cut is in the right place, or which lines are in a pair.
 
 **Checked on every run**
 - A notice is accepted only if the typesetter gives back the same bytes. It's proved that exit code 0 can't skip that check.
@@ -67,12 +67,15 @@ The proofs rely on Stet's libraries for JSON, and for what Unicode counts as a l
 - That each cut is in the *right* place, so that no word crosses into the other language, and that headings, footnotes and the starts of pairs are told apart. These are judgements from spacing and the word lists. Of 300 notices generated from known paragraphs, at least 295 are accepted, and each one accepted is read exactly. With the gap closed up on one line, none is accepted.
 - That labels and justified text stay in their columns, and that the reader knows when it's guessing. This is tried on 300 generated notices in each of several layouts, and every line is divided rightly or doubted. Clauses with a straight gap get no such doubt, even without word lists. With the lists, at most 3 of the notices of justified paragraphs with a straight gap do.
 - The same with lists like an editor's, which lack names and a fifth of the other words, and share `public`, `section` and `a`. Every line is still divided rightly or doubted, and no word of a clause with a straight gap moves. Up to one notice in six gets the division doubt, or about a third if justified paragraphs have a wandering gap. For 300 typeset notices, the report and the JSON have exactly the text and the hyphen doubts that a plain model gives.
+- That a quotation set in from both margins stays a pair, that a heading right below a pair stays out of it, and that a clause with no partner isn't cut. Each is read rightly or doubted in 300 generated notices.
 - Measuring where each word stands on its line, and the doubts about pairing, shared text and which line typesets differently.
 - The report's titles, ranges of lines and last line, and which block a doubt is printed below.
 - The comparison with the old reader, and all the Python.
 
-If a short line has lost its gap altogether, and the lists know none of its French words, they are read as English with no doubt. Full word lists are the guard against that.
+If a short line has lost its gap altogether, its French words are read as English. That has a doubt if only the French list has one of them, or if the line ends a sentence and leaves the French unfinished. Otherwise it may have none, as with a name that follows a finished sentence.
 
-A wrong division can also look plain by chance, and then has no doubt. Spaces may line up all the way down a short pair whose real gap wanders or is indented, or English may open with a number and repeat it after a gap, just as a French label would. The lists catch that only if they know a word that would cross. In one-off runs of 3,000 notices of justified paragraphs with a wandering gap, that happened to 2 with full lists, 3 with an editor's and 10 with next to none. It happened to none in nine other layouts, with any of those lists.
+A short heading, such as a name or a number, can happen to begin about where the French does. With no blank line above it, it's then read as the end of that French, and may have no doubt.
+
+A wrong division can also look plain by chance, and then has no doubt. Spaces may line up all the way down a short pair whose real gap wanders or is indented, or English may open with a number and repeat it after a gap, just as a French label would. The lists catch that only if they know a word that would cross. In one-off runs of 3,000 notices of justified paragraphs with a wandering gap, that happened to 1 with full lists, 3 with an editor's and 10 with next to none. It happened to none in nine other layouts, with any of those lists.
 
 A 10 MB notice takes about 7 seconds and 500 MB.
