@@ -282,6 +282,56 @@ test "wide spaces in the English don't move the division" with scenarios {
   expect_report(notice, english, french, CommandResult { exit_code: 1, stdout: expected })
 }
 
+test "a word that's broken at a stroke or a dash gains no space" with scenarios {
+  notice = """
+    It binds the owner and/   Il vise la période 2026–
+    or the tenant.            2027 seulement.
+
+    """
+  expected = """
+    Pair (lines 1-2)
+      EN  It binds the owner and/[?]or the tenant.
+      FR  Il vise la période 2026–[?]2027 seulement.
+      [?] line 1: "and/or": it isn't clear whether a space belongs here, so none was put in
+      [?] line 1: "2026–2027": it isn't clear whether a space belongs here, so none was put in
+      [?] line 1: the typesetter doesn't set this line as the notice has it
+
+    Old reader: 2 differences
+      lines 1-2, English: it has "and/ or" for "and/or"
+      lines 1-2, French: it has "2026– 2027" for "2026–2027"
+
+    3 doubts. The notice doesn't typeset back to the same bytes.
+
+    """
+  english = "and binds it or owner tenant the"
+  french = "il la période seulement vise"
+  expect_report(notice, english, french, CommandResult { exit_code: 1, stdout: expected })
+}
+
+test "a no-break hyphen joins two lines, and a dash that stands alone doesn't" with scenarios {
+  notice = """
+    It applies to each non\u{2011}   Il vise tout étranger –
+    resident.                 sans exception.
+
+    """
+  expected = """
+    Pair (lines 1-2)
+      EN  It applies to each non\u{2011}[?]resident.
+      FR  Il vise tout étranger – sans exception.
+      [?] line 1: "non\u{2011}resident.": it isn't clear whether a space belongs here, so none was put in
+      [?] line 1: the typesetter doesn't set this line as the notice has it
+
+    Old reader: 1 difference
+      lines 1-2, English: it has "non\u{2011} resident." for "non\u{2011}resident."
+
+    2 doubts. The notice doesn't typeset back to the same bytes.
+
+    """
+  english = "applies each it nonresident to"
+  french = "exception il sans tout vise étranger"
+  expect_report(notice, english, french, CommandResult { exit_code: 1, stdout: expected })
+}
+
 // What another program would take from the JSON.
 data Exported { accepted: Bool, blocks: List<ExportedBlock>, doubts: List<ExportedDoubt> }
 data ExportedBlock { english: Text? = none, french: Text? = none, text: Text? = none }
