@@ -102,6 +102,14 @@ test "a long heading is joined up, and stacked ones are not" {
   ]
 }
 
+test "a heading goes on after a stroke or a dash that ends a word, and not after a lone one" {
+  mark = each("/", "–", "—", "\u{2011}")
+  expect outline([centred("FEE 2026{mark}"), centred("2027"), "", wide_pair].join("\n"))
+    == ["heading: FEE 2026{mark}2027", "? 1 unclear_space", wide_pair_read]
+  expect outline([centred("NOTICE {mark}"), centred("AVIS"), "", wide_pair].join("\n"))
+    == ["heading: NOTICE {mark}", "heading: AVIS", wide_pair_read]
+}
+
 test "titles centred in each column are a pair" {
   expect outline("          NOTICE                         AVIS\n\n{wide_pair}")
     == ["NOTICE | AVIS", wide_pair_read]

@@ -71,3 +71,54 @@ test "a character that can't be seen hides no hyphen" {
   lists = WordLists.new("recover\n\u{feff}re-cover", "")
   expect Paragraph.new(page.lines("re-\ncover"), :english, lists).text("[?]") == "re-[?]cover"
 }
+
+table Stem | text: Str {
+  word     | "and"
+  number   | "2026"
+  accented | "été"
+  combined | "e\u{301}te\u{301}"
+  compound | "km/h"
+}
+
+table Ending      | text: Str  | closes_up: Bool {
+  stroke          | "/"        | true
+  en_dash         | "–"        | true
+  em_dash         | "—"        | true
+  no_break_hyphen | "\u{2011}" | true
+  nothing         | ""         | false
+  lone_stroke     | " /"       | false
+  lone_dash       | " –"       | false
+  held_dash       | "\u{a0}—"  | false
+  two_strokes     | "//"       | false
+  two_dashes      | "——"       | false
+  after_stop      | "./"       | false
+  after_bracket   | ")–"       | false
+}
+
+test "only a stroke or a dash that ends a word joins two lines, and each has its own doubt" (
+  drawn: List<(Stem, Ending)>,
+) {
+  lines = drawn.map(((stem, ending)) => "{stem.text}{ending.text}")
+  var text = "", doubts = List<Text>()
+  for index, line in lines {
+    text.add(line)
+    below = lines.get(index + 1) else break
+    if drawn[index].1.closes_up {
+      text.add("[?]")
+      doubts.push("{index + 1} unclear_space {line}{below.cut(' ').0}")
+    } else {
+      text.add(" ")
+    }
+  }
+
+  joined = paragraph_of(lines.join("\n"), each(:english, :french, :shared))
+  expect joined.text("[?]") == text and joined.text() == text.replace("[?]", "")
+  expect joined.doubts().map(doubt => "{doubt.line} {doubt.reason.name} {doubt.subject}") == doubts
+}
+
+test "the pieces of a compound aren't looked up if it's also broken at a no-break hyphen" {
+  expect mended("day\u{2011}\nto-\nday") == "day\u{2011}[?]to-[?]day"
+  expect mended("to-\nday\u{2011}\nto") == "to-[?]day\u{2011}[?]to"
+  expect mended("and/\ngovern-\nment/\nor") == "and/[?]government/[?]or"
+  expect mended("to-\nday\u{2011}") == "today\u{2011}"
+}
