@@ -9,7 +9,6 @@
 - **Should a hyphen in a web or e-mail address ever be removed?** Here it's treated like any other, so `example.org/on-` above `line` becomes `example.org/online`, with no doubt. It could always stay, with a doubt.
 - **Does a listed `co-owner's` or `l'entre-temps` support the bare word?** Here it doesn't, so `co-/owner` loses its hyphen if `coowner` is listed. It could be a doubt.
 - **Should a hyphen before a digit be a doubt after a word?** Here it isn't, for the sake of `pre-/1990`. So `govern-` above a page number becomes `govern-12` with no doubt.
-- **Can a word be broken at a no-break hyphen, a dash or a stroke?** Here it can't, as the typesetter never does that. So `and/` above `or` becomes `and/ or`, with no doubt. They could be joined, or doubted.
 - **Should a clause label begin a new pair, with no blank line above it?** Here it doesn't by itself, so a tight list of clauses may be one pair, with each label in its own language.
 - **The spec gives no sample of a notice.** The layout that README.md describes is our own choice, and no real notice has been tried. A heading at the left margin, or a rule that's drawn in each column, is read as part of a pair that it touches.
 
@@ -18,11 +17,13 @@
 2. Paired paragraphs keep their order, and no word is lost or repeated.
 3. A hyphen is removed only when the word lists support that reading alone.
 4. A notice that is accepted without doubts typesets back to the same bytes.
+5. A word that's broken at a stroke, a dash or a no-break hyphen loses nothing, gains no space, and has its own doubt.
 
 ## Other rules
-- A hyphen stays, with a doubt, if the lists have the word both ways or neither way, or if the word is broken more than once. So does one that ends a paragraph.
+- A hyphen stays, with a doubt, if the lists have the word both ways or neither way, or if the word is broken at more than one hyphen, of which one may be a no-break hyphen. So does one that ends a paragraph.
 - An unlisted hyphen before a digit, as in `2026-/2027`, stays with no doubt.
-- A compound is looked up whole, so `self-govern-/ment` needs `self-government` in the list. A no-break hyphen joins a compound too, but doesn't break a word at the end of a line.
+- A compound is looked up whole, so `self-govern-/ment` needs `self-government` in the list. A no-break hyphen joins a compound too.
+- Where a line ends in a letter or a digit and then one `/`, `–`, `—` or no-break hyphen, the next line of its paragraph follows with no space, and with a doubt. A heading that ends so goes on to the centred line below. One that stands alone, follows other punctuation or ends a paragraph is ordinary text.
 - Lookups ignore case, how an accent is encoded, the kind of apostrophe or hyphen, and `œ` against `oe`. They also ignore an English `'s` and a French elision such as `l'`, on the notice's word but not on a list's. Accents count.
 - Plain spacing decides a cut, even against the lists. But a word of the other language is a doubt if it's on a line with one column, or beside a gap of only two spaces.
 - A pair is divided where its French lines up, however wide its other spaces are. An indent that both columns share counts as lining up. If it lines up in several places, the one with most lines wins, then the one that the rest of the notice shares, and then the one that the lists favour. A line is in doubt if that leaves a tie, or if the notice or the lists favour another place that cuts as many lines. So is every line of an edge that the lists are against on most lines.

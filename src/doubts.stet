@@ -5,6 +5,7 @@ pub table Reason  | explanation: Str {
   unlisted_word   | "the word lists don't have it either way, so the hyphen was kept"
   broken_twice    | "the word is broken more than once, so its hyphens were kept"
   unfinished_word | "the paragraph ends in a hyphen"
+  unclear_space   | "it isn't clear whether a space belongs here, so none was put in"
   uncertain_cut   | "it isn't clear where the English ends and the French begins"
   unpaired        | "the paragraph has no partner in the other language"
   out_of_step     | "one column begins or resumes alone, so the pairing may be wrong"

@@ -1,4 +1,5 @@
-// Decides whether a hyphen at the end of a line belongs to its word.
+// Finds the words that are broken at the end of a line, and decides whether a hyphen there belongs
+// to its word.
 import unicode
 import ./blanks { text_of }
 import ./doubts { Reason }
@@ -20,8 +21,9 @@ pub fn BrokenWord.hyphenated(self) -> Text {
   "{@head}-{@tail}"
 }
 
-// What becomes of the end of a line when the next one is joined to it.
-pub type Joint = space | hyphen_removed | hyphen_kept | hyphen_in_doubt(Reason)
+// What becomes of the end of a line when the next one is joined to it. It's `closed_up` after a
+// stroke, a dash or a no-break hyphen.
+pub type Joint = space | closed_up | hyphen_removed | hyphen_kept | hyphen_in_doubt(Reason)
 
 fn strip_hyphen(word: Str) -> Str? {
   word.strip_suffix("-") else word.strip_suffix("\u{2010}") else word.strip_suffix("\u{ad}")
@@ -37,6 +39,19 @@ pub fn before_hyphen(word: Str) -> Str? {
 }
 
 pub fn ends_in_hyphen(line: Line) -> Bool { before_hyphen(line.last().text) is not none }
+
+// Whether the line ends in a letter or a digit, and then one stroke, dash or no-break hyphen.
+pub fn ends_in_stroke(line: Line) -> Bool {
+  claim result == is_broken_at_stroke(last_word(line))
+
+  word = line.last().text
+  stem = word.strip_suffix("/")
+    else word.strip_suffix("–")
+    else word.strip_suffix("—")
+    else word.strip_suffix("\u{2011}")
+    else return false
+  stem.char_list().last() is some(char) and is_letter_or_digit(char)
+}
 
 // The parts are whole compounds. If only the nearest pieces were looked up, `day-to-/day` would
 // become `day-today`.
@@ -115,7 +130,7 @@ pub fn judge(word: BrokenWord, side: Side, lists: WordLists) -> Joint {
 
   // A word that could be either one is never settled silently, and no word falls in two.
   claim if has_joined and has_hyphenated { result is :hyphen_in_doubt(_) }
-  claim result is not :space
+  claim result is not :space | :closed_up
 
   if not word.is_whole() { return :hyphen_in_doubt(:unlisted_word) }
   match (lists.has(word.joined(), side), lists.has(word.hyphenated(), side)) {
@@ -141,6 +156,14 @@ pub spec fn hyphen_size(text: [u8]) -> Int {
 // It ends in just one hyphen, with something before that.
 pub spec fn is_broken(word: [u8]) -> Bool {
   0 < hyphen_size(word) < word.size and hyphen_size(word[..word.size - hyphen_size(word)]) == 0
+}
+
+pub spec fn is_broken_at_stroke(word: [u8]) -> Bool {
+  is_dash = word.ends_with("–") or word.ends_with("—") or word.ends_with("\u{2011}")
+  (is_dash or word.ends_with("/"))
+    and word[..word.size - if is_dash { 3 } else { 1 }].utf8() is some(stem)
+    and stem.chars.remaining().last() is some(char)
+    and is_alphanumeric(char)
 }
 
 pub spec fn last_word(line: Line) -> [u8] { line.words[line.words.size - 1].text }

@@ -200,9 +200,12 @@ fn is_french(line: Line, lists: WordLists) -> Bool {
   lists.finds(:french, line.words) and not lists.finds(:english, line.words)
 }
 
-// A heading goes on to the next line only if it had no room left for that line's first word.
+// A heading goes on to the next line only if it ends in a broken word, or had no room left for that
+// line's first word.
 fn heading_runs_on(above: Line, below: Line) -> Bool {
-  hyphens.ends_in_hyphen(above) or below.first().end - below.first().start >= 2 * above.start()
+  hyphens.ends_in_hyphen(above)
+    or hyphens.ends_in_stroke(above)
+    or below.first().end - below.first().start >= 2 * above.start()
 }
 
 // A footnote goes from its mark to the next one, or to a line that's plainly in two columns. So

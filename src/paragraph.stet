@@ -1,6 +1,6 @@
 // Joins the lines of one column, or of shared text, and repairs the words broken between them.
-import ./doubts { Doubt, has_doubt }
-import ./hyphens { Joint, broken_word, hyphen_size, is_broken, last_word }
+import ./doubts { Doubt, Reason, has_doubt }
+import ./hyphens { Joint, broken_word, hyphen_size, is_broken, is_broken_at_stroke, last_word }
 import ./page { Line, spellings }
 import ./word_lists { Language, Side, WordLists }
 
@@ -10,7 +10,8 @@ pub type Paragraph { pub readonly lines: List<Line>, pub readonly joints: List<J
 
   // Two lines run together if the first ends in a broken word, and not otherwise.
   claim every index, joint in @joints {
-    (joint is not :space) == is_broken(last_word(@lines[index]))
+    (joint is not :space | :closed_up) == is_broken(last_word(@lines[index]))
+      and (joint is :closed_up) == is_broken_at_stroke(last_word(@lines[index]))
   }
 
 spec fn only_joined_is_listed(above: Line, below: Line, side: Side, lists: WordLists) -> Bool {
@@ -60,6 +61,7 @@ pub fn Paragraph.new(lines: [Line], side: Side, lists: WordLists) -> Paragraph {
 }
 
 fn joint_after(lines: [Line], index: Int, side: Side, lists: WordLists) -> Joint {
+  if hyphens.ends_in_stroke(lines[index]) { return :closed_up }
   word = broken_word(lines[index], lines[index + 1]) else return :space
   if is_middle_of_word(lines, index) or is_middle_of_word(lines, index + 1) {
     return :hyphen_in_doubt(:broken_twice)
@@ -72,8 +74,16 @@ fn joint_after(lines: [Line], index: Int, side: Side, lists: WordLists) -> Joint
 fn is_middle_of_word(lines: [Line], index: Int) -> Bool {
   index > 0
     and lines[index].words.size == 1
-    and hyphens.ends_in_hyphen(lines[index - 1])
-    and hyphens.ends_in_hyphen(lines[index])
+    and breaks_compound(lines, index - 1)
+    and breaks_compound(lines, index)
+}
+
+fn breaks_compound(lines: [Line], index: Int) -> Bool {
+  line = lines[index]
+  hyphens.ends_in_hyphen(line)
+    or (index + 1 < lines.size
+      and hyphens.ends_in_stroke(line)
+      and line.last().text.ends_with("\u{2011}"))
 }
 
 // All that's ever taken from a line is the hyphen that ends it.
@@ -83,7 +93,7 @@ spec fn Paragraph.written_line(self, index: Int, doubt_mark: [u8], break_mark: [
   match @joints.get(index) {
     some(:space) => words + " "
     some(:hyphen_removed) => words[..words.size - hyphen_size(words)] + break_mark
-    some(:hyphen_in_doubt(_)) => words + doubt_mark
+    some(:hyphen_in_doubt(_) | :closed_up) => words + doubt_mark
     some(:hyphen_kept) | none => words
   }
 }
@@ -93,7 +103,7 @@ pub spec fn Paragraph.written(self, doubt_mark: [u8], break_mark: [u8]) -> [u8] 
   range_list(0, @lines.size).flat_map(index => @written_line(index, doubt_mark, break_mark))
 }
 
-// `doubt_mark` follows each hyphen that's in doubt, and `break_mark` stands for each one removed.
+// `doubt_mark` follows each joint in doubt, and `break_mark` stands for each hyphen removed.
 pub fn Paragraph.text(self, doubt_mark: Str = "", break_mark: Str = "") -> Text {
   claim result == @written(doubt_mark, break_mark)
 
@@ -112,7 +122,7 @@ pub fn Paragraph.text(self, doubt_mark: Str = "", break_mark: Str = "") -> Text 
         prove words.size == whole.size - hyphen_size(whole)
         words.add(break_mark)
       }
-      some(:hyphen_in_doubt(_)) => words.add(doubt_mark)
+      some(:hyphen_in_doubt(_) | :closed_up) => words.add(doubt_mark)
       some(:hyphen_kept) | none => {}
     }
 
@@ -123,11 +133,15 @@ pub fn Paragraph.text(self, doubt_mark: Str = "", break_mark: Str = "") -> Text 
   text
 }
 
-// Each hyphen in doubt is listed under the line that it ends, and so is one that ends the
+// Each joint in doubt is listed under the line that it ends, and so is a hyphen that ends the
 // paragraph.
 pub spec fn Paragraph.has_doubts_in(self, found: [Doubt]) -> Bool {
   (every index, joint in @joints {
-    if joint is :hyphen_in_doubt(reason) { has_doubt(found, @lines[index].number, reason) }
+    match joint {
+      :hyphen_in_doubt(reason) => has_doubt(found, @lines[index].number, reason)
+      :closed_up => has_doubt(found, @lines[index].number, :unclear_space)
+      :space | :hyphen_removed | :hyphen_kept => true
+    }
   })
     and if @lines.last() is some(line) and is_broken(last_word(line)) {
       has_doubt(found, line.number, :unfinished_word)
@@ -139,8 +153,13 @@ pub fn Paragraph.doubts(self) -> List<Doubt> {
 
   var found = List<Doubt>()
   for index, joint in @joints {
-    :hyphen_in_doubt(reason) = joint else continue
-    subject = "{@lines[index].last().text}/{@lines[index + 1].first().text}"
+    (reason, divider) = match joint {
+      :hyphen_in_doubt(why) => (why, "/")
+      :closed_up => (Reason.unclear_space, "")
+      :space | :hyphen_removed | :hyphen_kept => continue
+    }
+
+    subject = "{@lines[index].last().text}{divider}{@lines[index + 1].first().text}"
     found.push(Doubt { line: @lines[index].number, reason, subject })
   }
 
