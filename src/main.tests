@@ -332,6 +332,55 @@ test "a no-break hyphen joins two lines, and a dash that stands alone doesn't" w
   expect_report(notice, english, french, CommandResult { exit_code: 1, stdout: expected })
 }
 
+test "a web address keeps its hyphen" with scenarios {
+  notice = """
+    Apply at example.org/on-   Présentez la demande en
+    line before June.          ligne avant juin.
+
+    """
+  expected = """
+    Pair (lines 1-2)
+      EN  Apply at example.org/on-[?]line before June.
+      FR  Présentez la demande en ligne avant juin.
+      [?] line 1: "example.org/on-/line": it's in a web or e-mail address, so the hyphen was kept
+
+    Old reader: 1 difference
+      lines 1-2, English: it has "example.org/online" for "example.org/on-line"
+
+    1 doubt. The notice typesets back to the same bytes.
+
+    """
+  english = "apply at before june online"
+  french = "avant demande en juin la ligne présentez"
+  expect_report(notice, english, french, CommandResult { exit_code: 1, stdout: expected })
+}
+
+test "an e-mail address keeps its hyphen, with a doubt even before a digit" with scenarios {
+  notice = """
+    Send objections to the gov-   Envoyez toute opposition au
+    ernment, or write to town-    gouvernement ou au service-
+    ship@example.org.             2@example.org.
+
+    """
+  expected = """
+    Pair (lines 1-3)
+      EN  Send objections to the government, or write to town-[?]ship@example.org.
+      FR  Envoyez toute opposition au gouvernement ou au service-[?]2@example.org.
+      [?] line 2: "town-/ship@example.org.": it's in a web or e-mail address, so the hyphen was kept
+      [?] line 2: "service-/2@example.org.": it's in a web or e-mail address, so the hyphen was kept
+
+    Old reader: 2 differences
+      lines 1-3, English: it has "township@example.org." for "town-ship@example.org."
+      lines 1-3, French: it has "service2@example.org." for "service-2@example.org."
+
+    2 doubts. The notice typesets back to the same bytes.
+
+    """
+  english = "government objections or send the to township write"
+  french = "au envoyez gouvernement opposition ou toute"
+  expect_report(notice, english, french, CommandResult { exit_code: 1, stdout: expected })
+}
+
 // What another program would take from the JSON.
 data Exported { accepted: Bool, blocks: List<ExportedBlock>, doubts: List<ExportedDoubt> }
 data ExportedBlock { english: Text? = none, french: Text? = none, text: Text? = none }
