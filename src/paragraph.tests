@@ -1,3 +1,5 @@
+import random { Rng }
+
 fn paragraph_of(source: Str, side: Side = :english) -> Paragraph {
   english = "government by-law recover re-cover today weekend into lieutenant-governor govern"
   french = "administration week-end aujourd'hui arrêté"
@@ -121,4 +123,72 @@ test "the pieces of a compound aren't looked up if it's also broken at a no-brea
   expect mended("to-\nday\u{2011}\nto") == "to-[?]day\u{2011}[?]to"
   expect mended("and/\ngovern-\nment/\nor") == "and/[?]government/[?]or"
   expect mended("to-\nday\u{2011}") == "today\u{2011}"
+}
+
+// The lists would remove a hyphen between any two of these, unless a digit follows it.
+table Piece | text: Str            | is_address: Bool {
+  plain     | "day/to"             | false
+  number    | "2/to"               | false
+  decimal   | "day/4.2/to"         | false
+  section   | "day/s.4/4.a/to"     | false
+  dots      | "day...to"           | false
+  web       | "day.org/to"         | true
+  mail      | "day@to"             | true
+  accented  | "day/é.à/to"         | true
+  combined  | "day/e\u{301}.ca/to" | true
+  with_soft | "day/x.\u{ad}ca/to"  | true
+}
+
+const hyphen_marks: List<Text> = ["-", "\u{2010}", "\u{ad}"]
+const stroke_marks: List<Text> = ["/", "/", "–", "—", "\u{2011}"]
+
+// Adds a word in up to five pieces to the source, and what should be made of it to the others.
+fn add_broken_word(edit rng: Rng, edit source: Text, edit text: Text, edit doubts: List<Text>) {
+  all_marks = hyphen_marks + stroke_marks
+  pieces = List.filled_by(1 + rng.below(5), _ => Piece.all[rng.below([2, 10][rng.below(2)])])
+  marks = List.filled_by(pieces.size - 1, _ => all_marks[rng.below(all_marks.size)])
+  for index, piece in pieces {
+    source.add(piece.text)
+    text.add(piece.text)
+    mark = marks.get(index) else break
+    reason = if stroke_marks.has(mark) {
+      "unclear_space"
+    } else if marks.count(other => hyphen_marks.has(other) or other == "\u{2011}") > 1 {
+      "broken_twice"
+    } else if pieces.any(other => other.is_address) {
+      "in_address"
+    } else {
+      ""
+    }
+
+    source.add("{mark}\n")
+    if not reason.is_empty() {
+      text.add("{mark}[?]")
+      doubts.push("{source.count("\n")} {reason}")
+    } else if pieces[index + 1] == :number {
+      text.add(mark)
+    }
+  }
+}
+
+test "every hyphen in an address stays with a doubt, wherever the word is broken" {
+  var misread = List<Text>()
+  for seed in 0..2000 {
+    var rng = random.new(u64(seed)), source = "", text = "", doubts = List<Text>()
+    for _ in 0..3 {
+      add_broken_word(edit rng, edit source, edit text, edit doubts)
+      source.add([" ", "\n"][rng.below(2)])
+      text.add(" ")
+    }
+
+    joined = paragraph_of(source, [Side.english, :shared][rng.below(2)])
+    found = joined.doubts().map(doubt => "{doubt.line} {doubt.reason.name}")
+    if joined.text("[?]") != text.trim_end() or found != doubts { misread.push(source) }
+  }
+
+  expect (misread.size, misread.first()) == (0, none)
+}
+
+test "a stop beside the hyphen doesn't make an address" {
+  expect paragraph_of("N.-\nB.", :french).doubts().map(doubt => doubt.reason) == [:unlisted_word]
 }
