@@ -6,7 +6,6 @@
 - **Is a division a guess if the spacing allows two, and the word lists allow only one?** Here it mostly isn't, or most justified pairs with one line of French would have a doubt. The exceptions are under Other rules.
 - **Is a rare wrong division with no doubt acceptable?** Rule 1 says not, but spaces can line up by chance in a short justified pair whose gap wanders. README.md gives the rate. Ruling it out would put a doubt on most short justified pairs.
 - **Is a short line that begins where the French does always French?** Here it is, right below a pair, though it could be a centred heading such as `2027-14`. Only a word of English puts it in doubt. Doubting them all would catch many ordinary last lines.
-- **Should a hyphen in a web or e-mail address ever be removed?** Here it's treated like any other, so `example.org/on-` above `line` becomes `example.org/online`, with no doubt. It could always stay, with a doubt.
 - **Does a listed `co-owner's` or `l'entre-temps` support the bare word?** Here it doesn't, so `co-/owner` loses its hyphen if `coowner` is listed. It could be a doubt.
 - **Should a hyphen before a digit be a doubt after a word?** Here it isn't, for the sake of `pre-/1990`. So `govern-` above a page number becomes `govern-12` with no doubt.
 - **Should a clause label begin a new pair, with no blank line above it?** Here it doesn't by itself, so a tight list of clauses may be one pair, with each label in its own language.
@@ -18,10 +17,12 @@
 3. A hyphen is removed only when the word lists support that reading alone.
 4. A notice that is accepted without doubts typesets back to the same bytes.
 5. A word that's broken at a stroke, a dash or a no-break hyphen loses nothing, gains no space, and has its own doubt.
+6. No hyphen is ever removed from an address, and none at a line's end stays in one without a doubt.
 
 ## Other rules
 - A hyphen stays, with a doubt, if the lists have the word both ways or neither way, or if the word is broken at more than one hyphen, of which one may be a no-break hyphen. So does one that ends a paragraph.
-- An unlisted hyphen before a digit, as in `2026-/2027`, stays with no doubt.
+- A word is an address if, once all its pieces are joined up, it has `@`, or a full stop with a letter on each side. A hyphen that ends a line inside one stays, whatever the lists say, with the doubt about addresses. If it's broken at more than one hyphen, it has that doubt instead.
+- Outside an address, an unlisted hyphen before a digit, as in `2026-/2027`, stays with no doubt.
 - A compound is looked up whole, so `self-govern-/ment` needs `self-government` in the list. A no-break hyphen joins a compound too.
 - Where a line ends in a letter or a digit and then one `/`, `–`, `—` or no-break hyphen, the next line of its paragraph follows with no space, and with a doubt. A heading that ends so goes on to the centred line below. One that stands alone, follows other punctuation or ends a paragraph is ordinary text.
 - Lookups ignore case, how an accent is encoded, the kind of apostrophe or hyphen, and `œ` against `oe`. They also ignore an English `'s` and a French elision such as `l'`, on the notice's word but not on a list's. Accents count.

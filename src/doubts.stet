@@ -4,6 +4,7 @@ pub table Reason  | explanation: Str {
   both_spellings  | "the word lists have it both with and without the hyphen, so that was kept"
   unlisted_word   | "the word lists don't have it either way, so the hyphen was kept"
   broken_twice    | "the word is broken more than once, so its hyphens were kept"
+  in_address      | "it's in a web or e-mail address, so the hyphen was kept"
   unfinished_word | "the paragraph ends in a hyphen"
   unclear_space   | "it isn't clear whether a space belongs here, so none was put in"
   uncertain_cut   | "it isn't clear where the English ends and the French begins"

@@ -53,6 +53,20 @@ pub fn ends_in_stroke(line: Line) -> Bool {
   stem.char_list().last() is some(char) and is_letter_or_digit(char)
 }
 
+// Whether the word has `@`, or a full stop between two letters. No break can come between those, so
+// a broken word is an address if any of its pieces is.
+pub fn is_address(word: Str) -> Bool {
+  // An accent may be a character of its own, and a soft hyphen doesn't show.
+  chars = word.char_list().filter(char => char is not '\u{300}'..='\u{36f}' | '\u{ad}')
+  for at in 1..chars.size - 1 {
+    if chars[at] == '.' and unicode.is_letter(chars[at - 1]) and unicode.is_letter(chars[at + 1]) {
+      return true
+    }
+  }
+
+  word.has('@')
+}
+
 // The parts are whole compounds. If only the nearest pieces were looked up, `day-to-/day` would
 // become `day-today`.
 pub fn broken_word(above: Line, below: Line) -> BrokenWord? {

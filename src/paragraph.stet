@@ -63,27 +63,44 @@ pub fn Paragraph.new(lines: [Line], side: Side, lists: WordLists) -> Paragraph {
 fn joint_after(lines: [Line], index: Int, side: Side, lists: WordLists) -> Joint {
   if hyphens.ends_in_stroke(lines[index]) { return :closed_up }
   word = broken_word(lines[index], lines[index + 1]) else return :space
-  if is_middle_of_word(lines, index) or is_middle_of_word(lines, index + 1) {
-    return :hyphen_in_doubt(:broken_twice)
-  }
-
+  if reason_to_keep(lines, index) is some(reason) { return :hyphen_in_doubt(reason) }
   hyphens.judge(word, side, lists)
 }
 
-// Two pieces of a word that has three could spell some other word, so they aren't looked up.
+// Says why the hyphen that ends this line stays whatever the lists say, if it does. That depends on
+// the whole word, which may have pieces on other lines. Two pieces of a compound that has three
+// could spell some other word, so they aren't looked up.
+fn reason_to_keep(lines: [Line], index: Int) -> Reason? {
+  var first = index, last = index + 1
+  while is_middle_of_word(lines, first) {
+    first -= 1
+    if ends_in_any_hyphen(lines[first]) { return :broken_twice }
+  }
+
+  while is_middle_of_word(lines, last) {
+    if ends_in_any_hyphen(lines[last]) { return :broken_twice }
+    last += 1
+  }
+
+  is_address = lines[first..last].any(line => hyphens.is_address(line.last().text))
+    or hyphens.is_address(lines[last].first().text)
+  if is_address { :in_address } else { none }
+}
+
 fn is_middle_of_word(lines: [Line], index: Int) -> Bool {
   index > 0
     and lines[index].words.size == 1
-    and breaks_compound(lines, index - 1)
-    and breaks_compound(lines, index)
+    and ends_inside_word(lines, index - 1)
+    and ends_inside_word(lines, index)
 }
 
-fn breaks_compound(lines: [Line], index: Int) -> Bool {
-  line = lines[index]
-  hyphens.ends_in_hyphen(line)
-    or (index + 1 < lines.size
-      and hyphens.ends_in_stroke(line)
-      and line.last().text.ends_with("\u{2011}"))
+fn ends_inside_word(lines: [Line], index: Int) -> Bool {
+  hyphens.ends_in_hyphen(lines[index])
+    or (index + 1 < lines.size and hyphens.ends_in_stroke(lines[index]))
+}
+
+fn ends_in_any_hyphen(line: Line) -> Bool {
+  hyphens.ends_in_hyphen(line) or line.last().text.ends_with("\u{2011}")
 }
 
 // All that's ever taken from a line is the hyphen that ends it.
