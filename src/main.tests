@@ -381,6 +381,66 @@ test "an e-mail address keeps its hyphen, with a doubt even before a digit" with
   expect_report(notice, english, french, CommandResult { exit_code: 1, stdout: expected })
 }
 
+test "each clause is a pair, with no blank line above it" with scenarios {
+  notice = """
+    The Minister may set          Le ministre peut fixer :
+    (a) the fee that is paid by   a) le droit que doit payer le
+        the owner; and               propriétaire;
+    (b) the toll for the ferry.   b) le péage du traversier.
+
+    """
+  expected = """
+    Pair (line 1)
+      EN  The Minister may set
+      FR  Le ministre peut fixer :
+
+    Pair (lines 2-3)
+      EN  (a) the fee that is paid by the owner; and
+      FR  a) le droit que doit payer le propriétaire;
+
+    Pair (line 4)
+      EN  (b) the toll for the ferry.
+      FR  b) le péage du traversier.
+
+    Old reader: 1 difference
+      lines 1-4: it makes one pair, of "The Minister may set (a) the fee that is paid by the owner; and (b) the toll for the ferry." and "Le ministre peut fixer : a) le droit que doit payer le propriétaire; b) le péage du traversier."
+
+    Accepted. The notice typesets back to the same bytes.
+
+    """
+  english = "and by fee ferry for is may minister owner paid set that the toll"
+  french = "doit droit du fixer le ministre payer peut propriétaire péage que traversier"
+  expect_report(notice, english, french, CommandResult { exit_code: 0, stdout: expected })
+}
+
+test "a clause below unfinished sentences begins a pair, with a doubt" with scenarios {
+  notice = """
+    (a) the fee is payable within   a) le droit est payable dans les
+        30 days, and                   30 jours, et
+    (b) the toll is due in June.    b) le péage est dû en juin.
+
+    """
+  expected = """
+    Pair (lines 1-2)
+      EN  (a) the fee is payable within 30 days, and
+      FR  a) le droit est payable dans les 30 jours, et
+
+    Pair (line 3)
+      EN  (b) the toll is due in June.
+      FR  b) le péage est dû en juin.
+      [?] line 3: this was read as a new clause, but it may go on with the one above
+
+    Old reader: 1 difference
+      lines 1-3: it makes one pair, of "(a) the fee is payable within 30 days, and (b) the toll is due in June." and "a) le droit est payable dans les 30 jours, et b) le péage est dû en juin."
+
+    1 doubt. The notice typesets back to the same bytes.
+
+    """
+  english = "and days due fee in is june payable the toll within"
+  french = "dans droit dû en est et jours juin le les payable péage"
+  expect_report(notice, english, french, CommandResult { exit_code: 1, stdout: expected })
+}
+
 // What another program would take from the JSON.
 data Exported { accepted: Bool, blocks: List<ExportedBlock>, doubts: List<ExportedDoubt> }
 data ExportedBlock { english: Text? = none, french: Text? = none, text: Text? = none }
