@@ -486,3 +486,117 @@ test "a last line that has lost its gap is doubted if that leaves the French unf
   expect (misread.size, misread.first()) == (0, none)
   expect tried >= 100
 }
+
+table Opening  | english: Str | french: Str | is_clause: Bool {
+  letter       | "(f) "       | "f) "       | true
+  number       | "12. "       | "12. "      | true
+  large_number | "100. "      | "100. "     | true
+  subsection   | "3(1) "      | "3(1) "     | true
+  decimal      | "4.2 "       | "4.2 "      | true
+  roman        | "(iv) "      | "(iv) "     | true
+  ordinal      | "(1) "       | "1° "       | true
+  held         | "(f) "       | "f)\u{a0}"  | true
+  bullet       | "• "         | "• "        | true
+  dash         | "– "         | "– "        | true
+  star         | "* "         | "* "        | true
+  nothing      | ""           | ""          | false
+  bare_number  | "30 "        | "30 "       | false
+  half_bare    | "30. "       | "30 "       | false
+  year         | "2027. "     | "2027. "    | false
+  cited_year   | "(1973) "    | "(1973) "   | false
+  other_letter | "(f) "       | "g) "       | false
+  other_bullet | "• "         | "– "        | false
+  english_only | "(f) "       | ""          | false
+  french_only  | ""           | "f) "       | false
+}
+
+// What's between a line and the next, if anything.
+type Divider = nothing | blank_line | heading | rule | english_alone | french_alone
+
+const clause_endings: List<Text> = ["", ",", "; and", ".", ";", ":"]
+
+// The lines are all about as long, so only a label or a divider can begin a pair.
+test "a pair begins at each clause, and is in doubt just if the one above may go on" {
+  var misread = List<Text>()
+  for seed in 0..500 {
+    var rng = random.new(u64(seed))
+    var lines = List<Text>(), starts = List<Int>(), doubted = List<Int>()
+    var is_apart = true, has_ended = true
+    for _ in 0..6 {
+      opening = Opening.all[rng.below(Opening.all.size)]
+      (left, right) = (rng.below(clause_endings.size), rng.below(clause_endings.size))
+      english = "{opening.english}the road is closed{clause_endings[left]}"
+      french = "{opening.french}la route est fermée{clause_endings[right].replace("and", "et")}"
+      lines.push(english.pad_end(34) + french)
+      if is_apart or opening.is_clause { starts.push(lines.size) }
+      if opening.is_clause and not has_ended { doubted.push(lines.size) }
+
+      divider = if rng.below(2) == 0 { :nothing } else { Divider.all[rng.below(Divider.all.size)] }
+      is_apart = divider is :blank_line | :heading | :rule
+      has_ended = divider != :nothing or left >= 3 or right >= 3
+      lines.push(match divider {
+        :nothing => continue
+        :blank_line => ""
+        :heading => centred("SCHEDULE A / ANNEXE A")
+        :rule => "-----"
+        :english_alone => "to the public and"
+        :french_alone => " ".repeat(34) + "et le traversier"
+      })
+    }
+
+    source = lines.join("\n")
+    pairs = read(page.lines(source), samples.lists()).filter(block => block.kind() == :pair)
+    found = pairs.flat_map(block => block.doubts(samples.lists()))
+    if pairs.map(block => block.first_line()) != starts
+        or found.filter(doubt => doubt.reason.name == "maybe_same_clause").map(doubt => doubt.line)
+          != doubted {
+      misread.push(source)
+    }
+  }
+
+  expect (misread.size, misread.first()) == (0, none)
+}
+
+test "typed clauses that are packed together never share a pair, however they're spaced" {
+  style = Style {
+    has_labels: true,
+    is_packed: true,
+    is_nested: each(true, false),
+    is_justified: each(true, false),
+  }
+
+  var misread = List<Text>()
+  for seed in 0..300 {
+    var rng = random.new(u64(seed))
+    typed = typed_notices.make(edit rng, Style { ..style, gap_wanders: seed % 2 == 0 })
+    lines = page.lines(typed.source)
+    starts = read(lines, typed_notices.partial_lists(edit rng)).map(block => block.first_line())
+
+    // A bare number doesn't begin a pair.
+    if typed.first_lines.any(at => lines[at - 1].first().text != "5" and not starts.has(at)) {
+      misread.push(typed.source)
+    }
+  }
+
+  expect (misread.size, misread.first()) == (0, none)
+}
+
+test "a label with no text after it doesn't begin a pair" {
+  above = "The fee is set by section     Le droit est fixé par l'article"
+  (english, french) = each(("4.", "4."), ("4. See the Act.", "4."), ("4.", "4. Voir la Loi."))
+  expect outline("{above}\n{english.pad_end(30)}{french}")
+    == ["The fee is set by section {english} | Le droit est fixé par l'article {french}"]
+}
+
+test "a line can be in doubt both for its division and as a new clause" {
+  source = """
+    (e)  The ferry is open and  e)  Le traversier et
+    (f)  The road is closed to f)  La route est
+         the public.                fermée.
+    """
+  expect outline(source)[1..] == [
+    "(f) The road is closed to the public. | f) La route est fermée.",
+    "? 2 uncertain_cut",
+    "? 2 maybe_same_clause",
+  ]
+}

@@ -51,8 +51,14 @@ pub data Style {
   has_french: Bool = true,
 }
 
-// `english_counts` has the number of English words on each line that isn't blank.
-pub data TypedNotice { source: Text, english_counts: List<Int>, page_width: Int }
+// `english_counts` has the number of English words on each line that isn't blank, and
+// `first_lines` the number of each pair's first line.
+pub data TypedNotice {
+  source: Text,
+  english_counts: List<Int>,
+  first_lines: List<Int>,
+  page_width: Int,
+}
 
 fn between(edit rng: Rng, low: Int, high: Int) -> Int { low + rng.below(high - low + 1) }
 
@@ -124,7 +130,9 @@ pub fn make(edit rng: Rng, style: Style) -> TypedNotice {
   width = between(edit rng, 32, 44)
   gap_moves = rng.below(3) == 0
   var source = "", english_counts = List<Int>(), gap = between(edit rng, 2, 4)
+  var first_lines = List<Int>()
   for pair in 0..between(edit rng, 1, 4) {
+    first_lines.push(source.count("\n") + 1)
     if gap_moves { gap = between(edit rng, 2, 8) }
     (english_column, french_column) = if style.has_labels {
       depth = if style.is_nested { rng.below(3) } else { 0 }
@@ -152,5 +160,5 @@ pub fn make(edit rng: Rng, style: Style) -> TypedNotice {
     if not style.is_packed { source.add("\n") }
   }
 
-  TypedNotice { source, english_counts, page_width: 2 * width + gap }
+  TypedNotice { source, english_counts, first_lines, page_width: 2 * width + gap }
 }
