@@ -8,7 +8,6 @@
 - **Is a short line that begins where the French does always French?** Here it is, right below a pair, though it could be a centred heading such as `2027-14`. Only a word of English puts it in doubt. Doubting them all would catch many ordinary last lines.
 - **Does a listed `co-owner's` or `l'entre-temps` support the bare word?** Here it doesn't, so `co-/owner` loses its hyphen if `coowner` is listed. It could be a doubt.
 - **Should a hyphen before a digit be a doubt after a word?** Here it isn't, for the sake of `pre-/1990`. So `govern-` above a page number becomes `govern-12` with no doubt.
-- **Should a clause label begin a new pair, with no blank line above it?** Here it doesn't by itself, so a tight list of clauses may be one pair, with each label in its own language.
 - **The spec gives no sample of a notice.** The layout that README.md describes is our own choice, and no real notice has been tried. A heading at the left margin, or a rule that's drawn in each column, is read as part of a pair that it touches.
 
 ## Rules that must always hold
@@ -18,6 +17,7 @@
 4. A notice that is accepted without doubts typesets back to the same bytes.
 5. A word that's broken at a stroke, a dash or a no-break hyphen loses nothing, gains no space, and has its own doubt.
 6. No hyphen is ever removed from an address, and none at a line's end stays in one without a doubt.
+7. Two clauses that are labelled alike in both columns never share a pair.
 
 ## Other rules
 - A hyphen stays, with a doubt, if the lists have the word both ways or neither way, or if the word is broken at more than one hyphen, of which one may be a no-break hyphen. So does one that ends a paragraph.
@@ -38,7 +38,8 @@
 - A centred line that has a gap between the columns, with no stroke or dash beside it, is part of a pair if the line above or below begins where one of its columns does. Otherwise it's a heading, with a doubt.
 - A centred line right below unfinished French goes on with it, unless it begins more than two cells further left and no indent explains that. Then it's a heading, with a doubt. A footnote's mark may follow the stop that finishes a sentence.
 - A paragraph with no partner is a pair with one side empty, and a doubt. So later pairs don't slip.
-- A pair may begin with no blank line above it, if both columns have ended a sentence and one has stopped well short.
+- A line begins a pair if both columns open with the same label or bullet, each with text after it, even after a no-break space. For this, a bare number isn't a label, nor is a year, which is any number of four digits, as in `2027.` or `(1973)`. The line has a doubt if it's right below a line of a pair that has text in both columns and ends a sentence in neither. `:` and `;` end one too.
+- A pair may also begin with no blank line above it, if both columns have ended a sentence and one has stopped well short.
 - Columns that are out of step stay in one pair, with a doubt. So do columns that seem to be swapped.
 - Footnotes that are in two columns are reported as pairs.
 - A notice with no pair at all, even an empty one, has a doubt.

@@ -1,6 +1,7 @@
 // Builds a notice's paragraphs from its lines. Where things go is guesswork, which layout.stet
 // does. The claims here hold whatever it guesses.
 import ./doubts { Doubt, Reason, are_among, has_doubt }
+import ./labels
 import ./page { Line, Word }
 import ./paragraph { Paragraph }
 import ./word_lists { WordLists }
@@ -13,13 +14,25 @@ pub table Kind | title: Str {
   unclear      | "Unclear text"
 }
 
-// Where a line goes. In a pair, the first `english_count` of its words are English.
-pub data Placement { kind: Kind, begins_block: Bool, english_count: Size, doubt: Reason? = none }
+// Where a line goes. In a pair, the first `english_count` of its words are English. `doubt` is
+// about its kind or its cut, so a clause that `may_go_on` from the one above can have both.
+pub data Placement {
+  kind: Kind,
+  begins_block: Bool,
+  english_count: Size,
+  doubt: Reason? = none,
+  may_go_on: Bool = false,
+}
 
 pub data Row { line: Line, placement: Placement } where placement.english_count <= line.words.size
 
 pub fn Row.english(self) -> Line? { part_of(@line, @line.words[..@placement.english_count]) }
 pub fn Row.french(self) -> Line? { part_of(@line, @line.words[@placement.english_count..]) }
+
+pub fn Row.begins_clause(self) -> Bool {
+  at = @placement.english_count
+  @placement.kind == :pair and labels.open_same_clause(@line.words[..at], @line.words[at..])
+}
 
 // Two words that are a single space apart never go to different languages without the doubt.
 pub spec fn Row.doubts_tight_cut(self) -> Bool {
@@ -100,8 +113,10 @@ pub fn Block.kind(self) -> Kind { @rows[0].placement.kind }
 pub fn Block.first_line(self) -> Int { @rows[0].line.number }
 pub fn Block.last_line(self) -> Int { @rows[@rows.size - 1].line.number }
 
-fn is_boundary(above: Placement, below: Placement) -> Bool {
-  below.begins_block or below.kind != above.kind
+fn is_boundary(above: Row, below: Row) -> Bool {
+  below.placement.begins_block
+    or below.placement.kind != above.placement.kind
+    or below.begins_clause()
 }
 
 // Divides the rows into blocks, with none lost, repeated or moved.
@@ -115,7 +130,7 @@ pub fn assemble(rows: [Row], lists: WordLists) -> List<Block> {
     invariant 0 <= start <= index and blocks.flat_map(block => block.rows) == rows[..start]
     invariant index < rows.size or start == rows.size
 
-    if index + 1 == rows.size or is_boundary(rows[index].placement, rows[index + 1].placement) {
+    if index + 1 == rows.size or is_boundary(rows[index], rows[index + 1]) {
       blocks.push(Block.new(rows[start..index + 1], lists))
       start = index + 1
     }
@@ -132,7 +147,8 @@ pub spec fn Block.has_doubts_in(self, found: [Doubt]) -> Bool {
 
 spec fn rows_have_doubts_in(rows: [Row], found: [Doubt]) -> Bool {
   every row in rows {
-    if row.placement.doubt is some(reason) { has_doubt(found, row.line.number, reason) }
+    (if row.placement.doubt is some(reason) { has_doubt(found, row.line.number, reason) })
+      and if row.placement.may_go_on { has_doubt(found, row.line.number, :maybe_same_clause) }
   }
 }
 
@@ -159,7 +175,9 @@ fn Block.row_doubts(self) -> List<Doubt> {
 
   var found = List<Doubt>()
   for row in @rows {
-    if row.placement.doubt is some(reason) { found.push(Doubt { line: row.line.number, reason }) }
+    line = row.line.number
+    if row.placement.doubt is some(reason) { found.push(Doubt { line, reason }) }
+    if row.placement.may_go_on { found.push(Doubt { line, reason: :maybe_same_clause }) }
   }
 
   found

@@ -1,6 +1,7 @@
 // Recognizes the labels that open clauses, such as `1.`, `3(1)`, `(f)`, `f)` and `(iv)`. The space
 // after one may be wider than the gap between the columns.
-import ./page { Line, min_gap }
+import unicode
+import ./page { Line, Word, min_gap }
 
 // A wider gap than this no longer ties a label to the text after it.
 const max_label_gap = 8
@@ -24,6 +25,25 @@ fn is_numeral(part: Str) -> Bool {
 }
 
 pub fn is_label(word: Str) -> Bool { numbering(word) is not none }
+
+// Whether both columns of a line open with the same label, each with text after it.
+pub fn open_same_clause(english: [Word], french: [Word]) -> Bool {
+  clause_numbering(english) is some(left) and clause_numbering(french) == left
+}
+
+// A bare number or a year may just happen to begin a line, so neither counts here.
+fn clause_numbering(column: [Word]) -> List<Str>? {
+  first = try column.first()
+
+  // A no-break space may hold the label to its text.
+  (label, held) = unicode.split_prefix_where(first.text, char => not char.is_space())
+  if label.is_empty() or (held.is_empty() and column.size == 1) { return none }
+  parts = try numbering(label)
+  is_year = parts is [only] and only.size == 4 and is_number(only)
+  if is_year or is_number(label) { none } else { parts }
+}
+
+fn is_number(text: Str) -> Bool { text.bytes.all(byte => byte.is_digit()) }
 
 // Returns the index of the first word from `from` on that isn't a label of the text after it.
 pub fn skip(line: Line, from: Size) -> Size {

@@ -108,7 +108,12 @@ fn place_run(
   mark_footnotes(lines, cuts, measured, is_below_rule, edit placements)
   if not has_columns(lines, cuts, placements) { mark_unclear(edit placements) }
   placements[0].begins_block = true
-  for index in later_pairs(rows_of(lines, placements)) { placements[index].begins_block = true }
+  rows = rows_of(lines, placements)
+  for index in later_pairs(rows) { placements[index].begins_block = true }
+  for index in 1..rows.size {
+    placements[index].may_go_on = may_go_on(rows[index - 1], rows[index])
+  }
+
   placements
 }
 
@@ -278,8 +283,17 @@ fn mark_unclear(edit placements: [Placement]) {
   }
 }
 
-// Finds the rows that begin a pair with no blank line above them. Both columns have to have ended
-// a sentence, and one has to have stopped short, or this is just the next line of a paragraph.
+// A clause always begins a pair, but below two unfinished sentences its label may be a
+// cross-reference.
+fn may_go_on(above: Row, row: Row) -> Bool {
+  row.begins_clause()
+    and above.placement.kind == :pair
+    and not (has_ended(above.english()) or has_ended(above.french()))
+}
+
+// Finds the rows that begin a pair with no blank line or label to show it. Both columns have to
+// have ended a sentence, and one has to have stopped short, or this is just the next line of a
+// paragraph.
 fn later_pairs(rows: [Row]) -> List<Int> {
   paired = rows.filter(row => row.placement.kind == :pair)
   english_width = widest(paired.filter_map(row => row.english()))

@@ -534,14 +534,14 @@ test "a pair begins at each clause, and is in doubt just if the one above may go
       divider = if rng.below(2) == 0 { :nothing } else { Divider.all[rng.below(Divider.all.size)] }
       is_apart = divider is :blank_line | :heading | :rule
       has_ended = divider != :nothing or left >= 3 or right >= 3
-      lines.push(match divider {
-        :nothing => continue
-        :blank_line => ""
-        :heading => centred("SCHEDULE A / ANNEXE A")
-        :rule => "-----"
-        :english_alone => "to the public and"
-        :french_alone => " ".repeat(34) + "et le traversier"
-      })
+      match divider {
+        :nothing => {}
+        :blank_line => lines.push("")
+        :heading => lines += ["", centred("SCHEDULE A / ANNEXE A")]
+        :rule => lines.push("-----")
+        :english_alone => lines.push("to the public and")
+        :french_alone => lines.push(" ".repeat(34) + "et le traversier")
+      }
     }
 
     source = lines.join("\n")
@@ -590,13 +590,14 @@ test "a label with no text after it doesn't begin a pair" {
 
 test "a line can be in doubt both for its division and as a new clause" {
   source = """
-    (e)  The ferry is open and  e)  Le traversier et
-    (f)  The road is closed to f)  La route est
-         the public.                fermée.
+    1. The ferry is open.     1. Le traversier.
+    2. The fee is to pay and  2. Le droit est et
+    3. The road is now closed 3. La route est
+       to the public.            fermée.
     """
-  expect outline(source)[1..] == [
-    "(f) The road is closed to the public. | f) La route est fermée.",
-    "? 2 uncertain_cut",
-    "? 2 maybe_same_clause",
+  expect outline(source)[2..] == [
+    "3. The road is now closed to the public. | 3. La route est fermée.",
+    "? 3 uncertain_cut",
+    "? 3 maybe_same_clause",
   ]
 }
