@@ -441,6 +441,38 @@ test "a clause below unfinished sentences begins a pair, with a doubt" with scen
   expect_report(notice, english, french, CommandResult { exit_code: 1, stdout: expected })
 }
 
+test "a rule that's drawn in each column is one rule" with scenarios {
+  notice = """
+    The fee is set by the     Le droit est fixé par le
+    Minister of the day.      ministre alors en poste.
+    ---------------------     ------------------------
+    The tax is set by the     La taxe est fixée par le
+    council.                  conseil.
+
+    """
+  expected = """
+    Pair (lines 1-2)
+      EN  The fee is set by the Minister of the day.
+      FR  Le droit est fixé par le ministre alors en poste.
+
+    Rule (line 3)
+          --------------------- ------------------------
+
+    Pair (lines 4-5)
+      EN  The tax is set by the council.
+      FR  La taxe est fixée par le conseil.
+
+    Old reader: 1 difference
+      lines 1-5: it makes one pair, of "The fee is set by the Minister of the day. --------------------The tax is set by the council." and "Le droit est fixé par le ministre alors en poste. -----------------------La taxe est fixée par le conseil."
+
+    Accepted. The notice typesets back to the same bytes.
+
+    """
+  english = "by council day fee is minister of set tax the"
+  french = "alors conseil droit en est fixé fixée la le ministre par poste taxe"
+  expect_report(notice, english, french, CommandResult { exit_code: 0, stdout: expected })
+}
+
 // What another program would take from the JSON.
 data Exported { accepted: Bool, blocks: List<ExportedBlock>, doubts: List<ExportedDoubt> }
 data ExportedBlock { english: Text? = none, french: Text? = none, text: Text? = none }
