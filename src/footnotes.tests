@@ -3,6 +3,8 @@ fn line_of(text: Str) -> Line { page.lines(text)[0] }
 test "rules" {
   expect is_rule(line_of(each("---", "  ______", "───")))
   expect not is_rule(line_of(each("--", "-=-", "--- ---", "aaa")))
+  expect is_rule(line_of(each("---  ---", " ____      ===")))
+  expect not is_rule(line_of(each("---  --", "--  ---", "---  aaa", "aaa  ---", "---  ---  ---")))
 }
 
 test "marks" {

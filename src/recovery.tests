@@ -175,3 +175,51 @@ test "a word that has soft hyphens in it is set on one line again" {
   notice = recover("Government     Gou\u{ad}ver\u{ad}ne\u{ad}ment\n", samples.lists())
   expect notice.typeset == "Government     Gouvernement\n"
 }
+
+fn drawn_rule(edit rng: Rng) -> Text {
+  ["-", "_", "=", "—", "─"][rng.below(5)].repeat(3 + rng.below(25))
+}
+
+// They're drawn for the rule above the footnotes, and in some of the blank lines.
+test "two rules on a line act as one does, wherever their gap is, and typeset back" {
+  set_time_limit(120s)
+  lists = made_notices.full_lists()
+  var misread = List<Text>()
+  for seed in 0..100 {
+    var rng = random.new(u64(seed)), single = "", double = "", rules = List<Text>()
+    for line in made_notices.make(edit rng).source.lines() {
+      if line.starts_with("---") or (line.is_empty() and rng.below(3) != 0) {
+        indent = " ".repeat(if line.is_empty() { rng.below(5) } else { 0 })
+        (left, right) = (drawn_rule(edit rng), drawn_rule(edit rng))
+        single.add("{indent}---\n")
+        double.add("{indent}{left}{" ".repeat(2 + rng.below(6))}{right}\n")
+        rules.push("rule: {left} {right}")
+      } else {
+        single.add("{line}\n")
+        double.add("{line}\n")
+      }
+    }
+
+    (expected, found) = (recover(single, lists), recover(double, lists))
+    reading = reading_of(found)
+    as_single: List<Text> = reading.map(text => if rules.has(text) { "rule: ---" } else { text })
+    if reading.filter(text => text.starts_with("rule:")) != rules
+        or as_single != reading_of(expected)
+        or found.doubts != expected.doubts
+        or (found.typeset == double) != (expected.typeset == single) {
+      misread.push(double)
+    }
+  }
+
+  expect (misread.size, misread.first()) == (0, none)
+}
+
+test "the space between two rules isn't taken for the gap between the columns" {
+  source = "---   ---\nThe road is closed.     La route est fermée.\n---   ---\nStop the ferry.\n"
+  expect read_as(source) == [
+    "rule: --- ---",
+    "The road is closed. | La route est fermée.",
+    "rule: --- ---",
+    "Stop the ferry. | ",
+  ]
+}
