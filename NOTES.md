@@ -8,7 +8,7 @@
 - **Is a short line that begins where the French does always French?** Here it is, right below a pair, though it could be a centred heading such as `2027-14`. Only a word of English puts it in doubt. Doubting them all would catch many ordinary last lines.
 - **Does a listed `co-owner's` or `l'entre-temps` support the bare word?** Here it doesn't, so `co-/owner` loses its hyphen if `coowner` is listed. It could be a doubt.
 - **Should a hyphen before a digit be a doubt after a word?** Here it isn't, for the sake of `pre-/1990`. So `govern-` above a page number becomes `govern-12` with no doubt.
-- **The spec gives no sample of a notice.** The layout that README.md describes is our own choice, and no real notice has been tried. A heading at the left margin, or a rule that's drawn in each column, is read as part of a pair that it touches.
+- **The spec gives no sample of a notice.** The layout that README.md describes is our own choice, and no real notice has been tried. A heading at the left margin is read as part of a pair that it touches.
 
 ## Rules that must always hold
 1. No word or label crosses into the other language where the columns are plain to see. A line whose division is a guess has its own doubt saying so, and one about typesetting doesn't count.
@@ -41,6 +41,7 @@
 - A line begins a pair if both columns open with the same label or bullet, each with text after it, even after a no-break space. For this, a bare number isn't a label, nor is a year, which is any number of four digits, as in `2027.` or `(1973)`. The line has a doubt if it's right below a line of a pair that has text in both columns and ends a sentence in neither. `:` and `;` end one too.
 - A pair may also begin with no blank line above it, if both columns have ended a sentence and one has stopped well short.
 - Columns that are out of step stay in one pair, with a doubt. So do columns that seem to be swapped.
+- A line that has only two rules, at least two spaces apart, is one rule, printed with one space between them. They may be of different strokes, and say nothing of where the columns divide. Three on a line are ordinary text.
 - Footnotes that are in two columns are reported as pairs.
 - A notice with no pair at all, even an empty one, has a doubt.
 - The typesetter keeps indents, the gap's place on each line, blank lines and CR LF. It fills every line, with single spaces. So double spaces, tabs, trailing spaces, a line that stops short, a byte-order mark or a missing last newline are read, but with a doubt.

@@ -1,11 +1,16 @@
 // Recognizes footnotes, and the rule that's drawn above them.
-import ./page { Line }
+import ./page { Line, Word, min_gap }
 
-// Whether the line is three or more of the same stroke.
+// A rule may be drawn once, or once in each column.
 pub fn is_rule(line: Line) -> Bool {
-  strokes = line.first().text.char_list()
-  line.words.size == 1
-    and strokes.size >= 3
+  (line.words.size == 1 or (line.words.size == 2 and line.gap_before(1) >= min_gap))
+    and line.words.all(is_drawn)
+}
+
+// Whether the word is three or more of the same stroke.
+fn is_drawn(word: Word) -> Bool {
+  strokes = word.text.char_list()
+  strokes.size >= 3
     and strokes[0] is '-' | '_' | '=' | '—' | '─'
     and strokes.all(stroke => stroke == strokes[0])
 }

@@ -4,7 +4,7 @@
 // isn't told where lines end, apart from a soft hyphen in each repaired word. So it gives the same
 // lines only if the paragraph really was one piece of flowing text.
 import ./blocks { Block }
-import ./page { Line }
+import ./page { Line, Word }
 import ./paragraph { Paragraph }
 import ./press { Column, Heading, Pair, Piece, Rule }
 
@@ -27,7 +27,7 @@ pub fn piece(block: Block) -> Piece {
   match block.body {
     :pair(english, french) => :pair(Pair { english: column(english), french: column(french) })
     :shared(shared) if block.kind() == :heading => :heading(heading(shared))
-    :shared(shared) if block.kind() == :rule => :rule(rule(shared.lines[0]))
+    :shared(shared) if block.kind() == :rule => rule(shared.lines[0])
     :shared(shared) => :column(column(shared))
   }
 }
@@ -38,9 +38,19 @@ fn heading(shared: Paragraph) -> Heading {
   Heading { text: shared.text(break_mark: soft_hyphen), page_width }
 }
 
-fn rule(line: Line) -> Rule {
+// The typesetter's rules are single, so one that's drawn in each column is set as a pair.
+fn rule(line: Line) -> Piece {
+  if line.words is [left, right] {
+    return :pair(Pair { english: column_of_one(left), french: column_of_one(right) })
+  }
+
   strokes = line.first().text.char_list()
-  Rule { stroke: "{strokes[0]}", start: line.start(), length: strokes.size }
+  :rule(Rule { stroke: "{strokes[0]}", start: line.start(), length: strokes.size })
+}
+
+fn column_of_one(word: Word) -> Column {
+  width = word.end - word.start
+  Column { text: word.text, starts: [word.start], first_width: width, width }
 }
 
 // Takes the narrowest widths that hold the lines. If any widths give these lines, those do.

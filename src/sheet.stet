@@ -22,13 +22,15 @@ pub fn Sheet.of(lines: [Line]) -> Sheet? {
   ordinary = lines.filter(line => line.words.all(word => word.end - word.start <= overlong_word))
   edge = ordinary.map(line => line.end()).max() else furthest
 
-  divided = lines.filter(line => may_have_both_columns(line, margin))
+  // The space between two rules needn't be where the columns divide.
+  written = lines.filter(line => not footnotes.is_rule(line))
+  divided = written.filter(line => may_have_both_columns(line, margin))
   has_choice = divided.any(labels.has_several_cuts)
   shared_edges = if has_choice { count_shared_edges(divided, margin) } else { Map<Int, Int>() }
 
   // With no gap anywhere, the whole page is the left column.
   french_start =
-    most_shared(shared_edges) else gap.usual_french_start(lines) else (furthest + min_gap)
+    most_shared(shared_edges) else gap.usual_french_start(written) else (furthest + min_gap)
   Sheet { margin, edge, french_start, shared_edges }
 }
 
