@@ -76,6 +76,9 @@ pub type Block { pub readonly rows: List<Row>, pub readonly body: Body }
   // Text in columns never ends up in shared text, nor the other way around.
   claim every row in @rows { (row.placement.kind == :pair) == (@body is :pair(_, _)) }
 
+  // Two clauses never share a pair.
+  claim every index in 1..@rows.size { not @rows[index].begins_clause() }
+
 // Each column answers to its own language's list, and shared text to both.
 pub spec fn Block.removes_only_listed_hyphens(self, lists: WordLists) -> Bool {
   match @body {
@@ -96,6 +99,7 @@ pub spec fn Block.doubts_unsettled_hyphens(self, lists: WordLists) -> Bool {
 fn Block.new(rows: [Row], lists: WordLists) -> Block {
   require not rows.is_empty()
   require rows.all(row => row.placement.kind == rows[0].placement.kind)
+  proved require every index in 1..rows.size { not rows[index].begins_clause() }
   claim result.rows == rows
   claim result.removes_only_listed_hyphens(lists)
   claim result.doubts_unsettled_hyphens(lists)
@@ -129,6 +133,7 @@ pub fn assemble(rows: [Row], lists: WordLists) -> List<Block> {
   for index in 0..rows.size {
     invariant 0 <= start <= index and blocks.flat_map(block => block.rows) == rows[..start]
     invariant index < rows.size or start == rows.size
+    invariant every at in start + 1..min(index + 1, rows.size) { not rows[at].begins_clause() }
 
     if index + 1 == rows.size or is_boundary(rows[index], rows[index + 1]) {
       blocks.push(Block.new(rows[start..index + 1], lists))

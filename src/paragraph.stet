@@ -14,6 +14,29 @@ pub type Paragraph { pub readonly lines: List<Line>, pub readonly joints: List<J
       and (joint is :closed_up) == is_broken_at_stroke(last_word(@lines[index]))
   }
 
+  // No hyphen is removed from an address, or stays in one without a doubt.
+  claim every index, joint in @joints {
+    if joint is :hyphen_removed | :hyphen_kept { not ends_inside_address(@lines, index) }
+  }
+
+// A piece of the word that's broken below this line is an address, however many lines away it is.
+spec fn ends_inside_address(lines: [Line], index: Int) -> Bool {
+  (any first in 0..index + 1 {
+    hyphens.is_address(lines[first].last().text) and are_one_word(lines, first, index + 1)
+  })
+    or any last in index + 1..lines.size {
+      hyphens.is_address(lines[last].first().text) and are_one_word(lines, index, last)
+    }
+}
+
+// The word that ends the first line goes on to the last, and fills any between them.
+spec fn are_one_word(lines: [Line], first: Int, last: Int) -> Bool {
+  every at in first..last {
+    word = last_word(lines[at])
+    (is_broken(word) or is_broken_at_stroke(word)) and (at == first or lines[at].words.size == 1)
+  }
+}
+
 spec fn only_joined_is_listed(above: Line, below: Line, side: Side, lists: WordLists) -> Bool {
   broken_word(above, below) is some(word)
     and word.is_between(above, below)
@@ -71,6 +94,9 @@ fn joint_after(lines: [Line], index: Int, side: Side, lists: WordLists) -> Joint
 // the whole word, which may have pieces on other lines. Two pieces of a compound that has three
 // could spell some other word, so they aren't looked up.
 fn reason_to_keep(lines: [Line], index: Int) -> Reason? {
+  require 0 <= index < lines.size - 1
+  claim if ends_inside_address(lines, index) { result is not none }
+
   var first = index, last = index + 1
   while is_middle_of_word(lines, first) {
     first -= 1
