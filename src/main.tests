@@ -550,3 +550,20 @@ test "a guessed division alone is enough for exit code 1, in every format" with 
     expect exported.stdout.contains(`"doubts":[{"line":3,"reason":"uncertain_cut",`)
   })
 }
+
+test "an address, a stroke and a new clause each have their own reason in JSON" with scenarios {
+  notice = """
+    (a) See example.org/on-   a) Voir la Loi et/
+        line and the Act         ou le droit et
+    (b) the fee.              b) le droit.
+
+    """
+  with_tool(() => {
+    output = run_command("- -e en -f fr --format json", input: notice).stdout
+    expect output.contains(`"english":"(a) See example.org/on-line and the Act"`)
+    expect output.contains(`"french":"a) Voir la Loi et/ou le droit et"`)
+    expect output.contains(`{"line":1,"reason":"in_address",`)
+    expect output.contains(`{"line":1,"reason":"unclear_space",`)
+    expect output.contains(`{"line":3,"reason":"maybe_same_clause",`)
+  })
+}

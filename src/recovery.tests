@@ -103,6 +103,10 @@ table Fragment    | text: Str {
   french          | "arrêté"
   broken          | "govern-"
   ending          | "ment."
+  stroke          | "/"
+  no_break_hyphen | "\u{2011}"
+  address         | "a@b"
+  label           | "1. "
   space           | " "
   gap             | "            "
   tab             | "\t"

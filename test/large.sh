@@ -14,13 +14,15 @@ notices = {
     "one-pair": rows * 10_000,
     "one-line": "the é " * 50_000 + "    " + "fermé le " * 50_000 + "fin\n",
     "clauses": clause * 10_000,
+    "packed": "(a) the ferry;     a) le fermé;\n" * 20_000,
+    "ruled": (rows + "--------------     =============\n") * 10_000,
     "many-gaps": "the  " * 50_000 + "fermé\n" + "the\n" * 50_000,
 }
 for name, text in notices.items():
     Path(name).write_text(text, encoding="utf-8")
 PYTHON
 
-for notice in many-pairs one-pair one-line; do
+for notice in many-pairs one-pair one-line packed ruled; do
   timeout 60 "$PROGRAM" $notice -e english -f french > report
   tail -n 1 report | grep -q '^Accepted'
   timeout 60 "$PROGRAM" $notice -e english -f french --format columns > again
@@ -50,4 +52,21 @@ for notice in long-word-*; do
   timeout 60 "$PROGRAM" $notice -e english -f french --format columns > again || code=$?
   if cmp -s $notice again; then [ "$code" = 0 ]; else [ "$code" = 1 ]; fi
   [ "$(wc -l < again)" -eq 1 ]
+done
+
+# One word may be broken on every line, and the sign of an address may be far from its hyphen.
+python3 - <<'PYTHON'
+from pathlib import Path
+
+strokes = "a/\n" * 50_000
+Path("long-address").write_text("a@b/\n" + strokes + "govern-\nment/\n" + strokes + "a\n")
+Path("many-hyphens").write_text("a.b/\ngovern-\nment/\n" * 30_000 + "a\n")
+PYTHON
+
+for notice in long-address many-hyphens; do
+  code=0
+  timeout 60 "$PROGRAM" $notice -e english -f french > report || code=$?
+  [ "$code" = 1 ]
+  grep -Fq 'govern-[?]ment' report
+  if grep -q '^  EN .*government' report; then exit 1; fi
 done
