@@ -1,14 +1,10 @@
 # Notes
 
 ## Open questions
-- **Does a list support a compound because it has both halves?** Here it doesn't: only a whole entry counts. So `black-/bird` becomes `blackbird` if that is listed and `black-bird` isn't. Counting halves would put a doubt on most broken words, as a full dictionary has `con`, `tent` and the like.
-- **Is a disagreement with the old reader a doubt?** Here it isn't. The old reader is wrong whenever the gap moves, so its differences are only listed.
-- **Is a division a guess if the spacing allows two, and the word lists allow only one?** Here it mostly isn't, or most justified pairs with one line of French would have a doubt. The exceptions are under Other rules.
-- **Is a rare wrong division with no doubt acceptable?** Rule 1 says not, but spaces can line up by chance in a short justified pair whose gap wanders. README.md gives the rate. Ruling it out would put a doubt on most short justified pairs.
-- **Is a short line that begins where the French does always French?** Here it is, right below a pair, though it could be a centred heading such as `2027-14`. Only a word of English puts it in doubt. Doubting them all would catch many ordinary last lines.
-- **Does a listed `co-owner's` or `l'entre-temps` support the bare word?** Here it doesn't, so `co-/owner` loses its hyphen if `coowner` is listed. It could be a doubt.
-- **Should a hyphen before a digit be a doubt after a word?** Here it isn't, for the sake of `pre-/1990`. So `govern-` above a page number becomes `govern-12` with no doubt.
-- **The spec gives no sample of a notice.** The layout that README.md describes is our own choice, and no real notice has been tried. A heading at the left margin is read as part of a pair that it touches.
+- **Is a no-break hyphen one of the hyphens in "broken at more than one hyphen"?** Here it is. Otherwise `day‑` above `to-` above `day` would become `day‑today`.
+- **Is an address joined up with its hyphen, or without?** Here it's with, so `N.-` above `B.` isn't one. Such a hyphen stays with a doubt either way.
+- **Does a short heading that ends in a stroke or a dash go on to the next centred line?** Here it does, as it would after a hyphen, so `2026–` above `2027` is one heading with a doubt.
+- **Which numbers are years?** Here any of four digits, so a clause numbered `1457.` doesn't begin a pair by its label.
 
 ## Rules that must always hold
 1. No word or label crosses into the other language where the columns are plain to see. A line whose division is a guess has its own doubt saying so, and one about typesetting doesn't count.
@@ -21,13 +17,15 @@
 
 ## Other rules
 - A hyphen stays, with a doubt, if the lists have the word both ways or neither way, or if the word is broken at more than one hyphen, of which one may be a no-break hyphen. So does one that ends a paragraph.
-- A word is an address if, once all its pieces are joined up, it has `@`, or a full stop with a letter on each side. A hyphen that ends a line inside one stays, whatever the lists say, with the doubt about addresses. If it's broken at more than one hyphen, it has that doubt instead.
-- Outside an address, an unlisted hyphen before a digit, as in `2026-/2027`, stays with no doubt.
-- A compound is looked up whole, so `self-govern-/ment` needs `self-government` in the list. A no-break hyphen joins a compound too.
-- Where a line ends in a letter or a digit and then one `/`, `–`, `—` or no-break hyphen, the next line of its paragraph follows with no space, and with a doubt. A heading that ends so goes on to the centred line below. One that stands alone, follows other punctuation or ends a paragraph is ordinary text.
-- Lookups ignore case, how an accent is encoded, the kind of apostrophe or hyphen, and `œ` against `oe`. They also ignore an English `'s` and a French elision such as `l'`, on the notice's word but not on a list's. Accents count.
+- A word is an address if, once all its pieces are joined up, it has `@`, or a full stop with a letter on each side. A hyphen that ends a line inside one stays, whatever the lists say, with the doubt about addresses. If it's broken at more than one hyphen, it has the doubt about that instead.
+- Outside an address, an unlisted hyphen before a digit stays with no doubt, after a word as after a number: `pre-/1990`, `2026-/2027`.
+- A compound is looked up whole, so `self-govern-/ment` needs `self-government` in the list. A list doesn't support one by having both halves. A no-break hyphen joins a compound too.
+- Where a line ends in a letter or a digit and then one `/`, `–`, `—` or no-break hyphen, the next line of its paragraph follows with no space, and with a doubt. A heading that ends so goes on to the centred line below. Such a character is ordinary text if it stands alone, follows other punctuation or ends a paragraph.
+- Lookups ignore case, how an accent is encoded, the kind of apostrophe or hyphen, and `œ` against `oe`. They also ignore an English `'s` and a French elision such as `l'`, on the notice's word but not on a list's, so a listed `co-owner's` doesn't support `co-owner`. Accents count.
 - Plain spacing decides a cut, even against the lists. But a word of the other language is a doubt if it's on a line with one column, or beside a gap of only two spaces.
+- If the spacing allows two divisions and the lists allow only one, that one isn't a guess, except as the rules below say.
 - A pair is divided where its French lines up, however wide its other spaces are. An indent that both columns share counts as lining up. If it lines up in several places, the one with most lines wins, then the one that the rest of the notice shares, and then the one that the lists favour. A line is in doubt if that leaves a tie, or if the notice or the lists favour another place that cuts as many lines. So is every line of an edge that the lists are against on most lines.
+- Spaces that line up by chance are taken for the gap, though on rare lines that gives a wrong division with no doubt.
 - Where the French wanders, a pair is divided where its justified English ends. Failing that, a line's widest gap decides only if the others are a quarter as wide, or are plainly the space after a sentence. Otherwise the lists have to vouch for one gap, or the line is in doubt.
 - A list may lack a word that both languages use. So where the French wanders, a cut that the lists chose is in doubt if it isn't at the French label, or if just one word speaks against a gap that's better placed: nearer where the French is expected, or wider on a lone line that's evenly spaced. A justified line in one column isn't cut for a word of the other language, but has the doubt.
 - A pair's first line is in doubt if its French lines up with the next, but it has another gap where the French would begin if it were indented like the English, and the lists aren't against that gap.
@@ -37,6 +35,8 @@
 - A line that opens a numbered or lettered clause in both columns isn't a heading, even if it's centred, unless a stroke or a dash comes before its French label.
 - A centred line that has a gap between the columns, with no stroke or dash beside it, is part of a pair if the line above or below begins where one of its columns does. Otherwise it's a heading, with a doubt.
 - A centred line right below unfinished French goes on with it, unless it begins more than two cells further left and no indent explains that. Then it's a heading, with a doubt. A footnote's mark may follow the stop that finishes a sentence.
+- A short line right below a pair is French if it begins where the French does, even if it's centred. Only a word of English puts that in doubt.
+- Notices are taken to have the layout that README.md describes. So a heading at the left margin is part of a pair that it touches.
 - A paragraph with no partner is a pair with one side empty, and a doubt. So later pairs don't slip.
 - A line begins a pair if both columns open with the same label or bullet, each with text after it, even after a no-break space. For this, a bare number isn't a label, nor is a year, which is any number of four digits, as in `2027.` or `(1973)`. The line has a doubt if it's right below a line of a pair that has text in both columns and ends a sentence in neither. `:` and `;` end one too.
 - A pair may also begin with no blank line above it, if both columns have ended a sentence and one has stopped well short.
@@ -44,6 +44,7 @@
 - A line that has only two rules, at least two spaces apart, is one rule, printed with one space between them. They may be of different strokes, and say nothing of where the columns divide. Three on a line are ordinary text.
 - Footnotes that are in two columns are reported as pairs.
 - A notice with no pair at all, even an empty one, has a doubt.
+- A difference from the old reader is listed, and isn't a doubt.
 - The typesetter keeps indents, the gap's place on each line, blank lines and CR LF. It fills every line, with single spaces. So double spaces, tabs, trailing spaces, a line that stops short, a byte-order mark or a missing last newline are read, but with a doubt.
 - Tab stops are every eight cells. A form feed takes no room. A no-break space, or any other Unicode space, is part of its word if it stands alone between two characters. Anywhere else it's read as one plain space, with a doubt about typesetting.
 - Zero-width spaces and joiners, direction marks and byte-order marks are left out, of a notice and of a word list. In a notice, that gives a doubt about typesetting.

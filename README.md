@@ -32,10 +32,11 @@ are read as follows. demo/report.txt has the whole output.
 
 ## What a notice looks like
 - Paired paragraphs begin on the same line, at least two spaces apart. The gap may move between pairs and within one.
-- Both paragraphs may open with a clause label, such as `1.`, `(2)`, `3(1)`, `(f)`, `f)` or `(iv)`, with any space after it.
+- Both paragraphs may open with a clause label, such as `1.`, `(2)`, `3(1)`, `(f)`, `f)` or `(iv)`, with any space after it. A line that has the same label or bullet in both columns begins a pair, even with no blank line above it.
 - Columns may be justified. If the French begins at one place on every line, wider spaces inside a column don't move the division.
 - Headings are centred on the page.
-- A footnote begins with `*`, `†`, `‡`, `¹` or `[1]`. Below a rule such as `-----`, it may also begin with `1`, `1.` or `(1)`.
+- A rule, such as `-----`, is drawn once or in each column.
+- A footnote begins with `*`, `†`, `‡`, `¹` or `[1]`. Below a rule, it may also begin with `1`, `1.` or `(1)`.
 
 Anything else is still read, as well as it can be. NOTES.md has the finer rules.
 
@@ -48,17 +49,28 @@ The typesetter only sets single spaces. So a notice with wider ones, after a lab
 
 The division is then a guess, and a word may be in the wrong language. Each such line has its own doubt: "it isn't clear where the English ends and the French begins".
 
+**Three other readings have their own doubts:**
+
+| Where | What's done | Reason in the JSON |
+|-|-|-|
+| A hyphen ends a line inside a web or e-mail address | It stays, whatever the lists say: `example.org/on-[?]line` | `in_address` |
+| A word is broken at `/`, `–`, `—` or a no-break hyphen | It's joined with no space: `and/[?]or`. The typesetter doesn't break words there, so its doubt is given too | `unclear_space` |
+| A clause begins right below two unfinished sentences | It begins a pair, though its label may be a cross-reference | `maybe_same_clause` |
+
 ## What's proved, checked and tested
 **Proved,** from the files that are read to the bytes that are printed, for any run that reads a notice and exits with 0 or 1:
 - The report and the JSON have every word of the notice once. Blocks keep the order of their lines, and paragraphs the order of their words. The JSON gives each block's first and last line.
 - Each line of a pair is cut in just one place. The words to its left are printed as English and the rest as French.
-- The only visible part of a word that's ever left out is a hyphen that ends a line. Zero-width spaces and the like are left out too, and no-break spaces that pad a line are read as plain ones. The report also puts `[?]` after a hyphen in doubt between two lines, and replaces characters that are unsafe to print.
+- The only visible part of a word that's ever left out is a hyphen that ends a line. Zero-width spaces and the like are left out too, and no-break spaces that pad a line are read as plain ones. The report also puts `[?]` after a hyphen, a stroke or a dash in doubt between two lines, and replaces characters that are unsafe to print.
 - That hyphen is left out only if the joined word is listed and the hyphenated one isn't. What's looked up is the whole compound, without the punctuation around it. A column goes by its own language's list, and shared text by both. Such a hyphen never stays without a doubt.
-- If the lists have the word both ways or neither way, the hyphen stays, with a doubt under its own line's number. So does one that ends a paragraph. An unlisted one before a digit needs no doubt.
+- If the lists have the word both ways or neither way, the hyphen stays, with a doubt under its own line's number. So does one that ends a paragraph. An unlisted one before a digit needs no doubt, outside an address.
+- If any piece of a broken word is taken for an address, each hyphen that ends a line in that word stays, with a doubt. Telling an address by its `@` or its full stop is only tested.
+- Within a paragraph, a line that ends in a letter or a digit and then one `/`, `–`, `—` or no-break hyphen keeps that character, is joined to the next with no space, and has a doubt under its own number. Two lines run together only there, or at a hyphen.
+- A line whose two sides are taken to open with the same label is always the first of its pair. Telling a label, and when a new clause is in doubt, is only tested.
 - In a pair, a division that the reader takes for a guess has its doubt under its own line's number. A division at a single space always does.
 - Each of those doubts is in the report and in the JSON. The exit code is 1 if there's any doubt, and 0 if there's none.
 
-The proofs rely on Stet's libraries for JSON, and for what Unicode counts as a letter or as the same word. They don't rule out a crash or a needless doubt, and they don't say that a cut is in the right place, or which lines are in a pair.
+The proofs rely on Stet's libraries for JSON, and for what Unicode counts as a letter or as the same word. They don't rule out a crash or a needless doubt, and they don't say that a cut is in the right place, or where else a pair begins.
 
 **Checked on every run**
 - A notice is accepted only if the typesetter gives back the same bytes. It's proved that exit code 0 can't skip that check.
@@ -68,9 +80,28 @@ The proofs rely on Stet's libraries for JSON, and for what Unicode counts as a l
 - That labels and justified text stay in their columns, and that the reader knows when it's guessing. This is tried on 300 generated notices in each of several layouts, and every line is divided rightly or doubted. Clauses with a straight gap get no such doubt, even without word lists. With the lists, at most 3 of the notices of justified paragraphs with a straight gap do.
 - The same with lists like an editor's, which lack names and a fifth of the other words, and share `public`, `section` and `a`. Every line is still divided rightly or doubted, and no word of a clause with a straight gap moves. Up to one notice in six gets the division doubt, or about a third if justified paragraphs have a wandering gap. For 300 typeset notices, the report and the JSON have exactly the text and the hyphen doubts that a plain model gives.
 - That a quotation set in from both margins stays a pair, that a heading right below a pair stays out of it, and that a clause with no partner isn't cut. Each is read rightly or doubted in 300 generated notices.
+- That each clause begins a pair and has just the doubt that it should, in 500 generated lists, and that packed clauses stay apart in 300 notices of each of four layouts.
+- Which hyphens stay in words and addresses that are broken in several places, and with which doubt, in 2,000 generated paragraphs.
+- That a rule drawn in each column acts as a single one does and typesets back, in 100 generated notices.
 - Measuring where each word stands on its line, and the doubts about pairing, shared text and which line typesets differently.
 - The report's titles, ranges of lines and last line, and which block a doubt is printed below.
 - The comparison with the old reader, and all the Python.
+
+## Limits
+No real notice has been tried, and the layout above is our own choice. A heading at the left margin becomes part of a pair that it touches. A difference from the old reader is only listed, so it never stops a notice from being accepted.
+
+**Hyphens.** These have no doubt:
+- Only a whole entry in a list counts. `black-/bird` becomes `blackbird` if that's listed and `black-bird` isn't, though both halves are.
+- A listed `co-owner's` doesn't protect `co-/owner`, which loses its hyphen if `coowner` is listed.
+- Outside an address, an unlisted hyphen before a digit stays. So `govern-` above a page number becomes `govern-12`.
+
+**Addresses.** Any word with a full stop between two letters counts, so a lost space, as in `closed.The`, can give a needless doubt. An address that's broken after `.`, `@`, `//` or `--` is read as two words with a space between them, which may have no doubt. Each is then judged alone, so `example.` above `org/on-` above `line` can lose its hyphen.
+
+**Strokes and dashes.** Leaving the space out is a guess. It's wrong if a word really ends there, as `example.org/` may, but it always has its doubt. A stroke or a dash that follows other punctuation, as in `(a)/`, gets a space and no doubt. Nor is there a doubt if the next line is taken for a new paragraph, as when `pp. 12–` in a footnote is above `15` at the margin.
+
+**Clauses.** A cross-reference that happens to open both columns begins a pair. That has no doubt if either column above is empty or seems to end a sentence, as it does with `s.` or `par.` A label that differs between the columns, a bare number or a number of four digits doesn't begin a pair by itself. If a clause's first line is divided in the wrong place, as it may be if it has lost its gap, the French label can be read as English. The clause then stays in the pair above, with the doubt about its division.
+
+**Divisions.** Where the spacing allows two and the lists allow only one, that one usually has no doubt. So a word that both languages use, and only one list has, can mislead the reader.
 
 If a short line has lost its gap altogether, its French words are read as English. That has a doubt if only the French list has one of them, or if the line ends a sentence and leaves the French unfinished. Otherwise it may have none, as with a name that follows a finished sentence.
 
