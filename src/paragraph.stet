@@ -152,6 +152,7 @@ pub fn Paragraph.text(self, doubt_mark: Str = "", break_mark: Str = "") -> Text 
 
   var text = ""
   for index, line in @lines {
+    // The text so far is the lines before this one, each with its joint.
     invariant text == range_list(0, index).flat_map(at => @written_line(at, doubt_mark, break_mark))
 
     var words = line.text()
