@@ -1,10 +1,10 @@
 # Notes
 
 ## Open questions
-- **Is a no-break hyphen one of the hyphens in "broken at more than one hyphen"?** Here it is. Otherwise `day‑` above `to-` above `day` would become `day‑today`.
-- **Is an address joined up with its hyphen, or without?** Here it's with, so `N.-` above `B.` isn't one. Such a hyphen stays with a doubt either way.
-- **Does a short heading that ends in a stroke or a dash go on to the next centred line?** Here it does, as it would after a hyphen, so `2026–` above `2027` is one heading with a doubt.
-- **Which numbers are years?** Here any of four digits, so a clause numbered `1457.` doesn't begin a pair by its label.
+- **Does a pair go on over a page that has only a number, a running head, rules or footnotes?** Here it doesn't, and it has the doubt. That page has text and no pair, and what it held may have been lost.
+- **Is a rule a page's first or last line of text?** Here it isn't, so a running head may be between two rules.
+- **Which number counts, on a page that has two?** Here each has to be one more than one of those on the page before. The first that isn't has the doubt.
+- **Is a pair a footnote, if its mark could be a label or a bullet?** Here it is: `*` anywhere, and a number below a rule that has a pair above it on its page. So it never goes on. But if it's unfinished, and the next page seems to resume it and nothing else, it has the doubt that nothing was joined to it.
 
 ## Rules that must always hold
 1. No word or label crosses into the other language where the columns are plain to see. A line whose division is a guess has its own doubt saying so, and one about typesetting doesn't count.
@@ -14,10 +14,14 @@
 5. A word that's broken at a stroke, a dash or a no-break hyphen loses nothing, gains no space, and has its own doubt.
 6. No hyphen is ever removed from an address, and none at a line's end stays in one without a doubt.
 7. Two clauses that are labelled alike in both columns never share a pair.
+8. Nothing is joined over a missing page, and no page number, running head or footnote lands inside a pair that goes on.
+9. A pair that a page leaves unfinished goes on, is followed by a clause, or has a doubt, if a later page has text.
+
+All of them hold across pages.
 
 ## Other rules
 - A hyphen stays, with a doubt, if the lists have the word both ways or neither way, or if the word is broken at more than one hyphen, of which one may be a no-break hyphen. So does one that ends a paragraph.
-- A word is an address if, once all its pieces are joined up, it has `@`, or a full stop with a letter on each side. A hyphen that ends a line inside one stays, whatever the lists say, with the doubt about addresses. If it's broken at more than one hyphen, it has the doubt about that instead.
+- A word is an address if, once all its pieces are joined up with their hyphens, it has `@`, or a full stop with a letter on each side. So `N.-` above `B.` isn't one. A hyphen that ends a line inside one stays, whatever the lists say, with the doubt about addresses. If it's broken at more than one hyphen, it has the doubt about that instead.
 - Outside an address, an unlisted hyphen before a digit stays with no doubt, after a word as after a number: `pre-/1990`, `2026-/2027`.
 - A compound is looked up whole, so `self-govern-/ment` needs `self-government` in the list. A list doesn't support one by having both halves. A no-break hyphen joins a compound too.
 - Where a line ends in a letter or a digit and then one `/`, `–`, `—` or no-break hyphen, the next line of its paragraph follows with no space, and with a doubt. A heading that ends so goes on to the centred line below. Such a character is ordinary text if it stands alone, follows other punctuation or ends a paragraph.
@@ -46,6 +50,15 @@
 - A notice with no pair at all, even an empty one, has a doubt.
 - A difference from the old reader is listed, and isn't a doubt.
 - The typesetter keeps indents, the gap's place on each line, blank lines and CR LF. It fills every line, with single spaces. So double spaces, tabs, trailing spaces, a line that stops short, a byte-order mark or a missing last newline are read, but with a doubt.
-- Tab stops are every eight cells. A form feed takes no room. A no-break space, or any other Unicode space, is part of its word if it stands alone between two characters. Anywhere else it's read as one plain space, with a doubt about typesetting.
+- Tab stops are every eight cells. A form feed takes no room, and one that doesn't start a line has a doubt about typesetting. A no-break space, or any other Unicode space, is part of its word if it stands alone between two characters. Anywhere else it's read as one plain space, with a doubt about typesetting.
 - Zero-width spaces and joiners, direction marks and byte-order marks are left out, of a notice and of a word list. In a notice, that gives a doubt about typesetting.
 - The report replaces control characters. `--format columns` doesn't.
+
+## Pages
+- A form feed that starts a line begins a page, and pages with no text are passed over. Line numbers run through the whole notice, and the gap may move between pages. A notice with no such form feed has no page numbers or running heads.
+- A page's first or last line of text is a page number if it's only digits, which may be between two hyphens or dashes, or after `Page` in any case. A bare one that touches a pair on its own page has the doubt that it may belong to a column. If neighbouring pages both have numbers, and the second isn't one more, it has the doubt that a page may be missing.
+- Page numbers aside, a page's first line of text is a running head if another page's has the same words, it has a letter and doesn't end a sentence, and a blank line or a rule is right below it on its page. So is a first or last line that `--running-head` names. Both comparisons ignore spacing, digits and how an accent is encoded, but not case or punctuation.
+- A page's last pair, footnotes aside, is unfinished if either column has text that hasn't ended a sentence. It goes on in the next page's first pair if an unfinished column resumes there with a small letter as its very first character, only page numbers, running heads, rules and footnotes lie between, the later pair doesn't begin a clause, and no page may be missing. Nothing else goes on over a page.
+- The two are then one pair, read and typeset as if their lines touched. It's printed where it begins, and what lay between follows in order. Each doubt is printed below its own block, and the JSON has the doubts in the order of their lines.
+- An unfinished pair that doesn't go on has a doubt on its last line, if a later page has text. If the next page's first pair begins a clause, the rule for a clause's doubt applies instead, as if the lines touched, whatever lies between.
+- Form feeds that start a line, page numbers and running heads typeset back as they stood, whatever their spacing.
