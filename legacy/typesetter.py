@@ -1,7 +1,7 @@
 """The older typesetter: sets a notice as fixed-width text, English beside French.
 
-A notice is a list of blocks. Each has a `lines` method, and `typeset` joins their lines.
-The compositor picks the columns for each pair, so the gap moves from one pair to the next.
+A notice is a list of blocks. Each but FormFeeds has a `lines` method, and `typeset` joins
+their lines. The compositor picks the columns for each pair, so the gap moves from one to the next.
 """
 
 import re
@@ -127,6 +127,19 @@ class Space:
         return [""] * self.count
 
 
+@dataclass
+class FormFeeds:
+    """Each begins a page. They start the next line, or else end the notice."""
+
+    count: int
+
+
+def text_of(block, line_end):
+    if isinstance(block, FormFeeds):
+        return "\f" * block.count
+    return "".join(line + line_end for line in block.lines())
+
+
 def typeset(blocks, line_end="\n"):
     """Sets the blocks one below another. A footnote is a Column on its own."""
-    return "".join(line + line_end for block in blocks for line in block.lines())
+    return "".join(text_of(block, line_end) for block in blocks)

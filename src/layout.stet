@@ -7,10 +7,15 @@ import ./gap
 import ./hyphens
 import ./labels
 import ./page { Line, Word, ends_sentence }
+import ./pagination { Pagination }
 import ./sheet { Sheet }
 import ./word_lists { WordLists }
 
-pub fn read(lines: [Line], lists: WordLists) -> List<Block> {
+pub fn read(
+  lines: [Line],
+  lists: WordLists,
+  pages: Pagination = pagination.unpaged(),
+) -> List<Block> {
   claim every row in result.flat_map(block => block.rows) { row.doubts_tight_cut() }
   claim result.flat_map(block => block.rows).map(row => row.line) == lines
   claim every block in result { block.removes_only_listed_hyphens(lists) }
@@ -19,9 +24,10 @@ pub fn read(lines: [Line], lists: WordLists) -> List<Block> {
     result.flat_map(block => block.rows).map(row => row.placement),
     lines,
     lists,
+    pages,
   )
 
-  placements = place(lines, lists)
+  placements = place(lines, lists, pages)
   blocks.assemble(rows_of(lines, placements), lists)
 }
 
@@ -42,17 +48,22 @@ spec fn follow_cuts(placements: [Placement], cuts: [Cut]) -> Bool {
   }
 }
 
-pub spec fn doubts_every_guess(placements: [Placement], lines: [Line], lists: WordLists) -> Bool {
+pub spec fn doubts_every_guess(
+  placements: [Placement],
+  lines: [Line],
+  lists: WordLists,
+  pages: Pagination,
+) -> Bool {
   measured = Sheet.of(lines) else return placements.is_empty()
-  follow_cuts(placements, cut_lines(lines, measured, lists))
+  follow_cuts(placements, cut_lines(lines, measured, lists, pages))
 }
 
 // Gives every line a cut, though some will turn out to be shared text.
-fn cut_lines(lines: [Line], measured: Sheet, lists: WordLists) -> List<Cut> {
+fn cut_lines(lines: [Line], measured: Sheet, lists: WordLists, pages: Pagination) -> List<Cut> {
   claim cut.are_honest(result, lines)
 
   var cuts = List<Cut>()
-  runs = page.split(lines, are_apart)
+  runs = runs_of(lines, pages)
   for index, run in runs {
     invariant cut.are_honest(cuts, runs[..index].flat_map(done => done))
 
@@ -62,13 +73,22 @@ fn cut_lines(lines: [Line], measured: Sheet, lists: WordLists) -> List<Cut> {
   cuts
 }
 
-fn place(lines: [Line], lists: WordLists) -> List<Placement> {
-  claim doubts_every_guess(result, lines, lists)
+fn place(
+  lines: [Line],
+  lists: WordLists,
+  pages: Pagination = pagination.unpaged(),
+) -> List<Placement> {
+  claim doubts_every_guess(result, lines, lists, pages)
 
   measured = Sheet.of(lines) else return []
-  cuts = cut_lines(lines, measured, lists)
+  cuts = cut_lines(lines, measured, lists, pages)
   var placements = List<Placement>(), is_below_rule = false
-  for run in page.split(lines, are_apart) {
+  for run in runs_of(lines, pages) {
+    if lines.get(placements.size - 1) is some(above)
+        and pages.page_of(above) != pages.page_of(run[0]) {
+      is_below_rule = false
+    }
+
     if footnotes.is_rule(run[0]) {
       placements.push(Placement { kind: :rule, begins_block: true, english_count: 0 })
       is_below_rule = true
@@ -83,9 +103,14 @@ fn place(lines: [Line], lists: WordLists) -> List<Placement> {
   placements
 }
 
-// Whether a blank line is between the two, or one is a rule.
-fn are_apart(above: Line, below: Line) -> Bool {
-  below.number > above.number + 1 or footnotes.is_rule(above) or footnotes.is_rule(below)
+// A run ends at a blank line or with its page, and a rule is one by itself.
+fn runs_of(lines: [Line], pages: Pagination) -> List<[Line]> {
+  page.split(
+    lines,
+    (above, below) => not pages.touch(above, below)
+      or footnotes.is_rule(above)
+      or footnotes.is_rule(below),
+  )
 }
 
 fn place_run(

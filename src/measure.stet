@@ -10,16 +10,36 @@ import ./press { Column, Heading, Pair, Piece, Rule }
 
 const soft_hyphen = "\u{ad}"
 
-// `line_count` is that of the whole notice, which may end with blank lines.
-pub fn pieces(recovered: [Block], line_count: Int) -> List<Piece> {
+pub fn pieces(recovered: [Block], source: Str) -> List<Piece> {
+  source_lines = source.lines()
   var found = List<Piece>(), last_line = 0
   for block in recovered {
-    found.push(:space(block.first_line() - last_line - 1))
+    found += spacing(source_lines, last_line, block.first_line())
     found.push(piece(block))
     last_line = block.last_line()
   }
 
-  found.push(:space(line_count - last_line))
+  // Form feeds at the very end of a notice have no line ending after them.
+  ends_in_form_feeds =
+    source.ends_with("\x0c") and without_form_feeds(source_lines[source_lines.size - 1]).is_empty()
+  found
+    + spacing(source_lines, last_line, source_lines.size + if ends_in_form_feeds { 0 } else { 1 })
+}
+
+pub fn without_form_feeds(text: Str) -> Str { text.trim_start_chars("\x0c") }
+
+// Gives the blank lines between two lines, and the form feeds that start those or the lower line.
+fn spacing(source_lines: [Str], above: Int, below: Int) -> List<Piece> {
+  var found = List<Piece>(), top = above + 1
+  for number in above + 1..=min(below, source_lines.size) {
+    count = source_lines[number - 1].bytes.skip(0, "\x0c")
+    if count > 0 {
+      found += [:space(number - top), :form_feeds(count)]
+      top = number
+    }
+  }
+
+  found.push(:space(below - top))
   found
 }
 

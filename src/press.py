@@ -20,6 +20,8 @@ def block_of(piece):
             return typesetter.Rule(rule.stroke, rule.start, rule.length)
         case Piece.space(count):
             return typesetter.Space(count)
+        case Piece.form_feeds(count):
+            return typesetter.FormFeeds(count)
     raise ValueError(f"unknown piece: {piece!r}")
 
 

@@ -7,7 +7,13 @@ pub data Pair { english: Column, french: Column }
 pub data Heading { text: Text, page_width: Int }
 pub data Rule { stroke: Text, start: Int, length: Int }
 
-pub type Piece = pair(Pair) | heading(Heading) | column(Column) | rule(Rule) | space(Int)
+pub type Piece =
+  | pair(Pair)
+  | heading(Heading)
+  | column(Column)
+  | rule(Rule)
+  | space(Int)
+  | form_feeds(Int)
 
 pub port Press {
   typeset(pieces: [Piece], line_end: Str) readonly -> Text fails glue.LibraryError

@@ -6,6 +6,7 @@ import ./doubts { Doubt, are_among }
 import ./layout
 import ./measure
 import ./page
+import ./pagination { Pagination }
 import ./press { Press }
 import ./word_lists { WordLists }
 
@@ -46,6 +47,7 @@ pub fn recover(source: Str, lists: WordLists) -> Recovery {
       result.blocks.flat_map(block => block.rows).map(row => row.placement),
       page.lines(source),
       lists,
+      Pagination.of(source.lines()),
     )
   }
 
@@ -56,12 +58,12 @@ pub fn recover(source: Str, lists: WordLists) -> Recovery {
   // What's compared is the typesetter's own answer, for the very blocks that are reported.
   claim if succeeds {
     any Press.typeset(pieces, _) returned answer {
-      answer == result.typeset and pieces == measure.pieces(result.blocks, source.lines().size)
+      answer == result.typeset and pieces == measure.pieces(result.blocks, source)
     }
   }
 
-  recovered = layout.read(page.lines(source), lists)
-  typeset = Press.typeset(measure.pieces(recovered, source.lines().size), line_end(source))
+  recovered = layout.read(page.lines(source), lists, Pagination.of(source.lines()))
+  typeset = Press.typeset(measure.pieces(recovered, source), line_end(source))
   var found = List<Doubt>()
   if not recovered.any(block => block.kind() == :pair) {
     found.push(Doubt { line: 1, reason: :no_pairs })
@@ -111,7 +113,7 @@ fn locate_differences(source: Str, typeset: Str, recovered: [Block]) -> List<Dou
   source_lines = source.lines()
   var found = List<Doubt>()
   for block in recovered {
-    original = source_lines[block.first_line() - 1..block.last_line()]
+    original = block.rows.map(row => measure.without_form_feeds(source_lines[row.line.number - 1]))
     again = Press.typeset([measure.piece(block)], "\n")
     if first_difference(original, again.lines()) is some(index) {
       line = min(block.first_line() + index, block.last_line())

@@ -112,6 +112,7 @@ table Fragment    | text: Str {
   tab             | "\t"
   line_end        | "\n"
   carriage_return | "\r"
+  form_feed       | "\x0c"
   mark            | "*"
   rule            | "---"
   soft_hyphen     | "\u{ad}"
