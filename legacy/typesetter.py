@@ -118,6 +118,16 @@ class Rule:
 
 
 @dataclass
+class Lines:
+    """Lines that are set as they stand, such as a page number."""
+
+    texts: list
+
+    def lines(self):
+        return self.texts
+
+
+@dataclass
 class Space:
     """Blank lines."""
 

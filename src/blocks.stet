@@ -12,6 +12,7 @@ pub table Kind | title: Str {
   footnote     | "Footnote"
   rule         | "Rule"
   unclear      | "Unclear text"
+  page_number  | "Page number"
 }
 
 // Where a line goes. In a pair, the first `english_count` of its words are English. `doubt` is
@@ -114,6 +115,7 @@ fn Block.new(rows: [Row], lists: WordLists) -> Block {
 }
 
 pub fn Block.kind(self) -> Kind { @rows[0].placement.kind }
+pub fn Block.last_row(self) -> read Row { @rows[@rows.size - 1] }
 pub fn Block.first_line(self) -> Int { @rows[0].line.number }
 pub fn Block.last_line(self) -> Int { @rows[@rows.size - 1].line.number }
 

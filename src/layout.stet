@@ -54,8 +54,13 @@ pub spec fn doubts_every_guess(
   lists: WordLists,
   pages: Pagination,
 ) -> Bool {
-  measured = Sheet.of(lines) else return placements.is_empty()
+  measured = measure_text(lines, pages) else return placements.is_empty()
   follow_cuts(placements, cut_lines(lines, measured, lists, pages))
+}
+
+// A page number may stand anywhere, so it says nothing of the columns or the margins.
+fn measure_text(lines: [Line], pages: Pagination) -> Sheet? {
+  Sheet.of(lines.filter(line => pages.kind_of(line) is none)) else Sheet.of(lines)
 }
 
 // Gives every line a cut, though some will turn out to be shared text.
@@ -80,7 +85,7 @@ fn place(
 ) -> List<Placement> {
   claim doubts_every_guess(result, lines, lists, pages)
 
-  measured = Sheet.of(lines) else return []
+  measured = measure_text(lines, pages) else return []
   cuts = cut_lines(lines, measured, lists, pages)
   var placements = List<Placement>(), is_below_rule = false
   for run in runs_of(lines, pages) {
@@ -89,7 +94,9 @@ fn place(
       is_below_rule = false
     }
 
-    if footnotes.is_rule(run[0]) {
+    if pages.kind_of(run[0]) is some(kind) {
+      placements.push(Placement { kind, begins_block: true, english_count: 0 })
+    } else if footnotes.is_rule(run[0]) {
       placements.push(Placement { kind: :rule, begins_block: true, english_count: 0 })
       is_below_rule = true
     } else {
@@ -103,14 +110,18 @@ fn place(
   placements
 }
 
-// A run ends at a blank line or with its page, and a rule is one by itself.
+// A run ends at a blank line or with its page.
 fn runs_of(lines: [Line], pages: Pagination) -> List<[Line]> {
   page.split(
     lines,
     (above, below) => not pages.touch(above, below)
-      or footnotes.is_rule(above)
-      or footnotes.is_rule(below),
+      or stands_alone(above, pages)
+      or stands_alone(below, pages),
   )
+}
+
+fn stands_alone(line: Line, pages: Pagination) -> Bool {
+  footnotes.is_rule(line) or pages.kind_of(line) is not none
 }
 
 fn place_run(

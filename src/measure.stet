@@ -15,7 +15,7 @@ pub fn pieces(recovered: [Block], source: Str) -> List<Piece> {
   var found = List<Piece>(), last_line = 0
   for block in recovered {
     found += spacing(source_lines, last_line, block.first_line())
-    found.push(piece(block))
+    found.push(piece(block, source_lines))
     last_line = block.last_line()
   }
 
@@ -43,11 +43,13 @@ fn spacing(source_lines: [Str], above: Int, below: Int) -> List<Piece> {
   found
 }
 
-pub fn piece(block: Block) -> Piece {
+pub fn piece(block: Block, source_lines: [Str]) -> Piece {
   match block.body {
     :pair(english, french) => :pair(Pair { english: column(english), french: column(french) })
     :shared(shared) if block.kind() == :heading => :heading(heading(shared))
     :shared(shared) if block.kind() == :rule => rule(shared.lines[0])
+    :shared(_) if block.kind() == :page_number =>
+      :line(without_form_feeds(source_lines[block.first_line() - 1]))
     :shared(shared) => :column(column(shared))
   }
 }

@@ -1,20 +1,42 @@
-// Divides a notice into pages, at the form feeds that start its lines.
+// Divides a notice into pages, at the form feeds that start its lines, and finds what's printed at
+// the top and the foot of each.
+import unicode
 import ./blanks
+import ./blocks { Block, Kind }
+import ./doubts { Doubt }
+import ./footnotes
 import ./page { Line }
 
-// `starts` has the numbers of the lines that begin a page, in order.
-pub type Pagination { starts: List<Int> }
+pub type Pagination {
+  starts: List<Int>,              // the lines that begin a page, in order
+  kinds: Map<Int, Kind> = Map(),  // the lines that belong to the page, and not to the notice's text
+  skips: Map<Int, Int> = Map(),   // the pages whose numbers don't follow on, and that number's line
+}
 
 // That of a notice with no form feed.
 pub fn unpaged() -> Pagination { Pagination { starts: [] } }
 
-pub fn Pagination.of(source_lines: [Str]) -> Pagination {
-  var starts = List<Int>()
+pub fn Pagination.of(source_lines: [Str], lines: [Line]) -> Pagination {
+  var pages = unpaged()
   for index, text in source_lines {
-    if begins_page(text) { starts.push(index + 1) }
+    if begins_page(text) { pages.starts.push(index + 1) }
   }
 
-  Pagination { starts }
+  if pages.starts.is_empty() { return pages }
+
+  var numbers_above = List<PageNumber>()
+  for on_page in lines.chunks_by(line => pages.page_of(line)) {
+    written = on_page.filter(line => not footnotes.is_rule(line))
+    numbers = ends_of(written).filter_map(page_number)
+    for number in numbers { pages.kinds[number.line] = :page_number }
+    if first_skip(numbers_above, numbers) is some(line) {
+      pages.skips[pages.page_of(on_page[0])] = line
+    }
+
+    numbers_above = numbers
+  }
+
+  pages
 }
 
 fn begins_page(text: Str) -> Bool {
@@ -29,4 +51,67 @@ pub fn Pagination.page_of(self, line: Line) -> Int {
 // Whether one line is right above the other, on the same page.
 pub fn Pagination.touch(self, above: Line, below: Line) -> Bool {
   below.number == above.number + 1 and @page_of(above) == @page_of(below)
+}
+
+// Returns none for a line of the notice's own text.
+pub fn Pagination.kind_of(self, line: Line) -> Kind? { @kinds.get(line.number) }
+
+fn ends_of(lines: [Line]) -> List<Line> {
+  if lines.size <= 2 { lines } else { [lines[0], lines[lines.size - 1]] }
+}
+
+// `value` is none if it's too large to count with, and then it never follows on.
+type PageNumber { line: Int, value: Int? }
+
+fn page_number(line: Line) -> PageNumber? {
+  text = line.text().lower_ascii()
+  digits = unicode.trim(text.strip_prefix("page") else between_dashes(text) else text)
+  if is_number(digits) {
+    PageNumber { line: line.number, value: digits.parse_digits(10) }
+  } else {
+    none
+  }
+}
+
+fn between_dashes(text: Str) -> Str? {
+  for dash in ["-", "–", "—"] {
+    if text.strip_prefix(dash) is some(rest) { return rest.strip_suffix(dash) }
+  }
+
+  none
+}
+
+fn is_number(text: Str) -> Bool {
+  not text.is_empty() and text.bytes.all(byte => byte.is_digit())
+}
+
+// Returns the line of the first number that isn't one more than a number of the page above.
+fn first_skip(above: [PageNumber], numbers: [PageNumber]) -> Int? {
+  if above.is_empty() { return none }
+  numbers.first_where(number => not above.any(earlier => number.follows(earlier)))?.line
+}
+
+fn PageNumber.follows(self, earlier: PageNumber) -> Bool {
+  @value is some(value) and earlier.value == value - 1
+}
+
+// Returns the doubts about the page numbers. The blocks are in the order of their lines.
+pub fn Pagination.doubts(self, parts: [Block]) -> List<Doubt> {
+  var found = List<Doubt>()
+  for index, part in parts {
+    line = part.rows[0].line
+    if part.kind() != :page_number or not is_number(line.text()) { continue }
+    is_below_pair = parts.get(index - 1) is some(above)
+      and above.kind() == :pair
+      and @touch(above.last_row().line, line)
+    is_above_pair = parts.get(index + 1) is some(below)
+      and below.kind() == :pair
+      and @touch(line, below.rows[0].line)
+    if is_below_pair or is_above_pair {
+      found.push(Doubt { line: line.number, reason: :maybe_in_column })
+    }
+  }
+
+  for _, line in @skips { found.push(Doubt { line, reason: :maybe_missing_page }) }
+  found
 }

@@ -38,3 +38,50 @@ test "a rule on one page doesn't make a footnote of a number on the next" {
   expect outline("{closed}---\n1 Act\n") == ["pair 1", "rule 2", "footnote 3"]
   expect outline("{closed}---\n^1 Act\n") == ["pair 1", "rule 2", "pair 3", "? 3 unpaired"]
 }
+
+test "a page's first or last line is a page number if it's only a number" {
+  number = " ".repeat(each(0, 20, 70))
+    + each("12", "- 12 -", "—12—", "Page 12", "PAGE\u{a0}12", "Page  012")
+  expect outline("{number}\n\n{closed}^") == ["page_number 1", "pair 3"]
+  expect outline("^{closed}\n{number}\n---\n") == ["pair 1", "page_number 3", "rule 4"]
+  expect outline("^{closed}\n{number}\n\n{closed}").all(each => not each.contains("page_number"))
+  expect outline("{closed}\n{number}\n").all(each => not each.contains("page_number"))
+}
+
+test "a line with more than a number isn't a page number" {
+  text = each("12.", "- 12", "-", "--", "Page", "Page 1 of 2", "1 2", "(12)", "Part 12")
+  expect outline("{closed}\n{text}\n^").all(each => not each.contains("page_number"))
+}
+
+test "a bare page number is in doubt just if it touches a pair on its own page" {
+  expect outline("{closed}7\n^") == ["pair 1", "page_number 2", "? 2 maybe_in_column"]
+  expect outline("^7\n{closed}") == ["page_number 1", "pair 2", "? 1 maybe_in_column"]
+  expect outline("{closed}- 7 -\n^") == ["pair 1", "page_number 2"]
+  expect outline("{closed}\n7\n^{closed}") == ["pair 1", "page_number 3", "pair 4"]
+  expect outline("{closed}^7\n\n{closed}") == ["pair 1", "page_number 2", "pair 4"]
+  expect outline("{closed}---\n7\n^") == ["pair 1", "rule 2", "page_number 3"]
+}
+
+// Each page has its numbers above and below a pair. Gives the numbers that are in doubt.
+fn skipped_to(numbered: [Str]) -> List<Text> {
+  notice = numbered.map(each => each.replace("/", "\n\n{closed}\n") + "\n").join("^")
+  recovered(notice).doubts.map(doubt => {
+    expect doubt.reason == :maybe_missing_page
+    "{notice.lines()[doubt.line - 1].trim_prefix("^")}"
+  })
+}
+
+test "a page may be missing if neighbouring pages' numbers don't follow on" {
+  expect skipped_to(["9/", "/10", "- 11 -/"]) == []
+  expect skipped_to(["4/", "6/", "7/", "7/", "/1"]) == ["6", "7", "1"]
+  expect skipped_to(["4/", "/", "9/"]) == []
+  expect skipped_to(["4/", "", "5/", "", "7/"]) == ["7"]
+  expect skipped_to(["4/4", "5/5", "7/7"]) == ["7"]
+  expect skipped_to(["1/101", "2/102", "3/104"]) == ["104"]
+  expect skipped_to(["9223372036854775807/", "9223372036854775808/"]) == ["9223372036854775808"]
+}
+
+test "a page number that's far to the right doesn't move the middle of the page" {
+  notice = "{" ".repeat(16)}NOTICE / AVIS\n\n{closed}\n{" ".repeat(90)}1\n^"
+  expect outline(notice) == ["heading 1", "pair 3", "page_number 5"]
+}

@@ -18,6 +18,8 @@ def block_of(piece):
             return column_of(column)
         case Piece.rule(rule):
             return typesetter.Rule(rule.stroke, rule.start, rule.length)
+        case Piece.line(text):
+            return typesetter.Lines([text])
         case Piece.space(count):
             return typesetter.Space(count)
         case Piece.form_feeds(count):

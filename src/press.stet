@@ -12,6 +12,7 @@ pub type Piece =
   | heading(Heading)
   | column(Column)
   | rule(Rule)
+  | line(Text)
   | space(Int)
   | form_feeds(Int)
 

@@ -47,7 +47,7 @@ pub fn recover(source: Str, lists: WordLists) -> Recovery {
       result.blocks.flat_map(block => block.rows).map(row => row.placement),
       page.lines(source),
       lists,
-      Pagination.of(source.lines()),
+      Pagination.of(source.lines(), page.lines(source)),
     )
   }
 
@@ -62,9 +62,11 @@ pub fn recover(source: Str, lists: WordLists) -> Recovery {
     }
   }
 
-  recovered = layout.read(page.lines(source), lists, Pagination.of(source.lines()))
+  lines = page.lines(source)
+  pages = Pagination.of(source.lines(), lines)
+  recovered = layout.read(lines, lists, pages)
   typeset = Press.typeset(measure.pieces(recovered, source), line_end(source))
-  var found = List<Doubt>()
+  var found = pages.doubts(recovered)
   if not recovered.any(block => block.kind() == :pair) {
     found.push(Doubt { line: 1, reason: :no_pairs })
   }
@@ -114,7 +116,7 @@ fn locate_differences(source: Str, typeset: Str, recovered: [Block]) -> List<Dou
   var found = List<Doubt>()
   for block in recovered {
     original = block.rows.map(row => measure.without_form_feeds(source_lines[row.line.number - 1]))
-    again = Press.typeset([measure.piece(block)], "\n")
+    again = Press.typeset([measure.piece(block, source_lines)], "\n")
     if first_difference(original, again.lines()) is some(index) {
       line = min(block.first_line() + index, block.last_line())
       found.push(Doubt { line, reason: :set_differently })

@@ -113,6 +113,7 @@ table Fragment    | text: Str {
   line_end        | "\n"
   carriage_return | "\r"
   form_feed       | "\x0c"
+  number          | "12"
   mark            | "*"
   rule            | "---"
   soft_hyphen     | "\u{ad}"
