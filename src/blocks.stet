@@ -13,6 +13,7 @@ pub table Kind | title: Str {
   rule         | "Rule"
   unclear      | "Unclear text"
   page_number  | "Page number"
+  running_head | "Running head"
 }
 
 // Where a line goes. In a pair, the first `english_count` of its words are English. `doubt` is

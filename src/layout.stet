@@ -58,7 +58,7 @@ pub spec fn doubts_every_guess(
   follow_cuts(placements, cut_lines(lines, measured, lists, pages))
 }
 
-// A page number may stand anywhere, so it says nothing of the columns or the margins.
+// Page numbers and running heads may stand anywhere, so they say nothing of the columns.
 fn measure_text(lines: [Line], pages: Pagination) -> Sheet? {
   Sheet.of(lines.filter(line => pages.kind_of(line) is none)) else Sheet.of(lines)
 }

@@ -1,4 +1,4 @@
-// columns NOTICE --english LIST --french LIST [--format text|json|columns]
+// columns NOTICE --english LIST --french LIST [--format text|json|columns] [--running-head TEXT]...
 import cli
 import glue
 import io
@@ -6,17 +6,21 @@ import system
 import ./comparison { Difference }
 import ./export
 import ./old_reader { OldReader }
+import ./pagination
 import ./recovery { Recovery }
 import ./report
 import ./word_lists { WordLists }
 
 // Recovers the paired paragraphs of a notice that has English beside French.
 data Options {
-  notice: cli.FileOrDash,  // the notice, or - for standard input
-  english: cli.File,       // English words, one on each line
-  french: cli.File,        // French words, one on each line
-  format: Format = :text,  // a report, the same as JSON, or the notice typeset again
+  notice: cli.FileOrDash,            // the notice, or - for standard input
+  english: cli.File,                 // English words, one on each line
+  french: cli.File,                  // French words, one on each line
+  format: Format = :text,            // a report, the same as JSON, or the notice typeset again
+  running_heads: List<RunningHead>,  // the words of a page's first or last line, to be set aside
 }
+
+type RunningHead = Text where pagination.has_letter(it), "has to have a letter in it"
 
 type Format = text | json | columns
 
@@ -24,7 +28,8 @@ Options is cli.Cli {
   notice as "NOTICE",
   english as "-e --english LIST",
   french as "-f --french LIST",
-  format as "--format"
+  format as "--format",
+  running_heads as "--running-head TEXT"
 }
 
 type Failure { exit_code: u8, message: Text }
@@ -53,23 +58,24 @@ fn compare_with_old(notice: Recovery) -> List<Difference> {
 
 fn run(options: Options) -> u8 {
   claim if succeeds and result == 0 {
-    any recovery.recover(source, _) returned notice { notice.typeset == source }
+    any recovery.recover(source, _, _) returned notice { notice.typeset == source }
   }
 
   // Any doubt makes the exit code 1, and nothing else does.
   claim succeeds or fails Failure { exit_code: 2 | 3, .. }
   claim recovery.recover.calls.size <= 1
   claim if succeeds {
-    any recovery.recover(_, _) returned notice {
+    any recovery.recover(_, _, _) returned notice {
       result == if notice.doubts.is_empty() { 0 } else { 1 }
     }
   }
 
   // The notice and each list come from the file that was named for it.
-  claim before recovery.recover(given, words) {
-    (any read_text(path, _) returned text {
-      identical(path, options.notice.path()) and text == given
-    })
+  claim before recovery.recover(given, words, heads) {
+    heads == options.running_heads
+      and (any read_text(path, _) returned text {
+        identical(path, options.notice.path()) and text == given
+      })
       and any read_text(left, _) returned english {
         any read_text(right, _) returned french {
           identical(left, some(options.english.path()))
@@ -81,7 +87,7 @@ fn run(options: Options) -> u8 {
 
   // What's printed is that reading in the chosen format, and nothing else.
   claim if succeeds {
-    any recovery.recover(_, _) returned notice {
+    any recovery.recover(_, _, _) returned notice {
       match options.format {
         :text => any report.text(shown, _) returned text {
           shown == notice and io.printed() == text.bytes
@@ -99,7 +105,7 @@ fn run(options: Options) -> u8 {
     read_text(options.french.path(), "the French word list"),
   )
   source = read_text(options.notice.path(), "the notice")
-  notice = recovery.recover(source, lists) catch e { fail python_failure(e) }
+  notice = recovery.recover(source, lists, options.running_heads) catch e { fail python_failure(e) }
   output = match options.format {
     :text => report.text(notice, compare_with_old(notice))
     :json => export.json_text(notice, compare_with_old(notice))

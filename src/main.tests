@@ -567,3 +567,22 @@ test "an address, a stroke and a new clause each have their own reason in JSON" 
     expect output.contains(`{"line":3,"reason":"maybe_same_clause",`)
   })
 }
+
+test "running heads may be named, and each name has to have a letter" with scenarios {
+  notice = "Gazette\nYes.     Oui.\nForm 7\n- 1 -\n\x0c- 3 -\n"
+  with_tool(() => {
+    output = run_command(
+      "- -e en -f fr --running-head Gazette --running-head Form --format json",
+      input: notice,
+    ).stdout
+    expect output.contains(`{"kind":"running_head","first_line":1,"last_line":1,"text":"Gazette"}`)
+    expect output.contains(`{"kind":"running_head","first_line":3,"last_line":3,"text":"Form 7"}`)
+    expect output.contains(`{"kind":"page_number","first_line":4,"last_line":4,"text":"- 1 -"}`)
+    expect output.contains(`"doubts":[{"line":5,"reason":"maybe_missing_page",`)
+    for wrong in ["12", "*", "''"] {
+      refused = run_command("- -e en -f fr --running-head {wrong}", input: notice)
+      expect refused.exit_code == 2 and refused.stdout == ""
+      expect refused.stderr.contains("has to have a letter in it")
+    }
+  })
+}

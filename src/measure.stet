@@ -48,7 +48,7 @@ pub fn piece(block: Block, source_lines: [Str]) -> Piece {
     :pair(english, french) => :pair(Pair { english: column(english), french: column(french) })
     :shared(shared) if block.kind() == :heading => :heading(heading(shared))
     :shared(shared) if block.kind() == :rule => rule(shared.lines[0])
-    :shared(_) if block.kind() == :page_number =>
+    :shared(_) if block.kind() is :page_number | :running_head =>
       :line(without_form_feeds(source_lines[block.first_line() - 1]))
     :shared(shared) => :column(column(shared))
   }

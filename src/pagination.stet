@@ -16,7 +16,8 @@ pub type Pagination {
 // That of a notice with no form feed.
 pub fn unpaged() -> Pagination { Pagination { starts: [] } }
 
-pub fn Pagination.of(source_lines: [Str], lines: [Line]) -> Pagination {
+// `named_heads` are running heads that the editor knows of.
+pub fn Pagination.of(source_lines: [Str], lines: [Line], named_heads: [Text]) -> Pagination {
   var pages = unpaged()
   for index, text in source_lines {
     if begins_page(text) { pages.starts.push(index + 1) }
@@ -24,9 +25,10 @@ pub fn Pagination.of(source_lines: [Str], lines: [Line]) -> Pagination {
 
   if pages.starts.is_empty() { return pages }
 
-  var numbers_above = List<PageNumber>()
+  named = Set.of(named_heads.map(text => wording(text)))
+  var numbers_above = List<PageNumber>(), tops = List<Line>()
   for on_page in lines.chunks_by(line => pages.page_of(line)) {
-    written = on_page.filter(line => not footnotes.is_rule(line))
+    var written = on_page.filter(line => not footnotes.is_rule(line))
     numbers = ends_of(written).filter_map(page_number)
     for number in numbers { pages.kinds[number.line] = :page_number }
     if first_skip(numbers_above, numbers) is some(line) {
@@ -34,8 +36,14 @@ pub fn Pagination.of(source_lines: [Str], lines: [Line]) -> Pagination {
     }
 
     numbers_above = numbers
+    written.retain(line => pages.kind_of(line) is none)
+    tops.extend(written.first_items(1))
+    for line in ends_of(written) {
+      if named.has(wording(line.text())) { pages.kinds[line.number] = :running_head }
+    }
   }
 
+  for line in repeated_heads(tops, source_lines) { pages.kinds[line.number] = :running_head }
   pages
 }
 
@@ -93,6 +101,35 @@ fn first_skip(above: [PageNumber], numbers: [PageNumber]) -> Int? {
 
 fn PageNumber.follows(self, earlier: PageNumber) -> Bool {
   @value is some(value) and earlier.value == value - 1
+}
+
+pub fn has_letter(text: Str) -> Bool { text.char_list().any(unicode.is_letter) }
+
+// What a running head has in common from page to page.
+fn wording(text: Str) -> Text {
+  chars = blanks.as_seen(text).char_list()
+  unicode.nfc(
+    Text.from_chars(chars.filter(char => not (char.is_space() or unicode.is_digit(char))))
+  )
+}
+
+// Picks the running heads from the first line of each page.
+fn repeated_heads(tops: [Line], source_lines: [Str]) -> List<Line> {
+  var counts = Map<Text, Int>()
+  for line in tops { counts.increment(wording(line.text())) }
+  tops.filter(line => {
+    text = line.text()
+    counts.get(wording(text)) != 1
+      and has_letter(text)
+      and not page.ends_sentence(text)
+      and is_set_off(line, source_lines)
+  })
+}
+
+// Whether a blank line or a rule is right below the line, on its page.
+fn is_set_off(line: Line, source_lines: [Str]) -> Bool {
+  below = source_lines.get(line.number) else return false
+  not begins_page(below) and page.lines(below).all(footnotes.is_rule)
 }
 
 // Returns the doubts about the page numbers. The blocks are in the order of their lines.

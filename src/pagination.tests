@@ -2,8 +2,8 @@ import ./recovery
 import ./samples
 
 // `^` stands for a form feed.
-fn recovered(notice: Str) -> recovery.Recovery {
-  recovery.recover(notice.replace("^", "\x0c"), samples.lists())
+fn recovered(notice: Str, named_heads: [Text] = []) -> recovery.Recovery {
+  recovery.recover(notice.replace("^", "\x0c"), samples.lists(), named_heads)
 }
 
 // Gives the kind and the first line of each block, and then each doubt.
@@ -84,4 +84,39 @@ test "a page may be missing if neighbouring pages' numbers don't follow on" {
 test "a page number that's far to the right doesn't move the middle of the page" {
   notice = "{" ".repeat(16)}NOTICE / AVIS\n\n{closed}\n{" ".repeat(90)}1\n^"
   expect outline(notice) == ["heading 1", "pair 3", "page_number 5"]
+}
+
+fn head_lines(notice: Str, named_heads: [Text] = []) -> List<Int> {
+  heads = recovered(notice, named_heads).blocks.filter(block => block.kind() == :running_head)
+  heads.map(block => block.first_line())
+}
+
+const gazette = "The Gazette               La Gazette\n"
+
+test "a first line that's repeated is a running head, whatever its spacing and digits" {
+  other = each("  The  Gazette 12\tLa Gazette 12 \n", "TheGazette\u{a0}La Gazette\n")
+  below = each("\n", "-----\n", "---     ===\n")
+  found = recovered("{gazette}{below}{closed}^{other}{below}{closed}")
+  expect found.blocks.filter(block => block.kind() == :running_head).size == 2
+  expect found.doubts == []
+}
+
+test "a running head may be below a page number or a rule" {
+  expect head_lines("- 1 -\n{gazette}\n{closed}^---\n{gazette}---\n{closed}") == [2, 6]
+}
+
+test "a running head has to be repeated, be set off, have a letter and end no sentence" {
+  expect head_lines("{gazette}\n{closed}^THE GAZETTE    LA GAZETTE\n\n{closed}") == []
+  expect head_lines("{gazette}\n{closed}^{closed}\n{gazette}\n") == []
+  expect head_lines("{gazette}{closed}^{gazette}\n{closed}") == [3]
+  expect head_lines("{gazette}^\n{gazette}") == []
+  expect head_lines("30     30\n\n{closed}^40     40\n\n{closed}") == []
+  expect head_lines("{closed}\n{closed}^{closed}\n{closed}") == []
+}
+
+test "a running head that's named may be a page's first or last line, and no other" {
+  named: List<Text> = ["The Gazette 1 La Gazette", "Arre\u{302}te\u{301}."]
+  expect head_lines("{gazette}{closed}{gazette}{closed}Arrêté 12.\n- 1 -\n^", named) == [1, 5]
+  expect head_lines("^The Gazette\n\n{closed}", named) == []
+  expect head_lines("{gazette}\n{closed}", named) == []
 }

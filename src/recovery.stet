@@ -30,7 +30,7 @@ pub type Recovery {
 
 pub fn Recovery.is_accepted(self) -> Bool { @doubts.is_empty() }
 
-pub fn recover(source: Str, lists: WordLists) -> Recovery {
+pub fn recover(source: Str, lists: WordLists, named_heads: [Text] = []) -> Recovery {
   claim if succeeds {
     result.source == source
       and result.blocks.flat_map(block => block.rows).map(row => row.line) == page.lines(source)
@@ -47,7 +47,7 @@ pub fn recover(source: Str, lists: WordLists) -> Recovery {
       result.blocks.flat_map(block => block.rows).map(row => row.placement),
       page.lines(source),
       lists,
-      Pagination.of(source.lines(), page.lines(source)),
+      Pagination.of(source.lines(), page.lines(source), named_heads),
     )
   }
 
@@ -63,7 +63,7 @@ pub fn recover(source: Str, lists: WordLists) -> Recovery {
   }
 
   lines = page.lines(source)
-  pages = Pagination.of(source.lines(), lines)
+  pages = Pagination.of(source.lines(), lines, named_heads)
   recovered = layout.read(lines, lists, pages)
   typeset = Press.typeset(measure.pieces(recovered, source), line_end(source))
   var found = pages.doubts(recovered)
