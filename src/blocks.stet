@@ -116,6 +116,7 @@ fn Block.new(rows: [Row], lists: WordLists) -> Block {
 }
 
 pub fn Block.kind(self) -> Kind { @rows[0].placement.kind }
+pub fn Block.first_row(self) -> read Row { @rows[0] }
 pub fn Block.last_row(self) -> read Row { @rows[@rows.size - 1] }
 pub fn Block.first_line(self) -> Int { @rows[0].line.number }
 pub fn Block.last_line(self) -> Int { @rows[@rows.size - 1].line.number }

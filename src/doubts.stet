@@ -15,6 +15,7 @@ pub table Reason     | explanation: Str {
   no_gap             | "no gap was found, so this may be shared text or both columns run together"
   maybe_in_column    | "this was read as shared text, but it may belong to a column"
   maybe_missing_page | "the page numbers don't follow on, so a page may be missing"
+  unfinished_page    | "the page ends in mid-sentence, and nothing was joined to it"
   no_pairs           | "the notice has no paired paragraphs"
   set_differently    | "the typesetter doesn't set this line as the notice has it"
   other_bytes        | "the typesetter's bytes differ from the notice's, in a line ending or other blank space"

@@ -321,7 +321,7 @@ fn mark_unclear(edit placements: [Placement]) {
 
 // A clause always begins a pair, but below two unfinished sentences its label may be a
 // cross-reference.
-fn may_go_on(above: Row, row: Row) -> Bool {
+pub fn may_go_on(above: Row, row: Row) -> Bool {
   row.begins_clause()
     and above.placement.kind == :pair
     and not (has_ended(above.english()) or has_ended(above.french()))

@@ -136,14 +136,14 @@ fn is_set_off(line: Line, source_lines: [Str]) -> Bool {
 pub fn Pagination.doubts(self, parts: [Block]) -> List<Doubt> {
   var found = List<Doubt>()
   for index, part in parts {
-    line = part.rows[0].line
+    line = part.first_row().line
     if part.kind() != :page_number or not is_number(line.text()) { continue }
     is_below_pair = parts.get(index - 1) is some(above)
       and above.kind() == :pair
       and @touch(above.last_row().line, line)
     is_above_pair = parts.get(index + 1) is some(below)
       and below.kind() == :pair
-      and @touch(line, below.rows[0].line)
+      and @touch(line, below.first_row().line)
     if is_below_pair or is_above_pair {
       found.push(Doubt { line: line.number, reason: :maybe_in_column })
     }

@@ -2,6 +2,7 @@
 // compared here, and the claims say that no Recovery can skip that.
 import ./blanks
 import ./blocks { Block }
+import ./continuation
 import ./doubts { Doubt, are_among }
 import ./layout
 import ./measure
@@ -66,7 +67,7 @@ pub fn recover(source: Str, lists: WordLists, named_heads: [Text] = []) -> Recov
   pages = Pagination.of(source.lines(), lines, named_heads)
   recovered = layout.read(lines, lists, pages)
   typeset = Press.typeset(measure.pieces(recovered, source), line_end(source))
-  var found = pages.doubts(recovered)
+  var found = pages.doubts(recovered) + continuation.doubts(recovered, pages)
   if not recovered.any(block => block.kind() == :pair) {
     found.push(Doubt { line: 1, reason: :no_pairs })
   }

@@ -1,0 +1,57 @@
+import ./recovery
+import ./samples
+
+// `^` stands for a form feed. Gives a line for each block, and then one for each doubt.
+fn outline(notice: Str) -> List<Text> {
+  found = recovery.recover(notice.replace("^", "\x0c"), samples.lists())
+  found.blocks.map(block => match block.body {
+    :pair(english, french) => "{english.text()} | {french.text()}"
+    :shared(_) => "{block.kind().name}"
+  }) + found.doubts.map(doubt => "? {doubt.line} {doubt.reason.name}")
+}
+
+fn doubts_in(notice: Str) -> List<Text> { outline(notice).filter(each => each.starts_with("?")) }
+
+fn row(english: Str, french: Str) -> Text { "{(english.pad_end(26) + french).trim_end()}\n" }
+
+const unfinished = row("The road is closed to", "La route est fermée au")
+const finished = row("The road is closed.", "La route est fermée.")
+const clause = row("(b) the fee.", "b) le droit.")
+
+test "a pair that's unfinished in either column is in doubt if a later page has text" {
+  last = each(unfinished, row("The road is closed.", "La route"), row("The road", "La route."))
+  expect doubts_in("{last}^{each(finished, "- 2 -\n", "---\n")}") == ["? 1 unfinished_page"]
+  expect doubts_in("{finished}^{last}^\n^") == []
+  expect doubts_in("{last}\n{finished}^{finished}") == []
+}
+
+test "a column is unfinished though the other has ended below it" {
+  expect doubts_in("{unfinished}{row("", "public.")}^{finished}") == ["? 2 unfinished_page"]
+}
+
+test "a clause on the next page is in doubt as it would be on the next line" {
+  expect doubts_in("{unfinished}\n- 1 -\n^{clause}") == ["? 4 maybe_same_clause"]
+  expect doubts_in("{row("The road is closed to", "La route est :")}^{clause}") == []
+  expect doubts_in("{finished}^{clause}") == []
+}
+
+test "a footnote in two columns isn't the page's last pair" {
+  mark = each("* ", "¹", "[1] ", "1 ", "1. ", "(1) ")
+  note = row("{mark}See the Act", "{mark}Voir la Loi")
+  expect doubts_in("{finished}\n---\n{note}^{finished}") == []
+  expect doubts_in("{unfinished}\n---\n{note}^{finished}") == ["? 1 unfinished_page"]
+}
+
+test "a footnote in two columns may have several sentences" {
+  note = row("* Act.", "* Loi.") + finished
+  expect doubts_in("{unfinished}\n---\n{note}^{finished}") == ["? 1 unfinished_page"]
+}
+
+test "a footnote that's alone on the next page isn't a clause" {
+  notice = "{row("The road", "La route.")}^---\n{row("* Act", "* Loi")}"
+  expect doubts_in(notice) == ["? 1 unfinished_page"]
+}
+
+test "a numbered pair isn't a footnote if the rule has no text above it" {
+  expect doubts_in("---\n{row("1. The road", "1. La route")}^{finished}") == ["? 2 unfinished_page"]
+}
