@@ -1,6 +1,6 @@
 import unittest
 
-from typesetter import Column, Heading, Pair, Rule, Space, typeset, wrap
+from typesetter import Column, FormFeeds, Heading, Lines, Pair, Rule, Space, typeset, wrap
 
 
 class Wrapping(unittest.TestCase):
@@ -45,3 +45,8 @@ class Setting(unittest.TestCase):
     def test_an_overlong_word_pushes_the_french_aside(self):
         pair = Pair(Column("see example.org", [0], 5, 5), Column("voir ceci", [8], 5, 5))
         self.assertEqual(typeset([pair], "\r\n"), "see     voir\r\nexample.org  ceci\r\n")
+
+    def test_a_pair_may_be_set_on_two_pages(self):
+        first, rest = Pair(Column("a b c", [0], 1, 1), Column("d e", [4], 1, 1)).parts([1])
+        blocks = [first, Lines([" - 1 -"]), FormFeeds(1), rest, FormFeeds(2)]
+        self.assertEqual(typeset(blocks), "a   d\n - 1 -\n\fb   e\nc\n\f\f")

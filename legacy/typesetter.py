@@ -92,6 +92,15 @@ class Pair:
                 lines.append(" " * start + french)
         return lines
 
+    def parts(self, line_counts):
+        """Yields a block with each count of lines, and then one with the rest."""
+        lines = self.lines()
+        start = 0
+        for count in line_counts:
+            yield Lines(lines[start : start + count])
+            start += count
+        yield Lines(lines[start:])
+
 
 @dataclass
 class Heading:

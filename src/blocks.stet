@@ -148,6 +148,27 @@ pub fn assemble(rows: [Row], lists: WordLists) -> List<Block> {
   blocks
 }
 
+// Makes one pair of each chain of linked ones, and puts what lay between them after it.
+pub fn join(take parts: List<Block>, links: Map<Size, Size>, lists: WordLists) -> List<Block> {
+  if links.is_empty() { return parts }
+
+  var blocks = List<Block>(), start = 0
+  while start < parts.size {
+    var rows = copy parts[start].rows, between = List<Block>(), last = start
+    while links.get(last) is some(next) {
+      between.extend(parts[last + 1..next])
+      rows.extend(parts[next].rows)
+      last = next
+    }
+
+    blocks.push(if last == start { parts[start] } else { Block.new(rows, lists) })
+    blocks += between
+    start = last + 1
+  }
+
+  blocks
+}
+
 // The doubts about its lines' places and about its hyphens are all listed, each under its own line.
 pub spec fn Block.has_doubts_in(self, found: [Doubt]) -> Bool {
   opaque
@@ -198,7 +219,7 @@ fn Block.paragraph_doubts(self, lists: WordLists) -> List<Doubt> {
   var found = List<Doubt>()
   match @body {
     :pair(english, french) => {
-      if pairing_doubt(english, french) is some(doubt) { found.push(doubt) }
+      if pairing_doubt(english, french, @rows) is some(doubt) { found.push(doubt) }
       found += english.doubts() + french.doubts()
       if english.is_mostly(:french, lists) or french.is_mostly(:english, lists) {
         found.push(Doubt { line: @first_line(), reason: :wrong_language })
@@ -211,20 +232,19 @@ fn Block.paragraph_doubts(self, lists: WordLists) -> List<Doubt> {
 }
 
 // Paired paragraphs begin on the same line, and neither has a hole in it.
-fn pairing_doubt(english: Paragraph, french: Paragraph) -> Doubt? {
+fn pairing_doubt(english: Paragraph, french: Paragraph, rows: [Row]) -> Doubt? {
   if english.lines.is_empty() or french.lines.is_empty() {
     only = english.lines.first() else try french.lines.first()
     return Doubt { line: only.number, reason: :unpaired }
   }
 
-  top = min(english.lines[0].number, french.lines[0].number)
-  late = first_late_line(english, top) else try first_late_line(french, top)
+  late = first_late_line(english, rows) else try first_late_line(french, rows)
   Doubt { line: late, reason: :out_of_step }
 }
 
-fn first_late_line(column: Paragraph, top: Int) -> Int? {
+fn first_late_line(column: Paragraph, rows: [Row]) -> Int? {
   for index, line in column.lines {
-    if line.number != top + index { return line.number }
+    if line.number != rows[index].line.number { return line.number }
   }
 
   none

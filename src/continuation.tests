@@ -55,3 +55,68 @@ test "a footnote that's alone on the next page isn't a clause" {
 test "a numbered pair isn't a footnote if the rule has no text above it" {
   expect doubts_in("---\n{row("1. The road", "1. La route")}^{finished}") == ["? 2 unfinished_page"]
 }
+
+const resumed = row("the public.", "public.")
+const joined = "The road is closed to the public. | La route est fermée au public."
+
+test "a pair goes on past page numbers, running heads, rules and footnotes" {
+  foot = "\n---\n{row("* Act", "* Loi")}\n† See the Act\n\n- 1 -\n"
+  notice = "Gazette\n\n{unfinished}{foot}^^- 2 -\nGazette\n---\n{resumed}\n{finished}"
+  expect outline(notice.replace("\n", each("\n", "\r\n"))) == [
+    "running_head",
+    joined,
+    "rule",
+    "* Act | * Loi",
+    "footnote",
+    "page_number",
+    "page_number",
+    "running_head",
+    "rule",
+    "The road is closed. | La route est fermée.",
+  ]
+}
+
+test "a pair doesn't go on past anything else" {
+  between = each(
+    "\n{" ".repeat(18)}FORM / FORMULE\n^",
+    "^{" ".repeat(18)}FORM / FORMULE\n\n",
+    "^xxxx xxxx xxxx xxxx xxxx xxxx xxxx xxxx xxxx\n\n",
+    "\n- 1 -\n^- 3 -\n\n",
+    "\n- 1 -\n^- 2 -\n^- 3 -\n\n",
+  )
+  found = outline("{unfinished}{between}{resumed}")
+  expect found.has("the public. | public.") and found.has("? 1 unfinished_page")
+}
+
+test "a page may be missing though the number that shows it is below the later pair" {
+  expect doubts_in("{unfinished}\n1\n^{resumed}\n3\n")
+    == ["? 1 unfinished_page", "? 6 maybe_missing_page"]
+}
+
+test "it's an unfinished column that has to resume, and with a small letter" {
+  expect outline("{unfinished}^{row("Moncton.", "été.")}")
+    == ["The road is closed to Moncton. | La route est fermée au été."]
+  expect doubts_in("{unfinished}^{row(each("Moncton.", "30 days.", "(yes)."), "Été.")}")
+    == ["? 1 unfinished_page"]
+  expect doubts_in("{row("The road is closed.", "La route")}^{row("the public.", "Été.")}")
+    == ["? 1 unfinished_page"]
+  expect outline("{finished}^{resumed}").size == 2
+}
+
+test "a pair may span many pages, and is unfinished if any of them leaves a column so" {
+  notice = "{unfinished}^{row("", "public.")}^"
+  expect doubts_in("{notice}{finished}") == ["? 2 unfinished_page"]
+  expect outline("{notice}{row("the public.", "")}")
+    == [joined, "? 2 set_differently", "? 3 out_of_step"]
+}
+
+test "words and addresses that a page breaks are read as any others are" {
+  notice = "{row("See example.org/on-", "Voir le gouverne-")}\n- 1 -\n^{row("line.", "ment.")}"
+  expect outline(notice)
+    == ["See example.org/on-line. | Voir le gouvernement.", "page_number", "? 1 in_address"]
+}
+
+test "a line that doesn't typeset back is named, on whichever page it is" {
+  expect doubts_in("{unfinished}\n- 1 -\n^{row("the  public.", "public.")}")
+    == ["? 4 set_differently"]
+}

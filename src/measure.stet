@@ -6,17 +6,22 @@
 import ./blocks { Block }
 import ./page { Line, Word }
 import ./paragraph { Paragraph }
-import ./press { Column, Heading, Pair, Piece, Rule }
+import ./press { Column, Divided, Heading, Pair, Piece, Rule }
 
 const soft_hyphen = "\u{ad}"
 
+// What's set on some lines that have nothing between them.
+type Stretch { first_line: Int, last_line: Int, piece: Piece }
+
 pub fn pieces(recovered: [Block], source: Str) -> List<Piece> {
   source_lines = source.lines()
+  var all = recovered.flat_map(block => stretches(block, source_lines))
+  all.sort_by_int(stretch => stretch.first_line)
   var found = List<Piece>(), last_line = 0
-  for block in recovered {
-    found += spacing(source_lines, last_line, block.first_line())
-    found.push(piece(block, source_lines))
-    last_line = block.last_line()
+  for stretch in take all {
+    found += spacing(source_lines, last_line, stretch.first_line)
+    last_line = stretch.last_line
+    found.push(stretch.piece)
   }
 
   // Form feeds at the very end of a notice have no line ending after them.
@@ -24,6 +29,34 @@ pub fn pieces(recovered: [Block], source: Str) -> List<Piece> {
     source.ends_with("\x0c") and without_form_feeds(source_lines[source_lines.size - 1]).is_empty()
   found
     + spacing(source_lines, last_line, source_lines.size + if ends_in_form_feeds { 0 } else { 1 })
+}
+
+// A pair that goes on is set as one piece of flowing text, and then dealt out among its pages.
+fn stretches(block: Block, source_lines: [Str]) -> List<Stretch> {
+  var spans = List<(Int, Int)>(), top = block.first_line()
+  for index, row in block.rows {
+    number = row.line.number
+    next = block.rows.get(index + 1)?.line.number
+    if next != number + 1 or source_lines[number].starts_with("\x0c") {
+      spans.push((top, number))
+      top = next else break
+    }
+  }
+
+  var first = piece(block, source_lines)
+  if spans.size > 1 and first is :pair(pair) {
+    line_counts = spans[..spans.size - 1].map(((from, to)) => to - from + 1)
+    first = :divided(Divided { pair, line_counts })
+  }
+
+  var found: List<Stretch> = [
+    Stretch { first_line: spans[0].0, last_line: spans[0].1, piece: first },
+  ]
+  for (first_line, last_line) in spans[1..] {
+    found.push(Stretch { first_line, last_line, piece: :resumed })
+  }
+
+  found
 }
 
 pub fn without_form_feeds(text: Str) -> Str { text.trim_start_chars("\x0c") }

@@ -64,6 +64,9 @@ pub fn Pagination.touch(self, above: Line, below: Line) -> Bool {
 // Returns none for a line of the notice's own text.
 pub fn Pagination.kind_of(self, line: Line) -> Kind? { @kinds.get(line.number) }
 
+// Whether the number of this line's page doesn't follow on from that of the page before.
+pub fn Pagination.may_lack_page_before(self, line: Line) -> Bool { @skips.has(@page_of(line)) }
+
 fn ends_of(lines: [Line]) -> List<Line> {
   if lines.size <= 2 { lines } else { [lines[0], lines[lines.size - 1]] }
 }

@@ -8,10 +8,14 @@ def column_of(column):
     return typesetter.Column(column.text, column.starts, column.first_width, column.width)
 
 
+def pair_of(pair):
+    return typesetter.Pair(column_of(pair.english), column_of(pair.french))
+
+
 def block_of(piece):
     match piece:
         case Piece.pair(pair):
-            return typesetter.Pair(column_of(pair.english), column_of(pair.french))
+            return pair_of(pair)
         case Piece.heading(heading):
             return typesetter.Heading(heading.text, heading.page_width)
         case Piece.column(column):
@@ -27,5 +31,18 @@ def block_of(piece):
     raise ValueError(f"unknown piece: {piece!r}")
 
 
+def blocks_of(pieces):
+    parts = iter([])
+    for piece in pieces:
+        match piece:
+            case Piece.divided(divided):
+                parts = pair_of(divided.pair).parts(divided.line_counts)
+                yield next(parts)
+            case Piece.resumed:
+                yield next(parts)
+            case _:
+                yield block_of(piece)
+
+
 def typeset(pieces: list[Piece], line_end: str) -> str:
-    return typesetter.typeset([block_of(piece) for piece in pieces], line_end)
+    return typesetter.typeset(blocks_of(pieces), line_end)

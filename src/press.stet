@@ -7,8 +7,14 @@ pub data Pair { english: Column, french: Column }
 pub data Heading { text: Text, page_width: Int }
 pub data Rule { stroke: Text, start: Int, length: Int }
 
+// A pair that's set in parts. `line_counts` is for each but the last, which has the rest. The first
+// part goes where the pair does, and another at each `resumed`.
+pub data Divided { pair: Pair, line_counts: List<Int> }
+
 pub type Piece =
   | pair(Pair)
+  | divided(Divided)
+  | resumed
   | heading(Heading)
   | column(Column)
   | rule(Rule)

@@ -65,9 +65,12 @@ pub fn recover(source: Str, lists: WordLists, named_heads: [Text] = []) -> Recov
 
   lines = page.lines(source)
   pages = Pagination.of(source.lines(), lines, named_heads)
-  recovered = layout.read(lines, lists, pages)
+  parts = layout.read(lines, lists, pages)
+  plan = continuation.plan(parts, pages)
+  page_doubts = pages.doubts(parts) + plan.doubts
+  recovered = blocks.join(parts, plan.links, lists)
   typeset = Press.typeset(measure.pieces(recovered, source), line_end(source))
-  var found = pages.doubts(recovered) + continuation.doubts(recovered, pages)
+  var found = page_doubts
   if not recovered.any(block => block.kind() == :pair) {
     found.push(Doubt { line: 1, reason: :no_pairs })
   }
@@ -119,7 +122,7 @@ fn locate_differences(source: Str, typeset: Str, recovered: [Block]) -> List<Dou
     original = block.rows.map(row => measure.without_form_feeds(source_lines[row.line.number - 1]))
     again = Press.typeset([measure.piece(block, source_lines)], "\n")
     if first_difference(original, again.lines()) is some(index) {
-      line = min(block.first_line() + index, block.last_line())
+      line = block.rows[min(index, block.rows.size - 1)].line.number
       found.push(Doubt { line, reason: :set_differently })
     }
   }

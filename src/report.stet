@@ -102,22 +102,45 @@ fn closing_lines(notice: Recovery, differences: [Difference]) -> List<Text> {
   lines
 }
 
-// Each doubt goes below the first block that reaches its line.
-fn all_lines(notice: Recovery, differences: [Difference]) -> List<Text> {
-  claim shows(result, notice.blocks, notice.doubts)
+// A doubt, and the index of the block that it's printed below.
+type Placed { doubt: Doubt, block: Int }
 
+// Each doubt goes below the block that has its line, or else the next line that isn't blank.
+fn in_order_of_blocks(notice: Recovery) -> List<Placed> {
+  claim is_permutation(result.map(placed => placed.doubt), notice.doubts)
+
+  var owners = List<(Int, Int)>()
+  for index, block in notice.blocks {
+    for row in block.rows { owners.push((row.line.number, index)) }
+  }
+
+  owners.sort_by_int(((line, _)) => line)
+  var placed = notice.doubts.map(doubt => {
+    owner = owners.get(owners.partition_point(((line, _)) => line < doubt.line))
+    Placed { doubt, block: owner?.1 else notice.blocks.size }
+  })
+
+  placed.sort_by_int(each => each.block)
+  placed
+}
+
+fn all_lines(notice: Recovery, differences: [Difference]) -> List<Text> {
+  claim shows(result, notice.blocks, in_order_of_blocks(notice).map(placed => placed.doubt))
+
+  placed = in_order_of_blocks(notice)
+  listed = placed.map(each => each.doubt)
   var lines = List<Text>(), shown = 0
   for index, block in notice.blocks {
-    invariant 0 <= shown <= notice.doubts.size
-    invariant shows(lines, notice.blocks[..index], notice.doubts[..shown])
+    invariant 0 <= shown <= listed.size
+    invariant shows(lines, notice.blocks[..index], listed[..shown])
 
-    end = notice.doubts.partition_point(doubt => doubt.line <= block.last_line())
-    lines += block_lines(block, notice.doubts[shown..end])
+    end = placed.partition_point(each => each.block <= index)
+    lines += block_lines(block, listed[shown..end])
     shown = end
   }
 
-  lines += doubt_lines(notice.doubts[shown..])
-  prove shows(lines, notice.blocks, notice.doubts)
+  lines += doubt_lines(listed[shown..])
+  prove shows(lines, notice.blocks, listed)
   lines + closing_lines(notice, differences)
 }
 
@@ -134,8 +157,9 @@ fn printable(line: Str) -> Text {
 
 pub fn text(notice: Recovery, differences: [Difference]) -> Text {
   spec lines = all_lines(notice, differences)
+  spec listed = in_order_of_blocks(notice).map(placed => placed.doubt)
   claim result == lines.flat_map(line => as_printed(line))
-  claim shows(lines, notice.blocks, notice.doubts)
+  claim shows(lines, notice.blocks, listed) and is_permutation(listed, notice.doubts)
 
   var out = ""
   for index, line in all_lines(notice, differences) {
