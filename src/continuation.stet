@@ -69,74 +69,86 @@ fn begins_small(column: [Line]) -> Bool {
   column.first() is some(line) and unicode.is_lower(line.first().text.char_list()[0])
 }
 
-// Returns the index of the first block that's on a later page than this one.
-fn end_of_page(parts: [Block], top: Size, pages: Pagination) -> Size {
-  var end = top
-  while end < parts.size
-      and pages.page_of(parts[end].first_row().line) == pages.page_of(parts[top].first_row().line) {
-    end += 1
+// A page's blocks. `top` is the index of the first among all the parts.
+type Leaf { top: Size, parts: [Block], roles: List<Role> }
+
+fn leaves_of(parts: [Block], pages: Pagination) -> List<Leaf> {
+  var leaves = List<Leaf>(), top = 0
+  for on_page in parts.chunks_by(part => pages.page_of(part.first_row().line)) {
+    leaves.push(Leaf { top, parts: on_page, roles: roles_on_page(on_page, pages) })
+    top += on_page.size
   }
 
-  end
+  leaves
+}
+
+fn Leaf.first_pair(self) -> Size? { @parts.find_where(part => part.kind() == :pair) }
+
+// Returns the pair of the next page in which this page's pair at `last` goes on, if it does.
+fn Leaf.goes_on_in(
+  self,
+  last: Size,
+  unfinished: Unfinished,
+  next: Leaf,
+  pages: Pagination,
+) -> Size? {
+  first = try next.first_pair()
+  later = next.parts[first]
+  is_parted = @roles[last..].has(:other_text) or next.roles[..first].has(:other_text)
+  goes_on = unfinished.is_resumed_by(later)
+    and next.roles[first] == :text
+    and not is_parted
+    and not later.first_row().begins_clause()
+    and not pages.may_lack_page_before(later.first_row().line)
+  if goes_on { first } else { none }
+}
+
+// Returns the doubt about an unfinished pair that doesn't go on, given its last row.
+fn doubt_if_left(above: Row, next: Leaf) -> Doubt? {
+  if next.first_pair() is some(first)
+      and next.roles[first] != :footnote
+      and next.parts[first].first_row().begins_clause() {
+    clause = next.parts[first].first_row()
+    if not layout.may_go_on(above, clause) { return none }
+    return Doubt { line: clause.line.number, reason: :maybe_same_clause }
+  }
+
+  Doubt { line: above.line.number, reason: :unfinished_page }
+}
+
+// A likely footnote isn't joined. But if it would go on as a clause, that isn't left unsaid.
+fn Leaf.doubt_about_footnote(self, next: Leaf, pages: Pagination) -> Doubt? {
+  last = try @parts.find_last_where(part => part.kind() == :pair)
+  if @roles[last] != :likely_footnote { return none }
+  _ = try @goes_on_in(last, Unfinished.of(@parts[last], Unfinished {}), next, pages)
+  Doubt { line: @parts[last].last_line(), reason: :unfinished_page }
 }
 
 // `links` has the index of each pair that goes on, and of the pair that it goes on in.
 pub data Plan { links: Map<Size, Size> = Map(), doubts: List<Doubt> = [] }
 
 pub fn plan(parts: [Block], pages: Pagination) -> Plan {
-  roles = parts
-    .chunks_by(part => pages.page_of(part.first_row().line))
-    .flat_map(on_page => roles_on_page(on_page, pages))
-  var found = Plan {}, top = 0, end = end_of_page(parts, 0, pages)
+  leaves = leaves_of(parts, pages)
+  var found = Plan {}, carried = Map<Size, Unfinished>()
+  for index in 1..leaves.size {
+    leaf = leaves[index - 1]
+    next = leaves[index]
+    if leaf.roles.find_last_where(role => role == :text) is some(last) {
+      unfinished = Unfinished.of(leaf.parts[last], carried.get(leaf.top + last) else Unfinished {})
+      if leaf.goes_on_in(last, unfinished, next, pages) is some(first) {
+        found.links[leaf.top + last] = next.top + first
+        carried[next.top + first] = unfinished
+        continue
+      }
 
-  // What was unfinished before each pair that has been resumed.
-  var carried = Map<Size, Unfinished>()
-  while end < parts.size {
-    next_end = end_of_page(parts, end, pages)
-    first = roles[end..next_end]
-      .find_where(role => role is :text | :footnote | :likely_footnote)
-      .map(at => end + at)
-    if roles[top..end].find_last_where(role => role == :text).map(at => top + at) is some(last) {
-      unfinished = Unfinished.of(parts[last], carried.get(last) else Unfinished {})
-      if first is some(next)
-          and goes_on(parts[last..=next], roles[last..=next], unfinished, pages) {
-        found.links[last] = next
-        carried[next] = unfinished
-      } else if unfinished.is_either() {
-        later = if first is some(at) and roles[at] != :footnote {
-          some(parts[at].first_row())
-        } else {
-          none
-        }
-
-        if doubt_between(parts[last].last_row(), later) is some(doubt) { found.doubts.push(doubt) }
+      if unfinished.is_either()
+          and doubt_if_left(leaf.parts[last].last_row(), next) is some(doubt) {
+        found.doubts.push(doubt)
       }
     }
 
-    top = end
-    end = next_end
+    if leaf.doubt_about_footnote(next, pages) is some(doubt) { found.doubts.push(doubt) }
   }
 
   found
-}
-
-// `span` runs from a page's last pair to the next page's first.
-fn goes_on(span: [Block], roles: [Role], unfinished: Unfinished, pages: Pagination) -> Bool {
-  later = span[span.size - 1]
-  unfinished.is_resumed_by(later)
-    and roles[roles.size - 1] == :text
-    and not roles.has(:other_text)
-    and not later.first_row().begins_clause()
-    and not pages.may_lack_page_before(later.first_row().line)
-}
-
-// Returns the doubt about an unfinished pair that doesn't go on. `above` is its last row, and
-// `later` the first row of a pair on the next page.
-fn doubt_between(above: Row, later: Row?) -> Doubt? {
-  if later is some(clause) and clause.begins_clause() {
-    if not layout.may_go_on(above, clause) { return none }
-    return Doubt { line: clause.line.number, reason: :maybe_same_clause }
-  }
-
-  Doubt { line: above.line.number, reason: :unfinished_page }
 }

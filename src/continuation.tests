@@ -120,3 +120,20 @@ test "a line that doesn't typeset back is named, on whichever page it is" {
   expect doubts_in("{unfinished}\n- 1 -\n^{row("the  public.", "public.")}")
     == ["? 4 set_differently"]
 }
+
+test "a footnote that touches a pair stays out of it, on either page" {
+  mark = each("¹", "¹ ", "*")
+  note = row("{mark}Act.", "{mark}Loi.")
+  expected: List<Text> = [joined, "{mark}Act. | {mark}Loi."]
+  expect outline("{unfinished}{note}^{resumed}") == expected
+  expect outline("{unfinished}^{resumed}{note}") == expected
+  expect outline("{unfinished}{note}")[0]
+    == "The road is closed to {mark}Act. | La route est fermée au {mark}Loi."
+}
+
+test "a footnote never goes on, and is in doubt if it could be a clause that does" {
+  expect doubts_in("{finished}---\n{row("* The road", "* La route")}^{resumed}") == []
+  doubtful = each("\n{row("* The road", "* La route")}", "---\n{row("1. The road", "1. La route")}")
+  expect outline("{finished}{doubtful}^{resumed}").last_items(2)
+    == ["the public. | public.", "? 3 unfinished_page"]
+}

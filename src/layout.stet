@@ -101,13 +101,26 @@ fn place(
       is_below_rule = true
     } else {
       run_cuts = cuts[placements.size..placements.size + run.size]
-      placed = place_run(run, run_cuts, measured, is_below_rule, lists)
+      var placed = place_run(run, run_cuts, measured, is_below_rule, lists)
+
+      // Otherwise a footnote that touches a pair would be part of it, and go on with it.
+      if pages.has_pages() and rows_of(run, placed).find_where(has_both_marks) is some(at) {
+        placed[at].begins_block = true
+      }
+
       if placed.any(placement => placement.kind is :pair | :heading) { is_below_rule = false }
       placements += placed
     }
   }
 
   placements
+}
+
+fn has_both_marks(row: Row) -> Bool {
+  row.placement.kind == :pair
+    and [row.english(), row.french()].all(
+      column => column is some(line) and footnotes.begins_with_mark(line, is_below_rule: false)
+    )
 }
 
 // A run ends at a blank line or with its page.

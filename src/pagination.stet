@@ -23,7 +23,7 @@ pub fn Pagination.of(source_lines: [Str], lines: [Line], named_heads: [Text]) ->
     if begins_page(text) { pages.starts.push(index + 1) }
   }
 
-  if pages.starts.is_empty() { return pages }
+  if not pages.has_pages() { return pages }
 
   named = Set.of(named_heads.map(text => wording(text)))
   var numbers_above = List<PageNumber>(), tops = List<Line>()
@@ -46,6 +46,8 @@ pub fn Pagination.of(source_lines: [Str], lines: [Line], named_heads: [Text]) ->
   for line in repeated_heads(tops, source_lines) { pages.kinds[line.number] = :running_head }
   pages
 }
+
+pub fn Pagination.has_pages(self) -> Bool { not @starts.is_empty() }
 
 fn begins_page(text: Str) -> Bool {
   text.has('\x0c') and blanks.as_seen(text).starts_with("\x0c")
