@@ -61,4 +61,6 @@ All of them hold across pages.
 - A page's last pair, footnotes aside, is unfinished if either column has text that hasn't ended a sentence. It goes on in the next page's first pair if an unfinished column resumes there with a small letter as its very first character, only page numbers, running heads, rules and footnotes lie between, the later pair doesn't begin a clause, and no page may be missing. Nothing else goes on over a page.
 - The two are then one pair, read and typeset as if their lines touched. It's printed where it begins, and what lay between follows in order. Each doubt is printed below its own block, and the JSON has the doubts in the order of their lines.
 - An unfinished pair that doesn't go on has a doubt on its last line, if a later page has text. If the next page's first pair begins a clause, the rule for a clause's doubt applies instead, as if the lines touched, whatever lies between.
+- A page whose gap has moved is measured alone, and one that doesn't show its gap is taken to have that of the page before. Lines that open a later page with a small letter, and stand plainly in one column, belong to it, even if they're centred or have two spaces after a sentence.
+- In a notice with pages, a line that has a footnote's mark in both columns doesn't stay in a pair of text that it touches.
 - Form feeds that start a line, page numbers and running heads typeset back as they stood, whatever their spacing.

@@ -17,6 +17,24 @@ pub fn cuts(lines: [Line], measured: Sheet, lists: WordLists) -> List<Cut?> {
   found.flat_map(part => part)
 }
 
+// The end of a pair may open a page in just one column. With no line above to show the gap, a space
+// inside it would be taken for that. Returns none unless the lines are plainly all on one side.
+pub fn cuts_of_tail(lines: [Line], measured: Sheet, lists: WordLists) -> List<Cut?>? {
+  claim if result is some(all) { are_honest_or_missing(all, lines) }
+
+  is_english = lines.all(
+    line => measured.begins_in_english(line)
+      and line.end() < measured.french_start
+      and labels.possible_cuts(line).all(at => line.is_sentence_space(at))
+  )
+  is_french = lines.all(
+    line => line.start() >= measured.french_start - max_drift
+      and not measured.begins_in_english(line)
+  )
+  if not (is_english or is_french) { return none }
+  lines.map(line => some(cut.by_spacing(line, if is_english { line.words.size } else { 0 }, lists)))
+}
+
 // A passage may hold several pairs, whose edges differ.
 fn cut_passage(lines: [Line], measured: Sheet, lists: WordLists) -> List<Cut?> {
   claim are_honest_or_missing(result, lines)

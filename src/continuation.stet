@@ -1,6 +1,5 @@
 // Decides what becomes of a pair that a page leaves unfinished. Each page has been read alone, and
 // `parts` are the blocks that came of that, in the order of their lines.
-import unicode
 import ./blocks { Block, Row }
 import ./doubts { Doubt }
 import ./footnotes
@@ -65,9 +64,7 @@ fn Unfinished.is_resumed_by(self, part: Block) -> Bool {
   (@english and begins_small(english.lines)) or (@french and begins_small(french.lines))
 }
 
-fn begins_small(column: [Line]) -> Bool {
-  column.first() is some(line) and unicode.is_lower(line.first().text.char_list()[0])
-}
+fn begins_small(column: [Line]) -> Bool { column.first() is some(line) and line.begins_small() }
 
 // A page's blocks. `top` is the index of the first among all the parts.
 type Leaf { top: Size, parts: [Block], roles: List<Role> }

@@ -1,3 +1,6 @@
+import random
+import ./made_notices
+import ./paged_notices
 import ./recovery
 import ./samples
 
@@ -136,4 +139,61 @@ test "a footnote never goes on, and is in doubt if it could be a clause that doe
   doubtful = each("\n{row("* The road", "* La route")}", "---\n{row("1. The road", "1. La route")}")
   expect outline("{finished}{doubtful}^{resumed}").last_items(2)
     == ["the public. | public.", "? 3 unfinished_page"]
+}
+
+fn as_made(block: Block) -> List<Text> {
+  lines = block.rows.map(each => match block.body {
+    :pair(_, _) => "{each.english()?.text() else ""}|{each.french()?.text() else ""}"
+    :shared(_) => each.line.text()
+  })
+
+  ["{block.kind().name}"] + lines
+}
+
+test "pairs that are dealt out among pages are read as a plain model says, and typeset back" {
+  set_time_limit(240s)
+  gap_moves = each(false, true)
+  lists = made_notices.full_lists()
+  var misread = List<Text>(), accepted = 0
+  for seed in 0..300 {
+    var rng = random.new(u64(seed))
+    made = paged_notices.make(edit rng, gap_moves)
+    found = recovery.recover(made.source, lists)
+    about_pages =
+      found.doubts.filter(doubt => doubt.reason is :unfinished_page | :maybe_missing_page)
+    if found.blocks.map(as_made) != made.blocks
+        or about_pages.map(doubt => (doubt.line, "{doubt.reason.name}")) != made.doubts
+        or found.typeset != made.source
+        or (made.is_plain and made.doubts.is_empty() and not found.is_accepted()) {
+      misread.push(made.source)
+    }
+
+    if found.is_accepted() { accepted += 1 }
+  }
+
+  expect (misread.size, misread.first()) == (0, none)
+  expect accepted >= 100
+}
+
+test "French that's alone at the top of a page goes on, though it's centred" {
+  wide = row("The road is closed.", "La route est fermée au public et")
+  expect outline("{wide}^{row("", "la Loi.")}")
+    == ["The road is closed. | La route est fermée au public et la Loi."]
+  expect outline("{wide}^{row("", "La Loi.")}")[1..]
+    == ["heading", "? 1 unfinished_page", "? 2 maybe_in_column"]
+}
+
+test "a page that doesn't show its gap has that of the page before" {
+  far = "{"The road is closed.".pad_end(60)}La route est fermée.\n\n"
+  found = outline("{far.repeat(3)}^{row("See the Act.", "Voir la Loi et")}^{row("", "le droit.")}")
+  expect found[3..] == ["See the Act. | Voir la Loi et le droit."]
+}
+
+test "spaces inside a page's only column aren't taken for a gap that has moved" {
+  lines = ["la Loi.   Voir la Loi et", "le avis.  Voir la Loi."].map(text => row("", text)).join("")
+  expect outline("{finished}\n{row("Yes.", "La route est fermée par")}^{lines}")[1]
+    == "Yes. | La route est fermée par la Loi. Voir la Loi et le avis. Voir la Loi."
+  expect outline(
+    "{finished}\n{row("The road is closed to", "Oui.")}^all.  See the\nAct.  See the Act.\n"
+  )[1] == "The road is closed to all. See the Act. See the Act. | Oui."
 }

@@ -8,7 +8,7 @@ import ./hyphens
 import ./labels
 import ./page { Line, Word, ends_sentence }
 import ./pagination { Pagination }
-import ./sheet { Sheet }
+import ./sheet { Sheet, Sheets }
 import ./word_lists { WordLists }
 
 pub fn read(
@@ -54,17 +54,12 @@ pub spec fn doubts_every_guess(
   lists: WordLists,
   pages: Pagination,
 ) -> Bool {
-  measured = measure_text(lines, pages) else return placements.is_empty()
-  follow_cuts(placements, cut_lines(lines, measured, lists, pages))
-}
-
-// Page numbers and running heads may stand anywhere, so they say nothing of the columns.
-fn measure_text(lines: [Line], pages: Pagination) -> Sheet? {
-  Sheet.of(lines.filter(line => pages.kind_of(line) is none)) else Sheet.of(lines)
+  sheets = Sheets.of(lines, pages, lists) else return placements.is_empty()
+  follow_cuts(placements, cut_lines(lines, sheets, lists, pages))
 }
 
 // Gives every line a cut, though some will turn out to be shared text.
-fn cut_lines(lines: [Line], measured: Sheet, lists: WordLists, pages: Pagination) -> List<Cut> {
+fn cut_lines(lines: [Line], sheets: Sheets, lists: WordLists, pages: Pagination) -> List<Cut> {
   claim cut.are_honest(result, lines)
 
   var cuts = List<Cut>()
@@ -72,7 +67,15 @@ fn cut_lines(lines: [Line], measured: Sheet, lists: WordLists, pages: Pagination
   for index, run in runs {
     invariant cut.are_honest(cuts, runs[..index].flat_map(done => done))
 
-    cuts += gap.follow(run, alignment.cuts(run, measured, lists), measured.guide(), lists)
+    measured = sheets.for_page(pages.page_of(run[0]))
+    tail = if pages.may_resume_at(run[0]) {
+      alignment.cuts_of_tail(run, measured, lists)
+    } else {
+      none
+    }
+
+    aligned = tail else alignment.cuts(run, measured, lists)
+    cuts += gap.follow(run, aligned, measured.guide(), lists)
   }
 
   cuts
@@ -85,8 +88,8 @@ fn place(
 ) -> List<Placement> {
   claim doubts_every_guess(result, lines, lists, pages)
 
-  measured = measure_text(lines, pages) else return []
-  cuts = cut_lines(lines, measured, lists, pages)
+  sheets = Sheets.of(lines, pages, lists) else return []
+  cuts = cut_lines(lines, sheets, lists, pages)
   var placements = List<Placement>(), is_below_rule = false
   for run in runs_of(lines, pages) {
     if lines.get(placements.size - 1) is some(above)
@@ -101,7 +104,9 @@ fn place(
       is_below_rule = true
     } else {
       run_cuts = cuts[placements.size..placements.size + run.size]
-      var placed = place_run(run, run_cuts, measured, is_below_rule, lists)
+      measured = sheets.for_page(pages.page_of(run[0]))
+      var placed =
+        place_run(run, run_cuts, measured, is_below_rule, pages.may_resume_at(run[0]), lists)
 
       // Otherwise a footnote that touches a pair would be part of it, and go on with it.
       if pages.has_pages() and rows_of(run, placed).find_where(has_both_marks) is some(at) {
@@ -137,11 +142,13 @@ fn stands_alone(line: Line, pages: Pagination) -> Bool {
   footnotes.is_rule(line) or pages.kind_of(line) is not none
 }
 
+// A run `may_resume` a pair if it opens a later page with a small letter.
 fn place_run(
   lines: [Line],
   cuts: [Cut],
   measured: Sheet,
   is_below_rule: Bool,
+  may_resume: Bool,
   lists: WordLists,
 ) -> List<Placement> {
   claim follow_cuts(result, cuts)
@@ -153,7 +160,7 @@ fn place_run(
     doubt: if chosen.is_certain { none } else { :uncertain_cut },
   })
 
-  mark_headings(lines, cuts, measured, lists, edit placements)
+  mark_headings(lines, cuts, measured, may_resume, lists, edit placements)
   mark_footnotes(lines, cuts, measured, is_below_rule, edit placements)
   if not has_columns(lines, cuts, placements) { mark_unclear(edit placements) }
   placements[0].begins_block = true
@@ -170,6 +177,7 @@ fn mark_headings(
   lines: [Line],
   cuts: [Cut],
   measured: Sheet,
+  may_resume: Bool,
   lists: WordLists,
   edit placements: [Placement],
 ) {
@@ -178,6 +186,8 @@ fn mark_headings(
     if not centred[index] or opens_clause(line, cuts[index]) or is_inset(lines, cuts, index) {
       continue
     }
+
+    if index == 0 and may_resume and resumes_column(line, cuts[index]) { continue }
 
     follows_heading = index > 0 and placements[index - 1].kind == :heading
     follows_text = index > 0 and not follows_heading
@@ -215,6 +225,11 @@ fn opens_clause(line: Line, chosen: Cut) -> Bool {
     and [0, chosen.at - 1].all(
       at => line.words[at].text.char_list().any(word_lists.is_letter_or_digit)
     )
+}
+
+// The last line of a pair may be centred by chance, with nothing above it on its page.
+fn resumes_column(line: Line, chosen: Cut) -> Bool {
+  chosen.is_certain and (chosen.at == 0 or has_bare_gap(line, chosen))
 }
 
 // A pair that's set in from both margins is centred too, but its lines begin below one another.

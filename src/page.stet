@@ -36,6 +36,8 @@ pub fn Line.start(self) -> Int { @first().start }
 pub fn Line.end(self) -> Int { @last().end }
 pub fn Line.width(self) -> Int { @end() - @start() }
 
+pub fn Line.begins_small(self) -> Bool { unicode.is_lower(@first().text.char_list()[0]) }
+
 pub fn Line.text(self) -> Text {
   claim result == spellings(@words).join(" ")
 
@@ -44,6 +46,11 @@ pub fn Line.text(self) -> Text {
 
 // Returns the number of spaces between the word at `index` and the one before it.
 pub fn Line.gap_before(self, index: Int) -> Int { @words[index].start - @words[index - 1].end }
+
+// Whether the word at `index` follows the two spaces that may end a sentence.
+pub fn Line.is_sentence_space(self, index: Int) -> Bool {
+  @gap_before(index) == min_gap and ends_sentence(@words[index - 1].text)
+}
 
 // Whether a cut before this word would fall between two that are only a space apart.
 pub spec fn Line.is_tight_at(self, index: Int) -> Bool {

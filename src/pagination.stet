@@ -8,9 +8,10 @@ import ./footnotes
 import ./page { Line }
 
 pub type Pagination {
-  starts: List<Int>,              // the lines that begin a page, in order
+  starts: List<Int>,  // the lines that begin a page, in order
   kinds: Map<Int, Kind> = Map(),  // the lines that belong to the page, and not to the notice's text
-  skips: Map<Int, Int> = Map(),   // the pages whose numbers don't follow on, and that number's line
+  skips: Map<Int, Int> = Map(),  // the pages whose numbers don't follow on, and that number's line
+  openings: Set<Int> = Set(),  // the first line of the notice's own text on each page but the first
 }
 
 // That of a notice with no form feed.
@@ -44,6 +45,13 @@ pub fn Pagination.of(source_lines: [Str], lines: [Line], named_heads: [Text]) ->
   }
 
   for line in repeated_heads(tops, source_lines) { pages.kinds[line.number] = :running_head }
+  for on_page in lines.chunks_by(line => pages.page_of(line)) {
+    opening = on_page.first_where(
+      line => pages.kind_of(line) is none and not footnotes.is_rule(line)
+    ) else continue
+    if on_page[0].number != lines[0].number { pages.openings.add(opening.number) }
+  }
+
   pages
 }
 
@@ -68,6 +76,11 @@ pub fn Pagination.kind_of(self, line: Line) -> Kind? { @kinds.get(line.number) }
 
 // Whether the number of this line's page doesn't follow on from that of the page before.
 pub fn Pagination.may_lack_page_before(self, line: Line) -> Bool { @skips.has(@page_of(line)) }
+
+// Whether the line opens a later page's text as if in mid-sentence.
+pub fn Pagination.may_resume_at(self, line: Line) -> Bool {
+  @openings.has(line.number) and line.begins_small()
+}
 
 fn ends_of(lines: [Line]) -> List<Line> {
   if lines.size <= 2 { lines } else { [lines[0], lines[lines.size - 1]] }

@@ -1,9 +1,11 @@
-// The measurements of a whole notice, and what they say about centred lines.
+// The measurements of a notice and of its pages, and what they say about centred lines.
 import ./cut { Guide, max_drift, max_indent }
 import ./footnotes
 import ./gap
 import ./labels
-import ./page { Line, min_gap }
+import ./page { Line, Word, min_gap }
+import ./pagination { Pagination }
+import ./word_lists { WordLists }
 
 // A word that's wider than this may stick out of its column, so it doesn't mark the page's edge.
 const overlong_word = 24
@@ -33,6 +35,59 @@ pub fn Sheet.of(lines: [Line]) -> Sheet? {
     most_shared(shared_edges) else gap.usual_french_start(written) else (furthest + min_gap)
   Sheet { margin, edge, french_start, shared_edges }
 }
+
+// Measures one page of this notice. Returns none unless the page shows where its French begins, by
+// two lines, or by one that the lists bear out.
+fn Sheet.of_page(self, lines: [Line], lists: WordLists) -> Sheet? {
+  own = try Sheet.of(lines)
+  french = lines
+    .filter(line => may_have_both_columns(line, @margin))
+    .filter_map(line => own.french_on(line))
+  is_listed = french.any(words => lists.finds(:french, words) and not lists.finds(:english, words))
+  if french.size < 2 and not is_listed { return none }
+
+  // A short page may have no line that reaches its edge.
+  Sheet { ..own, edge: max(own.edge, min(@edge, 2 * own.french_start - own.margin)) }
+}
+
+// Returns the words after the line's plainest gap, if that's where the French usually begins and it
+// isn't just the space after a sentence.
+fn Sheet.french_on(self, line: Line) -> [Word]? {
+  at = try (labels.find_french(line) else cut.much_widest(line))
+  if line.is_sentence_space(at) or (line.words[at].start - @french_start).abs() > max_drift {
+    return none
+  }
+
+  line.words[at..]
+}
+
+// The measurements that each page is read by.
+pub type Sheets { whole: Frozen<Sheet>, by_page: Map<Int, Frozen<Sheet>> }
+
+// A page whose gap has moved is measured alone, and one that doesn't show its gap is taken to have
+// that of the page before. Returns none for a blank notice.
+pub fn Sheets.of(lines: [Line], pages: Pagination, lists: WordLists) -> Sheets? {
+  if not pages.has_pages() {
+    return Sheets { whole: Frozen.of(try Sheet.of(lines)), by_page: Map() }
+  }
+
+  // Page numbers and running heads may stand anywhere, so they say nothing of the columns.
+  text = lines.filter(line => pages.kind_of(line) is none)
+  whole = Frozen.of(Sheet.of(text) else try Sheet.of(lines))
+  var by_page = Map<Int, Frozen<Sheet>>(), current = whole
+  for on_page in text.chunks_by(line => pages.page_of(line)) {
+    if whole.of_page(on_page, lists) is some(own) {
+      has_moved = (own.french_start - whole.french_start).abs() > max_drift
+      current = if has_moved { Frozen.of(own) } else { whole }
+    }
+
+    by_page[pages.page_of(on_page[0])] = current
+  }
+
+  Sheets { whole, by_page }
+}
+
+pub fn Sheets.for_page(self, index: Int) -> Frozen<Sheet> { @by_page.get(index) else @whole }
 
 // Headings and footnotes can have gaps too, and run through the one between the columns.
 fn may_have_both_columns(line: Line, margin: Int) -> Bool {
