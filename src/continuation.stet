@@ -3,9 +3,11 @@
 import ./blocks { Block, Row }
 import ./doubts { Doubt }
 import ./footnotes
+import ./gap
 import ./layout
 import ./page { Line, ends_sentence }
 import ./pagination { Pagination }
+import ./word_lists { WordLists }
 
 // What a block is to the text that runs through the pages. The first three are pairs, and a
 // `likely_footnote` could as well be a clause. A pair may go on past an `aside`, but not past a
@@ -100,6 +102,15 @@ fn Leaf.goes_on_in(
   if goes_on { first } else { none }
 }
 
+// Returns the doubt about its division that a row would have had, if it had touched the one above.
+fn doubt_if_joined(above: Row, row: Row, lists: WordLists) -> Doubt? {
+  is_new = row.placement.doubt != :uncertain_cut
+    and gap.may_end_french(
+      above.line, above.placement.english_count, row.line, row.placement.english_count, lists,
+    )
+  if is_new { Doubt { line: row.line.number, reason: :uncertain_cut } } else { none }
+}
+
 // Returns the doubt about an unfinished pair that doesn't go on, given its last row.
 fn doubt_if_left(above: Row, next: Leaf) -> Doubt? {
   if next.first_pair() is some(first)
@@ -124,7 +135,7 @@ fn Leaf.doubt_about_footnote(self, next: Leaf, pages: Pagination) -> Doubt? {
 // `links` has the index of each pair that goes on, and of the pair that it goes on in.
 pub data Plan { links: Map<Size, Size> = Map(), doubts: List<Doubt> = [] }
 
-pub fn plan(parts: [Block], pages: Pagination) -> Plan {
+pub fn plan(parts: [Block], pages: Pagination, lists: WordLists) -> Plan {
   leaves = leaves_of(parts, pages)
   var found = Plan {}, carried = Map<Size, Unfinished>()
   for index in 1..leaves.size {
@@ -135,6 +146,11 @@ pub fn plan(parts: [Block], pages: Pagination) -> Plan {
       if leaf.goes_on_in(last, unfinished, next, pages) is some(first) {
         found.links[leaf.top + last] = next.top + first
         carried[next.top + first] = unfinished
+        if doubt_if_joined(leaf.parts[last].last_row(), next.parts[first].first_row(), lists)
+            is some(doubt) {
+          found.doubts.push(doubt)
+        }
+
         continue
       }
 

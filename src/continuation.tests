@@ -197,3 +197,19 @@ test "spaces inside a page's only column aren't taken for a gap that has moved" 
     "{finished}\n{row("The road is closed to", "Oui.")}^all.  See the\nAct.  See the Act.\n"
   )[1] == "The road is closed to all. See the Act. See the Act. | Oui."
 }
+
+test "a line that may have lost its gap has one doubt about that, though it opens a page" {
+  expect doubts_in("{unfinished}^all. Moncton.\n") == ["? 2 uncertain_cut"]
+  expect doubts_in("{unfinished}^all. fermée.\n{finished}")
+      .count(each => each == "? 2 uncertain_cut")
+    == 1
+
+  // With no gap on its page to go by, it isn't cut.
+  expect doubts_in("{unfinished}^all. fermée.\n") == ["? 1 unfinished_page", "? 2 no_gap"]
+}
+
+test "a clause's doubts are in the same order, whether or not it opens a page" {
+  broken = row("(b) the fee to re-", "b) le droit est") + row("cover.", "public.")
+  expect doubts_in("{unfinished}{each("", "^")}{broken}")
+    == ["? 2 maybe_same_clause", "? 2 both_spellings"]
+}

@@ -103,17 +103,29 @@ pub fn follow(lines: [Line], aligned: [Cut?], usual: Guide, lists: WordLists) ->
 
   List.filled_by(cuts.size, index => Cut {
     at: cuts[index].at,
-    is_certain: cuts[index].is_certain and not may_end_french(lines, cuts, index, lists),
+    is_certain: cuts[index].is_certain
+      and not (index > 0
+        and may_end_french(
+          lines[index - 1],
+          cuts[index - 1].at,
+          lines[index],
+          cuts[index].at,
+          lists,
+        )),
   })
 }
 
 // A short line that has lost its gap seems to be all English. One sign is that it ends a sentence,
 // and the French above it is left without an end.
-fn may_end_french(lines: [Line], cuts: [Cut], index: Int, lists: WordLists) -> Bool {
-  above = lines.get(index - 1) else return false
-  line = lines[index]
-  cuts[index].at == line.words.size
-    and cuts[index - 1].at < above.words.size
+pub fn may_end_french(
+  above: Line,
+  above_cut: Size,
+  line: Line,
+  cut_at: Size,
+  lists: WordLists,
+) -> Bool {
+  cut_at == line.words.size
+    and above_cut < above.words.size
     and page.ends_sentence(line.text())
     and not page.ends_sentence(above.text())
     and lists.language_of(line.last().text) != :english

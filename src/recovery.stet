@@ -66,26 +66,31 @@ pub fn recover(source: Str, lists: WordLists, named_heads: [Text] = []) -> Recov
   lines = page.lines(source)
   pages = Pagination.of(source.lines(), lines, named_heads)
   parts = layout.read(lines, lists, pages)
-  plan = continuation.plan(parts, pages)
+  plan = continuation.plan(parts, pages, lists)
   page_doubts = pages.doubts(parts) + plan.doubts
   recovered = blocks.join(parts, plan.links, lists)
   typeset = Press.typeset(measure.pieces(recovered, source), line_end(source))
-  var found = page_doubts
+  var found = List<Doubt>()
   if not recovered.any(block => block.kind() == :pair) {
     found.push(Doubt { line: 1, reason: :no_pairs })
   }
 
   if typeset != source { found += locate_differences(source, typeset, recovered) }
-  listed = gather_doubts(recovered, found, lists)
+  listed = gather_doubts(page_doubts, recovered, found, lists)
   Recovery { source, blocks: recovered, typeset, doubts: listed }
 }
 
-// Returns the blocks' own doubts and the others, in the order of their lines.
-fn gather_doubts(recovered: [Block], others: [Doubt], lists: WordLists) -> List<Doubt> {
+// Returns the doubts about pages, the blocks' own and the others, in the order of their lines.
+fn gather_doubts(
+  page_doubts: [Doubt],
+  recovered: [Block],
+  others: [Doubt],
+  lists: WordLists,
+) -> List<Doubt> {
   claim every block in recovered { block.has_doubts_in(result) }
   claim result.size >= others.size
 
-  var found = List<Doubt>()
+  var found = copy page_doubts
   for index, block in recovered {
     invariant every done in recovered[..index] { done.has_doubts_in(found) }
 
