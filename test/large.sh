@@ -70,3 +70,27 @@ for notice in long-address many-hyphens; do
   grep -Fq 'govern-[?]ment' report
   if grep -q '^  EN .*government' report; then exit 1; fi
 done
+
+# One pair may run over every page, or each page may have its own.
+python3 - <<'PYTHON'
+from pathlib import Path
+
+rows = "the ferry gov-     le fermé gou-\n", "ernment the by     vernement le\n"
+foot = "-----\n* the ferry        * le fermé\n"
+pages = range(1, 10_001)
+notices = {
+    "one-paged-pair": "".join(f"Gazette {n}\n\n{rows[1 - n % 2]}{foot}\n- {n} -\n\f" for n in pages),
+    "paged-pairs": "".join(f"the ferry.{' ' * (5 + n % 30)}le fermé.\n\f" for n in pages),
+    "empty-pages": rows[0] + "\f\n" * 50_000 + "\f" * 50_000 + rows[1],
+}
+for name, text in notices.items():
+    Path(name).write_text(text, encoding="utf-8")
+PYTHON
+
+for notice in one-paged-pair paged-pairs empty-pages; do
+  timeout 60 "$PROGRAM" $notice -e english -f french > report
+  tail -n 1 report | grep -q '^Accepted'
+  if grep -q '^  EN .*gov-' report; then exit 1; fi
+  timeout 60 "$PROGRAM" $notice -e english -f french --format columns > again
+  cmp $notice again
+done
