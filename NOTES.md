@@ -4,7 +4,7 @@
 - **Does a pair go on over a page that has only a number, a running head, rules or footnotes?** Here it doesn't, and it has the doubt. That page has text and no pair, and what it held may have been lost.
 - **Is a rule a page's first or last line of text?** Here it isn't, so a running head may be between two rules.
 - **Which number counts, on a page that has two?** Here each has to be one more than one of those on the page before. The first that isn't has the doubt.
-- **Is a pair a footnote, if its mark could be a label or a bullet?** Here it is: `*` anywhere, and a number below a rule that has a pair above it on its page. So it never goes on. But if it's unfinished, and the next page seems to resume it and nothing else, it has the doubt that nothing was joined to it.
+- **Is a pair a footnote, if its mark could be a label or a bullet?** Here it is: `*` anywhere, and a number below a rule that has a pair above it on its page. So it never goes on. But if it's unfinished, and the next page seems to resume it, it has the doubt that nothing was joined to it, unless it's one line and the text above it goes on.
 
 ## Rules that must always hold
 1. No word or label crosses into the other language where the columns are plain to see. A line whose division is a guess has its own doubt saying so, and one about typesetting doesn't count.

@@ -124,10 +124,14 @@ fn doubt_if_left(above: Row, next: Leaf) -> Doubt? {
   Doubt { line: above.line.number, reason: :unfinished_page }
 }
 
-// A likely footnote isn't joined. But if it would go on as a clause, that isn't left unsaid.
-fn Leaf.doubt_about_footnote(self, next: Leaf, pages: Pagination) -> Doubt? {
+// A likely footnote isn't joined. But if it would go on as a clause, that isn't left unsaid. Where
+// the text above it has gone on, one line with no full stop is just what a footnote looks like.
+fn Leaf.doubt_about_footnote(self, has_gone_on: Bool, next: Leaf, pages: Pagination) -> Doubt? {
   last = try @parts.find_last_where(part => part.kind() == :pair)
-  if @roles[last] != :likely_footnote { return none }
+  if @roles[last] != :likely_footnote or (has_gone_on and @parts[last].rows.size == 1) {
+    return none
+  }
+
   _ = try @goes_on_in(last, Unfinished.of(@parts[last], Unfinished {}), next, pages)
   Doubt { line: @parts[last].last_line(), reason: :unfinished_page }
 }
@@ -135,32 +139,31 @@ fn Leaf.doubt_about_footnote(self, next: Leaf, pages: Pagination) -> Doubt? {
 // `links` has the index of each pair that goes on, and of the pair that it goes on in.
 pub data Plan { links: Map<Size, Size> = Map(), doubts: List<Doubt> = [] }
 
+fn Plan.add(edit self, doubt: Doubt?) {
+  if doubt is some(given) { @doubts.push(given) }
+}
+
 pub fn plan(parts: [Block], pages: Pagination, lists: WordLists) -> Plan {
   leaves = leaves_of(parts, pages)
   var found = Plan {}, carried = Map<Size, Unfinished>()
   for index in 1..leaves.size {
     leaf = leaves[index - 1]
     next = leaves[index]
+    var has_gone_on = false
     if leaf.roles.find_last_where(role => role == :text) is some(last) {
+      above = leaf.parts[last].last_row()
       unfinished = Unfinished.of(leaf.parts[last], carried.get(leaf.top + last) else Unfinished {})
       if leaf.goes_on_in(last, unfinished, next, pages) is some(first) {
         found.links[leaf.top + last] = next.top + first
         carried[next.top + first] = unfinished
-        if doubt_if_joined(leaf.parts[last].last_row(), next.parts[first].first_row(), lists)
-            is some(doubt) {
-          found.doubts.push(doubt)
-        }
-
-        continue
-      }
-
-      if unfinished.is_either()
-          and doubt_if_left(leaf.parts[last].last_row(), next) is some(doubt) {
-        found.doubts.push(doubt)
+        has_gone_on = true
+        found.add(doubt_if_joined(above, next.parts[first].first_row(), lists))
+      } else if unfinished.is_either() {
+        found.add(doubt_if_left(above, next))
       }
     }
 
-    if leaf.doubt_about_footnote(next, pages) is some(doubt) { found.doubts.push(doubt) }
+    found.add(leaf.doubt_about_footnote(has_gone_on, next, pages))
   }
 
   found

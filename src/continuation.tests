@@ -213,3 +213,12 @@ test "a clause's doubts are in the same order, whether or not it opens a page" {
   expect doubts_in("{unfinished}{each("", "^")}{broken}")
     == ["? 2 maybe_same_clause", "? 2 both_spellings"]
 }
+
+test "a title isn't silently given the end of a numbered clause that's below its rule" {
+  numbered = row("1. The road is closed to", "1. La route est fermée au")
+    + row("the ferry and to", "traversier et au")
+  expect doubts_in("{row("Public Notice", "Avis public")}---\n{numbered}^{resumed}")
+    == ["? 4 unfinished_page"]
+  expect outline("{unfinished}---\n{row("1. Road Act", "1. Loi")}^{resumed}")
+    == [joined, "rule", "1. Road Act | 1. Loi"]
+}
