@@ -148,25 +148,126 @@ pub fn assemble(rows: [Row], lists: WordLists) -> List<Block> {
   blocks
 }
 
+pub spec fn rows_in(blocks: [Block]) -> [Row] { blocks.flat_map(block => block.rows) }
+
+pub spec fn are_ascending(rows: [Row]) -> Bool {
+  every later in 0..rows.size {
+    every earlier in 0..later { rows[earlier].line.number < rows[later].line.number }
+  }
+}
+
+// Each block has its lines in order, and comes where it begins.
+pub spec fn are_in_order(blocks: [Block]) -> Bool {
+  (every block in blocks { are_ascending(block.rows) }) and every later in 0..blocks.size {
+    every earlier in 0..later { blocks[earlier].first_line() < blocks[later].first_line() }
+  }
+}
+
+// Each block ends above the next.
+spec fn are_apart(parts: [Block]) -> Bool {
+  (every part in parts { are_ascending(part.rows) }) and every later in 0..parts.size {
+    every earlier in 0..later { parts[earlier].last_line() < parts[later].first_line() }
+  }
+}
+
+proof fn apart_if_ascending(parts: [Block]) {
+  require are_ascending(rows_in(parts))
+  claim are_apart(parts)
+  claim every part in parts {
+    part.last_line() <= rows_in(parts)[rows_in(parts).size - 1].line.number
+  }
+
+  if not parts.is_empty() {
+    rest = parts[..parts.size - 1]
+    prove rows_in(parts) == rows_in(rest) + parts[parts.size - 1].rows
+    apart_if_ascending(rest)
+  }
+}
+
+// Each link is from a pair to a later one that doesn't begin a clause.
+pub spec fn are_links(links: Map<Size, Size>, parts: [Block]) -> Bool {
+  every earlier, later in links {
+    earlier < later < parts.size
+      and parts[earlier].kind() == :pair
+      and parts[later].kind() == :pair
+      and not parts[later].rows[0].begins_clause()
+  }
+}
+
+pub spec fn follow_lists(blocks: [Block], lists: WordLists) -> Bool {
+  every block in blocks {
+    block.removes_only_listed_hyphens(lists) and block.doubts_unsettled_hyphens(lists)
+  }
+}
+
 // Makes one pair of each chain of linked ones, and puts what lay between them after it.
 pub fn join(take parts: List<Block>, links: Map<Size, Size>, lists: WordLists) -> List<Block> {
+  proved require are_links(links, parts), are_ascending(rows_in(parts)), follow_lists(parts, lists)
+  claim is_permutation(rows_in(result), rows_in(old parts))
+  claim are_in_order(result)
+  claim follow_lists(result, lists)
+  claim if links.is_empty() { rows_in(result) == rows_in(old parts) }
+
+  proof apart_if_ascending(parts)
   if links.is_empty() { return parts }
 
   var blocks = List<Block>(), start = 0
   while start < parts.size {
-    var rows = copy parts[start].rows, between = List<Block>(), last = start
-    while links.get(last) is some(next) {
-      between.extend(parts[last + 1..next])
-      rows.extend(parts[next].rows)
-      last = next
+    invariant 0 <= start <= parts.size
+    invariant is_permutation(rows_in(blocks), rows_in(parts[..start]))
+    invariant are_in_order(blocks) and follow_lists(blocks, lists)
+    invariant if start < parts.size {
+      every block in blocks { block.first_line() < parts[start].first_line() }
     }
 
-    blocks.push(if last == start { parts[start] } else { Block.new(rows, lists) })
-    blocks += between
-    start = last + 1
+    (chain, end) = join_from(parts, start, links, lists)
+    blocks += chain
+    start = end
   }
 
   blocks
+}
+
+// Returns the blocks that are made of the chain from `start`, and the index of the part after it.
+fn join_from(
+  parts: [Block],
+  start: Size,
+  links: Map<Size, Size>,
+  lists: WordLists,
+) -> (List<Block>, Size) {
+  proved require start < parts.size,
+    are_links(links, parts),
+    are_apart(parts),
+    follow_lists(parts, lists)
+  claim start < result.1 <= parts.size
+  claim is_permutation(rows_in(result.0), rows_in(parts[start..result.1]))
+  claim are_in_order(result.0) and follow_lists(result.0, lists)
+  claim every block in result.0 {
+    parts[start].first_line() <= block.first_line() <= parts[result.1 - 1].last_line()
+  }
+
+  if not links.has(start) { return ([parts[start]], start + 1) }
+
+  var rows = copy parts[start].rows, between = List<Block>(), last = start
+  while links.get(last) is some(next) {
+    invariant start <= last < parts.size
+    invariant is_permutation(rows + rows_in(between), rows_in(parts[start..last + 1]))
+    invariant not rows.is_empty() and rows[0].line.number == parts[start].first_line()
+    invariant are_ascending(rows) and rows[rows.size - 1].line.number == parts[last].last_line()
+    invariant every index in 1..rows.size { not rows[index].begins_clause() }
+    invariant are_in_order(between) and follow_lists(between, lists)
+    invariant every block in between {
+      parts[start].first_line() < block.first_line() < parts[last].first_line()
+    }
+
+    between.extend(parts[last + 1..next])
+    rows.extend(parts[next].rows)
+    last = next
+  }
+
+  var chain: List<Block> = [Block.new(rows, lists)]
+  chain += between
+  (chain, last + 1)
 }
 
 // The doubts about its lines' places and about its hyphens are all listed, each under its own line.

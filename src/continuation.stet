@@ -14,7 +14,15 @@ import ./word_lists { WordLists }
 // heading or `other_text`.
 type Role = text | footnote | likely_footnote | aside | other_text
 
+spec fn are_roles_of(roles: [Role], parts: [Block]) -> Bool {
+  roles.size == parts.size and every index, role in roles {
+    if role == :text { parts[index].kind() == :pair }
+  }
+}
+
 fn roles_on_page(parts: [Block], pages: Pagination) -> List<Role> {
+  claim are_roles_of(result, parts)
+
   var roles = List<Role>(), is_below_rule = false, is_below_text = false
   for index, part in parts {
     if part.kind() != :pair {
@@ -72,13 +80,32 @@ fn begins_small(column: [Line]) -> Bool { column.first() is some(line) and line.
 type Leaf { top: Size, parts: [Block], roles: List<Role> }
 
 fn leaves_of(parts: [Block], pages: Pagination) -> List<Leaf> {
+  claim are_leaves_of(result, parts)
+
   var leaves = List<Leaf>(), top = 0
-  for on_page in parts.chunks_by(part => pages.page_of(part.first_row().line)) {
-    leaves.push(Leaf { top, parts: on_page, roles: roles_on_page(on_page, pages) })
-    top += on_page.size
+  for index, part in parts {
+    invariant 0 <= top <= index and are_leaves_of(leaves, parts)
+    invariant if leaves.last() is some(leaf) { leaf.top + leaf.parts.size == top }
+
+    if index + 1 == parts.size
+        or pages.page_of(part.first_row().line)
+          != pages.page_of(parts[index + 1].first_row().line) {
+      on_page = parts[top..index + 1]
+      leaves.push(Leaf { top, parts: on_page, roles: roles_on_page(on_page, pages) })
+      top = index + 1
+    }
   }
 
   leaves
+}
+
+spec fn are_leaves_of(leaves: [Leaf], parts: [Block]) -> Bool {
+  every index, leaf in leaves {
+    leaf.top + leaf.parts.size <= parts.size
+      and identical(leaf.parts, parts[leaf.top..leaf.top + leaf.parts.size])
+      and are_roles_of(leaf.roles, leaf.parts)
+      and (index == 0 or leaf.top == leaves[index - 1].top + leaves[index - 1].parts.size)
+  }
 }
 
 fn Leaf.first_pair(self) -> Size? { @parts.find_where(part => part.kind() == :pair) }
@@ -144,9 +171,16 @@ fn Plan.add(edit self, doubt: Doubt?) {
 }
 
 pub fn plan(parts: [Block], pages: Pagination, lists: WordLists) -> Plan {
+  claim blocks.are_links(result.links, parts)
+  claim if not pages.has_pages() { result.links.is_empty() }
+
+  if not pages.has_pages() { return Plan {} }
+
   leaves = leaves_of(parts, pages)
   var found = Plan {}, carried = Map<Size, Unfinished>()
   for index in 1..leaves.size {
+    invariant blocks.are_links(found.links, parts)
+
     leaf = leaves[index - 1]
     next = leaves[index]
     var has_gone_on = false

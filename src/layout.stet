@@ -92,33 +92,59 @@ fn place(
   cuts = cut_lines(lines, sheets, lists, pages)
   var placements = List<Placement>(), is_below_rule = false
   for run in runs_of(lines, pages) {
+    invariant follow_cuts(placements, cuts)
+
     if lines.get(placements.size - 1) is some(above)
         and pages.page_of(above) != pages.page_of(run[0]) {
       is_below_rule = false
     }
 
-    if pages.kind_of(run[0]) is some(kind) {
-      placements.push(Placement { kind, begins_block: true, english_count: 0 })
-    } else if footnotes.is_rule(run[0]) {
-      placements.push(Placement { kind: :rule, begins_block: true, english_count: 0 })
-      is_below_rule = true
-    } else {
-      run_cuts = cuts[placements.size..placements.size + run.size]
-      measured = sheets.for_page(pages.page_of(run[0]))
-      var placed =
-        place_run(run, run_cuts, measured, is_below_rule, pages.may_resume_at(run[0]), lists)
-
-      // Otherwise a footnote that touches a pair would be part of it, and go on with it.
-      if pages.has_pages() and rows_of(run, placed).find_where(has_both_marks) is some(at) {
-        placed[at].begins_block = true
-      }
-
-      if placed.any(placement => placement.kind is :pair | :heading) { is_below_rule = false }
-      placements += placed
-    }
+    run_cuts = cuts[placements.size..placements.size + run.size]
+    measured = sheets.for_page(pages.page_of(run[0]))
+    placed = place_on_page(run, run_cuts, measured, is_below_rule, lists, pages)
+    if placed[0].kind == :rule { is_below_rule = true }
+    if placed.any(placement => placement.kind is :pair | :heading) { is_below_rule = false }
+    proof follow_cuts_when_joined(placements, placed, cuts)
+    placements += placed
   }
 
   placements
+}
+
+proof fn follow_cuts_when_joined(done: [Placement], placed: [Placement], cuts: [Cut]) {
+  require done.size + placed.size <= cuts.size,
+    follow_cuts(done, cuts),
+    follow_cuts(placed, cuts[done.size..done.size + placed.size])
+  claim follow_cuts(done + placed, cuts)
+}
+
+fn place_on_page(
+  run: [Line],
+  cuts: [Cut],
+  measured: Sheet,
+  is_below_rule: Bool,
+  lists: WordLists,
+  pages: Pagination,
+) -> List<Placement> {
+  require run.size == cuts.size
+  claim result.size <= cuts.size and follow_cuts(result, cuts)
+
+  if pages.kind_of(run[0]) is some(kind) {
+    return [Placement { kind, begins_block: true, english_count: 0 }]
+  }
+
+  if footnotes.is_rule(run[0]) {
+    return [Placement { kind: :rule, begins_block: true, english_count: 0 }]
+  }
+
+  var placed = place_run(run, cuts, measured, is_below_rule, pages.may_resume_at(run[0]), lists)
+
+  // Otherwise a footnote that touches a pair would be part of it, and go on with it.
+  if pages.has_pages() and rows_of(run, placed).find_where(has_both_marks) is some(at) {
+    placed[at].begins_block = true
+  }
+
+  placed
 }
 
 fn has_both_marks(row: Row) -> Bool {
@@ -151,7 +177,7 @@ fn place_run(
   may_resume: Bool,
   lists: WordLists,
 ) -> List<Placement> {
-  claim follow_cuts(result, cuts)
+  claim result.size == cuts.size and follow_cuts(result, cuts)
 
   var placements = cuts.map(chosen => Placement {
     kind: :pair,
@@ -181,6 +207,8 @@ fn mark_headings(
   lists: WordLists,
   edit placements: [Placement],
 ) {
+  claim if follow_cuts(old placements, cuts) { follow_cuts(placements, cuts) }
+
   centred = measured.centred_lines(lines)
   for index, line in lines {
     if not centred[index] or opens_clause(line, cuts[index]) or is_inset(lines, cuts, index) {
@@ -286,6 +314,8 @@ fn mark_footnotes(
   is_below_rule: Bool,
   edit placements: [Placement],
 ) {
+  claim if follow_cuts(old placements, cuts) { follow_cuts(placements, cuts) }
+
   divided = List.filled_by(
     lines.size,
     index => cuts[index].is_certain and cuts[index].has_both_sides(lines[index]),

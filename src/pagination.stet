@@ -7,11 +7,15 @@ import ./doubts { Doubt }
 import ./footnotes
 import ./page { Line }
 
+// The kinds of line that belong to a page, and not to the notice's own text.
+pub type PageKind = Kind where it is :page_number | :running_head
+
+// Lines are known by their numbers, and pages as `page_of` counts them.
 pub type Pagination {
-  starts: List<Int>,  // the lines that begin a page, in order
-  kinds: Map<Int, Kind> = Map(),  // the lines that belong to the page, and not to the notice's text
-  skips: Map<Int, Int> = Map(),  // the pages whose numbers don't follow on, and that number's line
-  openings: Set<Int> = Set(),  // the first line of the notice's own text on each page but the first
+  starts: List<Int>,                  // the lines that begin a page, in order
+  kinds: Map<Int, PageKind> = Map(),  // by line
+  skips: Map<Int, Int> = Map(),       // by page, the line of a number that doesn't follow on
+  openings: Set<Int> = Set(),         // the first line of the notice's own text on each later page
 }
 
 // That of a notice with no form feed.
@@ -72,7 +76,7 @@ pub fn Pagination.touch(self, above: Line, below: Line) -> Bool {
 }
 
 // Returns none for a line of the notice's own text.
-pub fn Pagination.kind_of(self, line: Line) -> Kind? { @kinds.get(line.number) }
+pub fn Pagination.kind_of(self, line: Line) -> PageKind? { @kinds.get(line.number) }
 
 // Whether the number of this line's page doesn't follow on from that of the page before.
 pub fn Pagination.may_lack_page_before(self, line: Line) -> Bool { @skips.has(@page_of(line)) }

@@ -1,6 +1,5 @@
 // Reads a notice and typesets it again. Nothing is proved about the typesetter, so its answer is
 // compared here, and the claims say that no Recovery can skip that.
-import ./blanks
 import ./blocks { Block }
 import ./continuation
 import ./doubts { Doubt, are_among }
@@ -21,20 +20,21 @@ pub type Recovery {
   claim if @doubts.is_empty() { @typeset == @source }
   claim every block in @blocks { block.has_doubts_in(@doubts) }
 
-  // The blocks have every word of the source once and in order, and know which line it's on.
-  claim @blocks
-      .flat_map(block => block.rows)
-      .map(row => row.line)
-      .flat_map(line => page.spellings(line.words))
-    == @source.lines().flat_map(text => blanks.as_seen(text).word_list())
+  // The blocks have every line of the source once and in order, but for those that a pair goes on
+  // past. Each line has all its words, in order.
+  claim is_permutation(blocks.rows_in(@blocks).map(row => row.line), page.lines(@source))
+  claim blocks.are_in_order(@blocks)
   claim every row in @blocks.flat_map(block => block.rows) { row.line.is_from(@source.lines()) }
 
 pub fn Recovery.is_accepted(self) -> Bool { @doubts.is_empty() }
 
 pub fn recover(source: Str, lists: WordLists, named_heads: [Text] = []) -> Recovery {
-  claim if succeeds {
-    result.source == source
-      and result.blocks.flat_map(block => block.rows).map(row => row.line) == page.lines(source)
+  claim if succeeds { result.source == source }
+
+  // Only on pages is a line ever moved.
+  claim if succeeds
+      and not Pagination.of(source.lines(), page.lines(source), named_heads).has_pages() {
+    blocks.rows_in(result.blocks).map(row => row.line) == page.lines(source)
   }
 
   claim if succeeds {
@@ -44,16 +44,27 @@ pub fn recover(source: Str, lists: WordLists, named_heads: [Text] = []) -> Recov
   }
 
   claim if succeeds {
-    layout.doubts_every_guess(
-      result.blocks.flat_map(block => block.rows).map(row => row.placement),
-      page.lines(source),
-      lists,
-      Pagination.of(source.lines(), page.lines(source), named_heads),
-    )
+    any layout.read(_, _, _) returned parts {
+      is_permutation(blocks.rows_in(result.blocks), blocks.rows_in(parts))
+        and blocks.rows_in(parts).map(row => row.line) == page.lines(source)
+        and layout.doubts_every_guess(
+          blocks.rows_in(parts).map(row => row.placement),
+          page.lines(source),
+          lists,
+          Pagination.of(source.lines(), page.lines(source), named_heads),
+        )
+    }
   }
 
   claim if succeeds {
     every row in result.blocks.flat_map(block => block.rows) { row.doubts_tight_cut() }
+  }
+
+  claim if succeeds {
+    (any Pagination.doubts(_, _) returned numbering { are_among(numbering, result.doubts) })
+      and any continuation.plan(_, _, _) returned planned {
+        are_among(planned.doubts, result.doubts)
+      }
   }
 
   // What's compared is the typesetter's own answer, for the very blocks that are reported.
@@ -66,9 +77,18 @@ pub fn recover(source: Str, lists: WordLists, named_heads: [Text] = []) -> Recov
   lines = page.lines(source)
   pages = Pagination.of(source.lines(), lines, named_heads)
   parts = layout.read(lines, lists, pages)
+  spec parted_rows = blocks.rows_in(parts)
+  prove every row in parted_rows { row.line.is_from(source.lines()) and row.doubts_tight_cut() }
   plan = continuation.plan(parts, pages, lists)
   page_doubts = pages.doubts(parts) + plan.doubts
   recovered = blocks.join(parts, plan.links, lists)
+  proof permutation_map(blocks.rows_in(recovered), parted_rows, row => row.line)
+  proof permutation_has_same_items(blocks.rows_in(recovered), parted_rows)
+  prove is_permutation(blocks.rows_in(recovered).map(row => row.line), lines)
+  prove every row in blocks.rows_in(recovered) {
+    row.line.is_from(source.lines()) and row.doubts_tight_cut()
+  }
+
   typeset = Press.typeset(measure.pieces(recovered, source), line_end(source))
   var found = List<Doubt>()
   if not recovered.any(block => block.kind() == :pair) {
@@ -89,6 +109,7 @@ fn gather_doubts(
 ) -> List<Doubt> {
   claim every block in recovered { block.has_doubts_in(result) }
   claim result.size >= others.size
+  claim are_among(page_doubts, result)
 
   var found = copy page_doubts
   for index, block in recovered {
