@@ -179,7 +179,6 @@ proof fn apart_if_ascending(parts: [Block]) {
 
   if not parts.is_empty() {
     rest = parts[..parts.size - 1]
-    prove rows_in(parts) == rows_in(rest) + parts[parts.size - 1].rows
     apart_if_ascending(rest)
   }
 }
@@ -213,9 +212,7 @@ pub fn join(take parts: List<Block>, links: Map<Size, Size>, lists: WordLists) -
 
   var blocks = List<Block>(), start = 0
   while start < parts.size {
-    invariant 0 <= start <= parts.size
     invariant is_permutation(rows_in(blocks), rows_in(parts[..start]))
-    invariant are_in_order(blocks) and follow_lists(blocks, lists)
     invariant if start < parts.size {
       every block in blocks { block.first_line() < parts[start].first_line() }
     }

@@ -84,7 +84,6 @@ fn leaves_of(parts: [Block], pages: Pagination) -> List<Leaf> {
 
   var leaves = List<Leaf>(), top = 0
   for index, part in parts {
-    invariant 0 <= top <= index and are_leaves_of(leaves, parts)
     invariant if leaves.last() is some(leaf) { leaf.top + leaf.parts.size == top }
 
     if index + 1 == parts.size

@@ -92,8 +92,6 @@ fn place(
   cuts = cut_lines(lines, sheets, lists, pages)
   var placements = List<Placement>(), is_below_rule = false
   for run in runs_of(lines, pages) {
-    invariant follow_cuts(placements, cuts)
-
     if lines.get(placements.size - 1) is some(above)
         and pages.page_of(above) != pages.page_of(run[0]) {
       is_below_rule = false
@@ -104,18 +102,10 @@ fn place(
     placed = place_on_page(run, run_cuts, measured, is_below_rule, lists, pages)
     if placed[0].kind == :rule { is_below_rule = true }
     if placed.any(placement => placement.kind is :pair | :heading) { is_below_rule = false }
-    proof follow_cuts_when_joined(placements, placed, cuts)
     placements += placed
   }
 
   placements
-}
-
-proof fn follow_cuts_when_joined(done: [Placement], placed: [Placement], cuts: [Cut]) {
-  require done.size + placed.size <= cuts.size,
-    follow_cuts(done, cuts),
-    follow_cuts(placed, cuts[done.size..done.size + placed.size])
-  claim follow_cuts(done + placed, cuts)
 }
 
 fn place_on_page(

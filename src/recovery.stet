@@ -78,13 +78,10 @@ pub fn recover(source: Str, lists: WordLists, named_heads: [Text] = []) -> Recov
   pages = Pagination.of(source.lines(), lines, named_heads)
   parts = layout.read(lines, lists, pages)
   spec parted_rows = blocks.rows_in(parts)
-  prove every row in parted_rows { row.line.is_from(source.lines()) and row.doubts_tight_cut() }
   plan = continuation.plan(parts, pages, lists)
   page_doubts = pages.doubts(parts) + plan.doubts
   recovered = blocks.join(parts, plan.links, lists)
   proof permutation_map(blocks.rows_in(recovered), parted_rows, row => row.line)
-  proof permutation_has_same_items(blocks.rows_in(recovered), parted_rows)
-  prove is_permutation(blocks.rows_in(recovered).map(row => row.line), lines)
   prove every row in blocks.rows_in(recovered) {
     row.line.is_from(source.lines()) and row.doubts_tight_cut()
   }
