@@ -57,9 +57,53 @@ The division is then a guess, and a word may be in the wrong language. Each such
 | A word is broken at `/`, `–`, `—` or a no-break hyphen | It's joined with no space: `and/[?]or`. The typesetter doesn't break words there, so its doubt is given too | `unclear_space` |
 | A clause begins right below two unfinished sentences | It begins a pair, though its label may be a cross-reference | `maybe_same_clause` |
 
+## Notices of several pages
+A form feed that starts a line begins a page. This is demo/pages.txt, with `␌` for its form feed, which takes no room:
+
+    The Royal Gazette             Gazette royale
+
+    The ferry to the island       Le traversier de la ville
+    is closed by the govern-      est fermé par le gouverne-
+
+                             - 12 -
+    ␌The Royal Gazette                Gazette royale
+
+    ment until June.                 ment jusqu'en juin.
+
+                             - 13 -
+
+It's accepted, and read as follows. A pair that goes on is printed where it begins, and what lay between follows it.
+
+    Running head (line 1)
+          The Royal Gazette Gazette royale
+
+    Pair (lines 3-9)
+      EN  The ferry to the island is closed by the government until June.
+      FR  Le traversier de la ville est fermé par le gouvernement jusqu'en juin.
+
+    Page number (line 6)
+          - 12 -
+
+    Running head (line 7)
+          The Royal Gazette Gazette royale
+
+    Page number (line 11)
+          - 13 -
+
+- A **page number** is a page's first or last line, if that's only a number, as in `12`, `- 12 -` or `Page 12`.
+- A **running head** is a first line that another page has too, if it doesn't end a sentence and has a blank line or a rule below it. `--running-head TEXT`, which may be repeated, names any other first or last line. Spacing and digits are ignored, and TEXT has to have a letter.
+- A page's last pair **goes on** in the next page's first if a column that hasn't ended a sentence resumes with a small letter. Only page numbers, running heads, rules and footnotes may lie between. It doesn't go on in a clause, or where a page may be missing.
+
+The JSON's kinds are `page_number` and `running_head`, and pages have two doubts of their own:
+
+| Where | The doubt | Reason in the JSON |
+|-|-|-|
+| A page's number isn't one more than that of the page before | "the page numbers don't follow on, so a page may be missing" | `maybe_missing_page` |
+| An unfinished pair doesn't go on, and no clause follows it | "the page ends in mid-sentence, and nothing was joined to it" | `unfinished_page` |
+
 ## What's proved, checked and tested
 **Proved,** from the files that are read to the bytes that are printed, for any run that reads a notice and exits with 0 or 1:
-- The report and the JSON have every word of the notice once. Blocks keep the order of their lines, and paragraphs the order of their words. The JSON gives each block's first and last line.
+- The report and the JSON have every word of the notice once. Blocks are in the order of their first lines, and paragraphs keep the order of their lines and words. In a notice with no pages, no line is moved at all. The JSON gives each block's first and last line.
 - Each line of a pair is cut in just one place. The words to its left are printed as English and the rest as French.
 - The only visible part of a word that's ever left out is a hyphen that ends a line. Zero-width spaces and the like are left out too, and no-break spaces that pad a line are read as plain ones. The report also puts `[?]` after a hyphen, a stroke or a dash in doubt between two lines, and replaces characters that are unsafe to print.
 - That hyphen is left out only if the joined word is listed and the hyphenated one isn't. What's looked up is the whole compound, without the punctuation around it. A column goes by its own language's list, and shared text by both. Such a hyphen never stays without a doubt.
@@ -68,9 +112,9 @@ The division is then a guess, and a word may be in the wrong language. Each such
 - Within a paragraph, a line that ends in a letter or a digit and then one `/`, `–`, `—` or no-break hyphen keeps that character, is joined to the next with no space, and has a doubt under its own number. Two lines run together only there, or at a hyphen.
 - A line whose two sides are taken to open with the same label is always the first of its pair. Telling a label, and when a new clause is in doubt, is only tested.
 - In a pair, a division that the reader takes for a guess has its doubt under its own line's number. A division at a single space always does.
-- Each of those doubts is in the report and in the JSON. The exit code is 1 if there's any doubt, and 0 if there's none.
+- Each of those doubts, and each one that's raised about a page, is in the report and in the JSON. The exit code is 1 if there's any doubt, and 0 if there's none.
 
-The proofs rely on Stet's libraries for JSON, and for what Unicode counts as a letter or as the same word. They don't rule out a crash or a needless doubt, and they don't say that a cut is in the right place, or where else a pair begins.
+All of that holds for a pair that goes on over pages, too. The proofs rely on Stet's libraries for JSON, and for what Unicode counts as a letter or as the same word. They don't rule out a crash or a needless doubt, and they don't say that a cut is in the right place, or where else a pair begins.
 
 **Checked on every run**
 - A notice is accepted only if the typesetter gives back the same bytes. It's proved that exit code 0 can't skip that check.
@@ -83,6 +127,7 @@ The proofs rely on Stet's libraries for JSON, and for what Unicode counts as a l
 - That each clause begins a pair and has just the doubt that it should, in 500 generated lists, and that packed clauses stay apart in 300 notices of each of four layouts.
 - Which hyphens stay in words and addresses that are broken in several places, and with which doubt, in 2,000 generated paragraphs.
 - That a rule drawn in each column acts as a single one does and typesets back, in 100 generated notices.
+- Finding pages, their numbers and their running heads, which pairs go on, and when a page has a doubt. So it's only tested that nothing is joined over a missing page, that no page number, running head or footnote lands in a pair that goes on, and that an unfinished pair is never left silently. 600 generated notices of several pages, half with a gap that moves, have exactly the blocks and the page doubts that a plain model gives, and typeset back.
 - Measuring where each word stands on its line, and the doubts about pairing, shared text and which line typesets differently.
 - The report's titles, ranges of lines and last line, and which block a doubt is printed below.
 - The comparison with the old reader, and all the Python.
@@ -93,7 +138,7 @@ No real notice has been tried, and the layout above is our own choice. A heading
 **Hyphens.** These have no doubt:
 - Only a whole entry in a list counts. `black-/bird` becomes `blackbird` if that's listed and `black-bird` isn't, though both halves are.
 - A listed `co-owner's` doesn't protect `co-/owner`, which loses its hyphen if `coowner` is listed.
-- Outside an address, an unlisted hyphen before a digit stays. So `govern-` above a page number becomes `govern-12`.
+- Outside an address, an unlisted hyphen before a digit stays. So in a notice with no form feeds, `govern-` above a page number can become `govern-12`.
 
 **Addresses.** Any word with a full stop between two letters counts, so a lost space, as in `closed.The`, can give a needless doubt. An address that's broken after `.`, `@`, `//` or `--` is read as two words with a space between them, which may have no doubt. Each is then judged alone, so `example.` above `org/on-` above `line` can lose its hyphen.
 
@@ -109,4 +154,14 @@ A short heading, such as a name or a number, can happen to begin about where the
 
 A wrong division can also look plain by chance, and then has no doubt. Spaces may line up all the way down a short pair whose real gap wanders or is indented, or English may open with a number and repeat it after a gap, just as a French label would. The lists catch that only if they know a word that would cross. In one-off runs of 3,000 notices of justified paragraphs with a wandering gap, that happened to 1 with full lists, 3 with an editor's and 10 with next to none. It happened to none in nine other layouts, with any of those lists.
 
-A 10 MB notice takes about 7 seconds and 500 MB.
+**Pages.** These guesses can be wrong with no doubt:
+- A missing page shows only between two neighbouring pages that both have page numbers. A number inside a running head doesn't count. Without those, a pair can be joined to the wrong page's text.
+- `iv`, `Page 1 of 3` and a number that's printed in each column aren't page numbers. Nor is a number between the text and a running head. A line that's repeated at the foot, or a head's second line, isn't a running head. Each is read as ordinary text, so it can be taken for the page's last pair, and be joined in place of the real one. `--running-head` mends that for a first or last line that has a letter.
+- A year or an amount that's alone on a page's first or last line is a page number, and a title such as `Form 1`, `Form 2` that opens two pages is a running head.
+- A column that stops at `s.`, `Mr.`, `:` or `;` seems finished, as does a paragraph that a page divides between two sentences. It's left in two pairs.
+- A title or a table's row has no full stop, so it goes on if it ends a page and the next begins with a small letter.
+- A pair that opens with `*`, or with a number below a rule that has a pair above it, is taken for a footnote, though it may be a clause. It never goes on, and the pair above it may go on instead. It has the doubt only if the next page resumes it with a small letter, and not even then if it's a `*` below a rule, or is one line and the pair above goes on. A footnote that runs over a page is left in two pieces.
+
+A sentence that resumes with a capital, a digit or a bracket in every unfinished column isn't joined, and has the doubt. So has one that resumes after a page with no pair, or in text whose gap can't be found. A pair that goes on is typeset in columns of one width, so it has a doubt about typesetting if they're wider on one of its pages.
+
+A 10 MB notice takes about 10 seconds and 500 MB. One pair that runs over 100,000 pages, at that size, takes about 16 seconds and 950 MB.

@@ -19,6 +19,10 @@ cmp "$demo/notice.txt" again
 read_demo --format json > reading.json
 python3 -m json.tool reading.json > /dev/null
 
+# The notice of two pages is accepted.
+"$PROGRAM" "$demo/pages.txt" -e "$demo/english.txt" -f "$demo/french.txt" > report
+diff "$demo/pages-report.txt" report
+
 # Output that's lost is reported.
 if [ -w /dev/full ]; then
   code=0
