@@ -1,23 +1,23 @@
 # Notes
 
 ## Open questions
-- **Does a pair go on over a page that has only a number, a running head, rules or footnotes?** Here it doesn't, and it has the doubt. That page has text and no pair, and what it held may have been lost.
-- **Is a rule a page's first or last line of text?** Here it isn't, so a running head may be between two rules.
-- **Which number counts, on a page that has two?** Here each has to be one more than one of those on the page before. The first that isn't has the doubt.
-- **Is a pair a footnote, if its mark could be a label or a bullet?** Here it is: `*` anywhere, and a number below a rule that has a pair above it on its page. So it never goes on. But if it's unfinished, and the next page seems to resume it, it has the doubt that nothing was joined to it, unless it's one line and the text above it goes on.
+- **Can `--checked` tick off a doubt about typesetting?** Here it can't. That doubt is about the bytes, and not about how a line was read, and without it a notice that doesn't typeset back would be accepted, against rule 4. So a notice with double spaces, or with a word that's broken at a stroke, still exits with 1 when every line is checked.
+- **Does `--checked 1` tick off "the notice has no paired paragraphs"?** Here it does, since that's the number it's printed with. But an empty notice has no line 1, so it keeps the doubt.
 
 ## Rules that must always hold
 1. No word or label crosses into the other language where the columns are plain to see. A line whose division is a guess has its own doubt saying so, and one about typesetting doesn't count.
 2. Paired paragraphs keep their order, and no word is lost or repeated.
 3. A hyphen is removed only when the word lists support that reading alone.
-4. A notice that is accepted without doubts typesets back to the same bytes.
+4. A notice that is accepted typesets back to the same bytes, whichever lines are checked.
 5. A word that's broken at a stroke, a dash or a no-break hyphen loses nothing, gains no space, and has its own doubt.
 6. No hyphen is ever removed from an address, and none at a line's end stays in one without a doubt.
 7. Two clauses that are labelled alike in both columns never share a pair.
 8. Nothing is joined over a missing page, and no page number, running head or footnote lands inside a pair that goes on.
 9. A pair that a page leaves unfinished goes on, is followed by a clause, or has a doubt, if a later page has text.
+10. Checking a line changes no word of the reading, and no doubt on another line.
+11. A doubt that's checked is still shown, once.
 
-All of them hold across pages.
+All of them hold across pages. A doubt that's checked still counts as the doubt that a rule asks for.
 
 ## Other rules
 - A hyphen stays, with a doubt, if the lists have the word both ways or neither way, or if the word is broken at more than one hyphen, of which one may be a no-break hyphen. So does one that ends a paragraph.
@@ -56,11 +56,21 @@ All of them hold across pages.
 
 ## Pages
 - A form feed that starts a line begins a page, and pages with no text are passed over. Line numbers run through the whole notice, and the gap may move between pages. A notice with no such form feed has no page numbers or running heads.
-- A page's first or last line of text is a page number if it's only digits, which may be between two hyphens or dashes, or after `Page` in any case. A bare one that touches a pair on its own page has the doubt that it may belong to a column. If neighbouring pages both have numbers, and the second isn't one more, it has the doubt that a page may be missing.
+- A rule isn't a page's first or last line of text, so a running head may be between two rules.
+- A page's first or last line of text is a page number if it's only digits, which may be between two hyphens or dashes, or after `Page` in any case. A bare one that touches a pair on its own page has the doubt that it may belong to a column. If neighbouring pages both have numbers, and the second isn't one more, it has the doubt that a page may be missing. On a page with two numbers, each has to be one more than one of those on the page before, and the first that isn't has the doubt.
 - Page numbers aside, a page's first line of text is a running head if another page's has the same words, it has a letter and doesn't end a sentence, and a blank line or a rule is right below it on its page. So is a first or last line that `--running-head` names. Both comparisons ignore spacing, digits and how an accent is encoded, but not case or punctuation.
 - A page's last pair, footnotes aside, is unfinished if either column has text that hasn't ended a sentence. It goes on in the next page's first pair if an unfinished column resumes there with a small letter as its very first character, only page numbers, running heads, rules and footnotes lie between, the later pair doesn't begin a clause, and no page may be missing. Nothing else goes on over a page.
+- A pair doesn't go on over a page that has only a number, a running head, rules or footnotes, since what that page held may have been lost. It has the doubt.
+- A pair is a footnote if it opens with `*`, or with a number below a rule that has a pair above it on its page. So it never goes on. But if it's unfinished, and the next page seems to resume it, it has the doubt that nothing was joined to it, unless it's one line and the text above it goes on.
 - The two are then one pair, read and typeset as if their lines touched. It's printed where it begins, and what lay between follows in order. Each doubt is printed below its own block, and the JSON has the doubts in the order of their lines.
 - An unfinished pair that doesn't go on has a doubt on its last line, if a later page has text. If the next page's first pair begins a clause, the rule for a clause's doubt applies instead, as if the lines touched, whatever lies between.
 - A page whose gap has moved is measured alone, and one that doesn't show its gap is taken to have that of the page before. Lines that open a later page with a small letter, and stand plainly in one column, belong to it, even if they're centred or have two spaces after a sentence.
 - In a notice with pages, a line that has a footnote's mark in both columns doesn't stay in a pair of text that it touches.
 - Form feeds that start a line, page numbers and running heads typeset back as they stood, whatever their spacing.
+
+## Checked lines
+- `--checked LINE` checks each doubt that's printed with that number, in either column, but for those about typesetting. That includes a doubt about a whole pair or a page.
+- LINE is a whole number of 1 or more, however large. Naming a line twice, a line with no doubt or a line past the end checks nothing more.
+- In the report, a checked doubt keeps its place, with `[ok]` for `[?]`, and its mark is left out of the paragraph. A `[?]` that the notice itself has stays.
+- In the JSON, it moves from `doubts` to `checked`, which is there just when the option is given.
+- The report's last line, `accepted` and the exit code go by the doubts that remain, in every format.
