@@ -21,6 +21,8 @@ pub table Reason     | explanation: Str {
   other_bytes        | "the typesetter's bytes differ from the notice's, in a line ending or other blank space"
 }
 
+pub fn Reason.is_about_typesetting(self) -> Bool { self is :set_differently | :other_bytes }
+
 // `subject` is the text in question, and may be empty.
 pub data Doubt { line: Int, reason: Reason, subject: Text = "" }
 

@@ -1,6 +1,7 @@
 // Reads a notice and typesets it again. Nothing is proved about the typesetter, so its answer is
 // compared here, and the claims say that no Recovery can skip that.
 import ./blocks { Block }
+import ./checks { Checks }
 import ./continuation
 import ./doubts { Doubt, are_among }
 import ./layout
@@ -10,14 +11,14 @@ import ./pagination { Pagination }
 import ./press { Press }
 import ./word_lists { WordLists }
 
-// The doubts are in the order of their lines.
+// The doubts are all that were raised, checked or not, in the order of their lines.
 pub type Recovery {
   pub readonly source: Text,
   pub readonly blocks: List<Block>,
   pub readonly typeset: Text,
   pub readonly doubts: List<Doubt>,
 }
-  claim if @doubts.is_empty() { @typeset == @source }
+  claim @typeset == @source or any doubt in @doubts { doubt.reason.is_about_typesetting() }
   claim every block in @blocks { block.has_doubts_in(@doubts) }
 
   // The blocks have every line of the source once and in order, but for those that a pair goes on
@@ -26,7 +27,12 @@ pub type Recovery {
   claim blocks.are_in_order(@blocks)
   claim every row in @blocks.flat_map(block => block.rows) { row.line.is_from(@source.lines()) }
 
-pub fn Recovery.is_accepted(self) -> Bool { @doubts.is_empty() }
+pub fn Recovery.is_accepted(self, checks: Checks = Checks {}) -> Bool {
+  claim result == every doubt in @doubts { checks.cover(doubt) }
+  claim if result { @typeset == @source }
+
+  @doubts.all(doubt => checks.cover(doubt))
+}
 
 pub fn recover(source: Str, lists: WordLists, named_heads: [Text] = []) -> Recovery {
   claim if succeeds { result.source == source }
@@ -105,8 +111,7 @@ fn gather_doubts(
   lists: WordLists,
 ) -> List<Doubt> {
   claim every block in recovered { block.has_doubts_in(result) }
-  claim result.size >= others.size
-  claim are_among(page_doubts, result)
+  claim are_among(page_doubts, result) and are_among(others, result)
 
   var found = copy page_doubts
   for index, block in recovered {
@@ -137,7 +142,9 @@ fn line_end(source: Str) -> Str {
 
 // Sets each block alone, since one that comes out longer would shift all the later ones.
 fn locate_differences(source: Str, typeset: Str, recovered: [Block]) -> List<Doubt> {
-  claim if succeeds { not result.is_empty() }
+  claim if succeeds {
+    any doubt in result { doubt.reason.is_about_typesetting() }
+  }
 
   source_lines = source.lines()
   var found = List<Doubt>()

@@ -63,6 +63,26 @@ test "a typesetter that goes wrong can't get a notice accepted" {
   expect not recover("Yes    Oui\n", samples.lists()).is_accepted()
 }
 
+fn is_accepted_with(source: Str, named: [checks.LineNumber]) -> Bool {
+  recover(source, samples.lists()).is_accepted(Checks.new(named, source))
+}
+
+test "a notice is accepted once each line that has a doubt is checked" {
+  source = "We may re-    Il doit le\ncover a by-   payer, oui,\nway.          oui.\n"
+  expect doubts_in(source) == ["1 both_spellings", "2 unlisted_word"]
+  expect is_accepted_with(source, ["2", "1"])
+  expect not is_accepted_with(source, [each("1", "2"), "3"])
+}
+
+test "no checks get a notice accepted that doesn't typeset back" {
+  expect not is_accepted_with(each("Yes\t\tOui\n", "Yes    Oui"), ["1", "2"])
+}
+
+test "the doubt that there are no pairs is checked on line 1, if there is one" {
+  expect is_accepted_with("---\n", ["1"])
+  expect not is_accepted_with("", ["1"])
+}
+
 fn reading_of(recovery: Recovery) -> List<Text> {
   recovery.blocks.map(block => match block.body {
     :pair(english, french) => "{english.text()} | {french.text()}"
