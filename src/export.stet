@@ -1,6 +1,7 @@
 // Writes the recovered paragraphs as JSON, for other programs. Their text has no marks in it.
 import json { Json }
 import ./blocks { Block, Kind }
+import ./checks { Checks }
 import ./comparison { Difference }
 import ./doubts { Reason }
 import ./recovery { Recovery }
@@ -37,12 +38,12 @@ spec fn Entry.tells(self, block: Block) -> Bool {
 spec fn Entry.has_text_of(self, block: Block) -> Bool {
   match block.body {
     :pair(english, french) => @english is some(left)
-      and left == english.written("", "")
+      and left == english.written("", "", Checks {})
       and @french is some(right)
-      and right == french.written("", "")
+      and right == french.written("", "", Checks {})
       and @text is none
     :shared(shared) => @text is some(text)
-      and text == shared.written("", "")
+      and text == shared.written("", "", Checks {})
       and @english is none
       and @french is none
   }

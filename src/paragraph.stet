@@ -1,4 +1,5 @@
 // Joins the lines of one column, or of shared text, and repairs the words broken between them.
+import ./checks { Checks }
 import ./doubts { Doubt, Reason, has_doubt }
 import ./hyphens { Joint, broken_word, hyphen_size, is_broken, is_broken_at_stroke, last_word }
 import ./page { Line, spellings }
@@ -130,30 +131,47 @@ fn ends_in_any_hyphen(line: Line) -> Bool {
 }
 
 // All that's ever taken from a line is the hyphen that ends it.
-spec fn Paragraph.written_line(self, index: Int, doubt_mark: [u8], break_mark: [u8]) -> List<u8> {
+spec fn Paragraph.written_line(
+  self,
+  index: Int,
+  doubt_mark: [u8],
+  break_mark: [u8],
+  checks: Checks,
+) -> List<u8> {
   line = @lines.get(index) else return []
   words = spellings(line.words).join(" ")
   match @joints.get(index) {
     some(:space) => words + " "
     some(:hyphen_removed) => words[..words.size - hyphen_size(words)] + break_mark
-    some(:hyphen_in_doubt(_) | :closed_up) => words + doubt_mark
+    some(:hyphen_in_doubt(_) | :closed_up) => if checks.lines.has(line.number) {
+      words
+    } else {
+      words + doubt_mark
+    }
     some(:hyphen_kept) | none => words
   }
 }
 
 // Every word of every line, once and in order.
-pub spec fn Paragraph.written(self, doubt_mark: [u8], break_mark: [u8]) -> [u8] {
-  range_list(0, @lines.size).flat_map(index => @written_line(index, doubt_mark, break_mark))
+pub spec fn Paragraph.written(self, doubt_mark: [u8], break_mark: [u8], checks: Checks) -> [u8] {
+  range_list(0, @lines.size).flat_map(index => @written_line(index, doubt_mark, break_mark, checks))
 }
 
-// `doubt_mark` follows each joint in doubt, and `break_mark` stands for each hyphen removed.
-pub fn Paragraph.text(self, doubt_mark: Str = "", break_mark: Str = "") -> Text {
-  claim result == @written(doubt_mark, break_mark)
+// `doubt_mark` follows each joint in doubt, unless the line that it ends is checked. `break_mark`
+// stands for each hyphen removed.
+pub fn Paragraph.text(
+  self,
+  doubt_mark: Str = "",
+  break_mark: Str = "",
+  checks: Checks = Checks {},
+) -> Text {
+  claim result == @written(doubt_mark, break_mark, checks)
 
   var text = ""
   for index, line in @lines {
     // The text so far is the lines before this one, each with its joint.
-    invariant text == range_list(0, index).flat_map(at => @written_line(at, doubt_mark, break_mark))
+    invariant text
+      == range_list(0, index).flat_map(at => @written_line(at, doubt_mark, break_mark, checks))
 
     var words = line.text()
     match @joints.get(index) {
@@ -166,11 +184,13 @@ pub fn Paragraph.text(self, doubt_mark: Str = "", break_mark: Str = "") -> Text 
         prove words.size == whole.size - hyphen_size(whole)
         words.add(break_mark)
       }
-      some(:hyphen_in_doubt(_) | :closed_up) => words.add(doubt_mark)
+      some(:hyphen_in_doubt(_) | :closed_up) => if not checks.lines.has(line.number) {
+        words.add(doubt_mark)
+      }
       some(:hyphen_kept) | none => {}
     }
 
-    prove words == @written_line(index, doubt_mark, break_mark)
+    prove words == @written_line(index, doubt_mark, break_mark, checks)
     text.add(words)
   }
 
@@ -231,27 +251,27 @@ pub fn Paragraph.is_mostly(self, language: Language, lists: WordLists) -> Bool {
 spec fn hyphen_count(text: [u8]) -> Int { text.count(byte => byte == '-') }
 
 // However the text is put together, it lacks no more hyphens than were chosen for removal.
-pub proof fn no_other_hyphen_is_lost(paragraph: Paragraph, doubt_mark: Str) {
-  claim hyphen_count(paragraph.text(doubt_mark))
+pub proof fn no_other_hyphen_is_lost(paragraph: Paragraph, doubt_mark: Str, checks: Checks) {
+  claim hyphen_count(paragraph.text(doubt_mark, "", checks))
     >= paragraph.lines.sum(line => hyphen_count(spellings(line.words).join(" ")))
       - paragraph.joints.count(joint => joint is :hyphen_removed)
 
-  hyphens_so_far(paragraph, doubt_mark, paragraph.lines.size)
+  hyphens_so_far(paragraph, doubt_mark, checks, paragraph.lines.size)
 }
 
-proof fn hyphens_so_far(paragraph: Paragraph, doubt_mark: Str, count: Int) {
+proof fn hyphens_so_far(paragraph: Paragraph, doubt_mark: Str, checks: Checks, count: Int) {
   require 0 <= count <= paragraph.lines.size
   claim hyphen_count(
-    range_list(0, count).flat_map(index => paragraph.written_line(index, doubt_mark, ""))
+    range_list(0, count).flat_map(index => paragraph.written_line(index, doubt_mark, "", checks))
   )
     >= paragraph.lines[..count].sum(line => hyphen_count(spellings(line.words).join(" ")))
       - paragraph.joints.first_items(count).count(joint => joint is :hyphen_removed)
 
   if count > 0 {
-    hyphens_so_far(paragraph, doubt_mark, count - 1)
+    hyphens_so_far(paragraph, doubt_mark, checks, count - 1)
     words = spellings(paragraph.lines[count - 1].words).join(" ")
     prove hyphen_count(words[..words.size - hyphen_size(words)]) >= hyphen_count(words) - 1
-    prove hyphen_count(paragraph.written_line(count - 1, doubt_mark, ""))
+    prove hyphen_count(paragraph.written_line(count - 1, doubt_mark, "", checks))
       >= hyphen_count(words) - Int(paragraph.joints.get(count - 1) is some(:hyphen_removed))
   }
 }

@@ -192,3 +192,12 @@ test "every hyphen in an address stays with a doubt, wherever the word is broken
 test "a stop beside the hyphen doesn't make an address" {
   expect paragraph_of("N.-\nB.", :french).doubts().map(doubt => doubt.reason) == [:unlisted_word]
 }
+
+test "a checked line loses its mark, and nothing else" {
+  joined = paragraph_of("a [?] re-\ncover and/\nor by-\nway govern-\nment", :english)
+  expect joined.text("[?]") == "a [?] re-[?]cover and/[?]or by-[?]way government"
+  expect joined.text("[?]", checks: Checks { lines: Set.of([1, 2, 4]) })
+    == "a [?] re-cover and/or by-[?]way government"
+  expect joined.text("[?]", checks: Checks { lines: Set.of([3, 5]) })
+    == "a [?] re-[?]cover and/[?]or by-way government"
+}

@@ -2,6 +2,7 @@
 import printf
 import unicode
 import ./blocks { Block }
+import ./checks { Checks }
 import ./comparison { Difference }
 import ./doubts { Doubt }
 import ./recovery { Recovery }
@@ -190,10 +191,10 @@ spec fn is_doubt(line: [u8]) -> Bool { line.starts_with("  [?] ") }
 spec fn tagged_paragraphs(block: Block) -> List<List<u8>> {
   match block.body {
     :pair(english, french) => [
-      "  EN  ".bytes + english.written("[?]", ""),
-      "  FR  ".bytes + french.written("[?]", ""),
+      "  EN  ".bytes + english.written("[?]", "", Checks {}),
+      "  FR  ".bytes + french.written("[?]", "", Checks {}),
     ]
-    :shared(paragraph) => ["      ".bytes + paragraph.written("[?]", "")]
+    :shared(paragraph) => ["      ".bytes + paragraph.written("[?]", "", Checks {})]
   }
 }
 
