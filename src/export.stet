@@ -3,7 +3,7 @@ import json { Json }
 import ./blocks { Block, Kind }
 import ./checks { Checks }
 import ./comparison { Difference }
-import ./doubts { Reason }
+import ./doubts { Doubt, Reason }
 import ./recovery { Recovery }
 
 data Document {
@@ -11,6 +11,7 @@ data Document {
   typesets_back: Bool,
   blocks: List<Entry>,
   doubts: List<Note>,
+  checked: List<Note>? = none,
   old_reader: List<Difference>,
 }
 
@@ -49,15 +50,22 @@ spec fn Entry.has_text_of(self, block: Block) -> Bool {
   }
 }
 
+spec fn are_notes_of(listed: [Note], found: [Doubt]) -> Bool {
+  listed.map(note => (note.line, note.reason)) == found.map(doubt => (doubt.line, doubt.reason))
+    and every note in listed { note.message.ends_with(note.reason.explanation) }
+}
+
 // It has each block and each doubt once, in order, and each paragraph under its own language.
-spec fn Document.tells(self, notice: Recovery) -> Bool {
-  @accepted == notice.doubts.is_empty()
+spec fn Document.tells(self, notice: Recovery, checks: Checks) -> Bool {
+  @accepted == @doubts.is_empty()
     and @typesets_back == (notice.typeset == notice.source)
     and @blocks.size == notice.blocks.size
     and (every index, each in @blocks { each.tells(notice.blocks[index]) })
-    and @doubts.map(note => (note.line, note.reason))
-      == notice.doubts.map(doubt => (doubt.line, doubt.reason))
-    and every note in @doubts { note.message.ends_with(note.reason.explanation) }
+    and are_notes_of(@doubts, notice.doubts.filter(doubt => not checks.cover(doubt)))
+    and (@checked is not none) == checks.are_given
+    and if @checked is some(checked) {
+      are_notes_of(checked, notice.doubts.filter(doubt => checks.cover(doubt)))
+    }
 }
 
 fn entry(block: Block) -> Entry {
@@ -70,18 +78,22 @@ fn entry(block: Block) -> Entry {
   }
 }
 
-pub fn json_text(notice: Recovery, differences: [Difference]) -> Text {
-  claim json.try_decode<Document>(result) is some(decoded) and decoded.tells(notice)
+fn notes(found: [Doubt]) -> List<Note> {
+  claim are_notes_of(result, found)
 
+  found.map(doubt => Note { line: doubt.line, reason: doubt.reason, message: doubt.message() })
+}
+
+pub fn json_text(notice: Recovery, differences: [Difference], checks: Checks) -> Text {
+  claim json.try_decode<Document>(result) is some(decoded) and decoded.tells(notice, checks)
+
+  checked = notes(notice.doubts.filter(doubt => checks.cover(doubt)))
   document = Document {
-    accepted: notice.is_accepted(),
+    accepted: notice.is_accepted(checks),
     typesets_back: notice.typeset == notice.source,
     blocks: notice.blocks.map(entry),
-    doubts: notice.doubts.map(doubt => Note {
-      line: doubt.line,
-      reason: doubt.reason,
-      message: doubt.message(),
-    }),
+    doubts: notes(notice.doubts.filter(doubt => not checks.cover(doubt))),
+    checked: if checks.are_given { checked } else { none },
     old_reader: differences,
   }
 

@@ -1,8 +1,10 @@
 // columns NOTICE --english LIST --french LIST [--format text|json|columns] [--running-head TEXT]...
+//   [--checked LINE]...
 import cli
 import glue
 import io
 import system
+import ./checks { Checks, LineNumber }
 import ./comparison { Difference }
 import ./export
 import ./old_reader { OldReader }
@@ -18,6 +20,7 @@ data Options {
   french: cli.File,                  // French words, one on each line
   format: Format = :text,            // a report, the same as JSON, or the notice typeset again
   running_heads: List<RunningHead>,  // the words of a page's first or last line, to be set aside
+  checked: List<LineNumber>,         // a line that you've looked at, and that was read rightly
 }
 
 type RunningHead = Text where pagination.has_letter(it), "has to have a letter in it"
@@ -29,7 +32,8 @@ Options is cli.Cli {
   english as "-e --english LIST",
   french as "-f --french LIST",
   format as "--format",
-  running_heads as "--running-head TEXT"
+  running_heads as "--running-head TEXT",
+  checked as "--checked LINE"
 }
 
 type Failure { exit_code: u8, message: Text }
@@ -61,12 +65,14 @@ fn run(options: Options) -> u8 {
     any recovery.recover(source, _, _) returned notice { notice.typeset == source }
   }
 
-  // Any doubt makes the exit code 1, and nothing else does.
+  // Any doubt that isn't checked makes the exit code 1, and nothing else does.
   claim succeeds or fails Failure { exit_code: 2 | 3, .. }
   claim recovery.recover.calls.size <= 1
   claim if succeeds {
     any recovery.recover(_, _, _) returned notice {
-      result == if notice.doubts.is_empty() { 0 } else { 1 }
+      any Checks.new(_, _) returned checks {
+        result == if notice.doubts.all(doubt => checks.cover(doubt)) { 0 } else { 1 }
+      }
     }
   }
 
@@ -85,17 +91,25 @@ fn run(options: Options) -> u8 {
       }
   }
 
+  // The checks are those that were named, of this notice.
+  claim Checks.new.calls.size <= 1
+  claim before Checks.new(named, given) {
+    named == options.checked and any recovery.recover(source, _, _) returned _ { source == given }
+  }
+
   // What's printed is that reading in the chosen format, and nothing else.
   claim if succeeds {
     any recovery.recover(_, _, _) returned notice {
-      match options.format {
-        :text => any report.text(shown, _) returned text {
-          shown == notice and io.printed() == text.bytes
+      any Checks.new(_, _) returned checks {
+        match options.format {
+          :text => any report.text(shown, _, used) returned text {
+            shown == notice and identical(used, checks) and io.printed() == text.bytes
+          }
+          :json => any export.json_text(shown, _, used) returned text {
+            shown == notice and identical(used, checks) and io.printed() == text.bytes
+          }
+          :columns => io.printed() == notice.typeset.bytes
         }
-        :json => any export.json_text(shown, _) returned text {
-          shown == notice and io.printed() == text.bytes
-        }
-        :columns => io.printed() == notice.typeset.bytes
       }
     }
   }
@@ -106,9 +120,10 @@ fn run(options: Options) -> u8 {
   )
   source = read_text(options.notice.path(), "the notice")
   notice = recovery.recover(source, lists, options.running_heads) catch e { fail python_failure(e) }
+  checks = Checks.new(options.checked, source)
   output = match options.format {
-    :text => report.text(notice, compare_with_old(notice))
-    :json => export.json_text(notice, compare_with_old(notice))
+    :text => report.text(notice, compare_with_old(notice), checks)
+    :json => export.json_text(notice, compare_with_old(notice), checks)
     :columns => notice.typeset
   }
 
@@ -116,7 +131,7 @@ fn run(options: Options) -> u8 {
     fail Failure { exit_code: 3, message: "the output is incomplete: {e.text()}" }
   }
 
-  if notice.is_accepted() { 0 } else { 1 }
+  if notice.is_accepted(checks) { 0 } else { 1 }
 }
 
 fn main() -> u8 {

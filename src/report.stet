@@ -8,6 +8,7 @@ import ./doubts { Doubt }
 import ./recovery { Recovery }
 
 const doubt_mark = "[?]"
+const checked_mark = "[ok]"
 
 fn line_range(first: Int, last: Int) -> Text {
   claim result.starts_with("line")
@@ -15,46 +16,47 @@ fn line_range(first: Int, last: Int) -> Text {
   if first == last { "line {first}" } else { "lines {first}-{last}" }
 }
 
-fn doubt_line(doubt: Doubt) -> Text {
-  claim result == doubt_as_listed(doubt)
+fn doubt_line(doubt: Doubt, checks: Checks) -> Text {
+  claim result == doubt_as_listed(doubt, checks)
 
-  "  {doubt_mark} line {doubt.line}: {doubt.message()}"
+  mark = if checks.cover(doubt) { checked_mark } else { doubt_mark }
+  "  {mark} line {doubt.line}: {doubt.message()}"
 }
 
-fn paragraph_lines(block: Block) -> List<Text> {
-  claim result.map(line => line.bytes) == tagged_paragraphs(block)
+fn paragraph_lines(block: Block, checks: Checks) -> List<Text> {
+  claim result.map(line => line.bytes) == tagged_paragraphs(block, checks)
 
   match block.body {
     :pair(english, french) => [
-      "  EN  {english.text(doubt_mark)}",
-      "  FR  {french.text(doubt_mark)}",
+      "  EN  {english.text(doubt_mark, checks: checks)}",
+      "  FR  {french.text(doubt_mark, checks: checks)}",
     ]
-    :shared(paragraph) => ["      {paragraph.text(doubt_mark)}"]
+    :shared(paragraph) => ["      {paragraph.text(doubt_mark, checks: checks)}"]
   }
 }
 
-fn doubt_lines(found: [Doubt]) -> List<Text> {
-  claim shows(result, [], found)
+fn doubt_lines(found: [Doubt], checks: Checks) -> List<Text> {
+  claim shows(result, [], found, checks)
 
-  listed = found.map(doubt_line)
+  listed = found.map(doubt => doubt_line(doubt, checks))
   prove every line in listed { is_doubt(line) and not is_paragraph(line) }
   listed
 }
 
-fn block_lines(block: Block, found: [Doubt]) -> List<Text> {
-  claim shows(result, [block], found)
+fn block_lines(block: Block, found: [Doubt], checks: Checks) -> List<Text> {
+  claim shows(result, [block], found, checks)
 
   title = "{block.kind().title} ({line_range(block.first_line(), block.last_line())})"
   prove title[0] != ' '
-  paragraphs = paragraph_lines(block)
+  paragraphs = paragraph_lines(block, checks)
   prove every line in paragraphs { is_paragraph(line) and not is_doubt(line) }
-  prove shows(paragraphs, [block], [])
+  prove shows(paragraphs, [block], [], checks)
   var lines: List<Text> = [title]
-  prove shows(lines, [], [])
+  prove shows(lines, [], [], checks)
   lines += paragraphs
-  prove shows(lines, [block], [])
-  lines += doubt_lines(found)
-  prove shows(lines, [block], found)
+  prove shows(lines, [block], [], checks)
+  lines += doubt_lines(found, checks)
+  prove shows(lines, [block], found, checks)
   lines.push("")
   lines
 }
@@ -74,22 +76,22 @@ fn quoted(words: Str) -> Text {
   if words.is_empty() { "nothing" } else { "\"{words}\"" }
 }
 
-fn verdict(notice: Recovery) -> Text {
-  claim result.starts_with("Accepted") == notice.doubts.is_empty()
+fn verdict(notice: Recovery, checks: Checks) -> Text {
+  claim result.starts_with("Accepted") == notice.is_accepted(checks)
   claim not result.starts_with(" ")
 
   round_trip = if notice.typeset == notice.source { "typesets" } else { "doesn't typeset" }
-  outcome = if notice.is_accepted() {
+  outcome = if notice.is_accepted(checks) {
     "Accepted"
   } else {
-    notice.doubts.size.with_noun("doubt", "doubts")
+    notice.doubts.count(doubt => not checks.cover(doubt)).with_noun("doubt", "doubts")
   }
 
   "{outcome}. The notice {round_trip} back to the same bytes."
 }
 
-fn closing_lines(notice: Recovery, differences: [Difference]) -> List<Text> {
-  claim shows(result, [], [])
+fn closing_lines(notice: Recovery, differences: [Difference], checks: Checks) -> List<Text> {
+  claim shows(result, [], [], checks)
 
   var lines: List<Text> = ["Old reader: {differences.size.with_noun("difference", "differences")}"]
   for difference in differences {
@@ -98,7 +100,7 @@ fn closing_lines(notice: Recovery, differences: [Difference]) -> List<Text> {
     lines.push("  {describe(difference)}")
   }
 
-  lines += ["", verdict(notice)]
+  lines += ["", verdict(notice, checks)]
   prove every line in lines { not is_paragraph(line) and not is_doubt(line) }
   lines
 }
@@ -125,24 +127,24 @@ fn in_order_of_blocks(notice: Recovery) -> List<Placed> {
   placed
 }
 
-fn all_lines(notice: Recovery, differences: [Difference]) -> List<Text> {
-  claim shows(result, notice.blocks, in_order_of_blocks(notice).map(placed => placed.doubt))
+fn all_lines(notice: Recovery, differences: [Difference], checks: Checks) -> List<Text> {
+  claim shows(result, notice.blocks, in_order_of_blocks(notice).map(placed => placed.doubt), checks)
 
   placed = in_order_of_blocks(notice)
   listed = placed.map(each => each.doubt)
   var lines = List<Text>(), shown = 0
   for index, block in notice.blocks {
     invariant 0 <= shown <= listed.size
-    invariant shows(lines, notice.blocks[..index], listed[..shown])
+    invariant shows(lines, notice.blocks[..index], listed[..shown], checks)
 
     end = placed.partition_point(each => each.block <= index)
-    lines += block_lines(block, listed[shown..end])
+    lines += block_lines(block, listed[shown..end], checks)
     shown = end
   }
 
-  lines += doubt_lines(listed[shown..])
-  prove shows(lines, notice.blocks, listed)
-  lines + closing_lines(notice, differences)
+  lines += doubt_lines(listed[shown..], checks)
+  prove shows(lines, notice.blocks, listed, checks)
+  lines + closing_lines(notice, differences, checks)
 }
 
 // A notice comes from outside, and mustn't be able to control the terminal.
@@ -156,14 +158,14 @@ fn printable(line: Str) -> Text {
   safe + "\n"
 }
 
-pub fn text(notice: Recovery, differences: [Difference]) -> Text {
-  spec lines = all_lines(notice, differences)
+pub fn text(notice: Recovery, differences: [Difference], checks: Checks) -> Text {
+  spec lines = all_lines(notice, differences, checks)
   spec listed = in_order_of_blocks(notice).map(placed => placed.doubt)
   claim result == lines.flat_map(line => as_printed(line))
-  claim shows(lines, notice.blocks, listed) and is_permutation(listed, notice.doubts)
+  claim shows(lines, notice.blocks, listed, checks) and is_permutation(listed, notice.doubts)
 
   var out = ""
-  for index, line in all_lines(notice, differences) {
+  for index, line in all_lines(notice, differences, checks) {
     invariant out == lines[..index].flat_map(done => as_printed(done))
 
     out.add(printable(line))
@@ -175,32 +177,33 @@ pub fn text(notice: Recovery, differences: [Difference]) -> Text {
 // What the claims mean by a report. It calls none of the code above.
 
 // Each paragraph and each doubt is there once and in order, and no other line looks like one.
-spec fn shows(lines: [Text], recovered: [Block], found: [Doubt]) -> Bool {
+spec fn shows(lines: [Text], recovered: [Block], found: [Doubt], checks: Checks) -> Bool {
   lines.filter(line => is_paragraph(line)).map(line => line.bytes)
-      == recovered.flat_map(block => tagged_paragraphs(block))
+      == recovered.flat_map(block => tagged_paragraphs(block, checks))
     and lines.filter(line => is_doubt(line)).map(line => line.bytes)
-      == found.map(doubt => doubt_as_listed(doubt))
+      == found.map(doubt => doubt_as_listed(doubt, checks))
 }
 
 spec fn is_paragraph(line: [u8]) -> Bool {
   line.starts_with("  EN  ") or line.starts_with("  FR  ") or line.starts_with("      ")
 }
 
-spec fn is_doubt(line: [u8]) -> Bool { line.starts_with("  [?] ") }
+spec fn is_doubt(line: [u8]) -> Bool { line.starts_with("  [?] ") or line.starts_with("  [ok] ") }
 
-spec fn tagged_paragraphs(block: Block) -> List<List<u8>> {
+spec fn tagged_paragraphs(block: Block, checks: Checks) -> List<List<u8>> {
   match block.body {
     :pair(english, french) => [
-      "  EN  ".bytes + english.written("[?]", "", Checks {}),
-      "  FR  ".bytes + french.written("[?]", "", Checks {}),
+      "  EN  ".bytes + english.written("[?]", "", checks),
+      "  FR  ".bytes + french.written("[?]", "", checks),
     ]
-    :shared(paragraph) => ["      ".bytes + paragraph.written("[?]", "", Checks {})]
+    :shared(paragraph) => ["      ".bytes + paragraph.written("[?]", "", checks)]
   }
 }
 
-spec fn doubt_as_listed(doubt: Doubt) -> List<u8> {
+spec fn doubt_as_listed(doubt: Doubt, checks: Checks) -> List<u8> {
   subject: [u8] = if doubt.subject.is_empty() { [] } else { "\"".bytes + doubt.subject + "\": " }
-  "  [?] line ".bytes + signed_decimal(doubt.line) + ": " + subject + doubt.reason.explanation
+  opening: [u8] = if checks.cover(doubt) { "  [ok] line " } else { "  [?] line " }
+  opening + signed_decimal(doubt.line) + ": " + subject + doubt.reason.explanation
 }
 
 // A line loses its trailing spaces, and each character that's unsafe to print becomes U+FFFD.
