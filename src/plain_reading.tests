@@ -3,31 +3,37 @@
 import ./editors_lists { EditorsLists }
 import ./press { Piece, Press }
 
-// `texts` has each paragraph after its key in the JSON, with `[?]` after each hyphen in doubt.
-pub data PlainReading { texts: List<(Text, Text)> = [], doubted_lines: List<Int> = [] }
+// `texts` has each paragraph after its key in the JSON, with `[?]` after each hyphen that's still
+// in doubt.
+pub data PlainReading {
+  texts: List<(Text, Text)> = [],
+  doubted_lines: List<Int> = [],
+  checked_lines: List<Int> = [],
+}
 
-pub fn of(pieces: [Piece], lists: EditorsLists) -> PlainReading {
+pub fn of(pieces: [Piece], lists: EditorsLists, named: [Int] = []) -> PlainReading {
   english = lists.english + lists.english.map(word => "{word}'s")
   var reading = PlainReading {}, top = 1
   for piece in pieces {
     match piece {
       :pair(pair) => {
-        reading.add("english", :column(pair.english), top, english)
-        reading.add("french", :column(pair.french), top, lists.french)
+        reading.add("english", :column(pair.english), top, english, named)
+        reading.add("french", :column(pair.french), top, lists.french, named)
       }
       :rule(rule) => reading.texts.push(("text", rule.stroke.repeat(rule.length)))
       :space(_) => {}
-      else => reading.add("text", piece, top, english + lists.french)
+      else => reading.add("text", piece, top, english + lists.french, named)
     }
 
     top += Press.typeset([piece], "\n").count("\n")
   }
 
   reading.doubted_lines.sort()
+  reading.checked_lines.sort()
   reading
 }
 
-fn PlainReading.add(edit self, key: Str, piece: Piece, top: Int, listed: [Text]) {
+fn PlainReading.add(edit self, key: Str, piece: Piece, top: Int, listed: [Text], named: [Int]) {
   set = Press.typeset([piece], "\n")
   lines = set.lines().map(line => line.trim())
   var text = ""
@@ -42,6 +48,10 @@ fn PlainReading.add(edit self, key: Str, piece: Piece, top: Int, listed: [Text])
     match (listed.has("{head}{tail}"), listed.has("{head}-{tail}")) {
       (true, false) => text.add(stem)
       (false, true) => text.add(line)
+      _ if named.has(top + index) => {
+        text.add(line)
+        @checked_lines.push(top + index)
+      }
       else => {
         text.add("{line}[?]")
         @doubted_lines.push(top + index)

@@ -94,3 +94,17 @@ for notice in one-paged-pair paged-pairs empty-pages; do
   timeout 60 "$PROGRAM" $notice -e english -f french --format columns > again
   cmp $notice again
 done
+
+# Every line may have a doubt in each column, and all of them may be checked.
+python3 - <<'PYTHON'
+from pathlib import Path
+
+Path("many-doubts").write_text("by the fer-     by le fer-\n" * 20_000 + "by.             by.\n")
+PYTHON
+
+checks=$(seq -f '--checked=%.0f' 20000)
+timeout 60 "$PROGRAM" many-doubts -e english -f french $checks > report
+[ "$(grep -c '^  \[ok\] line' report)" -eq 40000 ]
+if grep -Fq '[?]' report; then exit 1; fi
+timeout 60 "$PROGRAM" many-doubts -e english -f french $checks --format json > reading.json
+grep -Fq '"doubts":[],"checked":[{"line":1,' reading.json
