@@ -111,7 +111,9 @@ fn gather_doubts(
   lists: WordLists,
 ) -> List<Doubt> {
   claim every block in recovered { block.has_doubts_in(result) }
-  claim are_among(page_doubts, result) and are_among(others, result)
+  claim result.size >= others.size
+  claim are_among(page_doubts, result)
+  claim are_among(others, result)
 
   var found = copy page_doubts
   for index, block in recovered {
