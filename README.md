@@ -25,10 +25,27 @@ are read as follows. demo/report.txt has the whole output.
 
 | Exit code | Meaning |
 |-|-|
-| 0 | Accepted without doubts |
+| 0 | Accepted, with no doubt left to check |
 | 1 | Read, with doubts for an editor to check |
 | 2 | A wrong option, a file that can't be read, or no columns.foreign |
 | 3 | The Python code failed, or output was lost |
+
+## Ticking off a line
+When you've looked at a line and agree with how it was read, name it with `--checked LINE`. LINE is the number that its doubt is printed with, and the option may be repeated.
+
+    out/columns demo/notice.txt --english demo/english.txt --french demo/french.txt --checked 7
+
+The doubt is still shown, but its mark is gone from the paragraph. No other remains, so the demo is accepted and exits with 0.
+
+    Pair (lines 7-9)
+      EN  During the repairs, the town may re-cover the deck of the ferry each weekend.
+      FR  La ville peut, chaque week-end, refaire le pont pendant les travaux.
+      [ok] line 7: "re-/cover": the word lists have it both with and without the hyphen, so that was kept
+
+- Each doubt about how that line was read is checked, in either column. A few are about a whole pair, as when its columns are out of step, so read all of those under the line's number first.
+- In the JSON, checked doubts move from `doubts` to `checked`, which is there only if the option is given.
+- The report's last line, `accepted` and the exit code go by the doubts that remain.
+- **A doubt about typesetting can't be checked,** since a notice is accepted only if it typesets back to the same bytes.
 
 ## What a notice looks like
 - Paired paragraphs begin on the same line, at least two spaces apart. The gap may move between pairs and within one.
@@ -105,19 +122,20 @@ The JSON's kinds are `page_number` and `running_head`, and pages have two doubts
 **Proved,** from the files that are read to the bytes that are printed, for any run that reads a notice and exits with 0 or 1:
 - The report and the JSON have every word of the notice once. Blocks are in the order of their first lines, and paragraphs keep the order of their lines and words. In a notice with no pages, no line is moved at all. The JSON gives each block's first and last line.
 - Each line of a pair is cut in just one place. The words to its left are printed as English and the rest as French.
-- The only visible part of a word that's ever left out is a hyphen that ends a line. Zero-width spaces and the like are left out too, and no-break spaces that pad a line are read as plain ones. The report also puts `[?]` after a hyphen, a stroke or a dash in doubt between two lines, and replaces characters that are unsafe to print.
+- The only visible part of a word that's ever left out is a hyphen that ends a line. Zero-width spaces and the like are left out too, and no-break spaces that pad a line are read as plain ones. The report also puts `[?]` after a hyphen, a stroke or a dash in doubt between two lines, unless the upper one is checked, and replaces characters that are unsafe to print.
 - That hyphen is left out only if the joined word is listed and the hyphenated one isn't. What's looked up is the whole compound, without the punctuation around it. A column goes by its own language's list, and shared text by both. Such a hyphen never stays without a doubt.
 - If the lists have the word both ways or neither way, the hyphen stays, with a doubt under its own line's number. So does one that ends a paragraph. An unlisted one before a digit needs no doubt, outside an address.
 - If any piece of a broken word is taken for an address, each hyphen that ends a line in that word stays, with a doubt. Telling an address by its `@` or its full stop is only tested.
 - Within a paragraph, a line that ends in a letter or a digit and then one `/`, `–`, `—` or no-break hyphen keeps that character, is joined to the next with no space, and has a doubt under its own number. Two lines run together only there, or at a hyphen.
 - A line whose two sides are taken to open with the same label is always the first of its pair. Telling a label, and when a new clause is in doubt, is only tested.
 - In a pair, a division that the reader takes for a guess has its doubt under its own line's number. A division at a single space always does.
-- Each of those doubts, and each one that's raised about a page, is in the report and in the JSON. The exit code is 1 if there's any doubt, and 0 if there's none.
+- Each of those doubts, and each one that's raised about a page, is in the report and in the JSON. The exit code is 1 if any doubt remains unchecked, and 0 if none does.
+- Checking lines changes no word of the reading, and neither adds a doubt nor drops one. A doubt is checked just if its line is named and is in the notice, and it isn't about typesetting. It's then printed once: with `[ok]` in the report, or under `checked` in the JSON.
 
 All of that holds for a pair that goes on over pages, too. The proofs rely on Stet's libraries for JSON, and for what Unicode counts as a letter or as the same word. They don't rule out a crash or a needless doubt, and they don't say that a cut is in the right place, or where else a pair begins.
 
 **Checked on every run**
-- A notice is accepted only if the typesetter gives back the same bytes. It's proved that exit code 0 can't skip that check.
+- A notice is accepted only if the typesetter gives back the same bytes. It's proved that exit code 0 can't skip that check, whichever lines are ticked off.
 
 **Only tested**
 - That each cut is in the *right* place, so that no word crosses into the other language, and that headings, footnotes and the starts of pairs are told apart. These are judgements from spacing and the word lists. Of 300 notices generated from known paragraphs, at least 295 are accepted, and each one accepted is read exactly. With the gap closed up on one line, none is accepted.
@@ -128,6 +146,7 @@ All of that holds for a pair that goes on over pages, too. The proofs rely on St
 - Which hyphens stay in words and addresses that are broken in several places, and with which doubt, in 2,000 generated paragraphs.
 - That a rule drawn in each column acts as a single one does and typesets back, in 100 generated notices.
 - Finding pages, their numbers and their running heads, which pairs go on, and when a page has a doubt. So it's only tested that nothing is joined over a missing page, that no page number, running head or footnote lands in a pair that goes on, and that an unfinished pair is never left silently. 600 generated notices of several pages, half with a gap that moves, have exactly the blocks and the page doubts that a plain model gives, and typeset back.
+- That a checked doubt keeps its place in the report, that the last line counts those that remain, and which values of `--checked` are refused. With lines checked at random, 100 generated notices match a plain model, and 100 of several pages differ from their unchecked reports only in the marks and the last line.
 - Measuring where each word stands on its line, and the doubts about pairing, shared text and which line typesets differently.
 - The report's titles, ranges of lines and last line, and which block a doubt is printed below.
 - The comparison with the old reader, and all the Python.

@@ -19,6 +19,10 @@ cmp "$demo/notice.txt" again
 read_demo --format json > reading.json
 python3 -m json.tool reading.json > /dev/null
 
+# It's accepted once its doubt is checked.
+"$PROGRAM" "$demo/notice.txt" -e "$demo/english.txt" -f "$demo/french.txt" --checked 7 > report
+sed 's/re-\[?]/re-/; s/\[?] line 7/[ok] line 7/; s/^1 doubt/Accepted/' "$demo/report.txt" | diff - report
+
 # The notice of two pages is accepted.
 "$PROGRAM" "$demo/pages.txt" -e "$demo/english.txt" -f "$demo/french.txt" > report
 diff "$demo/pages-report.txt" report
