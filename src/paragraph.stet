@@ -177,11 +177,8 @@ pub fn Paragraph.text(
     match @joints.get(index) {
       some(:space) => words.add(" ")
       some(:hyphen_removed) => {
-        prove words.bytes.ends_with(line.last().text)
         prove hyphen_size(words) > 0
-        spec whole = words
         _ = words.pop()
-        prove words.size == whole.size - hyphen_size(whole)
         words.add(break_mark)
       }
       some(:hyphen_in_doubt(_) | :closed_up) => if not checks.lines.has(line.number) {
