@@ -119,23 +119,36 @@ The JSON's kinds are `page_number` and `running_head`, and pages have two doubts
 | An unfinished pair doesn't go on, and no clause follows it | "the page ends in mid-sentence, and nothing was joined to it" | `unfinished_page` |
 
 ## What's proved, checked and tested
-**Proved,** from the files that are read to the bytes that are printed, for any run that reads a notice and exits with 0 or 1:
-- The report and the JSON have every word of the notice once. Blocks are in the order of their first lines, and paragraphs keep the order of their lines and words. In a notice with no pages, no line is moved at all. The JSON gives each block's first and last line.
-- Each line of a pair is cut in just one place. The words to its left are printed as English and the rest as French.
-- The only visible part of a word that's ever left out is a hyphen that ends a line. Zero-width spaces and the like are left out too, and no-break spaces that pad a line are read as plain ones. The report also puts `[?]` after a hyphen, a stroke or a dash in doubt between two lines, unless the upper one is checked, and replaces characters that are unsafe to print.
-- That hyphen is left out only if the joined word is listed and the hyphenated one isn't. What's looked up is the whole compound, without the punctuation around it. A column goes by its own language's list, and shared text by both. Such a hyphen never stays without a doubt.
-- If the lists have the word both ways or neither way, the hyphen stays, with a doubt under its own line's number. So does one that ends a paragraph. An unlisted one before a digit needs no doubt, outside an address.
-- If any piece of a broken word is taken for an address, each hyphen that ends a line in that word stays, with a doubt. Telling an address by its `@` or its full stop is only tested.
-- Within a paragraph, a line that ends in a letter or a digit and then one `/`, `–`, `—` or no-break hyphen keeps that character, is joined to the next with no space, and has a doubt under its own number. Two lines run together only there, or at a hyphen.
-- A line whose two sides are taken to open with the same label is always the first of its pair. Telling a label, and when a new clause is in doubt, is only tested.
-- In a pair, a division that the reader takes for a guess has its doubt under its own line's number. A division at a single space always does.
-- Each of those doubts, and each one that's raised about a page, is in the report and in the JSON. The exit code is 1 if any doubt remains unchecked, and 0 if none does.
-- Checking lines changes no word of the reading, and neither adds a doubt nor drops one. A doubt is checked just if its line is named and is in the notice, and it isn't about typesetting. It's then printed once: with `[ok]` in the report, or under `checked` in the JSON.
+**Proved,** of the report and the JSON, for any run that reads a notice and exits with 0 or 1. It all holds for a pair that goes on over pages, too.
 
-All of that holds for a pair that goes on over pages, too. The proofs rely on Stet's libraries for JSON, and for what Unicode counts as a letter or as the same word. They don't rule out a crash or a needless doubt, and they don't say that a cut is in the right place, or where else a pair begins.
+*Words and their order*
+- The paragraphs, headings and other blocks have every word of the notice once. They come in the order of their first lines, and each keeps the order of its own lines and words. In a notice with no pages, no line is moved at all. The JSON gives each block's first and last line.
+- The only visible part of a word that's ever left out is a hyphen that ends a line. Zero-width spaces and the like are left out too, and no-break spaces that pad a line are read as plain ones. The report replaces characters that are unsafe to print.
+
+*Columns and clauses*
+- Each line of a pair is divided in just one place. The words to its left are printed as English and the rest as French.
+- If the reader knows that such a division is a guess, the line has a doubt. A division at a single space always has one.
+- A line whose two sides open with the same label is always the first of its pair. Telling a label, and when a new clause is in doubt, is only tested.
+
+*Words that are broken at the end of a line*
+- A hyphen is removed only if the word is listed without it, and isn't listed with it. If such a hyphen stays, it has a doubt.
+- A column goes by its own language's list, and shared text by both. Lookups ignore capitals and the punctuation around a word, and an English `'s` or a French elision such as `l'` needn't be listed.
+- A compound that's on two lines is looked up whole. It's only tested that one broken at several hyphens keeps them all.
+- If the lists have the word both ways or neither way, the hyphen stays, with a doubt. But an unlisted one before a digit, as in `pre-1990`, needs no doubt. A hyphen that ends a paragraph stays, with a doubt.
+- Each hyphen that ends a line inside a web or e-mail address stays, with a doubt. Telling an address is only tested.
+- A word that's broken at `/`, `–`, `—` or a no-break hyphen, after a letter or a digit, keeps that character. It's joined to its paragraph's next line with no space, and has a doubt. Two lines run together only there, or at a hyphen.
+- Where such a break between two lines is in doubt, the report marks it with `[?]`, unless the upper line is checked.
+
+*Doubts*
+- Each of those doubts, and each one that's raised about a page, is printed with its own line's number. If both columns have the same kind of doubt on one line, only one of the two is proved to be listed.
+- The exit code is 1 if any doubt remains unchecked, and 0 if none does.
+- `--checked` changes no word of the reading, and neither adds a doubt nor drops one.
+- It checks the doubts on those lines of the notice that you name, apart from any about typesetting, and no others. Each is still printed once: with `[ok]` in the report, or under `checked` in the JSON.
+
+**The proofs don't say that the layout was read rightly:** where a line divides, what's a heading or a footnote, or where a paragraph ends. So an accepted notice can still be misread, and REVIEWS.md has examples. Nor do they rule out a crash or a needless doubt. They rely on Stet's libraries for JSON, and for what Unicode counts as a letter or as the same word.
 
 **Checked on every run**
-- A notice is accepted only if the typesetter gives back the same bytes. It's proved that exit code 0 can't skip that check, whichever lines are ticked off.
+- A notice is accepted only if the typesetter gives back the same bytes. It's proved that exit code 0 can't skip that check, whichever lines are ticked off. With exit code 1, what `--format columns` prints may differ from the notice.
 
 **Only tested**
 - That each cut is in the *right* place, so that no word crosses into the other language, and that headings, footnotes and the starts of pairs are told apart. These are judgements from spacing and the word lists. Of 300 notices generated from known paragraphs, at least 295 are accepted, and each one accepted is read exactly. With the gap closed up on one line, none is accepted.
@@ -148,7 +161,7 @@ All of that holds for a pair that goes on over pages, too. The proofs rely on St
 - Finding pages, their numbers and their running heads, which pairs go on, and when a page has a doubt. So it's only tested that nothing is joined over a missing page, that no page number, running head or footnote lands in a pair that goes on, and that an unfinished pair is never left silently. 600 generated notices of several pages, half with a gap that moves, have exactly the blocks and the page doubts that a plain model gives, and typeset back.
 - That a checked doubt keeps its place in the report, that the last line counts those that remain, and which values of `--checked` are refused. With lines checked at random, 100 generated notices match a plain model, and 100 of several pages differ from their unchecked reports only in the marks and the last line.
 - Measuring where each word stands on its line, and the doubts about pairing, shared text and which line typesets differently.
-- The report's titles, ranges of lines and last line, and which block a doubt is printed below.
+- The report's titles, ranges of lines and last line, the word that a doubt quotes, and which block a doubt is printed below.
 - The comparison with the old reader, and all the Python.
 
 ## Limits
