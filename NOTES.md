@@ -1,8 +1,7 @@
 # Notes
 
 ## Open questions
-- **Can `--checked` tick off a doubt about typesetting?** Here it can't. That doubt is about the bytes, and not about how a line was read, and without it a notice that doesn't typeset back would be accepted, against rule 4. So a notice with double spaces, or with a word that's broken at a stroke, still exits with 1 when every line is checked.
-- **Does `--checked 1` tick off "the notice has no paired paragraphs"?** Here it does, since that's the number it's printed with. But an empty notice has no line 1, so it keeps the doubt.
+None.
 
 ## Rules that must always hold
 1. No word or label crosses into the other language where the columns are plain to see. A line whose division is a guess has its own doubt saying so, and one about typesetting doesn't count.
@@ -70,6 +69,8 @@ All of them hold across pages. A doubt that's checked still counts as the doubt 
 
 ## Checked lines
 - `--checked LINE` checks each doubt that's printed with that number, in either column, but for those about typesetting. That includes a doubt about a whole pair or a page.
+- A doubt about typesetting is never checked. So a notice with double spaces, or with a word that's broken at a stroke, still exits with 1 when every line is.
+- `--checked 1` checks "the notice has no paired paragraphs". But an empty notice has no line 1, so it keeps the doubt.
 - LINE is a whole number of 1 or more, however large. Naming a line twice, a line with no doubt or a line past the end checks nothing more.
 - In the report, a checked doubt keeps its place, with `[ok]` for `[?]`, and its mark is left out of the paragraph. A `[?]` that the notice itself has stays.
 - In the JSON, it moves from `doubts` to `checked`, which is there just when the option is given.
