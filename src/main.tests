@@ -1173,3 +1173,78 @@ test "checking changes nothing in a report of several pages but its marks and it
     expect accepted >= 10 and set_differently >= 10
   })
 }
+
+test "a clause below an underlined title goes on over a page" with scenarios {
+  notice = """
+    Closure of the ferry     Fermeture du traversier
+    --------------------     -----------------------
+    1. It is closed to:      1. Il est fermé :
+    (a) cars; and            a) aux voitures;
+    (b) trucks of the        b) aux camions du
+    \x0cgovernment.              gouvernement.
+
+    """
+  expected = """
+    Pair (line 1)
+      EN  Closure of the ferry
+      FR  Fermeture du traversier
+
+    Rule (line 2)
+          -------------------- -----------------------
+
+    Pair (line 3)
+      EN  1. It is closed to:
+      FR  1. Il est fermé :
+
+    Pair (line 4)
+      EN  (a) cars; and
+      FR  a) aux voitures;
+
+    Pair (lines 5-6)
+      EN  (b) trucks of the government.
+      FR  b) aux camions du gouvernement.
+
+    Old reader: 1 difference
+      lines 1-6: it makes one pair, of "Closure of the ferry -------------------1. It is closed to: (a) cars; and (b) trucks of the government." and "Fermeture du traversier ----------------------1. Il est fermé : a) aux voitures; b) aux camions du gouvernement."
+
+    Accepted. The notice typesets back to the same bytes.
+
+    """
+  english = "and cars closed closure ferry government is it of the to trucks"
+  french = "aux camions du est fermeture fermé gouvernement il traversier voitures"
+  expect_report(notice, english, french, CommandResult { exit_code: 0, stdout: expected })
+}
+
+test "nothing goes on past an unfinished clause that's taken for a footnote" with scenarios {
+  notice = """
+    Reasons for the order           Motifs de la décision
+
+    [1] The ferry is closed by      [1] Le traversier est fermé par
+    \x0cthe town.                       la ville.
+
+    """
+  expected = """
+    Pair (line 1)
+      EN  Reasons for the order
+      FR  Motifs de la décision
+      [?] line 1: the page ends in mid-sentence, and nothing was joined to it
+
+    Pair (line 3)
+      EN  [1] The ferry is closed by
+      FR  [1] Le traversier est fermé par
+      [?] line 3: the page ends in mid-sentence, and nothing was joined to it
+
+    Pair (line 4)
+      EN  the town.
+      FR  la ville.
+
+    Old reader: 1 difference
+      lines 3-4: it makes one pair, of "[1] The ferry is closed by the town." and "[1] Le traversier est fermé par la ville."
+
+    2 doubts. The notice typesets back to the same bytes.
+
+    """
+  english = "by closed ferry for is order reasons the town"
+  french = "de décision est fermé la le motifs par traversier ville"
+  expect_report(notice, english, french, CommandResult { exit_code: 1, stdout: expected })
+}
