@@ -222,3 +222,78 @@ test "a title isn't silently given the end of a numbered clause that's below its
   expect outline("{unfinished}---\n{row("1. Road Act", "1. Loi")}^{resumed}")
     == [joined, "rule", "1. Road Act | 1. Loi"]
 }
+
+// What may stand above the last pair of a page.
+type Filler = blank | rule | title | sentence | numbered | lettered | bracketed | starred | lone
+
+fn Filler.lines(self) -> Text {
+  match self {
+    :blank => "\n"
+    :rule => "---\n"
+    :title => row("Public Notice", "Avis public")
+    :sentence => finished
+    :numbered => row("1. It is closed to:", "1. Elle est fermée :")
+    :lettered => row("(a) the ferry; and", "a) le traversier;")
+    :bracketed => row("[1] See the Act.", "[1] Voir la Loi.")
+    :starred => row("* See the Act", "* Voir la Loi")
+    :lone => "2. See the Act.\n"
+  }
+}
+
+fn filled(fillers: [Filler]) -> Text { fillers.map(filler => filler.lines()).join("") }
+
+type Fillers = List<Filler> where it.size <= 6
+
+table Label  | english: Str | french: Str {
+  number     | "2."         | "2."
+  subsection | "(2)"        | "(2)"
+  both       | "3(1)"       | "3(1)"
+  paragraph  | "[2]"        | "[2]"
+  letter     | "(b)"        | "b)"
+  roman      | "(iv)"       | "(iv)"
+}
+
+// What may stand below it.
+type Notes = nothing | page_number | shared | paired | raised | two_paragraphs
+
+fn Notes.lines(self) -> Text {
+  match self {
+    :nothing => ""
+    :page_number => "\n- 1 -\n"
+    :shared => "---\n1 See the Act\n"
+    :paired => "---\n" + row("* Act", "* Loi") + row("† Act.", "† Loi.")
+    :raised => "\n" + row("¹See the Act.", "¹Voir la Loi.")
+    :two_paragraphs => "---\n" + row("* Act.", "* Loi.") + finished
+  }
+}
+
+test "a clause that ends a page gets its last words, or else no pair does and it's in doubt" (
+  above: Fillers,
+  label: Label,
+  has_two_lines: Bool,
+  below: Notes,
+  has_capital: Bool,
+) {
+  var top = filled(above) + row("{label.english} the fee for", "{label.french} le droit de")
+  if has_two_lines { top.add(row("the ferry of", "le traversier de")) }
+  (english, french) = if has_capital { ("Moncton.", "Moncton.") } else { ("all.", "tous.") }
+  found = outline("{top}{below.lines()}^{row(english, french)}")
+  [ended] = found.filter(each => each.ends_with(french)) else panic("one pair has the last words")
+  if not ended.starts_with("{label.english} the fee for") {
+    expect ended == "{english} | {french}"
+    expect found.count(each => each == "? {top.count("\n")} unfinished_page") == 1
+  }
+}
+
+const underlined = row("Public Notice", "Avis public") + row("-------------", "===========")
+
+test "what's below an underlined title is read as it is below a sentence and a blank line" (
+  below: Fillers,
+  is_cut_off: Bool,
+  has_pages: Bool,
+) {
+  var rest = filled(below)
+  if is_cut_off { rest.add(row("3. the fee for", "3. le droit de")) }
+  rest.add(if has_pages { "^{resumed}" } else { "\n{finished}" })
+  expect outline(underlined + rest)[2..] == outline("{finished}\n{rest}")[1..]
+}
