@@ -45,6 +45,7 @@ All of them hold across pages. A doubt that's checked still counts as the doubt 
 - A pair may also begin with no blank line above it, if both columns have ended a sentence and one has stopped well short.
 - Columns that are out of step stay in one pair, with a doubt. So do columns that seem to be swapped.
 - A line that has only two rules, at least two spaces apart, is one rule, printed with one space between them. They may be of different strokes, and say nothing of where the columns divide. Three on a line are ordinary text.
+- A one-line pair is a title if a rule is right below it in each column, on its page, beginning and ending just where its text does. A title is never unfinished, and its underline makes nothing a footnote. But a line that a pair has gone on in may be unfinished, whatever is below it.
 - Footnotes that are in two columns are reported as pairs.
 - A notice with no pair at all, even an empty one, has a doubt.
 - A difference from the old reader is listed, and isn't a doubt.

@@ -17,13 +17,15 @@ pub table Kind | title: Str {
 }
 
 // Where a line goes. In a pair, the first `english_count` of its words are English. `doubt` is
-// about its kind or its cut, so a clause that `may_go_on` from the one above can have both.
+// about its kind or its cut, so a clause that `may_go_on` from the one above can have both. A
+// rule that `is_underline` makes a title of the pair above it.
 pub data Placement {
   kind: Kind,
   begins_block: Bool,
   english_count: Size,
   doubt: Reason? = none,
   may_go_on: Bool = false,
+  is_underline: Bool = false,
 }
 
 pub data Row { line: Line, placement: Placement } where placement.english_count <= line.words.size
@@ -121,7 +123,7 @@ pub fn Block.last_row(self) -> read Row { @rows[@rows.size - 1] }
 pub fn Block.first_line(self) -> Int { @rows[0].line.number }
 pub fn Block.last_line(self) -> Int { @rows[@rows.size - 1].line.number }
 
-fn is_boundary(above: Row, below: Row) -> Bool {
+pub fn is_boundary(above: Row, below: Row) -> Bool {
   below.placement.begins_block
     or below.placement.kind != above.placement.kind
     or below.begins_clause()

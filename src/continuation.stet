@@ -26,7 +26,10 @@ fn roles_on_page(parts: [Block], pages: Pagination) -> List<Role> {
   var roles = List<Role>(), is_below_rule = false, is_below_text = false
   for index, part in parts {
     if part.kind() != :pair {
-      if part.kind() is :rule | :heading { is_below_rule = part.kind() == :rule }
+      if part.kind() is :rule | :heading {
+        is_below_rule = part.kind() == :rule and not is_underline(part)
+      }
+
       roles.push(if part.kind() is :heading | :unclear { :other_text } else { :aside })
       continue
     }
@@ -52,6 +55,8 @@ fn roles_on_page(parts: [Block], pages: Pagination) -> List<Role> {
 
   roles
 }
+
+fn is_underline(part: Block) -> Bool { part.first_row().placement.is_underline }
 
 // Which columns of a pair have text that hasn't ended a sentence.
 data Unfinished { english: Bool = false, french: Bool = false }
@@ -109,6 +114,14 @@ spec fn are_leaves_of(leaves: [Leaf], parts: [Block]) -> Bool {
 
 fn Leaf.first_pair(self) -> Size? { @parts.find_where(part => part.kind() == :pair) }
 
+// `carried` has how each pair that has gone on was left, by the part that it went on in. Such a
+// part isn't a title, since its pair has more than one line.
+fn Leaf.unfinished(self, at: Size, carried: Map<Size, Unfinished> = Map()) -> Unfinished {
+  if carried.get(@top + at) is some(before) { return Unfinished.of(@parts[at], before) }
+  is_title = @parts.get(at + 1) is some(below) and is_underline(below)
+  if is_title { Unfinished {} } else { Unfinished.of(@parts[at], Unfinished {}) }
+}
+
 // Returns the pair of the next page in which this page's pair at `last` goes on, if it does.
 fn Leaf.goes_on_in(
   self,
@@ -158,7 +171,7 @@ fn Leaf.doubt_about_footnote(self, has_gone_on: Bool, next: Leaf, pages: Paginat
     return none
   }
 
-  _ = try @goes_on_in(last, Unfinished.of(@parts[last], Unfinished {}), next, pages)
+  _ = try @goes_on_in(last, @unfinished(last), next, pages)
   Doubt { line: @parts[last].last_line(), reason: :unfinished_page }
 }
 
@@ -185,7 +198,7 @@ pub fn plan(parts: [Block], pages: Pagination, lists: WordLists) -> Plan {
     var has_gone_on = false
     if leaf.roles.find_last_where(role => role == :text) is some(last) {
       above = leaf.parts[last].last_row()
-      unfinished = Unfinished.of(leaf.parts[last], carried.get(leaf.top + last) else Unfinished {})
+      unfinished = leaf.unfinished(last, carried)
       if leaf.goes_on_in(last, unfinished, next, pages) is some(first) {
         found.links[leaf.top + last] = next.top + first
         carried[next.top + first] = unfinished

@@ -297,3 +297,31 @@ test "what's below an underlined title is read as it is below a sentence and a b
   rest.add(if has_pages { "^{resumed}" } else { "\n{finished}" })
   expect outline(underlined + rest)[2..] == outline("{finished}\n{rest}")[1..]
 }
+
+test "a title is never unfinished, however its pair begins" {
+  above = each("", "{finished}\n", "{finished}^", "{" ".repeat(18)}FORM / FORMULE\n")
+  expect outline("{above}{underlined}^{resumed}\n{finished}").has("the public. | public.")
+  expect doubts_in("{above}{underlined}^{finished}") == []
+  numbered = row("2. The fee", "2. Le droit") + row("----------", "-----------")
+  expect doubts_in("{finished}{each("", "---\n")}{numbered}^{each(finished, resumed)}") == []
+}
+
+test "a title is one line, and each rule is right below it and just as long" {
+  title = row("Public Notice", "Avis public")
+  top = each(
+    title + row("------------", "-----------"),
+    title + row("-------------", "------------"),
+    title + row(" ------------", "-----------"),
+    title + row("-------------", " ----------"),
+    title + row("-------------", ""),
+    title + "\n" + row("-------------", "-----------"),
+    unfinished + underlined,
+  )
+  expect outline("{top}^{resumed}")[0].ends_with("Avis public public.")
+}
+
+test "the line that a pair has gone on in isn't a title" {
+  middle = row("all of", "tout le") + row("------", "-------")
+  expect outline("{unfinished}^{middle}^{resumed}")[0]
+    == "The road is closed to all of the public. | La route est fermée au tout le public."
+}

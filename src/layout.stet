@@ -99,13 +99,31 @@ fn place(
 
     run_cuts = cuts[placements.size..placements.size + run.size]
     measured = sheets.for_page(pages.page_of(run[0]))
-    placed = place_on_page(run, run_cuts, measured, is_below_rule, lists, pages)
-    if placed[0].kind == :rule { is_below_rule = true }
+    var placed = place_on_page(run, run_cuts, measured, is_below_rule, lists, pages)
+    if placed[0].kind == :rule {
+      last_rows = rows_of(lines[..placements.size].last_items(2), placements.last_items(2))
+      placed[0].is_underline = underlines_title(run[0], last_rows, pages)
+      is_below_rule = not placed[0].is_underline
+    }
+
     if placed.any(placement => placement.kind is :pair | :heading) { is_below_rule = false }
     placements += placed
   }
 
   placements
+}
+
+// A title is a pair of one line, with a rule in each column that begins and ends where its text
+// does. `above` has the two rows before the rule, or as many as there are.
+fn underlines_title(rule: Line, above: [Row], pages: Pagination) -> Bool {
+  title = above.last() else return false
+  (some(english), some(french)) = (title.english(), title.french()) else return false
+  [left, right] = rule.words else return false
+  title.placement.kind == :pair
+    and (above.size == 1 or blocks.is_boundary(above[0], title))
+    and pages.touch(title.line, rule)
+    and (left.start, left.end) == (english.start(), english.end())
+    and (right.start, right.end) == (french.start(), french.end())
 }
 
 fn place_on_page(
