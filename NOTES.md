@@ -15,6 +15,7 @@ None.
 9. A pair that a page leaves unfinished goes on, is followed by a clause, or has a doubt, if a later page has text.
 10. Checking a line changes no word of the reading, and no doubt on another line.
 11. A doubt that's checked is still shown, once.
+12. No pair goes on past a page's last pair if that's an unfinished clause, labelled with digits or letters.
 
 All of them hold across pages. A doubt that's checked still counts as the doubt that a rule asks for.
 
@@ -61,9 +62,10 @@ All of them hold across pages. A doubt that's checked still counts as the doubt 
 - Page numbers aside, a page's first line of text is a running head if another page's has the same words, it has a letter and doesn't end a sentence, and a blank line or a rule is right below it on its page. So is a first or last line that `--running-head` names. Both comparisons ignore spacing, digits and how an accent is encoded, but not case or punctuation.
 - A page's last pair, footnotes aside, is unfinished if either column has text that hasn't ended a sentence. It goes on in the next page's first pair if an unfinished column resumes there with a small letter as its very first character, only page numbers, running heads, rules and footnotes lie between, the later pair doesn't begin a clause, and no page may be missing. Nothing else goes on over a page.
 - A pair doesn't go on over a page that has only a number, a running head, rules or footnotes, since what that page held may have been lost. It has the doubt.
-- A pair is a footnote if it opens with `*`, or with a number below a rule that has a pair above it on its page. So it never goes on. But if it's unfinished, and the next page seems to resume it, it has the doubt that nothing was joined to it, unless it's one line and the text above it goes on.
+- A pair is taken for a footnote if it opens with a sign (`*`, `†`, `‡` or a superscript number) or with `[1]`, or with a number below a rule that has a pair above it on its page. So is one that touches a footnote below a rule. It never goes on. But if it's unfinished, and the next page seems to resume it, it has the cut-off doubt, unless it has a sign and is below a rule, or is one line and the text above it goes on.
+- If a page's last pair, notes with a sign aside, is taken for a footnote though it's an unfinished clause that's labelled with digits or letters, nothing goes on from that page. That pair is then doubted like any unfinished one, and so is the text above it. A pair with no mark that touches a note counts as part of that note.
 - The two are then one pair, read and typeset as if their lines touched. It's printed where it begins, and what lay between follows in order. Each doubt is printed below its own block, and the JSON has the doubts in the order of their lines.
-- An unfinished pair that doesn't go on has a doubt on its last line, if a later page has text. If the next page's first pair begins a clause, the rule for a clause's doubt applies instead, as if the lines touched, whatever lies between.
+- An unfinished pair that doesn't go on has the cut-off doubt, "the page ends in mid-sentence, and nothing was joined to it", on its last line, if a later page has text. If the next page's first pair begins a clause, the rule for a clause's doubt applies instead, as if the lines touched, whatever lies between.
 - A page whose gap has moved is measured alone, and one that doesn't show its gap is taken to have that of the page before. Lines that open a later page with a small letter, and stand plainly in one column, belong to it, even if they're centred or have two spaces after a sentence.
 - In a notice with pages, a line that has a footnote's mark in both columns doesn't stay in a pair of text that it touches.
 - Form feeds that start a line, page numbers and running heads typeset back as they stood, whatever their spacing.

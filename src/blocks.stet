@@ -38,6 +38,10 @@ pub fn Row.begins_clause(self) -> Bool {
   @placement.kind == :pair and labels.open_same_clause(@line.words[..at], @line.words[at..])
 }
 
+pub fn Row.begins_numbered_clause(self) -> Bool {
+  @begins_clause() and labels.is_numbered(@line.words)
+}
+
 // Two words that are a single space apart never go to different languages without the doubt.
 pub spec fn Row.doubts_tight_cut(self) -> Bool {
   if @placement.kind == :pair and @line.is_tight_at(@placement.english_count) {

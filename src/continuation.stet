@@ -37,12 +37,12 @@ fn roles_on_page(parts: [Block], pages: Pagination) -> List<Role> {
     // A rule with no text above it is under a title or a running head, and numbers below it are
     // those of clauses.
     line = part.first_row().line
-    has_sign = footnotes.begins_with_mark(line, is_below_rule: false)
+    needs_no_rule = footnotes.begins_with_mark(line, is_below_rule: false)
     has_mark = footnotes.begins_with_mark(line, is_below_rule and is_below_text)
     touches_footnote = is_below_rule
       and parts[index - 1].kind() != :rule
       and pages.touch(parts[index - 1].last_row().line, line)
-    if has_sign and is_below_rule {
+    if needs_no_rule and is_below_rule {
       roles.push(:footnote)
     } else if has_mark or touches_footnote {
       roles.push(:likely_footnote)
@@ -122,6 +122,26 @@ fn Leaf.unfinished(self, at: Size, carried: Map<Size, Unfinished> = Map()) -> Un
   if is_title { Unfinished {} } else { Unfinished.of(@parts[at], Unfinished {}) }
 }
 
+// Returns the page's last pair, notes with a sign aside, if it's taken for a footnote though it's
+// an unfinished clause. The next page's first words could be its own, or those of the text above.
+fn Leaf.clause_among_footnotes(self) -> Size? {
+  for at, part in reverse @parts {
+    row = part.first_row()
+    if @roles[at] == :text { return none }
+    if part.kind() != :pair or footnotes.begins_with_sign(row.line) { continue }
+    if row.begins_numbered_clause() {
+      return if @unfinished(at).is_either() { at } else { none }
+    }
+
+    // A pair that has no mark of its own is more of the one above it.
+    if row.begins_clause() or footnotes.begins_with_mark(row.line, is_below_rule: true) {
+      return none
+    }
+  }
+
+  none
+}
+
 // Returns the pair of the next page in which this page's pair at `last` goes on, if it does.
 fn Leaf.goes_on_in(
   self,
@@ -178,8 +198,9 @@ fn Leaf.doubt_about_footnote(self, has_gone_on: Bool, next: Leaf, pages: Paginat
 // `links` has the index of each pair that goes on, and of the pair that it goes on in.
 pub data Plan { links: Map<Size, Size> = Map(), doubts: List<Doubt> = [] }
 
+// A page's clause can come by the same doubt as the text above it, or as a footnote.
 fn Plan.add(edit self, doubt: Doubt?) {
-  if doubt is some(given) { @doubts.push(given) }
+  if doubt is some(given) and @doubts.last() != given { @doubts.push(given) }
 }
 
 pub fn plan(parts: [Block], pages: Pagination, lists: WordLists) -> Plan {
@@ -195,11 +216,12 @@ pub fn plan(parts: [Block], pages: Pagination, lists: WordLists) -> Plan {
 
     leaf = leaves[index - 1]
     next = leaves[index]
+    clause = leaf.clause_among_footnotes()
     var has_gone_on = false
     if leaf.roles.find_last_where(role => role == :text) is some(last) {
       above = leaf.parts[last].last_row()
       unfinished = leaf.unfinished(last, carried)
-      if leaf.goes_on_in(last, unfinished, next, pages) is some(first) {
+      if clause is none and leaf.goes_on_in(last, unfinished, next, pages) is some(first) {
         found.links[leaf.top + last] = next.top + first
         carried[next.top + first] = unfinished
         has_gone_on = true
@@ -209,6 +231,7 @@ pub fn plan(parts: [Block], pages: Pagination, lists: WordLists) -> Plan {
       }
     }
 
+    if clause is some(at) { found.add(doubt_if_left(leaf.parts[at].last_row(), next)) }
     found.add(leaf.doubt_about_footnote(has_gone_on, next, pages))
   }
 

@@ -39,10 +39,22 @@ test "a clause on the next page is in doubt as it would be on the next line" {
 }
 
 test "a footnote in two columns isn't the page's last pair" {
-  mark = each("* ", "¹", "[1] ", "1 ", "1. ", "(1) ")
-  note = row("{mark}See the Act", "{mark}Voir la Loi")
+  (mark, stop) = each(("* ", ""), ("¹", ""), ("1 ", ""), ("[1] ", "."), ("1. ", "."), ("(1) ", "."))
+  note = row("{mark}See the Act{stop}", "{mark}Voir la Loi{stop}")
   expect doubts_in("{finished}\n---\n{note}^{finished}") == []
   expect doubts_in("{unfinished}\n---\n{note}^{finished}") == ["? 1 unfinished_page"]
+  expect outline("{unfinished}\n---\n{note}^{resumed}")
+    == [joined, "rule", "{mark}See the Act{stop} | {mark}Voir la Loi{stop}"]
+}
+
+test "an unfinished clause that's taken for a footnote is doubted like any unfinished pair" {
+  mark = each("[1] ", "1. ", "(1) ")
+  foot = "\n---\n" + row("{mark}See the Act", "{mark}Voir la Loi")
+  next = each(finished, resumed)
+  expect doubts_in("{finished}{foot}^{next}") == ["? 4 unfinished_page"]
+  expect doubts_in("{unfinished}{foot}^{next}") == ["? 1 unfinished_page", "? 4 unfinished_page"]
+  expect doubts_in("{each(finished, unfinished)}{foot}^{clause}") == ["? 5 maybe_same_clause"]
+  expect doubts_in("{finished}{foot}^") == []
 }
 
 test "a footnote in two columns may have several sentences" {
@@ -214,13 +226,17 @@ test "a clause's doubts are in the same order, whether or not it opens a page" {
     == ["? 2 maybe_same_clause", "? 2 both_spellings"]
 }
 
-test "a title isn't silently given the end of a numbered clause that's below its rule" {
+test "a title isn't given the end of a numbered clause that's below its rule" {
   numbered = row("1. The road is closed to", "1. La route est fermée au")
     + row("the ferry and to", "traversier et au")
   expect doubts_in("{row("Public Notice", "Avis public")}---\n{numbered}^{resumed}")
-    == ["? 4 unfinished_page"]
-  expect outline("{unfinished}---\n{row("1. Road Act", "1. Loi")}^{resumed}")
-    == [joined, "rule", "1. Road Act | 1. Loi"]
+    == ["? 1 unfinished_page", "? 4 unfinished_page"]
+  expect outline("{unfinished}---\n{row("1. Road Act", "1. Loi")}^{resumed}")[2..] == [
+    "1. Road Act | 1. Loi",
+    "the public. | public.",
+    "? 1 unfinished_page",
+    "? 3 unfinished_page",
+  ]
 }
 
 // What may stand above the last pair of a page.

@@ -15,11 +15,13 @@ fn is_drawn(word: Word) -> Bool {
     and strokes.all(stroke => stroke == strokes[0])
 }
 
+// As `*`, `†` and `¹` are.
+pub fn begins_with_sign(line: Line) -> Bool { page.is_note_mark(line.first().text.char_list()[0]) }
+
 // Paragraphs are numbered `1.` and `(1)` too, so those are only a footnote's mark below a rule.
 pub fn begins_with_mark(line: Line, is_below_rule: Bool) -> Bool {
   word = line.first().text
-  if page.is_note_mark(word.char_list()[0]) { return true }
-  if is_number_between(word, "[", "]") { return true }
+  if begins_with_sign(line) or is_number_between(word, "[", "]") { return true }
   is_below_rule and (is_number_between(word, "(", ")") or is_number(word.trim_suffix(".")))
 }
 

@@ -31,6 +31,11 @@ pub fn open_same_clause(english: [Word], french: [Word]) -> Bool {
   clause_numbering(english) is some(left) and clause_numbering(french) == left
 }
 
+// Whether the column opens a clause that's labelled with digits or letters, and not with a bullet.
+pub fn is_numbered(column: [Word]) -> Bool {
+  clause_numbering(column) is some(parts) and parts.all(is_numeral)
+}
+
 // A bare number or a year may just happen to begin a line, so neither counts here.
 fn clause_numbering(column: [Word]) -> List<Str>? {
   first = try column.first()

@@ -72,6 +72,7 @@ pub fn make(edit rng: Rng, gap_moves: Bool) -> PagedNotice {
   (has_heads, has_numbers) = (rng.below(2) == 0, rng.below(3) != 0)
   var made = PagedNotice {}, top = 0, number = 8, french_start = 0
   var pair = List<Row>(), pair_at = 0, last_line = 0
+  var clause_line: Int? = none
   while top < rows.size {
     count = 1 + rng.below(if top == 0 { rows.size - 1 } else { 9 })
     on_page = rows[top..].first_items(count)
@@ -85,7 +86,8 @@ pub fn make(edit rng: Rng, gap_moves: Bool) -> PagedNotice {
     is_missing = top > 0 and has_numbers and rng.below(10) == 0
     number += if is_missing { 2 } else { 1 }
     states = column_states(pair, on_page[0])
-    goes_on = states.any(state => state.1) and not is_missing
+    goes_on = states.any(state => state.1) and not is_missing and clause_line is none
+    if clause_line is some(line) { made.doubts.push((line, "unfinished_page")) }
     if not goes_on and states.any(state => state.0) {
       made.doubts.push((last_line, "unfinished_page"))
     }
@@ -112,7 +114,7 @@ pub fn make(edit rng: Rng, gap_moves: Bool) -> PagedNotice {
       last_line = made.line_count()
     }
 
-    made.add_footnotes(edit rng, french_start)
+    clause_line = made.add_footnotes(edit rng, french_start)
     if has_numbers {
       made.source.add("\n")
       made.add_block(
@@ -130,8 +132,9 @@ pub fn make(edit rng: Rng, gap_moves: Bool) -> PagedNotice {
   made
 }
 
-fn PagedNotice.add_footnotes(edit self, edit rng: Rng, french_start: Int) {
-  if rng.below(2) == 0 { return }
+// Returns the line of a note that could as well be an unfinished clause.
+fn PagedNotice.add_footnotes(edit self, edit rng: Rng, french_start: Int) -> Int? {
+  if rng.below(2) == 0 { return none }
   @add_block("rule", "----------")
   mark = ["*", "¹", "[1]", "†"][rng.below(4)]
   if rng.below(2) == 0 {
@@ -139,5 +142,8 @@ fn PagedNotice.add_footnotes(edit self, edit rng: Rng, french_start: Int) {
   } else {
     @source.add("{mark} the road".pad_end(french_start) + "{mark} la route\n")
     @blocks.push(["pair", "{mark} the road|{mark} la route"])
+    if mark == "[1]" { return @line_count() }
   }
+
+  none
 }
