@@ -1248,3 +1248,76 @@ test "nothing goes on past an unfinished clause that's taken for a footnote" wit
   french = "de décision est fermé la le motifs par traversier ville"
   expect_report(notice, english, french, CommandResult { exit_code: 1, stdout: expected })
 }
+
+test "a line at a page's foot doesn't take the next page's words" with scenarios {
+  notice = """
+    The ferry to the island       Le traversier de la ville
+    is closed by                  est fermé par
+
+    King's Printer                Imprimeur du Roi
+    \x0cthe government until June.    le gouvernement jusqu'en juin.
+
+    """
+  expected = """
+    Pair (lines 1-2)
+      EN  The ferry to the island is closed by
+      FR  Le traversier de la ville est fermé par
+      [?] line 2: the page ends in mid-sentence, and nothing was joined to it
+
+    Pair (line 4)
+      EN  King's Printer
+      FR  Imprimeur du Roi
+      [?] line 4: the page ends in mid-sentence, and nothing was joined to it
+
+    Pair (line 5)
+      EN  the government until June.
+      FR  le gouvernement jusqu'en juin.
+
+    Old reader: 1 difference
+      lines 4-5: it makes one pair, of "King's Printer the government until June." and "Imprimeur du Roi le gouvernement jusqu'en juin."
+
+    2 doubts. The notice typesets back to the same bytes.
+
+    """
+  english = "by closed ferry government is island june king printer the to until"
+  french = "de du en est fermé gouvernement imprimeur juin la le par roi traversier ville"
+  expect_report(notice, english, french, CommandResult { exit_code: 1, stdout: expected })
+}
+
+test "a finished line at a page's foot doesn't hide the unfinished pair above it" with scenarios {
+  notice = """
+    The ferry to the island       Le traversier de la ville
+    is closed by                  est fermé par
+
+    ----------
+    a S.C. 1999, c. 33.           a L.C. 1999, ch. 33.
+    \x0cthe government until June.    le gouvernement jusqu'en juin.
+
+    """
+  expected = """
+    Pair (lines 1-2)
+      EN  The ferry to the island is closed by
+      FR  Le traversier de la ville est fermé par
+      [?] line 2: the page ends in mid-sentence, and nothing was joined to it
+
+    Rule (line 4)
+          ----------
+
+    Pair (line 5)
+      EN  a S.C. 1999, c. 33.
+      FR  a L.C. 1999, ch. 33.
+
+    Pair (line 6)
+      EN  the government until June.
+      FR  le gouvernement jusqu'en juin.
+
+    Old reader: 1 difference
+      lines 4-6: it makes one pair, of "---------a S.C. 1999, c. 33. the government until June." and "a L.C. 1999, ch. 33. le gouvernement jusqu'en juin."
+
+    1 doubt. The notice typesets back to the same bytes.
+
+    """
+  english = "by closed ferry government is island june king printer the to until"
+  french = "de du en est fermé gouvernement imprimeur juin la le par roi traversier ville"
+  expect_report(notice, english, french, CommandResult { exit_code: 1, stdout: expected })
+}
