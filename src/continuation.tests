@@ -341,3 +341,28 @@ test "the line that a pair has gone on in isn't a title" {
   expect outline("{unfinished}^{middle}^{resumed}")[0]
     == "The road is closed to all of the public. | La route est fermée au tout le public."
 }
+
+table Foot      | english: Str     | french: Str        | is_unfinished: Bool {
+  printer       | "King's Printer" | "Imprimeur du Roi" | true
+  lettered_note | "a See the Act." | "a Voir la Loi."   | false
+  short_note    | "a See the Act"  | "a Voir la Loi."   | true
+  numbers       | "Page 12"        | "Page 12"          | true
+  one_sided     | "Page 1 of 3"    | ""                 | true
+}
+
+test "one line below a pair that would go on neither takes its words nor hides that it's cut off" (
+  above: Fillers,
+  has_two_lines: Bool,
+  has_rule: Bool,
+  foot: Foot,
+  below: Notes,
+) {
+  top = "{filled(above)}\n{unfinished.repeat(if has_two_lines { 2 } else { 1 })}"
+  divider = if has_rule { "---\n" } else { "\n" }
+  found = outline("{top}{divider}{row(foot.english, foot.french)}{below.lines()}^{resumed}")
+  var doubted: List<Int> = [top.count("\n")]
+  if foot.is_unfinished { doubted.push(doubted[0] + 2) }
+  expect found.has("the public. | public.")
+  expect found.filter(each => each.ends_with("unfinished_page"))
+    == doubted.map(line => "? {line} unfinished_page")
+}
