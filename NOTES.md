@@ -64,7 +64,8 @@ All of them hold across pages. A doubt that's checked still counts as the doubt 
 - A pair doesn't go on over a page that has only a number, a running head, rules or footnotes, since what that page held may have been lost. It has the doubt.
 - A pair is taken for a footnote if it opens with a sign (`*`, `†`, `‡` or a superscript number) or with `[1]`, or with a number below a rule that has a pair above it on its page. So is one that touches a footnote below a rule. It never goes on. But if it's unfinished, and the next page seems to resume it, it has the cut-off doubt, unless it has a sign and is below a rule, or is one line and the text above it goes on.
 - If a page's last pair, notes with a sign aside, is taken for a footnote though it's an unfinished clause that's labelled with digits or letters, nothing goes on from that page. That pair is then doubted like any unfinished one, and so is the text above it. A pair with no mark that touches a note counts as part of that note.
-- The two are then one pair, read and typeset as if their lines touched. It's printed where it begins, and what lay between follows in order. Each doubt is printed below its own block, and the JSON has the doubts in the order of their lines.
+- Where a page's last pair, footnotes aside, is one line and no clause, and the pair of text next above it would go on but for it, neither goes on. Each of the two that's unfinished has the cut-off doubt. An item with a bullet counts as a clause.
+- A pair and the one that it goes on in are one pair, read and typeset as if their lines touched. It's printed where it begins, and what lay between follows in order. Each doubt is printed below its own block, and the JSON has the doubts in the order of their lines.
 - An unfinished pair that doesn't go on has the cut-off doubt, "the page ends in mid-sentence, and nothing was joined to it", on its last line, if a later page has text. If the next page's first pair begins a clause, the rule for a clause's doubt applies instead, as if the lines touched, whatever lies between.
 - A page whose gap has moved is measured alone, and one that doesn't show its gap is taken to have that of the page before. Lines that open a later page with a small letter, and stand plainly in one column, belong to it, even if they're centred or have two spaces after a sentence.
 - In a notice with pages, a line that has a footnote's mark in both columns doesn't stay in a pair of text that it touches.

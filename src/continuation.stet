@@ -114,6 +114,10 @@ spec fn are_leaves_of(leaves: [Leaf], parts: [Block]) -> Bool {
 
 fn Leaf.first_pair(self) -> Size? { @parts.find_where(part => part.kind() == :pair) }
 
+fn Leaf.last_text_above(self, end: Size) -> Size? {
+  @roles[..end].find_last_where(role => role == :text)
+}
+
 // `carried` has how each pair that has gone on was left, by the part that it went on in. Such a
 // part isn't a title, since its pair has more than one line.
 fn Leaf.unfinished(self, at: Size, carried: Map<Size, Unfinished> = Map()) -> Unfinished {
@@ -123,7 +127,7 @@ fn Leaf.unfinished(self, at: Size, carried: Map<Size, Unfinished> = Map()) -> Un
 }
 
 // Returns the page's last pair, notes with a sign aside, if it's taken for a footnote though it's
-// an unfinished clause. The next page's first words could be its own, or those of the text above.
+// an unfinished clause.
 fn Leaf.clause_among_footnotes(self) -> Size? {
   for at, part in reverse @parts {
     row = part.first_row()
@@ -159,6 +163,21 @@ fn Leaf.goes_on_in(
     and not later.first_row().begins_clause()
     and not pages.may_lack_page_before(later.first_row().line)
   if goes_on { first } else { none }
+}
+
+// One line that ends a page may only be its foot, such as the printer's name. Returns the pair that
+// would go on but for such a line at `last`.
+fn Leaf.pair_above_foot(
+  self,
+  last: Size,
+  carried: Map<Size, Unfinished>,
+  next: Leaf,
+  pages: Pagination,
+) -> Size? {
+  if @parts[last].rows.size > 1 or @parts[last].first_row().begins_clause() { return none }
+  above = try @last_text_above(last)
+  _ = try @goes_on_in(above, @unfinished(above, carried), next, pages)
+  above
 }
 
 // Returns the doubt about its division that a row would have had, if it had touched the one above.
@@ -216,12 +235,14 @@ pub fn plan(parts: [Block], pages: Pagination, lists: WordLists) -> Plan {
 
     leaf = leaves[index - 1]
     next = leaves[index]
-    clause = leaf.clause_among_footnotes()
-    var has_gone_on = false
-    if leaf.roles.find_last_where(role => role == :text) is some(last) {
+
+    // If the next page's first words could as well end another pair, nothing goes on.
+    var rival = leaf.clause_among_footnotes(), has_gone_on = false
+    if leaf.last_text_above(leaf.parts.size) is some(last) {
+      rival = rival else leaf.pair_above_foot(last, carried, next, pages)
       above = leaf.parts[last].last_row()
       unfinished = leaf.unfinished(last, carried)
-      if clause is none and leaf.goes_on_in(last, unfinished, next, pages) is some(first) {
+      if rival is none and leaf.goes_on_in(last, unfinished, next, pages) is some(first) {
         found.links[leaf.top + last] = next.top + first
         carried[next.top + first] = unfinished
         has_gone_on = true
@@ -231,7 +252,7 @@ pub fn plan(parts: [Block], pages: Pagination, lists: WordLists) -> Plan {
       }
     }
 
-    if clause is some(at) { found.add(doubt_if_left(leaf.parts[at].last_row(), next)) }
+    if rival is some(at) { found.add(doubt_if_left(leaf.parts[at].last_row(), next)) }
     found.add(leaf.doubt_about_footnote(has_gone_on, next, pages))
   }
 

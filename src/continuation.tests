@@ -366,3 +366,26 @@ test "one line below a pair that would go on neither takes its words nor hides t
   expect found.filter(each => each.ends_with("unfinished_page"))
     == doubted.map(line => "? {line} unfinished_page")
 }
+
+test "a page's last pair goes on below an unfinished one if it's a clause, or has two lines" {
+  last =
+    each(row("(b) the fee for", "b) le droit du"), row("• the fee", "• le"), unfinished.repeat(2))
+  found = outline("{unfinished}\n{last}^{resumed}")
+  expect found.size == 2 and found[1].ends_with(" public.")
+}
+
+test "one line goes on if no pair above it would" {
+  above = each(
+    underlined,
+    "{unfinished}\n{finished}",
+    "{unfinished}\n{" ".repeat(18)}FORM / FORMULE\n",
+    row("The road is closed.", "La route est fermée au"),
+  )
+  expect outline("{above}\n{unfinished}^{row("all.", "Canada.")}").last()
+    == "The road is closed to all. | La route est fermée au Canada."
+}
+
+test "a pair above a page's foot is unfinished if an earlier page left it so" {
+  notice = "{unfinished}^{row("", "public.")}\n{finished}^{resumed}"
+  expect doubts_in(notice) == ["? 2 unfinished_page"]
+}
