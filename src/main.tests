@@ -1321,3 +1321,31 @@ test "a finished line at a page's foot doesn't hide the unfinished pair above it
   french = "de du en est fermé gouvernement imprimeur juin la le par roi traversier ville"
   expect_report(notice, english, french, CommandResult { exit_code: 1, stdout: expected })
 }
+
+test "a nested clause keeps its last English line, though that's centred" with scenarios {
+  notice = """
+    The fee for the ferry is    Le droit de passage est de
+    $25.                        25 $.
+
+            (i) the cost of             (i) le coût.
+                all the works.
+
+    """
+  expected = """
+    Pair (lines 1-2)
+      EN  The fee for the ferry is $25.
+      FR  Le droit de passage est de 25 $.
+
+    Pair (lines 4-5)
+      EN  (i) the cost of all the works.
+      FR  (i) le coût.
+
+    Old reader: 0 differences
+
+    Accepted. The notice typesets back to the same bytes.
+
+    """
+  english = "all cost fee ferry for is of the works"
+  french = "coût de droit est le passage"
+  expect_report(notice, english, french, CommandResult { exit_code: 0, stdout: expected })
+}
