@@ -601,3 +601,51 @@ test "a line can be in doubt both for its division and as a new clause" {
     "? 3 maybe_same_clause",
   ]
 }
+
+const nested_labels: List<Text> = ["", "(i) ", "(iv)   ", "• ", "(i)\u{a0}", "3. (1) "]
+
+const last_lines: List<Text> = [
+  "all.", "the ferry.", "all the roads.", "the Act of 2027.", "Moncton.",
+]
+
+test "a line that hangs below unfinished English stays in it, however deeply it's nested" {
+  var misread = List<Text>(), tried = 0
+  for seed in 0..3000 {
+    var rng = random.new(u64(seed))
+    (indent, label) = (rng.below(17), nested_labels[rng.below(nested_labels.size)])
+    margin = " ".repeat(indent + label.char_count() * rng.below(2))
+    french = "{label}le droit{[".", ""][rng.below(2)]}"
+    below = List.filled(rng.below(2), "the road and") + [last_lines[rng.below(last_lines.size)]]
+    first = " ".repeat(indent) + "{label}the fee for".pad_end(26) + french
+    source = [wide_pair, "", wide_pair, "", first].join("\n")
+      + below.map(text => "\n{margin}{text}").join("")
+
+    lines = page.lines(source)
+    if Sheet.of(lines)?.centred_lines(lines).last() != true { continue }
+    if not outline(source)
+        .has("{label}the fee for {below.join(" ")} | {french}".replace("   ", " ")) {
+      misread.push(source)
+    }
+
+    tried += 1
+  }
+
+  expect (misread.size, misread.first()) == (0, none)
+  expect tried >= 100
+}
+
+test "a heading that touches a pair with an unfinished column is in doubt, wherever it begins" {
+  (english_stop, french_stop) = each(("", "."), (".", ""), ("", ""))
+  (english, french) = ("the ferry{english_stop}", "le traversier{french_stop}")
+  ending = each(
+    english.pad_end(30) + french,
+    "{"the road and".pad_end(30)}{french}\n{english}",
+    "{english.pad_end(30)}la route et\n{" ".repeat(30)}{french}",
+  )
+  heading = each("FORM", "FORM / FORMULE", "SCHEDULE A / ANNEXE A")
+  for start in 0..40 {
+    source = "{wide_pair}\n{ending}\n{" ".repeat(start)}{heading}"
+    last = place(page.lines(source), samples.lists()).last() else panic("it has lines")
+    expect last.kind != :heading or last.doubt == :maybe_in_column
+  }
+}
