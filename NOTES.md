@@ -39,6 +39,8 @@ All of them hold across pages. A doubt that's checked still counts as the doubt 
 - A line that opens a numbered or lettered clause in both columns isn't a heading, even if it's centred, unless a stroke or a dash comes before its French label.
 - A centred line that has a gap between the columns, with no stroke or dash beside it, is part of a pair if the line above or below begins where one of its columns does. Otherwise it's a heading, with a doubt.
 - A centred line right below unfinished French goes on with it, unless it begins more than two cells further left and no indent explains that. Then it's a heading, with a doubt. A footnote's mark may follow the stop that finishes a sentence.
+- A centred line right below unfinished English goes on with it, if it begins where that English or the text after its label does, and ends before the place where the French last began. It has the doubt about its division if neither the spacing nor the lists vouch for it. But one that's divided at a gap of its own may hold both languages, so it's read like any other centred line.
+- A heading that touches a pair above it has the doubt that it may belong to a column, if either column of that pair is unfinished, even the shorter one.
 - A short line right below a pair is French if it begins where the French does, even if it's centred. Only a word of English puts that in doubt.
 - Notices are taken to have the layout that README.md describes. So a heading at the left margin is part of a pair that it touches.
 - A paragraph with no partner is a pair with one side empty, and a doubt. So later pairs don't slip.

@@ -38,14 +38,28 @@ pub fn is_numbered(column: [Word]) -> Bool {
 
 // A bare number or a year may just happen to begin a line, so neither counts here.
 fn clause_numbering(column: [Word]) -> List<Str>? {
-  first = try column.first()
-
-  // A no-break space may hold the label to its text.
-  (label, held) = unicode.split_prefix_where(first.text, char => not char.is_space())
+  (label, held) = split_held(try column.first())
   if label.is_empty() or (held.is_empty() and column.size == 1) { return none }
   parts = try numbering(label)
   is_year = parts is [only] and only.size == 4 and is_number(only)
   if is_year or is_number(label) { none } else { parts }
+}
+
+// A no-break space may hold a label to its text, in one word.
+fn split_held(word: Word) -> (Str, Str) {
+  unicode.split_prefix_where(word.text, char => not char.is_space())
+}
+
+// Whether the column begins at this cell, or the text after one of its opening labels does.
+pub fn text_begins_at(column: [Word], cell: Int) -> Bool {
+  for word in column {
+    if word.start == cell { return true }
+    (label, held) = split_held(word)
+    if label.is_empty() or not is_label(label) { return false }
+    if not held.is_empty() { return word.start + unicode.display_width(label) + 1 == cell }
+  }
+
+  false
 }
 
 fn is_number(text: Str) -> Bool { text.bytes.all(byte => byte.is_digit()) }

@@ -75,10 +75,35 @@ fn cut_lines(lines: [Line], sheets: Sheets, lists: WordLists, pages: Pagination)
     }
 
     aligned = tail else alignment.cuts(run, measured, lists)
-    cuts += gap.follow(run, aligned, measured.guide(), lists)
+    var followed = gap.follow(run, aligned, measured.guide(), lists)
+    mark_continued_english(run, measured, edit followed)
+    cuts += followed
   }
 
   cuts
+}
+
+// A nested clause's English may be centred by chance, and so far along that it's taken for French.
+// It's put back with a doubt then. But a line that's cut at a gap may really hold both languages.
+fn mark_continued_english(lines: [Line], measured: Sheet, edit cuts: [Cut]) {
+  claim if cut.are_honest(old cuts, lines) { cut.are_honest(cuts, lines) }
+
+  centred = measured.centred_lines(lines)
+  var french_start = measured.french_start
+  for index in 1..lines.size {
+    above = lines[index - 1]
+    line = lines[index]
+    if above.words.get(cuts[index - 1].at) is some(french) { french_start = french.start }
+    english = above.words[..cuts[index - 1].at]
+    if centred[index]
+        and labels.text_begins_at(english, line.start())
+        and not ends_sentence(Line { ..above, words: english }.text())
+        and line.end() <= french_start
+        and not cuts[index].is_at_gap(line) {
+      is_certain = cuts[index].is_certain and cuts[index].at == line.words.size
+      cuts[index] = Cut { at: line.words.size, is_certain, continues_english: true }
+    }
+  }
 }
 
 fn place(
@@ -202,9 +227,20 @@ fn place_run(
   for index in later_pairs(rows) { placements[index].begins_block = true }
   for index in 1..rows.size {
     placements[index].may_go_on = may_go_on(rows[index - 1], rows[index])
+    if placements[index].kind == :heading and leave_column_unfinished(rows[..index]) {
+      placements[index].doubt = :maybe_in_column
+    }
   }
 
   placements
+}
+
+// Whether the rows end in a pair, of which either column has text that hasn't ended a sentence.
+fn leave_column_unfinished(rows: [Row]) -> Bool {
+  shared = rows.find_last_where(row => row.placement.kind != :pair)
+  paired = if shared is some(at) { rows[at + 1..] } else { rows }
+  not has_ended(paired.filter_map(row => row.english()).last())
+    or not has_ended(paired.filter_map(row => row.french()).last())
 }
 
 fn mark_headings(
@@ -227,6 +263,8 @@ fn mark_headings(
 
     follows_heading = index > 0 and placements[index - 1].kind == :heading
     follows_text = index > 0 and not follows_heading
+    if follows_text and cuts[index].continues_english { continue }
+
     interrupts = follows_text and not ends_sentence(lines[index - 1].text())
     goes_on = if interrupts {
       cuts[index].at > 0 or may_continue_french(lines[index - 1], cuts[index - 1], line, measured)

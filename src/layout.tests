@@ -649,3 +649,23 @@ test "a heading that touches a pair with an unfinished column is in doubt, where
     expect last.kind != :heading or last.doubt == :maybe_in_column
   }
 }
+
+const nested_clause =
+  "{wide_pair}\n\n{wide_pair}\n\n              (i) the fee for           (i) le droit."
+
+test "a centred line has to line up with unfinished English, and stay in its column" {
+  expect outline("{nested_clause}\n{" ".repeat(18)}all the roads.")[2..]
+    == ["(i) the fee for all the roads. | (i) le droit."]
+  (start, text) =
+    each((17, "all the roads."), (19, "all the roads."), (18, "all the roads and the ferry."))
+  expect outline("{nested_clause}\n{" ".repeat(start)}{text}")[3..]
+    == ["heading: {text}", "? 6 maybe_in_column"]
+  expect outline("{nested_clause.replace("for ", "for:")}\n{" ".repeat(18)}all the roads.")[3..]
+    == ["heading: all the roads."]
+}
+
+test "a centred line that goes on with the English is in doubt if it has a French word" {
+  text = each("le traversier.", "the traversier.")
+  expect outline("{nested_clause}\n{" ".repeat(18)}{text}")[2..]
+    == ["(i) the fee for {text} | (i) le droit.", "? 6 uncertain_cut"]
+}
