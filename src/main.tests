@@ -1349,3 +1349,51 @@ test "a nested clause keeps its last English line, though that's centred" with s
   french = "coût de droit est le passage"
   expect_report(notice, english, french, CommandResult { exit_code: 0, stdout: expected })
 }
+
+test "a clause whose end is read as a heading or a footnote has the doubt" with scenarios {
+  notice = """
+    1. The meeting is in Moncton.   1. La prochaine réunion se tiendra à
+    \x0c                                Moncton.
+
+    2. The owner shall pay within   2. Le délai est de 30 jours.
+    \x0c----------
+    30 days.
+
+    3. The fee is $25.              3. Le droit est de 25 $.
+
+    """
+  expected = """
+    Pair (line 1)
+      EN  1. The meeting is in Moncton.
+      FR  1. La prochaine réunion se tiendra à
+      [?] line 1: the page ends in mid-sentence, and nothing was joined to it
+
+    Heading (line 2)
+          Moncton.
+
+    Pair (line 4)
+      EN  2. The owner shall pay within
+      FR  2. Le délai est de 30 jours.
+      [?] line 4: the page ends in mid-sentence, and nothing was joined to it
+
+    Rule (line 5)
+          ----------
+
+    Footnote (line 6)
+          30 days.
+
+    Pair (line 8)
+      EN  3. The fee is $25.
+      FR  3. Le droit est de 25 $.
+
+    Old reader: 2 differences
+      lines 1-2: it makes one pair, of "1. The meeting is in Moncton." and "1. La prochaine réunion se tiendra à Moncton."
+      lines 4-6: it makes one pair, of "2. The owner shall pay within ---------30 days." and "2. Le délai est de 30 jours."
+
+    2 doubts. The notice typesets back to the same bytes.
+
+    """
+  english = "days fee in is meeting owner pay shall the within"
+  french = "de droit délai est jours la le prochaine réunion se tiendra à"
+  expect_report(notice, english, french, CommandResult { exit_code: 1, stdout: expected })
+}
