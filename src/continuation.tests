@@ -389,3 +389,39 @@ test "a pair above a page's foot is unfinished if an earlier page left it so" {
   notice = "{unfinished}^{row("", "public.")}\n{finished}^{resumed}"
   expect doubts_in(notice) == ["? 2 unfinished_page"]
 }
+
+// What may stand above the first pair of a page, below its number and its running head.
+table Opener | indent: Size | text: Str {
+  rule       | 0            | "---"
+  heading    | 18           | "FORM / FORMULE"
+  name       | 20           | "Moncton."
+  numbered   | 0            | "---\n30 days."
+  starred    | 0            | "* See the Act."
+  unclear    | 0            | "xxxx xxxx xxxx xxxx xxxx xxxx xxxx xxxx xxxx"
+}
+
+type Openers = List<Opener> where it.size <= 3
+
+test "a clause lets off an unfinished pair just if none of the notice's text comes before it" (
+  has_number: Bool,
+  has_head: Bool,
+  openers: Openers,
+  is_among_footnotes: Bool,
+) {
+  (english_stop, french_stop) = each(("", "."), (".", ""), ("", ""))
+  head = if has_head { "Gazette\n\n" } else { "" }
+  first = "{head}{finished}{if is_among_footnotes { "---" } else { "" }}\n"
+    + row("1. The road is closed{english_stop}", "1. La route est fermée{french_stop}")
+  top = "{first}^{if has_number { "- 2 -\n" } else { "" }}{head}"
+    + openers.map(opener => "{" ".repeat(opener.indent)}{opener.text}\n\n").join("")
+
+  var expected = List<Text>()
+  if openers.any(opener => opener != :rule) {
+    expected.push("? {first.count("\n")} unfinished_page")
+  } else if english_stop == french_stop {
+    expected.push("? {top.count("\n") + 1} maybe_same_clause")
+  }
+
+  found = doubts_in(top + clause)
+  expect found.filter(each => each.ends_with("_page") or each.ends_with("_clause")) == expected
+}
