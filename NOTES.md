@@ -1,7 +1,7 @@
 # Notes
 
 ## Open questions
-None.
+- **Does every heading that opens a later page need a doubt?** The ticket's rule could be read so. Here it needs one only if the page before left a pair unfinished, since otherwise no notice with a schedule on a page of its own would be accepted.
 
 ## Rules that must always hold
 1. No word or label crosses into the other language where the columns are plain to see. A line whose division is a guess has its own doubt saying so, and one about typesetting doesn't count.
@@ -12,10 +12,11 @@ None.
 6. No hyphen is ever removed from an address, and none at a line's end stays in one without a doubt.
 7. Two clauses that are labelled alike in both columns never share a pair.
 8. Nothing is joined over a missing page, and no page number, running head or footnote lands inside a pair that goes on.
-9. A pair that a page leaves unfinished goes on, is followed by a clause, or has a doubt, if a later page has text.
+9. A pair that a page leaves unfinished goes on, is followed by a clause that opens the next page's text, or has a doubt, if a later page has text.
 10. Checking a line changes no word of the reading, and no doubt on another line.
 11. A doubt that's checked is still shown, once.
 12. No pair goes on past a page's last pair if that's an unfinished clause, labelled with digits or letters.
+13. A heading that's right below an unfinished column, or that opens the next page's text after one, never passes without a doubt. Over a page, the doubt is the pair's.
 
 All of them hold across pages. A doubt that's checked still counts as the doubt that a rule asks for.
 
@@ -68,7 +69,7 @@ All of them hold across pages. A doubt that's checked still counts as the doubt 
 - If a page's last pair, notes with a sign aside, is taken for a footnote though it's an unfinished clause that's labelled with digits or letters, nothing goes on from that page. That pair is then doubted like any unfinished one, and so is the text above it. A pair with no mark that touches a note counts as part of that note.
 - Where a page's last pair, footnotes aside, is one line and no clause, and the pair of text next above it would go on but for it, neither goes on. Each of the two that's unfinished has the cut-off doubt. An item with a bullet counts as a clause.
 - A pair and the one that it goes on in are one pair, read and typeset as if their lines touched. It's printed where it begins, and what lay between follows in order. Each doubt is printed below its own block, and the JSON has the doubts in the order of their lines.
-- An unfinished pair that doesn't go on has the cut-off doubt, "the page ends in mid-sentence, and nothing was joined to it", on its last line, if a later page has text. If the next page's first pair begins a clause, the rule for a clause's doubt applies instead, as if the lines touched, whatever lies between.
+- An unfinished pair that doesn't go on has the cut-off doubt, "the page ends in mid-sentence, and nothing was joined to it", on its last line, if a later page has text. If the next page's first pair begins a clause, and nothing but page numbers, running heads and rules comes before it on its page, the rule for a clause's doubt applies instead, as if the lines touched.
 - A page whose gap has moved is measured alone, and one that doesn't show its gap is taken to have that of the page before. Lines that open a later page with a small letter, and stand plainly in one column, belong to it, even if they're centred or have two spaces after a sentence.
 - In a notice with pages, a line that has a footnote's mark in both columns doesn't stay in a pair of text that it touches.
 - Form feeds that start a line, page numbers and running heads typeset back as they stood, whatever their spacing.

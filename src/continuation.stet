@@ -189,9 +189,11 @@ fn doubt_if_joined(above: Row, row: Row, lists: WordLists) -> Doubt? {
   if is_new { Doubt { line: row.line.number, reason: :uncertain_cut } } else { none }
 }
 
-// Returns the doubt about an unfinished pair that doesn't go on, given its last row.
+// Returns the doubt about an unfinished pair that doesn't go on, given its last row. Any text
+// above the next page's clause could be that pair's end.
 fn doubt_if_left(above: Row, next: Leaf) -> Doubt? {
-  if next.first_pair() is some(first)
+  opening = next.parts.find_where(part => part.kind() is not :page_number | :running_head | :rule)
+  if opening is some(first)
       and next.roles[first] != :footnote
       and next.parts[first].first_row().begins_clause() {
     clause = next.parts[first].first_row()
