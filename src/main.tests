@@ -1397,3 +1397,55 @@ test "a clause whose end is read as a heading or a footnote has the doubt" with 
   french = "de droit délai est jours la le prochaine réunion se tiendra à"
   expect_report(notice, english, french, CommandResult { exit_code: 1, stdout: expected })
 }
+
+test "each item with a bullet, and each note with a sign, is a pair" with scenarios {
+  notice = """
+    ● the cost of the work;¹    ● le coût des travaux;¹
+    ● the fee for the ferry;²   ● le droit de passage;²
+    · the tax.**                · la taxe.**
+
+    ----------
+    ¹ S.C. 1999, c. 33.         ¹ L.C. 1999, ch. 33.
+    ² S.C. 2004, c. 15.         ² L.C. 2004, ch. 15.
+    ** S.C. 2010, c. 12.        ** L.C. 2010, ch. 12.
+
+    """
+  expected = """
+    Pair (line 1)
+      EN  ● the cost of the work;¹
+      FR  ● le coût des travaux;¹
+
+    Pair (line 2)
+      EN  ● the fee for the ferry;²
+      FR  ● le droit de passage;²
+
+    Pair (line 3)
+      EN  · the tax.**
+      FR  · la taxe.**
+
+    Rule (line 5)
+          ----------
+
+    Pair (line 6)
+      EN  ¹ S.C. 1999, c. 33.
+      FR  ¹ L.C. 1999, ch. 33.
+
+    Pair (line 7)
+      EN  ² S.C. 2004, c. 15.
+      FR  ² L.C. 2004, ch. 15.
+
+    Pair (line 8)
+      EN  ** S.C. 2010, c. 12.
+      FR  ** L.C. 2010, ch. 12.
+
+    Old reader: 2 differences
+      lines 1-3: it makes one pair, of "● the cost of the work;¹ ● the fee for the ferry;² · the tax.**" and "● le coût des travaux;¹ ● le droit de passage;² · la taxe.**"
+      lines 5-8: it makes one pair, of "---------¹ S.C. 1999, c. 33. ² S.C. 2004, c. 15. ** S.C. 2010, c. 12." and "¹ L.C. 1999, ch. 33. ² L.C. 2004, ch. 15. ** L.C. 2010, ch. 12."
+
+    Accepted. The notice typesets back to the same bytes.
+
+    """
+  english = "cost fee ferry for of tax the work"
+  french = "coût de des droit la le passage taxe travaux"
+  expect_report(notice, english, french, CommandResult { exit_code: 0, stdout: expected })
+}
