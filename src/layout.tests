@@ -669,3 +669,38 @@ test "a centred line that goes on with the English is in doubt if it has a Frenc
   expect outline("{nested_clause}\n{" ".repeat(18)}{text}")[2..]
     == ["(i) the fee for {text} | (i) le droit.", "? 6 uncertain_cut"]
 }
+
+const signs: List<Text> = [
+  "*", "†", "‡", "**", "***", "††", "‡‡", "¹", "²", "³", "⁴", "⁹", "¹⁰", "¹²³⁴",
+]
+
+fn all_bullets() -> List<Text> {
+  var bullets: List<Text> = ["•", "·", "‣", "⁃", "-", "–", "—"]
+  for code in u32(0x25a0)..=0x25ff { bullets.push("{Char.of(code) else panic("it's a shape")}") }
+  bullets
+}
+
+// Only a sign may be closed up to its text.
+test "items with the same bullet or sign in both columns never share a pair, or lose their marks" {
+  var misread = List<Text>()
+  marks = all_bullets() + signs
+  for seed in 0..10 * marks.size {
+    var rng = random.new(u64(seed)), lines = List<Text>(), expected = List<Text>()
+    spacing = [" ", "   ", "\u{a0}"][rng.below(3)]
+    for _ in 0..4 {
+      mark = [marks[seed % marks.size], signs[rng.below(signs.size)]][rng.below(2)]
+      opening = if signs.has(mark) and rng.below(3) == 0 { mark } else { mark + spacing }
+      ending = ["", ",", ".", ";"][rng.below(4)]
+      (english, french) =
+        ("{opening}the road is closed{ending}", "{opening}la route est fermée{ending}")
+      lines.push(english.pad_end(34) + french)
+      expected.push("{english} | {french}".replace("   ", " "))
+    }
+
+    source = lines.join("\n")
+    found = outline(source).filter(each => not each.ends_with("maybe_same_clause"))
+    if found != expected { misread.push(source) }
+  }
+
+  expect (misread.size, misread.first()) == (0, none)
+}
