@@ -17,6 +17,7 @@
 11. A doubt that's checked is still shown, once.
 12. No pair goes on past a page's last pair if that's an unfinished clause, labelled with digits or letters.
 13. A heading that's right below an unfinished column, or that opens the next page's text after one, never passes without a doubt. Over a page, the doubt is the pair's.
+14. Two items with a bullet or a footnote's sign alike in both columns never share a pair.
 
 All of them hold across pages. A doubt that's checked still counts as the doubt that a rule asks for.
 
@@ -46,6 +47,8 @@ All of them hold across pages. A doubt that's checked still counts as the doubt 
 - Notices are taken to have the layout that README.md describes. So a heading at the left margin is part of a pair that it touches.
 - A paragraph with no partner is a pair with one side empty, and a doubt. So later pairs don't slip.
 - A line begins a pair if both columns open with the same label or bullet, each with text after it, even after a no-break space. For this, a bare number isn't a label, nor is a year, which is any number of four digits, as in `2027.` or `(1973)`. The line has a doubt if it's right below a line of a pair that has text in both columns and ends a sentence in neither. `:` and `;` end one too.
+- The bullets are `•`, `·`, `‣`, `⁃`, `-`, `–`, `—` and each shape from U+25A0 to U+25FF. A footnote's sign acts as one: a superscript number, or `*`, `†` or `‡`, which may be repeated.
+- A sign that's closed up to its text in both columns, as in `¹See`, begins a pair below another such line or an item with a bullet or a sign. That has no doubt. A bullet that's closed up is part of its word.
 - A pair may also begin with no blank line above it, if both columns have ended a sentence and one has stopped well short.
 - Columns that are out of step stay in one pair, with a doubt. So do columns that seem to be swapped.
 - A line that has only two rules, at least two spaces apart, is one rule, printed with one space between them. They may be of different strokes, and say nothing of where the columns divide. Three on a line are ordinary text.

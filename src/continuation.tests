@@ -137,13 +137,22 @@ test "a line that doesn't typeset back is named, on whichever page it is" {
 }
 
 test "a footnote that touches a pair stays out of it, on either page" {
-  mark = each("¹", "¹ ", "*")
+  mark = each("¹", "*")
   note = row("{mark}Act.", "{mark}Loi.")
   expected: List<Text> = [joined, "{mark}Act. | {mark}Loi."]
   expect outline("{unfinished}{note}^{resumed}") == expected
   expect outline("{unfinished}^{resumed}{note}") == expected
   expect outline("{unfinished}{note}")[0]
     == "The road is closed to {mark}Act. | La route est fermée au {mark}Loi."
+}
+
+test "a sign with a space after it begins a pair as a label does, with pages or without" {
+  mark = each("† ", "¹ ", "** ")
+  note = row("{mark}Act.", "{mark}Loi.")
+  expected: List<Text> = [joined, "{mark}Act. | {mark}Loi.", "? 2 maybe_same_clause"]
+  expect outline("{unfinished}{note}^{resumed}") == expected
+  expect outline("{unfinished}^{resumed}{note}") == expected[..2]
+  expect outline("{unfinished}{note}")[1..] == expected[1..]
 }
 
 test "a footnote never goes on, and is in doubt if it could be a clause that does" {

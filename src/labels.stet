@@ -2,6 +2,7 @@
 // after one may be wider than the gap between the columns.
 import unicode
 import ./page { Line, Word, min_gap }
+import ./word_lists { is_letter_or_digit }
 
 // A wider gap than this no longer ties a label to the text after it.
 const max_label_gap = 8
@@ -9,12 +10,24 @@ const max_label_gap = 8
 const punctuation = ascii_set("().[]")
 
 // Returns what a label says, so that `(f)` and `f)` are equal, or none if the word isn't one. A
-// bullet counts as a label.
+// bullet or a footnote's sign counts as a label.
 fn numbering(word: Str) -> List<Str>? {
-  if word is "•" | "-" | "–" | "—" | "*" | "†" | "‡" { return [word] }
+  if is_bullet(word) or is_sign(word) { return [word] }
   if not word[0].is_digit() and word.find_in(punctuation) is none { return none }
   parts = word.trim_suffix("°").split_in(punctuation).filter(part => not part.is_empty())
   if not parts.is_empty() and parts.all(is_numeral) { parts } else { none }
+}
+
+fn is_bullet(word: Str) -> Bool {
+  word.chars.all(char => char is '•' | '·' | '‣' | '⁃' | '-' | '–' | '—' | '\u{25a0}'..='\u{25ff}')
+    and word.char_count() == 1
+}
+
+// As in `†`, `**` and `¹²`.
+fn is_sign(word: Str) -> Bool {
+  first = word.chars.first() else return false
+  page.is_note_mark(first)
+    and (word.chars.all(char => char == first) or word.chars.all(page.is_superscript))
 }
 
 // As in `12`, `12A`, `f`, `ff` and `iv`.
@@ -31,7 +44,17 @@ pub fn open_same_clause(english: [Word], french: [Word]) -> Bool {
   clause_numbering(english) is some(left) and clause_numbering(french) == left
 }
 
-// Whether the column opens a clause that's labelled with digits or letters, and not with a bullet.
+// Whether both columns open with the same sign, closed up to its text as in `¹See`.
+pub fn open_with_closed_up_sign(english: [Word], french: [Word]) -> Bool {
+  closed_up_sign(english) is some(left) and closed_up_sign(french) == left
+}
+
+fn closed_up_sign(column: [Word]) -> Str? {
+  (sign, text) = unicode.split_prefix_where((try column.first()).text, page.is_note_mark)
+  if is_sign(sign) and text.chars.any(is_letter_or_digit) { sign } else { none }
+}
+
+// Whether the column opens a clause that's labelled with digits or letters.
 pub fn is_numbered(column: [Word]) -> Bool {
   clause_numbering(column) is some(parts) and parts.all(is_numeral)
 }

@@ -1,6 +1,7 @@
 test "labels" {
   expect is_label(each("1.", "(2)", "3(1)", "(f)", "f)", "(iv)", "IV.", "(aa)", "4.2", "12A", "1°"))
   expect is_label(each("•", "*", "[1]"))
+  expect not is_label(each("\u{259f}", "\u{2600}"))
   expect not is_label(each("a", "I", "it.", "civil.", "(see", "$25", "...", "°"))
 }
 

@@ -224,7 +224,7 @@ fn place_run(
   if not has_columns(lines, cuts, placements) { mark_unclear(edit placements) }
   placements[0].begins_block = true
   rows = rows_of(lines, placements)
-  for index in later_pairs(rows) { placements[index].begins_block = true }
+  for index in later_pairs(rows) + later_notes(rows) { placements[index].begins_block = true }
   for index in 1..rows.size {
     placements[index].may_go_on = may_go_on(rows[index - 1], rows[index])
     if placements[index].kind == :heading and leave_column_unfinished(rows[..index]) {
@@ -465,3 +465,20 @@ fn stops_short(above: Line?, below: Line, width: Int) -> Bool {
 }
 
 fn has_ended(above: Line?) -> Bool { ends_sentence(above?.text() else return true) }
+
+// A sign that's closed up to its text isn't a label. But below another item or note it begins a
+// pair all the same, as the two mustn't share one.
+fn later_notes(rows: [Row]) -> List<Int> {
+  var starts = List<Int>(), is_below_item = false
+  for index, row in rows {
+    at = row.placement.english_count
+    is_note = row.placement.kind == :pair
+      and labels.open_with_closed_up_sign(row.line.words[..at], row.line.words[at..])
+    if is_note and is_below_item { starts.push(index) }
+    if is_note or (row.begins_clause() and not row.begins_numbered_clause()) {
+      is_below_item = true
+    }
+  }
+
+  starts
+}

@@ -704,3 +704,18 @@ test "items with the same bullet or sign in both columns never share a pair, or 
 
   expect (misread.size, misread.first()) == (0, none)
 }
+
+test "marks that differ, or that are neither a bullet nor a sign, don't begin a pair" {
+  (left, right) = each(
+    ("● ", "○ "),
+    ("* ", "** "),
+    ("¹ ", "² "),
+    ("¹", "²"),
+    ("●● ", "●● "),
+    ("*† ", "*† "),
+    ("●", "●"),
+    ("*, ", "*, "),
+  )
+  above = "● the road is closed          ● la route est fermée"
+  expect outline("{above}\n{"{left}to the public.".pad_end(30)}{right}au public.").size == 1
+}

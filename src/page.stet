@@ -21,9 +21,8 @@ fn is_closer(char: Char) -> Bool {
   char is ')' | '"' | '”' | '’' | '»' or char.is_space() or is_note_mark(char)
 }
 
-pub fn is_note_mark(char: Char) -> Bool {
-  char is '*' | '†' | '‡' | '⁰' | '¹' | '²' | '³' | '⁴'..='⁹'
-}
+pub fn is_note_mark(char: Char) -> Bool { char is '*' | '†' | '‡' or is_superscript(char) }
+pub fn is_superscript(char: Char) -> Bool { char is '⁰' | '¹' | '²' | '³' | '⁴'..='⁹' }
 
 pub type Words = List<Word> where not it.is_empty()
 
