@@ -201,3 +201,7 @@ test "a checked line loses its mark, and nothing else" {
   expect joined.text("[?]", checks: Checks { lines: Set.of([3, 5]) })
     == "a [?] re-[?]cover and/[?]or by-way government"
 }
+
+test "an address that's broken after its scheme gains no space" {
+  expect mended("at https://\nexample.org") == "at https://[?]example.org"
+}
