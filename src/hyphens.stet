@@ -173,6 +173,7 @@ pub spec fn is_broken(word: [u8]) -> Bool {
 }
 
 pub spec fn is_broken_at_stroke(word: [u8]) -> Bool {
+  if word.ends_with("://") { return true }
   is_dash = word.ends_with("–") or word.ends_with("—") or word.ends_with("\u{2011}")
   (is_dash or word.ends_with("/"))
     and word[..word.size - if is_dash { 3 } else { 1 }].utf8() is some(stem)

@@ -87,6 +87,8 @@ table Ending      | text: Str  | closes_up: Bool {
   en_dash         | "–"        | true
   em_dash         | "—"        | true
   no_break_hyphen | "\u{2011}" | true
+  scheme          | "://"      | true
+  half_scheme     | ":/"       | false
   nothing         | ""         | false
   lone_stroke     | " /"       | false
   lone_dash       | " –"       | false
