@@ -26,7 +26,7 @@ All of them hold across pages. A doubt that's checked still counts as the doubt 
 - A word is an address if, once all its pieces are joined up with their hyphens, it has `@`, or a full stop with a letter on each side. So `N.-` above `B.` isn't one. A hyphen that ends a line inside one stays, whatever the lists say, with the doubt about addresses. If it's broken at more than one hyphen, it has the doubt about that instead.
 - Outside an address, an unlisted hyphen before a digit stays with no doubt, after a word as after a number: `pre-/1990`, `2026-/2027`.
 - A compound is looked up whole, so `self-govern-/ment` needs `self-government` in the list. A list doesn't support one by having both halves. A no-break hyphen joins a compound too.
-- Where a line ends in a letter or a digit and then one `/`, `–`, `—` or no-break hyphen, the next line of its paragraph follows with no space, and with a doubt. A heading that ends so goes on to the centred line below. Such a character is ordinary text if it stands alone, follows other punctuation or ends a paragraph.
+- Where a line ends in `://`, or in a letter or a digit and then one `/`, `–`, `—` or no-break hyphen, the next line of its paragraph follows with no space, and with a doubt. A heading that ends so goes on to the centred line below. Otherwise such a character is ordinary text, as when it stands alone, follows other punctuation or ends a paragraph.
 - Lookups ignore case, how an accent is encoded, the kind of apostrophe or hyphen, and `œ` against `oe`. They also ignore an English `'s` and a French elision such as `l'`, on the notice's word but not on a list's, so a listed `co-owner's` doesn't support `co-owner`. Accents count.
 - Plain spacing decides a cut, even against the lists. But a word of the other language is a doubt if it's on a line with one column, or beside a gap of only two spaces.
 - If the spacing allows two divisions and the lists allow only one, that one isn't a guess, except as the rules below say.

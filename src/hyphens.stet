@@ -40,11 +40,13 @@ pub fn before_hyphen(word: Str) -> Str? {
 
 pub fn ends_in_hyphen(line: Line) -> Bool { before_hyphen(line.last().text) is not none }
 
-// Whether the line ends in a letter or a digit, and then one stroke, dash or no-break hyphen.
+// Whether the line ends in `://`, or in a letter or a digit and then one stroke, dash or no-break
+// hyphen.
 pub fn ends_in_stroke(line: Line) -> Bool {
   claim result == is_broken_at_stroke(last_word(line))
 
   word = line.last().text
+  if word.ends_with("://") { return true }
   stem = word.strip_suffix("/")
     else word.strip_suffix("–")
     else word.strip_suffix("—")
