@@ -1449,3 +1449,44 @@ test "each item with a bullet, and each note with a sign, is a pair" with scenar
   french = "coût de des droit la le passage taxe travaux"
   expect_report(notice, english, french, CommandResult { exit_code: 0, stdout: expected })
 }
+
+test "an address gains no space after its scheme, and long page numbers follow on" with scenarios {
+  notice = """
+    Apply by June at https://     Écrivez à la ville avant
+    example.org today.            le mois de juin.
+
+                    19999999999999999999999
+    \x0cThe order is final.           Le décret est définitif.
+
+                    20000000000000000000000
+
+    """
+  expected = """
+    Pair (lines 1-2)
+      EN  Apply by June at https://[?]example.org today.
+      FR  Écrivez à la ville avant le mois de juin.
+      [?] line 1: "https://example.org": it isn't clear whether a space belongs here, so none was put in
+      [?] line 1: the typesetter doesn't set this line as the notice has it
+
+    Page number (line 4)
+          19999999999999999999999
+
+    Pair (line 5)
+      EN  The order is final.
+      FR  Le décret est définitif.
+
+    Page number (line 7)
+          20000000000000000000000
+
+    Old reader: 3 differences
+      lines 1-2, English: it has "https:// example.org" for "https://example.org"
+      lines 4-5: it makes one pair, of "19999999999999 The order is final." and "999999999 Le décret est définitif."
+      line 7: it makes one pair, of "20000000000000" and "000000000"
+
+    2 doubts. The notice doesn't typeset back to the same bytes.
+
+    """
+  english = "apply at by final is june order the today"
+  french = "avant de décret définitif est juin la le mois ville à écrivez"
+  expect_report(notice, english, french, CommandResult { exit_code: 1, stdout: expected })
+}
