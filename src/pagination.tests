@@ -78,7 +78,24 @@ test "a page may be missing if neighbouring pages' numbers don't follow on" {
   expect skipped_to(["4/", "", "5/", "", "7/"]) == ["7"]
   expect skipped_to(["4/4", "5/5", "7/7"]) == ["7"]
   expect skipped_to(["1/101", "2/102", "3/104"]) == ["104"]
-  expect skipped_to(["9223372036854775807/", "9223372036854775808/"]) == ["9223372036854775808"]
+  expect skipped_to(["9223372036854775807/", "9223372036854775808/"]) == []
+}
+
+type Digit = Int where 0 <= it <= 8
+
+test "a page number follows on just if it's one more, however long it is" (
+  leading: List<Digit>,
+  digit: Digit,
+  nines: u8,
+  zeros: u8,
+) {
+  stem = leading.map(each => "{each}").join("")
+  number = "{stem}{digit}{"9".repeat(nines)}9"
+  (next, after_next) =
+    ("{stem}{digit + 1}{"0".repeat(nines)}0", "{stem}{digit + 1}{"0".repeat(nines)}1")
+  expect skipped_to(["{number}/", "{"0".repeat(zeros)}{next}/", "{after_next}/"]) == []
+  other = each(number, after_next, "1{next}", "{next}0")
+  expect skipped_to(["{number}/", "{other}/"]) == [other]
 }
 
 test "a page number that's far to the right doesn't move the middle of the page" {
