@@ -90,14 +90,14 @@ fn ends_of(lines: [Line]) -> List<Line> {
   if lines.size <= 2 { lines } else { [lines[0], lines[lines.size - 1]] }
 }
 
-// `value` is none if it's too large to count with, and then it never follows on.
-type PageNumber { line: Int, value: Int? }
+// `digits` has no leading zero, and may be too long for an Int.
+type PageNumber { line: Int, digits: Text }
 
 fn page_number(line: Line) -> PageNumber? {
   text = line.text().lower_ascii()
   digits = unicode.trim(text.strip_prefix("page") else between_dashes(text) else text)
   if is_number(digits) {
-    PageNumber { line: line.number, value: digits.parse_digits(10) }
+    PageNumber { line: line.number, digits: digits.trim_start_chars("0") }
   } else {
     none
   }
@@ -121,8 +121,13 @@ fn first_skip(above: [PageNumber], numbers: [PageNumber]) -> Int? {
   numbers.first_where(number => not above.any(earlier => number.follows(earlier)))?.line
 }
 
-fn PageNumber.follows(self, earlier: PageNumber) -> Bool {
-  @value is some(value) and earlier.value == value - 1
+fn PageNumber.follows(self, earlier: PageNumber) -> Bool { @digits == plus_one(earlier.digits) }
+
+fn plus_one(digits: Str) -> Text {
+  stem = digits.trim_end_chars("9")
+  zeros = "0".repeat(digits.size - stem.size)
+  last = stem.bytes.last() else return "1{zeros}"
+  "{stem[..stem.size - 1]}{Char(last + 1)}{zeros}"
 }
 
 pub fn has_letter(text: Str) -> Bool { text.char_list().any(unicode.is_letter) }

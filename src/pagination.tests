@@ -74,6 +74,7 @@ fn skipped_to(numbered: [Str]) -> List<Text> {
 test "a page may be missing if neighbouring pages' numbers don't follow on" {
   expect skipped_to(["9/", "/10", "- 11 -/"]) == []
   expect skipped_to(["4/", "6/", "7/", "7/", "/1"]) == ["6", "7", "1"]
+  expect skipped_to(["0/", "01/", "0/", "00/"]) == ["0", "00"]
   expect skipped_to(["4/", "/", "9/"]) == []
   expect skipped_to(["4/", "", "5/", "", "7/"]) == ["7"]
   expect skipped_to(["4/4", "5/5", "7/7"]) == ["7"]
