@@ -129,6 +129,13 @@ fn Leaf.unfinished(self, at: Size, carried: Map<Size, Unfinished> = Map()) -> Un
 // Returns the page's last pair, notes with a sign aside, if it's taken for a footnote though it's
 // an unfinished clause.
 fn Leaf.clause_among_footnotes(self) -> Size? {
+  proved require @roles.size == @parts.size
+  claim every at in 0..@parts.size {
+    if is_last_unfinished_clause(@parts, at, @parts.size) and not @roles[at..].has(:text) {
+      result == at
+    }
+  }
+
   for at, part in reverse @parts {
     row = part.first_row()
     if @roles[at] == :text { return none }
@@ -226,6 +233,7 @@ fn Plan.add(edit self, doubt: Doubt?) {
 
 pub fn plan(parts: [Block], pages: Pagination, lists: WordLists) -> Plan {
   claim blocks.are_links(result.links, parts)
+  claim pass_no_unfinished_clause(result.links, parts)
   claim if not pages.has_pages() { result.links.is_empty() }
 
   if not pages.has_pages() { return Plan {} }
@@ -234,6 +242,7 @@ pub fn plan(parts: [Block], pages: Pagination, lists: WordLists) -> Plan {
   var found = Plan {}, carried = Map<Size, Unfinished>()
   for index in 1..leaves.size {
     invariant blocks.are_links(found.links, parts)
+    invariant pass_no_unfinished_clause(found.links, parts)
 
     leaf = leaves[index - 1]
     next = leaves[index]
@@ -245,6 +254,12 @@ pub fn plan(parts: [Block], pages: Pagination, lists: WordLists) -> Plan {
       above = leaf.parts[last].last_row()
       unfinished = leaf.unfinished(last, carried)
       if rival is none and leaf.goes_on_in(last, unfinished, next, pages) is some(first) {
+        prove every at in leaf.top + last + 1..next.top + first {
+          not is_last_unfinished_clause(parts, at, next.top + first)
+        } by {
+          last_on_its_page(parts, leaf, next, at, first)
+        }
+
         found.links[leaf.top + last] = next.top + first
         carried[next.top + first] = unfinished
         has_gone_on = true
@@ -259,4 +274,36 @@ pub fn plan(parts: [Block], pages: Pagination, lists: WordLists) -> Plan {
   }
 
   found
+}
+
+// No pair goes on past an unfinished clause that's the last pair before the one that it goes on in.
+spec fn pass_no_unfinished_clause(links: Map<Size, Size>, parts: [Block]) -> Bool {
+  every earlier, later in links {
+    every at in earlier + 1..later { not is_last_unfinished_clause(parts, at, later) }
+  }
+}
+
+// It's labelled with digits or letters, and any pairs between it and `end` are notes with a sign.
+spec fn is_last_unfinished_clause(parts: [Block], at: Int, end: Int) -> Bool {
+  0 <= at < end <= parts.size
+    and parts[at].first_row().begins_numbered_clause()
+    and not footnotes.begins_with_sign(parts[at].first_row().line)
+    and Unfinished.of(parts[at], Unfinished {}).is_either()
+    and not (at + 1 < end and is_underline(parts[at + 1]))
+    and every below in at + 1..end {
+      parts[below].kind() != :pair or footnotes.begins_with_sign(parts[below].first_row().line)
+    }
+}
+
+// A clause that's the last before a page's first pair is the last on the page before.
+proof fn last_on_its_page(parts: [Block], leaf: Leaf, next: Leaf, at: Int, first: Size) {
+  require are_leaves_of([leaf, next], parts), next.first_pair() == first, leaf.top <= at
+  claim if is_last_unfinished_clause(parts, at, next.top + first) {
+    is_last_unfinished_clause(leaf.parts, at - leaf.top, leaf.parts.size)
+  }
+
+  if is_last_unfinished_clause(parts, at, next.top + first) {
+    prove at < next.top
+    prove identical(leaf.parts[at - leaf.top], parts[at])
+  }
 }
