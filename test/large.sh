@@ -95,6 +95,27 @@ for notice in one-paged-pair paged-pairs empty-pages; do
   cmp $notice again
 done
 
+# A page may be all titles, items or notes, and one run of lines may be full of centred ones.
+python3 - <<'PYTHON'
+from pathlib import Path
+
+wide = "the ferry the ferry the.    le fermé le fermé le fermé.\n"
+nested = "        (i) the ferry the           (i) le fermé.\n"
+notices = {
+    "titles": "the ferry     le fermé\n---------     --------\n" * 20_000 + "\fthe.          le.\n",
+    "items": "● the ferry;     ● le fermé;\n¹the ferry.      ¹le fermé.\n" * 20_000,
+    "hanging": f"{wide}\n{wide}\n{nested}" + "            the ferry the\n" * 40_000,
+    "headings": f"{wide}{'SCHEDULE A / ANNEXE A':>38}\n" * 20_000,
+}
+for name, text in notices.items():
+    Path(name).write_text(text, encoding="utf-8")
+PYTHON
+
+for notice in titles items hanging headings; do
+  timeout 60 "$PROGRAM" $notice -e english -f french > report
+  tail -n 1 report | grep -q '^Accepted'
+done
+
 # Every line may have a doubt in each column, and all of them may be checked.
 python3 - <<'PYTHON'
 from pathlib import Path
