@@ -50,9 +50,11 @@ The doubt is still shown, but its mark is gone from the paragraph. No other rema
 ## What a notice looks like
 - Paired paragraphs begin on the same line, at least two spaces apart. The gap may move between pairs and within one.
 - Both paragraphs may open with a clause label, such as `1.`, `(2)`, `3(1)`, `(f)`, `f)` or `(iv)`, with any space after it. A line that has the same label or bullet in both columns begins a pair, even with no blank line above it.
+- The bullets are `•`, `·`, `‣`, `⁃`, a hyphen, a dash, and the shapes from U+25A0 to U+25FF, such as `●` and `▪`. A footnote's sign, such as `†`, `**` or `¹`, begins a pair as they do.
 - Columns may be justified. If the French begins at one place on every line, wider spaces inside a column don't move the division.
 - Headings are centred on the page.
 - A rule, such as `-----`, is drawn once or in each column.
+- A pair of one line is a title if a rule is right below it in each column, beginning and ending just where its text does. It's printed as a pair, but is never unfinished, and its underline makes nothing a footnote.
 - A footnote begins with `*`, `†`, `‡`, `¹` or `[1]`. Below a rule, it may also begin with `1`, `1.` or `(1)`.
 
 Anything else is still read, as well as it can be. NOTES.md has the finer rules.
@@ -110,13 +112,14 @@ It's accepted, and read as follows. A pair that goes on is printed where it begi
 - A **page number** is a page's first or last line, if that's only a number, as in `12`, `- 12 -` or `Page 12`.
 - A **running head** is a first line that another page has too, if it doesn't end a sentence and has a blank line or a rule below it. `--running-head TEXT`, which may be repeated, names any other first or last line. Spacing and digits are ignored, and TEXT has to have a letter.
 - A page's last pair **goes on** in the next page's first if a column that hasn't ended a sentence resumes with a small letter. Only page numbers, running heads, rules and footnotes may lie between. It doesn't go on in a clause, or where a page may be missing.
+- **Nothing goes on if the words could end either of two pairs.** That's so if the page ends in an unfinished clause that could be a footnote, or in one line, such as the printer's name, below a pair that would go on but for it. Each of the two is doubted if it's unfinished.
 
 The JSON's kinds are `page_number` and `running_head`, and pages have two doubts of their own:
 
 | Where | The doubt | Reason in the JSON |
 |-|-|-|
 | A page's number isn't one more than that of the page before | "the page numbers don't follow on, so a page may be missing" | `maybe_missing_page` |
-| An unfinished pair doesn't go on, and no clause follows it | "the page ends in mid-sentence, and nothing was joined to it" | `unfinished_page` |
+| An unfinished pair doesn't go on, and no clause opens the next page's text | "the page ends in mid-sentence, and nothing was joined to it" | `unfinished_page` |
 
 ## What's proved, checked and tested
 **Proved,** of the report and the JSON, for any run that reads a notice and exits with 0 or 1. It all holds for a pair that goes on over pages, too.
@@ -128,7 +131,8 @@ The JSON's kinds are `page_number` and `running_head`, and pages have two doubts
 *Columns and clauses*
 - Each line of a pair is divided in just one place. The words to its left are printed as English and the rest as French.
 - If the reader knows that such a division is a guess, the line has a doubt. A division at a single space always has one.
-- A line whose two sides open with the same label is always the first of its pair. Telling a label, and when a new clause is in doubt, is only tested.
+- A line whose two sides open with the same label is always the first of its pair. Telling a label, a bullet or a sign, and when a new clause is in doubt, is only tested.
+- A pair is never chosen to go on past a page's last pair, notes with a sign aside, if that's an unfinished clause that's labelled with digits or letters. Telling such a clause from a title or a finished one, and that only the chosen pairs are joined, is only tested.
 
 *Words that are broken at the end of a line*
 - A hyphen is removed only if the word is listed without it, and isn't listed with it. If such a hyphen stays, it has a doubt.
@@ -136,7 +140,7 @@ The JSON's kinds are `page_number` and `running_head`, and pages have two doubts
 - A compound that's on two lines is looked up whole. It's only tested that one broken at several hyphens keeps them all.
 - If the lists have the word both ways or neither way, the hyphen stays, with a doubt. But an unlisted one before a digit, as in `pre-1990`, needs no doubt. A hyphen that ends a paragraph stays, with a doubt.
 - Each hyphen that ends a line inside a web or e-mail address stays, with a doubt. Telling an address is only tested.
-- A word that's broken at `/`, `–`, `—` or a no-break hyphen, after a letter or a digit, keeps that character. It's joined to its paragraph's next line with no space, and has a doubt. Two lines run together only there, or at a hyphen.
+- A word that's broken at `/`, `–`, `—` or a no-break hyphen, after a letter or a digit, keeps that character. So does one that's broken after `://`. It's joined to its paragraph's next line with no space, and has a doubt. Two lines run together only there, or at a hyphen.
 - Where such a break between two lines is in doubt, the report marks it with `[?]`, unless the upper line is checked.
 
 *Doubts*
@@ -145,7 +149,7 @@ The JSON's kinds are `page_number` and `running_head`, and pages have two doubts
 - `--checked` changes no word of the reading, and neither adds a doubt nor drops one.
 - It checks the doubts on those lines of the notice that you name, apart from any about typesetting, and no others. Each is still printed once: with `[ok]` in the report, or under `checked` in the JSON.
 
-**The proofs don't say that the layout was read rightly:** where a line divides, what's a heading or a footnote, or where a paragraph ends. So an accepted notice can still be misread, and REVIEWS.md has examples. Nor do they rule out a crash or a needless doubt. They rely on Stet's libraries for JSON, and for what Unicode counts as a letter or as the same word.
+**The proofs don't say that the layout was read rightly:** where a line divides, what's a heading or a footnote, or where a paragraph ends. So an accepted notice can still be misread, as the limits below show. Nor do they rule out a crash or a needless doubt. They rely on Stet's libraries for JSON, and for what Unicode counts as a letter or as the same word.
 
 **Checked on every run**
 - A notice is accepted only if the typesetter gives back the same bytes. It's proved that exit code 0 can't skip that check, whichever lines are ticked off. With exit code 1, what `--format columns` prints may differ from the notice.
@@ -156,31 +160,50 @@ The JSON's kinds are `page_number` and `running_head`, and pages have two doubts
 - The same with lists like an editor's, which lack names and a fifth of the other words, and share `public`, `section` and `a`. Every line is still divided rightly or doubted, and no word of a clause with a straight gap moves. Up to one notice in six gets the division doubt, or about a third if justified paragraphs have a wandering gap. For 300 typeset notices, the report and the JSON have exactly the text and the hyphen doubts that a plain model gives.
 - That a quotation set in from both margins stays a pair, that a heading right below a pair stays out of it, and that a clause with no partner isn't cut. Each is read rightly or doubted in 300 generated notices.
 - That each clause begins a pair and has just the doubt that it should, in 500 generated lists, and that packed clauses stay apart in 300 notices of each of four layouts.
+- That items with each bullet and sign stay apart, in 1,170 generated lists.
+- That a centred line stays with the unfinished English that it hangs below, in generated nested clauses, and that a heading below an unfinished column has a doubt, wherever it begins.
 - Which hyphens stay in words and addresses that are broken in several places, and with which doubt, in 2,000 generated paragraphs.
 - That a rule drawn in each column acts as a single one does and typesets back, in 100 generated notices.
 - Finding pages, their numbers and their running heads, which pairs go on, and when a page has a doubt. So it's only tested that nothing is joined over a missing page, that no page number, running head or footnote lands in a pair that goes on, and that an unfinished pair is never left silently. 600 generated notices of several pages, half with a gap that moves, have exactly the blocks and the page doubts that a plain model gives, and typeset back.
+- That neither a title nor a line at a page's foot takes another pair's last words, that an underline makes no footnote, and that an unfinished pair has a doubt if shared text opens the next page. These are tried on pages that are put together at random, and page numbers on runs of up to hundreds of digits.
 - That a checked doubt keeps its place in the report, that the last line counts those that remain, and which values of `--checked` are refused. With lines checked at random, 100 generated notices match a plain model, and 100 of several pages differ from their unchecked reports only in the marks and the last line.
 - Measuring where each word stands on its line, and the doubts about pairing, shared text and which line typesets differently.
 - The report's titles, ranges of lines and last line, the word that a doubt quotes, and which block a doubt is printed below.
 - The comparison with the old reader, and all the Python.
 
 ## Limits
-No real notice has been tried, and the layout above is our own choice. A heading at the left margin becomes part of a pair that it touches. A difference from the old reader is only listed, so it never stops a notice from being accepted.
+No real notice has been tried, and the layout above is our own choice. A heading at the left margin becomes part of a pair that it touches. A difference from the old reader is only listed, so it never stops a notice from being accepted. A file that's cut short at the end of a line has no doubt, even in mid-sentence. One that only lacks its last newline exits with 1, whatever is checked.
 
 **Hyphens.** These have no doubt:
 - Only a whole entry in a list counts. `black-/bird` becomes `blackbird` if that's listed and `black-bird` isn't, though both halves are.
 - A listed `co-owner's` doesn't protect `co-/owner`, which loses its hyphen if `coowner` is listed.
 - Outside an address, an unlisted hyphen before a digit stays. So in a notice with no form feeds, `govern-` above a page number can become `govern-12`.
+- A hyphen that's left hanging goes if the two words spell a third: `a ten-/or twenty-year term` becomes `a tenor twenty-year term`.
+- A capital after the hyphen counts for nothing: `Black-/Smith` becomes `BlackSmith` if `blacksmith` is listed.
 
-**Addresses.** Any word with a full stop between two letters counts, so a lost space, as in `closed.The`, can give a needless doubt. An address that's broken after `.`, `@`, `//` or `--` is read as two words with a space between them, which may have no doubt. Each is then judged alone, so `example.` above `org/on-` above `line` can lose its hyphen.
+**Addresses.** Any word with a full stop between two letters counts, so a lost space, as in `closed.The`, can give a needless doubt. An address that's broken after `.`, `@`, `--` or a `//` with no colon before it is read as two words with a space between them, which may have no doubt. Each is then judged alone, so `example.` above `org/on-` above `line` can lose its hyphen.
 
-**Strokes and dashes.** Leaving the space out is a guess. It's wrong if a word really ends there, as `example.org/` may, but it always has its doubt. A stroke or a dash that follows other punctuation, as in `(a)/`, gets a space and no doubt. Nor is there a doubt if the next line is taken for a new paragraph, as when `pp. 12–` in a footnote is above `15` at the margin.
+**Strokes and dashes.** Leaving the space out is a guess. It's wrong if a word really ends there, as `example.org/` may, but it always has its doubt. A stroke or a dash that follows other punctuation, as in `(a)/`, gets a space and no doubt. Nor is there a doubt if the next line is taken for a new paragraph, as when `pp. 12–` in a footnote is above `15` at the margin. An elision that ends a line gains a space, with no doubt: `l'` above `article` becomes `l' article`.
 
-**Clauses.** A cross-reference that happens to open both columns begins a pair. That has no doubt if either column above is empty or seems to end a sentence, as it does with `s.` or `par.` A label that differs between the columns, a bare number or a number of four digits doesn't begin a pair by itself. If a clause's first line is divided in the wrong place, as it may be if it has lost its gap, the French label can be read as English. The clause then stays in the pair above, with the doubt about its division.
+**Clauses.** A cross-reference that happens to open both columns begins a pair. That has no doubt if either column above is empty or seems to end a sentence, as it does with `s.` or `par.` An initial or an area code counts as a label too, as in `J. Smith` or `(506) 555-1234`. A label that differs between the columns, a bare number or a number of four digits doesn't begin a pair by itself. Nor does `(ab)`, `(xl)`, `§2`, `1-2.`, a bullet that isn't listed above, or one with no space after it. If a clause's first line is divided in the wrong place, as it may be if it has lost its gap, the French label can be read as English. The clause then stays in the pair above, with the doubt about its division.
+
+**Paragraphs.** These have no doubt. A paragraph that only its indent sets off stays in the pair above, unless a line there stops well short. A blank line in mid-sentence, as in a double-spaced typescript, begins a pair. So does a form's blank, `________`, that's alone on its line in both columns.
+
+**Titles.** A title has to be one line, and underlined exactly in each column. Any other is an ordinary pair, which is unfinished if it has no full stop, and its rule can make footnotes of the clauses below. The other way round, a line of text is a title if two rules happen to fit it, and then has no doubt if its page cuts it off.
+
+**Headings.** A centred line goes on with unfinished English only if it begins exactly where that English or the text after its label does, and isn't divided at a gap of its own. Otherwise it may be a heading, with a doubt. At the top of a page it may be a heading too, and then the pair has the doubt. A real heading that happens to line up so, and ends before the French, is read as English, and may have no doubt. Below English that only seems finished, as after `Mr.` or `:`, a centred last line can become a heading with no doubt.
+
+**Footnotes.** These may have no doubt:
+- Below a rule, a shared footnote is cut in two where one of its lines begins with a number, as `30 days.` does.
+- Notes in two columns that are marked `1` and `2`, or `a` and `b`, run together if they touch.
+- A centred heading right below a shared footnote becomes part of it.
+- A sign that's closed up to its text, as in `¹See`, begins a pair below another note or a bulleted item, even if it's only part of a sentence. In a notice with no pages, the first such note stays in a pair of text that it touches.
 
 **Divisions.** Where the spacing allows two and the lists allow only one, that one usually has no doubt. So a word that both languages use, and only one list has, can mislead the reader.
 
 If a short line has lost its gap altogether, its French words are read as English. That has a doubt if only the French list has one of them, or if the line ends a sentence and leaves the French unfinished. Otherwise it may have none, as with a name that follows a finished sentence.
+
+Shared text that has a gap near the columns' own can be cut into English and French with no doubt, as a centred `SCHEDULE    A` can, or a footnote's second citation after two spaces. Line numbers between the columns, as in a bill, land in the English, with only a doubt about typesetting.
 
 A short heading, such as a name or a number, can happen to begin about where the French does. With no blank line above it, it's then read as the end of that French, and may have no doubt.
 
@@ -188,12 +211,14 @@ A wrong division can also look plain by chance, and then has no doubt. Spaces ma
 
 **Pages.** These guesses can be wrong with no doubt:
 - A missing page shows only between two neighbouring pages that both have page numbers. A number inside a running head doesn't count. Without those, a pair can be joined to the wrong page's text.
-- `iv`, `Page 1 of 3` and a number that's printed in each column aren't page numbers. Nor is a number between the text and a running head. A line that's repeated at the foot, or a head's second line, isn't a running head. Each is read as ordinary text, so it can be taken for the page's last pair, and be joined in place of the real one. `--running-head` mends that for a first or last line that has a letter.
+- `iv`, `Page 1 of 3` and a number that's printed in each column aren't page numbers. Nor is a number between the text and a running head. A line that's repeated at the foot, or a head's second line, isn't a running head. Nor is a head that's on just one page. Each is read as ordinary text, so at the top of a page it can be joined to the pair before, as `January 8, 2027   le 8 janvier 2027` is for its small letter. `--running-head` mends that for a first or last line that has a letter.
+- A page's foot is noticed only if it's one line, isn't a clause, and the pair of text next above it would go on. A foot of two lines, or one below a heading or below nothing but clauses that are taken for footnotes, can be joined in place of the real pair. If the foot ends a sentence, and the real pair wouldn't go on but for it, as when it resumes with a capital, that pair has no doubt.
 - A year or an amount that's alone on a page's first or last line is a page number, and a title such as `Form 1`, `Form 2` that opens two pages is a running head.
-- A column that stops at `s.`, `Mr.`, `:` or `;` seems finished, as does a paragraph that a page divides between two sentences. It's left in two pairs.
-- A title or a table's row has no full stop, so it goes on if it ends a page and the next begins with a small letter.
-- A pair that opens with `*`, or with a number below a rule that has a pair above it, is taken for a footnote, though it may be a clause. It never goes on, and the pair above it may go on instead. It has the doubt only if the next page resumes it with a small letter, and not even then if it's a `*` below a rule, or is one line and the pair above goes on. A footnote that runs over a page is left in two pieces.
+- A column that stops at `s.`, `Mr.`, `:` or `;` seems finished, as does a paragraph that a page divides between two sentences, or after a sentence's opening words in square brackets, as in `$25. [The Minister]`. It's left in two pairs.
+- A table's row, or a title that isn't underlined, has no full stop, so it can go on if it ends a page and the next begins with a small letter. So can a definition that ends in the other language's term, as in `the amount due; (droit)`.
+- A pair is taken for a footnote if it opens with a sign or with `[1]`, or with a number below a rule that has a pair above it, or if it touches a footnote below a rule. It never goes on, though it may be a clause. If it's the page's last pair, notes with a sign aside, and is an unfinished clause with digits or letters, nothing else goes on either. But if it has a bullet, a sign, a bare number or no label, or another note such as `1 S.C. 1999` follows it in two columns, the pair above may take its words. It then has the doubt only if it's last and the next page resumes it with a small letter, and not even then if it has a sign and is below a rule, or is one line and the pair above goes on.
+- The second paragraph of a footnote in two columns is ordinary text if a blank line is above it, so it can be joined to the next page. A footnote that runs over a page is left in two pieces.
 
-A sentence that resumes with a capital, a digit or a bracket in every unfinished column isn't joined, and has the doubt. So has one that resumes after a page with no pair, or in text whose gap can't be found. A pair that goes on is typeset in columns of one width, so it has a doubt about typesetting if they're wider on one of its pages.
+A sentence that resumes with a capital, a digit or a bracket in every unfinished column isn't joined, and has the doubt. So has one that resumes after a page with no pair, or in text whose gap can't be found. A sentence is also left in two pairs, with doubts, if a real footnote such as `1. Ferries Act` ends its page with no full stop, or if it has one line on its page below a title that isn't underlined. A pair that goes on is typeset in columns of one width, so it has a doubt about typesetting if they're wider on one of its pages.
 
 A 10 MB notice takes about 10 seconds and 500 MB. One pair that runs over 100,000 pages, at that size, takes about 16 seconds and 950 MB.
