@@ -303,7 +303,6 @@ proof fn last_on_its_page(parts: [Block], leaf: Leaf, next: Leaf, at: Int, first
   }
 
   if is_last_unfinished_clause(parts, at, next.top + first) {
-    prove at < next.top
     prove identical(leaf.parts[at - leaf.top], parts[at])
   }
 }
