@@ -1,9 +1,5 @@
 # Notes
 
-## Open questions
-- **Does every heading that opens a later page need a doubt?** The ticket's rule could be read so. Here it needs one only if the page before left a pair unfinished, since otherwise no notice with a schedule on a page of its own would be accepted.
-- **Should an item with a bullet stop a pair from going on, as a numbered clause does?** Here it doesn't, since the ticket names only digits and letters. So below a title and a single rule, `1. It is closed to:` and `● trucks of the` are taken for footnotes, and the title gets the next page's words with no doubt. It does too if a two-column note with a bare number follows an unfinished clause there.
-
 ## Rules that must always hold
 1. No word or label crosses into the other language where the columns are plain to see. A line whose division is a guess has its own doubt saying so, and one about typesetting doesn't count.
 2. Paired paragraphs keep their order, and no word is lost or repeated.

@@ -216,7 +216,7 @@ A wrong division can also look plain by chance, and then has no doubt. Spaces ma
 - A year or an amount that's alone on a page's first or last line is a page number, and a title such as `Form 1`, `Form 2` that opens two pages is a running head.
 - A column that stops at `s.`, `Mr.`, `:` or `;` seems finished, as does a paragraph that a page divides between two sentences, or after a sentence's opening words in square brackets, as in `$25. [The Minister]`. It's left in two pairs.
 - A table's row, or a title that isn't underlined, has no full stop, so it can go on if it ends a page and the next begins with a small letter. So can a definition that ends in the other language's term, as in `the amount due; (droit)`.
-- A pair is taken for a footnote if it opens with a sign or with `[1]`, or with a number below a rule that has a pair above it, or if it touches a footnote below a rule. It never goes on, though it may be a clause. If it's the page's last pair, notes with a sign aside, and is an unfinished clause with digits or letters, nothing else goes on either. But if it has a bullet, a sign, a bare number or no label, or another note such as `1 S.C. 1999` follows it in two columns, the pair above may take its words. It then has the doubt only if it's last and the next page resumes it with a small letter, and not even then if it has a sign and is below a rule, or is one line and the pair above goes on.
+- A pair is taken for a footnote if it opens with a sign or with `[1]`, or with a number below a rule that has a pair above it, or if it touches a footnote below a rule. It never goes on, though it may be a clause. If it's the page's last pair, notes with a sign aside, and is an unfinished clause with digits or letters, nothing else goes on either. But if it has a bullet, a sign, a bare number or no label, or another note such as `1 S.C. 1999` follows it in two columns, the pair above may take its words. So below a title with a single rule, `1. It is closed to:` and `● trucks of the` are taken for footnotes, and the title gets the next page's words. The item then has the doubt only if it's last and the next page resumes it with a small letter, and not even then if it has a sign and is below a rule, or is one line and the pair above goes on.
 - The second paragraph of a footnote in two columns is ordinary text if a blank line is above it, so it can be joined to the next page. A footnote that runs over a page is left in two pieces.
 
 A sentence that resumes with a capital, a digit or a bracket in every unfinished column isn't joined, and has the doubt. So has one that resumes after a page with no pair, or in text whose gap can't be found. A sentence is also left in two pairs, with doubts, if a real footnote such as `1. Ferries Act` ends its page with no full stop, or if it has one line on its page below a title that isn't underlined. A pair that goes on is typeset in columns of one width, so it has a doubt about typesetting if they're wider on one of its pages.
