@@ -1490,3 +1490,239 @@ test "an address gains no space after its scheme, and long page numbers follow o
   french = "avant de décret définitif est juin la le mois ville à écrivez"
   expect_report(notice, english, french, CommandResult { exit_code: 1, stdout: expected })
 }
+
+test "a pair goes on past notes that touch it, whose signs are closed up" with scenarios {
+  notice = """
+    The ferry¹ is closed by         Le traversier¹ est fermé
+    an order² of the govern-        par décret² du gouverne-
+    ¹See the Act.                   ¹Voir la Loi.
+    ²See the notice.                ²Voir l'avis.
+    \x0cment until June.                ment jusqu'en juin.
+
+    """
+  expected = """
+    Pair (lines 1-5)
+      EN  The ferry¹ is closed by an order² of the government until June.
+      FR  Le traversier¹ est fermé par décret² du gouvernement jusqu'en juin.
+
+    Pair (line 3)
+      EN  ¹See the Act.
+      FR  ¹Voir la Loi.
+
+    Pair (line 4)
+      EN  ²See the notice.
+      FR  ²Voir l'avis.
+
+    Old reader: 2 differences
+      lines 1-5, English: it has "govern¹See the Act. ²See the notice. ment" for "government"
+      lines 1-5, French: it has "gouverne¹Voir la Loi. ²Voir l'avis. ment" for "gouvernement"
+
+    Accepted. The notice typesets back to the same bytes.
+
+    """
+  english = "act an by closed ferry government is june notice of order see the until"
+  french = "avis du décret en est fermé gouvernement juin la le loi par traversier voir"
+  expect_report(notice, english, french, CommandResult { exit_code: 0, stdout: expected })
+}
+
+test "a clause below a running head's rule isn't a footnote, and goes on" with scenarios {
+  notice = """
+    The Royal Gazette             Gazette royale
+    ========================================================
+    1. The ferry is closed by     1. Le traversier est fermé
+    \x0cThe Royal Gazette             Gazette royale
+    ========================================================
+    the town in June.             par la ville en juin.
+
+    """
+  expected = """
+    Running head (line 1)
+          The Royal Gazette Gazette royale
+
+    Rule (line 2)
+          ========================================================
+
+    Pair (lines 3-6)
+      EN  1. The ferry is closed by the town in June.
+      FR  1. Le traversier est fermé par la ville en juin.
+
+    Running head (line 4)
+          The Royal Gazette Gazette royale
+
+    Rule (line 5)
+          ========================================================
+
+    Old reader: 1 difference
+      lines 1-6: it makes one pair, of "The Royal Gazette ============================== 1. The ferry is closed by The Royal Gazette ============================== the town in June." and "Gazette royale ========================== 1. Le traversier est fermé Gazette royale ========================== par la ville en juin."
+
+    Accepted. The notice typesets back to the same bytes.
+
+    """
+  english = "by closed ferry in is june the town"
+  french = "en est fermé juin la le par traversier ville"
+  expect_report(notice, english, french, CommandResult { exit_code: 0, stdout: expected })
+}
+
+test "a heading is in doubt below unfinished English, though the French has ended" with scenarios {
+  notice = """
+    The fee is set out in         Le droit est fixé à la
+                                  présente annexe.
+                     SCHEDULE A / ANNEXE A
+    The toll is due in June.      Le péage est dû en juin.
+                     SCHEDULE B / ANNEXE B
+
+    """
+  expected = """
+    Pair (lines 1-2)
+      EN  The fee is set out in
+      FR  Le droit est fixé à la présente annexe.
+
+    Heading (line 3)
+          SCHEDULE A / ANNEXE A
+      [?] line 3: this was read as shared text, but it may belong to a column
+
+    Pair (line 4)
+      EN  The toll is due in June.
+      FR  Le péage est dû en juin.
+
+    Heading (line 5)
+          SCHEDULE B / ANNEXE B
+
+    Old reader: 1 difference
+      lines 1-5: it makes one pair, of "The fee is set out in SCHEDULE A / The toll is due in June. SCHEDULE B /" and "Le droit est fixé à la présente annexe. ANNEXE A Le péage est dû en juin. ANNEXE B"
+
+    1 doubt. The notice typesets back to the same bytes.
+
+    """
+  english = "due fee in is june out set the toll"
+  french = "annexe droit dû en est fixé juin la le présente péage à"
+  expect_report(notice, english, french, CommandResult { exit_code: 1, stdout: expected })
+}
+
+test "text that's unpaired, run together, swapped or out of step has a doubt" with scenarios {
+  notice = """
+    The ferry is closed.      Le traversier est fermé.
+
+    The toll is waived.
+
+    The fee is due in June. Le droit est dû en juin.
+
+    Le péage est dû.          The toll is due.
+
+                              Le décret du ministre
+    The order is final.       est définitif.
+
+    """
+  expected = """
+    Pair (line 1)
+      EN  The ferry is closed.
+      FR  Le traversier est fermé.
+
+    Pair (line 3)
+      EN  The toll is waived.
+      FR
+      [?] line 3: the paragraph has no partner in the other language
+
+    Unclear text (line 5)
+          The fee is due in June. Le droit est dû en juin.
+      [?] line 5: no gap was found, so this may be shared text or both columns run together
+
+    Pair (line 7)
+      EN  Le péage est dû.
+      FR  The toll is due.
+      [?] line 7: the word lists put most of this paragraph in the other language
+
+    Pair (lines 9-10)
+      EN  The order is final.
+      FR  Le décret du ministre est définitif.
+      [?] line 9: the typesetter doesn't set this line as the notice has it
+      [?] line 10: one column begins or resumes alone, so the pairing may be wrong
+
+    Old reader: 1 difference
+      line 5: it makes one pair, of "The fee is due in June. Le" and "droit est dû en juin."
+
+    5 doubts. The notice doesn't typeset back to the same bytes.
+
+    """
+  english = "closed due fee ferry final in is june order the toll waived"
+  french = "droit du décret définitif dû en est fermé juin le ministre péage traversier"
+  expect_report(notice, english, french, CommandResult { exit_code: 1, stdout: expected })
+}
+
+test "a hyphen stays before a digit, in a word that's broken twice and at a paragraph's end"
+    with scenarios {
+  notice = """
+    It amends the by-     Il se trouve vis-
+    law on the pre-       à-
+    1990 tolls.           vis du quai.
+
+    See the govern-       Voir le décret.
+
+    """
+  expected = """
+    Pair (lines 1-3)
+      EN  It amends the by-law on the pre-1990 tolls.
+      FR  Il se trouve vis-[?]à-[?]vis du quai.
+      [?] line 1: "vis-/à-": the word is broken more than once, so its hyphens were kept
+      [?] line 2: "à-/vis": the word is broken more than once, so its hyphens were kept
+      [?] line 2: the typesetter doesn't set this line as the notice has it
+
+    Pair (line 5)
+      EN  See the govern-
+      FR  Voir le décret.
+      [?] line 5: "govern-": the paragraph ends in a hyphen
+
+    Old reader: 3 differences
+      lines 1-3, English: it has "bylaw" for "by-law"
+      lines 1-3, English: it has "pre1990" for "pre-1990"
+      lines 1-3, French: it has "visàvis" for "vis-à-vis"
+
+    4 doubts. The notice doesn't typeset back to the same bytes.
+
+    """
+  english = "amends by-law government it on see the tolls"
+  french = "du décret il le quai se trouve vis-à-vis voir"
+  expect_report(notice, english, french, CommandResult { exit_code: 1, stdout: expected })
+}
+
+test "a notice with CR LF typesets back with it" with scenarios {
+  notice = "The ferry is     Le traversier\r\nclosed.          est fermé.\r\n"
+  english = "closed ferry is the"
+  french = "est fermé le traversier"
+  options = "--format columns"
+  expect_report(notice, english, french, CommandResult { exit_code: 0, stdout: notice }, options)
+}
+
+test "a missing last newline is a doubt that can't be checked" with scenarios {
+  notice = "The ferry is     Le traversier\nclosed.          est fermé."
+  expected = """
+    Pair (lines 1-2)
+      EN  The ferry is closed.
+      FR  Le traversier est fermé.
+      [?] line 2: the typesetter's bytes differ from the notice's, in a line ending or other blank space
+
+    Old reader: 0 differences
+
+    1 doubt. The notice doesn't typeset back to the same bytes.
+
+    """
+  english = "closed ferry is the"
+  french = "est fermé le traversier"
+  options = "--checked 2"
+  expect_report(notice, english, french, CommandResult { exit_code: 1, stdout: expected }, options)
+}
+
+test "an empty notice has no line 1 to check" with scenarios {
+  notice = ""
+  expected = """
+      [?] line 1: the notice has no paired paragraphs
+    Old reader: 0 differences
+
+    1 doubt. The notice typesets back to the same bytes.
+
+    """
+  english = "closed ferry is the"
+  french = "est fermé le traversier"
+  options = "--checked 1"
+  expect_report(notice, english, french, CommandResult { exit_code: 1, stdout: expected }, options)
+}
