@@ -2,9 +2,9 @@
 // `parts` are the blocks that came of that, in the order of their lines.
 import ./blocks { Block, Row }
 import ./doubts { Doubt }
-import ./footnotes
 import ./gap
 import ./layout
+import ./marks
 import ./page { Line, ends_sentence }
 import ./pagination { Pagination }
 import ./word_lists { WordLists }
@@ -37,8 +37,9 @@ fn roles_on_page(parts: [Block], pages: Pagination) -> List<Role> {
     // A rule with no text above it is under a title or a running head, and numbers below it are
     // those of clauses.
     line = part.first_row().line
-    needs_no_rule = footnotes.begins_with_mark(line, is_below_rule: false)
-    has_mark = footnotes.begins_with_mark(line, is_below_rule and is_below_text)
+    needs_no_rule = marks.begins_with_clear_mark(line)
+    has_mark =
+      needs_no_rule or (is_below_rule and is_below_text and marks.begins_with_any_mark(line))
     touches_footnote = is_below_rule
       and parts[index - 1].kind() != :rule
       and pages.touch(parts[index - 1].last_row().line, line)
@@ -139,15 +140,13 @@ fn Leaf.clause_among_footnotes(self) -> Size? {
   for at, part in reverse @parts {
     row = part.first_row()
     if @roles[at] == :text { return none }
-    if part.kind() != :pair or footnotes.begins_with_sign(row.line) { continue }
+    if part.kind() != :pair or marks.begins_with_sign(row.line) { continue }
     if row.begins_numbered_clause() {
       return if @unfinished(at).is_either() { at } else { none }
     }
 
     // A pair that has no mark of its own is more of the one above it.
-    if row.begins_clause() or footnotes.begins_with_mark(row.line, is_below_rule: true) {
-      return none
-    }
+    if row.begins_clause() or marks.begins_with_any_mark(row.line) { return none }
   }
 
   none
@@ -287,11 +286,11 @@ spec fn pass_no_unfinished_clause(links: Map<Size, Size>, parts: [Block]) -> Boo
 spec fn is_last_unfinished_clause(parts: [Block], at: Int, end: Int) -> Bool {
   0 <= at < end <= parts.size
     and parts[at].first_row().begins_numbered_clause()
-    and not footnotes.begins_with_sign(parts[at].first_row().line)
+    and not marks.begins_with_sign(parts[at].first_row().line)
     and Unfinished.of(parts[at], Unfinished {}).is_either()
     and not (at + 1 < end and is_underline(parts[at + 1]))
     and every below in at + 1..end {
-      parts[below].kind() != :pair or footnotes.begins_with_sign(parts[below].first_row().line)
+      parts[below].kind() != :pair or marks.begins_with_sign(parts[below].first_row().line)
     }
 }
 

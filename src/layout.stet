@@ -2,10 +2,10 @@
 import ./alignment
 import ./blocks { Block, Placement, Row }
 import ./cut { Cut, max_drift, max_indent }
-import ./footnotes
 import ./gap
 import ./hyphens
 import ./labels
+import ./marks
 import ./page { Line, Word, ends_sentence }
 import ./pagination { Pagination }
 import ./sheet { Sheet, Sheets }
@@ -166,7 +166,7 @@ fn place_on_page(
     return [Placement { kind, begins_block: true, english_count: 0 }]
   }
 
-  if footnotes.is_rule(run[0]) {
+  if marks.is_rule(run[0]) {
     return [Placement { kind: :rule, begins_block: true, english_count: 0 }]
   }
 
@@ -183,7 +183,7 @@ fn place_on_page(
 fn has_both_marks(row: Row) -> Bool {
   row.placement.kind == :pair
     and [row.english(), row.french()].all(
-      column => column is some(line) and footnotes.begins_with_mark(line, is_below_rule: false)
+      column => column is some(line) and marks.begins_with_clear_mark(line)
     )
 }
 
@@ -198,7 +198,7 @@ fn runs_of(lines: [Line], pages: Pagination) -> List<[Line]> {
 }
 
 fn stands_alone(line: Line, pages: Pagination) -> Bool {
-  footnotes.is_rule(line) or pages.kind_of(line) is not none
+  marks.is_rule(line) or pages.kind_of(line) is not none
 }
 
 // A run `may_resume` a pair if it opens a later page with a small letter.
@@ -376,7 +376,13 @@ fn mark_footnotes(
 
     chosen = cuts[index]
     is_above_columns = last_divided is some(last) and index < last
-    begins_note = footnotes.begins_with_mark(line, is_below_rule)
+    has_mark = if is_below_rule {
+      marks.begins_with_any_mark(line)
+    } else {
+      marks.begins_with_clear_mark(line)
+    }
+
+    begins_note = has_mark
       and line.start() <= (note_start else (measured.margin + max_indent))
       and (not is_above_columns or (is_below_rule and not chosen.is_certain))
     if note_start is none and not begins_note { continue }

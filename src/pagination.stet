@@ -4,7 +4,7 @@ import unicode
 import ./blanks
 import ./blocks { Block, Kind }
 import ./doubts { Doubt }
-import ./footnotes
+import ./marks
 import ./page { Line }
 
 // The kinds of line that belong to a page, and not to the notice's own text.
@@ -33,7 +33,7 @@ pub fn Pagination.of(source_lines: [Str], lines: [Line], named_heads: [Text]) ->
   named = Set.of(named_heads.map(text => wording(text)))
   var numbers_above = List<PageNumber>(), tops = List<Line>()
   for on_page in lines.chunks_by(line => pages.page_of(line)) {
-    var written = on_page.filter(line => not footnotes.is_rule(line))
+    var written = on_page.filter(line => not marks.is_rule(line))
     numbers = ends_of(written).filter_map(page_number)
     for number in numbers { pages.kinds[number.line] = :page_number }
     if first_skip(numbers_above, numbers) is some(line) {
@@ -50,9 +50,8 @@ pub fn Pagination.of(source_lines: [Str], lines: [Line], named_heads: [Text]) ->
 
   for line in repeated_heads(tops, source_lines) { pages.kinds[line.number] = :running_head }
   for on_page in lines.chunks_by(line => pages.page_of(line)) {
-    opening = on_page.first_where(
-      line => pages.kind_of(line) is none and not footnotes.is_rule(line)
-    ) else continue
+    opening = on_page.first_where(line => pages.kind_of(line) is none and not marks.is_rule(line))
+      else continue
     if on_page[0].number != lines[0].number { pages.openings.add(opening.number) }
   }
 
@@ -156,7 +155,7 @@ fn repeated_heads(tops: [Line], source_lines: [Str]) -> List<Line> {
 // Whether a blank line or a rule is right below the line, on its page.
 fn is_set_off(line: Line, source_lines: [Str]) -> Bool {
   below = source_lines.get(line.number) else return false
-  not begins_page(below) and page.lines(below).all(footnotes.is_rule)
+  not begins_page(below) and page.lines(below).all(marks.is_rule)
 }
 
 // Returns the doubts about the page numbers. The blocks are in the order of their lines.

@@ -1,8 +1,8 @@
 // The measurements of a notice and of its pages, and what they say about centred lines.
 import ./cut { Guide, max_drift, max_indent }
-import ./footnotes
 import ./gap
 import ./labels
+import ./marks
 import ./page { Line, Word, min_gap }
 import ./pagination { Pagination }
 import ./word_lists { WordLists }
@@ -25,7 +25,7 @@ pub fn Sheet.of(lines: [Line]) -> Sheet? {
   edge = ordinary.map(line => line.end()).max() else furthest
 
   // The space between two rules needn't be where the columns divide.
-  written = lines.filter(line => not footnotes.is_rule(line))
+  written = lines.filter(line => not marks.is_rule(line))
   divided = written.filter(line => may_have_both_columns(line, margin))
   has_choice = divided.any(labels.has_several_cuts)
   shared_edges = if has_choice { count_shared_edges(divided, margin) } else { Map<Int, Int>() }
@@ -93,7 +93,7 @@ pub fn Sheets.for_page(self, index: Int) -> Frozen<Sheet> { @by_page.get(index) 
 fn may_have_both_columns(line: Line, margin: Int) -> Bool {
   if labels.find_french(line) is not none { return true }
   line.start() <= margin + max_indent
-    and not footnotes.begins_with_mark(line, is_below_rule: true)
+    and not marks.begins_with_any_mark(line)
     and not labels.possible_cuts(line).is_empty()
 }
 

@@ -8,8 +8,9 @@ test "rules" {
 }
 
 test "marks" {
-  expect begins_with_mark(line_of(each("* See", "**See", "† See", "¹See", "[12] See")), false)
+  marked = line_of(each("* See", "**See", "† See", "¹See", "[12] See"))
+  expect begins_with_any_mark(marked) and begins_with_clear_mark(marked)
   numbered = line_of(each("1 See", "1. See", "(1) See"))
-  expect begins_with_mark(numbered, true) and not begins_with_mark(numbered, false)
-  expect not begins_with_mark(line_of(each("See", "2027 ends", "(a) See", "[] See", ".")), true)
+  expect begins_with_any_mark(numbered) and not begins_with_clear_mark(numbered)
+  expect not begins_with_any_mark(line_of(each("See", "2027 ends", "(a) See", "[] See", ".")))
 }

@@ -1,4 +1,5 @@
-// Recognizes footnotes, and the rule that's drawn above them.
+// Recognizes a rule, and the marks that may open a footnote, from one line alone. footnotes.stet
+// decides what's a footnote.
 import ./page { Line, Word, min_gap }
 
 // A rule may be drawn once, or once in each column.
@@ -18,11 +19,17 @@ fn is_drawn(word: Word) -> Bool {
 // As `*`, `†` and `¹` are.
 pub fn begins_with_sign(line: Line) -> Bool { page.is_note_mark(line.first().text.char_list()[0]) }
 
-// Paragraphs are numbered `1.` and `(1)` too, so those are only a footnote's mark below a rule.
-pub fn begins_with_mark(line: Line, is_below_rule: Bool) -> Bool {
+// A sign, or a number as in `[1]`, can mark a footnote anywhere on a page.
+pub fn begins_with_clear_mark(line: Line) -> Bool {
+  begins_with_sign(line) or is_number_between(line.first().text, "[", "]")
+}
+
+// This also allows `1`, `1.` and `(1)`, though clauses are numbered so too.
+pub fn begins_with_any_mark(line: Line) -> Bool {
   word = line.first().text
-  if begins_with_sign(line) or is_number_between(word, "[", "]") { return true }
-  is_below_rule and (is_number_between(word, "(", ")") or is_number(word.trim_suffix(".")))
+  begins_with_clear_mark(line)
+    or is_number_between(word, "(", ")")
+    or is_number(word.trim_suffix("."))
 }
 
 fn is_number_between(word: Str, open: Str, close: Str) -> Bool {
