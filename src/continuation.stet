@@ -2,60 +2,13 @@
 // `parts` are the blocks that came of that, in the order of their lines.
 import ./blocks { Block, Row }
 import ./doubts { Doubt }
+import ./footnotes { Role, are_roles_of }
 import ./gap
 import ./layout
 import ./marks
 import ./page { Line, ends_sentence }
 import ./pagination { Pagination }
 import ./word_lists { WordLists }
-
-// What a block is to the text that runs through the pages. The first three are pairs, and a
-// `likely_footnote` could as well be a clause. A pair may go on past an `aside`, but not past a
-// heading or `other_text`.
-type Role = text | footnote | likely_footnote | aside | other_text
-
-spec fn are_roles_of(roles: [Role], parts: [Block]) -> Bool {
-  roles.size == parts.size and every index, role in roles {
-    if role == :text { parts[index].kind() == :pair }
-  }
-}
-
-fn roles_on_page(parts: [Block], pages: Pagination) -> List<Role> {
-  claim are_roles_of(result, parts)
-
-  var roles = List<Role>(), is_below_rule = false, is_below_text = false
-  for index, part in parts {
-    if part.kind() != :pair {
-      if part.kind() is :rule | :heading {
-        is_below_rule = part.kind() == :rule and not is_underline(part)
-      }
-
-      roles.push(if part.kind() is :heading | :unclear { :other_text } else { :aside })
-      continue
-    }
-
-    // A rule with no text above it is under a title or a running head, and numbers below it are
-    // those of clauses.
-    line = part.first_row().line
-    needs_no_rule = marks.begins_with_clear_mark(line)
-    has_mark =
-      needs_no_rule or (is_below_rule and is_below_text and marks.begins_with_any_mark(line))
-    touches_footnote = is_below_rule
-      and parts[index - 1].kind() != :rule
-      and pages.touch(parts[index - 1].last_row().line, line)
-    if needs_no_rule and is_below_rule {
-      roles.push(:footnote)
-    } else if has_mark or touches_footnote {
-      roles.push(:likely_footnote)
-    } else {
-      roles.push(:text)
-      is_below_rule = false
-      is_below_text = true
-    }
-  }
-
-  roles
-}
 
 fn is_underline(part: Block) -> Bool { part.first_row().placement.is_underline }
 
@@ -96,7 +49,7 @@ fn leaves_of(parts: [Block], pages: Pagination) -> List<Leaf> {
         or pages.page_of(part.first_row().line)
           != pages.page_of(parts[index + 1].first_row().line) {
       on_page = parts[top..index + 1]
-      leaves.push(Leaf { top, parts: on_page, roles: roles_on_page(on_page, pages) })
+      leaves.push(Leaf { top, parts: on_page, roles: footnotes.roles_on_page(on_page, pages) })
       top = index + 1
     }
   }
@@ -152,6 +105,9 @@ fn Leaf.clause_among_footnotes(self) -> Size? {
   none
 }
 
+// A pair may go on past page numbers, running heads, rules and footnotes, but not past these.
+fn stops_pair(part: Block) -> Bool { part.kind() is :heading | :unclear }
+
 // Returns the pair of the next page in which this page's pair at `last` goes on, if it does.
 fn Leaf.goes_on_in(
   self,
@@ -162,7 +118,7 @@ fn Leaf.goes_on_in(
 ) -> Size? {
   first = try next.first_pair()
   later = next.parts[first]
-  is_parted = @roles[last..].has(:other_text) or next.roles[..first].has(:other_text)
+  is_parted = @parts[last..].any(stops_pair) or next.parts[..first].any(stops_pair)
   goes_on = unfinished.is_resumed_by(later)
     and next.roles[first] == :text
     and not is_parted

@@ -2,6 +2,7 @@
 import ./alignment
 import ./blocks { Block, Placement, Row }
 import ./cut { Cut, max_drift, max_indent }
+import ./footnotes { Zone }
 import ./gap
 import ./hyphens
 import ./labels
@@ -115,23 +116,22 @@ fn place(
 
   sheets = Sheets.of(lines, pages, lists) else return []
   cuts = cut_lines(lines, sheets, lists, pages)
-  var placements = List<Placement>(), is_below_rule = false
+  var placements = List<Placement>(), zone = Zone.body
   for run in runs_of(lines, pages) {
     if lines.get(placements.size - 1) is some(above)
         and pages.page_of(above) != pages.page_of(run[0]) {
-      is_below_rule = false
+      zone = :body
     }
 
     run_cuts = cuts[placements.size..placements.size + run.size]
     measured = sheets.for_page(pages.page_of(run[0]))
-    var placed = place_on_page(run, run_cuts, measured, is_below_rule, lists, pages)
+    var placed = place_on_page(run, run_cuts, measured, zone, lists, pages)
     if placed[0].kind == :rule {
       last_rows = rows_of(lines[..placements.size].last_items(2), placements.last_items(2))
       placed[0].is_underline = underlines_title(run[0], last_rows, pages)
-      is_below_rule = not placed[0].is_underline
     }
 
-    if placed.any(placement => placement.kind is :pair | :heading) { is_below_rule = false }
+    for placement in placed { zone = zone.below(placement) }
     placements += placed
   }
 
@@ -155,7 +155,7 @@ fn place_on_page(
   run: [Line],
   cuts: [Cut],
   measured: Sheet,
-  is_below_rule: Bool,
+  zone: Zone,
   lists: WordLists,
   pages: Pagination,
 ) -> List<Placement> {
@@ -170,7 +170,7 @@ fn place_on_page(
     return [Placement { kind: :rule, begins_block: true, english_count: 0 }]
   }
 
-  var placed = place_run(run, cuts, measured, is_below_rule, pages.may_resume_at(run[0]), lists)
+  var placed = place_run(run, cuts, measured, zone, pages.may_resume_at(run[0]), lists)
 
   // Otherwise a footnote that touches a pair would be part of it, and go on with it.
   if pages.has_pages() and rows_of(run, placed).find_where(has_both_marks) is some(at) {
@@ -206,7 +206,7 @@ fn place_run(
   lines: [Line],
   cuts: [Cut],
   measured: Sheet,
-  is_below_rule: Bool,
+  zone: Zone,
   may_resume: Bool,
   lists: WordLists,
 ) -> List<Placement> {
@@ -220,7 +220,16 @@ fn place_run(
   })
 
   mark_headings(lines, cuts, measured, may_resume, lists, edit placements)
-  mark_footnotes(lines, cuts, measured, is_below_rule, edit placements)
+  for index, found in footnotes.find_shared(lines, cuts, measured.margin, zone) {
+    note = found else continue
+    placements[index] = Placement {
+      ..placements[index],
+      kind: :footnote,
+      begins_block: note.begins_note,
+      doubt: if note.may_be_in_column { :maybe_in_column } else { none },
+    }
+  }
+
   if not has_columns(lines, cuts, placements) { mark_unclear(edit placements) }
   placements[0].begins_block = true
   rows = rows_of(lines, placements)
@@ -349,58 +358,6 @@ fn heading_runs_on(above: Line, below: Line) -> Bool {
   hyphens.ends_in_hyphen(above)
     or hyphens.ends_in_stroke(above)
     or below.first().end - below.first().start >= 2 * above.start()
-}
-
-// A footnote goes from its mark to the next one, or to a line that's plainly in two columns. So
-// notes that have English beside French are read as pairs.
-fn mark_footnotes(
-  lines: [Line],
-  cuts: [Cut],
-  measured: Sheet,
-  is_below_rule: Bool,
-  edit placements: [Placement],
-) {
-  claim if follow_cuts(old placements, cuts) { follow_cuts(placements, cuts) }
-
-  divided = List.filled_by(
-    lines.size,
-    index => cuts[index].is_certain and cuts[index].has_both_sides(lines[index]),
-  )
-  last_divided = divided.find_last_where(is_divided => is_divided)
-  var note_start: Int? = none
-  for index, line in lines {
-    if divided[index] {
-      note_start = none
-      continue
-    }
-
-    chosen = cuts[index]
-    is_above_columns = last_divided is some(last) and index < last
-    has_mark = if is_below_rule {
-      marks.begins_with_any_mark(line)
-    } else {
-      marks.begins_with_clear_mark(line)
-    }
-
-    begins_note = has_mark
-      and line.start() <= (note_start else (measured.margin + max_indent))
-      and (not is_above_columns or (is_below_rule and not chosen.is_certain))
-    if note_start is none and not begins_note { continue }
-
-    // A short line right below a pair could be the last item of a list in the English column. A
-    // gap inside a note could be the one between the columns.
-    may_be_in_column = (note_start is none and index > 0 and not chosen.has_both_sides(line))
-      or (chosen.at > 1 and chosen.is_at_gap(line))
-      or (begins_note and is_above_columns)
-    placements[index] = Placement {
-      ..placements[index],
-      kind: :footnote,
-      begins_block: begins_note,
-      doubt: if may_be_in_column { :maybe_in_column } else { none },
-    }
-
-    if note_start is none { note_start = line.start() }
-  }
 }
 
 // The lines that remain are in columns if one has a certain gap, or none runs through the gap.
