@@ -30,12 +30,13 @@ pub data Placement {
 
 pub data Row { line: Line, placement: Placement } where placement.english_count <= line.words.size
 
-pub fn Row.english(self) -> Line? { part_of(@line, @line.words[..@placement.english_count]) }
-pub fn Row.french(self) -> Line? { part_of(@line, @line.words[@placement.english_count..]) }
+pub fn Row.english_words(self) -> [Word] { @line.words[..@placement.english_count] }
+pub fn Row.french_words(self) -> [Word] { @line.words[@placement.english_count..] }
+pub fn Row.english(self) -> Line? { part_of(@line, @english_words()) }
+pub fn Row.french(self) -> Line? { part_of(@line, @french_words()) }
 
 pub fn Row.begins_clause(self) -> Bool {
-  at = @placement.english_count
-  @placement.kind == :pair and labels.open_same_clause(@line.words[..at], @line.words[at..])
+  @placement.kind == :pair and labels.open_same_clause(@english_words(), @french_words())
 }
 
 pub fn Row.begins_numbered_clause(self) -> Bool {

@@ -1,7 +1,8 @@
 // Decides what's a footnote. One that's shared is found among the lines, before there are any
 // blocks. One that has English beside French is read as a pair, and is told from the text later.
-import ./blocks { Block, Placement }
+import ./blocks { Block, Placement, Row }
 import ./cut { Cut, max_indent }
+import ./labels
 import ./marks
 import ./page { Line }
 import ./pagination { Pagination }
@@ -67,6 +68,38 @@ pub fn find_shared(lines: [Line], cuts: [Cut], margin: Int, zone: Zone) -> List<
   }
 
   found
+}
+
+// Finds the rows of a run at which a note in two columns begins a pair. A mark that's a label does
+// that anyway, but one that's closed up as in `¹See`, or differs between the columns, may be part
+// of a sentence. So it only counts where it would be worse to leave it in the pair above:
+// - Below another item or note, a closed-up sign does, as the two mustn't share a pair.
+// - In a notice with pages, the run's first row with a clear mark in each column does, or the note
+//   would go on over the page with the text that it touches.
+pub fn paired_starts(rows: [Row], has_pages: Bool) -> List<Int> {
+  first_note = if has_pages { rows.find_where(has_both_marks) } else { none }
+  var starts = List<Int>(), is_below_item = false
+  for index, row in rows {
+    is_note = has_closed_up_sign(row)
+    if (is_note and is_below_item) or index == first_note { starts.push(index) }
+    if is_note or (row.begins_clause() and not row.begins_numbered_clause()) {
+      is_below_item = true
+    }
+  }
+
+  starts
+}
+
+fn has_closed_up_sign(row: Row) -> Bool {
+  row.placement.kind == :pair
+    and labels.open_with_closed_up_sign(row.english_words(), row.french_words())
+}
+
+fn has_both_marks(row: Row) -> Bool {
+  row.placement.kind == :pair
+    and [row.english(), row.french()].all(
+      column => column is some(line) and marks.begins_with_clear_mark(line)
+    )
 }
 
 // What a pair is to the text that runs through the pages. A `likely_footnote` could as well be a

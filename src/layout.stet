@@ -170,21 +170,7 @@ fn place_on_page(
     return [Placement { kind: :rule, begins_block: true, english_count: 0 }]
   }
 
-  var placed = place_run(run, cuts, measured, zone, pages.may_resume_at(run[0]), lists)
-
-  // Otherwise a footnote that touches a pair would be part of it, and go on with it.
-  if pages.has_pages() and rows_of(run, placed).find_where(has_both_marks) is some(at) {
-    placed[at].begins_block = true
-  }
-
-  placed
-}
-
-fn has_both_marks(row: Row) -> Bool {
-  row.placement.kind == :pair
-    and [row.english(), row.french()].all(
-      column => column is some(line) and marks.begins_with_clear_mark(line)
-    )
+  place_run(run, cuts, measured, zone, pages, lists)
 }
 
 // A run ends at a blank line or with its page.
@@ -201,13 +187,12 @@ fn stands_alone(line: Line, pages: Pagination) -> Bool {
   marks.is_rule(line) or pages.kind_of(line) is not none
 }
 
-// A run `may_resume` a pair if it opens a later page with a small letter.
 fn place_run(
   lines: [Line],
   cuts: [Cut],
   measured: Sheet,
   zone: Zone,
-  may_resume: Bool,
+  pages: Pagination,
   lists: WordLists,
 ) -> List<Placement> {
   claim result.size == cuts.size and follow_cuts(result, cuts)
@@ -219,7 +204,7 @@ fn place_run(
     doubt: if chosen.is_certain { none } else { :uncertain_cut },
   })
 
-  mark_headings(lines, cuts, measured, may_resume, lists, edit placements)
+  mark_headings(lines, cuts, measured, pages.may_resume_at(lines[0]), lists, edit placements)
   for index, found in footnotes.find_shared(lines, cuts, measured.margin, zone) {
     note = found else continue
     placements[index] = Placement {
@@ -233,7 +218,10 @@ fn place_run(
   if not has_columns(lines, cuts, placements) { mark_unclear(edit placements) }
   placements[0].begins_block = true
   rows = rows_of(lines, placements)
-  for index in later_pairs(rows) + later_notes(rows) { placements[index].begins_block = true }
+  for index in later_pairs(rows) + footnotes.paired_starts(rows, pages.has_pages()) {
+    placements[index].begins_block = true
+  }
+
   for index in 1..rows.size {
     placements[index].may_go_on = may_go_on(rows[index - 1], rows[index])
     if placements[index].kind == :heading and leave_column_unfinished(rows[..index]) {
@@ -428,20 +416,3 @@ fn stops_short(above: Line?, below: Line, width: Int) -> Bool {
 }
 
 fn has_ended(above: Line?) -> Bool { ends_sentence(above?.text() else return true) }
-
-// A sign that's closed up to its text isn't a label. But below another item or note it begins a
-// pair all the same, as the two mustn't share one.
-fn later_notes(rows: [Row]) -> List<Int> {
-  var starts = List<Int>(), is_below_item = false
-  for index, row in rows {
-    at = row.placement.english_count
-    is_note = row.placement.kind == :pair
-      and labels.open_with_closed_up_sign(row.line.words[..at], row.line.words[at..])
-    if is_note and is_below_item { starts.push(index) }
-    if is_note or (row.begins_clause() and not row.begins_numbered_clause()) {
-      is_below_item = true
-    }
-  }
-
-  starts
-}
