@@ -6,31 +6,17 @@ import ./footnotes { Role, are_roles_of }
 import ./gap
 import ./layout
 import ./marks
-import ./page { Line, ends_sentence }
+import ./page { Line }
 import ./pagination { Pagination }
+import ./unfinished_columns { Unfinished }
 import ./word_lists { WordLists }
 
 fn is_underline(part: Block) -> Bool { part.first_row().placement.is_underline }
 
-// Which columns of a pair have text that hasn't ended a sentence.
-data Unfinished { english: Bool = false, french: Bool = false }
-
-// A column that has no text in this part stays as it was `before`.
-fn Unfinished.of(part: Block, before: Unfinished) -> Unfinished {
-  :pair(english, french) = part.body else return before
-  Unfinished {
-    english: stops_midway(english.lines) else before.english,
-    french: stops_midway(french.lines) else before.french,
-  }
-}
-
-fn stops_midway(column: [Line]) -> Bool? { not ends_sentence((try column.last()).text()) }
-
-fn Unfinished.is_either(self) -> Bool { @english or @french }
-
-fn Unfinished.is_resumed_by(self, part: Block) -> Bool {
+fn resumes(part: Block, unfinished: Unfinished) -> Bool {
   :pair(english, french) = part.body else return false
-  (@english and begins_small(english.lines)) or (@french and begins_small(french.lines))
+  (unfinished.english and begins_small(english.lines))
+    or (unfinished.french and begins_small(french.lines))
 }
 
 fn begins_small(column: [Line]) -> Bool { column.first() is some(line) and line.begins_small() }
@@ -75,9 +61,9 @@ fn Leaf.last_text_above(self, end: Size) -> Size? {
 // `carried` has how each pair that has gone on was left, by the part that it went on in. Such a
 // part isn't a title, since its pair has more than one line.
 fn Leaf.unfinished(self, at: Size, carried: Map<Size, Unfinished> = Map()) -> Unfinished {
-  if carried.get(@top + at) is some(before) { return Unfinished.of(@parts[at], before) }
+  if carried.get(@top + at) is some(before) { return Unfinished.after(@parts[at].rows, before) }
   is_title = @parts.get(at + 1) is some(below) and is_underline(below)
-  if is_title { Unfinished {} } else { Unfinished.of(@parts[at], Unfinished {}) }
+  if is_title { Unfinished {} } else { Unfinished.after(@parts[at].rows) }
 }
 
 // Returns the page's last pair, notes with a sign aside, if it's taken for a footnote though it's
@@ -119,7 +105,7 @@ fn Leaf.goes_on_in(
   first = try next.first_pair()
   later = next.parts[first]
   is_parted = @parts[last..].any(stops_pair) or next.parts[..first].any(stops_pair)
-  goes_on = unfinished.is_resumed_by(later)
+  goes_on = resumes(later, unfinished)
     and next.roles[first] == :text
     and not is_parted
     and not later.first_row().begins_clause()
@@ -243,7 +229,7 @@ spec fn is_last_unfinished_clause(parts: [Block], at: Int, end: Int) -> Bool {
   0 <= at < end <= parts.size
     and parts[at].first_row().begins_numbered_clause()
     and not marks.begins_with_sign(parts[at].first_row().line)
-    and Unfinished.of(parts[at], Unfinished {}).is_either()
+    and Unfinished.after(parts[at].rows).is_either()
     and not (at + 1 < end and is_underline(parts[at + 1]))
     and every below in at + 1..end {
       parts[below].kind() != :pair or marks.begins_with_sign(parts[below].first_row().line)

@@ -10,6 +10,7 @@ import ./marks
 import ./page { Line, Word, ends_sentence }
 import ./pagination { Pagination }
 import ./sheet { Sheet, Sheets }
+import ./unfinished_columns { Unfinished, is_unfinished }
 import ./word_lists { WordLists }
 
 pub fn read(
@@ -98,7 +99,7 @@ fn mark_continued_english(lines: [Line], measured: Sheet, edit cuts: [Cut]) {
     english = above.words[..cuts[index - 1].at]
     if centred[index]
         and labels.text_begins_at(english, line.start())
-        and not ends_sentence(Line { ..above, words: english }.text())
+        and is_unfinished(english)
         and line.end() <= french_start
         and not cuts[index].is_at_gap(line) {
       is_certain = cuts[index].is_certain and cuts[index].at == line.words.size
@@ -224,20 +225,12 @@ fn place_run(
 
   for index in 1..rows.size {
     placements[index].may_go_on = may_go_on(rows[index - 1], rows[index])
-    if placements[index].kind == :heading and leave_column_unfinished(rows[..index]) {
+    if placements[index].kind == :heading and Unfinished.after(rows[..index]).is_either() {
       placements[index].doubt = :maybe_in_column
     }
   }
 
   placements
-}
-
-// Whether the rows end in a pair, of which either column has text that hasn't ended a sentence.
-fn leave_column_unfinished(rows: [Row]) -> Bool {
-  shared = rows.find_last_where(row => row.placement.kind != :pair)
-  paired = if shared is some(at) { rows[at + 1..] } else { rows }
-  not has_ended(paired.filter_map(row => row.english()).last())
-    or not has_ended(paired.filter_map(row => row.french()).last())
 }
 
 fn mark_headings(
@@ -377,9 +370,7 @@ fn mark_unclear(edit placements: [Placement]) {
 // A clause always begins a pair, but below two unfinished sentences its label may be a
 // cross-reference.
 pub fn may_go_on(above: Row, row: Row) -> Bool {
-  row.begins_clause()
-    and above.placement.kind == :pair
-    and not (has_ended(above.english()) or has_ended(above.french()))
+  row.begins_clause() and Unfinished.on(above).are_both()
 }
 
 // Finds the rows that begin a pair with no blank line or label to show it. Both columns have to
@@ -394,11 +385,10 @@ fn later_pairs(rows: [Row]) -> List<Int> {
     if rows[index].placement.kind != :pair { continue }
     english = rows[index].english() else continue
     french = rows[index].french() else continue
-    english_above = rows[index - 1].english()
-    french_above = rows[index - 1].french()
-    is_short = stops_short(english_above, english, english_width)
-      or stops_short(french_above, french, french_width)
-    if is_short and has_ended(english_above) and has_ended(french_above) { starts.push(index) }
+    above = rows[index - 1]
+    is_short = stops_short(above.english(), english, english_width)
+      or stops_short(above.french(), french, french_width)
+    if is_short and not Unfinished.on(above).is_either() { starts.push(index) }
   }
 
   starts
@@ -414,5 +404,3 @@ fn stops_short(above: Line?, below: Line, width: Int) -> Bool {
   next_word = below.first().end - below.first().start
   line.width() + 1 + next_word + max_indent <= width
 }
-
-fn has_ended(above: Line?) -> Bool { ends_sentence(above?.text() else return true) }
