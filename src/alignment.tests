@@ -12,7 +12,7 @@ fn counts(source: Str) -> Text {
 }
 
 fn shown(found: Cut?) -> Text {
-  Cut { at, is_certain, continues_english: _ } = found else return "-"
+  Cut { at, is_certain } = found else return "-"
   if is_certain { "{at}" } else { "{at}?" }
 }
 

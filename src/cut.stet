@@ -26,9 +26,8 @@ const cost_of_missing_gap = 12
 // `french_start` is the very line that's being cut.
 pub data Guide { english_start: Int, french_start: Int, is_confirmed: Bool = true }
 
-// The first `at` words of a line are English, and the rest are French. One that
-// `continues_english` is centred, but stands where the English above it would go on.
-pub data Cut { at: Size, is_certain: Bool, continues_english: Bool = false }
+// The first `at` words of a line are English, and the rest are French.
+pub data Cut { at: Size, is_certain: Bool }
 
 pub fn Cut.has_both_sides(self, line: Line) -> Bool { 0 < @at < line.words.size }
 

@@ -1,16 +1,15 @@
 // Works out what each line of a notice is, and where its paragraphs begin.
-import ./alignment
 import ./blocks { Block, Placement, Row }
 import ./cut { Cut, max_drift, max_indent }
 import ./footnotes { Zone }
-import ./gap
 import ./hyphens
 import ./labels
 import ./marks
 import ./page { Line, Word, ends_sentence }
 import ./pagination { Pagination }
+import ./runs
 import ./sheet { Sheet, Sheets }
-import ./unfinished_columns { Unfinished, is_unfinished }
+import ./unfinished_columns { Unfinished }
 import ./word_lists { WordLists }
 
 pub fn read(
@@ -57,55 +56,7 @@ pub spec fn doubts_every_guess(
   pages: Pagination,
 ) -> Bool {
   sheets = Sheets.of(lines, pages, lists) else return placements.is_empty()
-  follow_cuts(placements, cut_lines(lines, sheets, lists, pages))
-}
-
-// Gives every line a cut, though some will turn out to be shared text.
-fn cut_lines(lines: [Line], sheets: Sheets, lists: WordLists, pages: Pagination) -> List<Cut> {
-  claim cut.are_honest(result, lines)
-
-  var cuts = List<Cut>()
-  runs = runs_of(lines, pages)
-  for index, run in runs {
-    invariant cut.are_honest(cuts, runs[..index].flat_map(done => done))
-
-    measured = sheets.for_page(pages.page_of(run[0]))
-    tail = if pages.may_resume_at(run[0]) {
-      alignment.cuts_of_tail(run, measured, lists)
-    } else {
-      none
-    }
-
-    aligned = tail else alignment.cuts(run, measured, lists)
-    var followed = gap.follow(run, aligned, measured.guide(), lists)
-    mark_continued_english(run, measured, edit followed)
-    cuts += followed
-  }
-
-  cuts
-}
-
-// A nested clause's English may be centred by chance, and so far along that it's taken for French.
-// It's put back with a doubt then. But a line that's cut at a gap may really hold both languages.
-fn mark_continued_english(lines: [Line], measured: Sheet, edit cuts: [Cut]) {
-  claim if cut.are_honest(old cuts, lines) { cut.are_honest(cuts, lines) }
-
-  centred = measured.centred_lines(lines)
-  var french_start = measured.french_start
-  for index in 1..lines.size {
-    above = lines[index - 1]
-    line = lines[index]
-    if above.words.get(cuts[index - 1].at) is some(french) { french_start = french.start }
-    english = above.words[..cuts[index - 1].at]
-    if centred[index]
-        and labels.text_begins_at(english, line.start())
-        and is_unfinished(english)
-        and line.end() <= french_start
-        and not cuts[index].is_at_gap(line) {
-      is_certain = cuts[index].is_certain and cuts[index].at == line.words.size
-      cuts[index] = Cut { at: line.words.size, is_certain, continues_english: true }
-    }
-  }
+  follow_cuts(placements, runs.cut_lines(lines, sheets, lists, pages))
 }
 
 fn place(
@@ -116,9 +67,9 @@ fn place(
   claim doubts_every_guess(result, lines, lists, pages)
 
   sheets = Sheets.of(lines, pages, lists) else return []
-  cuts = cut_lines(lines, sheets, lists, pages)
+  cuts = runs.cut_lines(lines, sheets, lists, pages)
   var placements = List<Placement>(), zone = Zone.body
-  for run in runs_of(lines, pages) {
+  for run in runs.split(lines, pages) {
     if lines.get(placements.size - 1) is some(above)
         and pages.page_of(above) != pages.page_of(run[0]) {
       zone = :body
@@ -172,20 +123,6 @@ fn place_on_page(
   }
 
   place_run(run, cuts, measured, zone, pages, lists)
-}
-
-// A run ends at a blank line or with its page.
-fn runs_of(lines: [Line], pages: Pagination) -> List<[Line]> {
-  page.split(
-    lines,
-    (above, below) => not pages.touch(above, below)
-      or stands_alone(above, pages)
-      or stands_alone(below, pages),
-  )
-}
-
-fn stands_alone(line: Line, pages: Pagination) -> Bool {
-  marks.is_rule(line) or pages.kind_of(line) is not none
 }
 
 fn place_run(
@@ -244,6 +181,7 @@ fn mark_headings(
   claim if follow_cuts(old placements, cuts) { follow_cuts(placements, cuts) }
 
   centred = measured.centred_lines(lines)
+  hanging = runs.hanging_lines(lines, cuts, measured)
   for index, line in lines {
     if not centred[index] or opens_clause(line, cuts[index]) or is_inset(lines, cuts, index) {
       continue
@@ -253,7 +191,7 @@ fn mark_headings(
 
     follows_heading = index > 0 and placements[index - 1].kind == :heading
     follows_text = index > 0 and not follows_heading
-    if follows_text and cuts[index].continues_english { continue }
+    if follows_text and hanging[index] { continue }
 
     interrupts = follows_text and not ends_sentence(lines[index - 1].text())
     goes_on = if interrupts {

@@ -1,0 +1,83 @@
+// Divides a notice into runs of lines that touch, and cuts each line between its languages.
+import ./alignment
+import ./cut { Cut }
+import ./gap
+import ./labels
+import ./marks
+import ./page { Line }
+import ./pagination { Pagination }
+import ./sheet { Sheet, Sheets }
+import ./unfinished_columns { is_unfinished }
+import ./word_lists { WordLists }
+
+// A run ends at a blank line or with its page.
+pub fn split(lines: [Line], pages: Pagination) -> List<[Line]> {
+  page.split(
+    lines,
+    (above, below) => not pages.touch(above, below)
+      or stands_alone(above, pages)
+      or stands_alone(below, pages),
+  )
+}
+
+fn stands_alone(line: Line, pages: Pagination) -> Bool {
+  marks.is_rule(line) or pages.kind_of(line) is not none
+}
+
+// Gives every line a cut, though some will turn out to be shared text.
+pub fn cut_lines(lines: [Line], sheets: Sheets, lists: WordLists, pages: Pagination) -> List<Cut> {
+  claim cut.are_honest(result, lines)
+
+  var cuts = List<Cut>()
+  runs = split(lines, pages)
+  for index, run in runs {
+    invariant cut.are_honest(cuts, runs[..index].flat_map(done => done))
+
+    measured = sheets.for_page(pages.page_of(run[0]))
+    tail = if pages.may_resume_at(run[0]) {
+      alignment.cuts_of_tail(run, measured, lists)
+    } else {
+      none
+    }
+
+    aligned = tail else alignment.cuts(run, measured, lists)
+    var followed = gap.follow(run, aligned, measured.guide(), lists)
+    keep_hanging_english(run, measured, edit followed)
+    cuts += followed
+  }
+
+  cuts
+}
+
+// A nested clause's English may be centred by chance, and so far along that it's taken for French.
+// It's put back with a doubt then.
+fn keep_hanging_english(lines: [Line], measured: Sheet, edit cuts: [Cut]) {
+  claim if cut.are_honest(old cuts, lines) { cut.are_honest(cuts, lines) }
+
+  hanging = hanging_lines(lines, cuts, measured)
+  for index, line in lines {
+    if hanging[index] and cuts[index].at != line.words.size {
+      cuts[index] = Cut { at: line.words.size, is_certain: false }
+    }
+  }
+}
+
+// Says which lines are centred, but stand just where unfinished English above them would continue.
+// One that's cut at a gap doesn't count, as it may really hold both languages.
+pub fn hanging_lines(lines: [Line], cuts: [Cut], measured: Sheet) -> List<Bool> {
+  centred = measured.centred_lines(lines)
+  var hanging = List.filled(lines.size, false), french_start = measured.french_start
+  for index in 1..lines.size {
+    above = lines[index - 1]
+    line = lines[index]
+    english = if hanging[index - 1] { above.words[..] } else { above.words[..cuts[index - 1].at] }
+    if above.words.get(english.size) is some(french) { french_start = french.start }
+    hanging[index] = centred[index]
+      and labels.text_begins_at(english, line.start())
+      and is_unfinished(english)
+      and line.end() <= french_start
+      and not cuts[index].is_at_gap(line)
+  }
+
+  hanging
+}
