@@ -1,11 +1,12 @@
 // Decides what's a footnote. One that's shared is found among the lines, before there are any
 // blocks. One that has English beside French is read as a pair, and is told from the text later.
 import ./blocks { Block, Placement, Row }
-import ./cut { Cut, max_indent }
+import ./cut { max_indent }
 import ./labels
 import ./marks
 import ./page { Line }
 import ./pagination { Pagination }
+import ./runs { Run }
 
 // Where a line stands on its page. Each page begins in the `body`. Footnotes are expected
 // `below_rule`, and that turns to `among_pairs` at the first pair there.
@@ -37,7 +38,8 @@ pub data NoteLine { begins_note: Bool, may_be_in_column: Bool }
 
 // Says which of a run of lines are in a shared footnote. That goes from its mark to the next one,
 // or to a line that's plainly in two columns. The run begins in `zone`.
-pub fn find_shared(lines: [Line], cuts: [Cut], margin: Int, zone: Zone) -> List<NoteLine?> {
+pub fn find_shared(run: Run, zone: Zone) -> List<NoteLine?> {
+  Run { lines, cuts, .. } = run
   divided = List.filled_by(
     lines.size,
     index => cuts[index].is_certain and cuts[index].has_both_sides(lines[index]),
@@ -54,7 +56,7 @@ pub fn find_shared(lines: [Line], cuts: [Cut], margin: Int, zone: Zone) -> List<
     chosen = cuts[index]
     is_above_columns = last_divided is some(last) and index < last
     begins_note = has_mark(line, allows_plain_number: zone == :below_rule)
-      and line.start() <= (note_start else (margin + max_indent))
+      and line.start() <= (note_start else (run.measured.margin + max_indent))
       and (not is_above_columns or (zone == :below_rule and not chosen.is_certain))
     if note_start is none and not begins_note { continue }
 

@@ -1,14 +1,15 @@
-// Works out what each line of a notice is, and where its paragraphs begin.
-import ./blocks { Block, Placement, Row }
-import ./cut { Cut, max_drift, max_indent }
+// Puts together what each line of a notice is, and where its blocks begin. Each of those judgements
+// has a module of its own.
+import ./blocks { Block, Kind, Placement, Row }
+import ./cut { Cut, max_indent }
+import ./doubts { Reason }
 import ./footnotes { Zone }
-import ./hyphens
-import ./labels
+import ./headings
 import ./marks
-import ./page { Line, Word, ends_sentence }
+import ./page { Line }
 import ./pagination { Pagination }
-import ./runs
-import ./sheet { Sheet, Sheets }
+import ./runs { Run }
+import ./sheet { Sheets }
 import ./unfinished_columns { Unfinished }
 import ./word_lists { WordLists }
 
@@ -69,18 +70,22 @@ fn place(
   sheets = Sheets.of(lines, pages, lists) else return []
   cuts = runs.cut_lines(lines, sheets, lists, pages)
   var placements = List<Placement>(), zone = Zone.body
-  for run in runs.split(lines, pages) {
-    if lines.get(placements.size - 1) is some(above)
-        and pages.page_of(above) != pages.page_of(run[0]) {
-      zone = :body
+  for touching in runs.split(lines, pages) {
+    top = placements.size
+    on_page = pages.page_of(touching[0])
+    if top > 0 and pages.page_of(lines[top - 1]) != on_page { zone = :body }
+
+    run = Run {
+      lines: touching,
+      cuts: cuts[top..top + touching.size],
+      measured: sheets.for_page(on_page),
+      may_resume: pages.may_resume_at(touching[0]),
     }
 
-    run_cuts = cuts[placements.size..placements.size + run.size]
-    measured = sheets.for_page(pages.page_of(run[0]))
-    var placed = place_on_page(run, run_cuts, measured, zone, lists, pages)
+    var placed = place_run(run, zone, pages, lists)
     if placed[0].kind == :rule {
-      last_rows = rows_of(lines[..placements.size].last_items(2), placements.last_items(2))
-      placed[0].is_underline = underlines_title(run[0], last_rows, pages)
+      last_rows = rows_of(lines[..top].last_items(2), placements.last_items(2))
+      placed[0].is_underline = underlines_title(touching[0], last_rows, pages)
     }
 
     for placement in placed { zone = zone.below(placement) }
@@ -103,206 +108,75 @@ fn underlines_title(rule: Line, above: [Row], pages: Pagination) -> Bool {
     and (right.start, right.end) == (french.start(), french.end())
 }
 
-fn place_on_page(
-  run: [Line],
-  cuts: [Cut],
-  measured: Sheet,
-  zone: Zone,
-  lists: WordLists,
-  pages: Pagination,
-) -> List<Placement> {
-  require run.size == cuts.size
-  claim result.size <= cuts.size and follow_cuts(result, cuts)
+fn place_run(run: Run, zone: Zone, pages: Pagination, lists: WordLists) -> List<Placement> {
+  claim result.size <= run.cuts.size and follow_cuts(result, run.cuts)
 
-  if pages.kind_of(run[0]) is some(kind) {
+  if pages.kind_of(run.lines[0]) is some(kind) {
     return [Placement { kind, begins_block: true, english_count: 0 }]
   }
 
-  if marks.is_rule(run[0]) {
+  if marks.is_rule(run.lines[0]) {
     return [Placement { kind: :rule, begins_block: true, english_count: 0 }]
   }
 
-  place_run(run, cuts, measured, zone, pages, lists)
-}
-
-fn place_run(
-  lines: [Line],
-  cuts: [Cut],
-  measured: Sheet,
-  zone: Zone,
-  pages: Pagination,
-  lists: WordLists,
-) -> List<Placement> {
-  claim result.size == cuts.size and follow_cuts(result, cuts)
-
-  var placements = cuts.map(chosen => Placement {
-    kind: :pair,
-    begins_block: false,
-    english_count: chosen.at,
-    doubt: if chosen.is_certain { none } else { :uncertain_cut },
-  })
-
-  mark_headings(lines, cuts, measured, pages.may_resume_at(lines[0]), lists, edit placements)
-  for index, found in footnotes.find_shared(lines, cuts, measured.margin, zone) {
-    note = found else continue
-    placements[index] = Placement {
-      ..placements[index],
-      kind: :footnote,
-      begins_block: note.begins_note,
-      doubt: if note.may_be_in_column { :maybe_in_column } else { none },
-    }
-  }
-
-  if not has_columns(lines, cuts, placements) { mark_unclear(edit placements) }
+  rows = classify(run, zone, lists)
+  var placements = rows.map(row => row.placement)
   placements[0].begins_block = true
-  rows = rows_of(lines, placements)
   for index in later_pairs(rows) + footnotes.paired_starts(rows, pages.has_pages()) {
     placements[index].begins_block = true
   }
 
   for index in 1..rows.size {
     placements[index].may_go_on = may_go_on(rows[index - 1], rows[index])
-    if placements[index].kind == :heading and Unfinished.after(rows[..index]).is_either() {
-      placements[index].doubt = :maybe_in_column
-    }
   }
 
   placements
 }
 
-fn mark_headings(
-  lines: [Line],
-  cuts: [Cut],
-  measured: Sheet,
-  may_resume: Bool,
-  lists: WordLists,
-  edit placements: [Placement],
-) {
-  claim if follow_cuts(old placements, cuts) { follow_cuts(placements, cuts) }
+// Gives each line of text its kind. A footnote comes first, since one may be centred.
+fn classify(run: Run, zone: Zone, lists: WordLists) -> List<Row> {
+  claim result.size == run.cuts.size and follow_cuts(result.map(row => row.placement), run.cuts)
 
-  centred = measured.centred_lines(lines)
-  hanging = runs.hanging_lines(lines, cuts, measured)
-  for index, line in lines {
-    if not centred[index] or opens_clause(line, cuts[index]) or is_inset(lines, cuts, index) {
-      continue
-    }
-
-    if index == 0 and may_resume and resumes_column(line, cuts[index]) { continue }
-
-    follows_heading = index > 0 and placements[index - 1].kind == :heading
-    follows_text = index > 0 and not follows_heading
-    if follows_text and hanging[index] { continue }
-
-    interrupts = follows_text and not ends_sentence(lines[index - 1].text())
-    goes_on = if interrupts {
-      cuts[index].at > 0 or may_continue_french(lines[index - 1], cuts[index - 1], line, measured)
+  note_lines = footnotes.find_shared(run, zone)
+  heading_lines = headings.find(run, lists)
+  has_columns = run.has_columns(index => note_lines[index] is none and heading_lines[index] is none)
+  var rows = List<Row>()
+  for index, chosen in run.cuts {
+    placement = if note_lines[index] is some(note) {
+      as_shared(:footnote, chosen, note.begins_note, note.may_be_in_column)
+    } else if heading_lines[index] is some(heading) {
+      as_shared(
+        :heading,
+        chosen,
+        heading.begins_heading,
+        heading.may_be_in_column(run, rows, lists),
+      )
+    } else if has_columns {
+      as_paired(chosen)
     } else {
-      follows_text and continues_column(lines[index - 1], cuts[index - 1], line, lists)
+      as_unclear(chosen, is_first: rows.last()?.placement.kind != :unclear)
     }
 
-    if goes_on { continue }
-
-    fits_french_column = cuts[index].at == 0
-      and (cuts[index].is_certain or line.start() >= measured.french_start - max_indent)
-    may_be_french = fits_french_column and (follows_text or (index == 0 and is_french(line, lists)))
-
-    // A paragraph's indented first line looks the same, if it has lost its gap.
-    may_be_first_line =
-      line.start() <= measured.margin + max_indent and centred.get(index + 1) == false
-    may_be_in_column =
-      interrupts or may_be_french or may_be_first_line or has_bare_gap(line, cuts[index])
-    placements[index] = Placement {
-      ..placements[index],
-      kind: :heading,
-      begins_block: not (follows_heading and heading_runs_on(lines[index - 1], line)),
-      doubt: if may_be_in_column { :maybe_in_column } else { none },
-    }
-  }
-}
-
-// A heading can seem to have two labels, if it's set between dashes or is numbered in each
-// language. But then it opens with a dash, or has a stroke between its languages.
-fn opens_clause(line: Line, chosen: Cut) -> Bool {
-  labels.find_french(line) == chosen.at
-    and [0, chosen.at - 1].all(
-      at => line.words[at].text.char_list().any(word_lists.is_letter_or_digit)
-    )
-}
-
-// The last line of a pair may be centred by chance, with nothing above it on its page.
-fn resumes_column(line: Line, chosen: Cut) -> Bool {
-  chosen.is_certain and (chosen.at == 0 or has_bare_gap(line, chosen))
-}
-
-// A pair that's set in from both margins is centred too, but its lines begin below one another.
-fn is_inset(lines: [Line], cuts: [Cut], index: Int) -> Bool {
-  line = lines[index]
-  if not has_bare_gap(line, cuts[index]) { return false }
-  starts = [line.start(), line.words[cuts[index].at].start]
-  [index - 1, index + 1].any(at => lines.get(at) is some(next) and starts.has(next.start()))
-}
-
-// Whether the line is cut at a gap with no stroke beside it, as a heading would have.
-fn has_bare_gap(line: Line, chosen: Cut) -> Bool {
-  has_bullets = is_stroke(line.first()) and not is_stroke(line.last())
-  chosen.is_at_gap(line)
-    and not is_stroke(line.words[chosen.at - 1])
-    and (has_bullets or not is_stroke(line.words[chosen.at]))
-}
-
-fn is_stroke(word: Word) -> Bool { word.text is "/" | "|" | "-" | "–" | "—" }
-
-// French seldom goes on further left than it was, except below a first line that's indented.
-fn may_continue_french(above: Line, above_cut: Cut, line: Line, measured: Sheet) -> Bool {
-  french = above.words.get(above_cut.at) else return false
-  outdent = french.start - line.start()
-  outdent <= max_drift or (outdent - (above.start() - measured.margin)).abs() <= 1
-}
-
-// Whether a line is only centred by chance, and goes on from a sentence that has ended above it.
-fn continues_column(above: Line, above_cut: Cut, line: Line, lists: WordLists) -> Bool {
-  french = above.words.get(above_cut.at) else return false
-  after_label = above.words[labels.skip(above, above_cut.at)]
-  shift = min((line.start() - french.start).abs(), (line.start() - after_label.start).abs())
-  shift == 0 or (shift <= max_drift and is_french(line, lists))
-}
-
-fn is_french(line: Line, lists: WordLists) -> Bool {
-  lists.finds(:french, line.words) and not lists.finds(:english, line.words)
-}
-
-// A heading goes on to the next line only if it ends in a broken word, or had no room left for that
-// line's first word.
-fn heading_runs_on(above: Line, below: Line) -> Bool {
-  hyphens.ends_in_hyphen(above)
-    or hyphens.ends_in_stroke(above)
-    or below.first().end - below.first().start >= 2 * above.start()
-}
-
-// The lines that remain are in columns if one has a certain gap, or none runs through the gap.
-fn has_columns(lines: [Line], cuts: [Cut], placements: [Placement]) -> Bool {
-  var runs_through = false
-  for index, chosen in cuts {
-    if placements[index].kind != :pair { continue }
-    is_at_gap = chosen.is_at_gap(lines[index])
-    if is_at_gap and chosen.is_certain { return true }
-    if not is_at_gap and not chosen.is_certain { runs_through = true }
+    rows.push(Row { line: run.lines[index], placement })
   }
 
-  not runs_through
+  rows
 }
 
-// Nothing is cut, so no word is put in the wrong language.
-fn mark_unclear(edit placements: [Placement]) {
-  var is_first = true
-  for edit placement in placements {
-    if placement.kind == :pair {
-      placement.kind = :unclear
-      placement.doubt = if is_first { :no_gap } else { none }
-    }
+fn as_shared(kind: Kind, chosen: Cut, begins_block: Bool, may_be_in_column: Bool) -> Placement {
+  doubt: Reason? = if may_be_in_column { :maybe_in_column } else { none }
+  Placement { kind, begins_block, english_count: chosen.at, doubt }
+}
 
-    is_first = placement.kind != :unclear
-  }
+fn as_paired(chosen: Cut) -> Placement {
+  doubt: Reason? = if chosen.is_certain { none } else { :uncertain_cut }
+  Placement { kind: :pair, begins_block: false, english_count: chosen.at, doubt }
+}
+
+// Unclear text isn't divided, so no word is put in the wrong language.
+fn as_unclear(chosen: Cut, is_first: Bool) -> Placement {
+  doubt: Reason? = if is_first { :no_gap } else { none }
+  Placement { kind: :unclear, begins_block: false, english_count: chosen.at, doubt }
 }
 
 // A clause always begins a pair, but below two unfinished sentences its label may be a

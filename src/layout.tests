@@ -1,5 +1,6 @@
 import random
 import ./samples
+import ./sheet { Sheet }
 import ./typed_notices { Style }
 
 // Gives a line for each block, and one for each doubt.

@@ -10,6 +10,25 @@ import ./sheet { Sheet, Sheets }
 import ./unfinished_columns { is_unfinished }
 import ./word_lists { WordLists }
 
+// Lines that touch, with a cut for each and the measurements of their page. A run `may_resume` a
+// pair if it opens a later page with a small letter.
+pub data Run { lines: [Line], cuts: [Cut], measured: Frozen<Sheet>, may_resume: Bool }
+  where lines.size == cuts.size
+
+// Looks only at the lines that `is_included` picks by index. They're in columns if one has a
+// certain gap, or none runs through the gap.
+pub fn Run.has_columns(self, is_included: fn(Int) -> Bool) -> Bool {
+  var runs_through = false
+  for index, chosen in @cuts {
+    if not is_included(index) { continue }
+    is_at_gap = chosen.is_at_gap(@lines[index])
+    if is_at_gap and chosen.is_certain { return true }
+    if not is_at_gap and not chosen.is_certain { runs_through = true }
+  }
+
+  not runs_through
+}
+
 // A run ends at a blank line or with its page.
 pub fn split(lines: [Line], pages: Pagination) -> List<[Line]> {
   page.split(
