@@ -17,14 +17,14 @@ pub table Kind | title: Str {
 }
 
 // Where a line goes. In a pair, the first `english_count` of its words are English. `doubt` is
-// about its kind or its cut, so a clause that `may_go_on` from the one above can have both. A
+// about its kind or its cut, so a line that `may_be_same_clause` as the one above can have both. A
 // rule that `is_underline` makes a title of the pair above it.
 pub data Placement {
   kind: Kind,
   begins_block: Bool,
   english_count: Size,
   doubt: Reason? = none,
-  may_go_on: Bool = false,
+  may_be_same_clause: Bool = false,
   is_underline: Bool = false,
 }
 
@@ -283,7 +283,9 @@ pub spec fn Block.has_doubts_in(self, found: [Doubt]) -> Bool {
 spec fn rows_have_doubts_in(rows: [Row], found: [Doubt]) -> Bool {
   every row in rows {
     (if row.placement.doubt is some(reason) { has_doubt(found, row.line.number, reason) })
-      and if row.placement.may_go_on { has_doubt(found, row.line.number, :maybe_same_clause) }
+      and if row.placement.may_be_same_clause {
+        has_doubt(found, row.line.number, :maybe_same_clause)
+      }
   }
 }
 
@@ -312,7 +314,7 @@ fn Block.row_doubts(self) -> List<Doubt> {
   for row in @rows {
     line = row.line.number
     if row.placement.doubt is some(reason) { found.push(Doubt { line, reason }) }
-    if row.placement.may_go_on { found.push(Doubt { line, reason: :maybe_same_clause }) }
+    if row.placement.may_be_same_clause { found.push(Doubt { line, reason: :maybe_same_clause }) }
   }
 
   found

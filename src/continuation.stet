@@ -4,10 +4,10 @@ import ./blocks { Block, Row }
 import ./doubts { Doubt }
 import ./footnotes { Role, are_roles_of }
 import ./gap
-import ./layout
 import ./marks
 import ./page { Line }
 import ./pagination { Pagination }
+import ./pair_starts
 import ./unfinished_columns { Unfinished }
 import ./word_lists { WordLists }
 
@@ -145,7 +145,7 @@ fn doubt_if_left(above: Row, next: Leaf) -> Doubt? {
       and next.roles[first] != :footnote
       and next.parts[first].first_row().begins_clause() {
     clause = next.parts[first].first_row()
-    if not layout.may_go_on(above, clause) { return none }
+    if not pair_starts.may_be_same_clause(above, clause) { return none }
     return Doubt { line: clause.line.number, reason: :maybe_same_clause }
   }
 

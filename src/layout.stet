@@ -1,16 +1,17 @@
 // Puts together what each line of a notice is, and where its blocks begin. Each of those judgements
 // has a module of its own.
 import ./blocks { Block, Kind, Placement, Row }
-import ./cut { Cut, max_indent }
+import ./cut { Cut }
 import ./doubts { Reason }
 import ./footnotes { Zone }
 import ./headings
 import ./marks
 import ./page { Line }
 import ./pagination { Pagination }
+import ./pair_starts
 import ./runs { Run }
 import ./sheet { Sheets }
-import ./unfinished_columns { Unfinished }
+import ./titles
 import ./word_lists { WordLists }
 
 pub fn read(
@@ -85,7 +86,7 @@ fn place(
     var placed = place_run(run, zone, pages, lists)
     if placed[0].kind == :rule {
       last_rows = rows_of(lines[..top].last_items(2), placements.last_items(2))
-      placed[0].is_underline = underlines_title(touching[0], last_rows, pages)
+      placed[0].is_underline = titles.is_underline(touching[0], last_rows, pages)
     }
 
     for placement in placed { zone = zone.below(placement) }
@@ -93,19 +94,6 @@ fn place(
   }
 
   placements
-}
-
-// A title is a pair of one line, with a rule in each column that begins and ends where its text
-// does. `above` has the two rows before the rule, or as many as there are.
-fn underlines_title(rule: Line, above: [Row], pages: Pagination) -> Bool {
-  title = above.last() else return false
-  (some(english), some(french)) = (title.english(), title.french()) else return false
-  [left, right] = rule.words else return false
-  title.placement.kind == :pair
-    and (above.size == 1 or blocks.is_boundary(above[0], title))
-    and pages.touch(title.line, rule)
-    and (left.start, left.end) == (english.start(), english.end())
-    and (right.start, right.end) == (french.start(), french.end())
 }
 
 fn place_run(run: Run, zone: Zone, pages: Pagination, lists: WordLists) -> List<Placement> {
@@ -122,12 +110,11 @@ fn place_run(run: Run, zone: Zone, pages: Pagination, lists: WordLists) -> List<
   rows = classify(run, zone, lists)
   var placements = rows.map(row => row.placement)
   placements[0].begins_block = true
-  for index in later_pairs(rows) + footnotes.paired_starts(rows, pages.has_pages()) {
-    placements[index].begins_block = true
-  }
+  for index in pair_starts.find(rows, pages.has_pages()) { placements[index].begins_block = true }
 
   for index in 1..rows.size {
-    placements[index].may_go_on = may_go_on(rows[index - 1], rows[index])
+    placements[index].may_be_same_clause =
+      pair_starts.may_be_same_clause(rows[index - 1], rows[index])
   }
 
   placements
@@ -177,42 +164,4 @@ fn as_paired(chosen: Cut) -> Placement {
 fn as_unclear(chosen: Cut, is_first: Bool) -> Placement {
   doubt: Reason? = if is_first { :no_gap } else { none }
   Placement { kind: :unclear, begins_block: false, english_count: chosen.at, doubt }
-}
-
-// A clause always begins a pair, but below two unfinished sentences its label may be a
-// cross-reference.
-pub fn may_go_on(above: Row, row: Row) -> Bool {
-  row.begins_clause() and Unfinished.on(above).are_both()
-}
-
-// Finds the rows that begin a pair with no blank line or label to show it. Both columns have to
-// have ended a sentence, and one has to have stopped short, or this is just the next line of a
-// paragraph.
-fn later_pairs(rows: [Row]) -> List<Int> {
-  paired = rows.filter(row => row.placement.kind == :pair)
-  english_width = widest(paired.filter_map(row => row.english()))
-  french_width = widest(paired.filter_map(row => row.french()))
-  var starts = List<Int>()
-  for index in 1..rows.size {
-    if rows[index].placement.kind != :pair { continue }
-    english = rows[index].english() else continue
-    french = rows[index].french() else continue
-    above = rows[index - 1]
-    is_short = stops_short(above.english(), english, english_width)
-      or stops_short(above.french(), french, french_width)
-    if is_short and not Unfinished.on(above).is_either() { starts.push(index) }
-  }
-
-  starts
-}
-
-// A line of one word is left out, as it may be wider than its column.
-fn widest(column: [Line]) -> Int {
-  column.filter(line => line.words.size > 1).map(line => line.width()).max() else 0
-}
-
-fn stops_short(above: Line?, below: Line, width: Int) -> Bool {
-  line = above else return true
-  next_word = below.first().end - below.first().start
-  line.width() + 1 + next_word + max_indent <= width
 }
