@@ -11,7 +11,79 @@ import ./pair_starts
 import ./unfinished_columns { Unfinished }
 import ./word_lists { WordLists }
 
-fn is_underline(part: Block) -> Bool { part.first_row().placement.is_underline }
+// `links` has the index of each pair that goes on, and of the pair that it goes on in.
+pub data Plan { links: Map<Size, Size> = Map(), doubts: List<Doubt> = [] }
+
+pub fn plan(parts: [Block], pages: Pagination, lists: WordLists) -> Plan {
+  claim blocks.are_links(result.links, parts)
+  claim pass_no_unfinished_clause(result.links, parts)
+  claim if not pages.has_pages() { result.links.is_empty() }
+
+  if not pages.has_pages() { return Plan {} }
+
+  var all_pages = pages_of(parts, pages), found = Plan {}
+  for index in 1..all_pages.size {
+    invariant are_pages_of(all_pages, parts)
+    invariant blocks.are_links(found.links, parts)
+    invariant pass_no_unfinished_clause(found.links, parts)
+
+    this = all_pages[index - 1]
+    next = all_pages[index]
+    ending = this.ending(next)
+    found.doubts += this.cut_off_doubts(ending, next)
+    :goes_on(last, first) = ending else continue
+    prove every at in this.top + last + 1..next.top + first {
+      not is_last_unfinished_clause(parts, at, next.top + first)
+    } by {
+      last_on_its_page(parts, this, next, at, first)
+    }
+
+    found.links[this.top + last] = next.top + first
+    if doubt_if_joined(this.parts[last], next.parts[first], lists) is some(doubt) {
+      found.doubts.push(doubt)
+    }
+
+    carried = this.unfinished(last)
+    all_pages[index].carried = carried
+  }
+
+  found
+}
+
+// How a page ends. Each number is the index of a pair among its own page's blocks. In the first two
+// cases the next page's words could end either of two pairs, so nothing goes on.
+type Ending =
+  | clause_among_footnotes(Size)
+  | pair_above_foot(Size)
+  | goes_on(last: Size, first: Size)
+  | stops
+
+fn Page.ending(self, next: Page) -> Ending {
+  proved require @roles.size == @parts.size
+
+  if @clause_among_footnotes() is some(clause) { return :clause_among_footnotes(clause) }
+  last = @last_text() else return :stops
+  if @pair_above_foot(last, next) is some(above) { return :pair_above_foot(above) }
+  first = @goes_on_in(last, next) else return :stops
+  :goes_on(last, first)
+}
+
+// Returns the pair of the next page in which this page's pair `at` would go on, if no other had a
+// claim to it.
+fn Page.goes_on_in(self, at: Size, next: Page) -> Size? {
+  first = try next.first_pair()
+  later = next.parts[first]
+  is_parted = @parts[at..].any(stops_pair) or next.parts[..first].any(stops_pair)
+  goes_on = resumes(later, @unfinished(at))
+    and next.roles[first] == :text
+    and not is_parted
+    and not later.first_row().begins_clause()
+    and not next.may_follow_missing_page
+  if goes_on { first } else { none }
+}
+
+// A pair may go on past page numbers, running heads, rules and footnotes, but not past these.
+fn stops_pair(part: Block) -> Bool { part.kind() is :heading | :unclear }
 
 fn resumes(part: Block, unfinished: Unfinished) -> Bool {
   :pair(english, french) = part.body else return false
@@ -21,54 +93,9 @@ fn resumes(part: Block, unfinished: Unfinished) -> Bool {
 
 fn begins_small(column: [Line]) -> Bool { column.first() is some(line) and line.begins_small() }
 
-// A page's blocks. `top` is the index of the first among all the parts.
-type Leaf { top: Size, parts: [Block], roles: List<Role> }
-
-fn leaves_of(parts: [Block], pages: Pagination) -> List<Leaf> {
-  claim are_leaves_of(result, parts)
-
-  var leaves = List<Leaf>(), top = 0
-  for index, part in parts {
-    invariant if leaves.last() is some(leaf) { leaf.top + leaf.parts.size == top }
-
-    if index + 1 == parts.size
-        or pages.page_of(part.first_row().line)
-          != pages.page_of(parts[index + 1].first_row().line) {
-      on_page = parts[top..index + 1]
-      leaves.push(Leaf { top, parts: on_page, roles: footnotes.roles_on_page(on_page, pages) })
-      top = index + 1
-    }
-  }
-
-  leaves
-}
-
-spec fn are_leaves_of(leaves: [Leaf], parts: [Block]) -> Bool {
-  every index, leaf in leaves {
-    leaf.top + leaf.parts.size <= parts.size
-      and identical(leaf.parts, parts[leaf.top..leaf.top + leaf.parts.size])
-      and are_roles_of(leaf.roles, leaf.parts)
-      and (index == 0 or leaf.top == leaves[index - 1].top + leaves[index - 1].parts.size)
-  }
-}
-
-fn Leaf.first_pair(self) -> Size? { @parts.find_where(part => part.kind() == :pair) }
-
-fn Leaf.last_text_above(self, end: Size) -> Size? {
-  @roles[..end].find_last_where(role => role == :text)
-}
-
-// `carried` has how each pair that has gone on was left, by the part that it went on in. Such a
-// part isn't a title, since its pair has more than one line.
-fn Leaf.unfinished(self, at: Size, carried: Map<Size, Unfinished> = Map()) -> Unfinished {
-  if carried.get(@top + at) is some(before) { return Unfinished.after(@parts[at].rows, before) }
-  is_title = @parts.get(at + 1) is some(below) and is_underline(below)
-  if is_title { Unfinished {} } else { Unfinished.after(@parts[at].rows) }
-}
-
 // Returns the page's last pair, notes with a sign aside, if it's taken for a footnote though it's
 // an unfinished clause.
-fn Leaf.clause_among_footnotes(self) -> Size? {
+fn Page.clause_among_footnotes(self) -> Size? {
   proved require @roles.size == @parts.size
   claim every at in 0..@parts.size {
     if is_last_unfinished_clause(@parts, at, @parts.size) and not @roles[at..].has(:text) {
@@ -91,45 +118,19 @@ fn Leaf.clause_among_footnotes(self) -> Size? {
   none
 }
 
-// A pair may go on past page numbers, running heads, rules and footnotes, but not past these.
-fn stops_pair(part: Block) -> Bool { part.kind() is :heading | :unclear }
-
-// Returns the pair of the next page in which this page's pair at `last` goes on, if it does.
-fn Leaf.goes_on_in(
-  self,
-  last: Size,
-  unfinished: Unfinished,
-  next: Leaf,
-  pages: Pagination,
-) -> Size? {
-  first = try next.first_pair()
-  later = next.parts[first]
-  is_parted = @parts[last..].any(stops_pair) or next.parts[..first].any(stops_pair)
-  goes_on = resumes(later, unfinished)
-    and next.roles[first] == :text
-    and not is_parted
-    and not later.first_row().begins_clause()
-    and not pages.may_lack_page_before(later.first_row().line)
-  if goes_on { first } else { none }
-}
-
 // One line that ends a page may only be its foot, such as the printer's name. Returns the pair that
 // would go on but for such a line at `last`.
-fn Leaf.pair_above_foot(
-  self,
-  last: Size,
-  carried: Map<Size, Unfinished>,
-  next: Leaf,
-  pages: Pagination,
-) -> Size? {
+fn Page.pair_above_foot(self, last: Size, next: Page) -> Size? {
   if @parts[last].rows.size > 1 or @parts[last].first_row().begins_clause() { return none }
   above = try @last_text_above(last)
-  _ = try @goes_on_in(above, @unfinished(above, carried), next, pages)
-  above
+  if @goes_on_in(above, next) is none { none } else { above }
 }
 
-// Returns the doubt about its division that a row would have had, if it had touched the one above.
-fn doubt_if_joined(above: Row, row: Row, lists: WordLists) -> Doubt? {
+// Returns the doubt about its division that the later pair's first row would have had, if it had
+// touched the earlier pair.
+fn doubt_if_joined(earlier: Block, later: Block, lists: WordLists) -> Doubt? {
+  above = earlier.last_row()
+  row = later.first_row()
   is_new = row.placement.doubt != :uncertain_cut
     and gap.may_end_french(
       above.line, above.placement.english_count, row.line, row.placement.english_count, lists,
@@ -137,85 +138,117 @@ fn doubt_if_joined(above: Row, row: Row, lists: WordLists) -> Doubt? {
   if is_new { Doubt { line: row.line.number, reason: :uncertain_cut } } else { none }
 }
 
-// Returns the doubt about an unfinished pair that doesn't go on, given its last row. Any text
-// above the next page's clause could be that pair's end.
-fn doubt_if_left(above: Row, next: Leaf) -> Doubt? {
-  opening = next.parts.find_where(part => part.kind() is not :page_number | :running_head | :rule)
-  if opening is some(first)
-      and next.roles[first] != :footnote
-      and next.parts[first].first_row().begins_clause() {
-    clause = next.parts[first].first_row()
-    if not pair_starts.may_be_same_clause(above, clause) { return none }
-    return Doubt { line: clause.line.number, reason: :maybe_same_clause }
-  }
+// Each pair that's cut off has its own doubt. But if a clause opens the next page, that's doubted
+// instead, just as it would be if it touched them.
+fn Page.cut_off_doubts(self, ending: Ending, next: Page) -> List<Doubt> {
+  cut_off = @cut_off_pairs(ending, next)
+  if cut_off.is_empty() { return [] }
 
-  Doubt { line: above.line.number, reason: :unfinished_page }
+  clause = next.opening_clause()
+    else return cut_off.map(at => Doubt { line: @parts[at].last_line(), reason: :unfinished_page })
+
+  is_in_doubt = cut_off.any(at => pair_starts.may_be_same_clause(@parts[at].last_row(), clause))
+  if is_in_doubt {
+    [Doubt { line: clause.line.number, reason: :maybe_same_clause }]
+  } else {
+    []
+  }
 }
 
-// A likely footnote isn't joined. But if it would go on as a clause, that isn't left unsaid. Where
-// the text above it has gone on, one line with no full stop is just what a footnote looks like.
-fn Leaf.doubt_about_footnote(self, has_gone_on: Bool, next: Leaf, pages: Pagination) -> Doubt? {
+// Returns the unfinished pairs that don't go on, though their end may be on the next page.
+fn Page.cut_off_pairs(self, ending: Ending, next: Page) -> Set<Size> {
+  has_gone_on = ending is :goes_on(_, _)
+  var found = Set<Size>()
+  if not has_gone_on and @last_text() is some(last) and @unfinished(last).is_either() {
+    found.add(last)
+  }
+
+  if ending is :clause_among_footnotes(at) | :pair_above_foot(at) { found.add(at) }
+  if @resumed_footnote(has_gone_on, next) is some(note) { found.add(note) }
+  found
+}
+
+// Returns the page's last pair, if it's a likely footnote that would go on as a clause. Where the
+// text above it has gone on, one line with no full stop is just what a footnote looks like.
+fn Page.resumed_footnote(self, has_gone_on: Bool, next: Page) -> Size? {
   last = try @parts.find_last_where(part => part.kind() == :pair)
   if @roles[last] != :likely_footnote or (has_gone_on and @parts[last].rows.size == 1) {
     return none
   }
 
-  _ = try @goes_on_in(last, @unfinished(last), next, pages)
-  Doubt { line: @parts[last].last_line(), reason: :unfinished_page }
+  if @goes_on_in(last, next) is none { none } else { last }
 }
 
-// `links` has the index of each pair that goes on, and of the pair that it goes on in.
-pub data Plan { links: Map<Size, Size> = Map(), doubts: List<Doubt> = [] }
-
-// A page's clause can come by the same doubt as the text above it, or as a footnote.
-fn Plan.add(edit self, doubt: Doubt?) {
-  if doubt is some(given) and @doubts.last() != given { @doubts.push(given) }
+// A page's blocks. `top` is the index of the first among all the parts. If a pair goes on in this
+// page's first, `carried` is how the page before left it.
+type Page {
+  top: Size,
+  parts: [Block],
+  roles: List<Role>,
+  may_follow_missing_page: Bool,
+  carried: Unfinished? = none,
 }
 
-pub fn plan(parts: [Block], pages: Pagination, lists: WordLists) -> Plan {
-  claim blocks.are_links(result.links, parts)
-  claim pass_no_unfinished_clause(result.links, parts)
-  claim if not pages.has_pages() { result.links.is_empty() }
+fn pages_of(parts: [Block], pages: Pagination) -> List<Page> {
+  claim are_pages_of(result, parts)
 
-  if not pages.has_pages() { return Plan {} }
+  var all_pages = List<Page>(), top = 0
+  for index, part in parts {
+    invariant if all_pages.last() is some(last) { last.top + last.parts.size == top }
 
-  leaves = leaves_of(parts, pages)
-  var found = Plan {}, carried = Map<Size, Unfinished>()
-  for index in 1..leaves.size {
-    invariant blocks.are_links(found.links, parts)
-    invariant pass_no_unfinished_clause(found.links, parts)
+    if index + 1 == parts.size
+        or pages.page_of(part.first_row().line)
+          != pages.page_of(parts[index + 1].first_row().line) {
+      on_page = parts[top..index + 1]
+      all_pages.push(Page {
+        top,
+        parts: on_page,
+        roles: footnotes.roles_on_page(on_page, pages),
+        may_follow_missing_page: pages.may_lack_page_before(part.first_row().line),
+      })
 
-    leaf = leaves[index - 1]
-    next = leaves[index]
-
-    // If the next page's first words could as well end another pair, nothing goes on.
-    var rival = leaf.clause_among_footnotes(), has_gone_on = false
-    if leaf.last_text_above(leaf.parts.size) is some(last) {
-      rival = rival else leaf.pair_above_foot(last, carried, next, pages)
-      above = leaf.parts[last].last_row()
-      unfinished = leaf.unfinished(last, carried)
-      if rival is none and leaf.goes_on_in(last, unfinished, next, pages) is some(first) {
-        prove every at in leaf.top + last + 1..next.top + first {
-          not is_last_unfinished_clause(parts, at, next.top + first)
-        } by {
-          last_on_its_page(parts, leaf, next, at, first)
-        }
-
-        found.links[leaf.top + last] = next.top + first
-        carried[next.top + first] = unfinished
-        has_gone_on = true
-        found.add(doubt_if_joined(above, next.parts[first].first_row(), lists))
-      } else if unfinished.is_either() {
-        found.add(doubt_if_left(above, next))
-      }
+      top = index + 1
     }
-
-    if rival is some(at) { found.add(doubt_if_left(leaf.parts[at].last_row(), next)) }
-    found.add(leaf.doubt_about_footnote(has_gone_on, next, pages))
   }
 
-  found
+  all_pages
 }
+
+spec fn are_pages_of(all_pages: [Page], parts: [Block]) -> Bool {
+  every index, this in all_pages {
+    this.top + this.parts.size <= parts.size
+      and identical(this.parts, parts[this.top..this.top + this.parts.size])
+      and are_roles_of(this.roles, this.parts)
+      and (index == 0 or this.top == all_pages[index - 1].top + all_pages[index - 1].parts.size)
+  }
+}
+
+fn Page.first_pair(self) -> Size? { @parts.find_where(part => part.kind() == :pair) }
+
+fn Page.last_text(self) -> Size? { @last_text_above(@roles.size) }
+
+fn Page.last_text_above(self, end: Size) -> Size? {
+  @roles[..end].find_last_where(role => role == :text)
+}
+
+// Returns the first row of the clause that opens the page's text, if one does. Any text above a
+// clause could be the end of the pair before.
+fn Page.opening_clause(self) -> read Row? {
+  at = try @parts.find_where(part => part.kind() is not :page_number | :running_head | :rule)
+  row = @parts[at].first_row()
+  if @roles[at] != :footnote and row.begins_clause() { row } else { none }
+}
+
+// A title is never unfinished. A part that a pair has gone on in isn't one, since that pair has
+// more than one line.
+fn Page.unfinished(self, at: Size) -> Unfinished {
+  rows = @parts[at].rows
+  if @carried is some(before) and @first_pair() == at { return Unfinished.after(rows, before) }
+  is_title = @parts.get(at + 1) is some(below) and is_underline(below)
+  if is_title { Unfinished {} } else { Unfinished.after(rows) }
+}
+
+fn is_underline(part: Block) -> Bool { part.first_row().placement.is_underline }
 
 // No pair goes on past an unfinished clause that's the last pair before the one that it goes on in.
 spec fn pass_no_unfinished_clause(links: Map<Size, Size>, parts: [Block]) -> Bool {
@@ -237,13 +270,13 @@ spec fn is_last_unfinished_clause(parts: [Block], at: Int, end: Int) -> Bool {
 }
 
 // A clause that's the last before a page's first pair is the last on the page before.
-proof fn last_on_its_page(parts: [Block], leaf: Leaf, next: Leaf, at: Int, first: Size) {
-  require are_leaves_of([leaf, next], parts), next.first_pair() == first, leaf.top <= at
+proof fn last_on_its_page(parts: [Block], this: Page, next: Page, at: Int, first: Size) {
+  require are_pages_of([this, next], parts), next.first_pair() == first, this.top <= at
   claim if is_last_unfinished_clause(parts, at, next.top + first) {
-    is_last_unfinished_clause(leaf.parts, at - leaf.top, leaf.parts.size)
+    is_last_unfinished_clause(this.parts, at - this.top, this.parts.size)
   }
 
   if is_last_unfinished_clause(parts, at, next.top + first) {
-    prove identical(leaf.parts[at - leaf.top], parts[at])
+    prove identical(this.parts[at - this.top], parts[at])
   }
 }
