@@ -1,19 +1,8 @@
 import random
 import ./made_notices
+import ./outlines { doubts_in, outline }
 import ./paged_notices
 import ./recovery
-import ./samples
-
-// `^` stands for a form feed. Gives a line for each block, and then one for each doubt.
-fn outline(notice: Str) -> List<Text> {
-  found = recovery.recover(notice.replace("^", "\x0c"), samples.lists())
-  found.blocks.map(block => match block.body {
-    :pair(english, french) => "{english.text()} | {french.text()}"
-    :shared(_) => "{block.kind().name}"
-  }) + found.doubts.map(doubt => "? {doubt.line} {doubt.reason.name}")
-}
-
-fn doubts_in(notice: Str) -> List<Text> { outline(notice).filter(each => each.starts_with("?")) }
 
 fn row(english: Str, french: Str) -> Text { "{(english.pad_end(26) + french).trim_end()}\n" }
 
@@ -44,7 +33,7 @@ test "a footnote in two columns isn't the page's last pair" {
   expect doubts_in("{finished}\n---\n{note}^{finished}") == []
   expect doubts_in("{unfinished}\n---\n{note}^{finished}") == ["? 1 unfinished_page"]
   expect outline("{unfinished}\n---\n{note}^{resumed}")
-    == [joined, "rule", "{mark}See the Act{stop} | {mark}Voir la Loi{stop}"]
+    == [joined, "rule: ---", "{mark}See the Act{stop} | {mark}Voir la Loi{stop}"]
 }
 
 test "an unfinished clause that's taken for a footnote is doubted like any unfinished pair" {
@@ -78,15 +67,15 @@ test "a pair goes on past page numbers, running heads, rules and footnotes" {
   foot = "\n---\n{row("* Act", "* Loi")}\n† See the Act\n\n- 1 -\n"
   notice = "Gazette\n\n{unfinished}{foot}^^- 2 -\nGazette\n---\n{resumed}\n{finished}"
   expect outline(notice.replace("\n", each("\n", "\r\n"))) == [
-    "running_head",
+    "running_head: Gazette",
     joined,
-    "rule",
+    "rule: ---",
     "* Act | * Loi",
-    "footnote",
-    "page_number",
-    "page_number",
-    "running_head",
-    "rule",
+    "footnote: † See the Act",
+    "page_number: - 1 -",
+    "page_number: - 2 -",
+    "running_head: Gazette",
+    "rule: ---",
     "The road is closed. | La route est fermée.",
   ]
 }
@@ -128,7 +117,7 @@ test "a pair may span many pages, and is unfinished if any of them leaves a colu
 test "words and addresses that a page breaks are read as any others are" {
   notice = "{row("See example.org/on-", "Voir le gouverne-")}\n- 1 -\n^{row("line.", "ment.")}"
   expect outline(notice)
-    == ["See example.org/on-line. | Voir le gouvernement.", "page_number", "? 1 in_address"]
+    == ["See example.org/on-line. | Voir le gouvernement.", "page_number: - 1 -", "? 1 in_address"]
 }
 
 test "a line that doesn't typeset back is named, on whichever page it is" {
@@ -201,7 +190,7 @@ test "French that's alone at the top of a page goes on, though it's centred" {
   expect outline("{wide}^{row("", "la Loi.")}")
     == ["The road is closed. | La route est fermée au public et la Loi."]
   expect outline("{wide}^{row("", "La Loi.")}")[1..]
-    == ["heading", "? 1 unfinished_page", "? 2 maybe_in_column"]
+    == ["heading: La Loi.", "? 1 unfinished_page", "? 2 maybe_in_column"]
 }
 
 test "a page that doesn't show its gap has that of the page before" {

@@ -1,26 +1,10 @@
 import random
+import ./outlines { laid_out }
 import ./samples
 import ./sheet { Sheet }
 import ./typed_notices { Style }
 
-// Gives a line for each block, and one for each doubt.
-fn outline(source: Str) -> List<Text> { outline_by(samples.lists(), source) }
-
-fn outline_by(lists: WordLists, source: Str) -> List<Text> {
-  var found = List<Text>()
-  for block in read(page.lines(source), lists) {
-    found.push(match block.body {
-      :pair(english, french) => "{english.text()} | {french.text()}"
-      :shared(paragraph) => "{block.kind().name}: {paragraph.text()}"
-    })
-
-    for doubt in block.doubts(lists) { found.push("? {doubt.line} {doubt.reason.name}") }
-  }
-
-  found
-}
-
-expect outline("\n \n").is_empty()
+expect laid_out("\n \n").is_empty()
 
 test "each pair has its own gap" {
   source = """
@@ -30,7 +14,7 @@ test "each pair has its own gap" {
     The road is closed to all.     La route est
                                    fermée.
     """
-  expect outline(source) == [
+  expect laid_out(source) == [
     "The government must pay. | Le gouvernement doit payer le traversier.",
     "? 2 uncertain_cut",
     "The road is closed to all. | La route est fermée.",
@@ -45,7 +29,7 @@ test "a pair may begin with no blank line above it" {
     See:                        public.
     the Act.                    Voir la Loi.
     """
-  expect outline(source) == [
+  expect laid_out(source) == [
     "The road is closed. | La route est «\u{a0}fermée.\u{a0}»",
     "The ferry is open to all. See: | Le traversier est public.",
     "the Act. | Voir la Loi.",
@@ -54,7 +38,7 @@ test "a pair may begin with no blank line above it" {
 
 test "full lines that happen to end sentences don't end a pair" {
   source = "The road is closed.   La route est fermée.\nSee the Act.          Voir la Loi."
-  expect outline(source).size == 1
+  expect laid_out(source).size == 1
 }
 
 test "columns that are out of step keep their order, and are in doubt" {
@@ -64,13 +48,13 @@ test "columns that are out of step keep their order, and are in doubt" {
     See the Act.    traversier est
                     public.
     """
-  expect outline(source)
+  expect laid_out(source)
     == ["Stop. See the Act. | La route est fermée et le traversier est public.", "? 3 out_of_step"]
 }
 
 test "a paragraph in one column doesn't shift the later pairs" {
   source = "Yes              Oui\n\nStop.\n\n                 La Loi.\n\nSee              Voir"
-  expect outline(source)
+  expect laid_out(source)
     == ["Yes | Oui", "Stop. | ", "? 3 unpaired", " | La Loi.", "? 5 unpaired", "See | Voir"]
 }
 
@@ -84,7 +68,7 @@ fn centred(text: Str, page_width: Int = 60) -> Text {
 test "headings are shared, with or without blank lines around them" {
   space = each("\n", "\n\n")
   source = [centred("NOTICE  —  AVIS"), wide_pair, centred("ORDER / ARRÊTÉ 12, 2027"), wide_pair]
-  expect outline(source.join(space)) == [
+  expect laid_out(source.join(space)) == [
     "heading: NOTICE — AVIS",
     wide_pair_read,
     "heading: ORDER / ARRÊTÉ 12, 2027",
@@ -95,7 +79,7 @@ test "headings are shared, with or without blank lines around them" {
 test "a long heading is joined up, and stacked ones are not" {
   long = "Notice to all: the ferry is closed / Avis public du gouver-"
   source = [centred(long), centred("nement"), centred("NOTICE"), centred("AVIS"), "", wide_pair]
-  expect outline(source.join("\n")) == [
+  expect laid_out(source.join("\n")) == [
     "heading: Notice to all: the ferry is closed / Avis public du gouvernement",
     "heading: NOTICE",
     "heading: AVIS",
@@ -105,31 +89,31 @@ test "a long heading is joined up, and stacked ones are not" {
 
 test "a heading goes on after a stroke or a dash that ends a word, and not after a lone one" {
   mark = each("/", "–", "—", "\u{2011}")
-  expect outline([centred("FEE 2026{mark}"), centred("2027"), "", wide_pair].join("\n"))
+  expect laid_out([centred("FEE 2026{mark}"), centred("2027"), "", wide_pair].join("\n"))
     == ["heading: FEE 2026{mark}2027", "? 1 unclear_space", wide_pair_read]
-  expect outline([centred("NOTICE {mark}"), centred("AVIS"), "", wide_pair].join("\n"))
+  expect laid_out([centred("NOTICE {mark}"), centred("AVIS"), "", wide_pair].join("\n"))
     == ["heading: NOTICE {mark}", "heading: AVIS", wide_pair_read]
 }
 
 test "titles centred in each column are a pair" {
-  expect outline("          NOTICE                         AVIS\n\n{wide_pair}")
+  expect laid_out("          NOTICE                         AVIS\n\n{wide_pair}")
     == ["NOTICE | AVIS", wide_pair_read]
 }
 
 test "a short line in the middle may be French or a heading" {
   french_column = " ".repeat(30)
-  expect outline("{wide_pair}\n{french_column}Oui.") == ["{wide_pair_read} Oui."]
-  expect outline("{wide_pair}\n{french_column}Stop")
+  expect laid_out("{wide_pair}\n{french_column}Oui.") == ["{wide_pair_read} Oui."]
+  expect laid_out("{wide_pair}\n{french_column}Stop")
     == ["{wide_pair_read} Stop", "? 2 uncertain_cut"]
-  expect outline("{wide_pair}\n{centred("1234")}")
+  expect laid_out("{wide_pair}\n{centred("1234")}")
     == [wide_pair_read, "heading: 1234", "? 2 maybe_in_column"]
-  expect outline("{wide_pair}\n\n{french_column}Oui.")
+  expect laid_out("{wide_pair}\n\n{french_column}Oui.")
     == [wide_pair_read, "heading: Oui.", "? 3 maybe_in_column"]
 }
 
 test "text that runs through the gap isn't cut" {
   run_together = "The ferry is now open to all. Le traversier est public."
-  expect outline("{wide_pair}\n\n{run_together}")
+  expect laid_out("{wide_pair}\n\n{run_together}")
     == [wide_pair_read, "unclear: {run_together}", "? 3 no_gap"]
 }
 
@@ -145,7 +129,7 @@ test "footnotes are shared, and repaired from both lists" {
 
     (3) Act / Loi
     """
-  expect outline(source) == [
+  expect laid_out(source) == [
     wide_pair_read,
     "rule: ----------",
     "footnote: 1 See the Act of the government / Voir la Loi du gouvernement, section 12 of the by-law.",
@@ -156,8 +140,9 @@ test "footnotes are shared, and repaired from both lists" {
 
 test "a footnote with a symbol needs no rule" {
   note = "* See the Act of 2027 and the by-law / Voir la Loi et l'arrêté"
-  expect outline("{wide_pair}{each("\n", "\n\n")}{note}") == [wide_pair_read, "footnote: {note}"]
-  expect outline("{wide_pair}\n* Act") == [wide_pair_read, "footnote: * Act", "? 2 maybe_in_column"]
+  expect laid_out("{wide_pair}{each("\n", "\n\n")}{note}") == [wide_pair_read, "footnote: {note}"]
+  expect laid_out("{wide_pair}\n* Act")
+    == [wide_pair_read, "footnote: * Act", "? 2 maybe_in_column"]
 }
 
 test "notes and bullets in two columns stay in their languages" {
@@ -168,29 +153,29 @@ test "notes and bullets in two columns stay in their languages" {
     * the by-law
                                   * l'arrêté
     """
-  expect outline(source.cut_text("\n* the").0)[2..] == ["* See the Act and | * Voir la Loi et"]
-  expect outline(source).has("? 4 maybe_in_column")
+  expect laid_out(source.cut_text("\n* the").0)[2..] == ["* See the Act and | * Voir la Loi et"]
+  expect laid_out(source).has("? 4 maybe_in_column")
 }
 
 test "pairs go on after a page's footnotes" {
-  expect outline("---\n1 Act / Loi\n\n{wide_pair}\n\n2. Stop.")
+  expect laid_out("---\n1 Act / Loi\n\n{wide_pair}\n\n2. Stop.")
     == ["rule: ---", "footnote: 1 Act / Loi", wide_pair_read, "2. Stop. | ", "? 6 unpaired"]
 }
 
 test "a footnote that happens to be centred is still a footnote" {
   note = centred("* See the Act and the by-law / Voir la Loi et l'arrêté")
-  expect outline("{wide_pair}\n\n{note}") == [wide_pair_read, "footnote: {note.trim()}"]
+  expect laid_out("{wide_pair}\n\n{note}") == [wide_pair_read, "footnote: {note.trim()}"]
 }
 
 test "an indented first line that has lost its gap isn't taken for a heading silently" {
   first = "    The ferry is now open to all. Le traversier est ouvert."
   long_pair = "the road is closed to all.    la route est fermée au public xx."
-  expect outline("{first}\n{long_pair}").has("? 1 maybe_in_column")
+  expect laid_out("{first}\n{long_pair}").has("? 1 maybe_in_column")
 }
 
 test "a shared footnote above one in two columns isn't cut" {
   note = "1 R.S.N.B. 1973, c. H-5 / L.R.N.-B. 1973, ch. H-5."
-  found = outline("{wide_pair}\n---\n{note}\n2 See the Act.                2 Voir la Loi.")
+  found = laid_out("{wide_pair}\n---\n{note}\n2 See the Act.                2 Voir la Loi.")
   expect found[2..]
     == ["footnote: {note}", "? 3 maybe_in_column", "2 See the Act. | 2 Voir la Loi."]
 }
@@ -243,7 +228,7 @@ test "a label that has lost the gap before it is in doubt" {
     (f)  The road is closed to f)  La route est
          the public.               fermée.
     """
-  expect outline(source).has("? 1 uncertain_cut")
+  expect laid_out(source).has("? 1 uncertain_cut")
 }
 
 test "a number that's repeated inside a paragraph isn't taken for a label silently" {
@@ -252,7 +237,7 @@ test "a number that's repeated inside a paragraph isn't taken for a label silent
     (8)  xxx  xxx  xx  (8)  yyyy yyyy yyyy
     xx.                       yy.
     """
-  expect outline(source) == [
+  expect laid_out(source) == [
     "xxxx xxxx xxxx xxxx xx (8) xxx xxx xx (8) xx. | yyyy yyyy yyyy yyyy yyyy yyyy yy.",
     "? 2 uncertain_cut",
   ]
@@ -264,14 +249,14 @@ test "spaces that line up by chance don't outrank a gap that shifts" {
     xxx  xxxxxxx  xx   yyy  zzzzzzz yy
     xx.                 yy.
     """
-  expect outline(source) == ["xxxx xxxx xxxx xxx xxxxxxx xx xx. | yy zzzz yyyy yyy zzzzzzz yy yy."]
+  expect laid_out(source) == ["xxxx xxxx xxxx xxx xxxxxxx xx xx. | yy zzzz yyyy yyy zzzzzzz yy yy."]
 }
 
 test "a lone line that has two likely gaps needs the word lists" {
-  expect outline("The road is closed.  Fredericton   La route.").has("? 1 uncertain_cut")
-  expect outline("The road is closed.  La route est   fermée.")
+  expect laid_out("The road is closed.  Fredericton   La route.").has("? 1 uncertain_cut")
+  expect laid_out("The road is closed.  La route est   fermée.")
     == ["The road is closed. | La route est fermée."]
-  expect outline("Pay the  Société     Payer la Société")
+  expect laid_out("Pay the  Société     Payer la Société")
     == ["Pay the Société | Payer la Société", "? 1 uncertain_cut"]
 }
 
@@ -297,29 +282,29 @@ test "a clause that happens to be centred isn't a heading" {
               (i)  the road is  (i)  la route est
                    closed.           fermée.
     """
-  expect outline(nested)[1..] == ["(i) the road is closed. | (i) la route est fermée."]
+  expect laid_out(nested)[1..] == ["(i) the road is closed. | (i) la route est fermée."]
   hanging = """
     1.   The road is closed.  1.   La route est fermée au public et à xx.
                                    Voir la Loi.
     """
-  expect outline(hanging)
+  expect laid_out(hanging)
     == ["1. The road is closed. | 1. La route est fermée au public et à xx. Voir la Loi."]
-  expect outline("{wide_pair}\n\n{centred("1.  FEE  /  1.  DROIT")}")[1..]
+  expect laid_out("{wide_pair}\n\n{centred("1.  FEE  /  1.  DROIT")}")[1..]
     == ["heading: 1. FEE / 1. DROIT"]
-  expect outline("{wide_pair}\n\n{centred("—  NOTICE  —  AVIS  —")}")[1..]
+  expect laid_out("{wide_pair}\n\n{centred("—  NOTICE  —  AVIS  —")}")[1..]
     == ["heading: — NOTICE — AVIS —"]
 }
 
 test "two spaces after a sentence don't put a wider gap in doubt" {
-  expect outline("xx xx xx.  xx xx.     yy yy yy.  yy yy.")
+  expect laid_out("xx xx xx.  xx xx.     yy yy yy.  yy yy.")
     == ["xx xx xx. xx xx. | yy yy yy. yy yy."]
-  expect outline("xx xx xx xx xx   yy yy\nxx xx xx.  xx     yy.  yy")
+  expect laid_out("xx xx xx xx xx   yy yy\nxx xx xx.  xx     yy.  yy")
     == ["xx xx xx xx xx xx xx xx. xx | yy yy yy. yy"]
-  expect outline("The road is closed.  La route est    fermée.").has("? 1 uncertain_cut")
+  expect laid_out("The road is closed.  La route est    fermée.").has("? 1 uncertain_cut")
 }
 
 test "a deeply indented line keeps its own gap" {
-  expect outline("xx xx           yy yy yy\n          xx     yy yy")
+  expect laid_out("xx xx           yy yy yy\n          xx     yy yy")
     == ["xx xx xx | yy yy yy yy yy"]
 }
 
@@ -356,7 +341,7 @@ test "a shared word that one list lacks doesn't move the division silently" {
     of  to shall Moncton decision  of  on     l'article peut propriétaire du droit.
     road.                                      à le route.
     """
-  expect outline_by(lists, source).has("? 1 uncertain_cut")
+  expect laid_out(source, lists).has("? 1 uncertain_cut")
 }
 
 test "shared words that one list lacks don't take the French label silently" {
@@ -365,7 +350,7 @@ test "shared words that one list lacks don't take the French label silently" {
     5   municipal  (8)  road  publication.    5   on  30 conseil et l'article droit.
         may con- road.                           le à public 30 du 30 route.
     """
-  expect outline_by(lists, source).has("? 1 uncertain_cut")
+  expect laid_out(source, lists).has("? 1 uncertain_cut")
 }
 
 test "a justified line in one column isn't cut for a shared word that one list lacks" {
@@ -375,7 +360,7 @@ test "a justified line in one column isn't cut for a shared word that one list l
                                                   gouvernement       municipal
                                                   route.
     """
-  expect outline_by(lists, source) == [
+  expect laid_out(source, lists) == [
     "(iv) to may decision is road. | (iv) 97. con- l'article et on gouvernement municipal route.",
     "? 2 uncertain_cut",
   ]
@@ -387,19 +372,19 @@ test "French that lines up is in doubt if it could hang as its English does" {
         publication.  the (8) shall 97.  to       gouvernement peut et conseil  a  et
         road.                                     route.
     """
-  expect outline_by(typed_notices.full_lists(), source)[1..] == ["? 1 uncertain_cut"]
-  expect outline_by(typed_notices.full_lists(), source.replace("97.", "the"))[1..] == []
+  expect laid_out(source, typed_notices.full_lists())[1..] == ["? 1 uncertain_cut"]
+  expect laid_out(source.replace("97.", "the"), typed_notices.full_lists())[1..] == []
 }
 
 test "a heading isn't added to French that has no full stop" {
   above = "The road is closed to all     La route est fermée au public"
-  expect outline("{above}\n{centred("FORM / FORMULE")}")[1..]
+  expect laid_out("{above}\n{centred("FORM / FORMULE")}")[1..]
     == ["heading: FORM / FORMULE", "? 2 maybe_in_column"]
 }
 
 test "a footnote's mark doesn't hide the end of a paragraph" {
   above = "The road is closed to all.    La route est fermée à tous.{each("*", "¹", "[1]")}"
-  expect outline("{above}\n{centred("FORM")}")[1..] == ["heading: FORM", "? 2 maybe_in_column"]
+  expect laid_out("{above}\n{centred("FORM")}")[1..] == ["heading: FORM", "? 2 maybe_in_column"]
 }
 
 test "a heading below a pair is shared or doubted, however the pair ends" {
@@ -427,8 +412,8 @@ test "a pair that's set in from both margins isn't a heading" {
                 The ferry is now  Le traversier est
                 open to all.      public.
     """
-  expect outline(inset)[1..] == ["The ferry is now open to all. | Le traversier est public."]
-  expect outline("{wide_pair}\n\n{centred("See the Act.   Voir la Loi.")}")[1..]
+  expect laid_out(inset)[1..] == ["The ferry is now open to all. | Le traversier est public."]
+  expect laid_out("{wide_pair}\n\n{centred("See the Act.   Voir la Loi.")}")[1..]
     == ["heading: See the Act. Voir la Loi.", "? 3 maybe_in_column"]
 }
 
@@ -438,9 +423,9 @@ test "quotations are divided rightly, and seldom with a doubt" {
 }
 
 test "a clause that has no partner isn't paired with its own label" {
-  expect outline("{wide_pair}\n\n1.   Moncton.\n\n2.   Saint John.")[1..]
+  expect laid_out("{wide_pair}\n\n1.   Moncton.\n\n2.   Saint John.")[1..]
     == ["unclear: 1. Moncton.", "? 3 no_gap", "unclear: 2. Saint John.", "? 5 no_gap"]
-  expect outline("1.   See the Act.") == ["1. See the Act. | ", "? 1 unpaired"]
+  expect laid_out("1.   See the Act.") == ["1. See the Act. | ", "? 1 unpaired"]
 }
 
 test "clauses in English alone have no French, even without word lists" {
@@ -463,7 +448,7 @@ test "a short last line that has lost its gap is in doubt, though no list knows 
     The ferry is closed to all in        Le traversier est fermé au
     New Brunswick. Nouveau-Brunswick.
     """
-  expect outline(source)[1..] == ["? 2 uncertain_cut"]
+  expect laid_out(source)[1..] == ["? 2 uncertain_cut"]
 }
 
 // If the French above has ended a sentence, only the lists can tell that it goes on.
@@ -585,7 +570,7 @@ test "typed clauses that are packed together never share a pair, however they're
 test "a label with no text after it doesn't begin a pair" {
   above = "The fee is set by section     Le droit est fixé par l'article"
   (english, french) = each(("4.", "4."), ("4. See the Act.", "4."), ("4.", "4. Voir la Loi."))
-  expect outline("{above}\n{english.pad_end(30)}{french}")
+  expect laid_out("{above}\n{english.pad_end(30)}{french}")
     == ["The fee is set by section {english} | Le droit est fixé par l'article {french}"]
 }
 
@@ -596,7 +581,7 @@ test "a line can be in doubt both for its division and as a new clause" {
     3. The road is now closed 3. La route est
        to the public.            fermée.
     """
-  expect outline(source)[2..] == [
+  expect laid_out(source)[2..] == [
     "3. The road is now closed to the public. | 3. La route est fermée.",
     "? 3 uncertain_cut",
     "? 3 maybe_same_clause",
@@ -623,7 +608,7 @@ test "a line that hangs below unfinished English stays in it, however deeply it'
 
     lines = page.lines(source)
     if Sheet.of(lines)?.centred_lines(lines).last() != true { continue }
-    if not outline(source)
+    if not laid_out(source)
         .has("{label}the fee for {below.join(" ")} | {french}".replace("   ", " ")) {
       misread.push(source)
     }
@@ -655,19 +640,19 @@ const nested_clause =
   "{wide_pair}\n\n{wide_pair}\n\n              (i) the fee for           (i) le droit."
 
 test "a centred line has to line up with unfinished English, and stay in its column" {
-  expect outline("{nested_clause}\n{" ".repeat(18)}all the roads.")[2..]
+  expect laid_out("{nested_clause}\n{" ".repeat(18)}all the roads.")[2..]
     == ["(i) the fee for all the roads. | (i) le droit."]
   (start, text) =
     each((17, "all the roads."), (19, "all the roads."), (18, "all the roads and the ferry."))
-  expect outline("{nested_clause}\n{" ".repeat(start)}{text}")[3..]
+  expect laid_out("{nested_clause}\n{" ".repeat(start)}{text}")[3..]
     == ["heading: {text}", "? 6 maybe_in_column"]
-  expect outline("{nested_clause.replace("for ", "for:")}\n{" ".repeat(18)}all the roads.")[3..]
+  expect laid_out("{nested_clause.replace("for ", "for:")}\n{" ".repeat(18)}all the roads.")[3..]
     == ["heading: all the roads."]
 }
 
 test "a centred line that goes on with the English is in doubt if it has a French word" {
   text = each("le traversier.", "the traversier.")
-  expect outline("{nested_clause}\n{" ".repeat(18)}{text}")[2..]
+  expect laid_out("{nested_clause}\n{" ".repeat(18)}{text}")[2..]
     == ["(i) the fee for {text} | (i) le droit.", "? 6 uncertain_cut"]
 }
 
@@ -699,7 +684,7 @@ test "items with the same bullet or sign in both columns never share a pair, or 
     }
 
     source = lines.join("\n")
-    found = outline(source).filter(each => not each.ends_with("maybe_same_clause"))
+    found = laid_out(source).filter(each => not each.ends_with("maybe_same_clause"))
     if found != expected { misread.push(source) }
   }
 
@@ -718,5 +703,5 @@ test "marks that differ, or that are neither a bullet nor a sign, don't begin a 
     ("*, ", "*, "),
   )
   above = "● the road is closed          ● la route est fermée"
-  expect outline("{above}\n{"{left}to the public.".pad_end(30)}{right}au public.").size == 1
+  expect laid_out("{above}\n{"{left}to the public.".pad_end(30)}{right}au public.").size == 1
 }

@@ -1,17 +1,6 @@
-import ./recovery
-import ./samples
+import ./outlines { recovered }
 
-// `^` stands for a form feed.
-fn recovered(notice: Str, named_heads: [Text] = []) -> recovery.Recovery {
-  recovery.recover(notice.replace("^", "\x0c"), samples.lists(), named_heads)
-}
-
-// Gives the kind and the first line of each block, and then each doubt.
-fn outline(notice: Str) -> List<Text> {
-  found = recovered(notice)
-  found.blocks.map(block => "{block.kind().name} {block.first_line()}")
-    + found.doubts.map(doubt => "? {doubt.line} {doubt.reason.name}")
-}
+fn outline(notice: Str) -> List<Text> { outlines.outline_as(notice, outlines.with_first_line) }
 
 const closed = "The road is closed.       La route est fermée.\n"
 

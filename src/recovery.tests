@@ -1,5 +1,6 @@
 import random { Rng }
 import ./made_notices
+import ./outlines { doubts_in }
 import ./samples
 
 const clean_notice = """
@@ -18,10 +19,6 @@ const clean_notice = """
 
   """
 
-fn doubts_in(source: Str) -> List<Text> {
-  recover(source, samples.lists()).doubts.map(doubt => "{doubt.line} {doubt.reason.name}")
-}
-
 test "a clean notice is accepted, and comes back the same" {
   source = clean_notice.replace("\n", each("\n", "\r\n"))
   recovery = recover(source, samples.lists())
@@ -29,9 +26,9 @@ test "a clean notice is accepted, and comes back the same" {
 }
 
 test "spacing that the paragraphs don't keep is a doubt" {
-  expect doubts_in(clean_notice.replace("Act 12", "Act  12")) == ["12 set_differently"]
-  expect doubts_in("Yes\t\tOui\n") == ["1 set_differently"]
-  expect doubts_in("Yes    Oui \n") == ["1 set_differently"]
+  expect doubts_in(clean_notice.replace("Act 12", "Act  12")) == ["? 12 set_differently"]
+  expect doubts_in("Yes\t\tOui\n") == ["? 1 set_differently"]
+  expect doubts_in("Yes    Oui \n") == ["? 1 set_differently"]
 }
 
 test "a line that stops short may hide the end of a paragraph" {
@@ -44,18 +41,18 @@ test "a line that stops short may hide the end of a paragraph" {
     Yes                           Oui
 
     """
-  expect doubts_in(source) == ["3 set_differently"]
+  expect doubts_in(source) == ["? 3 set_differently"]
 }
 
 test "bytes outside the paragraphs count too" {
-  expect doubts_in("Yes    Oui") == ["1 other_bytes"]
-  expect doubts_in("\u{feff}Yes    Oui\n") == ["1 other_bytes"]
-  expect doubts_in("Yes    Oui\n \nYes    Oui\n") == ["2 other_bytes"]
-  expect doubts_in("Yes    Oui\n\nYes    Oui\r\n") == ["3 other_bytes"]
+  expect doubts_in("Yes    Oui") == ["? 1 other_bytes"]
+  expect doubts_in("\u{feff}Yes    Oui\n") == ["? 1 other_bytes"]
+  expect doubts_in("Yes    Oui\n \nYes    Oui\n") == ["? 2 other_bytes"]
+  expect doubts_in("Yes    Oui\n\nYes    Oui\r\n") == ["? 3 other_bytes"]
 }
 
 test "a notice with no pairs isn't accepted" {
-  expect doubts_in(each("", "\n", "---\n")) == ["1 no_pairs"]
+  expect doubts_in(each("", "\n", "---\n")) == ["? 1 no_pairs"]
 }
 
 test "a typesetter that goes wrong can't get a notice accepted" {
@@ -69,7 +66,7 @@ fn is_accepted_with(source: Str, named: [checks.LineNumber]) -> Bool {
 
 test "a notice is accepted once each line that has a doubt is checked" {
   source = "We may re-    Il doit le\ncover a by-   payer, oui,\nway.          oui.\n"
-  expect doubts_in(source) == ["1 both_spellings", "2 unlisted_word"]
+  expect doubts_in(source) == ["? 1 both_spellings", "? 2 unlisted_word"]
   expect is_accepted_with(source, ["2", "1"])
   expect not is_accepted_with(source, [each("1", "2"), "3"])
 }
@@ -83,12 +80,7 @@ test "the doubt that there are no pairs is checked on line 1, if there is one" {
   expect not is_accepted_with("", ["1"])
 }
 
-fn reading_of(recovery: Recovery) -> List<Text> {
-  recovery.blocks.map(block => match block.body {
-    :pair(english, french) => "{english.text()} | {french.text()}"
-    :shared(shared) => "{block.kind().name}: {shared.text()}"
-  })
-}
+fn reading_of(recovery: Recovery) -> List<Text> { recovery.blocks.map(outlines.with_text) }
 
 test "typeset notices are read exactly or doubted, and nearly all are accepted" {
   set_time_limit(120s)
