@@ -1,8 +1,8 @@
-import random
 import ./made_notices
 import ./outlines { doubts_in, outline }
 import ./paged_notices
 import ./recovery
+import ./seeds { expect_none_misread }
 
 fn row(english: Str, french: Str) -> Text { "{(english.pad_end(26) + french).trim_end()}\n" }
 
@@ -164,24 +164,23 @@ test "pairs that are dealt out among pages are read as a plain model says, and t
   set_time_limit(240s)
   gap_moves = each(false, true)
   lists = made_notices.full_lists()
-  var misread = List<Text>(), accepted = 0
-  for seed in 0..300 {
-    var rng = random.new(u64(seed))
+  var accepted = 0
+  expect_none_misread(300, (_, edit rng) => {
     made = paged_notices.make(edit rng, gap_moves)
     found = recovery.recover(made.source, lists)
+    if found.is_accepted() { accepted += 1 }
     about_pages =
       found.doubts.filter(doubt => doubt.reason is :unfinished_page | :maybe_missing_page)
     if found.blocks.map(as_made) != made.blocks
         or about_pages.map(doubt => (doubt.line, "{doubt.reason.name}")) != made.doubts
         or found.typeset != made.source
         or (made.is_plain and made.doubts.is_empty() and not found.is_accepted()) {
-      misread.push(made.source)
+      made.source
+    } else {
+      none
     }
+  })
 
-    if found.is_accepted() { accepted += 1 }
-  }
-
-  expect (misread.size, misread.first()) == (0, none)
   expect accepted >= 100
 }
 

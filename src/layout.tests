@@ -1,6 +1,6 @@
-import random
 import ./outlines { laid_out }
 import ./samples
+import ./seeds { expect_none_misread }
 import ./sheet { Sheet }
 import ./typed_notices { Style }
 
@@ -184,9 +184,8 @@ test "a shared footnote above one in two columns isn't cut" {
 // or be left uncut as unclear text. Returns the notices that have either kind of doubt. If no lists
 // are given, each notice gets an editor's.
 fn doubted_notices(style: Style, given: WordLists? = none) -> List<Text> {
-  var doubted = List<Text>(), misread = List<Text>()
-  for seed in 0..300 {
-    var rng = random.new(u64(seed))
+  var doubted = List<Text>()
+  expect_none_misread(300, (_, edit rng) => {
     typed = typed_notices.make(edit rng, style)
     lists = given else typed_notices.partial_lists(edit rng)
     for index, placement in place(page.lines(typed.source), lists) {
@@ -195,12 +194,13 @@ fn doubted_notices(style: Style, given: WordLists? = none) -> List<Text> {
           or (style.has_quotations and placement.doubt == :maybe_in_column) {
         _ = doubted.push_unique(typed.source)
       } else if placement.kind != :pair or placement.english_count != typed.english_counts[index] {
-        _ = misread.push_unique(typed.source)
+        return typed.source
       }
     }
-  }
 
-  expect (misread.size, misread.first()) == (0, none)
+    none
+  })
+
   doubted
 }
 
@@ -322,17 +322,15 @@ test "with an editor's lists, a line is divided rightly or doubted" {
 test "an editor's lists move no word of a clause that has a straight gap, even with a doubt" {
   clauses = Style { has_labels: true, is_justified: each(true, false) }
   style = each(clauses, Style { ..clauses, is_nested: true }, Style { ..clauses, is_packed: true })
-  var misread = List<Text>()
-  for seed in 0..300 {
-    var rng = random.new(u64(seed))
+  expect_none_misread(300, (_, edit rng) => {
     typed = typed_notices.make(edit rng, style)
     placements = place(page.lines(typed.source), typed_notices.partial_lists(edit rng))
     if placements.map(placement => Int(placement.english_count)) != typed.english_counts {
-      misread.push(typed.source)
+      typed.source
+    } else {
+      none
     }
-  }
-
-  expect (misread.size, misread.first()) == (0, none)
+  })
 }
 
 test "a shared word that one list lacks doesn't move the division silently" {
@@ -390,19 +388,15 @@ test "a footnote's mark doesn't hide the end of a paragraph" {
 test "a heading below a pair is shared or doubted, however the pair ends" {
   endings: List<Text> = [".", ".*", ".¹", ".[1]", ".†", ",", ", et", ""]
   headings: List<Text> = ["FORM / FORMULE", "PART 2 / PARTIE 2", "SCHEDULE A / ANNEXE A"]
-  var misread = List<Text>()
-  for seed in 0..300 {
-    var rng = random.new(u64(seed))
+  expect_none_misread(300, (_, edit rng) => {
     typed = typed_notices.make(edit rng, Style { has_labels: rng.below(2) == 0 })
     above = typed.source.trim_end().trim_suffix(".") + endings[rng.below(endings.size)]
     heading = headings[rng.below(headings.size)]
     source = "{above}\n{centred(heading, typed.page_width)}"
     placements = place(page.lines(source), typed_notices.partial_lists(edit rng))
     last = placements[placements.size - 1]
-    if last.kind != :heading and last.doubt is none { misread.push(source) }
-  }
-
-  expect (misread.size, misread.first()) == (0, none)
+    if last.kind != :heading and last.doubt is none { source } else { none }
+  })
 }
 
 test "a pair that's set in from both margins isn't a heading" {
@@ -429,18 +423,16 @@ test "a clause that has no partner isn't paired with its own label" {
 }
 
 test "clauses in English alone have no French, even without word lists" {
-  var misread = List<Text>()
-  for seed in 0..300 {
-    var rng = random.new(u64(seed))
+  expect_none_misread(300, (_, edit rng) => {
     style = Style { has_labels: true, is_nested: rng.below(2) == 0, is_packed: rng.below(2) == 0 }
     typed = typed_notices.make(edit rng, Style { ..style, has_french: false })
     placements = place(page.lines(typed.source), no_lists())
     if placements.map(placement => Int(placement.english_count)) != typed.english_counts {
-      misread.push(typed.source)
+      typed.source
+    } else {
+      none
     }
-  }
-
-  expect (misread.size, misread.first()) == (0, none)
+  })
 }
 
 test "a short last line that has lost its gap is in doubt, though no list knows its French" {
@@ -453,23 +445,21 @@ test "a short last line that has lost its gap is in doubt, though no list knows 
 
 // If the French above has ended a sentence, only the lists can tell that it goes on.
 test "a last line that has lost its gap is doubted if that leaves the French unfinished" {
-  var misread = List<Text>(), tried = 0
-  for seed in 0..400 {
-    var rng = random.new(u64(seed))
+  var tried = 0
+  expect_none_misread(400, (_, edit rng) => {
     typed = typed_notices.make(edit rng, Style { has_labels: rng.below(2) == 0 })
-    (above, some(last)) = typed.source.trim_end().cut_last('\n') else continue
+    (above, some(last)) = typed.source.trim_end().cut_last('\n') else return none
     has_both = last.contains("road.") and last.contains("route.")
-    if not has_both or above.bytes.last() is some('\n' | '.' | ';') { continue }
+    if not has_both or above.bytes.last() is some('\n' | '.' | ';') { return none }
 
+    tried += 1
     indent = " ".repeat(last.size - last.trim_start().size)
     source = "{above}\n{indent}{last.words().list().join(" ")}"
     placements = place(page.lines(source), no_lists())
     closed = placements[placements.size - 1]
-    if closed.doubt != :uncertain_cut and closed.kind != :unclear { misread.push(source) }
-    tried += 1
-  }
+    if closed.doubt != :uncertain_cut and closed.kind != :unclear { source } else { none }
+  })
 
-  expect (misread.size, misread.first()) == (0, none)
   expect tried >= 100
 }
 
@@ -503,9 +493,7 @@ const clause_endings: List<Text> = ["", ",", "; and", ".", ";", ":"]
 
 // The lines are all about as long, so only a label or a divider can begin a pair.
 test "a pair begins at each clause, and is in doubt just if the one above may go on" {
-  var misread = List<Text>()
-  for seed in 0..500 {
-    var rng = random.new(u64(seed))
+  expect_none_misread(500, (_, edit rng) => {
     var lines = List<Text>(), starts = List<Int>(), doubted = List<Int>()
     var is_apart = true, has_ended = true
     for _ in 0..6 {
@@ -536,11 +524,11 @@ test "a pair begins at each clause, and is in doubt just if the one above may go
     if pairs.map(block => block.first_line()) != starts
         or found.filter(doubt => doubt.reason.name == "maybe_same_clause").map(doubt => doubt.line)
           != doubted {
-      misread.push(source)
+      source
+    } else {
+      none
     }
-  }
-
-  expect (misread.size, misread.first()) == (0, none)
+  })
 }
 
 test "typed clauses that are packed together never share a pair, however they're spaced" {
@@ -551,20 +539,18 @@ test "typed clauses that are packed together never share a pair, however they're
     is_justified: each(true, false),
   }
 
-  var misread = List<Text>()
-  for seed in 0..300 {
-    var rng = random.new(u64(seed))
+  expect_none_misread(300, (seed, edit rng) => {
     typed = typed_notices.make(edit rng, Style { ..style, gap_wanders: seed % 2 == 0 })
     lines = page.lines(typed.source)
     starts = read(lines, typed_notices.partial_lists(edit rng)).map(block => block.first_line())
 
     // A bare number doesn't begin a pair.
     if typed.first_lines.any(at => lines[at - 1].first().text != "5" and not starts.has(at)) {
-      misread.push(typed.source)
+      typed.source
+    } else {
+      none
     }
-  }
-
-  expect (misread.size, misread.first()) == (0, none)
+  })
 }
 
 test "a label with no text after it doesn't begin a pair" {
@@ -595,9 +581,8 @@ const last_lines: List<Text> = [
 ]
 
 test "a line that hangs below unfinished English stays in it, however deeply it's nested" {
-  var misread = List<Text>(), tried = 0
-  for seed in 0..3000 {
-    var rng = random.new(u64(seed))
+  var tried = 0
+  expect_none_misread(3000, (_, edit rng) => {
     (indent, label) = (rng.below(17), nested_labels[rng.below(nested_labels.size)])
     margin = " ".repeat(indent + label.char_count() * rng.below(2))
     french = "{label}le droit{[".", ""][rng.below(2)]}"
@@ -607,16 +592,13 @@ test "a line that hangs below unfinished English stays in it, however deeply it'
       + below.map(text => "\n{margin}{text}").join("")
 
     lines = page.lines(source)
-    if Sheet.of(lines)?.centred_lines(lines).last() != true { continue }
-    if not laid_out(source)
-        .has("{label}the fee for {below.join(" ")} | {french}".replace("   ", " ")) {
-      misread.push(source)
-    }
+    if Sheet.of(lines)?.centred_lines(lines).last() != true { return none }
 
     tried += 1
-  }
+    expected = "{label}the fee for {below.join(" ")} | {french}".replace("   ", " ")
+    if not laid_out(source).has(expected) { source } else { none }
+  })
 
-  expect (misread.size, misread.first()) == (0, none)
   expect tried >= 100
 }
 
@@ -668,10 +650,9 @@ fn all_bullets() -> List<Text> {
 
 // Only a sign may be closed up to its text.
 test "items with the same bullet or sign in both columns never share a pair, or lose their marks" {
-  var misread = List<Text>()
   marks = all_bullets() + signs
-  for seed in 0..10 * marks.size {
-    var rng = random.new(u64(seed)), lines = List<Text>(), expected = List<Text>()
+  expect_none_misread(10 * marks.size, (seed, edit rng) => {
+    var lines = List<Text>(), expected = List<Text>()
     spacing = [" ", "   ", "\u{a0}"][rng.below(3)]
     for _ in 0..4 {
       mark = [marks[seed % marks.size], signs[rng.below(signs.size)]][rng.below(2)]
@@ -685,10 +666,8 @@ test "items with the same bullet or sign in both columns never share a pair, or 
 
     source = lines.join("\n")
     found = laid_out(source).filter(each => not each.ends_with("maybe_same_clause"))
-    if found != expected { misread.push(source) }
-  }
-
-  expect (misread.size, misread.first()) == (0, none)
+    if found != expected { source } else { none }
+  })
 }
 
 test "marks that differ, or that are neither a bullet nor a sign, don't begin a pair" {

@@ -2,6 +2,7 @@
 import random { Rng }
 import ./editors_lists { EditorsLists }
 import ./press { Column, Heading, Pair, Piece, Press, Rule }
+import ./seeds { between }
 import ./word_lists { WordLists }
 
 // `~` is where the typesetter may break a word. The languages have no word in common.
@@ -41,8 +42,6 @@ pub fn partial_lists(edit rng: Rng) -> EditorsLists {
 
 // `reading` has a line for each block, in the words that the compositor was given.
 pub data MadeNotice { source: Text, reading: List<Text>, pieces: List<Piece> }
-
-fn between(edit rng: Rng, low: Int, high: Int) -> Int { low + rng.below(high - low + 1) }
 
 fn sentences(edit rng: Rng, vocabulary: Str, count: Int) -> Text {
   words = vocabulary.words().list()

@@ -1,5 +1,5 @@
-// Deals the lines of made pairs out among pages, and works out from the ticket's words how they
-// should be read. It uses none of the reader's code.
+// Deals the lines of made pairs out among pages, and works out from the rules in NOTES.md how
+// they should be read. It uses none of the reader's code.
 import random { Rng }
 import ./made_notices
 import ./press { Column, Press }

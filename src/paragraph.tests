@@ -1,4 +1,5 @@
 import random { Rng }
+import ./seeds { expect_none_misread }
 
 fn paragraph_of(source: Str, side: Side = :english) -> Paragraph {
   english = "government by-law recover re-cover today weekend into lieutenant-governor govern"
@@ -174,9 +175,8 @@ fn add_broken_word(edit rng: Rng, edit source: Text, edit text: Text, edit doubt
 }
 
 test "every hyphen in an address stays with a doubt, wherever the word is broken" {
-  var misread = List<Text>()
-  for seed in 0..2000 {
-    var rng = random.new(u64(seed)), source = "", text = "", doubts = List<Text>()
+  expect_none_misread(2000, (_, edit rng) => {
+    var source = "", text = "", doubts = List<Text>()
     for _ in 0..3 {
       add_broken_word(edit rng, edit source, edit text, edit doubts)
       source.add([" ", "\n"][rng.below(2)])
@@ -185,10 +185,8 @@ test "every hyphen in an address stays with a doubt, wherever the word is broken
 
     joined = paragraph_of(source, [Side.english, :shared][rng.below(2)])
     found = joined.doubts().map(doubt => "{doubt.line} {doubt.reason.name}")
-    if joined.text("[?]") != text.trim_end() or found != doubts { misread.push(source) }
-  }
-
-  expect (misread.size, misread.first()) == (0, none)
+    if joined.text("[?]") != text.trim_end() or found != doubts { source } else { none }
+  })
 }
 
 test "a stop beside the hyphen doesn't make an address" {

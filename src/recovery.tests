@@ -2,6 +2,7 @@ import random { Rng }
 import ./made_notices
 import ./outlines { doubts_in }
 import ./samples
+import ./seeds { expect_none_misread }
 
 const clean_notice = """
 
@@ -202,9 +203,8 @@ fn drawn_rule(edit rng: Rng) -> Text {
 test "two rules on a line act as one does, wherever their gap is, and typeset back" {
   set_time_limit(120s)
   lists = made_notices.full_lists()
-  var misread = List<Text>()
-  for seed in 0..100 {
-    var rng = random.new(u64(seed)), single = "", double = "", rules = List<Text>()
+  expect_none_misread(100, (_, edit rng) => {
+    var single = "", double = "", rules = List<Text>()
     for line in made_notices.make(edit rng).source.lines() {
       if line.starts_with("---") or (line.is_empty() and rng.below(3) != 0) {
         indent = " ".repeat(if line.is_empty() { rng.below(5) } else { 0 })
@@ -225,11 +225,11 @@ test "two rules on a line act as one does, wherever their gap is, and typeset ba
         or as_single != reading_of(expected)
         or found.doubts != expected.doubts
         or (found.typeset == double) != (expected.typeset == single) {
-      misread.push(double)
+      double
+    } else {
+      none
     }
-  }
-
-  expect (misread.size, misread.first()) == (0, none)
+  })
 }
 
 test "the space between two rules isn't taken for the gap between the columns" {

@@ -2,6 +2,7 @@
 // divides is known, so a reading can be checked whether or not it's accepted.
 import random { Rng }
 import ./editors_lists
+import ./seeds { between }
 import ./word_lists { WordLists }
 
 // The lists share some of these words, and have none of the numbers or the broken ones.
@@ -59,8 +60,6 @@ pub data TypedNotice {
   first_lines: List<Int>,
   page_width: Int,
 }
-
-fn between(edit rng: Rng, low: Int, high: Int) -> Int { low + rng.below(high - low + 1) }
 
 // `opening` is what the first line has before its words, and the others are indented by `hang`.
 type Column { opening: Text, hang: Int, width: Int }
