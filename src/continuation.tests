@@ -9,59 +9,11 @@ fn row(english: Str, french: Str) -> Text { "{(english.pad_end(26) + french).tri
 const unfinished = row("The road is closed to", "La route est fermée au")
 const finished = row("The road is closed.", "La route est fermée.")
 const clause = row("(b) the fee.", "b) le droit.")
-
-test "a pair that's unfinished in either column is in doubt if a later page has text" {
-  last = each(unfinished, row("The road is closed.", "La route"), row("The road", "La route."))
-  expect doubts_in("{last}^{each(finished, "- 2 -\n", "---\n")}") == ["? 1 unfinished_page"]
-  expect doubts_in("{finished}^{last}^\n^") == []
-  expect doubts_in("{last}\n{finished}^{finished}") == []
-}
-
-test "a column is unfinished though the other has ended below it" {
-  expect doubts_in("{unfinished}{row("", "public.")}^{finished}") == ["? 2 unfinished_page"]
-}
-
-test "a clause on the next page is in doubt as it would be on the next line" {
-  expect doubts_in("{unfinished}\n- 1 -\n^{clause}") == ["? 4 maybe_same_clause"]
-  expect doubts_in("{row("The road is closed to", "La route est :")}^{clause}") == []
-  expect doubts_in("{finished}^{clause}") == []
-}
-
-test "a footnote in two columns isn't the page's last pair" {
-  (mark, stop) = each(("* ", ""), ("¹", ""), ("1 ", ""), ("[1] ", "."), ("1. ", "."), ("(1) ", "."))
-  note = row("{mark}See the Act{stop}", "{mark}Voir la Loi{stop}")
-  expect doubts_in("{finished}\n---\n{note}^{finished}") == []
-  expect doubts_in("{unfinished}\n---\n{note}^{finished}") == ["? 1 unfinished_page"]
-  expect outline("{unfinished}\n---\n{note}^{resumed}")
-    == [joined, "rule: ---", "{mark}See the Act{stop} | {mark}Voir la Loi{stop}"]
-}
-
-test "an unfinished clause that's taken for a footnote is doubted like any unfinished pair" {
-  mark = each("[1] ", "1. ", "(1) ")
-  foot = "\n---\n" + row("{mark}See the Act", "{mark}Voir la Loi")
-  next = each(finished, resumed)
-  expect doubts_in("{finished}{foot}^{next}") == ["? 4 unfinished_page"]
-  expect doubts_in("{unfinished}{foot}^{next}") == ["? 1 unfinished_page", "? 4 unfinished_page"]
-  expect doubts_in("{each(finished, unfinished)}{foot}^{clause}") == ["? 5 maybe_same_clause"]
-  expect doubts_in("{finished}{foot}^") == []
-}
-
-test "a footnote in two columns may have several sentences" {
-  note = row("* Act.", "* Loi.") + finished
-  expect doubts_in("{unfinished}\n---\n{note}^{finished}") == ["? 1 unfinished_page"]
-}
-
-test "a footnote that's alone on the next page isn't a clause" {
-  notice = "{row("The road", "La route.")}^---\n{row("* Act", "* Loi")}"
-  expect doubts_in(notice) == ["? 1 unfinished_page"]
-}
-
-test "a numbered pair isn't a footnote if the rule has no text above it" {
-  expect doubts_in("---\n{row("1. The road", "1. La route")}^{finished}") == ["? 2 unfinished_page"]
-}
-
 const resumed = row("the public.", "public.")
 const joined = "The road is closed to the public. | La route est fermée au public."
+const underlined = row("Public Notice", "Avis public") + row("-------------", "===========")
+
+// Pairs that go on.
 
 test "a pair goes on past page numbers, running heads, rules and footnotes" {
   foot = "\n---\n{row("* Act", "* Loi")}\n† See the Act\n\n- 1 -\n"
@@ -125,65 +77,6 @@ test "a line that doesn't typeset back is named, on whichever page it is" {
     == ["? 4 set_differently"]
 }
 
-test "a footnote that touches a pair stays out of it, on either page" {
-  mark = each("¹", "*")
-  note = row("{mark}Act.", "{mark}Loi.")
-  expected: List<Text> = [joined, "{mark}Act. | {mark}Loi."]
-  expect outline("{unfinished}{note}^{resumed}") == expected
-  expect outline("{unfinished}^{resumed}{note}") == expected
-  expect outline("{unfinished}{note}")[0]
-    == "The road is closed to {mark}Act. | La route est fermée au {mark}Loi."
-}
-
-test "a sign with a space after it begins a pair as a label does, with pages or without" {
-  mark = each("† ", "¹ ", "** ")
-  note = row("{mark}Act.", "{mark}Loi.")
-  expected: List<Text> = [joined, "{mark}Act. | {mark}Loi.", "? 2 maybe_same_clause"]
-  expect outline("{unfinished}{note}^{resumed}") == expected
-  expect outline("{unfinished}^{resumed}{note}") == expected[..2]
-  expect outline("{unfinished}{note}")[1..] == expected[1..]
-}
-
-test "a footnote never goes on, and is in doubt if it could be a clause that does" {
-  expect doubts_in("{finished}---\n{row("* The road", "* La route")}^{resumed}") == []
-  doubtful = each("\n{row("* The road", "* La route")}", "---\n{row("1. The road", "1. La route")}")
-  expect outline("{finished}{doubtful}^{resumed}").last_items(2)
-    == ["the public. | public.", "? 3 unfinished_page"]
-}
-
-fn as_made(block: Block) -> List<Text> {
-  lines = block.rows.map(each => match block.body {
-    :pair(_, _) => "{each.english()?.text() else ""}|{each.french()?.text() else ""}"
-    :shared(_) => each.line.text()
-  })
-
-  ["{block.kind().name}"] + lines
-}
-
-test "pairs that are dealt out among pages are read as a plain model says, and typeset back" {
-  set_time_limit(240s)
-  gap_moves = each(false, true)
-  lists = made_notices.full_lists()
-  var accepted = 0
-  expect_none_misread(300, (_, edit rng) => {
-    made = paged_notices.make(edit rng, gap_moves)
-    found = recovery.recover(made.source, lists)
-    if found.is_accepted() { accepted += 1 }
-    about_pages =
-      found.doubts.filter(doubt => doubt.reason is :unfinished_page | :maybe_missing_page)
-    if found.blocks.map(as_made) != made.blocks
-        or about_pages.map(doubt => (doubt.line, "{doubt.reason.name}")) != made.doubts
-        or found.typeset != made.source
-        or (made.is_plain and made.doubts.is_empty() and not found.is_accepted()) {
-      made.source
-    } else {
-      none
-    }
-  })
-
-  expect accepted >= 100
-}
-
 test "French that's alone at the top of a page goes on, though it's centred" {
   wide = row("The road is closed.", "La route est fermée au public et")
   expect outline("{wide}^{row("", "la Loi.")}")
@@ -217,10 +110,90 @@ test "a line that may have lost its gap has one doubt about that, though it open
   expect doubts_in("{unfinished}^all. fermée.\n") == ["? 1 unfinished_page", "? 2 no_gap"]
 }
 
+// Pairs that are cut off.
+
+test "a pair that's unfinished in either column is in doubt if a later page has text" {
+  last = each(unfinished, row("The road is closed.", "La route"), row("The road", "La route."))
+  expect doubts_in("{last}^{each(finished, "- 2 -\n", "---\n")}") == ["? 1 unfinished_page"]
+  expect doubts_in("{finished}^{last}^\n^") == []
+  expect doubts_in("{last}\n{finished}^{finished}") == []
+}
+
+test "a column is unfinished though the other has ended below it" {
+  expect doubts_in("{unfinished}{row("", "public.")}^{finished}") == ["? 2 unfinished_page"]
+}
+
+test "a clause on the next page is in doubt as it would be on the next line" {
+  expect doubts_in("{unfinished}\n- 1 -\n^{clause}") == ["? 4 maybe_same_clause"]
+  expect doubts_in("{row("The road is closed to", "La route est :")}^{clause}") == []
+  expect doubts_in("{finished}^{clause}") == []
+}
+
 test "a clause's doubts are in the same order, whether or not it opens a page" {
   broken = row("(b) the fee to re-", "b) le droit est") + row("cover.", "public.")
   expect doubts_in("{unfinished}{each("", "^")}{broken}")
     == ["? 2 maybe_same_clause", "? 2 both_spellings"]
+}
+
+test "a footnote that's alone on the next page isn't a clause" {
+  notice = "{row("The road", "La route.")}^---\n{row("* Act", "* Loi")}"
+  expect doubts_in(notice) == ["? 1 unfinished_page"]
+}
+
+// Footnotes, and clauses that are taken for them.
+
+test "a footnote in two columns isn't the page's last pair" {
+  (mark, stop) = each(("* ", ""), ("¹", ""), ("1 ", ""), ("[1] ", "."), ("1. ", "."), ("(1) ", "."))
+  note = row("{mark}See the Act{stop}", "{mark}Voir la Loi{stop}")
+  expect doubts_in("{finished}\n---\n{note}^{finished}") == []
+  expect doubts_in("{unfinished}\n---\n{note}^{finished}") == ["? 1 unfinished_page"]
+  expect outline("{unfinished}\n---\n{note}^{resumed}")
+    == [joined, "rule: ---", "{mark}See the Act{stop} | {mark}Voir la Loi{stop}"]
+}
+
+test "a footnote in two columns may have several sentences" {
+  note = row("* Act.", "* Loi.") + finished
+  expect doubts_in("{unfinished}\n---\n{note}^{finished}") == ["? 1 unfinished_page"]
+}
+
+test "a footnote that touches a pair stays out of it, on either page" {
+  mark = each("¹", "*")
+  note = row("{mark}Act.", "{mark}Loi.")
+  expected: List<Text> = [joined, "{mark}Act. | {mark}Loi."]
+  expect outline("{unfinished}{note}^{resumed}") == expected
+  expect outline("{unfinished}^{resumed}{note}") == expected
+  expect outline("{unfinished}{note}")[0]
+    == "The road is closed to {mark}Act. | La route est fermée au {mark}Loi."
+}
+
+test "a sign with a space after it begins a pair as a label does, with pages or without" {
+  mark = each("† ", "¹ ", "** ")
+  note = row("{mark}Act.", "{mark}Loi.")
+  expected: List<Text> = [joined, "{mark}Act. | {mark}Loi.", "? 2 maybe_same_clause"]
+  expect outline("{unfinished}{note}^{resumed}") == expected
+  expect outline("{unfinished}^{resumed}{note}") == expected[..2]
+  expect outline("{unfinished}{note}")[1..] == expected[1..]
+}
+
+test "a footnote never goes on, and is in doubt if it could be a clause that does" {
+  expect doubts_in("{finished}---\n{row("* The road", "* La route")}^{resumed}") == []
+  doubtful = each("\n{row("* The road", "* La route")}", "---\n{row("1. The road", "1. La route")}")
+  expect outline("{finished}{doubtful}^{resumed}").last_items(2)
+    == ["the public. | public.", "? 3 unfinished_page"]
+}
+
+test "a numbered pair isn't a footnote if the rule has no text above it" {
+  expect doubts_in("---\n{row("1. The road", "1. La route")}^{finished}") == ["? 2 unfinished_page"]
+}
+
+test "an unfinished clause that's taken for a footnote is doubted like any unfinished pair" {
+  mark = each("[1] ", "1. ", "(1) ")
+  foot = "\n---\n" + row("{mark}See the Act", "{mark}Voir la Loi")
+  next = each(finished, resumed)
+  expect doubts_in("{finished}{foot}^{next}") == ["? 4 unfinished_page"]
+  expect doubts_in("{unfinished}{foot}^{next}") == ["? 1 unfinished_page", "? 4 unfinished_page"]
+  expect doubts_in("{each(finished, unfinished)}{foot}^{clause}") == ["? 5 maybe_same_clause"]
+  expect doubts_in("{finished}{foot}^") == []
 }
 
 test "a title isn't given the end of a numbered clause that's below its rule" {
@@ -234,6 +207,94 @@ test "a title isn't given the end of a numbered clause that's below its rule" {
     "? 1 unfinished_page",
     "? 3 unfinished_page",
   ]
+}
+
+// Titles, and lines at a page's foot.
+
+test "a title is never unfinished, however its pair begins" {
+  above = each("", "{finished}\n", "{finished}^", "{" ".repeat(18)}FORM / FORMULE\n")
+  expect outline("{above}{underlined}^{resumed}\n{finished}").has("the public. | public.")
+  expect doubts_in("{above}{underlined}^{finished}") == []
+  numbered = row("2. The fee", "2. Le droit") + row("----------", "-----------")
+  expect doubts_in("{finished}{each("", "---\n")}{numbered}^{each(finished, resumed)}") == []
+}
+
+test "a title is one line, and each rule is right below it and just as long" {
+  title = row("Public Notice", "Avis public")
+  top = each(
+    title + row("------------", "-----------"),
+    title + row("-------------", "------------"),
+    title + row(" ------------", "-----------"),
+    title + row("-------------", " ----------"),
+    title + row("-------------", ""),
+    title + "\n" + row("-------------", "-----------"),
+    unfinished + underlined,
+  )
+  expect outline("{top}^{resumed}")[0].ends_with("Avis public public.")
+}
+
+test "the line that a pair has gone on in isn't a title" {
+  middle = row("all of", "tout le") + row("------", "-------")
+  expect outline("{unfinished}^{middle}^{resumed}")[0]
+    == "The road is closed to all of the public. | La route est fermée au tout le public."
+}
+
+test "a page's last pair goes on below an unfinished one if it's a clause, or has two lines" {
+  last =
+    each(row("(b) the fee for", "b) le droit du"), row("• the fee", "• le"), unfinished.repeat(2))
+  found = outline("{unfinished}\n{last}^{resumed}")
+  expect found.size == 2 and found[1].ends_with(" public.")
+}
+
+test "one line goes on if no pair above it would" {
+  above = each(
+    underlined,
+    "{unfinished}\n{finished}",
+    "{unfinished}\n{" ".repeat(18)}FORM / FORMULE\n",
+    row("The road is closed.", "La route est fermée au"),
+  )
+  expect outline("{above}\n{unfinished}^{row("all.", "Canada.")}").last()
+    == "The road is closed to all. | La route est fermée au Canada."
+}
+
+test "a pair above a page's foot is unfinished if an earlier page left it so" {
+  notice = "{unfinished}^{row("", "public.")}\n{finished}^{resumed}"
+  expect doubts_in(notice) == ["? 2 unfinished_page"]
+}
+
+// Generated pages.
+
+fn as_made(block: Block) -> List<Text> {
+  lines = block.rows.map(each => match block.body {
+    :pair(_, _) => "{each.english()?.text() else ""}|{each.french()?.text() else ""}"
+    :shared(_) => each.line.text()
+  })
+
+  ["{block.kind().name}"] + lines
+}
+
+test "pairs that are dealt out among pages are read as a plain model says, and typeset back" {
+  set_time_limit(240s)
+  gap_moves = each(false, true)
+  lists = made_notices.full_lists()
+  var accepted = 0
+  expect_none_misread(300, (_, edit rng) => {
+    made = paged_notices.make(edit rng, gap_moves)
+    found = recovery.recover(made.source, lists)
+    if found.is_accepted() { accepted += 1 }
+    about_pages =
+      found.doubts.filter(doubt => doubt.reason is :unfinished_page | :maybe_missing_page)
+    if found.blocks.map(as_made) != made.blocks
+        or about_pages.map(doubt => (doubt.line, "{doubt.reason.name}")) != made.doubts
+        or found.typeset != made.source
+        or (made.is_plain and made.doubts.is_empty() and not found.is_accepted()) {
+      made.source
+    } else {
+      none
+    }
+  })
+
+  expect accepted >= 100
 }
 
 // What may stand above the last pair of a page.
@@ -298,8 +359,6 @@ test "a clause that ends a page gets its last words, or else no pair does and it
   }
 }
 
-const underlined = row("Public Notice", "Avis public") + row("-------------", "===========")
-
 test "what's below an underlined title is read as it is below a sentence and a blank line" (
   below: Fillers,
   is_cut_off: Bool,
@@ -309,34 +368,6 @@ test "what's below an underlined title is read as it is below a sentence and a b
   if is_cut_off { rest.add(row("3. the fee for", "3. le droit de")) }
   rest.add(if has_pages { "^{resumed}" } else { "\n{finished}" })
   expect outline(underlined + rest)[2..] == outline("{finished}\n{rest}")[1..]
-}
-
-test "a title is never unfinished, however its pair begins" {
-  above = each("", "{finished}\n", "{finished}^", "{" ".repeat(18)}FORM / FORMULE\n")
-  expect outline("{above}{underlined}^{resumed}\n{finished}").has("the public. | public.")
-  expect doubts_in("{above}{underlined}^{finished}") == []
-  numbered = row("2. The fee", "2. Le droit") + row("----------", "-----------")
-  expect doubts_in("{finished}{each("", "---\n")}{numbered}^{each(finished, resumed)}") == []
-}
-
-test "a title is one line, and each rule is right below it and just as long" {
-  title = row("Public Notice", "Avis public")
-  top = each(
-    title + row("------------", "-----------"),
-    title + row("-------------", "------------"),
-    title + row(" ------------", "-----------"),
-    title + row("-------------", " ----------"),
-    title + row("-------------", ""),
-    title + "\n" + row("-------------", "-----------"),
-    unfinished + underlined,
-  )
-  expect outline("{top}^{resumed}")[0].ends_with("Avis public public.")
-}
-
-test "the line that a pair has gone on in isn't a title" {
-  middle = row("all of", "tout le") + row("------", "-------")
-  expect outline("{unfinished}^{middle}^{resumed}")[0]
-    == "The road is closed to all of the public. | La route est fermée au tout le public."
 }
 
 table Foot      | english: Str     | french: Str        | is_unfinished: Bool {
@@ -362,29 +393,6 @@ test "one line below a pair that would go on neither takes its words nor hides t
   expect found.has("the public. | public.")
   expect found.filter(each => each.ends_with("unfinished_page"))
     == doubted.map(line => "? {line} unfinished_page")
-}
-
-test "a page's last pair goes on below an unfinished one if it's a clause, or has two lines" {
-  last =
-    each(row("(b) the fee for", "b) le droit du"), row("• the fee", "• le"), unfinished.repeat(2))
-  found = outline("{unfinished}\n{last}^{resumed}")
-  expect found.size == 2 and found[1].ends_with(" public.")
-}
-
-test "one line goes on if no pair above it would" {
-  above = each(
-    underlined,
-    "{unfinished}\n{finished}",
-    "{unfinished}\n{" ".repeat(18)}FORM / FORMULE\n",
-    row("The road is closed.", "La route est fermée au"),
-  )
-  expect outline("{above}\n{unfinished}^{row("all.", "Canada.")}").last()
-    == "The road is closed to all. | La route est fermée au Canada."
-}
-
-test "a pair above a page's foot is unfinished if an earlier page left it so" {
-  notice = "{unfinished}^{row("", "public.")}\n{finished}^{resumed}"
-  expect doubts_in(notice) == ["? 2 unfinished_page"]
 }
 
 // What may stand above the first pair of a page, below its number and its running head.

@@ -1,4 +1,4 @@
-// Word lists for the tests.
+// Word lists and lines for the tests.
 import ./word_lists { WordLists }
 
 const english = """
@@ -14,3 +14,10 @@ const french = """
 pub fn english_list() -> Text { english.replace(" ", "\n") }
 pub fn french_list() -> Text { french.replace(" ", "\n") }
 pub fn lists() -> WordLists { WordLists.new(english_list(), french_list()) }
+
+pub const wide_pair = "The road is closed to all.    La route est fermée au public."
+pub const wide_pair_read = "The road is closed to all. | La route est fermée au public."
+
+pub fn centred(text: Str, page_width: Int = 60) -> Text {
+  " ".repeat((page_width - text.char_count()) / 2) + text
+}
