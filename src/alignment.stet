@@ -3,15 +3,15 @@
 import ./cut { Cut, are_honest_or_missing, max_drift, max_indent }
 import ./edges { Edge }
 import ./labels
-import ./page { Line, min_gap }
-import ./sheet { Sheet }
+import ./measurements { Measurements }
+import ./text_lines { Line, min_gap }
 import ./word_lists { WordLists }
 
 // Cuts what it can of a run of lines that has no blank one in it.
-pub fn cuts(lines: [Line], measured: Sheet, lists: WordLists) -> List<Cut?> {
+pub fn cuts(lines: [Line], measured: Measurements, lists: WordLists) -> List<Cut?> {
   claim are_honest_or_missing(result, lines)
 
-  passages = page.split(lines, begins_clause)
+  passages = text_lines.split(lines, begins_clause)
   found = passages.map(passage => cut_passage(passage, measured, lists))
   proof honest_when_joined(found, passages)
   found.flat_map(part => part)
@@ -19,7 +19,7 @@ pub fn cuts(lines: [Line], measured: Sheet, lists: WordLists) -> List<Cut?> {
 
 // The end of a pair may open a page in just one column. With no line above to show the gap, a space
 // inside it would be taken for that. Returns none unless the lines are plainly all on one side.
-pub fn cuts_of_tail(lines: [Line], measured: Sheet, lists: WordLists) -> List<Cut?>? {
+pub fn cuts_of_tail(lines: [Line], measured: Measurements, lists: WordLists) -> List<Cut?>? {
   claim if result is some(all) { are_honest_or_missing(all, lines) }
 
   is_english = lines.all(
@@ -36,11 +36,11 @@ pub fn cuts_of_tail(lines: [Line], measured: Sheet, lists: WordLists) -> List<Cu
 }
 
 // A passage may hold several pairs, whose edges differ.
-fn cut_passage(lines: [Line], measured: Sheet, lists: WordLists) -> List<Cut?> {
+fn cut_passage(lines: [Line], measured: Measurements, lists: WordLists) -> List<Cut?> {
   claim are_honest_or_missing(result, lines)
 
   if cut_below_headings(lines, measured, lists) is some(whole) { return whole }
-  pairs = page.split(lines, (above, _) => may_end_pair(above))
+  pairs = text_lines.split(lines, (above, _) => may_end_pair(above))
   found =
     pairs.map(pair => cut_below_headings(pair, measured, lists) else cut_at_label(pair, lists))
   proof honest_when_joined(found, pairs)
@@ -64,10 +64,12 @@ fn begins_clause(above: Line, line: Line) -> Bool {
   labels.find_french(line) is not none
     and (may_be_last_line(above) or labels.find_french(above) is not none)
     and above.words.last_items(2)
-      .any(word => page.ends_sentence(word.text) or word.text.ends_with(","))
+      .any(word => text_lines.ends_sentence(word.text) or word.text.ends_with(","))
 }
 
-fn may_end_pair(line: Line) -> Bool { may_be_last_line(line) and page.ends_sentence(line.text()) }
+fn may_end_pair(line: Line) -> Bool {
+  may_be_last_line(line) and text_lines.ends_sentence(line.text())
+}
 
 // A paragraph's last line isn't justified.
 fn may_be_last_line(line: Line) -> Bool { not labels.has_several_cuts(line) }
@@ -101,7 +103,7 @@ fn may_hold_both(line: Line) -> Bool {
 }
 
 // Returns none if the lines have no edge. Any headings at the top are left uncut.
-fn cut_below_headings(lines: [Line], measured: Sheet, lists: WordLists) -> List<Cut?>? {
+fn cut_below_headings(lines: [Line], measured: Measurements, lists: WordLists) -> List<Cut?>? {
   claim if result is some(all) { are_honest_or_missing(all, lines) }
 
   if in_one_column(lines, measured, lists) is some(found) { return found }
@@ -115,7 +117,7 @@ fn cut_below_headings(lines: [Line], measured: Sheet, lists: WordLists) -> List<
 }
 
 // A justified paragraph that has no partner is full of gaps, and none is between the columns.
-fn in_one_column(lines: [Line], measured: Sheet, lists: WordLists) -> List<Cut?>? {
+fn in_one_column(lines: [Line], measured: Measurements, lists: WordLists) -> List<Cut?>? {
   claim if result is some(all) { are_honest_or_missing(all, lines) }
 
   is_english = lines.all(line => line.end() < measured.french_start)
@@ -129,7 +131,7 @@ fn in_one_column(lines: [Line], measured: Sheet, lists: WordLists) -> List<Cut?>
   lines.map(line => some(cut.by_spacing(line, if is_english { line.words.size } else { 0 }, lists)))
 }
 
-fn cut_pair(lines: [Line], measured: Sheet, lists: WordLists) -> List<Cut?>? {
+fn cut_pair(lines: [Line], measured: Measurements, lists: WordLists) -> List<Cut?>? {
   claim if result is some(all) { are_honest_or_missing(all, lines) }
 
   Choice { edge, guessed } = try choose_edge(lines, measured, lists)
@@ -160,7 +162,7 @@ fn cut_pair(lines: [Line], measured: Sheet, lists: WordLists) -> List<Cut?>? {
 type Choice { edge: Edge, guessed: Set<Size> }
 
 // Spacing decides, and the lists only break a tie or put the choice in doubt.
-fn choose_edge(lines: [Line], measured: Sheet, lists: WordLists) -> Choice? {
+fn choose_edge(lines: [Line], measured: Measurements, lists: WordLists) -> Choice? {
   claim if result is some(choice) { edges.are_at_gaps(choice.edge.cuts, lines) }
 
   found = candidates(lines, measured, lists)
@@ -205,7 +207,7 @@ fn Candidate.can_match(self, best: Candidate) -> Bool {
 }
 
 // Any gap on the first line is an edge if the other lines are short, so more has to speak for it.
-fn candidates(lines: [Line], measured: Sheet, lists: WordLists) -> List<Candidate> {
+fn candidates(lines: [Line], measured: Measurements, lists: WordLists) -> List<Candidate> {
   claim every candidate in result { edges.are_at_gaps(candidate.edge.cuts, lines) }
 
   var found = edges.find(lines, measured).filter(edge => edge.support + edge.support_elsewhere > 1)

@@ -2,9 +2,9 @@ import ./samples
 
 // Gives each line's count of English words, with `?` after an uncertain one, or `-` if it's uncut.
 fn counts(source: Str) -> Text {
-  lines = page.lines(source)
-  measured = Sheet.of(lines) else panic("the page isn't blank")
-  page
+  lines = text_lines.read(source)
+  measured = Measurements.of(lines) else panic("the page isn't blank")
+  text_lines
     .split(lines, (above, below) => below.number > above.number + 1)
     .flat_map(run => cuts(run, measured, samples.lists()))
     .map(shown)

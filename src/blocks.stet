@@ -2,8 +2,8 @@
 // does. The claims here hold whatever it guesses.
 import ./doubts { Doubt, Reason, are_among, has_doubt }
 import ./labels
-import ./page { Line, Word }
 import ./paragraph { Paragraph }
+import ./text_lines { Line, Word }
 import ./word_lists { WordLists }
 
 pub table Kind | title: Str {

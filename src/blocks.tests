@@ -6,7 +6,7 @@ fn blocks_of(marked: [Str]) -> List<Block> {
   for index, text in marked {
     plain = text.trim_prefix(">")
     english_count = plain.cut('|').0.words().count()
-    line = Line { ..page.lines(plain.replace("|", " "))[0], number: index + 1 }
+    line = Line { ..text_lines.read(plain.replace("|", " "))[0], number: index + 1 }
     rows.push(Row {
       line,
       placement: Placement { kind: :pair, begins_block: text != plain, english_count },

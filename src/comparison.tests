@@ -1,10 +1,10 @@
 import ./layout
 import ./old_reader { OldReader }
-import ./page
 import ./samples
+import ./text_lines
 
 fn changes(source: Str) -> List<Change> {
-  recovered = layout.read(page.lines(source), samples.lists())
+  recovered = layout.read(text_lines.read(source), samples.lists())
   differences(OldReader.read(source), recovered).map(each => each.change)
 }
 

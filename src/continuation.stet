@@ -5,9 +5,9 @@ import ./doubts { Doubt }
 import ./footnotes { Role, are_roles_of }
 import ./gap
 import ./marks
-import ./page { Line }
 import ./pagination { Pagination }
 import ./pair_starts
+import ./text_lines { Line }
 import ./unfinished_columns { Unfinished }
 import ./word_lists { WordLists }
 

@@ -3,7 +3,7 @@
 // Spacing decides whenever it's plain, so a French name in the English column stays there. The
 // word lists can put such a cut in doubt, but they only choose the cut on other lines.
 import ./labels
-import ./page { Line, min_gap }
+import ./text_lines { Line, min_gap }
 import ./word_lists { Language, WordLists }
 
 // How far a column may wander from one line to the next and still line up.
@@ -164,7 +164,7 @@ fn is_inside_column(line: Line, at: Size, widest: Int, guide: Guide) -> Bool {
 
   // It may be sentence spacing, if there are two signs of that.
   signs = [guide.is_confirmed, distance > max_indent, widest >= 2 * line.gap_before(at)]
-  page.ends_sentence(line.words[at - 1].text) and signs.count(sign => sign) >= 2
+  text_lines.ends_sentence(line.words[at - 1].text) and signs.count(sign => sign) >= 2
 }
 
 // A line with no gap is all in one column, if it stands clearly in that column.

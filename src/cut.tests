@@ -2,7 +2,7 @@ import ./samples
 
 // Shows the cut as `|`, or as `?` if it's uncertain. The French column is expected at cell 24.
 fn shown(text: Str, is_confirmed: Bool = true) -> Text {
-  line = page.lines(text)[0]
+  line = text_lines.read(text)[0]
   cut = choose(line, Guide { english_start: 0, french_start: 24, is_confirmed }, samples.lists())
   var words = line.words.map(word => word.text)
   words.insert(cut.at, if cut.is_certain { "|" } else { "?" })

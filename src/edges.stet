@@ -2,8 +2,8 @@
 // The width of a gap counts for little here, since justified text has wide spaces of its own.
 import ./cut { Guide, max_drift, max_indent }
 import ./labels
-import ./page { Line, min_gap }
-import ./sheet { Sheet }
+import ./measurements { Measurements }
+import ./text_lines { Line, min_gap }
 
 // How the French lines up. Each number is a cell.
 type Shape =
@@ -29,7 +29,7 @@ pub spec fn are_at_gaps(cuts: Map<Size, Size>, lines: [Line]) -> Bool {
 }
 
 // Returns each edge that cuts the first line, and that no line runs through.
-pub fn find(lines: [Line], measured: Sheet) -> List<Edge> {
+pub fn find(lines: [Line], measured: Measurements) -> List<Edge> {
   claim every edge in result { are_at_gaps(edge.cuts, lines) }
 
   outline = Outline.of(lines)
@@ -141,7 +141,7 @@ fn Outline.may_be_outdented(self, line: Line, cell: Int) -> Bool {
 }
 
 // Returns none unless each line that has no cut stands in one of the columns.
-fn Outline.edge(self, shape: Shape, cuts: Map<Size, Size>, measured: Sheet) -> Edge? {
+fn Outline.edge(self, shape: Shape, cuts: Map<Size, Size>, measured: Measurements) -> Edge? {
   claim if result is some(edge) { identical(edge.cuts, cuts) }
 
   var english_end = 0, french_start = Int.max_value(), last_start = 0, support = 0

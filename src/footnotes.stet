@@ -4,9 +4,9 @@ import ./blocks { Block, Placement, Row }
 import ./cut { max_indent }
 import ./labels
 import ./marks
-import ./page { Line }
 import ./pagination { Pagination }
 import ./runs { Run }
+import ./text_lines { Line }
 
 // Where a line stands on its page. Each page begins in the `body`. Footnotes are expected
 // `below_rule`, and that turns to `among_pairs` at the first pair there.

@@ -67,7 +67,7 @@ const heading = "                 FORM / FORMULE\n"
 
 // Gives the role of the page's last block if it's a pair, and otherwise its kind.
 fn last_on(source: Str) -> Text {
-  parts = layout.read(page.lines(source), samples.lists())
+  parts = layout.read(text_lines.read(source), samples.lists())
   last = parts.size - 1
   role = roles_on_page(parts, pagination.unpaged())[last]
   if role == :not_a_pair { "shared {parts[last].kind().name}" } else { "{role.name}" }

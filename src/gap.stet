@@ -1,7 +1,7 @@
 // Follows the gap between the columns as it shifts from line to line.
 import ./cut { Cut, Guide, max_drift }
 import ./labels
-import ./page { Line, min_gap }
+import ./text_lines { Line, min_gap }
 import ./word_lists { WordLists }
 
 // Returns the cell of the line's French label, or else those after its widest gaps. The one after
@@ -126,7 +126,7 @@ pub fn may_end_french(
 ) -> Bool {
   cut_at == line.words.size
     and above_cut < above.words.size
-    and page.ends_sentence(line.text())
-    and not page.ends_sentence(above.text())
+    and text_lines.ends_sentence(line.text())
+    and not text_lines.ends_sentence(above.text())
     and lists.language_of(line.last().text) != :english
 }

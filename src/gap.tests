@@ -3,14 +3,14 @@ import ./samples
 // Gives each line's count of English words, with `?` after an uncertain one.
 fn counts(source: Str, usual_start: Int = 24) -> Text {
   usual = Guide { english_start: 0, french_start: usual_start }
-  lines = page.lines(source)
+  lines = text_lines.read(source)
   cuts = follow(lines, List.filled(lines.size, none), usual, samples.lists())
   cuts.map(each => "{each.at}{if each.is_certain { "" } else { "?" }}").join(" ")
 }
 
-expect usual_french_start(page.lines("a b\nc")) is none
-expect usual_french_start(page.lines("a  b")) == 3
-expect usual_french_start(page.lines("a.  b\nc.  d\na    b\na     b\na      b")) == 6
+expect usual_french_start(text_lines.read("a b\nc")) is none
+expect usual_french_start(text_lines.read("a  b")) == 3
+expect usual_french_start(text_lines.read("a.  b\nc.  d\na    b\na     b\na      b")) == 6
 
 test "a gap is followed until no column of spaces is left in common" {
   source = """

@@ -4,9 +4,9 @@ import ./blocks { Row }
 import ./cut { Cut, max_drift, max_indent }
 import ./hyphens
 import ./labels
-import ./page { Line, Word, ends_sentence }
+import ./measurements { Measurements }
 import ./runs { Run }
-import ./sheet { Sheet }
+import ./text_lines { Line, Word, ends_sentence }
 import ./unfinished_columns { Unfinished }
 import ./word_lists { WordLists }
 
@@ -90,7 +90,7 @@ fn continues_text(run: Run, index: Int, lists: WordLists) -> Bool {
 }
 
 // French seldom continues further left than it was, except below a first line that's indented.
-fn may_continue_french(above: Line, above_cut: Cut, line: Line, measured: Sheet) -> Bool {
+fn may_continue_french(above: Line, above_cut: Cut, line: Line, measured: Measurements) -> Bool {
   french = above.words.get(above_cut.at) else return false
   outdent = french.start - line.start()
   outdent <= max_drift or (outdent - (above.start() - measured.margin)).abs() <= 1

@@ -3,7 +3,7 @@
 import unicode
 import ./blanks { text_of }
 import ./doubts { Reason }
-import ./page { Line }
+import ./text_lines { Line }
 import ./word_lists { Side, WordLists, is_letter_or_digit }
 
 // The two parts of a word, without the hyphen between them or the punctuation around them.

@@ -1,7 +1,7 @@
 // Recognizes the labels that open clauses, such as `1.`, `3(1)`, `(f)`, `f)` and `(iv)`. The space
 // after one may be wider than the gap between the columns.
 import unicode
-import ./page { Line, Word, min_gap }
+import ./text_lines { Line, Word, min_gap }
 import ./word_lists { is_letter_or_digit }
 
 // A wider gap than this no longer ties a label to the text after it.
@@ -26,8 +26,8 @@ fn is_bullet(word: Str) -> Bool {
 // As in `†`, `**` and `¹²`.
 fn is_sign(word: Str) -> Bool {
   first = word.chars.first() else return false
-  page.is_note_mark(first)
-    and (word.chars.all(char => char == first) or word.chars.all(page.is_superscript))
+  text_lines.is_note_mark(first)
+    and (word.chars.all(char => char == first) or word.chars.all(text_lines.is_superscript))
 }
 
 // As in `12`, `12A`, `f`, `ff` and `iv`.
@@ -50,7 +50,7 @@ pub fn open_with_closed_up_sign(english: [Word], french: [Word]) -> Bool {
 }
 
 fn closed_up_sign(column: [Word]) -> Str? {
-  (sign, text) = unicode.split_prefix_where((try column.first()).text, page.is_note_mark)
+  (sign, text) = unicode.split_prefix_where((try column.first()).text, text_lines.is_note_mark)
   if is_sign(sign) and text.chars.any(is_letter_or_digit) { sign } else { none }
 }
 

@@ -7,7 +7,7 @@ test "labels" {
 
 // Gives the line from its French label on.
 fn french(text: Str) -> Text? {
-  line = page.lines(text)[0]
+  line = text_lines.read(text)[0]
   line.words[try find_french(line)..].map(word => word.text).join(" ")
 }
 

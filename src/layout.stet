@@ -6,11 +6,11 @@ import ./doubts { Reason }
 import ./footnotes { Zone }
 import ./headings
 import ./marks
-import ./page { Line }
+import ./measurements { MeasuredPages }
 import ./pagination { Pagination }
 import ./pair_starts
 import ./runs { Run }
-import ./sheet { Sheets }
+import ./text_lines { Line }
 import ./titles
 import ./word_lists { WordLists }
 
@@ -57,8 +57,8 @@ pub spec fn doubts_every_guess(
   lists: WordLists,
   pages: Pagination,
 ) -> Bool {
-  sheets = Sheets.of(lines, pages, lists) else return placements.is_empty()
-  follow_cuts(placements, runs.cut_lines(lines, sheets, lists, pages))
+  measured_pages = MeasuredPages.of(lines, pages, lists) else return placements.is_empty()
+  follow_cuts(placements, runs.cut_lines(lines, measured_pages, lists, pages))
 }
 
 fn place(
@@ -68,8 +68,8 @@ fn place(
 ) -> List<Placement> {
   claim doubts_every_guess(result, lines, lists, pages)
 
-  sheets = Sheets.of(lines, pages, lists) else return []
-  cuts = runs.cut_lines(lines, sheets, lists, pages)
+  measured_pages = MeasuredPages.of(lines, pages, lists) else return []
+  cuts = runs.cut_lines(lines, measured_pages, lists, pages)
   var placements = List<Placement>(), zone = Zone.body
   for touching in runs.split(lines, pages) {
     top = placements.size
@@ -79,7 +79,7 @@ fn place(
     run = Run {
       lines: touching,
       cuts: cuts[top..top + touching.size],
-      measured: sheets.for_page(on_page),
+      measured: measured_pages.for_page(on_page),
       may_resume: pages.may_resume_at(touching[0]),
     }
 

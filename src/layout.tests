@@ -1,9 +1,9 @@
 // These try the whole layout on generated notices: first divisions, then headings, and then the
 // starts of pairs. Worked cases are beside the module that decides each.
+import ./measurements { Measurements }
 import ./outlines { laid_out }
 import ./samples { centred, wide_pair }
 import ./seeds { expect_none_misread }
-import ./sheet { Sheet }
 import ./typed_notices { Style }
 
 expect laid_out("\n \n").is_empty()
@@ -16,7 +16,7 @@ fn doubted_notices(style: Style, given: WordLists? = none) -> List<Text> {
   expect_none_misread(300, (_, edit rng) => {
     typed = typed_notices.make(edit rng, style)
     lists = given else typed_notices.partial_lists(edit rng)
-    for index, placement in place(page.lines(typed.source), lists) {
+    for index, placement in place(text_lines.read(typed.source), lists) {
       if placement.doubt == :uncertain_cut
           or placement.kind == :unclear
           or (style.has_quotations and placement.doubt == :maybe_in_column) {
@@ -87,7 +87,7 @@ test "an editor's lists move no word of a clause that has a straight gap, even w
   style = each(clauses, Style { ..clauses, is_nested: true }, Style { ..clauses, is_packed: true })
   expect_none_misread(300, (_, edit rng) => {
     typed = typed_notices.make(edit rng, style)
-    placements = place(page.lines(typed.source), typed_notices.partial_lists(edit rng))
+    placements = place(text_lines.read(typed.source), typed_notices.partial_lists(edit rng))
     if placements.map(placement => Int(placement.english_count)) != typed.english_counts {
       typed.source
     } else {
@@ -100,7 +100,7 @@ test "clauses in English alone have no French, even without word lists" {
   expect_none_misread(300, (_, edit rng) => {
     style = Style { has_labels: true, is_nested: rng.below(2) == 0, is_packed: rng.below(2) == 0 }
     typed = typed_notices.make(edit rng, Style { ..style, has_french: false })
-    placements = place(page.lines(typed.source), no_lists())
+    placements = place(text_lines.read(typed.source), no_lists())
     if placements.map(placement => Int(placement.english_count)) != typed.english_counts {
       typed.source
     } else {
@@ -121,7 +121,7 @@ test "a last line that has lost its gap is doubted if that leaves the French unf
     tried += 1
     indent = " ".repeat(last.size - last.trim_start().size)
     source = "{above}\n{indent}{last.words().list().join(" ")}"
-    placements = place(page.lines(source), no_lists())
+    placements = place(text_lines.read(source), no_lists())
     closed = placements[placements.size - 1]
     if closed.doubt != :uncertain_cut and closed.kind != :unclear { source } else { none }
   })
@@ -137,7 +137,7 @@ test "a heading below a pair is shared or doubted, however the pair ends" {
     above = typed.source.trim_end().trim_suffix(".") + endings[rng.below(endings.size)]
     heading = headings[rng.below(headings.size)]
     source = "{above}\n{centred(heading, typed.page_width)}"
-    placements = place(page.lines(source), typed_notices.partial_lists(edit rng))
+    placements = place(text_lines.read(source), typed_notices.partial_lists(edit rng))
     last = placements[placements.size - 1]
     if last.kind != :heading and last.doubt is none { source } else { none }
   })
@@ -154,7 +154,7 @@ test "a heading that touches a pair with an unfinished column is in doubt, where
   heading = each("FORM", "FORM / FORMULE", "SCHEDULE A / ANNEXE A")
   for start in 0..40 {
     source = "{wide_pair}\n{ending}\n{" ".repeat(start)}{heading}"
-    last = place(page.lines(source), samples.lists()).last() else panic("it has lines")
+    last = place(text_lines.read(source), samples.lists()).last() else panic("it has lines")
     expect last.kind != :heading or last.doubt == :maybe_in_column
   }
 }
@@ -176,8 +176,8 @@ test "a line that hangs below unfinished English stays in it, however deeply it'
     source = [wide_pair, "", wide_pair, "", first].join("\n")
       + below.map(text => "\n{margin}{text}").join("")
 
-    lines = page.lines(source)
-    if Sheet.of(lines)?.centred_lines(lines).last() != true { return none }
+    lines = text_lines.read(source)
+    if Measurements.of(lines)?.centred_lines(lines).last() != true { return none }
 
     tried += 1
     expected = "{label}the fee for {below.join(" ")} | {french}".replace("   ", " ")
@@ -243,7 +243,7 @@ test "a pair begins at each clause, and is in doubt just if the one above may go
     }
 
     source = lines.join("\n")
-    pairs = read(page.lines(source), samples.lists()).filter(block => block.kind() == :pair)
+    pairs = read(text_lines.read(source), samples.lists()).filter(block => block.kind() == :pair)
     found = pairs.flat_map(block => block.doubts(samples.lists()))
     if pairs.map(block => block.first_line()) != starts
         or found.filter(doubt => doubt.reason.name == "maybe_same_clause").map(doubt => doubt.line)
@@ -265,7 +265,7 @@ test "typed clauses that are packed together never share a pair, however they're
 
   expect_none_misread(300, (seed, edit rng) => {
     typed = typed_notices.make(edit rng, Style { ..style, gap_wanders: seed % 2 == 0 })
-    lines = page.lines(typed.source)
+    lines = text_lines.read(typed.source)
     starts = read(lines, typed_notices.partial_lists(edit rng)).map(block => block.first_line())
 
     // A bare number doesn't begin a pair.

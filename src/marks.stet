@@ -1,6 +1,6 @@
 // Recognizes a rule, and the marks that may open a footnote, from one line alone. footnotes.stet
 // decides what's a footnote.
-import ./page { Line, Word, min_gap }
+import ./text_lines { Line, Word, min_gap }
 
 // A rule may be drawn once, or once in each column.
 pub fn is_rule(line: Line) -> Bool {
@@ -17,7 +17,9 @@ fn is_drawn(word: Word) -> Bool {
 }
 
 // As `*`, `†` and `¹` are.
-pub fn begins_with_sign(line: Line) -> Bool { page.is_note_mark(line.first().text.char_list()[0]) }
+pub fn begins_with_sign(line: Line) -> Bool {
+  text_lines.is_note_mark(line.first().text.char_list()[0])
+}
 
 // A sign, or a number as in `[1]`, can mark a footnote anywhere on a page.
 pub fn begins_with_clear_mark(line: Line) -> Bool {

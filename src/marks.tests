@@ -1,4 +1,4 @@
-fn line_of(text: Str) -> Line { page.lines(text)[0] }
+fn line_of(text: Str) -> Line { text_lines.read(text)[0] }
 
 test "rules" {
   expect is_rule(line_of(each("---", "  ______", "───")))

@@ -2,9 +2,9 @@
 import ./blocks { Block }
 import ./doubts { Doubt }
 import ./layout
-import ./page
 import ./recovery { Recovery }
 import ./samples
+import ./text_lines
 import ./word_lists { WordLists }
 
 pub fn with_text(block: Block) -> Text {
@@ -35,6 +35,6 @@ pub fn doubts_in(notice: Str) -> List<Text> { recovered(notice).doubts.map(doubt
 
 // Gives each block with its own doubts below it, and none about pages or typesetting.
 pub fn laid_out(notice: Str, lists: WordLists = samples.lists()) -> List<Text> {
-  layout.read(page.lines(notice), lists)
+  layout.read(text_lines.read(notice), lists)
     .flat_map(block => [with_text(block)] + block.doubts(lists).map(doubt_line))
 }

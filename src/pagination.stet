@@ -5,7 +5,7 @@ import ./blanks
 import ./blocks { Block, Kind }
 import ./doubts { Doubt }
 import ./marks
-import ./page { Line }
+import ./text_lines { Line }
 
 // The kinds of line that belong to a page, and not to the notice's own text.
 pub type PageKind = Kind where it is :page_number | :running_head
@@ -147,7 +147,7 @@ fn repeated_heads(tops: [Line], source_lines: [Str]) -> List<Line> {
     text = line.text()
     counts.get(wording(text)) != 1
       and has_letter(text)
-      and not page.ends_sentence(text)
+      and not text_lines.ends_sentence(text)
       and is_set_off(line, source_lines)
   })
 }
@@ -155,7 +155,7 @@ fn repeated_heads(tops: [Line], source_lines: [Str]) -> List<Line> {
 // Whether a blank line or a rule is right below the line, on its page.
 fn is_set_off(line: Line, source_lines: [Str]) -> Bool {
   below = source_lines.get(line.number) else return false
-  not begins_page(below) and page.lines(below).all(marks.is_rule)
+  not begins_page(below) and text_lines.read(below).all(marks.is_rule)
 }
 
 // Returns the doubts about the page numbers. The blocks are in the order of their lines.

@@ -3,7 +3,7 @@
 import ./blocks { Row }
 import ./cut { max_indent }
 import ./footnotes
-import ./page { Line }
+import ./text_lines { Line }
 import ./unfinished_columns { Unfinished }
 
 // Returns the indexes of the rows of a run that begin a pair, in no order.

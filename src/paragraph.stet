@@ -2,7 +2,7 @@
 import ./checks { Checks }
 import ./doubts { Doubt, Reason, has_doubt }
 import ./hyphens { Joint, broken_word, hyphen_size, is_broken, is_broken_at_stroke, last_word }
-import ./page { Line, spellings }
+import ./text_lines { Line, spellings }
 import ./word_lists { Language, Side, WordLists }
 
 // joints[i] is between lines[i] and lines[i + 1].

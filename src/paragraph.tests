@@ -5,7 +5,7 @@ fn paragraph_of(source: Str, side: Side = :english) -> Paragraph {
   english = "government by-law recover re-cover today weekend into lieutenant-governor govern"
   french = "administration week-end aujourd'hui arrêté"
   lists = WordLists.new(english.replace(" ", "\n"), french.replace(" ", "\n"))
-  Paragraph.new(page.lines(source), side, lists)
+  Paragraph.new(text_lines.read(source), side, lists)
 }
 
 fn mended(source: Str, side: Side = :english) -> Text {
@@ -65,14 +65,14 @@ test "a no-break hyphen is part of a compound, in the notice and in the lists" {
   expect mended("day\u{2011}to-\nday") == "day\u{2011}to-[?]day"
   expect mended("Lieutenant\u{2011}Gover-\nnor") == "Lieutenant\u{2011}Governor"
   lists = WordLists.new("recover\nre\u{2011}cover", "")
-  expect Paragraph.new(page.lines("re-\ncover"), :english, lists).text("[?]") == "re-[?]cover"
+  expect Paragraph.new(text_lines.read("re-\ncover"), :english, lists).text("[?]") == "re-[?]cover"
 }
 
 test "a character that can't be seen hides no hyphen" {
   expect mended("day-\u{200b}to-\nday") == "day-to-[?]day"
   expect mended("by-\u{200b}\nlaw") == "by-law"
   lists = WordLists.new("recover\n\u{feff}re-cover", "")
-  expect Paragraph.new(page.lines("re-\ncover"), :english, lists).text("[?]") == "re-[?]cover"
+  expect Paragraph.new(text_lines.read("re-\ncover"), :english, lists).text("[?]") == "re-[?]cover"
 }
 
 table Stem | text: Str {

@@ -4,11 +4,11 @@ import ./blocks { Block }
 import ./checks { Checks }
 import ./continuation
 import ./doubts { Doubt, are_among }
+import ./instructions
 import ./layout
-import ./measure
-import ./page
 import ./pagination { Pagination }
 import ./press { Press }
+import ./text_lines
 import ./word_lists { WordLists }
 
 // The doubts are all that were raised, checked or not, in the order of their lines.
@@ -23,7 +23,7 @@ pub type Recovery {
 
   // The blocks have every line of the source once and in order, but for those that a pair goes on
   // past. Each line has all its words, in order.
-  claim is_permutation(blocks.rows_in(@blocks).map(row => row.line), page.lines(@source))
+  claim is_permutation(blocks.rows_in(@blocks).map(row => row.line), text_lines.read(@source))
   claim blocks.are_in_order(@blocks)
   claim every row in @blocks.flat_map(block => block.rows) { row.line.is_from(@source.lines()) }
 
@@ -39,8 +39,8 @@ pub fn recover(source: Str, lists: WordLists, named_heads: [Text] = []) -> Recov
 
   // Only on pages is a line ever moved.
   claim if succeeds
-      and not Pagination.of(source.lines(), page.lines(source), named_heads).has_pages() {
-    blocks.rows_in(result.blocks).map(row => row.line) == page.lines(source)
+      and not Pagination.of(source.lines(), text_lines.read(source), named_heads).has_pages() {
+    blocks.rows_in(result.blocks).map(row => row.line) == text_lines.read(source)
   }
 
   claim if succeeds {
@@ -52,12 +52,12 @@ pub fn recover(source: Str, lists: WordLists, named_heads: [Text] = []) -> Recov
   claim if succeeds {
     any layout.read(_, _, _) returned parts {
       is_permutation(blocks.rows_in(result.blocks), blocks.rows_in(parts))
-        and blocks.rows_in(parts).map(row => row.line) == page.lines(source)
+        and blocks.rows_in(parts).map(row => row.line) == text_lines.read(source)
         and layout.doubts_every_guess(
           blocks.rows_in(parts).map(row => row.placement),
-          page.lines(source),
+          text_lines.read(source),
           lists,
-          Pagination.of(source.lines(), page.lines(source), named_heads),
+          Pagination.of(source.lines(), text_lines.read(source), named_heads),
         )
     }
   }
@@ -76,11 +76,11 @@ pub fn recover(source: Str, lists: WordLists, named_heads: [Text] = []) -> Recov
   // What's compared is the typesetter's own answer, for the very blocks that are reported.
   claim if succeeds {
     any Press.typeset(pieces, _) returned answer {
-      answer == result.typeset and pieces == measure.pieces(result.blocks, source)
+      answer == result.typeset and pieces == instructions.pieces(result.blocks, source)
     }
   }
 
-  lines = page.lines(source)
+  lines = text_lines.read(source)
   pages = Pagination.of(source.lines(), lines, named_heads)
   parts = layout.read(lines, lists, pages)
   spec parted_rows = blocks.rows_in(parts)
@@ -92,7 +92,7 @@ pub fn recover(source: Str, lists: WordLists, named_heads: [Text] = []) -> Recov
     row.line.is_from(source.lines()) and row.doubts_tight_cut()
   }
 
-  typeset = Press.typeset(measure.pieces(recovered, source), line_end(source))
+  typeset = Press.typeset(instructions.pieces(recovered, source), line_end(source))
   var found = List<Doubt>()
   if not recovered.any(block => block.kind() == :pair) {
     found.push(Doubt { line: 1, reason: :no_pairs })
@@ -151,8 +151,9 @@ fn locate_differences(source: Str, typeset: Str, recovered: [Block]) -> List<Dou
   source_lines = source.lines()
   var found = List<Doubt>()
   for block in recovered {
-    original = block.rows.map(row => measure.without_form_feeds(source_lines[row.line.number - 1]))
-    again = Press.typeset([measure.piece(block, source_lines)], "\n")
+    original =
+      block.rows.map(row => instructions.without_form_feeds(source_lines[row.line.number - 1]))
+    again = Press.typeset([instructions.piece(block, source_lines)], "\n")
     if first_difference(original, again.lines()) is some(index) {
       line = block.rows[min(index, block.rows.size - 1)].line.number
       found.push(Doubt { line, reason: :set_differently })

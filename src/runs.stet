@@ -4,15 +4,15 @@ import ./cut { Cut }
 import ./gap
 import ./labels
 import ./marks
-import ./page { Line }
+import ./measurements { Measurements, MeasuredPages }
 import ./pagination { Pagination }
-import ./sheet { Sheet, Sheets }
+import ./text_lines { Line }
 import ./unfinished_columns { is_unfinished }
 import ./word_lists { WordLists }
 
 // Lines that touch, with a cut for each and the measurements of their page. A run `may_resume` a
 // pair if it opens a later page with a small letter.
-pub data Run { lines: [Line], cuts: [Cut], measured: Frozen<Sheet>, may_resume: Bool }
+pub data Run { lines: [Line], cuts: [Cut], measured: Frozen<Measurements>, may_resume: Bool }
   where lines.size == cuts.size
 
 // Looks only at the lines that `is_included` picks by index. They're in columns if one has a
@@ -31,7 +31,7 @@ pub fn Run.has_columns(self, is_included: fn(Int) -> Bool) -> Bool {
 
 // A run ends at a blank line or with its page.
 pub fn split(lines: [Line], pages: Pagination) -> List<[Line]> {
-  page.split(
+  text_lines.split(
     lines,
     (above, below) => not pages.touch(above, below)
       or stands_alone(above, pages)
@@ -44,7 +44,12 @@ fn stands_alone(line: Line, pages: Pagination) -> Bool {
 }
 
 // Gives every line a cut, though some will turn out to be shared text.
-pub fn cut_lines(lines: [Line], sheets: Sheets, lists: WordLists, pages: Pagination) -> List<Cut> {
+pub fn cut_lines(
+  lines: [Line],
+  measured_pages: MeasuredPages,
+  lists: WordLists,
+  pages: Pagination,
+) -> List<Cut> {
   claim cut.are_honest(result, lines)
 
   var cuts = List<Cut>()
@@ -52,7 +57,7 @@ pub fn cut_lines(lines: [Line], sheets: Sheets, lists: WordLists, pages: Paginat
   for index, run in runs {
     invariant cut.are_honest(cuts, runs[..index].flat_map(done => done))
 
-    measured = sheets.for_page(pages.page_of(run[0]))
+    measured = measured_pages.for_page(pages.page_of(run[0]))
     tail = if pages.may_resume_at(run[0]) {
       alignment.cuts_of_tail(run, measured, lists)
     } else {
@@ -70,7 +75,7 @@ pub fn cut_lines(lines: [Line], sheets: Sheets, lists: WordLists, pages: Paginat
 
 // A nested clause's English may be centred by chance, and so far along that it's taken for French.
 // It's put back with a doubt then.
-fn keep_hanging_english(lines: [Line], measured: Sheet, edit cuts: [Cut]) {
+fn keep_hanging_english(lines: [Line], measured: Measurements, edit cuts: [Cut]) {
   claim if cut.are_honest(old cuts, lines) { cut.are_honest(cuts, lines) }
 
   hanging = hanging_lines(lines, cuts, measured)
@@ -83,7 +88,7 @@ fn keep_hanging_english(lines: [Line], measured: Sheet, edit cuts: [Cut]) {
 
 // Says which lines are centred, but stand just where unfinished English above them would continue.
 // One that's cut at a gap doesn't count, as it may really hold both languages.
-pub fn hanging_lines(lines: [Line], cuts: [Cut], measured: Sheet) -> List<Bool> {
+pub fn hanging_lines(lines: [Line], cuts: [Cut], measured: Measurements) -> List<Bool> {
   centred = measured.centred_lines(lines)
   var hanging = List.filled(lines.size, false), french_start = measured.french_start
   for index in 1..lines.size {

@@ -1,8 +1,8 @@
 // A title is a pair of one line, with a rule in each column that begins and ends where its text
 // does. It's never unfinished, and its underline makes nothing a footnote.
 import ./blocks { Row }
-import ./page { Line }
 import ./pagination { Pagination }
+import ./text_lines { Line }
 
 // `above` has the two rows before the rule, or as many as there are.
 pub fn is_underline(rule: Line, above: [Row], pages: Pagination) -> Bool {

@@ -1,7 +1,7 @@
 // A column is unfinished if it has text that hasn't ended a sentence. That bears on what may follow
 // it: a heading, a new pair, or more of it on the next page.
 import ./blocks { Row }
-import ./page { Word, ends_sentence }
+import ./text_lines { Word, ends_sentence }
 
 pub fn is_unfinished(column: [Word]) -> Bool {
   not column.is_empty() and not ends_sentence(column.map(word => word.text).join(" "))

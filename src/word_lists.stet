@@ -1,7 +1,7 @@
 // The supplied word lists, and what they say about a word as it's printed.
 import unicode
 import ./blanks
-import ./page { Word }
+import ./text_lines { Word }
 
 pub table Language | title: Str {
   english          | "English"

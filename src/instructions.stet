@@ -4,9 +4,9 @@
 // isn't told where lines end, apart from a soft hyphen in each repaired word. So it gives the same
 // lines only if the paragraph really was one piece of flowing text.
 import ./blocks { Block }
-import ./page { Line, Word }
 import ./paragraph { Paragraph }
 import ./press { Column, Divided, Heading, Pair, Piece, Rule }
+import ./text_lines { Line, Word }
 
 const soft_hyphen = "\u{ad}"
 

@@ -10,10 +10,10 @@ test "an accent takes no cell, however it's encoded" {
 
 test "a no-break space is part of its word" { expect places("«\u{a0}a\u{a0}»") == [(0, 5)] }
 
-expect lines(each("\u{a0}", "\u{2028}")).is_empty()
+expect read(each("\u{a0}", "\u{2028}")).is_empty()
 
 test "blank lines are skipped, but counted" {
-  found = lines("\u{feff}a  b\r\n \t\r\n\x0cc")
+  found = read("\u{feff}a  b\r\n \t\r\n\x0cc")
   expect found.map(line => "{line.number} {line.start()} {line.text()}") == ["1 0 a b", "3 0 c"]
   expect found.map(line => line.widest_gap()) == [2, 0]
 }
@@ -21,7 +21,7 @@ test "blank lines are skipped, but counted" {
 test "no character of a word is lost or moved" (source: Text) {
   printed =
     source.char_list().filter(char => char is not '\u{200b}'..='\u{200f}' | '\u{2060}' | '\u{feff}')
-  kept = lines(source).map(line => line.text()).join("").replace(" ", "")
+  kept = read(source).map(line => line.text()).join("").replace(" ", "")
   var expected = List<Char>()
   for at, char in printed {
     if char is ' ' | '\t' | '\r' | '\n' | '\x0c' { continue }

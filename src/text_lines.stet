@@ -115,7 +115,7 @@ pub spec fn are_in_order(found: [Line]) -> Bool {
 }
 
 // Returns the lines that aren't blank.
-pub fn lines(source: Str) -> List<Line> {
+pub fn read(source: Str) -> List<Line> {
   // Every word of the source is found, once and in order.
   claim result.flat_map(line => spellings(line.words))
     == source.lines().flat_map(text => blanks.as_seen(text).word_list())

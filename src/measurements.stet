@@ -3,8 +3,8 @@ import ./cut { Guide, max_drift, max_indent }
 import ./gap
 import ./labels
 import ./marks
-import ./page { Line, Word, min_gap }
 import ./pagination { Pagination }
+import ./text_lines { Line, Word, min_gap }
 import ./word_lists { WordLists }
 
 // A word that's wider than this may stick out of its column, so it doesn't mark the page's edge.
@@ -15,10 +15,10 @@ const max_heading_gap = 3
 
 // `shared_edges` has the cells at which all the French could begin, and how many lines bear each
 // out.
-pub data Sheet { margin: Int, edge: Int, french_start: Int, shared_edges: Map<Int, Int> }
+pub data Measurements { margin: Int, edge: Int, french_start: Int, shared_edges: Map<Int, Int> }
 
 // Returns none for a blank page.
-pub fn Sheet.of(lines: [Line]) -> Sheet? {
+pub fn Measurements.of(lines: [Line]) -> Measurements? {
   margin = try lines.map(line => line.start()).min()
   furthest = try lines.map(line => line.end()).max()
   ordinary = lines.filter(line => line.words.all(word => word.end - word.start <= overlong_word))
@@ -33,13 +33,13 @@ pub fn Sheet.of(lines: [Line]) -> Sheet? {
   // With no gap anywhere, the whole page is the left column.
   french_start =
     most_shared(shared_edges) else gap.usual_french_start(written) else (furthest + min_gap)
-  Sheet { margin, edge, french_start, shared_edges }
+  Measurements { margin, edge, french_start, shared_edges }
 }
 
 // Measures one page of this notice. Returns none unless the page shows where its French begins, by
 // two lines, or by one that the lists bear out.
-fn Sheet.of_page(self, lines: [Line], lists: WordLists) -> Sheet? {
-  own = try Sheet.of(lines)
+fn Measurements.of_page(self, lines: [Line], lists: WordLists) -> Measurements? {
+  own = try Measurements.of(lines)
   french = lines
     .filter(line => may_have_both_columns(line, @margin))
     .filter_map(line => own.french_on(line))
@@ -47,12 +47,12 @@ fn Sheet.of_page(self, lines: [Line], lists: WordLists) -> Sheet? {
   if french.size < 2 and not is_listed { return none }
 
   // A short page may have no line that reaches its edge.
-  Sheet { ..own, edge: max(own.edge, min(@edge, 2 * own.french_start - own.margin)) }
+  Measurements { ..own, edge: max(own.edge, min(@edge, 2 * own.french_start - own.margin)) }
 }
 
 // Returns the words after the line's plainest gap, if that's where the French usually begins and it
 // isn't just the space after a sentence.
-fn Sheet.french_on(self, line: Line) -> [Word]? {
+fn Measurements.french_on(self, line: Line) -> [Word]? {
   at = try (labels.find_french(line) else cut.much_widest(line))
   if line.is_sentence_space(at) or (line.words[at].start - @french_start).abs() > max_drift {
     return none
@@ -62,19 +62,19 @@ fn Sheet.french_on(self, line: Line) -> [Word]? {
 }
 
 // The measurements that each page is read by.
-pub type Sheets { whole: Frozen<Sheet>, by_page: Map<Int, Frozen<Sheet>> }
+pub type MeasuredPages { whole: Frozen<Measurements>, by_page: Map<Int, Frozen<Measurements>> }
 
 // A page whose gap has moved is measured alone, and one that doesn't show its gap is taken to have
 // that of the page before. Returns none for a blank notice.
-pub fn Sheets.of(lines: [Line], pages: Pagination, lists: WordLists) -> Sheets? {
+pub fn MeasuredPages.of(lines: [Line], pages: Pagination, lists: WordLists) -> MeasuredPages? {
   if not pages.has_pages() {
-    return Sheets { whole: Frozen.of(try Sheet.of(lines)), by_page: Map() }
+    return MeasuredPages { whole: Frozen.of(try Measurements.of(lines)), by_page: Map() }
   }
 
   // Page numbers and running heads may stand anywhere, so they say nothing of the columns.
   text = lines.filter(line => pages.kind_of(line) is none)
-  whole = Frozen.of(Sheet.of(text) else try Sheet.of(lines))
-  var by_page = Map<Int, Frozen<Sheet>>(), current = whole
+  whole = Frozen.of(Measurements.of(text) else try Measurements.of(lines))
+  var by_page = Map<Int, Frozen<Measurements>>(), current = whole
   for on_page in text.chunks_by(line => pages.page_of(line)) {
     if whole.of_page(on_page, lists) is some(own) {
       has_moved = (own.french_start - whole.french_start).abs() > max_drift
@@ -84,10 +84,12 @@ pub fn Sheets.of(lines: [Line], pages: Pagination, lists: WordLists) -> Sheets? 
     by_page[pages.page_of(on_page[0])] = current
   }
 
-  Sheets { whole, by_page }
+  MeasuredPages { whole, by_page }
 }
 
-pub fn Sheets.for_page(self, index: Int) -> Frozen<Sheet> { @by_page.get(index) else @whole }
+pub fn MeasuredPages.for_page(self, index: Int) -> Frozen<Measurements> {
+  @by_page.get(index) else @whole
+}
 
 // Headings and footnotes can have gaps too, and run through the one between the columns.
 fn may_have_both_columns(line: Line, margin: Int) -> Bool {
@@ -123,15 +125,17 @@ fn most_shared(shared_edges: Map<Int, Int>) -> Int? {
   cell
 }
 
-pub fn Sheet.guide(self) -> Guide {
+pub fn Measurements.guide(self) -> Guide {
   Guide { english_start: @margin, french_start: @french_start }
 }
 
-pub fn Sheet.begins_in_english(self, line: Line) -> Bool { line.start() <= @margin + max_indent }
+pub fn Measurements.begins_in_english(self, line: Line) -> Bool {
+  line.start() <= @margin + max_indent
+}
 
 // The right edge is ragged, so a short line needn't be exactly in the middle. A long one has to be,
 // or it could be an indented line whose columns have run together.
-fn Sheet.is_centred(self, line: Line) -> Bool {
+fn Measurements.is_centred(self, line: Line) -> Bool {
   indent = line.start() - @margin
   imbalance = (indent - (@edge - line.end())).abs()
   if indent <= max_indent {
@@ -145,7 +149,7 @@ fn Sheet.is_centred(self, line: Line) -> Bool {
 
 // Says which of a run of lines are centred. The first lines of a long heading fill the page, and
 // are known by having the same middle as the line below.
-pub fn Sheet.centred_lines(self, lines: [Line]) -> List<Bool> {
+pub fn Measurements.centred_lines(self, lines: [Line]) -> List<Bool> {
   var centred = lines.map(line => @is_centred(line))
   for index in reverse 1..lines.size {
     above = lines[index - 1]
