@@ -5,7 +5,7 @@
 2. Paired paragraphs keep their order, and no word is lost or repeated.
 3. A hyphen is removed only when the word lists support that reading alone.
 4. A notice that is accepted typesets back to the same bytes, whichever lines are checked.
-5. A word that's broken at a stroke, a dash or a no-break hyphen loses nothing, gains no space, and has its own doubt.
+5. A word that's broken at a slash, a dash or a no-break hyphen loses nothing, gains no space, and has its own doubt.
 6. No hyphen is ever removed from an address, and none at a line's end stays in one without a doubt.
 7. Two clauses that are labelled alike in both columns never share a pair.
 8. Nothing is joined over a missing page, and no page number, running head or footnote lands inside a pair that goes on.
@@ -35,7 +35,7 @@ All of them hold across pages. A doubt that's checked still counts as the doubt 
 - Paragraphs that both open with a clause label each keep their own, however much space follows it. A bullet counts as a label. The French label is the one that repeats the English numbering, as `f)` does `(f)`. One that differs has to follow the line's first gap, at least a third of the way along, and both need two spaces after them. A cut that leaves the English ending in a copy of its label, spaced like it, is a doubt.
 - A line of English alone is in doubt if it ends a sentence right below French that hasn't, unless only the English list has its last word.
 - A cut at a single space is always a doubt. A paragraph with no gap to go by isn't cut, and is reported as unclear text.
-- A line that opens a numbered or lettered clause in both columns isn't a heading, even if it's centred, unless a stroke or a dash comes before its French label.
+- A line that opens a numbered or lettered clause in both columns isn't a heading, even if it's centred, unless a slash or a dash comes before its French label.
 - A centred line that has a gap between the columns, with no stroke or dash beside it, is part of a pair if the line above or below begins where one of its columns does. Otherwise it's a heading, with a doubt.
 - A centred line right below unfinished French goes on with it, unless it begins more than two cells further left and no indent explains that. Then it's a heading, with a doubt. A footnote's mark may follow the stop that finishes a sentence.
 - A centred line right below unfinished English goes on with it, if it begins where that English or the text after its label does, and ends before the place where the French last began. It has the doubt about its division if neither the spacing nor the lists vouch for it. But one that's divided at a gap of its own may hold both languages, so it's read like any other centred line.
@@ -76,7 +76,7 @@ All of them hold across pages. A doubt that's checked still counts as the doubt 
 
 ## Checked lines
 - `--checked LINE` checks each doubt that's printed with that number, in either column, but for those about typesetting. That includes a doubt about a whole pair or a page.
-- A doubt about typesetting is never checked. So a notice with double spaces, or with a word that's broken at a stroke, still exits with 1 when every line is.
+- A doubt about typesetting is never checked. So a notice with double spaces, or with a word that's broken at a slash, still exits with 1 when every line is.
 - `--checked 1` checks "the notice has no paired paragraphs". But an empty notice has no line 1, so it keeps the doubt.
 - LINE is a whole number of 1 or more, however large. Naming a line twice, a line with no doubt or a line past the end checks nothing more.
 - In the report, a checked doubt keeps its place, with `[ok]` for `[?]`, and its mark is left out of the paragraph. A `[?]` that the notice itself has stays.

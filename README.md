@@ -183,7 +183,7 @@ No real notice has been tried, and the layout above is our own choice. A heading
 
 **Addresses.** Any word with a full stop between two letters counts, so a lost space, as in `closed.The`, can give a needless doubt. An address that's broken after `.`, `@`, `--` or a `//` with no colon before it is read as two words with a space between them, which may have no doubt. Each is then judged alone, so `example.` above `org/on-` above `line` can lose its hyphen.
 
-**Strokes and dashes.** Leaving the space out is a guess. It's wrong if a word really ends there, as `example.org/` may, but it always has its doubt. A stroke or a dash that follows other punctuation, as in `(a)/`, gets a space and no doubt. Nor is there a doubt if the next line is taken for a new paragraph, as when `pp. 12–` in a footnote is above `15` at the margin. An elision that ends a line gains a space, with no doubt: `l'` above `article` becomes `l' article`.
+**Slashes and dashes.** Leaving the space out is a guess. It's wrong if a word really ends there, as `example.org/` may, but it always has its doubt. A slash or a dash that follows other punctuation, as in `(a)/`, gets a space and no doubt. Nor is there a doubt if the next line is taken for a new paragraph, as when `pp. 12–` in a footnote is above `15` at the margin. An elision that ends a line gains a space, with no doubt: `l'` above `article` becomes `l' article`.
 
 **Clauses.** A cross-reference that happens to open both columns begins a pair. That has no doubt if either column above is empty or seems to end a sentence, as it does with `s.` or `par.` An initial or an area code counts as a label too, as in `J. Smith` or `(506) 555-1234`. A label that differs between the columns, a bare number or a number of four digits doesn't begin a pair by itself. Nor does `(ab)`, `(xl)`, `§2`, `1-2.`, a bullet that isn't listed above, or one with no space after it. If a clause's first line is divided in the wrong place, as it may be if it has lost its gap, the French label can be read as English. The clause then stays in the pair above, with the doubt about its division.
 

@@ -49,7 +49,7 @@ fn is_set_as_pair(run: Run, index: Int) -> Bool {
 }
 
 // A heading can seem to have two labels, if it's set between dashes or is numbered in each
-// language. But then it opens with a dash, or has a stroke between its languages.
+// language. But then it opens with a dash, or has a divider between its languages.
 fn opens_clause(line: Line, chosen: Cut) -> Bool {
   labels.find_french(line) == chosen.at
     and [0, chosen.at - 1].all(
@@ -70,15 +70,16 @@ fn is_inset(lines: [Line], cuts: [Cut], index: Int) -> Bool {
   [index - 1, index + 1].any(at => lines.get(at) is some(next) and starts.has(next.start()))
 }
 
-// Whether the line is cut at a gap with no stroke beside it, as a heading would have.
+// Whether the line is cut at a gap with no divider beside it, as a heading would have.
 fn has_bare_gap(line: Line, chosen: Cut) -> Bool {
-  has_bullets = is_stroke(line.first()) and not is_stroke(line.last())
+  has_bullets = is_divider(line.first()) and not is_divider(line.last())
   chosen.is_at_gap(line)
-    and not is_stroke(line.words[chosen.at - 1])
-    and (has_bullets or not is_stroke(line.words[chosen.at]))
+    and not is_divider(line.words[chosen.at - 1])
+    and (has_bullets or not is_divider(line.words[chosen.at]))
 }
 
-fn is_stroke(word: Word) -> Bool { word.text is "/" | "|" | "-" | "–" | "—" }
+// What a heading has between its two languages, as in `NOTICE / AVIS`.
+fn is_divider(word: Word) -> Bool { word.text is "/" | "|" | "-" | "–" | "—" }
 
 // Whether a centred line is more of the text right above it.
 fn continues_text(run: Run, index: Int, lists: WordLists) -> Bool {
@@ -112,7 +113,7 @@ fn is_french(line: Line, lists: WordLists) -> Bool {
 // line's first word.
 fn runs_on(above: Line, below: Line) -> Bool {
   hyphens.ends_in_hyphen(above)
-    or hyphens.ends_in_stroke(above)
+    or hyphens.ends_in_slash_or_dash(above)
     or below.first().end - below.first().start >= 2 * above.start()
 }
 

@@ -23,7 +23,7 @@ test "a long heading is joined up, and stacked ones are not" {
   ]
 }
 
-test "a heading goes on after a stroke or a dash that ends a word, and not after a lone one" {
+test "a heading goes on after a slash or a dash that ends a word, and not after a lone one" {
   mark = each("/", "–", "—", "\u{2011}")
   expect laid_out([centred("FEE 2026{mark}"), centred("2027"), "", wide_pair].join("\n"))
     == ["heading: FEE 2026{mark}2027", "? 1 unclear_space", wide_pair_read]

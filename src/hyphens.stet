@@ -22,7 +22,7 @@ pub fn BrokenWord.hyphenated(self) -> Text {
 }
 
 // What becomes of the end of a line when the next one is joined to it. It's `closed_up` after a
-// stroke, a dash or a no-break hyphen.
+// slash, a dash or a no-break hyphen.
 pub type Joint = space | closed_up | hyphen_removed | hyphen_kept | hyphen_in_doubt(Reason)
 
 fn strip_hyphen(word: Str) -> Str? {
@@ -40,10 +40,10 @@ pub fn before_hyphen(word: Str) -> Str? {
 
 pub fn ends_in_hyphen(line: Line) -> Bool { before_hyphen(line.last().text) is not none }
 
-// Whether the line ends in `://`, or in a letter or a digit and then one stroke, dash or no-break
+// Whether the line ends in `://`, or in a letter or a digit and then one slash, dash or no-break
 // hyphen.
-pub fn ends_in_stroke(line: Line) -> Bool {
-  claim result == is_broken_at_stroke(last_word(line))
+pub fn ends_in_slash_or_dash(line: Line) -> Bool {
+  claim result == is_broken_at_slash_or_dash(last_word(line))
 
   word = line.last().text
   if word.ends_with("://") { return true }
@@ -174,7 +174,7 @@ pub spec fn is_broken(word: [u8]) -> Bool {
   0 < hyphen_size(word) < word.size and hyphen_size(word[..word.size - hyphen_size(word)]) == 0
 }
 
-pub spec fn is_broken_at_stroke(word: [u8]) -> Bool {
+pub spec fn is_broken_at_slash_or_dash(word: [u8]) -> Bool {
   if word.ends_with("://") { return true }
   is_dash = word.ends_with("–") or word.ends_with("—") or word.ends_with("\u{2011}")
   (is_dash or word.ends_with("/"))

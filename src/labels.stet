@@ -1,7 +1,7 @@
 // Recognizes the labels that open clauses, such as `1.`, `3(1)`, `(f)`, `f)` and `(iv)`. The space
 // after one may be wider than the gap between the columns.
 import unicode
-import ./text_lines { Line, Word, min_gap }
+import ./text_lines { Line, Word, is_digits, min_gap }
 import ./word_lists { is_letter_or_digit }
 
 // A wider gap than this no longer ties a label to the text after it.
@@ -26,7 +26,7 @@ fn is_bullet(word: Str) -> Bool {
 // As in `†`, `**` and `¹²`.
 fn is_sign(word: Str) -> Bool {
   first = word.chars.first() else return false
-  text_lines.is_note_mark(first)
+  text_lines.is_note_sign(first)
     and (word.chars.all(char => char == first) or word.chars.all(text_lines.is_superscript))
 }
 
@@ -50,7 +50,7 @@ pub fn open_with_closed_up_sign(english: [Word], french: [Word]) -> Bool {
 }
 
 fn closed_up_sign(column: [Word]) -> Str? {
-  (sign, text) = unicode.split_prefix_where((try column.first()).text, text_lines.is_note_mark)
+  (sign, text) = unicode.split_prefix_where((try column.first()).text, text_lines.is_note_sign)
   if is_sign(sign) and text.chars.any(is_letter_or_digit) { sign } else { none }
 }
 
@@ -64,8 +64,8 @@ fn clause_numbering(column: [Word]) -> List<Str>? {
   (label, held) = split_held(try column.first())
   if label.is_empty() or (held.is_empty() and column.size == 1) { return none }
   parts = try numbering(label)
-  is_year = parts is [only] and only.size == 4 and is_number(only)
-  if is_year or is_number(label) { none } else { parts }
+  is_year = parts is [only] and only.size == 4 and is_digits(only)
+  if is_year or is_digits(label) { none } else { parts }
 }
 
 // A no-break space may hold a label to its text, in one word.
@@ -84,8 +84,6 @@ pub fn text_begins_at(column: [Word], cell: Int) -> Bool {
 
   false
 }
-
-fn is_number(text: Str) -> Bool { text.bytes.all(byte => byte.is_digit()) }
 
 // Returns the index of the first word from `from` on that isn't a label of the text after it.
 pub fn skip(line: Line, from: Size) -> Size {

@@ -87,7 +87,7 @@ test "JSON has the plain text, with the doubts beside it" with scenarios {
   })
 }
 
-test "an address, a stroke and a new clause each have their own reason in JSON" with scenarios {
+test "an address, a slash and a new clause each have their own reason in JSON" with scenarios {
   notice = """
     (a) See example.org/on-   a) Voir la Loi et/
         line and the Act         ou le droit et

@@ -5,7 +5,7 @@ import ./blanks
 import ./blocks { Block, Kind }
 import ./doubts { Doubt }
 import ./marks
-import ./text_lines { Line }
+import ./text_lines { Line, is_digits }
 
 // The kinds of line that belong to a page, and not to the notice's own text.
 pub type PageKind = Kind where it is :page_number | :running_head
@@ -95,7 +95,7 @@ type PageNumber { line: Int, digits: Text }
 fn page_number(line: Line) -> PageNumber? {
   text = line.text().lower_ascii()
   digits = unicode.trim(text.strip_prefix("page") else between_dashes(text) else text)
-  if is_number(digits) {
+  if is_digits(digits) {
     PageNumber { line: line.number, digits: digits.trim_start_chars("0") }
   } else {
     none
@@ -108,10 +108,6 @@ fn between_dashes(text: Str) -> Str? {
   }
 
   none
-}
-
-fn is_number(text: Str) -> Bool {
-  not text.is_empty() and text.bytes.all(byte => byte.is_digit())
 }
 
 // Returns the line of the first number that isn't one more than a number of the page above.
@@ -163,7 +159,7 @@ pub fn Pagination.doubts(self, parts: [Block]) -> List<Doubt> {
   var found = List<Doubt>()
   for index, part in parts {
     line = part.first_row().line
-    if part.kind() != :page_number or not is_number(line.text()) { continue }
+    if part.kind() != :page_number or not is_digits(line.text()) { continue }
     is_below_pair = parts.get(index - 1) is some(above)
       and above.kind() == :pair
       and @touch(above.last_row().line, line)

@@ -1,7 +1,9 @@
 // Joins the lines of one column, or of shared text, and repairs the words broken between them.
 import ./checks { Checks }
 import ./doubts { Doubt, Reason, has_doubt }
-import ./hyphens { Joint, broken_word, hyphen_size, is_broken, is_broken_at_stroke, last_word }
+import ./hyphens {
+  Joint, broken_word, hyphen_size, is_broken, is_broken_at_slash_or_dash, last_word,
+}
 import ./text_lines { Line, spellings }
 import ./word_lists { Language, Side, WordLists }
 
@@ -12,7 +14,7 @@ pub type Paragraph { pub readonly lines: List<Line>, pub readonly joints: List<J
   // Two lines run together if the first ends in a broken word, and not otherwise.
   claim every index, joint in @joints {
     (joint is not :space | :closed_up) == is_broken(last_word(@lines[index]))
-      and (joint is :closed_up) == is_broken_at_stroke(last_word(@lines[index]))
+      and (joint is :closed_up) == is_broken_at_slash_or_dash(last_word(@lines[index]))
   }
 
   // No hyphen is removed from an address, or stays in one without a doubt.
@@ -34,7 +36,8 @@ spec fn ends_inside_address(lines: [Line], index: Int) -> Bool {
 spec fn are_one_word(lines: [Line], first: Int, last: Int) -> Bool {
   every at in first..last {
     word = last_word(lines[at])
-    (is_broken(word) or is_broken_at_stroke(word)) and (at == first or lines[at].words.size == 1)
+    (is_broken(word) or is_broken_at_slash_or_dash(word))
+      and (at == first or lines[at].words.size == 1)
   }
 }
 
@@ -85,7 +88,7 @@ pub fn Paragraph.new(lines: [Line], side: Side, lists: WordLists) -> Paragraph {
 }
 
 fn joint_after(lines: [Line], index: Int, side: Side, lists: WordLists) -> Joint {
-  if hyphens.ends_in_stroke(lines[index]) { return :closed_up }
+  if hyphens.ends_in_slash_or_dash(lines[index]) { return :closed_up }
   word = broken_word(lines[index], lines[index + 1]) else return :space
   if reason_to_keep(lines, index) is some(reason) { return :hyphen_in_doubt(reason) }
   hyphens.judge(word, side, lists)
@@ -123,7 +126,7 @@ fn is_middle_of_word(lines: [Line], index: Int) -> Bool {
 
 fn ends_inside_word(lines: [Line], index: Int) -> Bool {
   hyphens.ends_in_hyphen(lines[index])
-    or (index + 1 < lines.size and hyphens.ends_in_stroke(lines[index]))
+    or (index + 1 < lines.size and hyphens.ends_in_slash_or_dash(lines[index]))
 }
 
 fn ends_in_any_hyphen(line: Line) -> Bool {

@@ -84,23 +84,23 @@ table Stem | text: Str {
 }
 
 table Ending      | text: Str  | closes_up: Bool {
-  stroke          | "/"        | true
+  slash           | "/"        | true
   en_dash         | "–"        | true
   em_dash         | "—"        | true
   no_break_hyphen | "\u{2011}" | true
   scheme          | "://"      | true
   half_scheme     | ":/"       | false
   nothing         | ""         | false
-  lone_stroke     | " /"       | false
+  lone_slash      | " /"       | false
   lone_dash       | " –"       | false
   held_dash       | "\u{a0}—"  | false
-  two_strokes     | "//"       | false
+  two_slashes     | "//"       | false
   two_dashes      | "——"       | false
   after_stop      | "./"       | false
   after_bracket   | ")–"       | false
 }
 
-test "only a stroke or a dash that ends a word joins two lines, and each has its own doubt" (
+test "only a slash or a dash that ends a word joins two lines, and each has its own doubt" (
   drawn: List<(Stem, Ending)>,
 ) {
   lines = drawn.map(((stem, ending)) => "{stem.text}{ending.text}")
@@ -143,18 +143,18 @@ table Piece | text: Str            | is_address: Bool {
 }
 
 const hyphen_marks: List<Text> = ["-", "\u{2010}", "\u{ad}"]
-const stroke_marks: List<Text> = ["/", "/", "–", "—", "\u{2011}"]
+const slash_marks: List<Text> = ["/", "/", "–", "—", "\u{2011}"]
 
 // Adds a word in up to five pieces to the source, and what should be made of it to the others.
 fn add_broken_word(edit rng: Rng, edit source: Text, edit text: Text, edit doubts: List<Text>) {
-  all_marks = hyphen_marks + stroke_marks
+  all_marks = hyphen_marks + slash_marks
   pieces = List.filled_by(1 + rng.below(5), _ => Piece.all[rng.below([2, 10][rng.below(2)])])
   marks = List.filled_by(pieces.size - 1, _ => all_marks[rng.below(all_marks.size)])
   for index, piece in pieces {
     source.add(piece.text)
     text.add(piece.text)
     mark = marks.get(index) else break
-    reason = if stroke_marks.has(mark) {
+    reason = if slash_marks.has(mark) {
       "unclear_space"
     } else if marks.count(other => hyphen_marks.has(other) or other == "\u{2011}") > 1 {
       "broken_twice"

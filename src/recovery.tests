@@ -116,7 +116,7 @@ table Fragment    | text: Str {
   french          | "arrêté"
   broken          | "govern-"
   ending          | "ment."
-  stroke          | "/"
+  slash           | "/"
   no_break_hyphen | "\u{2011}"
   address         | "a@b"
   label           | "1. "

@@ -18,11 +18,15 @@ pub fn ends_sentence(text: Str) -> Bool {
 }
 
 fn is_closer(char: Char) -> Bool {
-  char is ')' | '"' | '”' | '’' | '»' or char.is_space() or is_note_mark(char)
+  char is ')' | '"' | '”' | '’' | '»' or char.is_space() or is_note_sign(char)
 }
 
-pub fn is_note_mark(char: Char) -> Bool { char is '*' | '†' | '‡' or is_superscript(char) }
+pub fn is_note_sign(char: Char) -> Bool { char is '*' | '†' | '‡' or is_superscript(char) }
 pub fn is_superscript(char: Char) -> Bool { char is '⁰' | '¹' | '²' | '³' | '⁴'..='⁹' }
+
+pub fn is_digits(text: Str) -> Bool {
+  not text.is_empty() and text.bytes.all(byte => byte.is_digit())
+}
 
 pub type Words = List<Word> where not it.is_empty()
 

@@ -58,8 +58,8 @@ done
 python3 - <<'PYTHON'
 from pathlib import Path
 
-strokes = "a/\n" * 50_000
-Path("long-address").write_text("a@b/\n" + strokes + "govern-\nment/\n" + strokes + "a\n")
+slashes = "a/\n" * 50_000
+Path("long-address").write_text("a@b/\n" + slashes + "govern-\nment/\n" + slashes + "a\n")
 Path("many-hyphens").write_text("a.b/\ngovern-\nment/\n" * 30_000 + "a\n")
 PYTHON
 

@@ -38,7 +38,7 @@ test "a hyphen stays before a digit, in a word that's broken twice and at a para
   expect_report(notice, english, french, CommandResult { exit_code: 1, stdout: expected })
 }
 
-test "a word that's broken at a stroke or a dash gains no space" with scenarios {
+test "a word that's broken at a slash or a dash gains no space" with scenarios {
   notice = """
     It binds the owner and/   Il vise la période 2026–
     or the tenant.            2027 seulement.
