@@ -5,7 +5,7 @@ import ./edges { Edge }
 import ./labels
 import ./measurements { Measurements }
 import ./text_lines { Line, min_gap }
-import ./word_lists { WordLists }
+import ./word_lists { Language, WordLists }
 
 // Cuts what it can of a run of lines that has no blank one in it.
 pub fn cuts(lines: [Line], measured: Measurements, lists: WordLists) -> List<Cut?> {
@@ -22,17 +22,40 @@ pub fn cuts(lines: [Line], measured: Measurements, lists: WordLists) -> List<Cut
 pub fn cuts_of_tail(lines: [Line], measured: Measurements, lists: WordLists) -> List<Cut?>? {
   claim if result is some(all) { are_honest_or_missing(all, lines) }
 
-  is_english = lines.all(
+  may_be_english = lines.all(
     line => measured.begins_in_english(line)
-      and line.end() < measured.french_start
       and labels.possible_cuts(line).all(at => line.is_sentence_space(at))
   )
+
+  // French may have any spacing here, so it has to line up. A line that begins further left could
+  // be indented English, with the French after its gap.
+  column = try only_column(lines, measured, max_outdent: max_drift, may_be_english: may_be_english)
+  cuts_for_column(lines, column, lists)
+}
+
+// Returns the column that all the lines stand in, if there's one. French may begin `max_outdent`
+// cells to the left of its usual place.
+fn only_column(
+  lines: [Line],
+  measured: Measurements,
+  max_outdent: Int,
+  may_be_english: Bool = true,
+) -> Language? {
+  if may_be_english and lines.all(line => line.end() < measured.french_start) { return :english }
   is_french = lines.all(
-    line => line.start() >= measured.french_start - max_drift
+    line => line.start() >= measured.french_start - max_outdent
       and not measured.begins_in_english(line)
   )
-  if not (is_english or is_french) { return none }
-  lines.map(line => some(cut.by_spacing(line, if is_english { line.words.size } else { 0 }, lists)))
+  if is_french { :french } else { none }
+}
+
+fn cuts_for_column(lines: [Line], column: Language, lists: WordLists) -> List<Cut?> {
+  claim are_honest_or_missing(result, lines)
+
+  lines.map(line => {
+    at = if column == :english { line.words.size } else { 0 }
+    some(cut.by_spacing(line, at, lists))
+  })
 }
 
 // A passage may hold several pairs, whose edges differ.
@@ -120,15 +143,11 @@ fn cut_below_headings(lines: [Line], measured: Measurements, lists: WordLists) -
 fn in_one_column(lines: [Line], measured: Measurements, lists: WordLists) -> List<Cut?>? {
   claim if result is some(all) { are_honest_or_missing(all, lines) }
 
-  is_english = lines.all(line => line.end() < measured.french_start)
-  is_french = lines.all(
-    line => line.start() >= measured.french_start - max_indent
-      and not measured.begins_in_english(line)
-  )
-  if not (is_english or is_french) { return none }
+  // Its French may begin further left than a tail's, since no line here may have a gap that could
+  // be the one between the columns.
+  column = try only_column(lines, measured, max_outdent: max_indent)
   is_justified = lines.any(labels.has_several_cuts) and not lines.any(may_hold_both)
-  if not is_justified { return none }
-  lines.map(line => some(cut.by_spacing(line, if is_english { line.words.size } else { 0 }, lists)))
+  if is_justified { cuts_for_column(lines, column, lists) } else { none }
 }
 
 fn cut_pair(lines: [Line], measured: Measurements, lists: WordLists) -> List<Cut?>? {

@@ -45,6 +45,14 @@ test "a justified paragraph that has no partner isn't cut" {
   expect counts("{justified}\n\n{indent}{alone.replace("\n", "\n{indent}")}") == "3 3 1 0 0 0"
 }
 
+test "French alone may begin further left if it's justified than if it's a page's tail" {
+  measured = Measurements.of(text_lines.read(justified)) else panic("the page isn't blank")
+  outdent = each(0..=8)
+  lines = text_lines.read(" ".repeat(measured.french_start - outdent) + "yy   yyyy   yyy")
+  expect in_one_column(lines, measured, samples.lists()) is not none
+  expect (cuts_of_tail(lines, measured, samples.lists()) is not none) == (outdent <= 2)
+}
+
 test "a pair of one line goes by the edge of the other pairs" {
   row = "xx      xx   xx  yy      yy"
   expect counts(row) == "-"
