@@ -136,13 +136,12 @@ pub fn is_boundary(above: Row, below: Row) -> Bool {
 
 // Divides the rows into blocks, with none lost, repeated or moved.
 pub fn assemble(rows: [Row], lists: WordLists) -> List<Block> {
-  claim result.flat_map(block => block.rows) == rows
-  claim every block in result { block.removes_only_listed_hyphens(lists) }
-  claim every block in result { block.doubts_unsettled_hyphens(lists) }
+  claim rows_in(result) == rows
+  claim follow_lists(result, lists)
 
   var blocks = List<Block>(), start = 0
   for index in 0..rows.size {
-    invariant 0 <= start <= index and blocks.flat_map(block => block.rows) == rows[..start]
+    invariant 0 <= start <= index and rows_in(blocks) == rows[..start]
     invariant index < rows.size or start == rows.size
     invariant every at in start + 1..min(index + 1, rows.size) { not rows[at].begins_clause() }
 

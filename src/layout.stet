@@ -1,6 +1,6 @@
 // Puts together what each line of a notice is, and where its blocks begin. Each of those judgements
 // has a module of its own.
-import ./blocks { Block, Kind, Placement, Row }
+import ./blocks { Block, Kind, Placement, Row, follow_lists, rows_in }
 import ./cut { Cut }
 import ./doubts { Reason }
 import ./footnotes { Zone }
@@ -19,16 +19,10 @@ pub fn read(
   lists: WordLists,
   pages: Pagination = pagination.unpaged(),
 ) -> List<Block> {
-  claim every row in result.flat_map(block => block.rows) { row.doubts_tight_cut() }
-  claim result.flat_map(block => block.rows).map(row => row.line) == lines
-  claim every block in result { block.removes_only_listed_hyphens(lists) }
-  claim every block in result { block.doubts_unsettled_hyphens(lists) }
-  claim doubts_every_guess(
-    result.flat_map(block => block.rows).map(row => row.placement),
-    lines,
-    lists,
-    pages,
-  )
+  claim every row in rows_in(result) { row.doubts_tight_cut() }
+  claim rows_in(result).map(row => row.line) == lines
+  claim follow_lists(result, lists)
+  claim doubts_every_guess(rows_in(result).map(row => row.placement), lines, lists, pages)
 
   placements = place(lines, lists, pages)
   blocks.assemble(rows_of(lines, placements), lists)

@@ -1,6 +1,6 @@
 // Reads a notice and typesets it again. Nothing is proved about the typesetter, so its answer is
 // compared here, and the claims say that no Recovery can skip that.
-import ./blocks { Block }
+import ./blocks { Block, follow_lists, rows_in }
 import ./checks { Checks }
 import ./continuation
 import ./doubts { Doubt, are_among }
@@ -23,9 +23,9 @@ pub type Recovery {
 
   // The blocks have every line of the source once and in order, but for those that a pair goes on
   // past. Each line has all its words, in order.
-  claim is_permutation(blocks.rows_in(@blocks).map(row => row.line), text_lines.read(@source))
+  claim is_permutation(rows_in(@blocks).map(row => row.line), text_lines.read(@source))
   claim blocks.are_in_order(@blocks)
-  claim every row in @blocks.flat_map(block => block.rows) { row.line.is_from(@source.lines()) }
+  claim every row in rows_in(@blocks) { row.line.is_from(@source.lines()) }
 
 pub fn Recovery.is_accepted(self, checks: Checks = Checks {}) -> Bool {
   claim result == every doubt in @doubts { checks.cover(doubt) }
@@ -40,21 +40,17 @@ pub fn recover(source: Str, lists: WordLists, named_heads: [Text] = []) -> Recov
   // Only on pages is a line ever moved.
   claim if succeeds
       and not Pagination.of(source.lines(), text_lines.read(source), named_heads).has_pages() {
-    blocks.rows_in(result.blocks).map(row => row.line) == text_lines.read(source)
+    rows_in(result.blocks).map(row => row.line) == text_lines.read(source)
   }
 
-  claim if succeeds {
-    every block in result.blocks {
-      block.removes_only_listed_hyphens(lists) and block.doubts_unsettled_hyphens(lists)
-    }
-  }
+  claim if succeeds { follow_lists(result.blocks, lists) }
 
   claim if succeeds {
     any layout.read(_, _, _) returned parts {
-      is_permutation(blocks.rows_in(result.blocks), blocks.rows_in(parts))
-        and blocks.rows_in(parts).map(row => row.line) == text_lines.read(source)
+      is_permutation(rows_in(result.blocks), rows_in(parts))
+        and rows_in(parts).map(row => row.line) == text_lines.read(source)
         and layout.doubts_every_guess(
-          blocks.rows_in(parts).map(row => row.placement),
+          rows_in(parts).map(row => row.placement),
           text_lines.read(source),
           lists,
           Pagination.of(source.lines(), text_lines.read(source), named_heads),
@@ -63,7 +59,7 @@ pub fn recover(source: Str, lists: WordLists, named_heads: [Text] = []) -> Recov
   }
 
   claim if succeeds {
-    every row in result.blocks.flat_map(block => block.rows) { row.doubts_tight_cut() }
+    every row in rows_in(result.blocks) { row.doubts_tight_cut() }
   }
 
   claim if succeeds {
@@ -83,12 +79,12 @@ pub fn recover(source: Str, lists: WordLists, named_heads: [Text] = []) -> Recov
   lines = text_lines.read(source)
   pages = Pagination.of(source.lines(), lines, named_heads)
   parts = layout.read(lines, lists, pages)
-  spec parted_rows = blocks.rows_in(parts)
+  spec parted_rows = rows_in(parts)
   plan = continuation.plan(parts, pages, lists)
   page_doubts = pages.doubts(parts) + plan.doubts
   recovered = blocks.join(parts, plan.links, lists)
-  proof permutation_map(blocks.rows_in(recovered), parted_rows, row => row.line)
-  prove every row in blocks.rows_in(recovered) {
+  proof permutation_map(rows_in(recovered), parted_rows, row => row.line)
+  prove every row in rows_in(recovered) {
     row.line.is_from(source.lines()) and row.doubts_tight_cut()
   }
 
